@@ -1,0 +1,14 @@
+# Notes
+
+## Open questions
+- **May a sender that's over its share take from one that's further over?** The spec says both that a noisy sender overwrites its own history first, and that space is taken back from whoever is furthest over. Here the one that's furthest over always pays, and the sender pays on a tie. Otherwise the first machine to flood the pool would keep all the idle space for good.
+- **Is "furthest over" an amount or a ratio?** Here it's a number of chunks. The department is chosen first, and then a machine within it.
+- **What of a message that's larger than its sender's share?** It's stored if the space can be borrowed fairly. If not, it's refused and counted apart from the losses. It never joins the machine's run, since the run could then stay unbroken only by dropping all of it.
+
+## Rules that must always hold
+1. A machine that's within its share never loses a message to another machine, and a department that's within its share never loses one to another department.
+2. When the pool is full, whoever is furthest over gives up space. A noisy machine overwrites its own history before that of anyone who has borrowed no more than it has.
+3. What remains of a machine's history is an unbroken run of its newest messages, each of them whole and unchanged.
+4. Every message that was accepted is either still there or counted as lost, and so is every byte. A reader is shown each loss.
+5. A message that fits in its sender's share is always accepted, and a refused message costs nobody any history.
+6. The shares never promise more than the pool has, and nothing is overwritten while there are enough free chunks.
