@@ -1,0 +1,118 @@
+// What each department and machine is guaranteed, what it holds, and who has to give up a chunk
+// when the pool is full. All amounts are in chunks.
+import ./chains { ChunkCount }
+import ./ranking { Member, Ranking }
+
+pub type DepartmentId = index of Shares.departments
+pub type MachineId = index of Shares.machines
+
+// A share can only come from the part of the pool, or of a department, that isn't promised yet.
+pub data ShareTooLarge { asked: Size, available: Int }
+
+ShareTooLarge is Shown {
+  fn text(self) -> Text {
+    "a share of {@asked} chunks is more than the {@available} available"
+  }
+}
+
+pub data Machine { department: DepartmentId, member: Member, share: Size, held: Size = 0 }
+
+pub data Department {
+  share: Size,
+  held: Size = 0,
+
+  // The total of its machines' shares.
+  promised: Size = 0,
+  machines: List<MachineId> = [],
+
+  // Ranks `machines` by how far each is over its share.
+  ranking: Ranking = Ranking.new(),
+}
+
+pub type Shares {
+  pub readonly capacity: ChunkCount,
+
+  // The total of the departments' shares.
+  pub readonly promised: Size = 0,
+  pub readonly departments: List<Department> = [],
+  pub readonly machines: List<Machine> = [],
+
+  // Ranks `departments` by how far each is over its share.
+  ranking: Ranking = Ranking.new(),
+}
+  // The shares never promise more than there is.
+  claim @promised == @departments.sum(department => department.share) and @promised <= @capacity
+  claim every i, department in @departments {
+    department.promised <= department.share and department.promised == promised_in(@machines, i)
+  }
+
+  claim every machine in @machines { Int(machine.department) < @departments.size }
+
+spec fn promised_in(machines: [Machine], department: Int) -> Int {
+  machines.sum(machine => if Int(machine.department) == department { machine.share } else { 0 })
+}
+
+pub fn Shares.new(capacity: ChunkCount) -> Shares { Shares { capacity } }
+
+pub fn Shares.add_department(edit self, share: Size) -> DepartmentId fails ShareTooLarge {
+  claim fails == (old @departments.sum(department => department.share) + share > @capacity)
+  claim if succeeds { @departments[result].share == share } else { identical(self, old self) }
+
+  check_available(share, @capacity - @promised)
+  @promised += share
+  @departments.push(Department { share })
+  _ = @ranking.add(-share)
+  DepartmentId(@departments.size - 1)
+}
+
+pub fn Shares.add_machine(edit self, department: DepartmentId, share: Size) -> MachineId
+    fails ShareTooLarge {
+  claim fails
+    == (promised_in(old @machines, Int(department)) + share > old @departments[department].share)
+  claim if succeeds { @machines[result].share == share } else { identical(self, old self) }
+
+  id = MachineId(@machines.size)
+  edit owner = @departments[department]
+  check_available(share, owner.share - owner.promised)
+  owner.promised += share
+  owner.machines.push(id)
+  @machines.push(Machine { department, member: owner.ranking.add(-share), share })
+  id
+}
+
+fn check_available(asked: Size, available: Int) fails ShareTooLarge {
+  if asked > available { fail ShareTooLarge { asked, available } }
+}
+
+// Records how many chunks a machine holds now.
+pub fn Shares.set_held(edit self, id: MachineId, held: Size) {
+  edit machine = @machines[id]
+  edit department = @departments[machine.department]
+  department.held += held - machine.held
+  machine.held = held
+  department.ranking.set(machine.member, machine.over())
+  @ranking.set(Int(machine.department), department.over())
+}
+
+// Returns the machine that has to give up its oldest chunk, when a sender needs more chunks than
+// are free. That's the one furthest over its share, in the department furthest over its own. The
+// sender is judged as if it had those chunks already, and it loses a tie.
+//
+// Counted that way, the departments hold more than the pool, so the chosen one is over its share.
+// Its machines then hold more than they were promised, so the chosen machine is over its share too.
+pub fn Shares.payer(self, sender: MachineId, needed: Size) -> MachineId {
+  machine = @machines[sender]
+  home = @departments[machine.department]
+  furthest = @ranking.leader()
+  if furthest.score > home.over() + needed {
+    department = @departments[furthest.member]
+    return department.machines[department.ranking.leader().member]
+  }
+
+  neighbor = home.ranking.leader()
+  if neighbor.score > machine.over() + needed { home.machines[neighbor.member] } else { sender }
+}
+
+// These are negative while part of the share is idle.
+fn Machine.over(self) -> Int { @held - @share }
+fn Department.over(self) -> Int { @held - @share }
