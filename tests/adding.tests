@@ -1,0 +1,105 @@
+import fairlog { Amount, Entry, Log, Loss, MachineStatus, Message, NameTaken, NoRoom }
+import ./helpers { lines, numbers, send, small_log }
+
+test "a machine is found by its name, which no other can have" {
+  var log = small_log(10)
+  library = log.add_department(10)
+  printer = log.add_machine(library, "printer", 2)
+  desk = log.add_machine(library, "desk", 2)
+  expect log.add_machine(library, "desk", 2) fails NameTaken { name: "desk" }
+  expect log.machine_named("printer") == printer and log.machine_named("scanner") is none
+  expect log.name_of(desk) == "desk"
+  expect log.history(desk).count() == 0
+}
+
+test "a history has the loss, and then the newest messages" {
+  var log = Log.new(2, 50)
+  library = log.add_department(2)
+  machine = log.add_machine(library, "printer", 2)
+
+  // With their overhead, two of these fill a chunk.
+  for i, text in ["one..", "two..", "three", "four.", "five."] {
+    log.add(machine, Moment.from_seconds(i), text)
+  }
+
+  lost = Amount { messages: 2, bytes: 10 }
+  expect lines(log, log.history(machine)) == ["printer lost 2", "three", "four.", "five."]
+  expect log.history(machine).first()
+    == Entry.loss(Loss { machine, lost, arrival: 2, time: Moment.from_seconds(1) })
+  expect log.history(machine).last() == Entry.message(Message {
+    machine,
+    number: 5,
+    arrival: 5,
+    time: Moment.from_seconds(4),
+    text: copy "five.".bytes,
+  })
+
+  expect log.machine_status(machine) == MachineStatus {
+    department: library,
+    share: 2,
+    held: 2,
+    kept: Amount { messages: 3, bytes: 15 },
+    lost,
+    refused: Amount {},
+  }
+}
+
+test "a flood borrows the idle space, and then overwrites only itself" {
+  var log = small_log(10)
+  printer = log.add_machine(log.add_department(5), "printer", 1)
+  server = log.add_machine(log.add_department(5), "server", 3)
+  send(edit log, server, 3)
+  send(edit log, printer, 1000)
+  expect numbers(log, server) == [1, 2, 3]
+  expect numbers(log, printer) == [994, 995, 996, 997, 998, 999, 1000]
+}
+
+test "a machine that comes late takes its share back" {
+  var log = small_log(10)
+  library = log.add_department(10)
+  printer = log.add_machine(library, "printer", 2)
+  send(edit log, printer, 10)
+  desk = log.add_machine(library, "desk", 8)
+  send(edit log, desk, 9)
+  expect numbers(log, printer) == [9, 10]
+  expect numbers(log, desk) == [2, 3, 4, 5, 6, 7, 8, 9]
+}
+
+test "two floods split the idle space evenly, whichever came first" {
+  var log = small_log(20)
+  library = log.add_department(20)
+  printer = log.add_machine(library, "printer", 1)
+  scanner = log.add_machine(library, "scanner", 5)
+  send(edit log, printer, 100)
+  send(edit log, scanner, 100)
+  expect log.machine_status(printer).held == 1 + 7 and log.machine_status(scanner).held == 5 + 7
+}
+
+test "what a machine borrows within its department is safe from other departments" {
+  var log = small_log(10)
+  printer = log.add_machine(log.add_department(2), "printer", 2)
+  cluster = log.add_machine(log.add_department(8), "cluster", 1)
+  send(edit log, cluster, 8)
+  send(edit log, printer, 100)
+  expect log.machine_status(cluster).lost == Amount {}
+}
+
+test "the guaranteed size always fits, and a refusal costs no history" {
+  var log = small_log(4)
+  library = log.add_department(4)
+  printer = log.add_machine(library, "printer", 2)
+  desk = log.add_machine(library, "desk", 2)
+  send(edit log, desk, 2)
+  log.add(printer, Moment.epoch(), "ready")
+
+  expect log.add(printer, Moment.epoch(), "x".repeat(81)) fails NoRoom {
+    size: 81,
+    guaranteed_size: 80,
+  }
+
+  expect lines(log, log.history(printer)) == ["ready"]
+  expect log.machine_status(printer).refused == Amount { messages: 1, bytes: 81 }
+
+  log.add(printer, Moment.epoch(), "x".repeat(80))
+  expect numbers(log, printer) == [2] and numbers(log, desk) == [1, 2]
+}
