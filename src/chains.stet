@@ -71,8 +71,9 @@ pub fn Pool.chunks_needed(self, chain: Chain, text_size: Size) -> Size {
   if missing <= 0 { 0 } else if missing <= @chunk_size { 1 } else { missing.ceil_div(@chunk_size) }
 }
 
-// The caller has to see that there are enough free chunks.
 pub fn Pool.append(edit self, edit chain: Chain, arrival: Size, time: Moment, text: [u8]) {
+  require text.size <= max_text_size, @chunks_needed(chain, text.size) <= @free_count
+
   chain.sent = Tally {
     messages: chain.sent.messages + 1,
     bytes: chain.sent.bytes + text.size,

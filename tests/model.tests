@@ -1,0 +1,80 @@
+// A slow, plain version of the log, which calls none of its code. It keeps every message that it
+// accepts, and works out the rest by searching and adding up.
+
+const overhead = 20
+
+// `start` is where the message begins, in bytes from the start of its machine's first chunk.
+pub data Sent { arrival: Int, time: Moment, text: List<u8>, start: Int }
+
+// The first `lost` of its messages are lost.
+pub data PlainMachine { department: Int, share: Int, sent: List<Sent> = [], lost: Int = 0 }
+
+pub data PlainLog {
+  chunk_count: Int,
+  chunk_size: Int,
+  department_shares: List<Int> = [],
+  machines: List<PlainMachine> = [],
+}
+
+// Returns false if the message is refused.
+pub fn PlainLog.add(edit self, sender: Int, time: Moment, text: [u8]) -> Bool {
+  if (overhead + text.size).ceil_div(@chunk_size) > @machines[sender].share { return false }
+
+  loop {
+    start = @machines[sender].end()
+    var held = @held()
+    held[sender] = @chunks_up_to(@machines[sender], start + overhead + text.size)
+    if held.sum() <= @chunk_count {
+      arrival = @machines.sum(machine => machine.sent.size) + 1
+      @machines[sender].sent.push(Sent { arrival, time, text, start })
+      return true
+    }
+
+    @drop_oldest_chunk(@furthest_over(held, sender))
+  }
+}
+
+// Returns the number of chunks that each machine holds.
+pub fn PlainLog.held(self) -> List<Int> {
+  @machines.map(machine => @chunks_up_to(machine, machine.end()))
+}
+
+fn PlainLog.chunks_up_to(self, machine: PlainMachine, end: Int) -> Int {
+  start = machine.sent.get(machine.lost)?.start else 0
+  end.ceil_div(@chunk_size) - start / @chunk_size
+}
+
+// A machine that has lost everything starts again, at the start of a chunk.
+fn PlainMachine.end(self) -> Int {
+  newest = @sent[@lost..].last() else return 0
+  newest.start + overhead + newest.text.size
+}
+
+fn PlainLog.drop_oldest_chunk(edit self, payer: Int) {
+  edit machine = @machines[payer]
+  chunk = machine.sent[machine.lost].start / @chunk_size
+  machine.lost += machine.sent[machine.lost..].count(sent => sent.start / @chunk_size == chunk)
+}
+
+// A tie goes against the sender, and then against whoever was added first.
+fn PlainLog.furthest_over(self, held: [Int], sender: Int) -> Int {
+  home = @machines[sender].department
+  department = indexes(@department_shares.size)
+      .max_by(d => (@department_over(held, d), d == home, -d))
+    else panic("there's a department")
+  indexes(@machines.size)
+      .filter(m => @machines[m].department == department)
+      .max_by(m => (held[m] - @machines[m].share, m == sender, -m))
+    else panic("it has a machine")
+}
+
+fn PlainLog.department_over(self, held: [Int], department: Int) -> Int {
+  var total = 0
+  for m, machine in @machines {
+    if machine.department == department { total += held[m] }
+  }
+
+  total - @department_shares[department]
+}
+
+fn indexes(count: Size) -> List<Int> { List.filled_by(count, i => i) }

@@ -1,0 +1,169 @@
+// Long random runs on small pools, with a few machines that compete for them.
+import fairlog { Amount, DepartmentId, Entry, Log, Loss, MachineId, Message }
+import random { Rng }
+import ./model { PlainLog, PlainMachine }
+
+const steps_in_a_run = 150
+
+// A log and its plain version, which are given the same calls.
+type Pair {
+  log: Log,
+  plain: PlainLog,
+  departments: List<DepartmentId> = [],
+  machines: List<MachineId> = [],
+}
+
+data Send { sender: Int, time: Moment, text: List<u8> }
+
+fn Pair.random(edit rng: Rng) -> Pair {
+  chunk_count = rng.between(1, 40)
+  chunk_size = [1, 7, 20, 21, 48, 64, 150][rng.below(7)]
+  var pair = Pair {
+    log: Log.new(chunk_count, chunk_size),
+    plain: PlainLog { chunk_count, chunk_size },
+  }
+
+  var available = chunk_count
+  for _ in 0..rng.between(1, 4) {
+    share = random_share(edit rng, available)
+    available -= share
+    pair.departments.push(pair.log.add_department(share))
+    pair.plain.department_shares.push(share)
+  }
+
+  for _ in 0..rng.between(1, 5) { pair.add_machine(edit rng) }
+  pair
+}
+
+// Often takes all that's available, since a pool that's fully promised is the hardest case.
+fn random_share(edit rng: Rng, available: Int) -> Int {
+  if rng.chance(0.25) { available } else { rng.below(available / 2 + 1) }
+}
+
+fn Pair.unpromised_in(self, department: Int) -> Int {
+  members = @plain.machines.filter(machine => machine.department == department)
+  @plain.department_shares[department] - members.sum(machine => machine.share)
+}
+
+fn Pair.add_machine(edit self, edit rng: Rng) {
+  department = rng.below(@departments.size)
+  share = random_share(edit rng, @unpromised_in(department))
+  @machines.push(@log.add_machine(@departments[department], "m{@machines.size}", share))
+  @plain.machines.push(PlainMachine { department, share })
+}
+
+// Now and then changes the setup, and then makes up a message. The first machines are the noisiest,
+// and the times are in no order.
+fn Pair.next_send(edit self, edit rng: Rng) -> Send {
+  if rng.chance(0.03) { @add_machine(edit rng) }
+  largest = if rng.chance(0.15) { @plain.chunk_count * @plain.chunk_size } else { 12 }
+  Send {
+    sender: rng.below(rng.below(@machines.size) + 1),
+    time: Moment.from_seconds(rng.between(-9, 9)),
+    text: rng.bytes(rng.below(largest + 1)),
+  }
+}
+
+// Returns false if the message is refused.
+fn Pair.send_to_log(edit self, send: Send) -> Bool {
+  @log.add(@machines[send.sender], send.time, send.text) catch _ { return false }
+  true
+}
+
+fn Pair.plain_history(self, m: Int) -> List<Entry> {
+  machine = @machines[m]
+  plain = @plain.machines[m]
+  var entries = List<Entry>()
+  if plain.sent[..plain.lost].last() is some(last) {
+    bytes = plain.sent[..plain.lost].sum(sent => sent.text.size)
+    lost = Amount { messages: plain.lost, bytes }
+    entries.push(:loss(Loss { machine, lost, arrival: last.arrival, time: last.time }))
+  }
+
+  for i in plain.lost..plain.sent.size {
+    sent = plain.sent[i]
+    entries.push(:message(Message {
+      machine,
+      number: i + 1,
+      arrival: sent.arrival,
+      time: sent.time,
+      text: sent.text,
+    }))
+  }
+
+  entries
+}
+
+test "the log agrees with its plain version" (seed: u32) {
+  var rng = random.new(seed)
+  var pair = Pair.random(edit rng)
+  for _ in 0..steps_in_a_run {
+    send = pair.next_send(edit rng)
+    expect pair.send_to_log(send) == pair.plain.add(send.sender, send.time, send.text)
+    expect pair.machines.map(machine => pair.log.machine_status(machine).held) == pair.plain.held()
+    for m, machine in pair.machines {
+      expect pair.log.history(machine).list() == pair.plain_history(m)
+    }
+  }
+}
+
+// The next two tests don't use the plain version's rules, since those could share a mistake with
+// the log's. They only say what must never happen to a sender.
+
+test "nobody within a share loses history to anyone else" (seed: u32) {
+  var rng = random.new(seed)
+  var pair = Pair.random(edit rng)
+  for _ in 0..steps_in_a_run {
+    send = pair.next_send(edit rng)
+    before = pair.machines.map(machine => pair.log.machine_status(machine))
+    is_accepted = pair.send_to_log(send)
+
+    chunks = (20 + send.text.size).ceil_div(pair.plain.chunk_size)
+    had_room = before.sum(status => status.held) + chunks <= pair.plain.chunk_count
+    expect is_accepted or chunks > before[send.sender].share
+    for m, was in before {
+      if pair.log.machine_status(pair.machines[m]).lost == was.lost { continue }
+      expect is_accepted and not had_room
+      expect was.held + (if m == send.sender { chunks } else { 0 }) > was.share
+
+      department_held =
+        before.filter(other => other.department == was.department).sum(other => other.held)
+      expect was.department == before[send.sender].department
+        or department_held > pair.plain.department_shares[pair.plain.machines[m].department]
+    }
+  }
+}
+
+test "the newest messages remain, and the counts account for the rest" (seed: u32) {
+  var rng = random.new(seed)
+  var pair = Pair.random(edit rng)
+  var accepted = Map<Int, List<List<u8>>>(), refused = Map<Int, List<List<u8>>>()
+  for _ in 0..steps_in_a_run {
+    send = pair.next_send(edit rng)
+    edit outcome = if pair.send_to_log(send) { accepted } else { refused }
+    outcome.get_or_insert(send.sender, []).push(send.text)
+
+    for m, machine in pair.machines {
+      status = pair.log.machine_status(machine)
+      texts = accepted.get_or_insert(m, [])
+      lost = texts[..status.lost.messages]
+      kept = pair.log.history(machine).filter_map(entry => {
+        if entry is :message(message) { message.text } else { none }
+      })
+
+      expect kept == texts[lost.size..]
+      expect status.kept == amount_of(kept) and status.lost == amount_of(lost)
+      expect status.refused == amount_of(refused.get_or_insert(m, []))
+
+      // Nothing is lost that would fit in the share, less one chunk, with all that came after it.
+      if lost.size > 0 {
+        needed = texts[lost.size - 1..].sum(text => 20 + text.size)
+        expect needed > (status.share - 1) * pair.plain.chunk_size
+      }
+    }
+  }
+}
+
+fn amount_of(texts: [List<u8>]) -> Amount {
+  Amount { messages: texts.size, bytes: texts.sum(text => text.size) }
+}
