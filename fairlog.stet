@@ -34,7 +34,7 @@ pub data NoRoom { size: Size, guaranteed_size: Size? }
 
 NoRoom is Shown {
   fn text(self) -> Text {
-    "a message of {@size} bytes doesn't fit in its sender's share"
+    "a message of {@size} bytes doesn't fit in its sender's share, or in what it can borrow"
   }
 }
 
@@ -78,7 +78,8 @@ pub fn Log.add_machine(edit self, department: DepartmentId, name: Str, share: Si
 // Stores a message as its machine's newest, and drops old ones if the pool is full. The time is
 // only kept for readers, so it doesn't matter if a machine's clock is wrong.
 //
-// A message that's too large is counted as refused, and changes nothing else.
+// A message that's larger than its sender's share is stored if the space can be borrowed fairly.
+// Otherwise it's counted as refused, and changes nothing else.
 pub fn Log.add(edit self, machine: MachineId, time: Moment, text: [u8]) fails NoRoom {
   claim never allocates
 
@@ -103,7 +104,8 @@ pub fn Log.guaranteed_size(self, machine: MachineId) -> Size? {
 }
 
 fn Log.accepts(self, machine: MachineId, text_size: Size) -> Bool {
-  @guaranteed_size(machine) is some(limit) and text_size <= limit
+  chunks = @pool.chunks_needed(Chain.new(), text_size)
+  text_size <= chains.max_text_size and @shares.can_hold(machine, chunks, @pool.free_count)
 }
 
 // Drops old chunks until there are enough free ones for the sender's next message.

@@ -50,6 +50,20 @@ pub fn Ranking.leader(self) -> Leader {
   leader_of(@nodes[1])
 }
 
+// Adds up how far the members are above a level, but only counts as far as the limit. It visits at
+// most that many members, however many there are.
+pub fn Ranking.total_above(self, level: Score, limit: Size) -> Size {
+  @total_under_node(1, level, limit)
+}
+
+fn Ranking.total_under_node(self, node: Size, level: Score, limit: Size) -> Size {
+  highest = score_of(@nodes[node])
+  if limit == 0 or highest <= level { return 0 }
+  if node >= @leaf_count() { return min(highest - level, limit) }
+  left = @total_under_node(2 * node, level, limit)
+  left + @total_under_node(2 * node + 1, level, limit - left)
+}
+
 fn Ranking.leaf_count(self) -> Size { @nodes.size / 2 }
 
 fn Ranking.double(edit self) {
@@ -63,6 +77,8 @@ fn Ranking.double(edit self) {
 // Keys are ordered by score, and then by member in reverse.
 fn key_of(member: Member, score: Score) -> Int { score * (1 << 32) + (last_member - member) }
 
+fn score_of(key: Int) -> Int { key >> 32 }
+
 fn leader_of(key: Int) -> Leader {
-  Leader { member: last_member - key.floor_mod(1 << 32), score: key.floor_div(1 << 32) }
+  Leader { member: last_member - key.floor_mod(1 << 32), score: score_of(key) }
 }

@@ -32,3 +32,13 @@ test "the leader is the one that a search of a list finds" (first: Score, steps:
     expect ranking.leader() == Leader { member: try scores.find(highest), score: highest }
   }
 }
+
+test "the total above a level is a plain sum, up to the limit" (
+  scores: List<Score>,
+  level: Score,
+  limit: Size,
+) {
+  var ranking = Ranking.new()
+  for score in scores { _ = ranking.add(score) }
+  expect ranking.total_above(level, limit) == min(scores.sum(score => max(score - level, 0)), limit)
+}

@@ -113,6 +113,25 @@ pub fn Shares.payer(self, sender: MachineId, needed: Size) -> MachineId {
   if neighbor.score > machine.over() + needed { home.machines[neighbor.member] } else { sender }
 }
 
+// Whether a sender can have this many chunks for one message. It can if the pool has room once the
+// sender has given up all else, and whoever is further over than that has been cut back to its
+// level. If so, `payer` never chooses the sender when it has nothing left to give.
+pub fn Shares.can_hold(self, sender: MachineId, chunks: Size, free_count: Size) -> Bool {
+  machine = @machines[sender]
+  if chunks <= machine.share or chunks <= machine.held + free_count { return true }
+  if chunks > @capacity { return false }
+
+  home = @departments[machine.department]
+  shortfall = chunks - machine.held - free_count
+  from_neighbors = home.ranking.total_above(chunks - machine.share, shortfall)
+  home_over = home.over() + chunks - machine.held - from_neighbors
+  if from_neighbors == shortfall or home_over <= 0 { return true }
+
+  // The department is growing, so its own place in the ranking is below this level.
+  rest = shortfall - from_neighbors
+  @ranking.total_above(home_over, rest) == rest
+}
+
 // These are negative while part of the share is idle.
 fn Machine.over(self) -> Int { @held - @share }
 fn Department.over(self) -> Int { @held - @share }

@@ -103,3 +103,30 @@ test "the guaranteed size always fits, and a refusal costs no history" {
   log.add(printer, Moment.epoch(), "x".repeat(80))
   expect numbers(log, printer) == [2] and numbers(log, desk) == [1, 2]
 }
+
+test "a message that's larger than its share borrows, but only from those further over" {
+  var log = small_log(10)
+  library = log.add_department(10)
+  desk = log.add_machine(library, "desk", 1)
+  printer = log.add_machine(each(library, log.add_department(0)), "printer", 0)
+  send(edit log, printer, 10)
+
+  // Five chunks would put the desk four over its share, and leave the printer five over.
+  log.add(desk, Moment.epoch(), "x".repeat(5 * 50 - 20))
+  expect numbers(log, desk) == [1] and numbers(log, printer) == [6, 7, 8, 9, 10]
+
+  // The printer can't win any of that back by sending one huge message.
+  expect log.add(printer, Moment.epoch(), "x".repeat(6 * 50 - 20)) fails NoRoom {
+    size: 280,
+    guaranteed_size: none,
+  }
+
+  expect numbers(log, desk) == [1] and numbers(log, printer) == [6, 7, 8, 9, 10]
+}
+
+test "one message can fill an idle pool, and no more" {
+  var log = small_log(10)
+  printer = log.add_machine(log.add_department(1), "printer", 1)
+  expect log.add(printer, Moment.epoch(), "x".repeat(481)) fails NoRoom { size: 481, .. }
+  expect log.add(printer, Moment.epoch(), "x".repeat(480)) succeeds
+}

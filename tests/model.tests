@@ -18,7 +18,7 @@ pub data PlainLog {
 
 // Returns false if the message is refused.
 pub fn PlainLog.add(edit self, sender: Int, time: Moment, text: [u8]) -> Bool {
-  if (overhead + text.size).ceil_div(@chunk_size) > @machines[sender].share { return false }
+  if not @can_hold(sender, (overhead + text.size).ceil_div(@chunk_size)) { return false }
 
   loop {
     start = @machines[sender].end()
@@ -32,6 +32,25 @@ pub fn PlainLog.add(edit self, sender: Int, time: Moment, text: [u8]) -> Bool {
 
     @drop_oldest_chunk(@furthest_over(held, sender))
   }
+}
+
+// Supposes that the sender has only this message, and that nobody is further over than it is.
+fn PlainLog.can_hold(self, sender: Int, chunks: Int) -> Bool {
+  home = @machines[sender].department
+  var held = @held()
+  held[sender] = chunks
+  machine_level = max(chunks - @machines[sender].share, 0)
+  for m, machine in @machines {
+    if machine.department == home { held[m] = min(held[m], machine.share + machine_level) }
+  }
+
+  department_level = max(@department_over(held, home), 0)
+  var total = 0
+  for d, share in @department_shares {
+    total += share + min(@department_over(held, d), department_level)
+  }
+
+  total <= @chunk_count
 }
 
 // Returns the number of chunks that each machine holds.

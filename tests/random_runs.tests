@@ -120,7 +120,7 @@ test "nobody within a share loses history to anyone else" (seed: u32) {
 
     chunks = (20 + send.text.size).ceil_div(pair.plain.chunk_size)
     had_room = before.sum(status => status.held) + chunks <= pair.plain.chunk_count
-    expect is_accepted or chunks > before[send.sender].share
+    expect is_accepted or (chunks > before[send.sender].share and not had_room)
     for m, was in before {
       if pair.log.machine_status(pair.machines[m]).lost == was.lost { continue }
       expect is_accepted and not had_room
