@@ -43,25 +43,82 @@ pub fn Log.machine_status(self, machine: MachineId) -> MachineStatus {
 }
 
 // Returns all that's left of a machine's messages, oldest first, after a Loss if it has lost any.
-pub fn Log.history(self, machine: MachineId) -> Entries {
-  oldest = @senders[machine].chain.oldest
-  Entries {
-    log: self,
-    reader: Reader { machine, cursor: oldest, owes_loss: oldest.passed.messages > 0 },
-  }
+pub fn Log.history(self, machine: MachineId) -> Entries { @timeline_of([machine]) }
+
+// Returns a machine's newest `count` messages, oldest first. If any of those are lost, it begins
+// with a Loss.
+pub fn Log.recent(self, machine: MachineId, count: Size) -> Entries {
+  skipped = @senders[machine].chain.sent.messages - count
+  @entries([machine], tally => tally.messages <= skipped)
+}
+
+// Merges every machine's history in the order of arrival, with each Loss in the place of the last
+// message that it stands for. To follow the log, pass the `last_arrival` of the previous read as
+// `after`. A Loss is then shown only if a message that came after that is lost.
+pub fn Log.timeline(self, after: Size = 0) -> Entries { @timeline_of(@names.values(), after) }
+
+// Returns the part of the timeline that belongs to these machines.
+pub fn Log.timeline_of(self, machines: [MachineId], after: Size = 0) -> Entries {
+  from self
+
+  @entries(Set.of(machines).keys(), tally => tally.last_arrival <= after)
+}
+
+pub fn Log.machines_in(self, department: DepartmentId) -> [MachineId] {
+  @shares.departments[department].machines
 }
 
 // Copies out one entry at a time. It borrows the log, so no message can be overwritten meanwhile.
-pub type Entries { log: read Log, reader: Reader }
+pub type Entries { log: read Log, readers: List<Reader>, turns: Heap<Turn> }
+
+// A reader that has an entry left, and that entry's arrival number.
+type Turn { arrival: Size, reader: Size }
+
+fn is_earlier(a: Turn, b: Turn) -> Bool { a.arrival < b.arrival }
+
+fn Log.entries(self, machines: [MachineId], is_old: fn(Tally) -> Bool) -> Entries {
+  from self
+
+  var readers = List<Reader>(), turns = List<Turn>()
+  for machine in machines {
+    chain = @senders[machine].chain
+    lost = chain.oldest.passed
+    owes_loss = lost.messages > 0 and not is_old(lost)
+    reader = Reader { machine, cursor: @pool.seek(chain, is_old), owes_loss }
+    arrival = reader.next_arrival(self) else continue
+    turns.push(Turn { arrival, reader: readers.size })
+    readers.push(reader)
+  }
+
+  Entries { log: self, readers, turns: Heap.of(turns, is_earlier) }
+}
 
 pub Entries is Iterator {
-  fn next(edit self) -> Entry? { @reader.next(@log) }
+  fn next(edit self) -> Entry? {
+    index = (try @turns.peek()).reader
+    edit reader = @readers[index]
+    entry = reader.read_entry(@log)
+    if reader.next_arrival(@log) is some(arrival) {
+      @turns.replace_first(Turn { arrival, reader: index }, is_earlier)
+    } else {
+      @turns.pop(is_earlier)
+    }
+
+    entry
+  }
 }
 
 // A place in one machine's history. If it owes a Loss, the cursor is at the oldest message.
 type Reader { machine: MachineId, cursor: Cursor, owes_loss: Bool }
 
-fn Reader.next(edit self, log: Log) -> Entry? {
+// Returns none if there are no more entries.
+fn Reader.next_arrival(self, log: Log) -> Size? {
+  if @owes_loss { return @cursor.passed.last_arrival }
+  if log.senders[@machine].chain.is_at_end(@cursor) { return none }
+  log.pool.next_arrival(@cursor)
+}
+
+fn Reader.read_entry(edit self, log: Log) -> Entry {
   if @owes_loss {
     @owes_loss = false
     lost = @cursor.passed
@@ -73,7 +130,6 @@ fn Reader.next(edit self, log: Log) -> Entry? {
     })
   }
 
-  if log.senders[@machine].chain.is_at_end(@cursor) { return none }
   text = log.pool.read_next(edit @cursor)
   :message(Message {
     machine: @machine,

@@ -127,6 +127,37 @@ pub fn Pool.read_next(self, edit cursor: Cursor) -> List<u8> {
   text
 }
 
+// Returns the arrival number of the next message. The cursor can't be at the end.
+pub fn Pool.next_arrival(self, cursor: Cursor) -> Size {
+  var ahead = copy cursor
+  _ = @read_header(edit ahead)
+  ahead.passed.last_arrival
+}
+
+// Returns a cursor that's past the chain's old messages. `is_old` is given the tally up to a
+// message, and has to be false for every message after the first that isn't old.
+pub fn Pool.seek(self, chain: Chain, is_old: fn(Tally) -> Bool) -> Cursor {
+  // A reader that's following the log finds that most chains have nothing new.
+  if is_old(chain.sent) { return Cursor { ..chain.oldest, passed: chain.sent } }
+
+  var cursor = chain.oldest
+  while not chain.is_at_end(cursor) {
+    skipped = @skip_chunk(chain, cursor)
+    if not is_old(skipped.passed) { break }
+    cursor = skipped
+  }
+
+  while not chain.is_at_end(cursor) {
+    var skipped = cursor
+    text_size = @read_header(edit skipped)
+    if not is_old(skipped.passed) { break }
+    @advance(edit skipped, text_size)
+    cursor = skipped
+  }
+
+  cursor
+}
+
 // Returns a cursor that's past every message that starts in this cursor's chunk.
 fn Pool.skip_chunk(self, chain: Chain, cursor: Cursor) -> Cursor {
   if cursor.chunk == chain.tail { return Cursor { ..cursor, passed: chain.sent } }

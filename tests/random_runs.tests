@@ -107,6 +107,43 @@ test "the log agrees with its plain version" (seed: u32) {
   }
 }
 
+fn arrival_of(entry: Entry) -> Int {
+  match entry {
+    :message(message) => message.arrival
+    :loss(loss) => loss.arrival
+  }
+}
+
+fn number_of(entry: Entry) -> Int {
+  match entry {
+    :message(message) => message.number
+    :loss(loss) => loss.lost.messages
+  }
+}
+
+test "timelines and recent messages are cut from the plain histories" (seed: u32) {
+  var rng = random.new(seed)
+  var pair = Pair.random(edit rng)
+  for _ in 0..steps_in_a_run {
+    send = pair.next_send(edit rng)
+    _ = pair.send_to_log(send)
+    _ = pair.plain.add(send.sender, send.time, send.text)
+
+    var merged = List<Entry>()
+    for m in 0..pair.machines.size { merged.append(pair.plain_history(m)) }
+    merged.sort_by(arrival_of)
+    after = max(pair.log.last_arrival + 1 - rng.below(30), 0)
+    expect pair.log.timeline().list() == merged
+    expect pair.log.timeline(after).list() == merged.filter(entry => arrival_of(entry) > after)
+
+    m = rng.below(pair.machines.size)
+    count = rng.below(12)
+    skipped = pair.plain.machines[m].sent.size - count
+    expect pair.log.recent(pair.machines[m], count).list()
+      == pair.plain_history(m).filter(entry => number_of(entry) > skipped)
+  }
+}
+
 // The next two tests don't use the plain version's rules, since those could share a mistake with
 // the log's. They only say what must never happen to a sender.
 

@@ -1,0 +1,81 @@
+import fairlog { Log, MachineId }
+import ./helpers { chunk_of_text, lines, small_log }
+
+// Each text is padded to fill a chunk.
+fn say(edit log: Log, machine: MachineId, texts: [Str], time: Moment = Moment.epoch()) {
+  for text in texts { log.add(machine, time, text.pad_end(chunk_of_text)) }
+}
+
+test "a loss is marked where the last lost message was" {
+  var log = small_log(5)
+  library = log.add_department(5)
+  printer = log.add_machine(library, "printer", 2)
+  desk = log.add_machine(library, "desk", 3)
+  say(edit log, desk, ["login"])
+  say(edit log, printer, ["jam 1", "jam 2"])
+  say(edit log, desk, ["print"])
+  say(edit log, printer, ["jam 3", "jam 4"])
+  say(edit log, desk, ["logout"])
+  expect lines(log, log.timeline())
+    == ["login", "printer lost 2", "print", "jam 3", "jam 4", "logout"]
+}
+
+test "a machine that has lost everything is still in the timeline" {
+  var log = small_log(1)
+  library = log.add_department(1)
+  guest = log.add_machine(library, "guest", 0)
+  desk = log.add_machine(library, "desk", 1)
+  say(edit log, guest, ["hello"])
+  say(edit log, desk, ["login"])
+  expect lines(log, log.timeline()) == ["guest lost 1", "login"]
+}
+
+test "a wrong clock doesn't move a message" {
+  var log = small_log(5)
+  library = log.add_department(5)
+  printer = log.add_machine(library, "printer", 2)
+  desk = log.add_machine(library, "desk", 3)
+  say(edit log, printer, ["first"], Moment.from_seconds(500_000_000_000))
+  say(edit log, desk, ["second"], Moment.from_seconds(-500_000_000_000))
+  expect lines(log, log.timeline()) == ["first", "second"]
+}
+
+test "a reader that follows the log is told of a loss only if it missed something" {
+  var log = small_log(2)
+  printer = log.add_machine(log.add_department(2), "printer", 2)
+  say(edit log, printer, ["jam 1", "jam 2"])
+  seen = log.last_arrival
+  expect lines(log, log.timeline(after: seen)) == []
+
+  say(edit log, printer, ["jam 3", "jam 4"])
+  expect lines(log, log.timeline(after: seen)) == ["jam 3", "jam 4"]
+
+  say(edit log, printer, ["jam 5"])
+  expect lines(log, log.timeline(after: seen)) == ["printer lost 3", "jam 4", "jam 5"]
+}
+
+test "recent messages have a loss only if it cuts into them" {
+  var log = small_log(2)
+  printer = log.add_machine(log.add_department(2), "printer", 2)
+  say(edit log, printer, ["jam 1", "jam 2", "jam 3"])
+  expect lines(log, log.recent(printer, 0)) == []
+  expect lines(log, log.recent(printer, 1)) == ["jam 3"]
+  expect lines(log, log.recent(printer, 2)) == ["jam 2", "jam 3"]
+  expect lines(log, log.recent(printer, each(3, 100))) == ["printer lost 1", "jam 2", "jam 3"]
+}
+
+test "a timeline can be limited to some machines" {
+  var log = small_log(6)
+  expect lines(log, log.timeline()) == []
+
+  library = log.add_department(4)
+  printer = log.add_machine(library, "printer", 2)
+  cluster = log.add_machine(log.add_department(2), "cluster", 2)
+  desk = log.add_machine(library, "desk", 2)
+  say(edit log, desk, ["login"])
+  say(edit log, cluster, ["job"])
+  say(edit log, printer, ["jam"])
+  expect lines(log, log.timeline_of(log.machines_in(library))) == ["login", "jam"]
+  expect lines(log, log.timeline_of([cluster, desk, cluster])) == ["login", "job"]
+  expect lines(log, log.timeline_of([])) == []
+}
