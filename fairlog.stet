@@ -14,6 +14,7 @@ import ./src/shares { Shares }
 pub type ChunkCount = chains.ChunkCount
 pub type ChunkSize = chains.ChunkSize
 pub type ShareTooLarge = shares.ShareTooLarge
+pub type ShareTooSmall = shares.ShareTooSmall
 
 // Nothing ties an id to one log, so use it only with the log that it came from.
 pub type DepartmentId = shares.DepartmentId
@@ -73,6 +74,21 @@ pub fn Log.add_machine(edit self, department: DepartmentId, name: Str, share: Si
   @senders.push(Sender {})
   @names[name] = machine
   machine
+}
+
+// Lowering a share drops nothing. What's held beyond the new one is on loan from then on.
+pub fn Log.set_department_share(edit self, department: DepartmentId, share: Size)
+    fails ShareTooLarge | ShareTooSmall {
+  claim identical(self, if succeeds { Log { ..old self, shares: @shares } } else { old self })
+
+  @shares.set_department_share(department, share)
+}
+
+// Like `set_department_share`, this drops nothing. To retire a machine, give it a share of 0.
+pub fn Log.set_machine_share(edit self, machine: MachineId, share: Size) fails ShareTooLarge {
+  claim identical(self, if succeeds { Log { ..old self, shares: @shares } } else { old self })
+
+  @shares.set_machine_share(machine, share)
 }
 
 // Stores a message as its machine's newest, and drops old ones if the pool is full. The time is

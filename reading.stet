@@ -14,6 +14,9 @@ pub data MachineStatus {
   refused: Amount,
 }
 
+// These are in chunks. `promised` is the total of its machines' shares.
+pub data DepartmentStatus { share: Size, promised: Size, held: Size }
+
 // `number` counts this machine's accepted messages from 1, and `arrival` counts the whole log's.
 pub data Message { machine: MachineId, number: Size, arrival: Size, time: Moment, text: List<u8> }
 
@@ -40,6 +43,11 @@ pub fn Log.machine_status(self, machine: MachineId) -> MachineStatus {
     lost: amount_of(lost),
     refused: sender.refused,
   }
+}
+
+pub fn Log.department_status(self, department: DepartmentId) -> DepartmentStatus {
+  account = @shares.departments[department]
+  DepartmentStatus { share: account.share, promised: account.promised, held: account.held }
 }
 
 // Returns all that's left of a machine's messages, oldest first, after a Loss if it has lost any.

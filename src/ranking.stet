@@ -56,7 +56,11 @@ pub fn Ranking.total_above(self, level: Score, limit: Size) -> Size {
   @total_under_node(1, level, limit)
 }
 
+// allow(deep-input): the tree has at most 33 levels.
 fn Ranking.total_under_node(self, node: Size, level: Score, limit: Size) -> Size {
+  require 1 <= node < @nodes.size
+  decreases @nodes.size - node
+
   highest = score_of(@nodes[node])
   if limit == 0 or highest <= level { return 0 }
   if node >= @leaf_count() { return min(highest - level, limit) }

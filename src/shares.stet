@@ -15,6 +15,15 @@ ShareTooLarge is Shown {
   }
 }
 
+// A department's share can't be less than the total of its machines' shares.
+pub data ShareTooSmall { asked: Size, promised: Size }
+
+ShareTooSmall is Shown {
+  fn text(self) -> Text {
+    "a share of {@asked} chunks is less than the {@promised} promised to the department's machines"
+  }
+}
+
 pub data Machine { department: DepartmentId, member: Member, share: Size, held: Size = 0 }
 
 pub data Department {
@@ -78,6 +87,39 @@ pub fn Shares.add_machine(edit self, department: DepartmentId, share: Size) -> M
   owner.machines.push(id)
   @machines.push(Machine { department, member: owner.ranking.add(-share), share })
   id
+}
+
+pub fn Shares.set_department_share(edit self, id: DepartmentId, share: Size)
+    fails ShareTooLarge | ShareTooSmall {
+  spec others = old @departments.sum(department => department.share) - old @departments[id].share
+
+  claim succeeds == (promised_in(@machines, Int(id)) <= share and others + share <= @capacity)
+  claim if succeeds { @departments[id].share == share } else { identical(self, old self) }
+
+  edit department = @departments[id]
+  check_available(share, @capacity - @promised + department.share)
+  if share < department.promised {
+    fail ShareTooSmall { asked: share, promised: department.promised }
+  }
+
+  @promised += share - department.share
+  department.share = share
+  @ranking.set(Int(id), department.over())
+}
+
+pub fn Shares.set_machine_share(edit self, id: MachineId, share: Size) fails ShareTooLarge {
+  spec home = old @machines[id].department
+  spec others = promised_in(old @machines, Int(home)) - old @machines[id].share
+
+  claim succeeds == (others + share <= @departments[home].share)
+  claim if succeeds { @machines[id].share == share } else { identical(self, old self) }
+
+  edit machine = @machines[id]
+  edit department = @departments[machine.department]
+  check_available(share, department.share - department.promised + machine.share)
+  department.promised += share - machine.share
+  machine.share = share
+  department.ranking.set(machine.member, machine.over())
 }
 
 fn check_available(asked: Size, available: Int) fails ShareTooLarge {

@@ -52,10 +52,27 @@ fn Pair.add_machine(edit self, edit rng: Rng) {
   @plain.machines.push(PlainMachine { department, share })
 }
 
+fn Pair.change_department_share(edit self, edit rng: Rng) {
+  d = rng.below(@departments.size)
+  spare = @unpromised_in(d)
+  available = @plain.chunk_count - @plain.department_shares.sum() + spare
+  @plain.department_shares[d] += random_share(edit rng, available) - spare
+  @log.set_department_share(@departments[d], @plain.department_shares[d])
+}
+
+fn Pair.change_machine_share(edit self, edit rng: Rng) {
+  m = rng.below(@machines.size)
+  available = @unpromised_in(@plain.machines[m].department) + @plain.machines[m].share
+  @plain.machines[m].share = random_share(edit rng, available)
+  @log.set_machine_share(@machines[m], @plain.machines[m].share)
+}
+
 // Now and then changes the setup, and then makes up a message. The first machines are the noisiest,
 // and the times are in no order.
 fn Pair.next_send(edit self, edit rng: Rng) -> Send {
   if rng.chance(0.03) { @add_machine(edit rng) }
+  if rng.chance(0.03) { @change_department_share(edit rng) }
+  if rng.chance(0.03) { @change_machine_share(edit rng) }
   largest = if rng.chance(0.15) { @plain.chunk_count * @plain.chunk_size } else { 12 }
   Send {
     sender: rng.below(rng.below(@machines.size) + 1),
@@ -177,6 +194,7 @@ test "the newest messages remain, and the counts account for the rest" (seed: u3
   var accepted = Map<Int, List<List<u8>>>(), refused = Map<Int, List<List<u8>>>()
   for _ in 0..steps_in_a_run {
     send = pair.next_send(edit rng)
+    lost_before = pair.machines.map(machine => pair.log.machine_status(machine).lost.messages)
     edit outcome = if pair.send_to_log(send) { accepted } else { refused }
     outcome.get_or_insert(send.sender, []).push(send.text)
 
@@ -193,7 +211,7 @@ test "the newest messages remain, and the counts account for the rest" (seed: u3
       expect status.refused == amount_of(refused.get_or_insert(m, []))
 
       // Nothing is lost that would fit in the share, less one chunk, with all that came after it.
-      if lost.size > 0 {
+      if lost.size > lost_before[m] {
         needed = texts[lost.size - 1..].sum(text => 20 + text.size)
         expect needed > (status.share - 1) * pair.plain.chunk_size
       }
