@@ -99,17 +99,15 @@ pub fn Log.set_machine_share(edit self, machine: MachineId, share: Size) fails S
 pub fn Log.add(edit self, machine: MachineId, time: Moment, text: [u8]) fails NoRoom {
   claim never allocates
 
-  if not @accepts(machine, text.size) {
-    @senders[machine].refused.messages += 1
-    @senders[machine].refused.bytes += text.size
-    fail NoRoom { size: text.size, guaranteed_size: @guaranteed_size(machine) }
+  arrival = @last_arrival + 1
+  if not @pool.append_in_tail(edit @senders[machine].chain, arrival, time, text) {
+    @make_room(machine, text.size)
+    edit chain = @senders[machine].chain
+    @pool.append(edit chain, arrival, time, text)
+    @shares.set_held(machine, chain.chunk_count)
   }
 
-  @make_room(machine, text.size)
-  @last_arrival += 1
-  edit chain = @senders[machine].chain
-  @pool.append(edit chain, @last_arrival, time, text)
-  @shares.set_held(machine, chain.chunk_count)
+  @last_arrival = arrival
 }
 
 // Returns the size of the largest text that `add` accepts from this machine however full the pool
@@ -124,8 +122,15 @@ fn Log.accepts(self, machine: MachineId, text_size: Size) -> Bool {
   text_size <= chains.max_text_size and @shares.can_hold(machine, chunks, @pool.free_count)
 }
 
-// Drops old chunks until there are enough free ones for the sender's next message.
-fn Log.make_room(edit self, sender: MachineId, text_size: Size) {
+// Drops old chunks until there are enough free ones for the sender's next message. A refusal
+// comes before any of that, so nobody loses history to a message that isn't stored.
+fn Log.make_room(edit self, sender: MachineId, text_size: Size) fails NoRoom {
+  if not @accepts(sender, text_size) {
+    @senders[sender].refused.messages += 1
+    @senders[sender].refused.bytes += text_size
+    fail NoRoom { size: text_size, guaranteed_size: @guaranteed_size(sender) }
+  }
+
   loop {
     // This goes up if the sender pays with its last chunk, and so loses the room at the end of it.
     needed = @pool.chunks_needed(@senders[sender].chain, text_size)

@@ -24,6 +24,13 @@ pub data Tally {
   last_time: Moment = Moment.epoch(),
 }
 
+fn Tally.count(edit self, arrival: Size, time: Moment, text_size: Size) {
+  @messages += 1
+  @bytes += text_size
+  @last_arrival = arrival
+  @last_time = time
+}
+
 // `through` is the chain's tally up to the last message that starts in this chunk, so dropping or
 // skipping a chunk never reads its bytes. It isn't kept up to date while the chunk is the tail.
 type Chunk { next: u32, through: Tally }
@@ -71,31 +78,40 @@ pub fn Pool.chunks_needed(self, chain: Chain, text_size: Size) -> Size {
   if missing <= 0 { 0 } else if missing <= @chunk_size { 1 } else { missing.ceil_div(@chunk_size) }
 }
 
+// Appends a message if it leaves room in the chain's last chunk, as most do, and says whether it
+// did.
+pub inline fn Pool.append_in_tail(
+  edit self,
+  edit chain: Chain,
+  arrival: Size,
+  time: Moment,
+  text: [u8],
+) -> Bool {
+  stored_size = header_size + text.size
+  if stored_size >= chain.room { return false }
+
+  chain.sent.count(arrival, time, text.size)
+  at = @write_position(chain)
+  store_header(edit @bytes[at..at + header_size], text.size, arrival, time)
+  @bytes[at + header_size..at + stored_size].copy_from(text)
+  chain.room -= u32(stored_size)
+  true
+}
+
+// Appends any message, and takes the free chunks that it needs.
 pub fn Pool.append(edit self, edit chain: Chain, arrival: Size, time: Moment, text: [u8]) {
   require text.size <= max_text_size, @chunks_needed(chain, text.size) <= @free_count
 
-  chain.sent = Tally {
-    messages: chain.sent.messages + 1,
-    bytes: chain.sent.bytes + text.size,
-    last_arrival: arrival,
-    last_time: time,
-  }
-
   if chain.room == 0 { @grow(edit chain) }
-  stored_size = header_size + text.size
-  if stored_size < chain.room {
-    at = @write_position(chain)
-    store_header(edit @bytes[at..at + header_size], text.size, arrival, time)
-    @bytes[at + header_size..at + stored_size].copy_from(text)
-    chain.room -= u32(stored_size)
-  } else {
-    // This message reaches the end of the tail, so it's the last to start there.
-    @chunks[chain.tail].through = chain.sent
-    var header = [u8(0); header_size]
-    store_header(edit header, text.size, arrival, time)
-    @write(edit chain, header)
-    @write(edit chain, text)
-  }
+  if @append_in_tail(edit chain, arrival, time, text) { return }
+
+  // This message reaches the end of the tail, so it's the last to start there.
+  chain.sent.count(arrival, time, text.size)
+  @chunks[chain.tail].through = chain.sent
+  var header = [u8(0); header_size]
+  store_header(edit header, text.size, arrival, time)
+  @write(edit chain, header)
+  @write(edit chain, text)
 }
 
 // Drops the messages that start in the chain's oldest chunk, and frees each chunk that no other
@@ -107,6 +123,10 @@ pub fn Pool.drop_oldest(edit self, edit chain: Chain) {
   chain.oldest = @skip_chunk(chain, chain.oldest)
   is_emptied = chain.is_at_end(chain.oldest)
   if is_emptied { chain.room = 0 }
+
+  // Whoever pays once is likely to pay again soon, and its oldest chunk has long left the cache.
+  @chunks.prefetch(chain.oldest.chunk)
+  @bytes.prefetch(Int(chain.oldest.chunk) * @chunk_size)
 
   while chain.chunk_count > 0 and (is_emptied or chunk != chain.oldest.chunk) {
     decreases chain.chunk_count
@@ -174,14 +194,9 @@ fn Pool.read_header(self, edit cursor: Cursor) -> Size {
   var header = [u8(0); header_size]
   @read(edit cursor, edit header)
   text_size = header.load_le32(0)
-  cursor.passed = Tally {
-    messages: cursor.passed.messages + 1,
-    bytes: cursor.passed.bytes + text_size,
-    last_arrival: Size(header.load_le64(4)),
-    last_time: Moment.checked_from_micros(Int.wrap(header.load_le64(12)))
-      else panic("a header holds a time"),
-  }
-
+  time =
+    Moment.checked_from_micros(Int.wrap(header.load_le64(12))) else panic("a header has a time")
+  cursor.passed.count(Size(header.load_le64(4)), time, text_size)
   text_size
 }
 
