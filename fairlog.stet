@@ -52,6 +52,7 @@ pub type Log {
   // The arrival number of the newest message. They count up from 1, across all the machines.
   pub readonly last_arrival: Size = 0,
 }
+  claim @senders.items.size == @shares.machines.size
 
 // Allocates the whole pool.
 pub fn Log.new(chunk_count: ChunkCount, chunk_size: ChunkSize = 512) -> Log {
@@ -99,6 +100,25 @@ pub fn Log.set_machine_share(edit self, machine: MachineId, share: Size) fails S
 pub fn Log.add(edit self, machine: MachineId, time: Moment, text: [u8]) fails NoRoom {
   claim never allocates
 
+  // A message that fits in its sender's share is never refused.
+  spec share_bytes = old @shares.machines[machine].share * old @pool.chunk_size
+  claim if 20 + text.size <= share_bytes and text.size < 1 << 32 { succeeds }
+
+  // A refusal is counted, and changes nothing else.
+  claim if fails {
+    @senders[machine].refused.messages == old @senders[machine].refused.messages + 1
+      and @senders[machine].refused.bytes == old @senders[machine].refused.bytes + text.size
+      and identical(self, Log { ..old self, senders: @senders })
+      and every i, sender in old @senders.items { identical(@senders.items[i].chain, sender.chain) }
+  }
+
+  // No message is dropped from another machine that's within its share. `make_room` checks this.
+  claim every i, sender in old @senders.items {
+    if i != Int(machine) and sender.chain.chunk_count <= old @shares.machines[i].share {
+      identical(@senders.items[i].chain, sender.chain)
+    }
+  }
+
   arrival = @last_arrival + 1
   if not @pool.append_in_tail(edit @senders[machine].chain, arrival, time, text) {
     @make_room(machine, text.size)
@@ -138,6 +158,10 @@ fn Log.make_room(edit self, sender: MachineId, text_size: Size) fails NoRoom {
 
     payer = @shares.payer(sender, needed)
     edit chain = @senders[payer].chain
+    if payer != sender and chain.chunk_count <= @shares.machines[payer].share {
+      panic("only a machine that's over its share pays for another")
+    }
+
     @pool.drop_oldest(edit chain)
     @shares.set_held(payer, chain.chunk_count)
   }
