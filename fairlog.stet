@@ -35,13 +35,13 @@ pub data NoRoom { size: Size, guaranteed_size: Size? }
 
 NoRoom is Shown {
   fn text(self) -> Text {
-    "a message of {@size} bytes doesn't fit in its sender's share, or in what it can borrow"
+    "this sender can't be given room for a message of {@size} bytes"
   }
 }
 
 type Sender { chain: Chain = Chain.new(), refused: Amount = Amount {} }
 
-pub type Log {
+pub type LogBuffer {
   pool: Pool,
   shares: Shares,
   senders: SideTable<MachineId, Sender> = SideTable.new(),
@@ -55,19 +55,23 @@ pub type Log {
   claim @senders.items.size == @shares.machines.size
 
 // Allocates the whole pool.
-pub fn Log.new(chunk_count: ChunkCount, chunk_size: ChunkSize = 512) -> Log {
-  Log { pool: Pool.new(chunk_count, chunk_size), shares: Shares.new(chunk_count) }
+pub fn LogBuffer.new(chunk_count: ChunkCount, chunk_size: ChunkSize = 512) -> LogBuffer {
+  LogBuffer { pool: Pool.new(chunk_count, chunk_size), shares: Shares.new(chunk_count) }
 }
 
-pub fn Log.add_department(edit self, share: Size) -> DepartmentId fails ShareTooLarge {
+pub fn LogBuffer.add_department(edit self, share: Size) -> DepartmentId fails ShareTooLarge {
   claim if fails { identical(self, old self) }
 
   @shares.add_department(share)
 }
 
 // A machine can be added at any time. If its share is lent out, it's taken back as it's needed.
-pub fn Log.add_machine(edit self, department: DepartmentId, name: Str, share: Size) -> MachineId
-    fails NameTaken | ShareTooLarge {
+pub fn LogBuffer.add_machine(
+  edit self,
+  department: DepartmentId,
+  name: Str,
+  share: Size,
+) -> MachineId fails NameTaken | ShareTooLarge {
   claim if fails { identical(self, old self) }
 
   if @names.has(name) { fail NameTaken { name } }
@@ -78,16 +82,16 @@ pub fn Log.add_machine(edit self, department: DepartmentId, name: Str, share: Si
 }
 
 // Lowering a share drops nothing. What's held beyond the new one is on loan from then on.
-pub fn Log.set_department_share(edit self, department: DepartmentId, share: Size)
+pub fn LogBuffer.set_department_share(edit self, department: DepartmentId, share: Size)
     fails ShareTooLarge | ShareTooSmall {
-  claim identical(self, if succeeds { Log { ..old self, shares: @shares } } else { old self })
+  claim identical(self, if succeeds { LogBuffer { ..old self, shares: @shares } } else { old self })
 
   @shares.set_department_share(department, share)
 }
 
 // Like `set_department_share`, this drops nothing. To retire a machine, give it a share of 0.
-pub fn Log.set_machine_share(edit self, machine: MachineId, share: Size) fails ShareTooLarge {
-  claim identical(self, if succeeds { Log { ..old self, shares: @shares } } else { old self })
+pub fn LogBuffer.set_machine_share(edit self, machine: MachineId, share: Size) fails ShareTooLarge {
+  claim identical(self, if succeeds { LogBuffer { ..old self, shares: @shares } } else { old self })
 
   @shares.set_machine_share(machine, share)
 }
@@ -97,7 +101,7 @@ pub fn Log.set_machine_share(edit self, machine: MachineId, share: Size) fails S
 //
 // A message that's larger than its sender's share is stored if the space can be borrowed fairly.
 // Otherwise it's counted as refused, and changes nothing else.
-pub fn Log.add(edit self, machine: MachineId, time: Moment, text: [u8]) fails NoRoom {
+pub fn LogBuffer.add(edit self, machine: MachineId, time: Moment, text: [u8]) fails NoRoom {
   claim never allocates
 
   // A message that fits in its sender's share is never refused.
@@ -108,7 +112,7 @@ pub fn Log.add(edit self, machine: MachineId, time: Moment, text: [u8]) fails No
   claim if fails {
     @senders[machine].refused.messages == old @senders[machine].refused.messages + 1
       and @senders[machine].refused.bytes == old @senders[machine].refused.bytes + text.size
-      and identical(self, Log { ..old self, senders: @senders })
+      and identical(self, LogBuffer { ..old self, senders: @senders })
       and every i, sender in old @senders.items { identical(@senders.items[i].chain, sender.chain) }
   }
 
@@ -132,19 +136,19 @@ pub fn Log.add(edit self, machine: MachineId, time: Moment, text: [u8]) fails No
 
 // Returns the size of the largest text that `add` accepts from this machine however full the pool
 // is, or none if its share is too small for any message.
-pub fn Log.guaranteed_size(self, machine: MachineId) -> Size? {
+pub fn LogBuffer.guaranteed_size(self, machine: MachineId) -> Size? {
   share_bytes = @shares.machines[machine].share * @pool.chunk_size
   Size.of(min(share_bytes - message_overhead, chains.max_text_size))
 }
 
-fn Log.accepts(self, machine: MachineId, text_size: Size) -> Bool {
+fn LogBuffer.accepts(self, machine: MachineId, text_size: Size) -> Bool {
   chunks = @pool.chunks_needed(Chain.new(), text_size)
   text_size <= chains.max_text_size and @shares.can_hold(machine, chunks, @pool.free_count)
 }
 
 // Drops old chunks until there are enough free ones for the sender's next message. A refusal
 // comes before any of that, so nobody loses history to a message that isn't stored.
-fn Log.make_room(edit self, sender: MachineId, text_size: Size) fails NoRoom {
+fn LogBuffer.make_room(edit self, sender: MachineId, text_size: Size) fails NoRoom {
   if not @accepts(sender, text_size) {
     @senders[sender].refused.messages += 1
     @senders[sender].refused.bytes += text_size

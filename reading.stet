@@ -26,11 +26,11 @@ pub data Loss { machine: MachineId, lost: Amount, arrival: Size, time: Moment }
 
 pub type Entry = message(Message) | loss(Loss)
 
-pub fn Log.machine_named(self, name: Str) -> MachineId? { try @names.get(name) }
+pub fn LogBuffer.machine_named(self, name: Str) -> MachineId? { try @names.get(name) }
 
-pub fn Log.name_of(self, machine: MachineId) -> Str { @names.key_at(Int(machine)) }
+pub fn LogBuffer.name_of(self, machine: MachineId) -> Str { @names.key_at(Int(machine)) }
 
-pub fn Log.machine_status(self, machine: MachineId) -> MachineStatus {
+pub fn LogBuffer.machine_status(self, machine: MachineId) -> MachineStatus {
   account = @shares.machines[machine]
   sender = @senders[machine]
   sent = sender.chain.sent
@@ -45,17 +45,17 @@ pub fn Log.machine_status(self, machine: MachineId) -> MachineStatus {
   }
 }
 
-pub fn Log.department_status(self, department: DepartmentId) -> DepartmentStatus {
+pub fn LogBuffer.department_status(self, department: DepartmentId) -> DepartmentStatus {
   account = @shares.departments[department]
   DepartmentStatus { share: account.share, promised: account.promised, held: account.held }
 }
 
 // Returns all that's left of a machine's messages, oldest first, after a Loss if it has lost any.
-pub fn Log.history(self, machine: MachineId) -> Entries { @timeline_of([machine]) }
+pub fn LogBuffer.history(self, machine: MachineId) -> Entries { @timeline_of([machine]) }
 
 // Returns a machine's newest `count` messages, oldest first. If any of those are lost, it begins
 // with a Loss.
-pub fn Log.recent(self, machine: MachineId, count: Size) -> Entries {
+pub fn LogBuffer.recent(self, machine: MachineId, count: Size) -> Entries {
   skipped = @senders[machine].chain.sent.messages - count
   @entries([machine], tally => tally.messages <= skipped)
 }
@@ -63,28 +63,28 @@ pub fn Log.recent(self, machine: MachineId, count: Size) -> Entries {
 // Merges every machine's history in the order of arrival, with each Loss in the place of the last
 // message that it stands for. To follow the log, pass the `last_arrival` of the previous read as
 // `after`. A Loss is then shown only if a message that came after that is lost.
-pub fn Log.timeline(self, after: Size = 0) -> Entries { @timeline_of(@names.values(), after) }
+pub fn LogBuffer.timeline(self, after: Size = 0) -> Entries { @timeline_of(@names.values(), after) }
 
 // Returns the part of the timeline that belongs to these machines.
-pub fn Log.timeline_of(self, machines: [MachineId], after: Size = 0) -> Entries {
+pub fn LogBuffer.timeline_of(self, machines: [MachineId], after: Size = 0) -> Entries {
   from self
 
   @entries(Set.of(machines).keys(), tally => tally.last_arrival <= after)
 }
 
-pub fn Log.machines_in(self, department: DepartmentId) -> [MachineId] {
+pub fn LogBuffer.machines_in(self, department: DepartmentId) -> [MachineId] {
   @shares.departments[department].machines
 }
 
 // Copies out one entry at a time. It borrows the log, so no message can be overwritten meanwhile.
-pub type Entries { log: read Log, readers: List<Reader>, turns: Heap<Turn> }
+pub type Entries { log: read LogBuffer, readers: List<Reader>, turns: Heap<Turn> }
 
 // A reader that has an entry left, and that entry's arrival number.
 type Turn { arrival: Size, reader: Size }
 
 fn is_earlier(a: Turn, b: Turn) -> Bool { a.arrival < b.arrival }
 
-fn Log.entries(self, machines: [MachineId], is_old: fn(Tally) -> Bool) -> Entries {
+fn LogBuffer.entries(self, machines: [MachineId], is_old: fn(Tally) -> Bool) -> Entries {
   from self
 
   var readers = List<Reader>(), turns = List<Turn>()
@@ -120,13 +120,13 @@ pub Entries is Iterator {
 type Reader { machine: MachineId, cursor: Cursor, owes_loss: Bool }
 
 // Returns none if there are no more entries.
-fn Reader.next_arrival(self, log: Log) -> Size? {
+fn Reader.next_arrival(self, log: LogBuffer) -> Size? {
   if @owes_loss { return @cursor.passed.last_arrival }
   if log.senders[@machine].chain.is_at_end(@cursor) { return none }
   log.pool.next_arrival(@cursor)
 }
 
-fn Reader.read_entry(edit self, log: Log) -> Entry {
+fn Reader.read_entry(edit self, log: LogBuffer) -> Entry {
   if @owes_loss {
     @owes_loss = false
     lost = @cursor.passed

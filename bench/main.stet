@@ -1,5 +1,5 @@
 // Times adding to a full pool of 256 MiB, and reading it back, with more and more senders.
-import fairlog { Log, MachineId }
+import fairlog { LogBuffer, MachineId }
 import random
 
 const chunk_count = 1 << 19
@@ -10,8 +10,8 @@ const timed_messages = 10_000_000
 data Send { machine: MachineId, size: u8 }
 
 // Half of each department's share is promised to its machines, and the rest is there to borrow.
-fn campus(machine_count: Size) -> (Log, List<MachineId>) {
-  var log = Log.new(chunk_count), machines = List<MachineId>()
+fn campus(machine_count: Size) -> (LogBuffer, List<MachineId>) {
+  var log = LogBuffer.new(chunk_count), machines = List<MachineId>()
   for _ in 0..department_count {
     department = log.add_department(chunk_count / department_count)
     for _ in 0..machine_count / department_count {
@@ -34,7 +34,7 @@ fn traffic(machines: [MachineId], noise: F64) -> List<Send> {
   sends
 }
 
-fn send_all(edit log: Log, sends: [Send]) {
+fn send_all(edit log: LogBuffer, sends: [Send]) {
   text = [u8('x'); 255]
   time = Clock.now()
   for send in sends { log.add(send.machine, time, text[..send.size]) }

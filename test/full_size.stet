@@ -1,6 +1,6 @@
 // A whole university: 10,000 machines in 100 departments share 64 MiB, while one printer sends
 // several times that much.
-import fairlog { Log, MachineId }
+import fairlog { LogBuffer, MachineId }
 import random
 
 const chunk_count = 1 << 17
@@ -21,7 +21,7 @@ fn check(holds: Bool, rule: Str) {
 }
 
 fn main() {
-  var log = Log.new(chunk_count), machines = List<MachineId>()
+  var log = LogBuffer.new(chunk_count), machines = List<MachineId>()
   for _ in 0..department_count {
     department = log.add_department(chunk_count / department_count)
     for _ in 0..machines_in_department {

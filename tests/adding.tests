@@ -1,4 +1,4 @@
-import fairlog { Amount, Entry, Log, Loss, MachineStatus, Message, NameTaken, NoRoom }
+import fairlog { Amount, Entry, LogBuffer, Loss, MachineStatus, Message, NameTaken, NoRoom }
 import ./helpers { lines, numbers, send, small_log }
 
 test "a machine is found by its name, which no other can have" {
@@ -13,7 +13,7 @@ test "a machine is found by its name, which no other can have" {
 }
 
 test "a history has the loss, and then the newest messages" {
-  var log = Log.new(2, 50)
+  var log = LogBuffer.new(2, 50)
   library = log.add_department(2)
   machine = log.add_machine(library, "printer", 2)
 

@@ -1,24 +1,24 @@
-import fairlog { Entries, Log, MachineId }
+import fairlog { Entries, LogBuffer, MachineId }
 
 // With its overhead, a text of this size fills one chunk of `small_log`.
 pub const chunk_of_text = 30
 
-pub fn small_log(chunk_count: Int) -> Log { Log.new(chunk_count, chunk_of_text + 20) }
+pub fn small_log(chunk_count: Int) -> LogBuffer { LogBuffer.new(chunk_count, chunk_of_text + 20) }
 
 // Sends messages that each fill one chunk of `small_log`.
-pub fn send(edit log: Log, machine: MachineId, count: Size) {
+pub fn send(edit log: LogBuffer, machine: MachineId, count: Size) {
   for _ in 0..count { log.add(machine, Moment.epoch(), "x".repeat(chunk_of_text)) }
 }
 
 // Returns the numbers of the messages that a machine still has.
-pub fn numbers(log: Log, machine: MachineId) -> List<Int> {
+pub fn numbers(log: LogBuffer, machine: MachineId) -> List<Int> {
   log.history(machine).filter_map(entry => {
     if entry is :message(message) { message.number } else { none }
   })
 }
 
 // Shows a message as its text, and a loss as in "printer lost 3".
-pub fn lines(log: Log, entries: Entries) -> List<Text> {
+pub fn lines(log: LogBuffer, entries: Entries) -> List<Text> {
   (copy entries).map(entry => match entry {
     :message(message) => message.text.utf8_lossy().trim()
     :loss(loss) => "{log.name_of(loss.machine)} lost {loss.lost.messages}"

@@ -1,5 +1,5 @@
 // Long random runs on small pools, with a few machines that compete for them.
-import fairlog { Amount, DepartmentId, Entry, Log, Loss, MachineId, Message }
+import fairlog { Amount, DepartmentId, Entry, LogBuffer, Loss, MachineId, Message }
 import random { Rng }
 import ./model { PlainLog, PlainMachine }
 
@@ -7,7 +7,7 @@ const steps_in_a_run = 150
 
 // A log and its plain version, which are given the same calls.
 type Pair {
-  log: Log,
+  log: LogBuffer,
   plain: PlainLog,
   departments: List<DepartmentId> = [],
   machines: List<MachineId> = [],
@@ -19,7 +19,7 @@ fn Pair.random(edit rng: Rng) -> Pair {
   chunk_count = rng.between(1, 40)
   chunk_size = [1, 7, 20, 21, 48, 64, 150][rng.below(7)]
   var pair = Pair {
-    log: Log.new(chunk_count, chunk_size),
+    log: LogBuffer.new(chunk_count, chunk_size),
     plain: PlainLog { chunk_count, chunk_size },
   }
 

@@ -1,8 +1,8 @@
-import fairlog { Log, MachineId }
+import fairlog { LogBuffer, MachineId }
 import ./helpers { chunk_of_text, lines, small_log }
 
 // Each text is padded to fill a chunk.
-fn say(edit log: Log, machine: MachineId, texts: [Str], time: Moment = Moment.epoch()) {
+fn say(edit log: LogBuffer, machine: MachineId, texts: [Str], time: Moment = Moment.epoch()) {
   for text in texts { log.add(machine, time, text.pad_end(chunk_of_text)) }
 }
 
