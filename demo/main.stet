@@ -1,0 +1,45 @@
+// A morning on a small campus, where the library's printer starts to report a jam without end.
+import fairlog { Entry, LogBuffer, MachineId }
+
+fn print_entry(log: LogBuffer, entry: Entry) {
+  (machine, time, line) = match entry {
+    :message(message) => (message.machine, message.time, message.text.utf8_lossy())
+    :loss(loss) => (loss.machine, loss.time, "[{loss.lost.messages} messages lost up to here]")
+  }
+
+  Console.print("{time}  {log.name_of(machine).pad_end(8)} {line}")
+}
+
+fn print_status(log: LogBuffer, machine: MachineId) {
+  status = log.machine_status(machine)
+  space = "holds {status.held} chunks with a share of {status.share}"
+  counts = "kept {status.kept.messages}, lost {status.lost.messages}"
+  Console.print("{log.name_of(machine).pad_end(8)} {space}: {counts}")
+}
+
+fn main() {
+  // The pool is tiny, so that all of it fits on the screen.
+  var log = LogBuffer.new(chunk_count: 8, chunk_size: 64)
+  library = log.add_department(share: 4)
+  physics = log.add_department(share: 4)
+  printer = log.add_machine(library, "printer", share: 1)
+  desk = log.add_machine(library, "desk", share: 2)
+  cluster = log.add_machine(physics, "cluster", share: 4)
+
+  start = Moment.from_seconds(1_799_312_400)
+  log.add(desk, start, "ann logged in")
+  log.add(cluster, start + 1s, "job 17 started")
+  for n in 1..=10_000 { log.add(printer, start + 1s + 10ms * n, "paper jam {n}") }
+
+  Console.print("The printer has borrowed all the idle space:")
+  for machine in [printer, desk, cluster] { print_status(log, machine) }
+
+  log.add(cluster, start + 2m, "job 17 ran out of memory on node 4, and will be tried again")
+  log.add(desk, start + 3m, "ann logged out")
+
+  Console.print("\nThe others take back what they need:")
+  for machine in [printer, desk, cluster] { print_status(log, machine) }
+
+  Console.print("\nThe timeline:")
+  for entry in log.timeline() { print_entry(log, entry) }
+}

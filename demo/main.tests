@@ -1,0 +1,12 @@
+import system { FakeLog, FakeStdout }
+
+test "the demo shows the printer's loss, and all that the others sent" {
+  var stdout = FakeStdout.new()
+  code = with Console = edit stdout, Log = FakeLog.new() { main() }
+  expect code == 0
+
+  output = stdout.out.utf8_lossy()
+  expect output.contains("printer  [9994 messages lost up to here]")
+  expect output.contains("desk     holds 2 chunks with a share of 2: kept 2, lost 0")
+  expect output.contains("cluster  holds 2 chunks with a share of 4: kept 2, lost 0")
+}
