@@ -12,3 +12,13 @@
 4. Every message that was accepted is either still there or counted as lost, and so is every byte. A reader is shown each loss.
 5. A message that fits in its sender's share is always accepted, and a refused message costs nobody any history.
 6. The shares never promise more than the pool has, and nothing is overwritten while there are enough free chunks.
+
+## Other rules
+- A sender is judged as if it already held the chunks that it's asking for. If two others are equally far over, the one that was added first pays.
+- A department may take back its idle share for any of its machines, even a noisy one.
+- A message that's larger than its sender's share is accepted if it would fit once the sender had given up all else, and everyone further over had been cut back to the sender's level.
+- A refused message gets no number and no mark in the timeline. It shows only in its machine's status.
+- A Loss has its machine's totals from the start, even in a read that passes `after`.
+- A message's time is only stored. It never affects the order, or what's dropped.
+- A share may be 0, and such a machine only borrows. Machines and departments can't be removed.
+- A text has to be under 4 GiB. The number of chunks and their size each have to be under 2^30.
