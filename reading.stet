@@ -34,7 +34,7 @@ pub fn LogBuffer.machine_status(self, machine: MachineId) -> MachineStatus {
   account = @shares.machines[machine]
   sender = @senders[machine]
   sent = sender.chain.sent
-  lost = sender.chain.oldest.passed
+  lost = sender.chain.lost
   MachineStatus {
     department: account.department,
     share: account.share,
@@ -57,7 +57,7 @@ pub fn LogBuffer.history(self, machine: MachineId) -> Entries { @timeline_of([ma
 // with a Loss.
 pub fn LogBuffer.recent(self, machine: MachineId, count: Size) -> Entries {
   skipped = @senders[machine].chain.sent.messages - count
-  @entries([machine], tally => tally.messages <= skipped)
+  @entries([machine], (number, _) => number <= skipped)
 }
 
 // Merges every machine's history in the order of arrival, with each Loss in the place of the last
@@ -69,7 +69,7 @@ pub fn LogBuffer.timeline(self, after: Size = 0) -> Entries { @timeline_of(@name
 pub fn LogBuffer.timeline_of(self, machines: [MachineId], after: Size = 0) -> Entries {
   from self
 
-  @entries(Set.of(machines).keys(), tally => tally.last_arrival <= after)
+  @entries(Set.of(machines).keys(), (_, arrival) => arrival <= after)
 }
 
 pub fn LogBuffer.machines_in(self, department: DepartmentId) -> [MachineId] {
@@ -84,14 +84,14 @@ type Turn { arrival: Size, reader: Size }
 
 fn is_earlier(a: Turn, b: Turn) -> Bool { a.arrival < b.arrival }
 
-fn LogBuffer.entries(self, machines: [MachineId], is_old: fn(Tally) -> Bool) -> Entries {
+fn LogBuffer.entries(self, machines: [MachineId], is_old: fn(Size, Size) -> Bool) -> Entries {
   from self
 
   var readers = List<Reader>(), turns = List<Turn>()
   for machine in machines {
     chain = @senders[machine].chain
-    lost = chain.oldest.passed
-    owes_loss = lost.messages > 0 and not is_old(lost)
+    lost = chain.lost
+    owes_loss = lost.messages > 0 and not is_old(lost.messages, lost.last_arrival)
     reader = Reader { machine, cursor: @pool.seek(chain, is_old), owes_loss }
     arrival = reader.next_arrival(self) else continue
     turns.push(Turn { arrival, reader: readers.size })
@@ -121,15 +121,16 @@ type Reader { machine: MachineId, cursor: Cursor, owes_loss: Bool }
 
 // Returns none if there are no more entries.
 fn Reader.next_arrival(self, log: LogBuffer) -> Size? {
-  if @owes_loss { return @cursor.passed.last_arrival }
-  if log.senders[@machine].chain.is_at_end(@cursor) { return none }
-  log.pool.next_arrival(@cursor)
+  chain = log.senders[@machine].chain
+  if @owes_loss { return chain.lost.last_arrival }
+  if chain.is_at_end(@cursor) { return none }
+  log.pool.header_at(@cursor.place).arrival
 }
 
 fn Reader.read_entry(edit self, log: LogBuffer) -> Entry {
   if @owes_loss {
     @owes_loss = false
-    lost = @cursor.passed
+    lost = log.senders[@machine].chain.lost
     return :loss(Loss {
       machine: @machine,
       lost: amount_of(lost),
@@ -138,12 +139,14 @@ fn Reader.read_entry(edit self, log: LogBuffer) -> Entry {
     })
   }
 
-  text = log.pool.read_next(edit @cursor)
+  header = log.pool.header_at(@cursor.place)
+  text = log.pool.text_at(@cursor.place, header.text_size)
+  @cursor = log.pool.skip(@cursor, header.text_size)
   :message(Message {
     machine: @machine,
-    number: @cursor.passed.messages,
-    arrival: @cursor.passed.last_arrival,
-    time: @cursor.passed.last_time,
+    number: @cursor.passed,
+    arrival: header.arrival,
+    time: header.time,
     text,
   })
 }

@@ -31,12 +31,19 @@ fn Tally.count(edit self, arrival: Size, time: Moment, text_size: Size) {
   @last_time = time
 }
 
-// `through` is the chain's tally up to the last message that starts in this chunk, so dropping or
-// skipping a chunk never reads its bytes. It isn't kept up to date while the chunk is the tail.
-type Chunk { next: u32, through: Tally }
+pub data Header { text_size: Size, arrival: Size, time: Moment }
 
-// A place between two messages of a chain. After the newest, only `passed` means anything.
-pub type Cursor { chunk: u32, offset: u32, pub readonly passed: Tally }
+// Where a byte is in the pool.
+pub type Place { chunk: u32, offset: u32 }
+
+// `starts` counts the messages that start in this chunk, and `last_start` is the offset of the last
+// of them. So dropping or skipping a chunk reads only one header. `starts` is 0 until it's final,
+// which is when one of those messages reaches the end of the chunk.
+type Link { previous: u32, next: u32, starts: u32 = 0, last_start: u32 = 0 }
+
+// A place between two messages of a chain, and the number of messages before it. After the newest,
+// only `passed` means anything.
+pub data Cursor { place: Place, passed: Size }
 
 pub type Chain {
   tail: u32 = 0,
@@ -44,15 +51,19 @@ pub type Chain {
   // The bytes that are unused at the end of the tail. It's 0 if the chain has no chunks.
   room: u32 = 0,
   pub readonly sent: Tally = Tally {},
+
+  // The number of messages that are lost, or counted in a link's `starts`.
+  linked: Size = 0,
   pub readonly chunk_count: Size = 0,
 
-  // This is just before the oldest message that's left, so all that it has passed is lost.
-  pub readonly oldest: Cursor = Cursor { chunk: 0, offset: 0, passed: Tally {} },
+  // Where the oldest message that's left starts.
+  oldest: Place = Place { chunk: 0, offset: 0 },
+  pub readonly lost: Tally = Tally {},
 }
 
 pub type Pool {
   bytes: List<u8>,
-  chunks: List<Chunk>,
+  links: List<Link>,
   first_free: u32,
   pub readonly free_count: Size,
   pub readonly chunk_size: ChunkSize,
@@ -60,12 +71,14 @@ pub type Pool {
 
 pub fn Chain.new() -> Chain { Chain {} }
 
-pub fn Chain.is_at_end(self, cursor: Cursor) -> Bool { cursor.passed.messages == @sent.messages }
+pub fn Chain.start(self) -> Cursor { Cursor { place: @oldest, passed: @lost.messages } }
+
+pub fn Chain.is_at_end(self, cursor: Cursor) -> Bool { cursor.passed == @sent.messages }
 
 pub fn Pool.new(chunk_count: ChunkCount, chunk_size: ChunkSize) -> Pool {
   Pool {
     bytes: List.filled(chunk_count * chunk_size, u8(0)),
-    chunks: List.filled_by(chunk_count, i => Chunk { next: u32(i + 1), through: Tally {} }),
+    links: List.filled_by(chunk_count, i => Link { previous: 0, next: u32(i + 1) }),
     first_free: 0,
     free_count: chunk_count,
     chunk_size,
@@ -107,7 +120,9 @@ pub fn Pool.append(edit self, edit chain: Chain, arrival: Size, time: Moment, te
 
   // This message reaches the end of the tail, so it's the last to start there.
   chain.sent.count(arrival, time, text.size)
-  @chunks[chain.tail].through = chain.sent
+  @links[chain.tail].starts = u32(chain.sent.messages - chain.linked)
+  @links[chain.tail].last_start = u32(@chunk_size - chain.room)
+  chain.linked = chain.sent.messages
   var header = [u8(0); header_size]
   store_header(edit header, text.size, arrival, time)
   @write(edit chain, header)
@@ -120,18 +135,39 @@ pub fn Pool.drop_oldest(edit self, edit chain: Chain) {
   require chain.chunk_count > 0
 
   var chunk = chain.oldest.chunk
-  chain.oldest = @skip_chunk(chain, chain.oldest)
-  is_emptied = chain.is_at_end(chain.oldest)
-  if is_emptied { chain.room = 0 }
+  if chunk == chain.tail {
+    chain.lost = chain.sent
+  } else {
+    link = @links[chunk]
+    last = Place { chunk, offset: link.last_start }
+    header = @header_at(last)
+    earlier_bytes = Int(last.offset) - chain.oldest.offset - (Int(link.starts) - 1) * header_size
+    chain.lost = Tally {
+      messages: chain.lost.messages + link.starts,
+      bytes: chain.lost.bytes + earlier_bytes + header.text_size,
+      last_arrival: header.arrival,
+      last_time: header.time,
+    }
+
+    chain.oldest = @advance(last, header_size + header.text_size)
+  }
+
+  is_emptied = chain.lost.messages == chain.sent.messages
+  if is_emptied {
+    chain.room = 0
+    chain.linked = chain.sent.messages
+  }
 
   // Whoever pays once is likely to pay again soon, and its oldest chunk has long left the cache.
-  @chunks.prefetch(chain.oldest.chunk)
-  @bytes.prefetch(Int(chain.oldest.chunk) * @chunk_size)
+  @links.prefetch(chain.oldest.chunk)
+  for line in 0..512 by 64 {
+    @bytes.prefetch(Int(chain.oldest.chunk) * @chunk_size + line)
+  }
 
   while chain.chunk_count > 0 and (is_emptied or chunk != chain.oldest.chunk) {
     decreases chain.chunk_count
 
-    next = replace(edit @chunks[chunk].next, @first_free)
+    next = replace(edit @links[chunk].next, @first_free)
     @first_free = chunk
     @free_count += 1
     chain.chunk_count -= 1
@@ -139,65 +175,81 @@ pub fn Pool.drop_oldest(edit self, edit chain: Chain) {
   }
 }
 
-// Returns the text of the next message, and moves past it. Its number, arrival and time are then
-// the last in `cursor.passed`. The cursor can't be at the end.
-pub fn Pool.read_next(self, edit cursor: Cursor) -> List<u8> {
-  var text = List.filled(@read_header(edit cursor), u8(0))
-  @read(edit cursor, edit text)
+pub inline fn Pool.header_at(self, place: Place) -> Header {
+  if place.offset + header_size <= @chunk_size {
+    at = @position_of(place)
+    return load_header(@bytes[at..at + header_size])
+  }
+
+  var header = [u8(0); header_size]
+  @read(place, edit header)
+  load_header(header)
+}
+
+// Returns the text of the message that starts at this place.
+pub inline fn Pool.text_at(self, place: Place, size: Size) -> List<u8> {
+  if place.offset + header_size + size <= @chunk_size {
+    at = @position_of(place) + header_size
+    return copy @bytes[at..at + size]
+  }
+
+  var text = List.filled(size, u8(0))
+  @read(@advance(place, header_size), edit text)
   text
 }
 
-// Returns the arrival number of the next message. The cursor can't be at the end.
-pub fn Pool.next_arrival(self, cursor: Cursor) -> Size {
-  var ahead = copy cursor
-  _ = @read_header(edit ahead)
-  ahead.passed.last_arrival
+// Moves a cursor past its next message, whose text has this size.
+pub fn Pool.skip(self, cursor: Cursor, text_size: Size) -> Cursor {
+  Cursor { place: @advance(cursor.place, header_size + text_size), passed: cursor.passed + 1 }
 }
 
-// Returns a cursor that's past the chain's old messages. `is_old` is given the tally up to a
-// message, and has to be false for every message after the first that isn't old.
-pub fn Pool.seek(self, chain: Chain, is_old: fn(Tally) -> Bool) -> Cursor {
-  // A reader that's following the log finds that most chains have nothing new.
-  if is_old(chain.sent) { return Cursor { ..chain.oldest, passed: chain.sent } }
-
-  var cursor = chain.oldest
-  while not chain.is_at_end(cursor) {
-    skipped = @skip_chunk(chain, cursor)
-    if not is_old(skipped.passed) { break }
-    cursor = skipped
+// Returns a cursor that's past the chain's old messages. `is_old` is given a message's number and
+// arrival, and has to be false for every message after the first that isn't old.
+pub fn Pool.seek(self, chain: Chain, is_old: fn(Size, Size) -> Bool) -> Cursor {
+  if is_old(chain.sent.messages, chain.sent.last_arrival) {
+    return Cursor { place: chain.oldest, passed: chain.sent.messages }
   }
 
+  var cursor = chain.start()
   while not chain.is_at_end(cursor) {
-    var skipped = cursor
-    text_size = @read_header(edit skipped)
-    if not is_old(skipped.passed) { break }
-    @advance(edit skipped, text_size)
-    cursor = skipped
+    header = @header_at(cursor.place)
+    if not is_old(cursor.passed + 1, header.arrival) { break }
+    is_first = cursor.passed == chain.lost.messages
+    cursor = @skip(cursor, header.text_size)
+    if is_first { cursor = @past_old_chunks(chain, is_old) else cursor }
   }
 
   cursor
 }
 
-// Returns a cursor that's past every message that starts in this cursor's chunk.
-fn Pool.skip_chunk(self, chain: Chain, cursor: Cursor) -> Cursor {
-  if cursor.chunk == chain.tail { return Cursor { ..cursor, passed: chain.sent } }
+// Returns a cursor that's past the last chunk in which only old messages start, if there's one.
+// It searches from the newest, so it visits only what the reader has asked for.
+fn Pool.past_old_chunks(self, chain: Chain, is_old: fn(Size, Size) -> Bool) -> Cursor? {
+  var chunk = chain.tail, number = chain.linked
+  for _ in 0..chain.chunk_count {
+    link = @links[chunk]
+    if link.starts > 0 {
+      place = Place { chunk, offset: link.last_start }
+      header = @header_at(place)
+      if is_old(number, header.arrival) {
+        return @skip(Cursor { place, passed: number - 1 }, header.text_size)
+      }
 
-  through = @chunks[cursor.chunk].through
-  headers = (through.messages - cursor.passed.messages) * header_size
-  var skipped = Cursor { ..cursor, passed: through }
-  @advance(edit skipped, headers + through.bytes - cursor.passed.bytes)
-  skipped
+      number -= link.starts
+    }
+
+    chunk = link.previous
+  }
+
+  none
 }
 
-// Counts the next message as passed, moves to its text, and returns the size of that.
-fn Pool.read_header(self, edit cursor: Cursor) -> Size {
-  var header = [u8(0); header_size]
-  @read(edit cursor, edit header)
-  text_size = header.load_le32(0)
+inline fn load_header(header: [u8]) -> Header {
+  require header.size == header_size
+
   time =
     Moment.checked_from_micros(Int.wrap(header.load_le64(12))) else panic("a header has a time")
-  cursor.passed.count(Size(header.load_le64(4)), time, text_size)
-  text_size
+  Header { text_size: header.load_le32(0), arrival: Size(header.load_le64(4)), time }
 }
 
 fn store_header(edit header: [u8], text_size: Size, arrival: Size, time: Moment) {
@@ -208,28 +260,30 @@ fn store_header(edit header: [u8], text_size: Size, arrival: Size, time: Moment)
   header.store_le64(12, u64.wrap(time.micros()))
 }
 
-fn Pool.read(self, edit cursor: Cursor, edit out: [u8]) {
-  var done = 0
+fn Pool.read(self, start: Place, edit out: [u8]) {
+  var done = 0, place = start
   while done < out.size {
-    size = min(out.size - done, @chunk_size - cursor.offset)
-    at = Int(cursor.chunk) * @chunk_size + cursor.offset
+    size = min(out.size - done, @chunk_size - place.offset)
+    at = @position_of(place)
     out[done..done + size].copy_from(@bytes[at..at + size])
-    @advance(edit cursor, size)
     done += size
+    place = Place { chunk: @links[place.chunk].next, offset: 0 }
   }
 }
 
-fn Pool.advance(self, edit cursor: Cursor, distance: Size) {
-  var offset = distance + cursor.offset
+fn Pool.advance(self, place: Place, distance: Size) -> Place {
+  var chunk = place.chunk, offset = distance + place.offset
   while offset >= @chunk_size {
     decreases offset
 
     offset -= @chunk_size
-    cursor.chunk = @chunks[cursor.chunk].next
+    chunk = @links[chunk].next
   }
 
-  cursor.offset = u32(offset)
+  Place { chunk, offset: u32(offset) }
 }
+
+fn Pool.position_of(self, place: Place) -> Int { Int(place.chunk) * @chunk_size + place.offset }
 
 fn Pool.write(edit self, edit chain: Chain, bytes: [u8]) {
   var done = 0
@@ -252,12 +306,13 @@ fn Pool.grow(edit self, edit chain: Chain) {
   require @free_count > 0
 
   chunk = @first_free
-  @first_free = @chunks[chunk].next
+  @first_free = @links[chunk].next
+  @links[chunk] = Link { previous: chain.tail, next: chunk }
   @free_count -= 1
   if chain.chunk_count == 0 {
-    chain.oldest = Cursor { ..chain.oldest, chunk, offset: 0 }
+    chain.oldest = Place { chunk, offset: 0 }
   } else {
-    @chunks[chain.tail].next = chunk
+    @links[chain.tail].next = chunk
   }
 
   chain.tail = chunk

@@ -1,6 +1,11 @@
 fn Pool.texts(self, chain: Chain) -> List<List<u8>> {
-  var cursor = chain.oldest, texts = List<List<u8>>()
-  while not chain.is_at_end(cursor) { texts.push(@read_next(edit cursor)) }
+  var cursor = chain.start(), texts = List<List<u8>>()
+  while not chain.is_at_end(cursor) {
+    size = @header_at(cursor.place).text_size
+    texts.push(@text_at(cursor.place, size))
+    cursor = @skip(cursor, size)
+  }
+
   texts
 }
 
@@ -9,7 +14,7 @@ fn Pool.linked_from(self, first: u32, count: Size) -> List<u32> {
   var found = List<u32>(), chunk = first
   for _ in 0..count {
     found.push(chunk)
-    chunk = @chunks[chunk].next
+    chunk = @links[chunk].next
   }
 
   found
@@ -25,13 +30,13 @@ test "dropping a chunk drops the messages that start in it, and no others" {
 
   pool.drop_oldest(edit chain)
   expect pool.texts(chain).map(text => text.utf8_lossy()) == ["third", "final"]
-  expect chain.oldest.passed
+  expect chain.lost
     == Tally { messages: 2, bytes: 70, last_arrival: 2, last_time: Moment.from_seconds(1) }
   expect chain.chunk_count == 2 and pool.free_count == 2
 
   // The last chunk has only the end of a message, so it goes too.
   pool.drop_oldest(edit chain)
-  expect chain.oldest.passed == chain.sent
+  expect chain.lost == chain.sent
   expect chain.chunk_count == 0 and pool.free_count == 4
 }
 
@@ -43,14 +48,31 @@ test "a message reads back the same wherever the chunks end" {
     pool.append(edit chain, arrival, Moment.from_seconds(-arrival), text)
   }
 
-  var cursor = copy chain.oldest
+  var cursor = chain.start()
   for arrival in 1..=3 {
-    expect pool.read_next(edit cursor) == List.filled_by(size, i => u8(arrival * 50 + i))
-    expect cursor.passed.last_arrival == arrival
-    expect cursor.passed.last_time == Moment.from_seconds(-arrival)
+    expect pool.text_at(cursor.place, size) == List.filled_by(size, i => u8(arrival * 50 + i))
+    expect pool.header_at(cursor.place)
+      == Header { text_size: size, arrival, time: Moment.from_seconds(-arrival) }
+    cursor = pool.skip(cursor, size)
   }
 
-  expect cursor.passed == chain.sent
+  expect chain.is_at_end(cursor)
+  expect chain.sent
+    == Tally { messages: 3, bytes: 3 * size, last_arrival: 3, last_time: Moment.from_seconds(-3) }
+}
+
+test "a seek stops at the first new message, wherever the chunks end" {
+  var pool = Pool.new(400, each(1, 20, 21, 40, 63, 100, 1000)), chain = Chain.new()
+  for number, size in [0, 0, 1, 20, 130, 0, 3, 43, 0] {
+    pool.append(edit chain, 10 * (number + 1), Moment.epoch(), "x".repeat(size))
+  }
+
+  if each(false, true) { pool.drop_oldest(edit chain) }
+  old_count = each(0..=9)
+  cursor = pool.seek(chain, (number, _) => number <= old_count)
+  expect pool.seek(chain, (_, arrival) => arrival <= 10 * old_count + 5) == cursor
+  expect cursor.passed == max(old_count, chain.lost.messages)
+  expect chain.is_at_end(cursor) or pool.header_at(cursor.place).arrival == 10 * (cursor.passed + 1)
 }
 
 type Sender = Int where 0 <= it < 3
@@ -77,7 +99,7 @@ test "chains never share or leak a chunk" (chunk_size: SmallChunk, steps: List<S
     var chunks = pool.linked_from(pool.first_free, pool.free_count)
     for sender, chain in chains {
       chunks.extend(pool.linked_from(chain.oldest.chunk, chain.chunk_count))
-      expect pool.texts(chain) == sent[sender][chain.oldest.passed.messages..]
+      expect pool.texts(chain) == sent[sender][chain.lost.messages..]
     }
 
     expect chunks.sorted() == List.filled_by(chunk_count, chunk => u32(chunk))
