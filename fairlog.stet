@@ -8,7 +8,8 @@ pub module
 
 part reading
 
-import ./src/chains { Chain, Cursor, Pool, Tally }
+import ./src/chains { Chain, Cursor, Header, Place, Pool, Tally }
+import ./src/journal { Journal, Record }
 import ./src/shares { Shares }
 
 pub type ChunkCount = chains.ChunkCount
@@ -44,6 +45,7 @@ type Sender { chain: Chain = Chain.new(), refused: Amount = Amount {} }
 pub type LogBuffer {
   pool: Pool,
   shares: Shares,
+  journal: Journal,
   senders: SideTable<MachineId, Sender> = SideTable.new(),
 
   // The machines' names, in the order of their ids.
@@ -56,7 +58,11 @@ pub type LogBuffer {
 
 // Allocates the whole pool.
 pub fn LogBuffer.new(chunk_count: ChunkCount, chunk_size: ChunkSize = 512) -> LogBuffer {
-  LogBuffer { pool: Pool.new(chunk_count, chunk_size), shares: Shares.new(chunk_count) }
+  LogBuffer {
+    pool: Pool.new(chunk_count, chunk_size),
+    shares: Shares.new(chunk_count),
+    journal: Journal.new(chunk_count),
+  }
 }
 
 pub fn LogBuffer.add_department(edit self, share: Size) -> DepartmentId fails ShareTooLarge {
@@ -124,14 +130,25 @@ pub fn LogBuffer.add(edit self, machine: MachineId, time: Moment, text: [u8]) fa
   }
 
   arrival = @last_arrival + 1
-  if not @pool.append_in_tail(edit @senders[machine].chain, arrival, time, text) {
-    @make_room(machine, text.size)
-    edit chain = @senders[machine].chain
-    @pool.append(edit chain, arrival, time, text)
-    @shares.set_held(machine, chain.chunk_count)
-  }
-
+  in_tail = @pool.append_in_tail(edit @senders[machine].chain, arrival, time, text)
+  place = in_tail else @append_with_new_chunks(machine, arrival, time, text)
+  number = @senders[machine].chain.sent.messages
+  @journal.record(arrival) = Record { machine, number, place }
   @last_arrival = arrival
+}
+
+fn LogBuffer.append_with_new_chunks(
+  edit self,
+  machine: MachineId,
+  arrival: Size,
+  time: Moment,
+  text: [u8],
+) -> Place fails NoRoom {
+  @make_room(machine, text.size)
+  edit chain = @senders[machine].chain
+  place = @pool.append(edit chain, arrival, time, text)
+  @shares.set_held(machine, chain.chunk_count)
+  place
 }
 
 // Returns the size of the largest text that `add` accepts from this machine however full the pool

@@ -10,7 +10,7 @@ test "each failure says what was wrong" {
 
 test "the guaranteed size stops at the largest text that a header can describe" {
   // No message is added, so this doesn't need the memory that such a share would.
-  var log = LogBuffer { pool: Pool.new(1, 1024), shares: Shares.new(1 << 23) }
+  var log = LogBuffer { ..LogBuffer.new(1, 1024), shares: Shares.new(1 << 23) }
   machine = log.add_machine(log.add_department(1 << 23), "archive", 1 << 23)
   expect log.guaranteed_size(machine) == (1 << 32) - 1
   expect log.accepts(machine, (1 << 32) - 1) and not log.accepts(machine, 1 << 32)

@@ -63,7 +63,10 @@ pub fn LogBuffer.recent(self, machine: MachineId, count: Size) -> Entries {
 // Merges every machine's history in the order of arrival, with each Loss in the place of the last
 // message that it stands for. To follow the log, pass the `last_arrival` of the previous read as
 // `after`. A Loss is then shown only if a message that came after that is lost.
-pub fn LogBuffer.timeline(self, after: Size = 0) -> Entries { @timeline_of(@names.values(), after) }
+pub fn LogBuffer.timeline(self, after: Size = 0) -> Entries {
+  if @last_arrival - after > @journal.reach() { return @timeline_of(@names.values(), after) }
+  Entries { log: self, replayed: after, readers: [], turns: Heap() }
+}
 
 // Returns the part of the timeline that belongs to these machines.
 pub fn LogBuffer.timeline_of(self, machines: [MachineId], after: Size = 0) -> Entries {
@@ -77,7 +80,16 @@ pub fn LogBuffer.machines_in(self, department: DepartmentId) -> [MachineId] {
 }
 
 // Copies out one entry at a time. It borrows the log, so no message can be overwritten meanwhile.
-pub type Entries { log: read LogBuffer, readers: List<Reader>, turns: Heap<Turn> }
+//
+// The entries come either from replaying the end of the journal, or from merging readers.
+pub type Entries {
+  log: read LogBuffer,
+
+  // The arrival that the replay has reached. In a merge, it starts at the end.
+  replayed: Size,
+  readers: List<Reader>,
+  turns: Heap<Turn>,
+}
 
 // A reader that has an entry left, and that entry's arrival number.
 type Turn { arrival: Size, reader: Size }
@@ -98,22 +110,34 @@ fn LogBuffer.entries(self, machines: [MachineId], is_old: fn(Size, Size) -> Bool
     readers.push(reader)
   }
 
-  Entries { log: self, readers, turns: Heap.of(turns, is_earlier) }
+  Entries { log: self, replayed: @last_arrival, readers, turns: Heap.of(turns, is_earlier) }
 }
 
 pub Entries is Iterator {
   fn next(edit self) -> Entry? {
-    index = (try @turns.peek()).reader
-    edit reader = @readers[index]
-    entry = reader.read_entry(@log)
-    if reader.next_arrival(@log) is some(arrival) {
-      @turns.replace_first(Turn { arrival, reader: index }, is_earlier)
-    } else {
-      @turns.pop(is_earlier)
+    while @replayed < @log.last_arrival {
+      @replayed += 1
+      record = @log.journal.record(@replayed)
+      lost = @log.senders[record.machine].chain.lost.messages
+      if record.number > lost { return @log.message_at(record) }
+      if record.number == lost { return @log.loss_of(record.machine) }
     }
 
-    entry
+    @next_merged()
   }
+}
+
+fn Entries.next_merged(edit self) -> Entry? {
+  index = (try @turns.peek()).reader
+  edit reader = @readers[index]
+  entry = reader.read_entry(@log)
+  if reader.next_arrival(@log) is some(arrival) {
+    @turns.replace_first(Turn { arrival, reader: index }, is_earlier)
+  } else {
+    @turns.pop(is_earlier)
+  }
+
+  entry
 }
 
 // A place in one machine's history. If it owes a Loss, the cursor is at the oldest message.
@@ -130,25 +154,28 @@ fn Reader.next_arrival(self, log: LogBuffer) -> Size? {
 fn Reader.read_entry(edit self, log: LogBuffer) -> Entry {
   if @owes_loss {
     @owes_loss = false
-    lost = log.senders[@machine].chain.lost
-    return :loss(Loss {
-      machine: @machine,
-      lost: amount_of(lost),
-      arrival: lost.last_arrival,
-      time: lost.last_time,
-    })
+    return log.loss_of(@machine)
   }
 
-  header = log.pool.header_at(@cursor.place)
-  text = log.pool.text_at(@cursor.place, header.text_size)
-  @cursor = log.pool.skip(@cursor, header.text_size)
+  place = @cursor.place
+  @cursor = log.pool.skip(@cursor, log.pool.header_at(place).text_size)
+  log.message_at(Record { machine: @machine, number: @cursor.passed, place })
+}
+
+inline fn LogBuffer.message_at(self, record: Record) -> Entry {
+  header = @pool.header_at(record.place)
   :message(Message {
-    machine: @machine,
-    number: @cursor.passed,
+    machine: record.machine,
+    number: record.number,
     arrival: header.arrival,
     time: header.time,
-    text,
+    text: @pool.text_at(record.place, header.text_size),
   })
+}
+
+fn LogBuffer.loss_of(self, machine: MachineId) -> Entry {
+  lost = @senders[machine].chain.lost
+  :loss(Loss { machine, lost: amount_of(lost), arrival: lost.last_arrival, time: lost.last_time })
 }
 
 fn amount_of(tally: Tally) -> Amount { Amount { messages: tally.messages, bytes: tally.bytes } }

@@ -57,7 +57,7 @@ pub type Chain {
   pub readonly chunk_count: Size = 0,
 
   // Where the oldest message that's left starts.
-  oldest: Place = Place { chunk: 0, offset: 0 },
+  oldest: Place = Place.first(),
   pub readonly lost: Tally = Tally {},
 }
 
@@ -68,6 +68,8 @@ pub type Pool {
   pub readonly free_count: Size,
   pub readonly chunk_size: ChunkSize,
 }
+
+pub fn Place.first() -> Place { Place { chunk: 0, offset: 0 } }
 
 pub fn Chain.new() -> Chain { Chain {} }
 
@@ -91,42 +93,51 @@ pub fn Pool.chunks_needed(self, chain: Chain, text_size: Size) -> Size {
   if missing <= 0 { 0 } else if missing <= @chunk_size { 1 } else { missing.ceil_div(@chunk_size) }
 }
 
-// Appends a message if it leaves room in the chain's last chunk, as most do, and says whether it
-// did.
+// Appends a message if it leaves room in the chain's last chunk, as most do, and returns where it
+// starts.
 pub inline fn Pool.append_in_tail(
   edit self,
   edit chain: Chain,
   arrival: Size,
   time: Moment,
   text: [u8],
-) -> Bool {
+) -> Place? {
   stored_size = header_size + text.size
-  if stored_size >= chain.room { return false }
+  if stored_size >= chain.room { return none }
 
+  place = @end_of(chain)
   chain.sent.count(arrival, time, text.size)
-  at = @write_position(chain)
+  at = @position_of(place)
   store_header(edit @bytes[at..at + header_size], text.size, arrival, time)
   @bytes[at + header_size..at + stored_size].copy_from(text)
   chain.room -= u32(stored_size)
-  true
+  place
 }
 
-// Appends any message, and takes the free chunks that it needs.
-pub fn Pool.append(edit self, edit chain: Chain, arrival: Size, time: Moment, text: [u8]) {
+// Appends any message, takes the free chunks that it needs, and returns where it starts.
+pub fn Pool.append(
+  edit self,
+  edit chain: Chain,
+  arrival: Size,
+  time: Moment,
+  text: [u8],
+) -> ignorable Place {
   require text.size <= max_text_size, @chunks_needed(chain, text.size) <= @free_count
 
   if chain.room == 0 { @grow(edit chain) }
-  if @append_in_tail(edit chain, arrival, time, text) { return }
+  if @append_in_tail(edit chain, arrival, time, text) is some(place) { return place }
 
   // This message reaches the end of the tail, so it's the last to start there.
+  place = @end_of(chain)
   chain.sent.count(arrival, time, text.size)
   @links[chain.tail].starts = u32(chain.sent.messages - chain.linked)
-  @links[chain.tail].last_start = u32(@chunk_size - chain.room)
+  @links[chain.tail].last_start = place.offset
   chain.linked = chain.sent.messages
   var header = [u8(0); header_size]
   store_header(edit header, text.size, arrival, time)
   @write(edit chain, header)
   @write(edit chain, text)
+  place
 }
 
 // Drops the messages that start in the chain's oldest chunk, and frees each chunk that no other
@@ -290,15 +301,15 @@ fn Pool.write(edit self, edit chain: Chain, bytes: [u8]) {
   while done < bytes.size {
     if chain.room == 0 { @grow(edit chain) }
     size = min(bytes.size - done, Int(chain.room))
-    at = @write_position(chain)
+    at = @position_of(@end_of(chain))
     @bytes[at..at + size].copy_from(bytes[done..done + size])
     chain.room -= u32(size)
     done += size
   }
 }
 
-fn Pool.write_position(self, chain: Chain) -> Int {
-  (Int(chain.tail) + 1) * @chunk_size - chain.room
+fn Pool.end_of(self, chain: Chain) -> Place {
+  Place { chunk: chain.tail, offset: u32(@chunk_size - chain.room) }
 }
 
 // Moves a free chunk to the end of the chain.

@@ -54,6 +54,24 @@ test "a reader that follows the log is told of a loss only if it missed somethin
   expect lines(log, log.timeline(after: seen)) == ["printer lost 3", "jam 4", "jam 5"]
 }
 
+test "a reader gets the same entries however far behind it is" {
+  // The printer overwrites even its latest messages, while the desk's stay.
+  var log = small_log(8)
+  library = log.add_department(8)
+  printer = log.add_machine(library, "printer", 1)
+  desk = log.add_machine(library, "desk", 7)
+  for n in 1..=7 {
+    say(edit log, desk, ["line {n}"])
+    say(edit log, printer, ["jam {n}a", "jam {n}b"])
+  }
+
+  after = each(0..=22)
+  kept =
+    List.filled_by(7, i => (3 * i + 1, "line {i + 1}")) + [(20, "printer lost 13"), (21, "jam 7b")]
+  expect lines(log, log.timeline(after))
+    == kept.filter(entry => entry.0 > after).map(entry => entry.1)
+}
+
 test "recent messages have a loss only if it cuts into them" {
   var log = small_log(2)
   printer = log.add_machine(log.add_department(2), "printer", 2)
