@@ -129,6 +129,10 @@ pub fn LogBuffer.add(edit self, machine: MachineId, time: Moment, text: [u8]) fa
     }
   }
 
+  // A quiet machine's records have left the cache, so they're all fetched at once.
+  @senders.items.prefetch(Int(machine))
+  @shares.machines.prefetch(Int(machine))
+
   arrival = @last_arrival + 1
   in_tail = @pool.append_in_tail(edit @senders[machine].chain, arrival, time, text)
   place = in_tail else @append_with_new_chunks(machine, arrival, time, text)
@@ -147,7 +151,10 @@ fn LogBuffer.append_with_new_chunks(
   @make_room(machine, text.size)
   edit chain = @senders[machine].chain
   place = @pool.append(edit chain, arrival, time, text)
-  @shares.set_held(machine, chain.chunk_count)
+  if chain.chunk_count != @shares.machines[machine].held {
+    @shares.set_held(machine, chain.chunk_count)
+  }
+
   place
 }
 
@@ -184,6 +191,9 @@ fn LogBuffer.make_room(edit self, sender: MachineId, text_size: Size) fails NoRo
     }
 
     @pool.drop_oldest(edit chain)
+
+    // A sender that only reuses its own chunk stays where it is in the rankings.
+    if payer == sender and @pool.chunks_needed(chain, text_size) <= @pool.free_count { return }
     @shares.set_held(payer, chain.chunk_count)
   }
 }

@@ -9,8 +9,20 @@
 //   8 bytes   its time, in microseconds
 //   the rest  its text
 
+import hint
+
 pub const header_size = 20
 pub const max_text_size = (1 << 32) - 1
+
+const cache_line = 64
+
+// A chunk that's handed over has long left the cache. So it waits its turn among a few spare ones,
+// which no share counts, while its first bytes are fetched.
+const spare_count = 8
+const fetched_bytes = 512
+
+// Larger chunks seldom change hands, and spare ones would only cost memory.
+const max_spare_size = 4096
 
 // These limits keep links and offsets within 32 bits, and any sender's demand within a Score.
 pub type ChunkCount = Int where 1 <= it < 1 << 30
@@ -36,10 +48,26 @@ pub data Header { text_size: Size, arrival: Size, time: Moment }
 // Where a byte is in the pool.
 pub type Place { chunk: u32, offset: u32 }
 
-// `starts` counts the messages that start in this chunk, and `last_start` is the offset of the last
-// of them. So dropping or skipping a chunk reads only one header. `starts` is 0 until it's final,
-// which is when one of those messages reaches the end of the chunk.
-type Link { previous: u32, next: u32, starts: u32 = 0, last_start: u32 = 0 }
+// A chunk's neighbors in its chain. Once a message that starts in the chunk reaches its end, the
+// link also sums up the messages that start there, so dropping or skipping it never reads its
+// bytes.
+type Link {
+  previous: u32,
+  next: u32,
+
+  // `starts` and `overhang` share a word, which keeps a link to half a cache line.
+  counts: Int = 0,
+  last_arrival: Size = 0,
+  last_time: Moment = Moment.epoch(),
+}
+
+const overhang_bits = 33
+
+// The number of messages that are summed up.
+fn Link.starts(self) -> Size { @counts >> overhang_bits }
+
+// How many bytes of the last of them are in later chunks.
+fn Link.overhang(self) -> Size { @counts & ((1 << overhang_bits) - 1) }
 
 // A place between two messages of a chain, and the number of messages before it. After the newest,
 // only `passed` means anything.
@@ -52,7 +80,7 @@ pub type Chain {
   room: u32 = 0,
   pub readonly sent: Tally = Tally {},
 
-  // The number of messages that are lost, or counted in a link's `starts`.
+  // The number of messages that are lost, or summed up in a link.
   linked: Size = 0,
   pub readonly chunk_count: Size = 0,
 
@@ -65,6 +93,8 @@ pub type Pool {
   bytes: List<u8>,
   links: List<Link>,
   first_free: u32,
+  spares: [u32; spare_count],
+  next_spare: u8,
   pub readonly free_count: Size,
   pub readonly chunk_size: ChunkSize,
 }
@@ -78,10 +108,14 @@ pub fn Chain.start(self) -> Cursor { Cursor { place: @oldest, passed: @lost.mess
 pub fn Chain.is_at_end(self, cursor: Cursor) -> Bool { cursor.passed == @sent.messages }
 
 pub fn Pool.new(chunk_count: ChunkCount, chunk_size: ChunkSize) -> Pool {
+  reserved = if chunk_size <= max_spare_size { spare_count } else { 0 }
   Pool {
-    bytes: List.filled(chunk_count * chunk_size, u8(0)),
-    links: List.filled_by(chunk_count, i => Link { previous: 0, next: u32(i + 1) }),
-    first_free: 0,
+    // A list of zeros wouldn't be given huge pages, and adding would be a fifth slower.
+    bytes: List.filled((reserved + chunk_count) * chunk_size, u8(0xff)),
+    links: List.filled_by(reserved + chunk_count, i => Link { previous: 0, next: u32(i + 1) }),
+    first_free: u32(reserved),
+    spares: [0, 1, 2, 3, 4, 5, 6, 7],
+    next_spare: 0,
     free_count: chunk_count,
     chunk_size,
   }
@@ -107,15 +141,13 @@ pub inline fn Pool.append_in_tail(
 
   place = @end_of(chain)
   chain.sent.count(arrival, time, text.size)
-  at = @position_of(place)
-  store_header(edit @bytes[at..at + header_size], text.size, arrival, time)
-  @bytes[at + header_size..at + stored_size].copy_from(text)
+  @store(place, Header { text_size: text.size, arrival, time }, text)
   chain.room -= u32(stored_size)
   place
 }
 
 // Appends any message, takes the free chunks that it needs, and returns where it starts.
-pub fn Pool.append(
+pub inline fn Pool.append(
   edit self,
   edit chain: Chain,
   arrival: Size,
@@ -129,15 +161,44 @@ pub fn Pool.append(
 
   // This message reaches the end of the tail, so it's the last to start there.
   place = @end_of(chain)
+  overhang = header_size + text.size - chain.room
   chain.sent.count(arrival, time, text.size)
-  @links[chain.tail].starts = u32(chain.sent.messages - chain.linked)
-  @links[chain.tail].last_start = place.offset
+  edit link = @links[chain.tail]
+  link.counts = ((chain.sent.messages - chain.linked) << overhang_bits) + overhang
+  link.last_arrival = arrival
+  link.last_time = time
   chain.linked = chain.sent.messages
+
+  if chain.room < header_size or overhang == 0 or overhang > @chunk_size {
+    @write_in_pieces(edit chain, arrival, time, text)
+    return place
+  }
+
+  // Usually only its text is cut, and only once.
+  cut = text.size - overhang
+  @store(place, Header { text_size: text.size, arrival, time }, text[..cut])
+  @grow(edit chain)
+  at = Int(chain.tail) * @chunk_size
+  @bytes[at..at + overhang].copy_from(text[cut..])
+  chain.room -= u32(overhang)
+  place
+}
+
+// Stores a header, and as much of its text as belongs in the same chunk.
+inline fn Pool.store(edit self, place: Place, header: Header, text: [u8]) {
+  at = @position_of(place)
+  edit stored = @bytes[at..at + header_size + text.size]
+  store_header(edit stored[..header_size], header)
+  stored[header_size..].copy_from(text)
+}
+
+fn Pool.write_in_pieces(edit self, edit chain: Chain, arrival: Size, time: Moment, text: [u8]) {
+  hint.no_inline()
+
   var header = [u8(0); header_size]
-  store_header(edit header, text.size, arrival, time)
+  store_header(edit header, Header { text_size: text.size, arrival, time })
   @write(edit chain, header)
   @write(edit chain, text)
-  place
 }
 
 // Drops the messages that start in the chain's oldest chunk, and frees each chunk that no other
@@ -146,44 +207,48 @@ pub fn Pool.drop_oldest(edit self, edit chain: Chain) {
   require chain.chunk_count > 0
 
   var chunk = chain.oldest.chunk
-  if chunk == chain.tail {
-    chain.lost = chain.sent
-  } else {
-    link = @links[chunk]
-    last = Place { chunk, offset: link.last_start }
-    header = @header_at(last)
-    earlier_bytes = Int(last.offset) - chain.oldest.offset - (Int(link.starts) - 1) * header_size
-    chain.lost = Tally {
-      messages: chain.lost.messages + link.starts,
-      bytes: chain.lost.bytes + earlier_bytes + header.text_size,
-      last_arrival: header.arrival,
-      last_time: header.time,
-    }
-
-    chain.oldest = @advance(last, header_size + header.text_size)
+  link = @links[chunk]
+  if chunk == chain.tail or chain.lost.messages + link.starts() == chain.sent.messages {
+    @drop_all(edit chain)
+    return
   }
 
-  is_emptied = chain.lost.messages == chain.sent.messages
-  if is_emptied {
-    chain.room = 0
-    chain.linked = chain.sent.messages
+  stored = @chunk_size + link.overhang() - chain.oldest.offset
+  chain.lost = Tally {
+    messages: chain.lost.messages + link.starts(),
+    bytes: chain.lost.bytes + stored - link.starts() * header_size,
+    last_arrival: link.last_arrival,
+    last_time: link.last_time,
   }
 
-  // Whoever pays once is likely to pay again soon, and its oldest chunk has long left the cache.
-  @links.prefetch(chain.oldest.chunk)
-  for line in 0..512 by 64 {
-    @bytes.prefetch(Int(chain.oldest.chunk) * @chunk_size + line)
+  var offset = link.overhang()
+  loop {
+    chunk = @release(edit chain, chunk)
+    if offset < @chunk_size { break }
+    offset -= @chunk_size
   }
 
-  while chain.chunk_count > 0 and (is_emptied or chunk != chain.oldest.chunk) {
-    decreases chain.chunk_count
+  chain.oldest = Place { chunk, offset: u32(offset) }
+  @links.prefetch(chunk)  // Whoever pays once is likely to pay again soon.
+}
 
-    next = replace(edit @links[chunk].next, @first_free)
-    @first_free = chunk
-    @free_count += 1
-    chain.chunk_count -= 1
-    chunk = next
-  }
+fn Pool.drop_all(edit self, edit chain: Chain) {
+  hint.no_inline()
+
+  var chunk = chain.oldest.chunk
+  while chain.chunk_count > 0 { chunk = @release(edit chain, chunk) }
+  chain.lost = chain.sent
+  chain.room = 0
+  chain.linked = chain.sent.messages
+}
+
+// Frees the chain's first chunk, and returns the one after it.
+inline fn Pool.release(edit self, edit chain: Chain, chunk: u32) -> u32 {
+  next = replace(edit @links[chunk].next, @first_free)
+  @first_free = chunk
+  @free_count += 1
+  chain.chunk_count -= 1
+  next
 }
 
 pub inline fn Pool.header_at(self, place: Place) -> Header {
@@ -239,14 +304,13 @@ fn Pool.past_old_chunks(self, chain: Chain, is_old: fn(Size, Size) -> Bool) -> C
   var chunk = chain.tail, number = chain.linked
   for _ in 0..chain.chunk_count {
     link = @links[chunk]
-    if link.starts > 0 {
-      place = Place { chunk, offset: link.last_start }
-      header = @header_at(place)
-      if is_old(number, header.arrival) {
-        return @skip(Cursor { place, passed: number - 1 }, header.text_size)
+    if link.starts() > 0 {
+      if is_old(number, link.last_arrival) {
+        place = @advance(Place { chunk, offset: 0 }, @chunk_size + link.overhang())
+        return Cursor { place, passed: number }
       }
 
-      number -= link.starts
+      number -= link.starts()
     }
 
     chunk = link.previous
@@ -263,12 +327,12 @@ inline fn load_header(header: [u8]) -> Header {
   Header { text_size: header.load_le32(0), arrival: Size(header.load_le64(4)), time }
 }
 
-fn store_header(edit header: [u8], text_size: Size, arrival: Size, time: Moment) {
-  require header.size == header_size
+inline fn store_header(edit bytes: [u8], header: Header) {
+  require bytes.size == header_size
 
-  header.store_le32(0, u32(text_size))
-  header.store_le64(4, u64(arrival))
-  header.store_le64(12, u64.wrap(time.micros()))
+  bytes.store_le32(0, u32(header.text_size))
+  bytes.store_le64(4, u64(header.arrival))
+  bytes.store_le64(12, u64.wrap(header.time.micros()))
 }
 
 fn Pool.read(self, start: Place, edit out: [u8]) {
@@ -313,13 +377,9 @@ fn Pool.end_of(self, chain: Chain) -> Place {
 }
 
 // Moves a free chunk to the end of the chain.
-fn Pool.grow(edit self, edit chain: Chain) {
-  require @free_count > 0
-
-  chunk = @first_free
-  @first_free = @links[chunk].next
+inline fn Pool.grow(edit self, edit chain: Chain) {
+  chunk = @take_free_chunk()
   @links[chunk] = Link { previous: chain.tail, next: chunk }
-  @free_count -= 1
   if chain.chunk_count == 0 {
     chain.oldest = Place { chunk, offset: 0 }
   } else {
@@ -329,4 +389,22 @@ fn Pool.grow(edit self, edit chain: Chain) {
   chain.tail = chunk
   chain.room = u32(@chunk_size)
   chain.chunk_count += 1
+}
+
+inline fn Pool.take_free_chunk(edit self) -> u32 {
+  require @free_count > 0
+
+  chunk = @first_free
+  @first_free = @links[chunk].next
+  @free_count -= 1
+  if @chunk_size > max_spare_size { return chunk }
+
+  at = Int(chunk) * @chunk_size
+  for offset in 0..fetched_bytes by cache_line {
+    if offset < @chunk_size { @bytes.prefetch(at + offset) }
+  }
+
+  turn = @next_spare % spare_count
+  @next_spare = turn + 1
+  replace(edit @spares[turn], chunk)
 }

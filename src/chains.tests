@@ -97,11 +97,32 @@ test "chains never share or leak a chunk" (chunk_size: SmallChunk, steps: List<S
     }
 
     var chunks = pool.linked_from(pool.first_free, pool.free_count)
+    chunks.extend(pool.spares)
     for sender, chain in chains {
       chunks.extend(pool.linked_from(chain.oldest.chunk, chain.chunk_count))
       expect pool.texts(chain) == sent[sender][chain.lost.messages..]
     }
 
-    expect chunks.sorted() == List.filled_by(chunk_count, chunk => u32(chunk))
+    expect chunks.sorted() == List.filled_by(chunk_count + spare_count, chunk => u32(chunk))
   }
+}
+
+test "large chunks go round without any spare ones" {
+  chunk_size = max_spare_size + 1
+  var pool = Pool.new(3, chunk_size), chain = Chain.new(), sent = List<List<u8>>()
+  expect pool.bytes.size == 3 * chunk_size
+  for arrival in 1..=20 {
+    text = List.filled(3000, u8(arrival))
+    while pool.chunks_needed(chain, text.size) > pool.free_count { pool.drop_oldest(edit chain) }
+    pool.append(edit chain, arrival, Moment.epoch(), text)
+    sent.push(text)
+    expect pool.texts(chain) == sent[chain.lost.messages..]
+  }
+}
+
+test "a link has room for the most messages in a chunk, and the longest overhang" {
+  starts = (1 << 30) / header_size + 1
+  overhang = header_size + max_text_size - 1
+  link = Link { previous: 0, next: 0, counts: (starts << overhang_bits) + overhang }
+  expect link.starts() == starts and link.overhang() == overhang
 }
