@@ -10,6 +10,7 @@ part reading
 
 import ./src/chains { Chain, Cursor, Header, Place, Pool, Tally }
 import ./src/journal { Journal, Record }
+import ./src/merge { Merge, Reader }
 import ./src/shares { Shares }
 
 pub type ChunkCount = chains.ChunkCount

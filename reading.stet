@@ -65,7 +65,7 @@ pub fn LogBuffer.recent(self, machine: MachineId, count: Size) -> Entries {
 // `after`. A Loss is then shown only if a message that came after that is lost.
 pub fn LogBuffer.timeline(self, after: Size = 0) -> Entries {
   if @last_arrival - after > @journal.reach() { return @timeline_of(@names.values(), after) }
-  Entries { log: self, replayed: after, readers: [], turns: Heap() }
+  Entries { log: self, replayed: after, merge: none }
 }
 
 // Returns the part of the timeline that belongs to these machines.
@@ -87,30 +87,28 @@ pub type Entries {
 
   // The arrival that the replay has reached. In a merge, it starts at the end.
   replayed: Size,
-  readers: List<Reader>,
-  turns: Heap<Turn>,
+  merge: Merge?,
 }
-
-// A reader that has an entry left, and that entry's arrival number.
-type Turn { arrival: Size, reader: Size }
-
-fn is_earlier(a: Turn, b: Turn) -> Bool { a.arrival < b.arrival }
 
 fn LogBuffer.entries(self, machines: [MachineId], is_old: fn(Size, Size) -> Bool) -> Entries {
   from self
 
-  var readers = List<Reader>(), turns = List<Turn>()
+  var readers = List<Reader>()
   for machine in machines {
     chain = @senders[machine].chain
     lost = chain.lost
-    owes_loss = lost.messages > 0 and not is_old(lost.messages, lost.last_arrival)
-    reader = Reader { machine, cursor: @pool.seek(chain, is_old), owes_loss }
-    arrival = reader.next_arrival(self) else continue
-    turns.push(Turn { arrival, reader: readers.size })
-    readers.push(reader)
+    var reader = Reader { machine, cursor: @pool.seek(chain, is_old), newest: chain.sent.messages }
+    if lost.messages > 0 and not is_old(lost.messages, lost.last_arrival) {
+      reader.owes_loss = true
+      reader.arrival = lost.last_arrival
+    } else {
+      reader.look_ahead(@pool)
+    }
+
+    if not reader.is_finished() { readers.push(reader) }
   }
 
-  Entries { log: self, replayed: @last_arrival, readers, turns: Heap.of(turns, is_earlier) }
+  Entries { log: self, replayed: @last_arrival, merge: Merge.of(readers) }
 }
 
 pub Entries is Iterator {
@@ -128,38 +126,18 @@ pub Entries is Iterator {
 }
 
 fn Entries.next_merged(edit self) -> Entry? {
-  index = (try @turns.peek()).reader
-  edit reader = @readers[index]
-  entry = reader.read_entry(@log)
-  if reader.next_arrival(@log) is some(arrival) {
-    @turns.replace_first(Turn { arrival, reader: index }, is_earlier)
+  edit merge = @merge else return none
+  reader = merge.first()
+  if reader.is_finished() { return none }
+  entry = if reader.owes_loss {
+    @log.loss_of(reader.machine)
   } else {
-    @turns.pop(is_earlier)
+    number = reader.cursor.passed + 1
+    @log.message_at(Record { machine: reader.machine, number, place: reader.cursor.place })
   }
 
+  merge.advance(@log.pool)
   entry
-}
-
-// A place in one machine's history. If it owes a Loss, the cursor is at the oldest message.
-type Reader { machine: MachineId, cursor: Cursor, owes_loss: Bool }
-
-// Returns none if there are no more entries.
-fn Reader.next_arrival(self, log: LogBuffer) -> Size? {
-  chain = log.senders[@machine].chain
-  if @owes_loss { return chain.lost.last_arrival }
-  if chain.is_at_end(@cursor) { return none }
-  log.pool.header_at(@cursor.place).arrival
-}
-
-fn Reader.read_entry(edit self, log: LogBuffer) -> Entry {
-  if @owes_loss {
-    @owes_loss = false
-    return log.loss_of(@machine)
-  }
-
-  place = @cursor.place
-  @cursor = log.pool.skip(@cursor, log.pool.header_at(place).text_size)
-  log.message_at(Record { machine: @machine, number: @cursor.passed, place })
 }
 
 inline fn LogBuffer.message_at(self, record: Record) -> Entry {

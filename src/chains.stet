@@ -274,6 +274,26 @@ pub inline fn Pool.text_at(self, place: Place, size: Size) -> List<u8> {
   text
 }
 
+pub fn Pool.prefetch_link(self, place: Place) { @links.prefetch(place.chunk) }
+
+// Starts to fetch a message and the header after it, or the first few lines of a long one.
+pub inline fn Pool.prefetch_message(self, place: Place, text_size: Size) {
+  here = Int(place.chunk) * @chunk_size
+  beyond = (Int(@links[place.chunk].next) - 1) * @chunk_size
+  last = place.offset + 2 * header_size + text_size - 1
+  for line in 0..5 {
+    offset = min(place.offset + line * cache_line, last)
+    @bytes.prefetch(offset + (if offset < @chunk_size { here } else { beyond }))
+  }
+}
+
+// Starts to fetch what's a chunk further along than this place, for a reader that keeps going.
+pub inline fn Pool.prefetch_next_chunk(self, place: Place) {
+  ahead = Place { ..place, chunk: @links[place.chunk].next }
+  @prefetch_link(ahead)
+  for line in -1..=1 { @bytes.prefetch(@position_of(ahead) + line * cache_line) }
+}
+
 // Moves a cursor past its next message, whose text has this size.
 pub fn Pool.skip(self, cursor: Cursor, text_size: Size) -> Cursor {
   Cursor { place: @advance(cursor.place, header_size + text_size), passed: cursor.passed + 1 }
@@ -337,11 +357,12 @@ inline fn store_header(edit bytes: [u8], header: Header) {
 
 fn Pool.read(self, start: Place, edit out: [u8]) {
   var done = 0, place = start
-  while done < out.size {
+  loop {
     size = min(out.size - done, @chunk_size - place.offset)
     at = @position_of(place)
     out[done..done + size].copy_from(@bytes[at..at + size])
     done += size
+    if done == out.size { return }
     place = Place { chunk: @links[place.chunk].next, offset: 0 }
   }
 }

@@ -15,8 +15,8 @@ type Pair {
 
 data Send { sender: Int, time: Moment, text: List<u8> }
 
-fn Pair.random(edit rng: Rng) -> Pair {
-  chunk_count = rng.between(1, 40)
+fn Pair.random(edit rng: Rng, max_chunks: Int = 40) -> Pair {
+  chunk_count = rng.between(1, max_chunks)
   chunk_size = [1, 7, 20, 21, 48, 64, 150][rng.below(7)]
   var pair = Pair {
     log: LogBuffer.new(chunk_count, chunk_size),
@@ -138,6 +138,12 @@ fn number_of(entry: Entry) -> Int {
   }
 }
 
+fn Pair.plain_timeline(self) -> List<Entry> {
+  var merged = List<Entry>()
+  for m in 0..@machines.size { merged.append(@plain_history(m)) }
+  merged.sorted_by(arrival_of)
+}
+
 test "timelines and recent messages are cut from the plain histories" (seed: u32) {
   var rng = random.new(seed)
   var pair = Pair.random(edit rng)
@@ -146,9 +152,7 @@ test "timelines and recent messages are cut from the plain histories" (seed: u32
     _ = pair.send_to_log(send)
     _ = pair.plain.add(send.sender, send.time, send.text)
 
-    var merged = List<Entry>()
-    for m in 0..pair.machines.size { merged.append(pair.plain_history(m)) }
-    merged.sort_by(arrival_of)
+    merged = pair.plain_timeline()
     after = max(pair.log.last_arrival + 1 - rng.below(30), 0)
     expect pair.log.timeline().list() == merged
     expect pair.log.timeline(after).list() == merged.filter(entry => arrival_of(entry) > after)
@@ -158,6 +162,25 @@ test "timelines and recent messages are cut from the plain histories" (seed: u32
     skipped = pair.plain.machines[m].sent.size - count
     expect pair.log.recent(pair.machines[m], count).list()
       == pair.plain_history(m).filter(entry => number_of(entry) > skipped)
+  }
+}
+
+// A merge keeps only a few readers in line, so it takes a crowd to make some of them wait.
+test "a crowd's timelines are cut from the plain histories" (seed: u32) {
+  var rng = random.new(seed)
+  var pair = Pair.random(edit rng, max_chunks: 200)
+  for _ in 0..rng.between(10, 60) { pair.add_machine(edit rng) }
+  for _ in 0..steps_in_a_run {
+    sender = if rng.chance(0.3) { 0 } else { rng.below(pair.machines.size) }
+    send = Send { sender, time: Moment.epoch(), text: rng.bytes(rng.below(40)) }
+    expect pair.send_to_log(send) == pair.plain.add(send.sender, send.time, send.text)
+  }
+
+  merged = pair.plain_timeline()
+  for after in [0, rng.below(steps_in_a_run), rng.below(steps_in_a_run)] {
+    wanted = merged.filter(entry => arrival_of(entry) > after)
+    expect pair.log.timeline(after).list() == wanted
+    expect pair.log.timeline_of(pair.machines.reversed(), after).list() == wanted
   }
 }
 
