@@ -112,7 +112,7 @@ fn LogBuffer.entries(self, machines: [MachineId], is_old: fn(Size, Size) -> Bool
 }
 
 pub Entries is Iterator {
-  fn next(edit self) -> Entry? {
+  inline fn next(edit self) -> Entry? {
     while @replayed < @log.last_arrival {
       @replayed += 1
       record = @log.journal.record(@replayed)

@@ -264,10 +264,22 @@ pub inline fn Pool.header_at(self, place: Place) -> Header {
 
 // Returns the text of the message that starts at this place.
 pub inline fn Pool.text_at(self, place: Place, size: Size) -> List<u8> {
-  if place.offset + header_size + size <= @chunk_size {
-    at = @position_of(place) + header_size
-    return copy @bytes[at..at + size]
-  }
+  at = @position_of(place) + header_size
+  cut = @chunk_size - place.offset - header_size
+  if size <= cut { return copy @bytes[at..at + size] }
+  if cut < 0 or size - cut > @chunk_size { return @text_in_pieces(place, size) }
+
+  // Usually it's cut only once.
+  rest = Int(@links[place.chunk].next) * @chunk_size
+  var text = List<u8>()
+  text.reserve_exact(size)
+  text.extend(@bytes[at..at + cut])
+  text.extend(@bytes[rest..rest + size - cut])
+  text
+}
+
+fn Pool.text_in_pieces(self, place: Place, size: Size) -> List<u8> {
+  hint.no_inline()
 
   var text = List.filled(size, u8(0))
   @read(@advance(place, header_size), edit text)
