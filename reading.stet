@@ -64,8 +64,11 @@ pub fn LogBuffer.recent(self, machine: MachineId, count: Size) -> Entries {
 // message that it stands for. To follow the log, pass the `last_arrival` of the previous read as
 // `after`. A Loss is then shown only if a message that came after that is lost.
 pub fn LogBuffer.timeline(self, after: Size = 0) -> Entries {
-  if @last_arrival - after > @journal.reach() { return @timeline_of(@names.values(), after) }
-  Entries { log: self, replayed: after, merge: none }
+  if @last_arrival - after <= @journal.reach() {
+    return Entries { log: self, replayed: after, merge: none }
+  }
+
+  @entries(@names.values(), (_, arrival) => arrival <= after)
 }
 
 // Returns the part of the timeline that belongs to these machines.

@@ -1,5 +1,5 @@
 // A whole university: 10,000 machines in 100 departments share 64 MiB, while one printer sends
-// several times that much.
+// several times that much, and someone follows the timeline.
 import fairlog { LogBuffer, MachineId }
 import random
 
@@ -20,6 +20,18 @@ fn check(holds: Bool, rule: Str) {
   if not holds { panic("this should hold: {rule}") }
 }
 
+// Reads what has arrived since `seen`, of which nothing is old enough to be lost.
+fn follow(log: LogBuffer, edit seen: Int) {
+  for entry in log.timeline(after: seen) {
+    :message(message) = entry else panic("this should hold: no new message is lost")
+    seen += 1
+    check(message.arrival == seen, "a follower gets each message in turn")
+    check(message.text == text_of(message.machine, message.number).bytes, "each new text is whole")
+  }
+
+  check(seen == log.last_arrival, "a follower catches up")
+}
+
 fn main() {
   var log = LogBuffer.new(chunk_count), machines = List<MachineId>()
   for _ in 0..department_count {
@@ -30,7 +42,7 @@ fn main() {
   }
 
   printer = machines[0]
-  var quiet = copy machines[1..], rng = random.new(1), printed = 0
+  var quiet = copy machines[1..], rng = random.new(1), printed = 0, seen = 0
   for number in 1..=quiet_messages {
     rng.shuffle(edit quiet)
     for machine in quiet {
@@ -39,6 +51,9 @@ fn main() {
         printed += 1
         log.add(printer, Moment.epoch(), text_of(printer, printed))
       }
+
+      // The follower is sometimes within the journal's reach, and sometimes beyond it.
+      if rng.chance(0.002) { follow(log, edit seen) }
     }
   }
 
