@@ -9,8 +9,6 @@
 //   8 bytes   its time, in microseconds
 //   the rest  its text
 
-import hint
-
 pub const header_size = 20
 pub const max_text_size = (1 << 32) - 1
 
@@ -193,8 +191,6 @@ inline fn Pool.store(edit self, place: Place, header: Header, text: [u8]) {
 }
 
 fn Pool.write_in_pieces(edit self, edit chain: Chain, arrival: Size, time: Moment, text: [u8]) {
-  hint.no_inline()
-
   var header = [u8(0); header_size]
   store_header(edit header, Header { text_size: text.size, arrival, time })
   @write(edit chain, header)
@@ -233,8 +229,6 @@ pub fn Pool.drop_oldest(edit self, edit chain: Chain) {
 }
 
 fn Pool.drop_all(edit self, edit chain: Chain) {
-  hint.no_inline()
-
   var chunk = chain.oldest.chunk
   while chain.chunk_count > 0 { chunk = @release(edit chain, chunk) }
   chain.lost = chain.sent
@@ -279,8 +273,6 @@ pub inline fn Pool.text_at(self, place: Place, size: Size) -> List<u8> {
 }
 
 fn Pool.text_in_pieces(self, place: Place, size: Size) -> List<u8> {
-  hint.no_inline()
-
   var text = List.filled(size, u8(0))
   @read(@advance(place, header_size), edit text)
   text
