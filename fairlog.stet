@@ -113,10 +113,10 @@ pub fn LogBuffer.add(edit self, machine: MachineId, time: Moment, text: [u8]) fa
 
   // A message that fits in its sender's share is never refused.
   spec share_bytes = old @shares.machines[machine].share * old @pool.chunk_size
-  tested claim if 20 + text.size <= share_bytes and text.size < 1 << 32 { succeeds }
+  claim if 20 + text.size <= share_bytes and text.size < 1 << 32 { succeeds }
 
   // A refusal is counted, and changes nothing else.
-  tested claim if fails {
+  claim if fails {
     @senders[machine].refused.messages == old @senders[machine].refused.messages + 1
       and @senders[machine].refused.bytes == old @senders[machine].refused.bytes + text.size
       and identical(self, LogBuffer { ..old self, senders: @senders })
@@ -124,7 +124,7 @@ pub fn LogBuffer.add(edit self, machine: MachineId, time: Moment, text: [u8]) fa
   }
 
   // No message is dropped from another machine that's within its share. `make_room` checks this.
-  tested claim every i, sender in old @senders.items {
+  claim every i, sender in old @senders.items {
     if i != Int(machine) and sender.chain.chunk_count <= old @shares.machines[i].share {
       identical(@senders.items[i].chain, sender.chain)
     }

@@ -21,6 +21,9 @@ pub fn Tournament.of(keys: [Int]) -> Tournament {
 // Plays every match under a node, and returns the winner.
 // allow(deep-input): the tree has at most 57 levels.
 fn play(edit nodes: [Entrant], keys: [Int], node: Size) -> Entrant {
+  require 1 <= node < 2 * keys.size
+  decreases 2 * keys.size - node
+
   slot = node - keys.size
   if slot >= 0 { return Entrant { key: keys[slot], slot } }
   left = play(edit nodes, keys, 2 * node)
