@@ -40,16 +40,23 @@ demo/main.stet shows space being lent and taken back. Build it with `stet build 
 A read marks a machine's losses with one `:loss` entry, in the place of the last message that was lost. A LogBuffer is a plain value with no lock, so tasks that share one have to keep it in a shared type.
 
 ## Choosing shares
-A message takes its text plus 20 bytes, and may cross from one chunk into the next. History is dropped a chunk at a time, along with every message that starts in that chunk. So a machine can count on keeping its newest messages up to **one chunk less than its share**, and a share should be at least 2. Each chunk costs another 40 bytes outside the pool.
+A message takes its text plus 20 bytes, and may cross from one chunk into the next. History is dropped a chunk at a time, along with every message that starts in that chunk. So a machine can count on keeping its newest messages up to **one chunk less than its share**, and a share should be at least 2.
 
 ## Speed
 Adding never allocates. Most messages are just copied into their machine's last chunk, and handing a chunk over takes time that's logarithmic in the number of senders. These are the best of several runs of bench/main.stet on a shared virtual machine, with a full pool of 256 MiB and texts of about 100 bytes.
 
 | Machines | Add, with even traffic | Add, when one machine sends 90% | Read one entry of the timeline |
 |-:|-:|-:|-:|
-| 100 | 80 ns | 60 ns | 300 ns |
-| 5,000 | 140 ns | 100 ns | 400 ns |
-| 50,000 | 220 ns | 90 ns | 650 ns |
+| 100 | 25 ns | 25 ns | 65 ns |
+| 5,000 | 45 ns | 35 ns | 60 ns |
+| 50,000 | 85 ns | 50 ns | 75 ns |
+
+Following the timeline is quickest if you read again within 4,096 messages (or fewer, in a pool of under 4,096 chunks). It then takes about 30 ns an entry, however many machines there are. A reader that's further behind also has to ask each machine what's new.
+
+bench/university.stet sends 30 million messages from 10,000 machines, through a printer's flood, while staff read 35 million entries. It takes about 3.1 s and 281 MiB, of which the pool is 256 MiB.
+
+## Memory
+`LogBuffer.new` writes to the whole pool, so all of it is in memory from the start, which takes about 50 ms for 256 MiB. Each chunk costs another 32 bytes outside the pool. A log also has a journal of up to 96 KiB, and 8 spare chunks if they're of 4 KiB or less.
 
 ## What's proved, and what isn't
 Proved, for every call that doesn't panic:
@@ -66,4 +73,4 @@ Only tested:
 - The loss counts are exact, and timelines are in order, with each loss marked.
 - Nothing panics, unless it's given another log's id or a number that's outside its parameter's type.
 
-The tests compare long random runs with a slow, plain version (tests/model.tests), check the same kind of runs directly against the rules, and flood a log of 10,000 machines (test/full_size.stet).
+The tests compare long random runs with a slow, plain version (tests/model.tests), check the same kind of runs directly against the rules, and follow a flood of a log of 10,000 machines (test/full_size.stet).
