@@ -15,3 +15,31 @@ test "the guaranteed size stops at the largest text that a header can describe" 
   expect log.guaranteed_size(machine) == (1 << 32) - 1
   expect log.accepts(machine, (1 << 32) - 1) and not log.accepts(machine, 1 << 32)
 }
+
+test "arrival numbers go on past 32 bits" {
+  start = each(1 << 31, 1 << 32, 1 << 55) - 3
+  var log = LogBuffer { ..LogBuffer.new(4, 50), last_arrival: start }
+  machine = log.add_machine(log.add_department(4), "printer", 4)
+  for _ in 0..10 { log.add(machine, Moment.epoch(), "jam..") }
+
+  // The first two are lost. The last read is near enough to the end to use the journal.
+  arrivals = List.filled_by(9, i => start + 2 + i)
+  expect arrivals_in(log.history(machine)) == arrivals
+  expect arrivals_in(log.timeline(after: start + 4)) == arrivals[3..]
+  expect arrivals_in(log.timeline(after: start + 7)) == arrivals[6..]
+}
+
+fn arrivals_in(take entries: Entries) -> List<Int> {
+  (take entries).map(entry => match entry {
+    :message(message) => message.arrival
+    :loss(loss) => loss.arrival
+  })
+}
+
+test "a follower within 4,096 messages doesn't ask each machine" {
+  var log = LogBuffer.new(5000, 50)
+  machine = log.add_machine(log.add_department(1), "printer", 1)
+  for _ in 0..5000 { log.add(machine, Moment.epoch(), "jam") }
+  expect log.timeline(after: 5000 - 4096).merge is none
+  expect log.timeline(after: 5000 - 4097).merge is not none
+}

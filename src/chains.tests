@@ -61,6 +61,16 @@ test "a message reads back the same wherever the chunks end" {
     == Tally { messages: 3, bytes: 3 * size, last_arrival: 3, last_time: Moment.from_seconds(-3) }
 }
 
+type TextSize = Int where 0 <= it <= max_text_size
+
+test "a header keeps every bit of its fields" (text_size: TextSize, arrival: Size, time: Moment) {
+  var bytes = [u8(0); header_size]
+  largest = Header { text_size: max_text_size, arrival: (1 << 56) - 1, time: Moment.epoch() - 1us }
+  header = each(Header { text_size, arrival, time }, largest)
+  store_header(edit bytes, header)
+  expect load_header(bytes) == header
+}
+
 test "a seek stops at the first new message, wherever the chunks end" {
   var pool = Pool.new(400, each(1, 20, 21, 40, 63, 100, 1000)), chain = Chain.new()
   for number, size in [0, 0, 1, 20, 130, 0, 3, 43, 0] {
@@ -73,6 +83,23 @@ test "a seek stops at the first new message, wherever the chunks end" {
   expect pool.seek(chain, (_, arrival) => arrival <= 10 * old_count + 5) == cursor
   expect cursor.passed == max(old_count, chain.lost.messages)
   expect chain.is_at_end(cursor) or pool.header_at(cursor.place).arrival == 10 * (cursor.passed + 1)
+}
+
+test "a seek looks at one chunk of old messages, however long the history is" {
+  // Ten of these messages fill a chunk, so there are 500 chunks.
+  var pool = Pool.new(500, 250), chain = Chain.new()
+  for arrival in 1..=5000 { pool.append(edit chain, arrival, Moment.epoch(), "jam..") }
+
+  wanted = each(1, 9, 10, 55, 1000)
+  var looks = 0
+  cursor = pool.seek(chain, (number, _) => {
+    looks += 1
+    number <= 5000 - wanted
+  })
+
+  // It may look at both ends, at the wanted chunks and the one before, and inside one chunk.
+  expect cursor.passed == 5000 - wanted
+  expect looks <= 2 + (wanted.ceil_div(10) + 1) + 10
 }
 
 type Sender = Int where 0 <= it < 3

@@ -40,6 +40,38 @@ test "a wrong clock doesn't move a message" {
   expect lines(log, log.timeline()) == ["first", "second"]
 }
 
+test "a time is kept to the microsecond, in a message and in a loss" {
+  var log = small_log(1)
+  printer = log.add_machine(log.add_department(1), "printer", 1)
+  time = Moment.from_seconds(each(-500_000_000_000, -1, 1_799_312_400)) + 123_457us
+  say(edit log, printer, ["jam 1"], time)
+  say(edit log, printer, ["jam 2"], time + 1us)
+  times = log.history(printer).map(entry => match entry {
+    :message(message) => message.time
+    :loss(loss) => loss.time
+  })
+
+  expect times == [time, time + 1us]
+}
+
+test "a read goes on correctly after a long message" {
+  size = each(255, 256, 65_535, 65_536, 200_000)
+  chunk_size = each(512, 70_000, 1 << 20)
+  var log = LogBuffer.new((1 << 20) / chunk_size + 2, chunk_size)
+  library = log.add_department(0)
+  server = log.add_machine(library, "server", 0)
+  desk = log.add_machine(library, "desk", 0)
+  dump = "0123456789".repeat(size / 10).pad_end(size, '.')
+  for (machine, text) in [(server, dump[..]), (desk, "login"), (server, "restarted")] {
+    log.add(machine, Moment.epoch(), text)
+  }
+
+  expect lines(log, log.history(server)) == [dump, "restarted"]
+  expect lines(log, log.recent(server, 1)) == ["restarted"]
+  expect lines(log, log.timeline()) == [dump, "login", "restarted"]
+  expect lines(log, log.timeline_of([desk, server])) == [dump, "login", "restarted"]
+}
+
 test "a reader that follows the log is told of a loss only if it missed something" {
   var log = small_log(2)
   printer = log.add_machine(log.add_department(2), "printer", 2)
