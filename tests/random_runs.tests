@@ -1,4 +1,4 @@
-// Long random runs on small pools, with a few machines that compete for them.
+// Long random runs, in which machines compete for a pool.
 import fairlog { Amount, DepartmentId, Entry, LogBuffer, Loss, MachineId, Message }
 import random { Rng }
 import ./model { PlainLog, PlainMachine }
@@ -15,24 +15,25 @@ type Pair {
 
 data Send { sender: Int, time: Moment, text: List<u8> }
 
-fn Pair.random(edit rng: Rng, max_chunks: Int = 40) -> Pair {
-  chunk_count = rng.between(1, max_chunks)
-  chunk_size = [1, 7, 20, 21, 48, 64, 150][rng.below(7)]
-  var pair = Pair {
-    log: LogBuffer.new(chunk_count, chunk_size),
-    plain: PlainLog { chunk_count, chunk_size },
-  }
+fn Pair.new(chunk_count: Int, chunk_size: Int) -> Pair {
+  Pair { log: LogBuffer.new(chunk_count, chunk_size), plain: PlainLog { chunk_count, chunk_size } }
+}
 
-  var available = chunk_count
+fn Pair.random(edit rng: Rng, max_chunks: Int = 40) -> Pair {
+  var pair = Pair.new(rng.between(1, max_chunks), [1, 7, 20, 21, 48, 64, 150][rng.below(7)])
   for _ in 0..rng.between(1, 4) {
-    share = random_share(edit rng, available)
-    available -= share
-    pair.departments.push(pair.log.add_department(share))
-    pair.plain.department_shares.push(share)
+    pair.add_department(random_share(edit rng, pair.unpromised()))
   }
 
   for _ in 0..rng.between(1, 5) { pair.add_machine(edit rng) }
   pair
+}
+
+fn Pair.unpromised(self) -> Int { @plain.chunk_count - @plain.department_shares.sum() }
+
+fn Pair.add_department(edit self, share: Int) {
+  @departments.push(@log.add_department(share))
+  @plain.department_shares.push(share)
 }
 
 // Often takes all that's available, since a pool that's fully promised is the hardest case.
@@ -55,7 +56,7 @@ fn Pair.add_machine(edit self, edit rng: Rng) {
 fn Pair.change_department_share(edit self, edit rng: Rng) {
   d = rng.below(@departments.size)
   spare = @unpromised_in(d)
-  available = @plain.chunk_count - @plain.department_shares.sum() + spare
+  available = @unpromised() + spare
   @plain.department_shares[d] += random_share(edit rng, available) - spare
   @log.set_department_share(@departments[d], @plain.department_shares[d])
 }
@@ -182,6 +183,51 @@ test "a crowd's timelines are cut from the plain histories" (seed: u32) {
     expect pair.log.timeline(after).list() == wanted
     expect pair.log.timeline_of(pair.machines.reversed(), after).list() == wanted
   }
+}
+
+// Departments keep joining while the pool is full, so their ranking grows as it's used.
+fn check_a_large_log(chunk_count: Int, chunk_size: Int, department_count: Int, seed: u32) {
+  var rng = random.new(seed), pair = Pair.new(chunk_count, chunk_size)
+  block = rng.bytes(251).repeat(chunk_count * chunk_size / 2000 + 2)
+  for step in 0..steps_in_a_run {
+    if pair.departments.size < min(1 + step * department_count / 100, department_count) {
+      pair.add_department(min(rng.below(2 * chunk_count / department_count), pair.unpromised()))
+      for _ in 0..2 { pair.add_machine(edit rng) }
+    }
+
+    if rng.chance(0.05) { pair.change_department_share(edit rng) }
+    if rng.chance(0.05) { pair.change_machine_share(edit rng) }
+
+    // The longest take an eighth of the pool, so it's full for most of the run.
+    largest = if rng.chance(0.3) { chunk_count * chunk_size / 8 } else { 2 * chunk_size }
+    send = Send {
+      sender: rng.below(pair.machines.size),
+      time: Moment.epoch() + 1us * rng.between(-1 << 50, 1 << 50),
+      text: block[rng.below(251)..].first_items(rng.below(largest + 1)),
+    }
+
+    expect pair.send_to_log(send) == pair.plain.add(send.sender, send.time, send.text)
+    expect pair.machines.map(machine => pair.log.machine_status(machine).held) == pair.plain.held()
+  }
+
+  expect pair.plain.machines.any(machine => machine.lost > 0)
+  merged = pair.plain_timeline()
+  expect pair.log.timeline().list() == merged
+  expect pair.log.timeline_of(pair.machines).list() == merged
+}
+
+test "a log with 70 departments agrees with its plain version" (seed: u32) {
+  check_a_large_log(chunk_count: 600, chunk_size: 512, department_count: 70, seed)
+}
+
+test "a log with 70,000 chunks agrees with its plain version" (seed: u32) {
+  check_a_large_log(chunk_count: 70_000, chunk_size: 8, department_count: 6, seed)
+}
+
+// Chunks of over 4 KiB change hands without any spare ones.
+test "a log with large chunks agrees with its plain version" (seed: u32) {
+  chunk_size = [4096, 4097, 70_000][seed % 3]
+  check_a_large_log(chunk_count: 40, chunk_size, department_count: 9, seed)
 }
 
 // The next two tests don't use the plain version's rules, since those could share a mistake with
