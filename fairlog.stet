@@ -11,7 +11,7 @@ part reading
 import ./src/chains { Chain, Cursor, Header, Place, Pool, Tally }
 import ./src/journal { Journal, Record }
 import ./src/merge { Merge, Reader }
-import ./src/shares { Shares }
+import ./src/shares { Shares, held_in }
 
 pub type ChunkCount = chains.ChunkCount
 pub type ChunkSize = chains.ChunkSize
@@ -55,7 +55,14 @@ pub type LogBuffer {
   // The arrival number of the newest message. They count up from 1, across all the machines.
   pub readonly last_arrival: Size = 0,
 }
-  claim @senders.items.size == @shares.machines.size
+  claim counts_agree(@pool, @shares, @senders.items)
+
+// Each machine is charged for the chunks in its chain, and the rest are free.
+spec fn counts_agree(pool: Pool, shares: Shares, senders: [Sender]) -> Bool {
+  senders.size == shares.machines.size
+    and (every i, sender in senders { sender.chain.chunk_count == shares.machines[i].held })
+    and shares.total_held() + pool.free_count == shares.capacity
+}
 
 // Allocates the whole pool.
 pub fn LogBuffer.new(chunk_count: ChunkCount, chunk_size: ChunkSize = 512) -> LogBuffer {
@@ -123,9 +130,9 @@ pub fn LogBuffer.add(edit self, machine: MachineId, time: Moment, text: [u8]) fa
       and every i, sender in old @senders.items { identical(@senders.items[i].chain, sender.chain) }
   }
 
-  // No message is dropped from another machine that's within its share. `make_room` checks this.
+  // Nobody else loses a message unless its share allows that.
   claim every i, sender in old @senders.items {
-    if i != Int(machine) and sender.chain.chunk_count <= old @shares.machines[i].share {
+    if is_protected(old @shares, i, Int(machine)) {
       identical(@senders.items[i].chain, sender.chain)
     }
   }
@@ -136,27 +143,26 @@ pub fn LogBuffer.add(edit self, machine: MachineId, time: Moment, text: [u8]) fa
 
   arrival = @last_arrival + 1
   in_tail = @pool.append_in_tail(edit @senders[machine].chain, arrival, time, text)
-  place = in_tail else @append_with_new_chunks(machine, arrival, time, text)
+  place = in_tail else {
+    if not @accepts(machine, text.size) { fail @refuse(machine, text.size) }
+    append_with_new_chunks(edit @pool, edit @shares, edit @senders, machine, arrival, time, text)
+  }
+
   number = @senders[machine].chain.sent.messages
   @journal.record(arrival) = Record { machine, number, place }
   @last_arrival = arrival
 }
 
-fn LogBuffer.append_with_new_chunks(
-  edit self,
-  machine: MachineId,
-  arrival: Size,
-  time: Moment,
-  text: [u8],
-) -> Place fails NoRoom {
-  @make_room(machine, text.size)
-  edit chain = @senders[machine].chain
-  place = @pool.append(edit chain, arrival, time, text)
-  if chain.chunk_count != @shares.machines[machine].held {
-    @shares.set_held(machine, chain.chunk_count)
-  }
-
-  place
+// A machine is safe from a sender if it's within its share, or if it's in another department that's
+// within its own.
+spec fn is_protected(shares: Shares, machine: Int, sender: Int) -> Bool {
+  account = shares.machines.get(machine) else return false
+  home = shares.machines.get(sender)?.department else return false
+  department = Int(account.department)
+  machine != sender
+    and (account.held <= account.share
+      or (account.department != home
+        and held_in(shares.machines, department) <= shares.departments[department].share))
 }
 
 // Returns the size of the largest text that `add` accepts from this machine however full the pool
@@ -171,30 +177,58 @@ fn LogBuffer.accepts(self, machine: MachineId, text_size: Size) -> Bool {
   text_size <= chains.max_text_size and @shares.can_hold(machine, chunks, @pool.free_count)
 }
 
-// Drops old chunks until there are enough free ones for the sender's next message. A refusal
-// comes before any of that, so nobody loses history to a message that isn't stored.
-fn LogBuffer.make_room(edit self, sender: MachineId, text_size: Size) fails NoRoom {
-  if not @accepts(sender, text_size) {
-    @senders[sender].refused.messages += 1
-    @senders[sender].refused.bytes += text_size
-    fail NoRoom { size: text_size, guaranteed_size: @guaranteed_size(sender) }
+// A refusal comes before anything is dropped, so nobody loses history to a message that isn't
+// stored.
+fn LogBuffer.refuse(edit self, sender: MachineId, text_size: Size) -> NoRoom {
+  @senders[sender].refused.messages += 1
+  @senders[sender].refused.bytes += text_size
+  NoRoom { size: text_size, guaranteed_size: @guaranteed_size(sender) }
+}
+
+// Drops old chunks until there are enough free ones for the message, and then stores it. This takes
+// the log's parts, since the log is only whole again once `add` has recorded the arrival.
+fn append_with_new_chunks(
+  edit pool: Pool,
+  edit shares: Shares,
+  edit senders: SideTable<MachineId, Sender>,
+  sender: MachineId,
+  arrival: Size,
+  time: Moment,
+  text: [u8],
+) -> Place {
+  proved require counts_agree(pool, shares, senders.items) and Int(sender) < senders.items.size
+  claim counts_agree(pool, shares, senders.items) and senders.items.size == old senders.items.size
+  claim every i, was in old senders.items {
+    if is_protected(old shares, i, Int(sender)) { identical(senders.items[i].chain, was.chain) }
   }
 
   loop {
-    // This goes up if the sender pays with its last chunk, and so loses the room at the end of it.
-    needed = @pool.chunks_needed(@senders[sender].chain, text_size)
-    if needed <= @pool.free_count { return }
-
-    payer = @shares.payer(sender, needed)
-    edit chain = @senders[payer].chain
-    if payer != sender and chain.chunk_count <= @shares.machines[payer].share {
-      panic("only a machine that's over its share pays for another")
+    invariant counts_agree(pool, shares, senders.items)
+    invariant senders.items.size == old senders.items.size
+    invariant every i, was in old senders.items {
+      if is_protected(old shares, i, Int(sender)) {
+        is_protected(shares, i, Int(sender)) and identical(senders.items[i].chain, was.chain)
+      }
     }
 
-    @pool.drop_oldest(edit chain)
+    // This goes up if the sender pays with its last chunk, and so loses the room at the end of it.
+    needed = pool.chunks_needed(senders[sender].chain, text.size)
+    if needed <= pool.free_count { break }
+
+    payer = shares.payer(sender, needed)
+    edit chain = senders[payer].chain
+    pool.drop_oldest(edit chain)
 
     // A sender that only reuses its own chunk stays where it is in the rankings.
-    if payer == sender and @pool.chunks_needed(chain, text_size) <= @pool.free_count { return }
-    @shares.set_held(payer, chain.chunk_count)
+    if payer == sender and pool.chunks_needed(chain, text.size) <= pool.free_count { break }
+    shares.set_held(payer, chain.chunk_count)
   }
+
+  edit chain = senders[sender].chain
+  place = pool.append(edit chain, arrival, time, text)
+  if chain.chunk_count != shares.machines[sender].held {
+    shares.set_held(sender, chain.chunk_count)
+  }
+
+  place
 }

@@ -153,6 +153,9 @@ pub inline fn Pool.append(
   text: [u8],
 ) -> ignorable Place {
   require text.size <= max_text_size, @chunks_needed(chain, text.size) <= @free_count
+  spec needed = (old self).chunks_needed(old chain, text.size)
+  claim chain.chunk_count == old chain.chunk_count + needed
+  claim @free_count == old @free_count - needed and @chunk_size == old @chunk_size
 
   if chain.room == 0 { @grow(edit chain) }
   if @append_in_tail(edit chain, arrival, time, text) is some(place) { return place }
@@ -191,6 +194,8 @@ inline fn Pool.store(edit self, place: Place, header: Header, text: [u8]) {
 }
 
 fn Pool.write_in_pieces(edit self, edit chain: Chain, arrival: Size, time: Moment, text: [u8]) {
+  claim has_written(old self, old chain, self, chain, header_size + text.size)
+
   var header = [u8(0); header_size]
   store_header(edit header, Header { text_size: text.size, arrival, time })
   @write(edit chain, header)
@@ -201,6 +206,8 @@ fn Pool.write_in_pieces(edit self, edit chain: Chain, arrival: Size, time: Momen
 // message uses. That's always at least one.
 pub fn Pool.drop_oldest(edit self, edit chain: Chain) {
   require chain.chunk_count > 0
+  claim chain.chunk_count < old chain.chunk_count
+  claim @free_count + chain.chunk_count == old @free_count + old chain.chunk_count
 
   var chunk = chain.oldest.chunk
   link = @links[chunk]
@@ -386,8 +393,12 @@ fn Pool.advance(self, place: Place, distance: Size) -> Place {
 fn Pool.position_of(self, place: Place) -> Int { Int(place.chunk) * @chunk_size + place.offset }
 
 fn Pool.write(edit self, edit chain: Chain, bytes: [u8]) {
+  claim has_written(old self, old chain, self, chain, bytes.size)
+
   var done = 0
   while done < bytes.size {
+    invariant 0 <= done <= bytes.size and has_written(old self, old chain, self, chain, done)
+
     if chain.room == 0 { @grow(edit chain) }
     size = min(bytes.size - done, Int(chain.room))
     at = @position_of(@end_of(chain))
@@ -395,6 +406,16 @@ fn Pool.write(edit self, edit chain: Chain, bytes: [u8]) {
     chain.room -= u32(size)
     done += size
   }
+}
+
+// The chain has taken just the free chunks that it needed for this many more bytes.
+spec fn has_written(before: Pool, was: Chain, pool: Pool, chain: Chain, size: Int) -> Bool {
+  taken = chain.chunk_count - was.chunk_count
+  taken >= 0
+    and pool.free_count == before.free_count - taken
+    and pool.chunk_size == before.chunk_size
+    and chain.room + size == was.room + taken * pool.chunk_size
+    and (taken == 0 or chain.room < pool.chunk_size)
 }
 
 fn Pool.end_of(self, chain: Chain) -> Place {

@@ -1,5 +1,7 @@
 // What each department and machine is guaranteed, what it holds, and who has to give up a chunk
 // when the pool is full. All amounts are in chunks.
+part proofs/shares
+
 import ./chains { ChunkCount }
 import ./ranking { Member, Ranking }
 
@@ -57,8 +59,56 @@ pub type Shares {
 
   claim every machine in @machines { Int(machine.department) < @departments.size }
 
+  // A department holds what its machines do, and together they never hold more than the pool.
+  claim every i, department in @departments { department.held == held_in(@machines, i) }
+  claim @machines.sum(machine => machine.held) <= @capacity
+  claim @machines.sum(machine => machine.held) == @departments.sum(department => department.held)
+
+  // The rankings are up to date.
+  claim ranks_departments(@ranking, @departments)
+  claim ranks_machines(@departments, @machines)
+
 spec fn promised_in(machines: [Machine], department: Int) -> Int {
   machines.sum(machine => if Int(machine.department) == department { machine.share } else { 0 })
+}
+
+pub spec fn held_in(machines: [Machine], department: Int) -> Int {
+  machines.sum(machine => if Int(machine.department) == department { machine.held } else { 0 })
+}
+
+pub spec fn Shares.total_held(self) -> Int { @machines.sum(machine => machine.held) }
+
+// How far a machine would be over its share, if the sender had the chunks that it needs.
+pub spec fn Shares.machine_over(self, machine: Int, sender: Int, needed: Int) -> Int {
+  require 0 <= machine < @machines.size
+
+  @machines[machine].held - @machines[machine].share + if machine == sender { needed } else { 0 }
+}
+
+pub spec fn Shares.department_over(self, department: Int, sender: Int, needed: Int) -> Int {
+  require 0 <= department < @departments.size, 0 <= sender < @machines.size
+
+  asked = if department == Int(@machines[sender].department) { needed } else { 0 }
+  held_in(@machines, department) - @departments[department].share + asked
+}
+
+// No department is further over than the payer's, and no machine in that one is further over than
+// the payer. A tie goes against the sender, and then against whoever was added first.
+pub spec fn Shares.is_furthest_over(self, payer: Int, sender: Int, needed: Int) -> Bool {
+  require 0 <= payer < @machines.size, 0 <= sender < @machines.size
+
+  home = Int(@machines[sender].department)
+  paying = Int(@machines[payer].department)
+  (every other in 0..@departments.size {
+    lead = @department_over(paying, sender, needed) - @department_over(other, sender, needed)
+    lead > 0 or (lead == 0 and (paying == home or (other != home and paying <= other)))
+  })
+    and every other, machine in @machines {
+      lead = @machine_over(payer, sender, needed) - @machine_over(other, sender, needed)
+      if Int(machine.department) == paying {
+        lead > 0 or (lead == 0 and (payer == sender or (other != sender and payer <= other)))
+      }
+    }
 }
 
 pub fn Shares.new(capacity: ChunkCount) -> Shares { Shares { capacity } }
@@ -128,6 +178,12 @@ fn check_available(asked: Size, available: Int) fails ShareTooLarge {
 
 // Records how many chunks a machine holds now.
 pub fn Shares.set_held(edit self, id: MachineId, held: Size) {
+  proved require Int(id) < @machines.size
+  proved require @total_held() - @machines[id].held + held <= @capacity
+  claim @machines == (old @machines).with_item_at(Int(id), Machine { ..old @machines[id], held })
+  claim @capacity == old @capacity and @departments.size == old @departments.size
+  claim every i, department in @departments { department.share == (old @departments)[i].share }
+
   edit machine = @machines[id]
   edit department = @departments[machine.department]
   department.held += held - machine.held
@@ -143,10 +199,20 @@ pub fn Shares.set_held(edit self, id: MachineId, held: Size) {
 // Counted that way, the departments hold more than the pool, so the chosen one is over its share.
 // Its machines then hold more than they were promised, so the chosen machine is over its share too.
 pub fn Shares.payer(self, sender: MachineId, needed: Size) -> MachineId {
+  proved require Int(sender) < @machines.size and @total_held() + needed > @capacity
+  claim Int(result) < @machines.size and @is_furthest_over(Int(result), Int(sender), needed)
+
+  // Whoever pays has borrowed, and so has its department.
+  claim @machine_over(Int(result), Int(sender), needed) > 0
+  claim @department_over(Int(@machines[result].department), Int(sender), needed) > 0
+
+  proof some_department_is_over(self, Int(sender), needed)
+  proof some_machine_is_over(self, Int(@machines[sender].department), Int(sender), needed)
   machine = @machines[sender]
   home = @departments[machine.department]
   furthest = @ranking.leader()
   if furthest.score > home.over() + needed {
+    proof some_machine_is_over(self, furthest.member, Int(sender), needed)
     department = @departments[furthest.member]
     return department.machines[department.ranking.leader().member]
   }
