@@ -122,6 +122,14 @@ pub fn LogBuffer.add(edit self, machine: MachineId, time: Moment, text: [u8]) fa
   spec share_bytes = old @shares.machines[machine].share * old @pool.chunk_size
   claim if 20 + text.size <= share_bytes and text.size < 1 << 32 { succeeds }
 
+  // A longer one is refused only if it can't be stored in the free chunks, nor borrow fairly.
+  spec chunks = (20 + text.size).ceil_div(old @pool.chunk_size)
+  spec has_room = chunks <= old @shares.capacity - (old @shares).total_held()
+  claim if has_room and text.size < 1 << 32 { succeeds }
+  claim if fails {
+    text.size >= 1 << 32 or not (old @shares).fits_fairly(Int(machine), chunks)
+  }
+
   // A refusal is counted, and changes nothing else.
   claim if fails {
     @senders[machine].refused.messages == old @senders[machine].refused.messages + 1
@@ -135,6 +143,11 @@ pub fn LogBuffer.add(edit self, machine: MachineId, time: Moment, text: [u8]) fa
     if is_protected(old @shares, i, Int(machine)) {
       identical(@senders.items[i].chain, sender.chain)
     }
+  }
+
+  // Nobody at all does while there are enough free chunks.
+  claim if has_room {
+    every i, sender in old @senders.items { @senders.items[i].chain.lost == sender.chain.lost }
   }
 
   // A quiet machine's records have left the cache, so they're all fetched at once.
@@ -173,6 +186,8 @@ pub fn LogBuffer.guaranteed_size(self, machine: MachineId) -> Size? {
 }
 
 fn LogBuffer.accepts(self, machine: MachineId, text_size: Size) -> Bool {
+  proved require Int(machine) < @shares.machines.size
+
   chunks = @pool.chunks_needed(Chain.new(), text_size)
   text_size <= chains.max_text_size and @shares.can_hold(machine, chunks, @pool.free_count)
 }
@@ -202,7 +217,17 @@ fn append_with_new_chunks(
     if is_protected(old shares, i, Int(sender)) { identical(senders.items[i].chain, was.chain) }
   }
 
+  spec has_room =
+    (old pool).chunks_needed(old senders[sender].chain, text.size) <= old pool.free_count
+  claim if has_room {
+    every i, was in old senders.items { senders.items[i].chain.lost == was.chain.lost }
+  }
+
   loop {
+    invariant if has_room {
+      identical(senders, old senders) and identical(pool, old pool)
+    }
+
     invariant counts_agree(pool, shares, senders.items)
     invariant senders.items.size == old senders.items.size
     invariant every i, was in old senders.items {

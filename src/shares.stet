@@ -3,7 +3,7 @@
 part proofs/shares
 
 import ./chains { ChunkCount }
-import ./ranking { Member, Ranking }
+import ./ranking { Member, Ranking, total_over }
 
 pub type DepartmentId = index of Shares.departments
 pub type MachineId = index of Shares.machines
@@ -67,6 +67,10 @@ pub type Shares {
   // The rankings are up to date.
   claim ranks_departments(@ranking, @departments)
   claim ranks_machines(@departments, @machines)
+  claim @ranking.scores.sum() == @departments.sum(department => department.held) - @promised
+  claim every department in @departments {
+    department.ranking.scores.sum() == department.held - department.promised
+  }
 
 spec fn promised_in(machines: [Machine], department: Int) -> Int {
   machines.sum(machine => if Int(machine.department) == department { machine.share } else { 0 })
@@ -110,6 +114,29 @@ pub spec fn Shares.is_furthest_over(self, payer: Int, sender: Int, needed: Int) 
       }
     }
 }
+
+// Whether the pool has room for the sender to hold just this many chunks, once whoever is further
+// over than that has been cut back to its level. That's its neighbors, and then other departments.
+pub spec fn Shares.fits_fairly(self, sender: Int, chunks: Int) -> Bool {
+  opaque
+
+  require 0 <= sender < @machines.size
+
+  home_over = @home_over_after_cuts(sender, chunks)
+  overs = @ranking.scores.with_item_at(Int(@machines[sender].department), home_over)
+  chunks <= @capacity and @promised + total_cut_to(overs, max(home_over, 0)) <= @capacity
+}
+
+spec fn Shares.home_over_after_cuts(self, sender: Int, chunks: Int) -> Int {
+  require 0 <= sender < @machines.size
+
+  machine = @machines[sender]
+  home = @departments[machine.department]
+  overs = home.ranking.scores.with_item_at(machine.member, chunks - machine.share)
+  home.promised + total_cut_to(overs, max(chunks - machine.share, 0)) - home.share
+}
+
+spec fn total_cut_to(overs: [Int], level: Int) -> Int { overs.sum(over => min(over, level)) }
 
 pub fn Shares.new(capacity: ChunkCount) -> Shares { Shares { capacity } }
 
@@ -184,12 +211,31 @@ pub fn Shares.set_held(edit self, id: MachineId, held: Size) {
   claim @capacity == old @capacity and @departments.size == old @departments.size
   claim every i, department in @departments { department.share == (old @departments)[i].share }
 
+  // Giving up chunks never leaves less room for anyone.
+  claim every sender in 0..@machines.size {
+    every chunks: Size {
+      if held <= old @machines[id].held and (old self).fits_fairly(sender, chunks) {
+        @fits_fairly(sender, chunks)
+      }
+    }
+  }
+
+  spec before = self
   edit machine = @machines[id]
   edit department = @departments[machine.department]
   department.held += held - machine.held
   machine.held = held
   department.ranking.set(machine.member, machine.over())
   @ranking.set(Int(machine.department), department.over())
+  prove every sender in 0..@machines.size {
+    every chunks: Size {
+      if held <= before.machines[id].held and before.fits_fairly(sender, chunks) {
+        @fits_fairly(sender, chunks)
+      }
+    }
+  } by {
+    still_fits(before, self, sender, chunks)
+  }
 }
 
 // Returns the machine that has to give up its oldest chunk, when a sender needs more chunks than
@@ -206,6 +252,10 @@ pub fn Shares.payer(self, sender: MachineId, needed: Size) -> MachineId {
   claim @machine_over(Int(result), Int(sender), needed) > 0
   claim @department_over(Int(@machines[result].department), Int(sender), needed) > 0
 
+  // It also has a chunk to give, unless the sender is asking for too much.
+  claim @machines[result].held > 0 or not @fits_fairly(Int(sender), needed)
+
+  proof too_much_if_furthest_over(self, Int(sender), needed)
   proof some_department_is_over(self, Int(sender), needed)
   proof some_machine_is_over(self, Int(@machines[sender].department), Int(sender), needed)
   machine = @machines[sender]
@@ -221,10 +271,15 @@ pub fn Shares.payer(self, sender: MachineId, needed: Size) -> MachineId {
   if neighbor.score > machine.over() + needed { home.machines[neighbor.member] } else { sender }
 }
 
-// Whether a sender can have this many chunks for one message. It can if the pool has room once the
-// sender has given up all else, and whoever is further over than that has been cut back to its
-// level. If so, `payer` never chooses the sender when it has nothing left to give.
+// Whether a sender can have this many chunks for one message, once it has given up all else.
 pub fn Shares.can_hold(self, sender: MachineId, chunks: Size, free_count: Size) -> Bool {
+  proved require Int(sender) < @machines.size and @total_held() + free_count == @capacity
+  claim result == @fits_fairly(Int(sender), chunks)
+  claim if chunks <= @machines[sender].share or chunks <= @machines[sender].held + free_count {
+    result
+  }
+
+  proof what_cuts_free(self, Int(sender), chunks)
   machine = @machines[sender]
   if chunks <= machine.share or chunks <= machine.held + free_count { return true }
   if chunks > @capacity { return false }

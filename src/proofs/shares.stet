@@ -75,3 +75,116 @@ proof fn some_machine_is_over(shares: Shares, department: Int, sender: Int, need
       or shares.machine_over(sender, sender, needed) <= 0
   }
 }
+
+proof fn cut_leaves_the_rest(overs: [Int], level: Int) {
+  claim total_cut_to(overs, level) == overs.sum() - total_over(overs, level)
+  claim total_over(overs, level) >= 0
+}
+
+proof fn cut_is_lower(lower: [Int], low: Int, higher: [Int], high: Int) {
+  require lower.size == higher.size, low <= high
+  require every i in 0..lower.size { lower[i] <= higher[i] }
+  claim total_cut_to(lower, low) <= total_cut_to(higher, high)
+  decreases lower.size
+
+  if lower.size > 0 { cut_is_lower(lower[1..], low, higher[1..], high) }
+}
+
+// Restates `fits_fairly` by the totals that the rankings can find.
+proof fn what_cuts_free(shares: Shares, sender: Int, chunks: Int) {
+  spec machine = shares.machines[sender]
+  spec home = shares.departments[machine.department]
+  spec from_neighbors = total_over(home.ranking.scores, chunks - machine.share)
+  spec growth = chunks - machine.held - from_neighbors
+  spec home_over = home.held - home.share + growth
+  spec from_others = total_over(shares.ranking.scores, home_over)
+  spec shortfall = shares.total_held() + growth - shares.capacity
+
+  require 0 <= sender < shares.machines.size, chunks >= 0
+
+  claim if chunks <= machine.share
+      or shares.total_held() + chunks - machine.held <= shares.capacity {
+    shares.fits_fairly(sender, chunks)
+  } else {
+    shares.fits_fairly(sender, chunks)
+      == (chunks <= shares.capacity
+        and (shortfall <= 0 or home_over <= 0 or shortfall <= from_others))
+  }
+
+  level = max(chunks - machine.share, 0)
+  neighbors = home.ranking.scores.with_item_at(machine.member, chunks - machine.share)
+  after = shares.home_over_after_cuts(sender, chunks)
+  overs = shares.ranking.scores.with_item_at(Int(machine.department), after)
+  prove lists_members(home, Int(machine.department), shares.machines)
+  prove home.ranking.scores[machine.member] == machine.held - machine.share
+  prove shares.ranking.scores[Int(machine.department)] == home.held - home.share
+  prove machine.share <= home.share <= shares.capacity and machine.held <= shares.total_held()
+  unfold shares.fits_fairly(sender, chunks)
+  cut_leaves_the_rest(neighbors, level)
+  cut_leaves_the_rest(overs, max(after, 0))
+  cut_leaves_the_rest(shares.ranking.scores, home_over)
+  prove after == home.held - home.share + chunks - machine.held - total_over(neighbors, level)
+  prove if chunks <= machine.share { total_cut_to(neighbors, 0) <= 0 and after <= 0 }
+  prove if after <= 0 { total_cut_to(overs, 0) <= 0 }
+  prove if chunks > machine.share and chunks > machine.held { after == home_over }
+}
+
+proof fn still_fits(before: Shares, after: Shares, sender: Int, chunks: Int) {
+  require 0 <= sender < before.machines.size, before.machines.size == after.machines.size
+
+  spec machine = before.machines[sender]
+  spec was = before.departments[machine.department]
+  spec home = after.departments[machine.department]
+
+  require before.capacity == after.capacity, before.promised == after.promised
+  require after.machines[sender] == Machine { ..machine, held: after.machines[sender].held }
+  require was.share == home.share, was.promised == home.promised
+  require is_no_higher(home.ranking.scores, was.ranking.scores)
+  require is_no_higher(after.ranking.scores, before.ranking.scores)
+  require before.fits_fairly(sender, chunks)
+
+  claim after.fits_fairly(sender, chunks)
+
+  unfold before.fits_fairly(sender, chunks)
+  unfold after.fits_fairly(sender, chunks)
+  over = chunks - machine.share
+  cut_is_lower(
+    home.ranking.scores.with_item_at(machine.member, over),
+    max(over, 0),
+    was.ranking.scores.with_item_at(machine.member, over),
+    max(over, 0),
+  )
+  low = after.home_over_after_cuts(sender, chunks)
+  high = before.home_over_after_cuts(sender, chunks)
+  prove low <= high
+  cut_is_lower(
+    after.ranking.scores.with_item_at(Int(machine.department), low),
+    max(low, 0),
+    before.ranking.scores.with_item_at(Int(machine.department), high),
+    max(high, 0),
+  )
+}
+
+spec fn is_no_higher(lower: [Int], higher: [Int]) -> Bool {
+  lower.size == higher.size and every i in 0..lower.size { lower[i] <= higher[i] }
+}
+
+// If a sender with nothing is the furthest over, cutting the others back frees nothing.
+proof fn too_much_if_furthest_over(shares: Shares, sender: Int, chunks: Int) {
+  spec machine = shares.machines[sender]
+  spec home = shares.departments[machine.department]
+  spec home_over = home.held - home.share + chunks
+
+  require 0 <= sender < shares.machines.size, chunks >= 0
+  require shares.total_held() + chunks > shares.capacity
+
+  claim if machine.held == 0
+      and chunks > machine.share
+      and home_over > 0
+      and (every over in home.ranking.scores { over <= chunks - machine.share })
+      and (every over in shares.ranking.scores { over <= home_over }) {
+    not shares.fits_fairly(sender, chunks)
+  }
+
+  what_cuts_free(shares, sender, chunks)
+}
