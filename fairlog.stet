@@ -6,9 +6,9 @@
 
 pub module
 
-part reading
+part reading, proofs/adding
 
-import ./src/chains { Chain, Cursor, Header, Place, Pool, Tally }
+import ./src/chains { Accepted, Chain, Cursor, Header, Place, Pool, Tally }
 import ./src/journal { Journal, Record }
 import ./src/merge { Merge, Reader }
 import ./src/shares { Shares, held_in }
@@ -41,7 +41,7 @@ NoRoom is Shown {
   }
 }
 
-type Sender { chain: Chain = Chain.new(), refused: Amount = Amount {} }
+type Sender { chain: Chain, refused: Amount = Amount {} }
 
 pub type LogBuffer {
   pool: Pool,
@@ -57,12 +57,9 @@ pub type LogBuffer {
 }
   claim counts_agree(@pool, @shares, @senders.items)
 
-// Each machine is charged for the chunks in its chain, and the rest are free.
-spec fn counts_agree(pool: Pool, shares: Shares, senders: [Sender]) -> Bool {
-  senders.size == shares.machines.size
-    and (every i, sender in senders { sender.chain.chunk_count == shares.machines[i].held })
-    and shares.total_held() + pool.free_count == shares.capacity
-}
+  // What remains of each machine's history is an unbroken run of its newest messages, each of them
+  // whole and unchanged, and its losses are exactly the messages before those.
+  claim holds_all(@pool, @senders.items)
 
 // Allocates the whole pool.
 pub fn LogBuffer.new(chunk_count: ChunkCount, chunk_size: ChunkSize = 512) -> LogBuffer {
@@ -90,7 +87,8 @@ pub fn LogBuffer.add_machine(
 
   if @names.has(name) { fail NameTaken { name } }
   machine = @shares.add_machine(department, share)
-  @senders.push(Sender {})
+  proof chains.holds_new_chain(@pool, Int(machine))
+  @senders.push(Sender { chain: Chain.new(Int(machine)) })
   @names[name] = machine
   machine
 }
@@ -138,6 +136,16 @@ pub fn LogBuffer.add(edit self, machine: MachineId, time: Moment, text: [u8]) fa
       and every i, sender in old @senders.items { identical(@senders.items[i].chain, sender.chain) }
   }
 
+  // An accepted message joins its sender's history, as it was given, and no other history grows.
+  claim if succeeds {
+    @last_arrival == old @last_arrival + 1
+      and has_accepted(old @senders.items, @senders.items, Int(machine), Accepted {
+        arrival: @last_arrival,
+        time,
+        text,
+      })
+  }
+
   // Nobody else loses a message unless its share allows that.
   claim every i, sender in old @senders.items {
     if is_protected(old @shares, i, Int(machine)) {
@@ -156,6 +164,10 @@ pub fn LogBuffer.add(edit self, machine: MachineId, time: Moment, text: [u8]) fa
 
   arrival = @last_arrival + 1
   in_tail = @pool.append_in_tail(edit @senders[machine].chain, arrival, time, text)
+  proof if in_tail is not none {
+    all_are_still_held(old @pool, old @senders.items, @pool, @senders.items, Int(machine))
+  }
+
   place = in_tail else {
     if not @accepts(machine, text.size) { fail @refuse(machine, text.size) }
     append_with_new_chunks(edit @pool, edit @shares, edit @senders, machine, arrival, time, text)
@@ -212,7 +224,14 @@ fn append_with_new_chunks(
   text: [u8],
 ) -> Place {
   proved require counts_agree(pool, shares, senders.items) and Int(sender) < senders.items.size
-  claim counts_agree(pool, shares, senders.items) and senders.items.size == old senders.items.size
+  proved require holds_all(pool, senders.items)
+  claim counts_agree(pool, shares, senders.items) and holds_all(pool, senders.items)
+  claim has_accepted(old senders.items, senders.items, Int(sender), Accepted {
+    arrival,
+    time,
+    text,
+  })
+
   claim every i, was in old senders.items {
     if is_protected(old shares, i, Int(sender)) { identical(senders.items[i].chain, was.chain) }
   }
@@ -229,7 +248,7 @@ fn append_with_new_chunks(
     }
 
     invariant counts_agree(pool, shares, senders.items)
-    invariant senders.items.size == old senders.items.size
+    invariant holds_all(pool, senders.items) and have_only_lost(old senders.items, senders.items)
     invariant every i, was in old senders.items {
       if is_protected(old shares, i, Int(sender)) {
         is_protected(shares, i, Int(sender)) and identical(senders.items[i].chain, was.chain)
@@ -241,19 +260,20 @@ fn append_with_new_chunks(
     if needed <= pool.free_count { break }
 
     payer = shares.payer(sender, needed)
-    edit chain = senders[payer].chain
-    pool.drop_oldest(edit chain)
+    spec (pool_before, senders_before) = (pool, senders.items)
+    pool.drop_oldest(edit senders[payer].chain)
+    proof all_are_still_held(pool_before, senders_before, pool, senders.items, Int(payer))
+    chain = senders[payer].chain
 
     // A sender that only reuses its own chunk stays where it is in the rankings.
     if payer == sender and pool.chunks_needed(chain, text.size) <= pool.free_count { break }
     shares.set_held(payer, chain.chunk_count)
   }
 
-  edit chain = senders[sender].chain
-  place = pool.append(edit chain, arrival, time, text)
-  if chain.chunk_count != shares.machines[sender].held {
-    shares.set_held(sender, chain.chunk_count)
-  }
-
+  spec (pool_before, senders_before) = (pool, senders.items)
+  place = pool.append(edit senders[sender].chain, arrival, time, text)
+  proof all_are_still_held(pool_before, senders_before, pool, senders.items, Int(sender))
+  held = senders[sender].chain.chunk_count
+  if held != shares.machines[sender].held { shares.set_held(sender, held) }
   place
 }

@@ -8,6 +8,7 @@
 //   8 bytes   its arrival number
 //   8 bytes   its time, in microseconds
 //   the rest  its text
+part proofs/streams, proofs/messages
 
 pub const header_size = 20
 pub const max_text_size = (1 << 32) - 1
@@ -43,6 +44,9 @@ fn Tally.count(edit self, arrival: Size, time: Moment, text_size: Size) {
 
 pub data Header { text_size: Size, arrival: Size, time: Moment }
 
+// A message, as it was given to `append`.
+pub spec data Accepted { arrival: Size, time: Moment, text: List<u8> }
+
 // Where a byte is in the pool.
 pub type Place { chunk: u32, offset: u32 }
 
@@ -54,10 +58,12 @@ type Link {
   next: u32,
 
   // `starts` and `overhang` share a word, which keeps a link to half a cache line.
-  counts: Int = 0,
+  counts: Counts = 0,
   last_arrival: Size = 0,
   last_time: Moment = Moment.epoch(),
 }
+
+type Counts = Int where it >= 0
 
 const overhang_bits = 33
 
@@ -85,6 +91,13 @@ pub type Chain {
   // Where the oldest message that's left starts.
   oldest: Place = Place.first(),
   pub readonly lost: Tally = Tally {},
+
+  // For proofs, it has a number that no other chain has, and remembers all that it was ever given.
+  pub readonly id: ProofOnly<Size>,
+  pub readonly accepted: ProofOnly<List<Accepted>> = proof_only([]),
+  stream: ProofOnly<List<u8>> = proof_only([]),
+  pieces: ProofOnly<List<Piece>> = proof_only([]),
+  layout: ProofOnly<Layout> = proof_only(Layout { bounds: [0], spots: [] }),
 }
 
 pub type Pool {
@@ -95,11 +108,52 @@ pub type Pool {
   next_spare: u8,
   pub readonly free_count: Size,
   pub readonly chunk_size: ChunkSize,
+
+  // For proofs, it knows what each chunk is used for, and lists the free ones, ending with the
+  // first.
+  uses: ProofOnly<List<Use>>,
+  free: ProofOnly<List<Int>>,
 }
+  claim @bytes.size == @links.size * @chunk_size and @uses.size == @links.size
+  claim @first_free < @links.size and @links.size < 1 << 31
+  claim every link in @links { link.next < @links.size and link.previous < @links.size }
+  claim @free.size == @free_count and (@free_count == 0 or @free[@free_count - 1] == @first_free)
+  claim every i, chunk in @free {
+    0 <= chunk < @links.size
+      and @uses[chunk] == Use.free(i)
+      and (i == 0 or @links[chunk].next == @free[i - 1])
+  }
+
+  claim @chunk_size > max_spare_size or every i in 0..spare_count {
+    @spares[i] < @links.size and @uses[@spares[i]] == Use.spare(i)
+  }
+
+// The pool has the chain's messages from the first that isn't lost, each of them whole and
+// unchanged, in chunks that nothing else uses. The chain's tallies are exact.
+pub spec fn Pool.holds(self, chain: Chain) -> Bool {
+  opaque
+
+  @stores(chain) and chain.is_laid_out(@chunk_size)
+}
+
+pub spec fn Pool.has_place(self, place: Place) -> Bool {
+  place.chunk < @links.size and place.offset < @chunk_size
+}
+
+// The tally is that of exactly these messages.
+pub spec fn Tally.sums_up(self, messages: [Accepted]) -> Bool {
+  @messages == messages.size
+    and @bytes == bytes_in(messages)
+    and if messages.last() is some(last) {
+      @last_arrival == last.arrival and @last_time == last.time
+    }
+}
+
+pub spec fn bytes_in(messages: [Accepted]) -> Int { messages.sum(message => message.text.size) }
 
 pub fn Place.first() -> Place { Place { chunk: 0, offset: 0 } }
 
-pub fn Chain.new() -> Chain { Chain {} }
+pub fn Chain.new(id: Size = 0) -> Chain { Chain { id: proof_only(id) } }
 
 pub fn Chain.start(self) -> Cursor { Cursor { place: @oldest, passed: @lost.messages } }
 
@@ -107,15 +161,22 @@ pub fn Chain.is_at_end(self, cursor: Cursor) -> Bool { cursor.passed == @sent.me
 
 pub fn Pool.new(chunk_count: ChunkCount, chunk_size: ChunkSize) -> Pool {
   reserved = if chunk_size <= max_spare_size { spare_count } else { 0 }
+  total = reserved + chunk_count
   Pool {
     // A list of zeros wouldn't be given huge pages, and adding would be a fifth slower.
-    bytes: List.filled((reserved + chunk_count) * chunk_size, u8(0xff)),
-    links: List.filled_by(reserved + chunk_count, i => Link { previous: 0, next: u32(i + 1) }),
+    bytes: List.filled(total * chunk_size, u8(0xff)),
+    links: List.filled_by(total, i => Link { previous: 0, next: u32(min(i + 1, total - 1)) }),
     first_free: u32(reserved),
     spares: [0, 1, 2, 3, 4, 5, 6, 7],
     next_spare: 0,
     free_count: chunk_count,
     chunk_size,
+    uses: proof_only(
+      range_list(0, total).map(i => {
+        if i < reserved { Use.spare(i) } else { Use.free(total - 1 - i) }
+      })
+    ),
+    free: proof_only(range_list(0, chunk_count).map(i => total - 1 - i)),
   }
 }
 
@@ -134,13 +195,24 @@ pub inline fn Pool.append_in_tail(
   time: Moment,
   text: [u8],
 ) -> Place? {
-  stored_size = header_size + text.size
-  if stored_size >= chain.room { return none }
+  proved require @holds(chain)
+  claim (result is not none) == (header_size + text.size < old chain.room)
+  claim if result is some(place) {
+    has_appended(old self, old chain, self, chain, Accepted { arrival, time, text }, place)
+      and chain.chunk_count == old chain.chunk_count
+      and @free_count == old @free_count
+  } else {
+    identical(self, old self) and identical(chain, old chain)
+  }
 
+  if header_size + text.size >= chain.room { return none }
+
+  proof { unfold @holds(chain) }
   place = @end_of(chain)
-  chain.sent.count(arrival, time, text.size)
-  @store(place, Header { text_size: text.size, arrival, time }, text)
-  chain.room -= u32(stored_size)
+  chain.count(arrival, time, text, place)
+  @store(edit chain, Header { text_size: text.size, arrival, time }, text)
+  proof appending_keeps_layout(old chain, chain, Accepted { arrival, time, text }, @chunk_size)
+  proof { unfold @holds(chain) }
   place
 }
 
@@ -152,53 +224,107 @@ pub inline fn Pool.append(
   time: Moment,
   text: [u8],
 ) -> ignorable Place {
-  require text.size <= max_text_size, @chunks_needed(chain, text.size) <= @free_count
   spec needed = (old self).chunks_needed(old chain, text.size)
+
+  require text.size <= max_text_size, @chunks_needed(chain, text.size) <= @free_count
+  proved require @holds(chain)
+  claim has_appended(old self, old chain, self, chain, Accepted { arrival, time, text }, result)
   claim chain.chunk_count == old chain.chunk_count + needed
-  claim @free_count == old @free_count - needed and @chunk_size == old @chunk_size
+  claim @free_count == old @free_count - needed
 
-  if chain.room == 0 { @grow(edit chain) }
-  if @append_in_tail(edit chain, arrival, time, text) is some(place) { return place }
-
-  // This message reaches the end of the tail, so it's the last to start there.
-  place = @end_of(chain)
-  overhang = header_size + text.size - chain.room
-  chain.sent.count(arrival, time, text.size)
-  edit link = @links[chain.tail]
-  link.counts = ((chain.sent.messages - chain.linked) << overhang_bits) + overhang
-  link.last_arrival = arrival
-  link.last_time = time
-  chain.linked = chain.sent.messages
-
-  if chain.room < header_size or overhang == 0 or overhang > @chunk_size {
-    @write_in_pieces(edit chain, arrival, time, text)
-    return place
+  proof { unfold @holds(chain) }
+  prove header_size + text.size <= chain.room + @free_count * @chunk_size
+  if chain.room == 0 {
+    @grow(edit chain)
+    proof growing_keeps_layout(old chain, chain, @chunk_size)
   }
 
-  // Usually only its text is cut, and only once.
-  cut = text.size - overhang
-  @store(place, Header { text_size: text.size, arrival, time }, text[..cut])
-  @grow(edit chain)
-  at = Int(chain.tail) * @chunk_size
-  @bytes[at..at + overhang].copy_from(text[cut..])
-  chain.room -= u32(overhang)
+  proof { unfold @holds(chain) }
+  in_tail = @append_in_tail(edit chain, arrival, time, text)
+  in_tail else @append_to_tail_and_beyond(edit chain, arrival, time, text)
+}
+
+// Appends a message that reaches the end of the tail, and so is the last to start there.
+inline fn Pool.append_to_tail_and_beyond(
+  edit self,
+  edit chain: Chain,
+  arrival: Size,
+  time: Moment,
+  text: [u8],
+) -> Place {
+  proved require @stores(chain) and chain.is_laid_out(@chunk_size) and text.size <= max_text_size
+  proved require 0 < chain.room <= header_size + text.size <= chain.room + @free_count * @chunk_size
+  claim has_appended(old self, old chain, self, chain, Accepted { arrival, time, text }, result)
+  claim has_taken(old self, old chain, self, chain, header_size + text.size)
+
+  proof few_start_in_tail(chain, @chunk_size)
+  place = @end_of(chain)
+  overhang = header_size + text.size - chain.room
+  chain.count(arrival, time, text, place)
+  @sum_up_tail(edit chain, overhang)
+
+  header = Header { text_size: text.size, arrival, time }
+  if chain.room < header_size or overhang == 0 or overhang > @chunk_size {
+    @write_in_pieces(edit chain, header, text)
+  } else {
+    @write_in_two(edit chain, header, text)
+  }
+
+  proof appending_keeps_layout(old chain, chain, Accepted { arrival, time, text }, @chunk_size)
+  proof { unfold @holds(chain) }
   place
 }
 
-// Stores a header, and as much of its text as belongs in the same chunk.
-inline fn Pool.store(edit self, place: Place, header: Header, text: [u8]) {
-  at = @position_of(place)
-  edit stored = @bytes[at..at + header_size + text.size]
-  store_header(edit stored[..header_size], header)
-  stored[header_size..].copy_from(text)
+// Counts a message that's about to be written at this place.
+inline fn Chain.count(edit self, arrival: Size, time: Moment, text: [u8], place: Place) {
+  @sent.count(arrival, time, text.size)
+  @accepted = proof_only(@accepted + [Accepted { arrival, time, text }])
+  @layout = proof_only(@layout.with_message(@stream.size, text.size, @pieces.size - 1, place))
 }
 
-fn Pool.write_in_pieces(edit self, edit chain: Chain, arrival: Size, time: Moment, text: [u8]) {
-  claim has_written(old self, old chain, self, chain, header_size + text.size)
+// Has the tail's link sum up the messages that start there, of which the newest is the last.
+inline fn Pool.sum_up_tail(edit self, edit chain: Chain, overhang: Size) {
+  spec starts = old chain.sent.messages - old chain.linked
 
-  var header = [u8(0); header_size]
-  store_header(edit header, Header { text_size: text.size, arrival, time })
-  @write(edit chain, header)
+  proved require @stores(chain) and chain.chunk_count > 0
+  proved require 0 <= starts < 1 << 30 and overhang < 1 << overhang_bits
+  claim @stores(chain) and leaves_others(old self, self, chain.id)
+  claim @free_count == old @free_count
+  claim identical(chain, Chain {
+    ..old chain,
+    linked: chain.sent.messages,
+    pieces: (old chain).with_tail_summed_up(chain.sent, starts, overhang),
+  })
+
+  spec count = chain.sent.messages - chain.linked
+  prove @is_linked(chain, chain.pieces.size - 1)
+  edit link = @links[chain.tail]
+  link.counts = ((chain.sent.messages - chain.linked) << overhang_bits) + overhang
+  link.last_arrival = chain.sent.last_arrival
+  link.last_time = chain.sent.last_time
+  chain.linked = chain.sent.messages
+  chain.pieces = proof_only(chain.with_tail_summed_up(chain.sent, count, overhang))
+}
+
+// Usually only a message's text is cut, and only once.
+inline fn Pool.write_in_two(edit self, edit chain: Chain, header: Header, text: [u8]) {
+  proved require @can_write(chain, header_size + text.size) and header.text_size <= max_text_size
+  proved require header_size <= chain.room < header_size + text.size <= chain.room + @chunk_size
+  claim has_written(old self, old chain, self, chain, bytes_of(header) + text)
+
+  cut = Int(chain.room) - header_size
+  @store(edit chain, header, text[..cut])
+  @grow(edit chain)
+  @put(edit chain, text[cut..])
+}
+
+fn Pool.write_in_pieces(edit self, edit chain: Chain, header: Header, text: [u8]) {
+  proved require @can_write(chain, header_size + text.size) and header.text_size <= max_text_size
+  claim has_written(old self, old chain, self, chain, bytes_of(header) + text)
+
+  var bytes = [u8(0); header_size]
+  store_header(edit bytes, header)
+  @write(edit chain, bytes)
   @write(edit chain, text)
 }
 
@@ -206,18 +332,25 @@ fn Pool.write_in_pieces(edit self, edit chain: Chain, arrival: Size, time: Momen
 // message uses. That's always at least one.
 pub fn Pool.drop_oldest(edit self, edit chain: Chain) {
   require chain.chunk_count > 0
-  claim chain.chunk_count < old chain.chunk_count
+  proved require @holds(chain)
+  claim @holds(chain) and leaves_others(old self, self, chain.id)
+  claim chain.has_only_lost(old chain) and chain.chunk_count < old chain.chunk_count
   claim @free_count + chain.chunk_count == old @free_count + old chain.chunk_count
 
+  spec oldest = chain.first()
+  proof { unfold @holds(chain) }
+  proof link_matches_piece(self, chain, oldest)
+  proof what_the_oldest_has(chain, @chunk_size)
   var chunk = chain.oldest.chunk
   link = @links[chunk]
   if chunk == chain.tail or chain.lost.messages + link.starts() == chain.sent.messages {
     @drop_all(edit chain)
+    proof { unfold @holds(chain) }
     return
   }
 
   stored = @chunk_size + link.overhang() - chain.oldest.offset
-  chain.lost = Tally {
+  lost = Tally {
     messages: chain.lost.messages + link.starts(),
     bytes: chain.lost.bytes + stored - link.starts() * header_size,
     last_arrival: link.last_arrival,
@@ -226,18 +359,42 @@ pub fn Pool.drop_oldest(edit self, edit chain: Chain) {
 
   var offset = link.overhang()
   loop {
+    invariant has_released(old self, old chain, self, chain) and chain.chunk_count > 0
+    invariant chunk == chain.pieces[chain.first()].chunk and offset >= 0
+    invariant chain.pieces[chain.first()].start + @chunk_size + offset
+      == chain.layout.bounds[lost.messages]
+    decreases offset
+
+    prove chain.chunk_count > 1
     chunk = @release(edit chain, chunk)
     if offset < @chunk_size { break }
     offset -= @chunk_size
   }
 
+  chain.lost = lost
   chain.oldest = Place { chunk, offset: u32(offset) }
   @links.prefetch(chunk)  // Whoever pays once is likely to pay again soon.
+  proof dropping_keeps_layout(old chain, chain, @chunk_size)
+  proof { unfold @holds(chain) }
 }
 
 fn Pool.drop_all(edit self, edit chain: Chain) {
+  proved require @stores(chain) and chain.is_laid_out(@chunk_size)
+  claim @stores(chain)
+    and chain.is_laid_out(@chunk_size)
+    and leaves_others(old self, self, chain.id)
+  claim chain.has_only_lost(old chain) and chain.chunk_count == 0
+  claim @free_count == old @free_count + old chain.chunk_count
+
   var chunk = chain.oldest.chunk
-  while chain.chunk_count > 0 { chunk = @release(edit chain, chunk) }
+  while chain.chunk_count > 0 {
+    invariant has_released(old self, old chain, self, chain)
+    invariant chain.chunk_count == 0 or chunk == chain.pieces[chain.first()].chunk
+    decreases chain.chunk_count
+
+    chunk = @release(edit chain, chunk)
+  }
+
   chain.lost = chain.sent
   chain.room = 0
   chain.linked = chain.sent.messages
@@ -245,7 +402,16 @@ fn Pool.drop_all(edit self, edit chain: Chain) {
 
 // Frees the chain's first chunk, and returns the one after it.
 inline fn Pool.release(edit self, edit chain: Chain, chunk: u32) -> u32 {
+  proved require @stores(chain) and chain.chunk_count > 0
+  proved require chunk == chain.pieces[chain.first()].chunk
+  claim has_released(old self, old chain, self, chain)
+  claim chain.chunk_count == old chain.chunk_count - 1
+  claim chain.chunk_count == 0 or result == chain.pieces[chain.first()].chunk
+
+  prove @is_linked(chain, chain.first())
   next = replace(edit @links[chunk].next, @first_free)
+  @uses = proof_only(@uses.with_item_at(chunk, Use.free(@free_count)))
+  @free = proof_only(@free + [Int(chunk)])
   @first_free = chunk
   @free_count += 1
   chain.chunk_count -= 1
@@ -360,7 +526,10 @@ inline fn load_header(header: [u8]) -> Header {
 
 inline fn store_header(edit bytes: [u8], header: Header) {
   require bytes.size == header_size
+  proved require header.text_size <= max_text_size
+  claim bytes == bytes_of(header)
 
+  proof { unfold bytes_of(header) }
   bytes.store_le32(0, u32(header.text_size))
   bytes.store_le64(4, u64(header.arrival))
   bytes.store_le64(12, u64.wrap(header.time.micros()))
@@ -393,29 +562,49 @@ fn Pool.advance(self, place: Place, distance: Size) -> Place {
 fn Pool.position_of(self, place: Place) -> Int { Int(place.chunk) * @chunk_size + place.offset }
 
 fn Pool.write(edit self, edit chain: Chain, bytes: [u8]) {
-  claim has_written(old self, old chain, self, chain, bytes.size)
+  proved require @can_write(chain, bytes.size)
+  claim has_written(old self, old chain, self, chain, bytes)
 
   var done = 0
   while done < bytes.size {
-    invariant 0 <= done <= bytes.size and has_written(old self, old chain, self, chain, done)
+    invariant 0 <= done <= bytes.size
+      and has_written(old self, old chain, self, chain, bytes[..done])
+    decreases bytes.size - done
 
     if chain.room == 0 { @grow(edit chain) }
     size = min(bytes.size - done, Int(chain.room))
-    at = @position_of(@end_of(chain))
-    @bytes[at..at + size].copy_from(bytes[done..done + size])
-    chain.room -= u32(size)
+    @put(edit chain, bytes[done..done + size])
     done += size
   }
 }
 
-// The chain has taken just the free chunks that it needed for this many more bytes.
-spec fn has_written(before: Pool, was: Chain, pool: Pool, chain: Chain, size: Int) -> Bool {
-  taken = chain.chunk_count - was.chunk_count
-  taken >= 0
-    and pool.free_count == before.free_count - taken
-    and pool.chunk_size == before.chunk_size
-    and chain.room + size == was.room + taken * pool.chunk_size
-    and (taken == 0 or chain.room < pool.chunk_size)
+// Writes bytes that fit in the tail.
+inline fn Pool.put(edit self, edit chain: Chain, bytes: [u8]) {
+  proved require @stores(chain) and chain.chunk_count > 0 and bytes.size <= chain.room
+  claim has_put(old self, old chain, self, chain, bytes)
+
+  proof tail_is_in_pool(self, chain)
+  at = @position_of(@end_of(chain))
+  @bytes[at..at + bytes.size].copy_from(bytes)
+  chain.room -= u32(bytes.size)
+  chain.stream = proof_only(chain.stream + bytes)
+  proof putting_keeps_bytes(old self, old chain, self, chain, bytes)
+}
+
+// Writes a header, and as much of its text as belongs in the same chunk.
+inline fn Pool.store(edit self, edit chain: Chain, header: Header, text: [u8]) {
+  proved require @stores(chain) and chain.chunk_count > 0
+  proved require header_size + text.size <= chain.room and header.text_size <= max_text_size
+  claim has_put(old self, old chain, self, chain, bytes_of(header) + text)
+
+  proof tail_is_in_pool(self, chain)
+  at = @position_of(@end_of(chain))
+  edit stored = @bytes[at..at + header_size + text.size]
+  store_header(edit stored[..header_size], header)
+  stored[header_size..].copy_from(text)
+  chain.room -= u32(header_size + text.size)
+  chain.stream = proof_only(chain.stream + (bytes_of(header) + text))
+  proof putting_keeps_bytes(old self, old chain, self, chain, bytes_of(header) + text)
 }
 
 fn Pool.end_of(self, chain: Chain) -> Place {
@@ -424,7 +613,12 @@ fn Pool.end_of(self, chain: Chain) -> Place {
 
 // Moves a free chunk to the end of the chain.
 inline fn Pool.grow(edit self, edit chain: Chain) {
+  proved require @stores(chain) and chain.room == 0 and @free_count > 0
+  claim @stores(chain) and leaves_others(old self, self, chain.id)
+  claim @free_count == old @free_count - 1 and chain.has_grown(old chain, @chunk_size)
+
   chunk = @take_free_chunk()
+  prove chain.chunk_count == 0 or @is_linked(chain, chain.pieces.size - 1)
   @links[chunk] = Link { previous: chain.tail, next: chunk }
   if chain.chunk_count == 0 {
     chain.oldest = Place { chunk, offset: 0 }
@@ -435,14 +629,31 @@ inline fn Pool.grow(edit self, edit chain: Chain) {
   chain.tail = chunk
   chain.room = u32(@chunk_size)
   chain.chunk_count += 1
+  @uses = proof_only(@uses.with_item_at(chunk, Use { owner: chain.id, index: chain.pieces.size }))
+  chain.pieces = proof_only(chain.pieces + [chain.new_piece(chunk)])
 }
 
 inline fn Pool.take_free_chunk(edit self) -> u32 {
   require @free_count > 0
+  claim result < @links.size and @uses[result] == Use.taken() and (old @uses)[result].owner < 0
+  claim identical(self, Pool {
+    ..old self,
+    first_free: @first_free,
+    spares: @spares,
+    next_spare: @next_spare,
+    free_count: old @free_count - 1,
+    uses: @uses,
+    free: @free,
+  })
+
+  claim every chunk, use in old @uses { use.owner < 0 or @uses[chunk] == use }
 
   chunk = @first_free
+  prove @uses[@free[@free_count - 1]] == Use.free(@free_count - 1)
   @first_free = @links[chunk].next
   @free_count -= 1
+  @free = proof_only(@free[..@free_count])
+  @uses = proof_only(@uses.with_item_at(chunk, Use.taken()))
   if @chunk_size > max_spare_size { return chunk }
 
   at = Int(chunk) * @chunk_size
@@ -452,5 +663,7 @@ inline fn Pool.take_free_chunk(edit self) -> u32 {
 
   turn = @next_spare % spare_count
   @next_spare = turn + 1
+  @uses =
+    proof_only(@uses.with_item_at(chunk, Use.spare(turn)).with_item_at(@spares[turn], Use.taken()))
   replace(edit @spares[turn], chunk)
 }

@@ -1,0 +1,313 @@
+// Why a chain's stream is its messages, and why its tallies and its links' sums are exact. Nothing
+// here depends on the pool.
+part of chains
+
+// Message n, counting from 0, is the part of the stream from `bounds[n]` up to `bounds[n + 1]`.
+spec data Layout { bounds: List<Int>, spots: List<Spot> }
+
+// Where a message starts.
+spec data Spot { piece: Int, place: Place }
+
+spec fn Layout.with_message(self, start: Int, text_size: Int, piece: Int, place: Place) -> Layout {
+  Layout {
+    bounds: @bounds + [start + header_size + text_size],
+    spots: @spots + [Spot { piece, place }],
+  }
+}
+
+spec fn bytes_of(header: Header) -> [u8] {
+  opaque
+
+  claim result.size == header_size
+
+  u32.wrap(header.text_size).le_bytes()
+    + u64(header.arrival).le_bytes()
+    + u64.wrap(header.time.micros()).le_bytes()
+}
+
+spec fn Accepted.header(self) -> Header {
+  Header { text_size: min(@text.size, max_text_size), arrival: @arrival, time: @time }
+}
+
+// The stream has the whole of this message from `start` up to `end`.
+spec fn has_message(stream: [u8], start: Int, end: Int, message: Accepted) -> Bool {
+  opaque
+
+  message.text.size <= max_text_size
+    and 0 <= start <= end <= stream.size
+    and stream[start..end] == bytes_of(message.header()) + message.text
+}
+
+spec fn Chain.is_laid_out(self, size: Int) -> Bool {
+  @is_spaced(size)
+    and is_cut_up(@stream, @layout.bounds, @accepted)
+    and @layout.spots.size == @accepted.size
+    and @lost.messages <= @accepted.size
+    and @sent.sums_up(@accepted)
+    and @lost.sums_up(@accepted[..@lost.messages])
+    and (every i in @first()..@pieces.size { @sums_up_piece(i, size) })
+    and (every n in @lost.messages..@accepted.size { @has_spot(n, size) })
+    and if @chunk_count == 0 {
+      @room == 0 and @lost.messages == @accepted.size and @linked == @accepted.size
+    } else {
+      oldest = @pieces[@first()]
+      tail = @pieces[@pieces.size - 1]
+      @oldest.chunk == oldest.chunk
+        and @oldest.offset < size
+        and oldest.start + @oldest.offset == @layout.bounds[@lost.messages]
+        and oldest.before == @lost.messages
+        and @linked == tail.before + tail.starts
+    }
+}
+
+spec fn is_cut_up(stream: [u8], bounds: [Int], messages: [Accepted]) -> Bool {
+  bounds.size == messages.size + 1
+    and bounds[messages.size] == stream.size
+    and is_rising(bounds)
+    and has_messages(stream, bounds, messages)
+}
+
+spec fn is_rising(bounds: [Int]) -> Bool {
+  every later in 0..bounds.size {
+    every n in 0..later { bounds[later] - bounds[n] >= later - n }
+  }
+}
+
+spec fn has_messages(stream: [u8], bounds: [Int], messages: [Accepted]) -> Bool {
+  opaque
+
+  bounds.size == messages.size + 1
+    and bounds[0] == 0
+    and every n, message in messages { has_message(stream, bounds[n], bounds[n + 1], message) }
+}
+
+// Exactly `count` messages start before this position.
+spec fn start_before(bounds: [Int], count: Int, position: Int) -> Bool {
+  0 <= count < bounds.size
+    and position <= bounds[count]
+    and (count == 0 or bounds[count - 1] < position)
+}
+
+// A piece that's full sums up the messages that start in it, and any other sums up none.
+spec fn Chain.sums_up_piece(self, i: Int, size: Int) -> Bool {
+  piece = @pieces.get(i) else return false
+  end = piece.start + size
+  count = piece.before + piece.starts
+  start_before(@layout.bounds, piece.before, piece.start)
+    and 0 <= piece.starts
+    and count <= @accepted.size
+    and (if end > @stream.size {
+      piece.starts == 0
+    } else {
+      start_before(@layout.bounds, count, end)
+    })
+    and if piece.starts > 0 {
+      @layout.bounds[count] == end + piece.overhang
+        and piece.last_arrival == @accepted[count - 1].arrival
+        and piece.last_time == @accepted[count - 1].time
+    }
+}
+
+spec fn Chain.has_spot(self, n: Int, size: Int) -> Bool {
+  spot = @layout.spots.get(n) else return false
+  piece = @pieces.get(spot.piece) else return false
+  spot.piece >= @first()
+    and spot.place.chunk == piece.chunk
+    and spot.place.offset < size
+    and @layout.bounds.get(n) == piece.start + spot.place.offset
+}
+
+spec fn Chain.with_tail_summed_up(self, sent: Tally, starts: Int, overhang: Int) -> List<Piece> {
+  tail = @pieces.last() else return []
+  @pieces.with_item_at(@pieces.size - 1, Piece {
+    ..tail,
+    starts,
+    overhang,
+    last_arrival: sent.last_arrival,
+    last_time: sent.last_time,
+  })
+}
+
+// Where each message was put, whether or not it's still there.
+pub spec fn Chain.places(self) -> List<Place> { @layout.spots.map(spot => spot.place) }
+
+pub spec fn has_appended(
+  before: Pool,
+  was: Chain,
+  pool: Pool,
+  chain: Chain,
+  message: Accepted,
+  place: Place,
+) -> Bool {
+  pool.holds(chain)
+    and leaves_others(before, pool, was.id)
+    and chain.id == was.id
+    and chain.lost == was.lost
+    and chain.accepted == was.accepted + [message]
+    and chain.places() == was.places() + [place]
+}
+
+pub spec fn Chain.has_only_lost(self, was: Chain) -> Bool {
+  @id == was.id
+    and @accepted == was.accepted
+    and @layout == was.layout
+    and @lost.messages >= was.lost.messages
+}
+
+proof fn bound_is_a_sum(stream: [u8], bounds: [Int], messages: [Accepted], n: Int) {
+  require has_messages(stream, bounds, messages), 0 <= n <= messages.size
+  claim n < bounds.size and bounds[n] == n * header_size + bytes_in(messages[..n])
+  decreases n
+
+  unfold has_messages(stream, bounds, messages)
+  if n > 0 {
+    bound_is_a_sum(stream, bounds, messages, n - 1)
+    unfold has_message(stream, bounds[n - 1], bounds[n], messages[n - 1])
+  }
+}
+
+proof fn appending_keeps_cuts(stream: [u8], bounds: [Int], messages: [Accepted], new: Accepted) {
+  spec longer = stream + (bytes_of(new.header()) + new.text)
+
+  require is_cut_up(stream, bounds, messages), new.text.size <= max_text_size
+
+  claim is_cut_up(longer, bounds + [longer.size], messages + [new])
+
+  unfold has_messages(stream, bounds, messages)
+  prove every n, message in messages { has_message(longer, bounds[n], bounds[n + 1], message) } by {
+    unfold has_message(stream, bounds[n], bounds[n + 1], message)
+    unfold has_message(longer, bounds[n], bounds[n + 1], message)
+  }
+
+  unfold has_message(longer, stream.size, longer.size, new)
+  unfold has_messages(longer, bounds + [longer.size], messages + [new])
+}
+
+proof fn growing_keeps_layout(was: Chain, chain: Chain, size: Int) {
+  require size > 0, was.is_laid_out(size), was.room == 0
+  require chain.has_grown(was, size), chain.is_spaced(size)
+  claim chain.is_laid_out(size)
+
+  prove was.chunk_count == 0 or was.sums_up_piece(was.pieces.size - 1, size)
+  prove was.linked == was.accepted.size
+  prove every i in chain.first()..chain.pieces.size { chain.sums_up_piece(i, size) } by {
+    prove i == was.pieces.size or was.sums_up_piece(i, size)
+  }
+
+  prove every n in chain.lost.messages..chain.accepted.size { chain.has_spot(n, size) } by {
+    prove was.has_spot(n, size)
+  }
+}
+
+proof fn few_start_in_tail(chain: Chain, size: Int) {
+  require chain.is_laid_out(size), chain.room > 0
+  claim chain.chunk_count > 0 and 0 <= chain.sent.messages - chain.linked < size
+
+  prove chain.sums_up_piece(chain.pieces.size - 1, size)
+}
+
+proof fn appending_keeps_layout(was: Chain, chain: Chain, new: Accepted, size: ChunkSize) {
+  spec overhang = header_size + new.text.size - was.room
+  spec place = Place { chunk: was.tail, offset: u32(size - was.room) }
+
+  require was.is_laid_out(size), was.room > 0, chain.is_spaced(size)
+  require new.text.size <= max_text_size, chain.accepted == was.accepted + [new]
+  require chain.stream == was.stream + (bytes_of(new.header()) + new.text)
+  require chain.layout
+    == was.layout.with_message(was.stream.size, new.text.size, was.pieces.size - 1, place)
+  require chain.sent.messages == was.sent.messages + 1
+  require chain.sent.bytes == was.sent.bytes + new.text.size
+  require chain.sent.last_arrival == new.arrival, chain.sent.last_time == new.time
+  require chain.lost == was.lost, chain.oldest == was.oldest, chain.first() == was.first()
+  require if overhang < 0 {
+    chain.pieces == was.pieces and chain.linked == was.linked
+  } else {
+    starts = chain.sent.messages - was.linked
+    chain.has_only_new_pieces(was.with_tail_summed_up(chain.sent, starts, overhang))
+      and chain.linked == chain.sent.messages
+  }
+
+  claim chain.is_laid_out(size)
+
+  last = was.pieces.size - 1
+  appending_keeps_cuts(was.stream, was.layout.bounds, was.accepted, new)
+  prove was.sums_up_piece(last, size)
+  prove every i in 0..last { chain.pieces[i] == was.pieces[i] }
+  prove chain.pieces[last].start == was.pieces[last].start
+  prove chain.sums_up_piece(last, size)
+  prove every i in chain.first()..last { chain.sums_up_piece(i, size) } by {
+    prove was.sums_up_piece(i, size) and was.pieces[i].start + size <= was.stream.size
+  }
+
+  prove every i in last + 1..chain.pieces.size { chain.sums_up_piece(i, size) } by {
+    prove chain.pieces[last].start + size <= chain.pieces[i].start
+  }
+
+  prove every n in chain.lost.messages..chain.accepted.size { chain.has_spot(n, size) } by {
+    prove n == was.accepted.size or was.has_spot(n, size)
+  }
+}
+
+// Unless it's the tail, the oldest piece's link sums up what has to be added to the losses.
+proof fn what_the_oldest_has(chain: Chain, size: Int) {
+  spec oldest = chain.pieces[chain.first()]
+  spec count = chain.lost.messages + oldest.starts
+  spec stored = size + oldest.overhang - chain.oldest.offset
+
+  require chain.is_laid_out(size), chain.chunk_count > 0
+
+  claim 0 <= oldest.starts and count <= chain.accepted.size
+  claim if chain.chunk_count > 1 {
+    oldest.starts > 0
+      and chain.layout.bounds[count] == oldest.start + size + oldest.overhang
+      and (count == chain.accepted.size or chain.layout.bounds[count] < chain.stream.size)
+      and chain.lost.bytes + stored - oldest.starts * header_size
+        == bytes_in(chain.accepted[..count])
+      and bytes_in(chain.accepted[..count]) <= chain.sent.bytes
+      and oldest.last_arrival == chain.accepted[count - 1].arrival
+      and oldest.last_time == chain.accepted[count - 1].time
+  }
+
+  prove chain.sums_up_piece(chain.first(), size)
+  bound_is_a_sum(chain.stream, chain.layout.bounds, chain.accepted, chain.lost.messages)
+  bound_is_a_sum(chain.stream, chain.layout.bounds, chain.accepted, count)
+}
+
+proof fn dropping_keeps_layout(was: Chain, chain: Chain, size: Int) {
+  spec dropped = was.pieces[was.first()]
+  spec oldest = chain.pieces[chain.first()]
+  spec count = chain.lost.messages
+
+  require was.is_laid_out(size), 0 < chain.chunk_count < was.chunk_count
+  require identical(chain, Chain {
+    ..was,
+    chunk_count: chain.chunk_count,
+    oldest: chain.oldest,
+    lost: chain.lost,
+  })
+
+  require count == was.lost.messages + dropped.starts, count < was.accepted.size
+  require chain.lost.sums_up(chain.accepted[..count])
+  require chain.oldest.chunk == oldest.chunk, chain.oldest.offset < size
+  require oldest.start + chain.oldest.offset == chain.layout.bounds[count]
+
+  claim chain.is_laid_out(size)
+
+  prove was.sums_up_piece(was.first(), size) and was.sums_up_piece(chain.first(), size)
+  prove dropped.start + size <= oldest.start
+  prove oldest.before == count
+  prove every i in chain.first()..chain.pieces.size { chain.sums_up_piece(i, size) } by {
+    prove was.sums_up_piece(i, size)
+  }
+
+  prove every n in count..chain.accepted.size { chain.has_spot(n, size) } by {
+    prove was.has_spot(n, size) and chain.layout.bounds[count] <= chain.layout.bounds[n]
+  }
+}
+
+pub proof fn holds_new_chain(pool: Pool, id: Size) {
+  claim pool.holds(Chain.new(id))
+
+  unfold pool.holds(Chain.new(id))
+  unfold has_messages([], [0], [])
+}

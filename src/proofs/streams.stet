@@ -1,0 +1,301 @@
+// Why a chain's chunks hold its stream of bytes, and why no other chain disturbs them. Nothing here
+// knows where one message ends and the next begins.
+part of chains
+
+// A chunk is piece number `index` of the chain whose id is `owner`, unless that's negative.
+spec data Use { owner: Int, index: Int }
+
+spec fn Use.free(index: Int) -> Use { Use { owner: -1, index } }
+spec fn Use.spare(index: Int) -> Use { Use { owner: -2, index } }
+spec fn Use.taken() -> Use { Use { owner: -3, index: 0 } }
+
+// A chunk that a chain was given, for the part of its stream from `start` on. `before` counts the
+// messages that start earlier, and the other fields are a copy of its link's.
+spec data Piece {
+  chunk: u32,
+  start: Int,
+  before: Int,
+  starts: Int = 0,
+  overhang: Int = 0,
+  last_arrival: Size = 0,
+  last_time: Moment = Moment.epoch(),
+}
+
+// The pieces before this one have been given back.
+spec fn Chain.first(self) -> Int { @pieces.size - @chunk_count }
+
+spec fn Chain.new_piece(self, chunk: u32) -> Piece {
+  Piece { chunk, start: @stream.size, before: @sent.messages }
+}
+
+spec fn Pool.stores(self, chain: Chain) -> Bool {
+  chain.is_spaced(@chunk_size)
+    and chain.tail < @links.size
+    and @has_place(chain.oldest)
+    and (every i in chain.first()..chain.pieces.size { @is_linked(chain, i) })
+    and every i in chain.first()..chain.pieces.size {
+      piece = chain.pieces[i]
+      is_copy(page(@bytes, @chunk_size, piece.chunk), chain.stream, piece.start)
+    }
+}
+
+// Each piece starts where the one before it ends, and the stream ends in the tail.
+spec fn Chain.is_spaced(self, size: Int) -> Bool {
+  last = @pieces.size - 1
+  @first() >= 0
+    and @room <= size
+    and (@chunk_count == 0
+      or (@tail == @pieces[last].chunk and @pieces[last].start + size == @stream.size + @room))
+    and (every i in @first()..@pieces.size { 0 <= @pieces[i].start <= @stream.size })
+    and (every i in @first()..last { @pieces[i + 1].start == @pieces[i].start + size })
+    and every later in @first()..@pieces.size {
+      every i in @first()..later { @pieces[i].start + size <= @pieces[later].start }
+    }
+}
+
+spec fn Pool.is_linked(self, chain: Chain, i: Int) -> Bool {
+  piece = chain.pieces.get(i) else return false
+  link = @links.get(piece.chunk) else return false
+  @uses.get(piece.chunk) == Use { owner: chain.id, index: i }
+    and (i == chain.pieces.size - 1 or link.next == chain.pieces[i + 1].chunk)
+    and (i <= max(chain.first(), 0) or link.previous == chain.pieces[i - 1].chunk)
+    and link.counts == piece.starts * (1 << overhang_bits) + piece.overhang
+    and 0 <= piece.overhang < 1 << overhang_bits
+    and link.last_arrival == piece.last_arrival
+    and link.last_time == piece.last_time
+}
+
+// A chunk's bytes.
+spec fn page(bytes: [u8], size: Int, chunk: Int) -> [u8] {
+  opaque
+
+  start = chunk * size
+  if 0 <= start <= start + size <= bytes.size { bytes[start..start + size] } else { [] }
+}
+
+// These bytes are the stream's from `start` on, for as far as the stream goes.
+spec fn is_copy(bytes: [u8], stream: [u8], start: Int) -> Bool {
+  opaque
+
+  start >= 0
+    and every k in 0..min(bytes.size, stream.size - start) { bytes[k] == stream[start + k] }
+}
+
+// The chunks of every other chain are as they were.
+pub spec fn leaves_others(before: Pool, pool: Pool, id: Int) -> Bool {
+  pool.chunk_size == before.chunk_size
+    and pool.links.size == before.links.size
+    and every chunk, use in before.uses {
+      if use.owner >= 0 and use.owner != id {
+        pool.uses[chunk] == use
+          and pool.links[chunk] == before.links[chunk]
+          and page(pool.bytes, pool.chunk_size, chunk) == page(before.bytes, pool.chunk_size, chunk)
+      }
+    }
+}
+
+pub proof fn still_holds(before: Pool, pool: Pool, id: Int, other: Chain) {
+  require leaves_others(before, pool, id), before.holds(other), other.id != id
+  claim pool.holds(other)
+
+  unfold before.holds(other)
+  unfold pool.holds(other)
+  prove every i in other.first()..other.pieces.size {
+    pool.is_linked(other, i)
+      and page(pool.bytes, pool.chunk_size, other.pieces[i].chunk)
+        == page(before.bytes, pool.chunk_size, other.pieces[i].chunk)
+  } by {
+    prove before.is_linked(other, i)
+    prove before.uses[other.pieces[i].chunk].owner == other.id
+  }
+}
+
+spec fn Pool.can_write(self, chain: Chain, size: Int) -> Bool {
+  @stores(chain) and chain.chunk_count > 0 and size <= chain.room + @free_count * @chunk_size
+}
+
+// The chain has taken just the free chunks that it needed for this many more bytes.
+spec fn has_taken(before: Pool, was: Chain, pool: Pool, chain: Chain, size: Int) -> Bool {
+  taken = chain.chunk_count - was.chunk_count
+  taken >= 0
+    and pool.free_count == before.free_count - taken
+    and chain.room + size == was.room + taken * before.chunk_size
+    and (taken == 0 or chain.room < before.chunk_size)
+}
+
+spec fn has_written(before: Pool, was: Chain, pool: Pool, chain: Chain, bytes: [u8]) -> Bool {
+  pool.stores(chain)
+    and leaves_others(before, pool, was.id)
+    and has_taken(before, was, pool, chain, bytes.size)
+    and chain.stream == was.stream + bytes
+    and chain.has_only_new_pieces(was.pieces)
+    and chain.first() == was.first()
+    and identical(chain, Chain {
+      ..was,
+      tail: chain.tail,
+      room: chain.room,
+      chunk_count: chain.chunk_count,
+      stream: chain.stream,
+      pieces: chain.pieces,
+    })
+}
+
+// It has these pieces, and then only some in which no message starts.
+spec fn Chain.has_only_new_pieces(self, pieces: [Piece]) -> Bool {
+  pieces.size <= @pieces.size
+    and (every i in 0..pieces.size { @pieces[i] == pieces[i] })
+    and every i in pieces.size..@pieces.size {
+      @pieces[i].starts == 0 and @pieces[i].before == @sent.messages
+    }
+}
+
+spec fn has_put(before: Pool, was: Chain, pool: Pool, chain: Chain, bytes: [u8]) -> Bool {
+  pool.stores(chain)
+    and leaves_others(before, pool, was.id)
+    and pool.free_count == before.free_count
+    and chain.room == was.room - bytes.size
+    and chain.stream == was.stream + bytes
+    and identical(chain, Chain { ..was, room: chain.room, stream: chain.stream })
+}
+
+spec fn Chain.has_grown(self, was: Chain, size: Int) -> Bool {
+  @pieces == was.pieces + [was.new_piece(@tail)]
+    and @chunk_count == was.chunk_count + 1
+    and @room == size
+    and identical(self, Chain {
+      ..was,
+      tail: @tail,
+      room: @room,
+      chunk_count: @chunk_count,
+      oldest: if was.chunk_count == 0 { Place { chunk: @tail, offset: 0 } } else { was.oldest },
+      pieces: @pieces,
+    })
+}
+
+spec fn has_released(before: Pool, was: Chain, pool: Pool, chain: Chain) -> Bool {
+  pool.stores(chain)
+    and leaves_others(before, pool, was.id)
+    and chain.chunk_count <= was.chunk_count
+    and pool.free_count + chain.chunk_count == before.free_count + was.chunk_count
+    and identical(chain, Chain { ..was, chunk_count: chain.chunk_count })
+}
+
+proof fn chunk_is_in_pool(pool: Pool, chunk: Int) {
+  spec start = chunk * pool.chunk_size
+
+  require 0 <= chunk < pool.links.size
+
+  claim 0 <= start and start + pool.chunk_size <= pool.bytes.size
+  claim page(pool.bytes, pool.chunk_size, chunk) == pool.bytes[start..start + pool.chunk_size]
+
+  unfold page(pool.bytes, pool.chunk_size, chunk)
+}
+
+proof fn tail_is_in_pool(pool: Pool, chain: Chain) {
+  require pool.stores(chain), chain.chunk_count > 0
+  claim chain.tail < pool.links.size
+  claim chain.tail * pool.chunk_size + pool.chunk_size <= pool.bytes.size
+
+  prove pool.is_linked(chain, chain.pieces.size - 1)
+
+  chunk_is_in_pool(pool, chain.tail)
+}
+
+spec fn is_overwritten(bytes: [u8], was: [u8], at: Int, part: [u8]) -> Bool {
+  0 <= at and at + part.size <= was.size and bytes == was[..at] + part + was[at + part.size..]
+}
+
+proof fn writing_changes_one_page(
+  before: Pool,
+  pool: Pool,
+  chunk: Int,
+  offset: Int,
+  part: [u8],
+  other: Int,
+) {
+  spec size = before.chunk_size
+
+  require pool.chunk_size == size, pool.links.size == before.links.size
+  require 0 <= chunk < pool.links.size, 0 <= other < pool.links.size
+  require 0 <= offset, offset + part.size <= size
+  require is_overwritten(pool.bytes, before.bytes, chunk * size + offset, part)
+
+  claim page(pool.bytes, size, other).size == size
+  claim if other == chunk {
+    is_overwritten(page(pool.bytes, size, other), page(before.bytes, size, other), offset, part)
+  } else {
+    page(pool.bytes, size, other) == page(before.bytes, size, other)
+  }
+
+  chunk_is_in_pool(before, other)
+  chunk_is_in_pool(pool, other)
+  prove other == chunk or other * size + size <= chunk * size or chunk * size + size <= other * size
+}
+
+proof fn full_page_stays_a_copy(bytes: [u8], stream: [u8], start: Int, part: [u8]) {
+  require is_copy(bytes, stream, start), start + bytes.size <= stream.size
+  claim is_copy(bytes, stream + part, start)
+
+  unfold is_copy(bytes, stream, start)
+  unfold is_copy(bytes, stream + part, start)
+}
+
+proof fn last_page_stays_a_copy(bytes: [u8], was: [u8], stream: [u8], start: Int, part: [u8]) {
+  require is_copy(was, stream, start), is_overwritten(bytes, was, stream.size - start, part)
+  claim is_copy(bytes, stream + part, start)
+
+  unfold is_copy(was, stream, start)
+  unfold is_copy(bytes, stream + part, start)
+}
+
+proof fn putting_keeps_bytes(before: Pool, was: Chain, pool: Pool, chain: Chain, part: [u8]) {
+  spec size = before.chunk_size
+
+  require before.stores(was), was.chunk_count > 0
+  require identical(pool, Pool { ..before, bytes: pool.bytes })
+  require is_overwritten(pool.bytes, before.bytes, was.tail * size + size - was.room, part)
+  require chain.room == was.room - part.size, chain.stream == was.stream + part
+  require identical(chain, Chain { ..was, room: chain.room, stream: chain.stream })
+
+  claim pool.stores(chain) and leaves_others(before, pool, was.id)
+
+  last = was.pieces.size - 1
+  prove before.is_linked(was, last)
+  prove every other in 0..pool.links.size {
+    other == was.tail or page(pool.bytes, size, other) == page(before.bytes, size, other)
+  } by {
+    writing_changes_one_page(before, pool, was.tail, size - was.room, part, other)
+  }
+
+  prove every i in was.first()..was.pieces.size {
+    is_copy(page(pool.bytes, size, was.pieces[i].chunk), chain.stream, was.pieces[i].start)
+  } by {
+    piece = was.pieces[i]
+    bytes = page(pool.bytes, size, piece.chunk)
+    prove before.is_linked(was, i)
+    writing_changes_one_page(before, pool, was.tail, size - was.room, part, piece.chunk)
+    if i == last {
+      last_page_stays_a_copy(
+        bytes,
+        page(before.bytes, size, piece.chunk),
+        was.stream,
+        piece.start,
+        part,
+      )
+    } else {
+      full_page_stays_a_copy(bytes, was.stream, piece.start, part)
+    }
+  }
+}
+
+proof fn link_matches_piece(pool: Pool, chain: Chain, i: Int) {
+  spec piece = chain.pieces[i]
+
+  require pool.stores(chain), chain.first() <= i < chain.pieces.size
+
+  claim pool.is_linked(chain, i) and (piece.chunk == chain.tail) == (i == chain.pieces.size - 1)
+  claim pool.links[piece.chunk].counts >> overhang_bits == piece.starts
+  claim pool.links[piece.chunk].counts & ((1 << overhang_bits) - 1) == piece.overhang
+
+  prove pool.is_linked(chain, i) and pool.is_linked(chain, chain.pieces.size - 1)
+}
