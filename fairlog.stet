@@ -114,7 +114,12 @@ pub fn LogBuffer.set_machine_share(edit self, machine: MachineId, share: Size) f
 // A message that's larger than its sender's share is stored if the space can be borrowed fairly.
 // Otherwise it's counted as refused, and changes nothing else.
 pub fn LogBuffer.add(edit self, machine: MachineId, time: Moment, text: [u8]) fails NoRoom {
+  require Int(machine) < @senders.items.size
   claim never allocates
+
+  // It can only panic if a count reaches 2^56. The one recursion is at most 33 calls deep.
+  claim never panics except [next_arrival, Amount.count, Tally.count, "deep recursion"]
+  claim terminates
 
   // A message that fits in its sender's share is never refused.
   spec share_bytes = old @shares.machines[machine].share * old @pool.chunk_size
@@ -162,7 +167,7 @@ pub fn LogBuffer.add(edit self, machine: MachineId, time: Moment, text: [u8]) fa
   @senders.items.prefetch(Int(machine))
   @shares.machines.prefetch(Int(machine))
 
-  arrival = @last_arrival + 1
+  arrival = next_arrival(@last_arrival)
   in_tail = @pool.append_in_tail(edit @senders[machine].chain, arrival, time, text)
   proof if in_tail is not none {
     all_are_still_held(old @pool, old @senders.items, @pool, @senders.items, Int(machine))
@@ -176,6 +181,10 @@ pub fn LogBuffer.add(edit self, machine: MachineId, time: Moment, text: [u8]) fa
   number = @senders[machine].chain.sent.messages
   @journal.record(arrival) = Record { machine, number, place }
   @last_arrival = arrival
+}
+
+fn next_arrival(last: Size) -> Size {
+  Size.of(last + 1) else panic("the log has had 2^56 messages")
 }
 
 // A machine is safe from a sender if it's within its share, or if it's in another department that's
@@ -193,6 +202,9 @@ spec fn is_protected(shares: Shares, machine: Int, sender: Int) -> Bool {
 // Returns the size of the largest text that `add` accepts from this machine however full the pool
 // is, or none if its share is too small for any message.
 pub fn LogBuffer.guaranteed_size(self, machine: MachineId) -> Size? {
+  require Int(machine) < @senders.items.size
+  claim never panics
+
   share_bytes = @shares.machines[machine].share * @pool.chunk_size
   Size.of(min(share_bytes - message_overhead, chains.max_text_size))
 }
@@ -200,15 +212,16 @@ pub fn LogBuffer.guaranteed_size(self, machine: MachineId) -> Size? {
 fn LogBuffer.accepts(self, machine: MachineId, text_size: Size) -> Bool {
   proved require Int(machine) < @shares.machines.size
 
-  chunks = @pool.chunks_needed(Chain.new(), text_size)
-  text_size <= chains.max_text_size and @shares.can_hold(machine, chunks, @pool.free_count)
+  text_size <= chains.max_text_size
+    and @shares.can_hold(machine, @pool.chunks_needed(Chain.new(), text_size), @pool.free_count)
 }
 
 // A refusal comes before anything is dropped, so nobody loses history to a message that isn't
 // stored.
 fn LogBuffer.refuse(edit self, sender: MachineId, text_size: Size) -> NoRoom {
-  @senders[sender].refused.messages += 1
-  @senders[sender].refused.bytes += text_size
+  proved require Int(sender) < @senders.items.size
+
+  @senders[sender].refused.count(text_size)
   NoRoom { size: text_size, guaranteed_size: @guaranteed_size(sender) }
 }
 
@@ -223,8 +236,11 @@ fn append_with_new_chunks(
   time: Moment,
   text: [u8],
 ) -> Place {
+  spec chunks = (message_overhead + text.size).ceil_div(old pool.chunk_size)
+
   proved require counts_agree(pool, shares, senders.items) and Int(sender) < senders.items.size
   proved require holds_all(pool, senders.items)
+  proved require text.size <= chains.max_text_size and shares.fits_fairly(Int(sender), chunks)
   claim counts_agree(pool, shares, senders.items) and holds_all(pool, senders.items)
   claim has_accepted(old senders.items, senders.items, Int(sender), Accepted {
     arrival,
@@ -255,11 +271,16 @@ fn append_with_new_chunks(
       }
     }
 
+    invariant shares.fits_fairly(Int(sender), chunks) and pool.chunk_size == old pool.chunk_size
+    decreases shares.total_held()
+
     // This goes up if the sender pays with its last chunk, and so loses the room at the end of it.
     needed = pool.chunks_needed(senders[sender].chain, text.size)
     if needed <= pool.free_count { break }
 
+    proof chains.empty_chain_has_no_room(pool, senders[sender].chain)
     payer = shares.payer(sender, needed)
+    prove senders[payer].chain.chunk_count > 0
     spec (pool_before, senders_before) = (pool, senders.items)
     pool.drop_oldest(edit senders[payer].chain)
     proof all_are_still_held(pool_before, senders_before, pool, senders.items, Int(payer))

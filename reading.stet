@@ -4,6 +4,11 @@ part of fairlog
 // A number of messages, and the total size of their texts.
 pub data Amount { messages: Size = 0, bytes: Size = 0 }
 
+fn Amount.count(edit self, text_size: Size) {
+  @messages += 1
+  @bytes += text_size
+}
+
 // `share` and `held` are in chunks. All that the machine has sent is kept, lost or refused.
 pub data MachineStatus {
   department: DepartmentId,

@@ -35,7 +35,7 @@ pub data Tally {
   last_time: Moment = Moment.epoch(),
 }
 
-fn Tally.count(edit self, arrival: Size, time: Moment, text_size: Size) {
+pub fn Tally.count(edit self, arrival: Size, time: Moment, text_size: Size) {
   @messages += 1
   @bytes += text_size
   @last_arrival = arrival
@@ -182,6 +182,9 @@ pub fn Pool.new(chunk_count: ChunkCount, chunk_size: ChunkSize) -> Pool {
 
 // Returns how many more chunks the chain needs for a message of this size.
 pub fn Pool.chunks_needed(self, chain: Chain, text_size: Size) -> Size {
+  proved require text_size <= max_text_size
+  claim never panics
+
   missing = header_size + text_size - chain.room
   if missing <= 0 { 0 } else if missing <= @chunk_size { 1 } else { missing.ceil_div(@chunk_size) }
 }
@@ -224,10 +227,9 @@ pub inline fn Pool.append(
   time: Moment,
   text: [u8],
 ) -> ignorable Place {
-  spec needed = (old self).chunks_needed(old chain, text.size)
+  spec needed = max(header_size + text.size - old chain.room, 0).ceil_div(old @chunk_size)
 
-  require text.size <= max_text_size, @chunks_needed(chain, text.size) <= @free_count
-  proved require @holds(chain)
+  proved require @holds(chain) and text.size <= max_text_size and needed <= @free_count
   claim has_appended(old self, old chain, self, chain, Accepted { arrival, time, text }, result)
   claim chain.chunk_count == old chain.chunk_count + needed
   claim @free_count == old @free_count - needed
@@ -407,7 +409,9 @@ inline fn Pool.release(edit self, edit chain: Chain, chunk: u32) -> u32 {
   claim has_released(old self, old chain, self, chain)
   claim chain.chunk_count == old chain.chunk_count - 1
   claim chain.chunk_count == 0 or result == chain.pieces[chain.first()].chunk
+  claim never panics
 
+  proof counts_are_small(self, chain)
   prove @is_linked(chain, chain.first())
   next = replace(edit @links[chunk].next, @first_free)
   @uses = proof_only(@uses.with_item_at(chunk, Use.free(@free_count)))
@@ -616,7 +620,9 @@ inline fn Pool.grow(edit self, edit chain: Chain) {
   proved require @stores(chain) and chain.room == 0 and @free_count > 0
   claim @stores(chain) and leaves_others(old self, self, chain.id)
   claim @free_count == old @free_count - 1 and chain.has_grown(old chain, @chunk_size)
+  claim never panics
 
+  proof counts_are_small(self, chain)
   chunk = @take_free_chunk()
   prove chain.chunk_count == 0 or @is_linked(chain, chain.pieces.size - 1)
   @links[chunk] = Link { previous: chain.tail, next: chunk }

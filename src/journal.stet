@@ -12,6 +12,7 @@ pub data Record { machine: MachineId, number: Size, place: Place }
 
 // A ring, whose size is a power of two.
 pub type Journal { records: List<Record> }
+  claim @records.size > 0
 
 // A small pool gets a small journal, with no more records than it has chunks.
 pub fn Journal.new(chunk_count: ChunkCount) -> Journal {

@@ -311,3 +311,10 @@ pub proof fn holds_new_chain(pool: Pool, id: Size) {
   unfold pool.holds(Chain.new(id))
   unfold has_messages([], [0], [])
 }
+
+pub proof fn empty_chain_has_no_room(pool: Pool, chain: Chain) {
+  require pool.holds(chain)
+  claim chain.chunk_count > 0 or chain.room == 0
+
+  unfold pool.holds(chain)
+}

@@ -299,3 +299,13 @@ proof fn link_matches_piece(pool: Pool, chain: Chain, i: Int) {
 
   prove pool.is_linked(chain, i) and pool.is_linked(chain, chain.pieces.size - 1)
 }
+
+proof fn counts_are_small(pool: Pool, chain: Chain) {
+  require pool.stores(chain)
+  claim pool.free_count <= pool.links.size and chain.chunk_count <= pool.links.size
+
+  indexes = range_list(chain.first(), chain.pieces.size)
+  pigeonhole_in_range(pool.free, chunk => chunk, 0, pool.links.size)
+  prove every i in indexes { pool.is_linked(chain, i) }
+  pigeonhole_in_range(indexes, i => Int(chain.pieces.get(i)?.chunk else 0), 0, pool.links.size)
+}
