@@ -8,7 +8,7 @@
 //   8 bytes   its arrival number
 //   8 bytes   its time, in microseconds
 //   the rest  its text
-part proofs/streams, proofs/messages
+part proofs/streams, proofs/messages, proofs/places
 
 pub const header_size = 20
 pub const max_text_size = (1 << 32) - 1
@@ -138,6 +138,13 @@ pub spec fn Pool.holds(self, chain: Chain) -> Bool {
 
 pub spec fn Pool.has_place(self, place: Place) -> Bool {
   place.chunk < @links.size and place.offset < @chunk_size
+}
+
+// The cursor is at a message that's left, or after the newest.
+pub spec fn Pool.has_cursor(self, chain: Chain, cursor: Cursor) -> Bool {
+  chain.lost.messages <= cursor.passed <= chain.accepted.size
+    and @has_place(cursor.place)
+    and (cursor.passed == chain.accepted.size or chain.places().get(cursor.passed) == cursor.place)
 }
 
 // The tally is that of exactly these messages.
@@ -423,7 +430,11 @@ inline fn Pool.release(edit self, edit chain: Chain, chunk: u32) -> u32 {
 }
 
 pub inline fn Pool.header_at(self, place: Place) -> Header {
-  if place.offset + header_size <= @chunk_size {
+  proved require @has_place(place) and @stored_header(place) is not none
+  claim @stored_header(place) == result
+
+  if Int(place.offset) + header_size <= @chunk_size {
+    proof bytes_in_one_chunk(self, place, header_size)
     at = @position_of(place)
     return load_header(@bytes[at..at + header_size])
   }
@@ -435,6 +446,10 @@ pub inline fn Pool.header_at(self, place: Place) -> Header {
 
 // Returns the text of the message that starts at this place.
 pub inline fn Pool.text_at(self, place: Place, size: Size) -> List<u8> {
+  proved require @has_place(place)
+  claim result == @stored_text(place, size)
+
+  proof text_in_two_chunks(self, place, size)
   at = @position_of(place) + header_size
   cut = @chunk_size - place.offset - header_size
   if size <= cut { return copy @bytes[at..at + size] }
@@ -450,6 +465,9 @@ pub inline fn Pool.text_at(self, place: Place, size: Size) -> List<u8> {
 }
 
 fn Pool.text_in_pieces(self, place: Place, size: Size) -> List<u8> {
+  proved require @has_place(place)
+  claim result == @stored_text(place, size)
+
   var text = List.filled(size, u8(0))
   @read(@advance(place, header_size), edit text)
   text
@@ -477,18 +495,36 @@ pub inline fn Pool.prefetch_next_chunk(self, place: Place) {
 
 // Moves a cursor past its next message, whose text has this size.
 pub fn Pool.skip(self, cursor: Cursor, text_size: Size) -> Cursor {
+  proved require @has_place(cursor.place) and text_size <= max_text_size and cursor.passed < 1 << 56
+  claim result.passed == cursor.passed + 1
+  claim result.place == @place_after(cursor.place, header_size + text_size)
+
   Cursor { place: @advance(cursor.place, header_size + text_size), passed: cursor.passed + 1 }
 }
 
 // Returns a cursor that's past the chain's old messages. `is_old` is given a message's number and
 // arrival, and has to be false for every message after the first that isn't old.
 pub fn Pool.seek(self, chain: Chain, is_old: fn(Size, Size) -> Bool) -> Cursor {
+  proved require @holds(chain)
+  claim @has_cursor(chain, result)
+  claim result.passed == chain.lost.messages
+    or is_old(result.passed, chain.accepted[result.passed - 1].arrival)
+  claim result.passed == chain.accepted.size
+    or not is_old(result.passed + 1, chain.accepted[result.passed].arrival)
+
+  proof what_is_held(self, chain)
   if is_old(chain.sent.messages, chain.sent.last_arrival) {
     return Cursor { place: chain.oldest, passed: chain.sent.messages }
   }
 
   var cursor = chain.start()
   while not chain.is_at_end(cursor) {
+    invariant @has_cursor(chain, cursor)
+    invariant cursor.passed == chain.lost.messages
+      or is_old(cursor.passed, chain.accepted[cursor.passed - 1].arrival)
+    decreases chain.sent.messages - cursor.passed
+
+    proof message_reads_back(self, chain, cursor.passed)
     header = @header_at(cursor.place)
     if not is_old(cursor.passed + 1, header.arrival) { break }
     is_first = cursor.passed == chain.lost.messages
@@ -502,8 +538,24 @@ pub fn Pool.seek(self, chain: Chain, is_old: fn(Size, Size) -> Bool) -> Cursor {
 // Returns a cursor that's past the last chunk in which only old messages start, if there's one.
 // It searches from the newest, so it visits only what the reader has asked for.
 fn Pool.past_old_chunks(self, chain: Chain, is_old: fn(Size, Size) -> Bool) -> Cursor? {
+  proved require @holds(chain)
+  claim if result is some(cursor) {
+    @has_cursor(chain, cursor)
+      and cursor.passed > chain.lost.messages
+      and is_old(cursor.passed, chain.accepted[cursor.passed - 1].arrival)
+  }
+
+  proof { unfold @holds(chain) }
   var chunk = chain.tail, number = chain.linked
-  for _ in 0..chain.chunk_count {
+  for _searched in 0..chain.chunk_count {
+    spec i = chain.pieces.size - 1 - _searched
+
+    invariant _searched == chain.chunk_count
+      or (chunk == chain.pieces[i].chunk
+        and number == chain.pieces[i].before + chain.pieces[i].starts)
+
+    proof link_matches_piece(self, chain, i)
+    proof what_a_link_skips(self, chain, i)
     link = @links[chunk]
     if link.starts() > 0 {
       if is_old(number, link.last_arrival) {
@@ -522,6 +574,8 @@ fn Pool.past_old_chunks(self, chain: Chain, is_old: fn(Size, Size) -> Bool) -> C
 
 inline fn load_header(header: [u8]) -> Header {
   require header.size == header_size
+  proved require header_in(header) is not none
+  claim header_in(header) == result
 
   time =
     Moment.checked_from_micros(Int.wrap(header.load_le64(12))) else panic("a header has a time")
@@ -540,9 +594,19 @@ inline fn store_header(edit bytes: [u8], header: Header) {
 }
 
 fn Pool.read(self, start: Place, edit out: [u8]) {
+  proved require @has_place(start)
+  claim out == @bytes_at(start, out.size)
+
   var done = 0, place = start
   loop {
+    invariant 0 <= done <= out.size and place == @place_after(start, done)
+    invariant out[..done] == @bytes_at(start, done)
+    decreases out.size - done
+
     size = min(out.size - done, @chunk_size - place.offset)
+    proof bytes_in_one_chunk(self, place, size)
+    proof bytes_join(self, start, done, size)
+    proof steps_add_up(self, start, done, size)
     at = @position_of(place)
     out[done..done + size].copy_from(@bytes[at..at + size])
     done += size
@@ -552,8 +616,13 @@ fn Pool.read(self, start: Place, edit out: [u8]) {
 }
 
 fn Pool.advance(self, place: Place, distance: Size) -> Place {
+  proved require @has_place(place)
+  claim result == @place_after(place, distance)
+
   var chunk = place.chunk, offset = distance + place.offset
   while offset >= @chunk_size {
+    invariant chunk < @links.size and offset >= 0
+    invariant @place_from(chunk, offset) == @place_after(place, distance)
     decreases offset
 
     offset -= @chunk_size

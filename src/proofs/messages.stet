@@ -25,7 +25,7 @@ spec fn bytes_of(header: Header) -> [u8] {
     + u64.wrap(header.time.micros()).le_bytes()
 }
 
-spec fn Accepted.header(self) -> Header {
+pub spec fn Accepted.header(self) -> Header {
   Header { text_size: min(@text.size, max_text_size), arrival: @arrival, time: @time }
 }
 
