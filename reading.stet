@@ -110,7 +110,7 @@ fn LogBuffer.entries(self, machines: [MachineId], is_old: fn(Size, Size) -> Bool
       reader.owes_loss = true
       reader.arrival = lost.last_arrival
     } else {
-      reader.look_ahead(@pool)
+      reader.look_ahead(@pool, proof_only(chain))
     }
 
     if not reader.is_finished() { readers.push(reader) }
@@ -135,7 +135,7 @@ pub Entries is Iterator {
 
 fn Entries.next_merged(edit self) -> Entry? {
   edit merge = @merge else return none
-  reader = merge.first()
+  var reader = copy merge.first()
   if reader.is_finished() { return none }
   entry = if reader.owes_loss {
     @log.loss_of(reader.machine)
@@ -144,7 +144,8 @@ fn Entries.next_merged(edit self) -> Entry? {
     @log.message_at(Record { machine: reader.machine, number, place: reader.cursor.place })
   }
 
-  merge.advance(@log.pool)
+  reader.step(@log.pool, proof_only(@log.senders[reader.machine].chain))
+  merge.replace_first(reader, @log.pool)
   entry
 }
 

@@ -476,18 +476,22 @@ fn Pool.text_in_pieces(self, place: Place, size: Size) -> List<u8> {
 pub fn Pool.prefetch_link(self, place: Place) { @links.prefetch(place.chunk) }
 
 // Starts to fetch a message and the header after it, or the first few lines of a long one.
-pub inline fn Pool.prefetch_message(self, place: Place, text_size: Size) {
+pub inline fn Pool.prefetch_message(self, place: Place, text_size: u32) {
+  proved require @has_place(place)
+
   here = Int(place.chunk) * @chunk_size
   beyond = (Int(@links[place.chunk].next) - 1) * @chunk_size
-  last = place.offset + 2 * header_size + text_size - 1
+  last = Int(place.offset) + 2 * header_size + text_size - 1
   for line in 0..5 {
-    offset = min(place.offset + line * cache_line, last)
+    offset = min(Int(place.offset) + line * cache_line, last)
     @bytes.prefetch(offset + (if offset < @chunk_size { here } else { beyond }))
   }
 }
 
 // Starts to fetch what's a chunk further along than this place, for a reader that keeps going.
 pub inline fn Pool.prefetch_next_chunk(self, place: Place) {
+  proved require @has_place(place)
+
   ahead = Place { ..place, chunk: @links[place.chunk].next }
   @prefetch_link(ahead)
   for line in -1..=1 { @bytes.prefetch(@position_of(ahead) + line * cache_line) }
@@ -495,7 +499,7 @@ pub inline fn Pool.prefetch_next_chunk(self, place: Place) {
 
 // Moves a cursor past its next message, whose text has this size.
 pub fn Pool.skip(self, cursor: Cursor, text_size: Size) -> Cursor {
-  proved require @has_place(cursor.place) and text_size <= max_text_size and cursor.passed < 1 << 56
+  proved require @has_place(cursor.place) and text_size <= max_text_size
   claim result.passed == cursor.passed + 1
   claim result.place == @place_after(cursor.place, header_size + text_size)
 
