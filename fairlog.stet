@@ -61,6 +61,9 @@ pub type LogBuffer {
   // whole and unchanged, and its losses are exactly the messages before those.
   claim holds_all(@pool, @senders.items)
 
+  // Each arrival number so far belongs to exactly one message.
+  claim @journal.all.size == @last_arrival and lists_arrivals(@journal.all, @senders.items)
+
 // Allocates the whole pool.
 pub fn LogBuffer.new(chunk_count: ChunkCount, chunk_size: ChunkSize = 512) -> LogBuffer {
   LogBuffer {
@@ -89,6 +92,7 @@ pub fn LogBuffer.add_machine(
   machine = @shares.add_machine(department, share)
   proof chains.holds_new_chain(@pool, Int(machine))
   @senders.push(Sender { chain: Chain.new(Int(machine)) })
+  proof same_messages_keep_order(@journal.all, old @senders.items, @senders.items)
   @names[name] = machine
   machine
 }
@@ -178,8 +182,17 @@ pub fn LogBuffer.add(edit self, machine: MachineId, time: Moment, text: [u8]) fa
     append_with_new_chunks(edit @pool, edit @shares, edit @senders, machine, arrival, time, text)
   }
 
+  proof chains.what_is_held(@pool, @senders[machine].chain)
   number = @senders[machine].chain.sent.messages
-  @journal.record(arrival) = Record { machine, number, place }
+  record = Record { machine, number, place }
+  proof recording_keeps_order(
+    old @journal.all,
+    old @senders.items,
+    @senders.items,
+    record,
+    Accepted { arrival, time, text },
+  )
+  @journal.add(arrival, record)
   @last_arrival = arrival
 }
 
@@ -222,6 +235,7 @@ fn LogBuffer.refuse(edit self, sender: MachineId, text_size: Size) -> NoRoom {
   proved require Int(sender) < @senders.items.size
 
   @senders[sender].refused.count(text_size)
+  proof same_messages_keep_order(@journal.all, old @senders.items, @senders.items)
   NoRoom { size: text_size, guaranteed_size: @guaranteed_size(sender) }
 }
 
@@ -251,6 +265,8 @@ fn append_with_new_chunks(
   claim every i, was in old senders.items {
     if is_protected(old shares, i, Int(sender)) { identical(senders.items[i].chain, was.chain) }
   }
+
+  claim senders[sender].chain.places() == (old senders[sender].chain).places() + [result]
 
   spec has_room =
     (old pool).chunks_needed(old senders[sender].chain, text.size) <= old pool.free_count

@@ -49,3 +49,68 @@ proof fn all_are_still_held(
     chains.still_holds(before, pool, changed, was.chain)
   }
 }
+
+// The records list every accepted message once, in the order of arrival.
+spec fn lists_arrivals(records: [Record], senders: [Sender]) -> Bool {
+  opaque
+
+  (every i, record in records { is_recorded(senders, record, i + 1) })
+    and every machine, sender in senders { is_listed(records, machine, sender.chain.accepted) }
+}
+
+spec fn is_recorded(senders: [Sender], record: Record, arrival: Int) -> Bool {
+  chain = senders.get(Int(record.machine))?.chain else return false
+  chain.accepted.get(record.number - 1)?.arrival == arrival
+    and chain.places().get(record.number - 1) == record.place
+}
+
+spec fn is_listed(records: [Record], machine: Int, messages: [Accepted]) -> Bool {
+  (every n, message in messages {
+    records.get(message.arrival - 1) is some(record)
+      and Int(record.machine) == machine
+      and record.number == n + 1
+  })
+    and every later in 0..messages.size {
+      every n in 0..later { messages[n].arrival < messages[later].arrival }
+    }
+}
+
+proof fn same_messages_keep_order(records: [Record], were: [Sender], senders: [Sender]) {
+  require lists_arrivals(records, were), were.size <= senders.size
+  require every i, was in were { identical(senders[i].chain, was.chain) }
+  require every i in were.size..senders.size { senders[i].chain.accepted == [] }
+  claim lists_arrivals(records, senders)
+
+  unfold lists_arrivals(records, were)
+  unfold lists_arrivals(records, senders)
+}
+
+proof fn recording_keeps_order(
+  records: [Record],
+  were: [Sender],
+  senders: [Sender],
+  record: Record,
+  message: Accepted,
+) {
+  spec machine = Int(record.machine)
+
+  require lists_arrivals(records, were), machine < were.size
+  require has_accepted(were, senders, machine, message), message.arrival == records.size + 1
+  require senders[machine].chain.places() == were[machine].chain.places() + [record.place]
+  require record.number == senders[machine].chain.accepted.size
+  require record.number == senders[machine].chain.places().size
+
+  claim lists_arrivals(records + [record], senders)
+
+  unfold lists_arrivals(records, were)
+  prove every i, earlier in records { is_recorded(senders, earlier, i + 1) } by {
+    prove is_recorded(were, earlier, i + 1)
+  }
+
+  prove is_recorded(senders, record, message.arrival)
+  prove every i, sender in senders { is_listed(records + [record], i, sender.chain.accepted) } by {
+    prove is_listed(records, i, were[i].chain.accepted)
+  }
+
+  unfold lists_arrivals(records + [record], senders)
+}

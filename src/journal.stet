@@ -10,12 +10,20 @@ const max_records = 4096
 // The message may have been lost since, and then its place holds something else.
 pub data Record { machine: MachineId, number: Size, place: Place }
 
-// A ring, whose size is a power of two.
-pub type Journal { records: List<Record> }
-  claim @records.size > 0
+// A ring, whose size is a power of two. For proofs, `all` has every record that it was given.
+pub type Journal {
+  records: List<Record>,
+  pub readonly all: ProofOnly<List<Record>> = proof_only([]),
+}
+  claim 0 < @records.size <= max_records and @records.size & (@records.size - 1) == 0
+  claim every i in max(@all.size - @records.size, 0)..@all.size {
+    @records[(i + 1) & (@records.size - 1)] == @all[i]
+  }
 
 // A small pool gets a small journal, with no more records than it has chunks.
 pub fn Journal.new(chunk_count: ChunkCount) -> Journal {
+  claim result.all == []
+
   size = min(1 << (u32(chunk_count).bit_width() - 1), max_records)
   unused = Record { machine: MachineId(0), number: 0, place: Place.first() }
   Journal { records: List.filled(size, unused) }
@@ -24,6 +32,30 @@ pub fn Journal.new(chunk_count: ChunkCount) -> Journal {
 // The number of latest messages that it remembers.
 pub fn Journal.reach(self) -> Size { @records.size }
 
-pub fn Journal.record(self, arrival: Size) -> edit Record {
-  @records[arrival & (@records.size - 1)]
+pub inline fn Journal.add(edit self, arrival: Size, record: Record) {
+  proved require arrival == @all.size + 1
+  claim @all == old @all + [record]
+
+  prove every earlier in max(arrival - @records.size + 1, 1)..arrival {
+    @slot(earlier) != @slot(arrival)
+  } by {
+    slots_differ(earlier, arrival, @records.size)
+  }
+
+  @records[@slot(arrival)] = record
+  @all = proof_only(@all + [record])
+}
+
+pub fn Journal.record(self, arrival: Size) -> read Record {
+  proved require max(@all.size - @reach(), 0) < arrival <= @all.size
+  claim result == @all[arrival - 1]
+
+  @records[@slot(arrival)]
+}
+
+fn Journal.slot(self, arrival: Size) -> Int { arrival & (@records.size - 1) }
+
+proof fn slots_differ(earlier: Size, later: Size, size: Size) {
+  require 0 < size <= max_records, size & (size - 1) == 0, 0 < later - earlier < size
+  claim earlier & (size - 1) != later & (size - 1)
 }
