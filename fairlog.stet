@@ -6,9 +6,9 @@
 
 pub module
 
-part reading, proofs/adding
+part reading, proofs/adding, proofs/reading
 
-import ./src/chains { Accepted, Chain, Cursor, Header, Place, Pool, Tally }
+import ./src/chains { Accepted, Chain, Cursor, Header, Place, Pool, Tally, bytes_in }
 import ./src/journal { Journal, Record }
 import ./src/merge { Merge, Reader }
 import ./src/shares { Shares, held_in }
@@ -63,6 +63,8 @@ pub type LogBuffer {
 
   // Each arrival number so far belongs to exactly one message.
   claim @journal.all.size == @last_arrival and lists_arrivals(@journal.all, @senders.items)
+  claim @names.size == @senders.items.size
+    and every i, name in @names.entry_list() { Int(name.value) == i }
 
 // Allocates the whole pool.
 pub fn LogBuffer.new(chunk_count: ChunkCount, chunk_size: ChunkSize = 512) -> LogBuffer {

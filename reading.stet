@@ -31,6 +31,58 @@ pub data Loss { machine: MachineId, lost: Amount, arrival: Size, time: Moment }
 
 pub type Entry = message(Message) | loss(Loss)
 
+// The claims below are in terms of these words. A machine is given by its position.
+
+// Every message that `add` has accepted from a machine, including those that are lost.
+spec fn LogBuffer.accepted(self, machine: Int) -> [Accepted] {
+  if @senders.items.get(machine) is some(sender) { sender.chain.accepted } else { [] }
+}
+
+spec fn LogBuffer.lost_count(self, machine: Int) -> Int {
+  @senders.items.get(machine)?.chain.lost.messages else 0
+}
+
+// A machine's history has an entry for each message that's left, and one for the last that's lost.
+spec fn LogBuffer.has_entry(self, machine: Int, number: Int) -> Bool {
+  max(@lost_count(machine), 1) <= number <= @accepted(machine).size
+}
+
+spec fn LogBuffer.arrival_of(self, machine: Int, number: Int) -> Int {
+  @accepted(machine).get(number - 1)?.arrival else 0
+}
+
+spec fn Entry.machine(self) -> Int {
+  match self {
+    :message(message) => Int(message.machine)
+    :loss(loss) => Int(loss.machine)
+  }
+}
+
+spec fn Entry.number(self) -> Int {
+  match self {
+    :message(message) => message.number
+    :loss(loss) => loss.lost.messages
+  }
+}
+
+// A message is one that's left, just as it was given. A loss counts all that its machine has lost.
+spec fn LogBuffer.is_exact(self, entry: Entry) -> Bool {
+  opaque
+
+  accepted = @accepted(entry.machine())
+  given = accepted.get(entry.number() - 1) else return false
+  match entry {
+    :message(message) => message.number > @lost_count(entry.machine())
+      and message.arrival == given.arrival
+      and message.time == given.time
+      and message.text == given.text
+    :loss(loss) => loss.lost.messages == @lost_count(entry.machine())
+      and loss.lost.bytes == bytes_in(accepted[..loss.lost.messages])
+      and loss.arrival == given.arrival
+      and loss.time == given.time
+  }
+}
+
 pub fn LogBuffer.machine_named(self, name: Str) -> MachineId? { try @names.get(name) }
 
 pub fn LogBuffer.name_of(self, machine: MachineId) -> Str { @names.key_at(Int(machine)) }
@@ -56,31 +108,67 @@ pub fn LogBuffer.department_status(self, department: DepartmentId) -> Department
 }
 
 // Returns all that's left of a machine's messages, oldest first, after a Loss if it has lost any.
-pub fn LogBuffer.history(self, machine: MachineId) -> Entries { @timeline_of([machine]) }
+pub fn LogBuffer.history(self, machine: MachineId) -> Entries {
+  require Int(machine) < @senders.items.size
+  claim identical(result.log, self)
+  claim every m: MachineId {
+    every n: Size {
+      result.owes(Int(m), n) == (m == machine and @has_entry(Int(m), n))
+    }
+  }
+
+  @entries([machine])
+}
 
 // Returns a machine's newest `count` messages, oldest first. If any of those are lost, it begins
 // with a Loss.
 pub fn LogBuffer.recent(self, machine: MachineId, count: Size) -> Entries {
-  skipped = @senders[machine].chain.sent.messages - count
-  @entries([machine], (number, _) => number <= skipped)
+  require Int(machine) < @senders.items.size
+  claim identical(result.log, self)
+  claim every m: MachineId {
+    every n: Size {
+      result.owes(Int(m), n)
+        == (m == machine and @has_entry(Int(m), n) and n > @accepted(Int(m)).size - count)
+    }
+  }
+
+  proof chains.what_is_held(@pool, @senders[machine].chain)
+  @entries([machine], skipped: @senders[machine].chain.sent.messages - count)
 }
 
 // Merges every machine's history in the order of arrival, with each Loss in the place of the last
 // message that it stands for. To follow the log, pass the `last_arrival` of the previous read as
 // `after`. A Loss is then shown only if a message that came after that is lost.
 pub fn LogBuffer.timeline(self, after: Size = 0) -> Entries {
+  claim identical(result.log, self)
+  claim every m: MachineId {
+    every n: Size {
+      result.owes(Int(m), n) == (@has_entry(Int(m), n) and @arrival_of(Int(m), n) > after)
+    }
+  }
+
   if @last_arrival - after <= @journal.reach() {
     return Entries { log: self, replayed: after, merge: none }
   }
 
-  @entries(@names.values(), (_, arrival) => arrival <= after)
+  machines = @names.values()
+  prove every m: MachineId { Int(m) >= machines.size or machines[Int(m)] == m }
+  @entries(machines, after: after)
 }
 
 // Returns the part of the timeline that belongs to these machines.
 pub fn LogBuffer.timeline_of(self, machines: [MachineId], after: Size = 0) -> Entries {
   from self
+  require machines.all(machine => Int(machine) < @senders.items.size)
+  claim identical(result.log, self)
+  claim every m: MachineId {
+    every n: Size {
+      result.owes(Int(m), n)
+        == (machines.has(m) and @has_entry(Int(m), n) and @arrival_of(Int(m), n) > after)
+    }
+  }
 
-  @entries(Set.of(machines).keys(), (_, arrival) => arrival <= after)
+  @entries(Set.of(machines).keys(), after: after)
 }
 
 pub fn LogBuffer.machines_in(self, department: DepartmentId) -> [MachineId] {
@@ -97,32 +185,118 @@ pub type Entries {
   replayed: Size,
   merge: Merge?,
 }
+  claim @log.last_arrival - @replayed <= @log.journal.reach()
+  claim if @merge is some(merge) {
+    @replayed == @log.last_arrival and @log.has_readers(merge.readers)
+  }
 
-fn LogBuffer.entries(self, machines: [MachineId], is_old: fn(Size, Size) -> Bool) -> Entries {
+// Whether `next` has yet to return the entry for this message.
+spec fn Entries.owes(self, machine: Int, number: Int) -> Bool {
+  @log.has_entry(machine, number) and match @merge {
+    some(merge) => any_owes(merge.readers, machine, number)
+    none => @log.arrival_of(machine, number) > @replayed
+  }
+}
+
+// The entry is the earliest of those that were owed, and the others are still owed. It's none only
+// if nothing was.
+spec fn is_next(was: Entries, entries: Entries, next: Entry?) -> Bool {
+  log = was.log
+  identical(entries.log, log) and match next {
+    some(entry) => log.is_exact(entry)
+      and was.owes(entry.machine(), entry.number())
+      and every m: MachineId {
+        every n: Size {
+          is_other = Int(m) != entry.machine() or n != entry.number()
+          entries.owes(Int(m), n) == (was.owes(Int(m), n) and is_other)
+            and (not entries.owes(Int(m), n)
+              or log.arrival_of(Int(m), n) > log.arrival_of(entry.machine(), entry.number()))
+        }
+      }
+    none => every m: MachineId {
+      every n: Size { not was.owes(Int(m), n) and not entries.owes(Int(m), n) }
+    }
+  }
+}
+
+// Merges these machines' entries, apart from their first `skipped` and those that aren't `after`.
+fn LogBuffer.entries(self, machines: [MachineId], skipped: Int = 0, after: Size = 0) -> Entries {
   from self
+  proved require machines.all_distinct(machine => machine)
+  proved require every machine in machines { Int(machine) < @senders.items.size }
+  claim identical(result.log, self)
+  claim every m: MachineId {
+    every n: Size {
+      result.owes(Int(m), n) == (machines.has(m) and @is_wanted(Int(m), n, skipped, after))
+    }
+  }
 
   var readers = List<Reader>()
-  for machine in machines {
-    chain = @senders[machine].chain
-    lost = chain.lost
-    var reader = Reader { machine, cursor: @pool.seek(chain, is_old), newest: chain.sent.messages }
-    if lost.messages > 0 and not is_old(lost.messages, lost.last_arrival) {
-      reader.owes_loss = true
-      reader.arrival = lost.last_arrival
-    } else {
-      reader.look_ahead(@pool, proof_only(chain))
+  for i, machine in machines {
+    invariant @has_readers(readers)
+      and every reader in readers { machines[..i].has(reader.machine) }
+    invariant every m: MachineId {
+      every n: Size {
+        (@has_entry(Int(m), n) and any_owes(readers, Int(m), n))
+          == (machines[..i].has(m) and @is_wanted(Int(m), n, skipped, after))
+      }
     }
 
+    reader = @reader_for(machine, skipped, after)
+    proof one_more_reader(self, readers, reader)
     if not reader.is_finished() { readers.push(reader) }
   }
 
-  Entries { log: self, replayed: @last_arrival, merge: Merge.of(readers) }
+  spec wanted = readers
+  merge = Merge.of(readers)
+  proof if merge is some(made) { finished_readers_owe_nothing(self, wanted, made.readers) }
+  prove every m: MachineId {
+    every n: Size { @arrival_of(Int(m), n) <= @last_arrival }
+  } by {
+    arrival_is_listed(self, Int(m), n)
+  }
+
+  Entries { log: self, replayed: @last_arrival, merge }
+}
+
+inline fn LogBuffer.reader_for(self, machine: MachineId, skipped: Int, after: Size) -> Reader {
+  proved require Int(machine) < @senders.items.size
+  claim result.machine == machine and result.follows(@pool, @senders[machine].chain)
+  claim every n: Size {
+    @is_wanted(Int(machine), n, skipped, after)
+      == (@has_entry(Int(machine), n) and n >= result.number())
+  }
+
+  chain = @senders[machine].chain
+  lost = chain.lost
+  proof chains.what_is_held(@pool, chain)
+  proof arrivals_rise(self, Int(machine))
+  cursor = @pool.seek(chain, (number, arrival) => number <= skipped or arrival <= after)
+  var reader = Reader { machine, cursor, newest: chain.sent.messages }
+  if lost.messages > max(skipped, 0) and lost.last_arrival > after {
+    reader.owes_loss = true
+    reader.arrival = lost.last_arrival
+  } else {
+    reader.look_ahead(@pool, proof_only(chain))
+  }
+
+  reader
 }
 
 pub Entries is Iterator {
   inline fn next(edit self) -> Entry? {
+    claim is_next(old self, self, result)
+
     while @replayed < @log.last_arrival {
+      invariant identical(self, Entries { ..old self, replayed: @replayed })
+        and @replayed >= old @replayed
+      invariant @merge is none or @replayed == old @replayed
+      invariant every m: MachineId {
+        every n: Size { @owes(Int(m), n) == (old self).owes(Int(m), n) }
+      }
+
       @replayed += 1
+      proof record_is_the_message(@log, @replayed)
       record = @log.journal.record(@replayed)
       lost = @log.senders[record.machine].chain.lost.messages
       if record.number > lost { return @log.message_at(record) }
@@ -134,6 +308,15 @@ pub Entries is Iterator {
 }
 
 fn Entries.next_merged(edit self) -> Entry? {
+  proved require @replayed >= @log.last_arrival
+  claim is_next(old self, self, result)
+
+  prove every m: MachineId {
+    every n: Size { @log.arrival_of(Int(m), n) <= @replayed }
+  } by {
+    arrival_is_listed(@log, Int(m), n)
+  }
+
   edit merge = @merge else return none
   var reader = copy merge.first()
   if reader.is_finished() { return none }
@@ -145,11 +328,22 @@ fn Entries.next_merged(edit self) -> Entry? {
   }
 
   reader.step(@log.pool, proof_only(@log.senders[reader.machine].chain))
+  proof stepping_pays_the_earliest(@log, merge.readers, merge.turn(), reader)
   merge.replace_first(reader, @log.pool)
   entry
 }
 
 inline fn LogBuffer.message_at(self, record: Record) -> Entry {
+  spec chain = @senders[record.machine].chain
+
+  proved require Int(record.machine) < @senders.items.size and record.number > chain.lost.messages
+  proved require chain.places().get(record.number - 1) == record.place
+  claim @is_exact(result)
+    and result.machine() == Int(record.machine)
+    and result.number() == record.number
+
+  proof chains.what_is_held(@pool, chain)
+  proof chains.message_reads_back(@pool, chain, record.number - 1)
   header = @pool.header_at(record.place)
   :message(Message {
     machine: record.machine,
@@ -161,6 +355,11 @@ inline fn LogBuffer.message_at(self, record: Record) -> Entry {
 }
 
 fn LogBuffer.loss_of(self, machine: MachineId) -> Entry {
+  proved require @lost_count(Int(machine)) > 0
+  claim @is_exact(result) and result.machine() == Int(machine)
+  claim result.number() == @lost_count(Int(machine))
+
+  proof chains.what_is_held(@pool, @senders[machine].chain)
   lost = @senders[machine].chain.lost
   :loss(Loss { machine, lost: amount_of(lost), arrival: lost.last_arrival, time: lost.last_time })
 }

@@ -100,7 +100,9 @@ spec fn all_come_before(first: [Reader], rest: [Reader]) -> Bool {
 pub fn Merge.of(take readers: List<Reader>) -> Merge? {
   claim (result is none) == readers.is_empty()
   claim if result is some(merge) {
-    merge.readers == readers + List.filled(line_size, Reader.nobody())
+    readers.is_prefix_of(merge.readers) and every i in readers.size..merge.readers.size {
+      merge.readers[i].is_finished() and merge.readers[i].cursor.place == Place.first()
+    }
   }
 
   if readers.is_empty() { return none }

@@ -1,0 +1,165 @@
+// Why a read returns each entry that was asked for, once and in the order of arrival.
+part of fairlog
+
+spec fn LogBuffer.is_wanted(self, machine: Int, number: Int, skipped: Int, after: Int) -> Bool {
+  @has_entry(machine, number) and number > skipped and @arrival_of(machine, number) > after
+}
+
+spec fn reader_owes(reader: Reader, machine: Int, number: Int) -> Bool {
+  not reader.is_finished() and Int(reader.machine) == machine and reader.number() <= number
+}
+
+spec fn any_owes(readers: [Reader], machine: Int, number: Int) -> Bool {
+  any reader in readers { reader_owes(reader, machine, number) }
+}
+
+spec fn LogBuffer.has_reader(self, reader: Reader) -> Bool {
+  @pool.has_place(reader.cursor.place)
+    and (reader.is_finished()
+      or (@senders.items.get(Int(reader.machine)) is some(sender)
+        and reader.follows(@pool, sender.chain)))
+}
+
+// Each reader that isn't finished follows a machine of its own.
+spec fn LogBuffer.has_readers(self, readers: [Reader]) -> Bool {
+  (every reader in readers { @has_reader(reader) }) and every later, reader in readers {
+    every i in 0..later {
+      reader.is_finished() or readers[i].is_finished() or readers[i].machine != reader.machine
+    }
+  }
+}
+
+proof fn arrival_is_listed(log: LogBuffer, machine: Int, number: Int) {
+  spec arrival = log.arrival_of(machine, number)
+
+  claim arrival <= log.last_arrival
+  claim if 1 <= number <= log.accepted(machine).size {
+    arrival > 0
+      and Int(log.journal.all[arrival - 1].machine) == machine
+      and log.journal.all[arrival - 1].number == number
+  }
+
+  unfold lists_arrivals(log.journal.all, log.senders.items)
+  prove not 0 <= machine < log.senders.items.size
+    or is_listed(log.journal.all, machine, log.senders.items[machine].chain.accepted)
+}
+
+proof fn arrivals_rise(log: LogBuffer, machine: Int) {
+  spec messages = log.senders.items[machine].chain.accepted
+
+  require 0 <= machine < log.senders.items.size
+
+  claim every later, message in messages {
+    message.arrival > 0 and every n in 0..later { messages[n].arrival < message.arrival }
+  }
+
+  unfold lists_arrivals(log.journal.all, log.senders.items)
+  prove is_listed(log.journal.all, machine, messages)
+}
+
+// A record is that of the only message with its arrival number.
+proof fn record_is_the_message(log: LogBuffer, arrival: Int) {
+  spec record = log.journal.all[arrival - 1]
+
+  require 1 <= arrival <= log.last_arrival
+
+  claim is_recorded(log.senders.items, record, arrival)
+  claim every m: MachineId {
+    every n: Size {
+      (log.arrival_of(Int(m), n) == arrival) == (m == record.machine and n == record.number)
+    }
+  }
+
+  prove is_recorded(log.senders.items, record, arrival) by {
+    unfold lists_arrivals(log.journal.all, log.senders.items)
+  }
+
+  prove every m: MachineId {
+    every n: Size {
+      (log.arrival_of(Int(m), n) == arrival) == (m == record.machine and n == record.number)
+    }
+  } by {
+    arrival_is_listed(log, Int(m), n)
+  }
+}
+
+proof fn one_more_reader(log: LogBuffer, readers: [Reader], reader: Reader) {
+  require log.has_readers(readers), log.has_reader(reader)
+  require every other in readers { other.machine != reader.machine }
+  claim log.has_readers(readers + [reader])
+  claim every m: MachineId {
+    every n: Size {
+      any_owes(readers + [reader], Int(m), n)
+        == (any_owes(readers, Int(m), n) or reader_owes(reader, Int(m), n))
+    }
+  }
+}
+
+proof fn finished_readers_owe_nothing(log: LogBuffer, readers: [Reader], all: [Reader]) {
+  require log.has_readers(readers), readers.is_prefix_of(all)
+  require every i in readers.size..all.size {
+    all[i].is_finished() and all[i].cursor.place == Place.first()
+  }
+
+  claim log.has_readers(all)
+  claim every m: MachineId {
+    every n: Size { any_owes(all, Int(m), n) == any_owes(readers, Int(m), n) }
+  }
+}
+
+// Nothing that a reader owes arrived before its next entry.
+proof fn next_is_earliest(log: LogBuffer, reader: Reader, machine: Int, number: Int) {
+  require log.has_reader(reader),
+    reader_owes(reader, machine, number),
+    log.has_entry(machine, number)
+  claim reader.arrival <= log.arrival_of(machine, number)
+
+  arrivals_rise(log, machine)
+}
+
+proof fn stepping_pays_the_earliest(log: LogBuffer, readers: [Reader], turn: Int, stepped: Reader) {
+  spec first = readers[turn]
+  spec machine = Int(first.machine)
+  spec after = readers.with_item_at(turn, stepped)
+
+  require log.has_readers(readers), 0 <= turn < readers.size, not first.is_finished()
+  require every reader in readers { first.arrival <= reader.arrival }
+  require stepped.machine == first.machine, stepped.number() == first.number() + 1
+  require machine < log.senders.items.size
+    and stepped.follows(log.pool, log.senders.items[machine].chain)
+
+  claim log.has_readers(after)
+  claim log.has_entry(machine, first.number()) and any_owes(readers, machine, first.number())
+  claim every m: MachineId {
+    every n: Size {
+      if log.has_entry(Int(m), n) {
+        any_owes(after, Int(m), n)
+            == (any_owes(readers, Int(m), n) and (Int(m) != machine or n != first.number()))
+          and (not any_owes(after, Int(m), n)
+            or log.arrival_of(Int(m), n) > log.arrival_of(machine, first.number()))
+      }
+    }
+  }
+
+  prove log.has_reader(first) and first.arrival == log.arrival_of(machine, first.number())
+  arrival_is_listed(log, machine, first.number())
+  prove every m: MachineId {
+    every n: Size {
+      if log.has_entry(Int(m), n) {
+        any_owes(after, Int(m), n)
+            == (any_owes(readers, Int(m), n) and (Int(m) != machine or n != first.number()))
+          and (not any_owes(after, Int(m), n) or log.arrival_of(Int(m), n) > first.arrival)
+      }
+    }
+  } by {
+    arrival_is_listed(log, Int(m), n)
+    prove if log.has_entry(Int(m), n) {
+      reader_owes(after[turn], Int(m), n) == (Int(m) == machine and n > first.number())
+    }
+
+    if readers.find_where(reader => reader_owes(reader, Int(m), n)) is some(i) {
+      if log.has_entry(Int(m), n) { next_is_earliest(log, readers[i], Int(m), n) }
+      prove i == turn or reader_owes(after[i], Int(m), n)
+    }
+  }
+}
