@@ -66,8 +66,14 @@ pub type LogBuffer {
   claim @names.size == @senders.items.size
     and every i, name in @names.entry_list() { Int(name.value) == i }
 
+  // Only `add` changes a history, or what a machine has had refused.
+  claim every pub method except [add] { (old @senders.items).is_prefix_of(@senders.items) }
+
 // Allocates the whole pool.
 pub fn LogBuffer.new(chunk_count: ChunkCount, chunk_size: ChunkSize = 512) -> LogBuffer {
+  claim result.shares.capacity == chunk_count and result.pool.chunk_size == chunk_size
+  claim result.shares.departments.is_empty() and result.last_arrival == 0
+
   LogBuffer {
     pool: Pool.new(chunk_count, chunk_size),
     shares: Shares.new(chunk_count),
@@ -77,6 +83,9 @@ pub fn LogBuffer.new(chunk_count: ChunkCount, chunk_size: ChunkSize = 512) -> Lo
 
 pub fn LogBuffer.add_department(edit self, share: Size) -> DepartmentId fails ShareTooLarge {
   claim if fails { identical(self, old self) }
+  claim if succeeds {
+    Int(result) == old @shares.departments.size and @shares.departments[result].share == share
+  }
 
   @shares.add_department(share)
 }
@@ -88,7 +97,14 @@ pub fn LogBuffer.add_machine(
   name: Str,
   share: Size,
 ) -> MachineId fails NameTaken | ShareTooLarge {
+  require Int(department) < @shares.departments.size
   claim if fails { identical(self, old self) }
+  claim if succeeds {
+    Int(result) == old @senders.items.size
+      and @shares.machines[result].department == department
+      and @shares.machines[result].share == share
+      and @accepted(Int(result)) == []
+  }
 
   if @names.has(name) { fail NameTaken { name } }
   machine = @shares.add_machine(department, share)
@@ -102,14 +118,18 @@ pub fn LogBuffer.add_machine(
 // Lowering a share drops nothing. What's held beyond the new one is on loan from then on.
 pub fn LogBuffer.set_department_share(edit self, department: DepartmentId, share: Size)
     fails ShareTooLarge | ShareTooSmall {
+  require Int(department) < @shares.departments.size
   claim identical(self, if succeeds { LogBuffer { ..old self, shares: @shares } } else { old self })
+  claim if succeeds { @shares.departments[department].share == share }
 
   @shares.set_department_share(department, share)
 }
 
 // Like `set_department_share`, this drops nothing. To retire a machine, give it a share of 0.
 pub fn LogBuffer.set_machine_share(edit self, machine: MachineId, share: Size) fails ShareTooLarge {
+  require Int(machine) < @senders.items.size
   claim identical(self, if succeeds { LogBuffer { ..old self, shares: @shares } } else { old self })
+  claim if succeeds { @shares.machines[machine].share == share }
 
   @shares.set_machine_share(machine, share)
 }
@@ -219,6 +239,10 @@ spec fn is_protected(shares: Shares, machine: Int, sender: Int) -> Bool {
 pub fn LogBuffer.guaranteed_size(self, machine: MachineId) -> Size? {
   require Int(machine) < @senders.items.size
   claim never panics
+  claim every size: Size {
+    (result is some(largest) and size <= largest)
+      == (20 + size <= @shares.machines[machine].share * @pool.chunk_size and size < 1 << 32)
+  }
 
   share_bytes = @shares.machines[machine].share * @pool.chunk_size
   Size.of(min(share_bytes - message_overhead, chains.max_text_size))

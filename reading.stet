@@ -51,6 +51,10 @@ spec fn LogBuffer.arrival_of(self, machine: Int, number: Int) -> Int {
   @accepted(machine).get(number - 1)?.arrival else 0
 }
 
+spec fn Amount.counts(self, messages: [Accepted]) -> Bool {
+  @messages == messages.size and @bytes == bytes_in(messages)
+}
+
 spec fn Entry.machine(self) -> Int {
   match self {
     :message(message) => Int(message.machine)
@@ -85,9 +89,27 @@ spec fn LogBuffer.is_exact(self, entry: Entry) -> Bool {
 
 pub fn LogBuffer.machine_named(self, name: Str) -> MachineId? { try @names.get(name) }
 
-pub fn LogBuffer.name_of(self, machine: MachineId) -> Str { @names.key_at(Int(machine)) }
+pub fn LogBuffer.name_of(self, machine: MachineId) -> Str {
+  require Int(machine) < @senders.items.size
+
+  @names.key_at(Int(machine))
+}
 
 pub fn LogBuffer.machine_status(self, machine: MachineId) -> MachineStatus {
+  spec accepted = @accepted(Int(machine))
+  spec lost_count = @lost_count(Int(machine))
+
+  require Int(machine) < @senders.items.size
+  claim lost_count <= accepted.size
+    and result.lost.counts(accepted[..lost_count])
+    and result.kept.counts(accepted[lost_count..])
+  claim result.refused == @senders[machine].refused
+  claim result.held == @senders[machine].chain.chunk_count
+  claim result.share == @shares.machines[machine].share
+  claim result.department == @shares.machines[machine].department
+
+  proof chains.what_is_held(@pool, @senders[machine].chain)
+  prove bytes_in(accepted) == bytes_in(accepted[..lost_count]) + bytes_in(accepted[lost_count..])
   account = @shares.machines[machine]
   sender = @senders[machine]
   sent = sender.chain.sent
@@ -103,6 +125,11 @@ pub fn LogBuffer.machine_status(self, machine: MachineId) -> MachineStatus {
 }
 
 pub fn LogBuffer.department_status(self, department: DepartmentId) -> DepartmentStatus {
+  require Int(department) < @shares.departments.size
+  claim result.share == @shares.departments[department].share
+  claim result.promised == shares.promised_in(@shares.machines, Int(department))
+  claim result.held == held_in(@shares.machines, Int(department))
+
   account = @shares.departments[department]
   DepartmentStatus { share: account.share, promised: account.promised, held: account.held }
 }
@@ -172,6 +199,11 @@ pub fn LogBuffer.timeline_of(self, machines: [MachineId], after: Size = 0) -> En
 }
 
 pub fn LogBuffer.machines_in(self, department: DepartmentId) -> [MachineId] {
+  require Int(department) < @shares.departments.size
+  claim every m: MachineId {
+    result.has(m) == (@shares.machines.get(Int(m))?.department == department)
+  }
+
   @shares.departments[department].machines
 }
 

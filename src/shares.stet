@@ -72,7 +72,7 @@ pub type Shares {
     department.ranking.scores.sum() == department.held - department.promised
   }
 
-spec fn promised_in(machines: [Machine], department: Int) -> Int {
+pub spec fn promised_in(machines: [Machine], department: Int) -> Int {
   machines.sum(machine => if Int(machine.department) == department { machine.share } else { 0 })
 }
 
