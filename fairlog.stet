@@ -8,7 +8,7 @@ pub module
 
 part reading, proofs/adding, proofs/reading
 
-import ./src/chains { Accepted, Chain, Cursor, Header, Place, Pool, Tally, bytes_in }
+import ./src/chains { Accepted, Chain, Cursor, Header, Place, Pool, Tally, bytes_in, stored_size }
 import ./src/journal { Journal, Record }
 import ./src/merge { Merge, Reader }
 import ./src/shares { Shares, held_in }
@@ -159,17 +159,23 @@ pub fn LogBuffer.add(edit self, machine: MachineId, time: Moment, text: [u8]) fa
     text.size >= 1 << 32 or not (old @shares).fits_fairly(Int(machine), chunks)
   }
 
+  claim @shares.has_same_shares(old @shares) and @pool.chunk_size == old @pool.chunk_size
+
   // A refusal is counted, and changes nothing else.
   claim if fails {
     @senders[machine].refused.messages == old @senders[machine].refused.messages + 1
       and @senders[machine].refused.bytes == old @senders[machine].refused.bytes + text.size
       and identical(self, LogBuffer { ..old self, senders: @senders })
-      and every i, sender in old @senders.items { identical(@senders.items[i].chain, sender.chain) }
+      and identical(@senders[machine].chain, old @senders[machine].chain)
+      and every i, sender in old @senders.items {
+        i == Int(machine) or identical(@senders.items[i], sender)
+      }
   }
 
   // An accepted message joins its sender's history, as it was given, and no other history grows.
   claim if succeeds {
     @last_arrival == old @last_arrival + 1
+      and @lost_count(Int(machine)) < @accepted(Int(machine)).size
       and has_accepted(old @senders.items, @senders.items, Int(machine), Accepted {
         arrival: @last_arrival,
         time,
@@ -187,6 +193,16 @@ pub fn LogBuffer.add(edit self, machine: MachineId, time: Moment, text: [u8]) fa
   // Nobody at all does while there are enough free chunks.
   claim if has_room {
     every i, sender in old @senders.items { @senders.items[i].chain.lost == sender.chain.lost }
+  }
+
+  // Nobody loses a message that would fit in its share, less one chunk, with all that came after
+  // it.
+  claim every i, sender in @senders.items {
+    lost = sender.chain.lost.messages
+    if lost > (old self).lost_count(i) {
+      stored_size(sender.chain.accepted, lost - 1)
+        > (old @shares.machines[i].share - 1) * @pool.chunk_size
+    }
   }
 
   // A quiet machine's records have left the cache, so they're all fetched at once.
@@ -276,12 +292,14 @@ fn append_with_new_chunks(
   time: Moment,
   text: [u8],
 ) -> Place {
-  spec chunks = (message_overhead + text.size).ceil_div(old pool.chunk_size)
+  spec stored = message_overhead + text.size
+  spec chunks = stored.ceil_div(old pool.chunk_size)
 
   proved require counts_agree(pool, shares, senders.items) and Int(sender) < senders.items.size
   proved require holds_all(pool, senders.items)
   proved require text.size <= chains.max_text_size and shares.fits_fairly(Int(sender), chunks)
   claim counts_agree(pool, shares, senders.items) and holds_all(pool, senders.items)
+  claim shares.has_same_shares(old shares) and pool.chunk_size == old pool.chunk_size
   claim has_accepted(old senders.items, senders.items, Int(sender), Accepted {
     arrival,
     time,
@@ -292,6 +310,8 @@ fn append_with_new_chunks(
     if is_protected(old shares, i, Int(sender)) { identical(senders.items[i].chain, was.chain) }
   }
 
+  claim keep_their_shares(old pool, old shares, old senders.items, senders.items, Int(sender), 0)
+  claim senders[sender].chain.lost.messages < senders[sender].chain.accepted.size
   claim senders[sender].chain.places() == (old senders[sender].chain).places() + [result]
 
   spec has_room =
@@ -313,6 +333,15 @@ fn append_with_new_chunks(
       }
     }
 
+    invariant keep_their_shares(
+      old pool,
+      old shares,
+      old senders.items,
+      senders.items,
+      Int(sender),
+      stored,
+    )
+    invariant shares.has_same_shares(old shares)
     invariant shares.fits_fairly(Int(sender), chunks) and pool.chunk_size == old pool.chunk_size
     decreases shares.total_held()
 
@@ -320,13 +349,17 @@ fn append_with_new_chunks(
     needed = pool.chunks_needed(senders[sender].chain, text.size)
     if needed <= pool.free_count { break }
 
-    proof chains.empty_chain_has_no_room(pool, senders[sender].chain)
+    proof chains.room_is_in_tail(pool, senders[sender].chain)
     payer = shares.payer(sender, needed)
     prove senders[payer].chain.chunk_count > 0
     spec (pool_before, senders_before) = (pool, senders.items)
+    proof chains.room_is_in_tail(pool, senders[payer].chain)
     pool.drop_oldest(edit senders[payer].chain)
     proof all_are_still_held(pool_before, senders_before, pool, senders.items, Int(payer))
     chain = senders[payer].chain
+    prove stored_size(chain.accepted, chain.lost.messages - 1)
+        + (if payer == sender { stored } else { 0 })
+      > (shares.machines[payer].share - 1) * pool.chunk_size
 
     // A sender that only reuses its own chunk stays where it is in the rankings.
     if payer == sender and pool.chunks_needed(chain, text.size) <= pool.free_count { break }
@@ -334,6 +367,7 @@ fn append_with_new_chunks(
   }
 
   spec (pool_before, senders_before) = (pool, senders.items)
+  proof chains.what_is_held(pool, senders[sender].chain)
   place = pool.append(edit senders[sender].chain, arrival, time, text)
   proof all_are_still_held(pool_before, senders_before, pool, senders.items, Int(sender))
   held = senders[sender].chain.chunk_count

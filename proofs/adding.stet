@@ -114,3 +114,21 @@ proof fn recording_keeps_order(
 
   unfold lists_arrivals(records + [record], senders)
 }
+
+// `coming` is the size of a message that the sender has yet to append.
+spec fn keep_their_shares(
+  pool: Pool,
+  shares: Shares,
+  were: [Sender],
+  senders: [Sender],
+  sender: Int,
+  coming: Int,
+) -> Bool {
+  senders.size == were.size and shares.machines.size == were.size and every i, was in were {
+    chain = senders[i].chain
+    if chain.lost.messages > was.chain.lost.messages {
+      stored_size(chain.accepted, chain.lost.messages - 1) + (if i == sender { coming } else { 0 })
+        > (shares.machines[i].share - 1) * pool.chunk_size
+    }
+  }
+}

@@ -81,7 +81,7 @@ pub type Chain {
   tail: u32 = 0,
 
   // The bytes that are unused at the end of the tail. It's 0 if the chain has no chunks.
-  room: u32 = 0,
+  pub readonly room: u32 = 0,
   pub readonly sent: Tally = Tally {},
 
   // The number of messages that are lost, or summed up in a link.
@@ -133,7 +133,10 @@ pub type Pool {
 pub spec fn Pool.holds(self, chain: Chain) -> Bool {
   opaque
 
-  @stores(chain) and chain.is_laid_out(@chunk_size)
+  @stores(chain)
+    and chain.is_laid_out(@chunk_size)
+    and (chain.chunk_count == 0
+      or (chain.room < @chunk_size and chain.lost.messages < chain.accepted.size))
 }
 
 pub spec fn Pool.has_place(self, place: Place) -> Bool {
@@ -157,6 +160,12 @@ pub spec fn Tally.sums_up(self, messages: [Accepted]) -> Bool {
 }
 
 pub spec fn bytes_in(messages: [Accepted]) -> Int { messages.sum(message => message.text.size) }
+
+// The bytes that the messages from this position on take up, with their headers.
+pub spec fn stored_size(messages: [Accepted], from: Int) -> Int {
+  if not 0 <= from <= messages.size { return 0 }
+  (messages.size - from) * header_size + bytes_in(messages[from..])
+}
 
 pub fn Place.first() -> Place { Place { chunk: 0, offset: 0 } }
 
@@ -205,7 +214,8 @@ pub inline fn Pool.append_in_tail(
   time: Moment,
   text: [u8],
 ) -> Place? {
-  proved require @holds(chain)
+  // `append` also calls this when it has just added an empty tail.
+  proved require @holds(chain) or (@stores(chain) and chain.is_laid_out(@chunk_size))
   claim (result is not none) == (header_size + text.size < old chain.room)
   claim if result is some(place) {
     has_appended(old self, old chain, self, chain, Accepted { arrival, time, text }, place)
@@ -248,7 +258,6 @@ pub inline fn Pool.append(
     proof growing_keeps_layout(old chain, chain, @chunk_size)
   }
 
-  proof { unfold @holds(chain) }
   in_tail = @append_in_tail(edit chain, arrival, time, text)
   in_tail else @append_to_tail_and_beyond(edit chain, arrival, time, text)
 }
@@ -346,6 +355,11 @@ pub fn Pool.drop_oldest(edit self, edit chain: Chain) {
   claim chain.has_only_lost(old chain) and chain.chunk_count < old chain.chunk_count
   claim @free_count + chain.chunk_count == old @free_count + old chain.chunk_count
 
+  // It drops no message that starts in a later chunk.
+  claim chain.lost.messages > old chain.lost.messages
+    and stored_size(chain.accepted, chain.lost.messages - 1) + old chain.room
+      > (old chain.chunk_count - 1) * @chunk_size
+
   spec oldest = chain.first()
   proof { unfold @holds(chain) }
   proof link_matches_piece(self, chain, oldest)
@@ -353,11 +367,13 @@ pub fn Pool.drop_oldest(edit self, edit chain: Chain) {
   var chunk = chain.oldest.chunk
   link = @links[chunk]
   if chunk == chain.tail or chain.lost.messages + link.starts() == chain.sent.messages {
+    proof size_from_oldest(chain, chain.accepted.size - 1, @chunk_size)
     @drop_all(edit chain)
     proof { unfold @holds(chain) }
     return
   }
 
+  proof size_from_oldest(chain, chain.lost.messages + link.starts() - 1, @chunk_size)
   stored = @chunk_size + link.overhang() - chain.oldest.offset
   lost = Tally {
     messages: chain.lost.messages + link.starts(),

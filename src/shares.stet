@@ -80,6 +80,17 @@ pub spec fn held_in(machines: [Machine], department: Int) -> Int {
   machines.sum(machine => if Int(machine.department) == department { machine.held } else { 0 })
 }
 
+// Only what's held may differ.
+pub spec fn Shares.has_same_shares(self, was: Shares) -> Bool {
+  @capacity == was.capacity
+    and @departments.size == was.departments.size
+    and (every i, department in @departments { department.share == was.departments[i].share })
+    and @machines.size == was.machines.size
+    and every i, machine in @machines {
+      machine == Machine { ..was.machines[i], held: machine.held }
+    }
+}
+
 pub spec fn Shares.total_held(self) -> Int { @machines.sum(machine => machine.held) }
 
 // How far a machine would be over its share, if the sender had the chunks that it needs.
@@ -208,8 +219,7 @@ pub fn Shares.set_held(edit self, id: MachineId, held: Size) {
   proved require Int(id) < @machines.size
   proved require @total_held() - @machines[id].held + held <= @capacity
   claim @machines == (old @machines).with_item_at(Int(id), Machine { ..old @machines[id], held })
-  claim @capacity == old @capacity and @departments.size == old @departments.size
-  claim every i, department in @departments { department.share == (old @departments)[i].share }
+  claim @has_same_shares(old self)
 
   // Giving up chunks never leaves less room for anyone.
   claim every sender in 0..@machines.size {

@@ -259,6 +259,7 @@ proof fn what_the_oldest_has(chain: Chain, size: Int) {
   claim 0 <= oldest.starts and count <= chain.accepted.size
   claim if chain.chunk_count > 1 {
     oldest.starts > 0
+      and chain.layout.bounds[count - 1] < oldest.start + size
       and chain.layout.bounds[count] == oldest.start + size + oldest.overhang
       and (count == chain.accepted.size or chain.layout.bounds[count] < chain.stream.size)
       and chain.lost.bytes + stored - oldest.starts * header_size
@@ -271,6 +272,26 @@ proof fn what_the_oldest_has(chain: Chain, size: Int) {
   prove chain.sums_up_piece(chain.first(), size)
   bound_is_a_sum(chain.stream, chain.layout.bounds, chain.accepted, chain.lost.messages)
   bound_is_a_sum(chain.stream, chain.layout.bounds, chain.accepted, count)
+}
+
+proof fn pieces_are_even(chain: Chain, i: Int, size: Int) {
+  require chain.is_spaced(size), chain.first() <= i < chain.pieces.size
+  claim chain.pieces[i].start == chain.pieces[chain.first()].start + (i - chain.first()) * size
+  decreases i
+
+  if i > chain.first() { pieces_are_even(chain, i - 1, size) }
+}
+
+// A message that starts in the oldest piece reaches, with those after it, through all the others.
+proof fn size_from_oldest(chain: Chain, n: Int, size: Int) {
+  require chain.is_laid_out(size), chain.chunk_count > 0, 0 <= n < chain.accepted.size
+  require chain.layout.bounds[n] < chain.pieces[chain.first()].start + size
+  claim stored_size(chain.accepted, n) + chain.room > (chain.chunk_count - 1) * size
+
+  pieces_are_even(chain, chain.pieces.size - 1, size)
+  bound_is_a_sum(chain.stream, chain.layout.bounds, chain.accepted, n)
+  bound_is_a_sum(chain.stream, chain.layout.bounds, chain.accepted, chain.accepted.size)
+  prove stored_size(chain.accepted, n) == chain.stream.size - chain.layout.bounds[n]
 }
 
 proof fn dropping_keeps_layout(was: Chain, chain: Chain, size: Int) {
@@ -312,9 +333,9 @@ pub proof fn holds_new_chain(pool: Pool, id: Size) {
   unfold has_messages([], [0], [])
 }
 
-pub proof fn empty_chain_has_no_room(pool: Pool, chain: Chain) {
+pub proof fn room_is_in_tail(pool: Pool, chain: Chain) {
   require pool.holds(chain)
-  claim chain.chunk_count > 0 or chain.room == 0
+  claim chain.room < pool.chunk_size and (chain.chunk_count > 0 or chain.room == 0)
 
   unfold pool.holds(chain)
 }
