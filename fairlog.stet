@@ -11,7 +11,7 @@ part reading, proofs/adding, proofs/reading
 import ./src/chains { Accepted, Chain, Cursor, Header, Place, Pool, Tally, bytes_in, stored_size }
 import ./src/journal { Journal, Record }
 import ./src/merge { Merge, Reader }
-import ./src/shares { Shares, held_in }
+import ./src/shares { Machine, Shares, held_in }
 
 pub type ChunkCount = chains.ChunkCount
 pub type ChunkSize = chains.ChunkSize
@@ -84,7 +84,9 @@ pub fn LogBuffer.new(chunk_count: ChunkCount, chunk_size: ChunkSize = 512) -> Lo
 pub fn LogBuffer.add_department(edit self, share: Size) -> DepartmentId fails ShareTooLarge {
   claim if fails { identical(self, old self) }
   claim if succeeds {
-    Int(result) == old @shares.departments.size and @shares.departments[result].share == share
+    Int(result) == old @shares.departments.size
+      and @shares.department_shares() == (old @shares).department_shares() + [share]
+      and @shares.machines == old @shares.machines
   }
 
   @shares.add_department(share)
@@ -104,6 +106,8 @@ pub fn LogBuffer.add_machine(
       and @shares.machines[result].department == department
       and @shares.machines[result].share == share
       and @accepted(Int(result)) == []
+      and (old @shares.machines).is_prefix_of(@shares.machines)
+      and @shares.department_shares() == (old @shares).department_shares()
   }
 
   if @names.has(name) { fail NameTaken { name } }
@@ -120,7 +124,11 @@ pub fn LogBuffer.set_department_share(edit self, department: DepartmentId, share
     fails ShareTooLarge | ShareTooSmall {
   require Int(department) < @shares.departments.size
   claim identical(self, if succeeds { LogBuffer { ..old self, shares: @shares } } else { old self })
-  claim if succeeds { @shares.departments[department].share == share }
+  claim if succeeds {
+    @shares.department_shares()
+        == (old @shares).department_shares().with_item_at(Int(department), share)
+      and @shares.machines == old @shares.machines
+  }
 
   @shares.set_department_share(department, share)
 }
@@ -129,7 +137,11 @@ pub fn LogBuffer.set_department_share(edit self, department: DepartmentId, share
 pub fn LogBuffer.set_machine_share(edit self, machine: MachineId, share: Size) fails ShareTooLarge {
   require Int(machine) < @senders.items.size
   claim identical(self, if succeeds { LogBuffer { ..old self, shares: @shares } } else { old self })
-  claim if succeeds { @shares.machines[machine].share == share }
+  claim if succeeds {
+    account = Machine { ..old @shares.machines[machine], share }
+    @shares.machines == (old @shares.machines).with_item_at(Int(machine), account)
+      and @shares.department_shares() == (old @shares).department_shares()
+  }
 
   @shares.set_machine_share(machine, share)
 }
@@ -195,6 +207,11 @@ pub fn LogBuffer.add(edit self, machine: MachineId, time: Moment, text: [u8]) fa
     every i, sender in old @senders.items { @senders.items[i].chain.lost == sender.chain.lost }
   }
 
+  // Those who lose something were at least as far over as those who lose nothing.
+  spec needed =
+    max(20 + text.size - old @senders[machine].chain.room, 0).ceil_div(old @pool.chunk_size)
+  claim spares_the_least_over(old @shares, old @senders.items, @senders.items, Int(machine), needed)
+
   // Nobody loses a message that would fit in its share, less one chunk, with all that came after
   // it.
   claim every i, sender in @senders.items {
@@ -248,6 +265,38 @@ spec fn is_protected(shares: Shares, machine: Int, sender: Int) -> Bool {
     and (account.held <= account.share
       or (account.department != home
         and held_in(shares.machines, department) <= shares.departments[department].share))
+}
+
+spec fn loses(were: [Sender], senders: [Sender], machine: Int) -> Bool {
+  were.get(machine) is some(was)
+    and senders.get(machine) is some(sender)
+    and sender.chain.lost.messages > was.chain.lost.messages
+}
+
+// A machine that lost something was ahead, in the order of paying, of each machine in its
+// department that lost nothing. Its department was ahead of each other one in which nobody lost
+// anything.
+spec fn spares_the_least_over(
+  shares: Shares,
+  were: [Sender],
+  senders: [Sender],
+  sender: Int,
+  needed: Int,
+) -> Bool {
+  0 <= sender < shares.machines.size and every payer, account in shares.machines {
+    if loses(were, senders, payer) {
+      (every other, neighbor in shares.machines {
+        neighbor.department != account.department
+          or loses(were, senders, other)
+          or shares.pays_before(payer, other, sender, needed)
+      })
+        and every other in 0..shares.departments.size {
+          (any i, member in shares.machines {
+            Int(member.department) == other and loses(were, senders, i)
+          }) or shares.department_pays_before(Int(account.department), other, sender, needed)
+        }
+    }
+  }
 }
 
 // Returns the size of the largest text that `add` accepts from this machine however full the pool
@@ -312,6 +361,14 @@ fn append_with_new_chunks(
 
   claim keep_their_shares(old pool, old shares, old senders.items, senders.items, Int(sender), 0)
   claim senders[sender].chain.lost.messages < senders[sender].chain.accepted.size
+  spec first_needed = max(stored - old senders[sender].chain.room, 0).ceil_div(old pool.chunk_size)
+  claim spares_the_least_over(
+    old shares,
+    old senders.items,
+    senders.items,
+    Int(sender),
+    first_needed,
+  )
   claim senders[sender].chain.places() == (old senders[sender].chain).places() + [result]
 
   spec has_room =
@@ -342,6 +399,17 @@ fn append_with_new_chunks(
       stored,
     )
     invariant shares.has_same_shares(old shares)
+    invariant spares_the_least_over(
+      old shares,
+      old senders.items,
+      senders.items,
+      Int(sender),
+      first_needed,
+    )
+    invariant every i, was in old senders.items {
+      loses(old senders.items, senders.items, i) or identical(senders.items[i].chain, was.chain)
+    }
+
     invariant shares.fits_fairly(Int(sender), chunks) and pool.chunk_size == old pool.chunk_size
     decreases shares.total_held()
 
@@ -356,6 +424,17 @@ fn append_with_new_chunks(
     proof chains.room_is_in_tail(pool, senders[payer].chain)
     pool.drop_oldest(edit senders[payer].chain)
     proof all_are_still_held(pool_before, senders_before, pool, senders.items, Int(payer))
+    proof paying_keeps_the_order(
+      old shares,
+      old senders.items,
+      first_needed,
+      shares,
+      senders_before,
+      needed,
+      senders.items,
+      Int(sender),
+      Int(payer),
+    )
     chain = senders[payer].chain
     prove stored_size(chain.accepted, chain.lost.messages - 1)
         + (if payer == sender { stored } else { 0 })

@@ -132,3 +132,69 @@ spec fn keep_their_shares(
     }
   }
 }
+
+proof fn same_holdings_add_up(a: [Machine], b: [Machine], department: Int) {
+  require a.size == b.size
+  require every i, machine in a {
+    machine.department == b[i].department
+      and (Int(machine.department) != department or machine.held == b[i].held)
+  }
+
+  claim held_in(a, department) == held_in(b, department)
+  decreases a.size
+
+  if a.size > 0 { same_holdings_add_up(a[1..], b[1..], department) }
+}
+
+// The first of these are as they were when the message came, and the next as they were before this
+// payment. Whoever hasn't paid yet is the same in both.
+proof fn paying_keeps_the_order(
+  first: Shares,
+  first_senders: [Sender],
+  first_needed: Int,
+  before: Shares,
+  were: [Sender],
+  needed: Int,
+  senders: [Sender],
+  sender: Int,
+  payer: Int,
+) {
+  require before.has_same_shares(first),
+    0 <= sender < first.machines.size,
+    0 <= payer < first.machines.size
+  require spares_the_least_over(first, first_senders, were, sender, first_needed)
+  require before.is_furthest_over(payer, sender, needed)
+  require every i, machine in first.machines {
+    loses(first_senders, were, i) or before.machines[i].held == machine.held
+  }
+
+  require loses(first_senders, were, sender) or needed == first_needed
+  require every i in 0..first.machines.size {
+    loses(first_senders, senders, i) == (i == payer or loses(first_senders, were, i))
+  }
+
+  claim spares_the_least_over(first, first_senders, senders, sender, first_needed)
+
+  paying = Int(first.machines[payer].department)
+  prove every other, neighbor in first.machines {
+    Int(neighbor.department) != paying
+      or loses(first_senders, senders, other)
+      or first.pays_before(payer, other, sender, first_needed)
+  } by {
+    prove Int(neighbor.department) != paying or before.pays_before(payer, other, sender, needed)
+  }
+
+  prove every other in 0..first.departments.size {
+    (any i, member in first.machines {
+      Int(member.department) == other and loses(first_senders, senders, i)
+    }) or first.department_pays_before(paying, other, sender, first_needed)
+  } by {
+    same_holdings_add_up(first.machines, before.machines, other)
+    if every i, member in first.machines {
+      Int(member.department) != paying or not loses(first_senders, were, i)
+    } {
+      same_holdings_add_up(first.machines, before.machines, paying)
+      prove before.department_pays_before(paying, other, sender, needed)
+    }
+  }
+}

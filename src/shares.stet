@@ -80,6 +80,10 @@ pub spec fn held_in(machines: [Machine], department: Int) -> Int {
   machines.sum(machine => if Int(machine.department) == department { machine.held } else { 0 })
 }
 
+pub spec fn Shares.department_shares(self) -> [Size] {
+  @departments.map(department => department.share)
+}
+
 // Only what's held may differ.
 pub spec fn Shares.has_same_shares(self, was: Shares) -> Bool {
   @capacity == was.capacity
@@ -107,22 +111,40 @@ pub spec fn Shares.department_over(self, department: Int, sender: Int, needed: I
   held_in(@machines, department) - @departments[department].share + asked
 }
 
-// No department is further over than the payer's, and no machine in that one is further over than
-// the payer. A tie goes against the sender, and then against whoever was added first.
+// Of two machines in a department, the one that's further over pays first. A tie goes against the
+// sender, and then against whoever was added first.
+pub spec fn Shares.pays_before(self, machine: Int, other: Int, sender: Int, needed: Int) -> Bool {
+  require 0 <= machine < @machines.size, 0 <= other < @machines.size
+
+  lead = @machine_over(machine, sender, needed) - @machine_over(other, sender, needed)
+  lead > 0 or (lead == 0 and (machine == sender or (other != sender and machine <= other)))
+}
+
+// The same goes for two departments.
+pub spec fn Shares.department_pays_before(
+  self,
+  department: Int,
+  other: Int,
+  sender: Int,
+  needed: Int,
+) -> Bool {
+  require 0 <= department < @departments.size, 0 <= other < @departments.size
+  require 0 <= sender < @machines.size
+
+  home = Int(@machines[sender].department)
+  lead = @department_over(department, sender, needed) - @department_over(other, sender, needed)
+  lead > 0 or (lead == 0 and (department == home or (other != home and department <= other)))
+}
+
 pub spec fn Shares.is_furthest_over(self, payer: Int, sender: Int, needed: Int) -> Bool {
   require 0 <= payer < @machines.size, 0 <= sender < @machines.size
 
-  home = Int(@machines[sender].department)
-  paying = Int(@machines[payer].department)
+  paying = @machines[payer].department
   (every other in 0..@departments.size {
-    lead = @department_over(paying, sender, needed) - @department_over(other, sender, needed)
-    lead > 0 or (lead == 0 and (paying == home or (other != home and paying <= other)))
+    @department_pays_before(Int(paying), other, sender, needed)
   })
     and every other, machine in @machines {
-      lead = @machine_over(payer, sender, needed) - @machine_over(other, sender, needed)
-      if Int(machine.department) == paying {
-        lead > 0 or (lead == 0 and (payer == sender or (other != sender and payer <= other)))
-      }
+      machine.department != paying or @pays_before(payer, other, sender, needed)
     }
 }
 
