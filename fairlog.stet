@@ -6,9 +6,14 @@
 
 pub module
 
+// A log that stops loses everyone's history, so each index and sum in the package has to be proved.
+must only panic explicitly
+
 part reading, proofs/adding, proofs/reading
 
-import ./src/chains { Accepted, Chain, Cursor, Header, Place, Pool, Tally, bytes_in, stored_size }
+import ./src/chains {
+  Accepted, Chain, Cursor, Header, Place, Pool, Tally, bytes_in, counted, stored_size,
+}
 import ./src/journal { Journal, Record }
 import ./src/merge { Merge, Reader }
 import ./src/shares { Machine, Shares, held_in }
@@ -155,8 +160,8 @@ pub fn LogBuffer.add(edit self, machine: MachineId, time: Moment, text: [u8]) fa
   require Int(machine) < @senders.items.size
   claim never allocates
 
-  // It can only panic if a count reaches 2^56. The one recursion is at most 33 calls deep.
-  claim never panics except [next_arrival, Amount.count, Tally.count, "deep recursion"]
+  // It can only panic if a count passes 2^56. The one recursion is at most 33 calls deep.
+  claim never panics except [counted, "deep recursion"]
   claim terminates
 
   // A message that fits in its sender's share is never refused.
@@ -226,7 +231,7 @@ pub fn LogBuffer.add(edit self, machine: MachineId, time: Moment, text: [u8]) fa
   @senders.items.prefetch(Int(machine))
   @shares.machines.prefetch(Int(machine))
 
-  arrival = next_arrival(@last_arrival)
+  arrival = counted(@last_arrival, 1)
   in_tail = @pool.append_in_tail(edit @senders[machine].chain, arrival, time, text)
   proof if in_tail is not none {
     all_are_still_held(old @pool, old @senders.items, @pool, @senders.items, Int(machine))
@@ -249,10 +254,6 @@ pub fn LogBuffer.add(edit self, machine: MachineId, time: Moment, text: [u8]) fa
   )
   @journal.add(arrival, record)
   @last_arrival = arrival
-}
-
-fn next_arrival(last: Size) -> Size {
-  Size.of(last + 1) else panic("the log has had 2^56 messages")
 }
 
 // A machine is safe from a sender if it's within its share, or if it's in another department that's

@@ -35,9 +35,14 @@ pub data Tally {
   last_time: Moment = Moment.epoch(),
 }
 
-pub fn Tally.count(edit self, arrival: Size, time: Moment, text_size: Size) {
-  @messages += 1
-  @bytes += text_size
+// No count of messages or bytes can go past 2^56.
+pub inline fn counted(count: Size, more: Size) -> Size {
+  Size.of(count + more) else panic("a count of messages or bytes has passed 2^56")
+}
+
+fn Tally.count(edit self, arrival: Size, time: Moment, text_size: Size) {
+  @messages = counted(@messages, 1)
+  @bytes = counted(@bytes, text_size)
   @last_arrival = arrival
   @last_time = time
 }
@@ -516,6 +521,7 @@ pub inline fn Pool.prefetch_next_chunk(self, place: Place) {
 // Moves a cursor past its next message, whose text has this size.
 pub fn Pool.skip(self, cursor: Cursor, text_size: Size) -> Cursor {
   proved require @has_place(cursor.place) and text_size <= max_text_size
+  proved require Size.of(cursor.passed + 1) is not none
   claim result.passed == cursor.passed + 1
   claim result.place == @place_after(cursor.place, header_size + text_size)
 
@@ -701,6 +707,8 @@ inline fn Pool.store(edit self, edit chain: Chain, header: Header, text: [u8]) {
 }
 
 fn Pool.end_of(self, chain: Chain) -> Place {
+  proved require chain.room <= @chunk_size
+
   Place { chunk: chain.tail, offset: u32(@chunk_size - chain.room) }
 }
 

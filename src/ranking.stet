@@ -38,6 +38,7 @@ pub fn Ranking.new() -> Ranking {
 
 // Members are numbered from 0, in the order that they're added.
 pub fn Ranking.add(edit self, score: Score) -> Member {
+  proved require @size < 1 << 32
   claim result == old @size and @scores == old @scores + [score]
 
   member: Member = @size
@@ -147,5 +148,7 @@ fn key_of(member: Member, score: Score) -> Int { score * (1 << 32) + (last_membe
 fn score_of(key: Int) -> Int { key >> 32 }
 
 fn leader_of(key: Int) -> Leader {
+  proved require key >= -(1 << 63) + (1 << 32)
+
   Leader { member: last_member - key.floor_mod(1 << 32), score: score_of(key) }
 }

@@ -177,15 +177,17 @@ pub fn Shares.add_department(edit self, share: Size) -> DepartmentId fails Share
   claim fails == (old @departments.sum(department => department.share) + share > @capacity)
   claim if succeeds { @departments[result].share == share } else { identical(self, old self) }
 
+  id = DepartmentId(@departments.size)
   check_available(share, @capacity - @promised)
   @promised += share
   @departments.push(Department { share })
   _ = @ranking.add(-share)
-  DepartmentId(@departments.size - 1)
+  id
 }
 
 pub fn Shares.add_machine(edit self, department: DepartmentId, share: Size) -> MachineId
     fails ShareTooLarge {
+  proved require Int(department) < @departments.size
   claim fails
     == (promised_in(old @machines, Int(department)) + share > old @departments[department].share)
   claim if succeeds { @machines[result].share == share } else { identical(self, old self) }
@@ -203,6 +205,7 @@ pub fn Shares.set_department_share(edit self, id: DepartmentId, share: Size)
     fails ShareTooLarge | ShareTooSmall {
   spec others = old @departments.sum(department => department.share) - old @departments[id].share
 
+  proved require Int(id) < @departments.size
   claim succeeds == (promised_in(@machines, Int(id)) <= share and others + share <= @capacity)
   claim if succeeds { @departments[id].share == share } else { identical(self, old self) }
 
@@ -221,6 +224,7 @@ pub fn Shares.set_machine_share(edit self, id: MachineId, share: Size) fails Sha
   spec home = old @machines[id].department
   spec others = promised_in(old @machines, Int(home)) - old @machines[id].share
 
+  proved require Int(id) < @machines.size
   claim succeeds == (others + share <= @departments[home].share)
   claim if succeeds { @machines[id].share == share } else { identical(self, old self) }
 

@@ -19,6 +19,7 @@ spec fn ranks_machines(departments: [Department], machines: [Machine]) -> Bool {
 
 spec fn lists_members(department: Department, index: Int, machines: [Machine]) -> Bool {
   department.ranking.scores.size == department.machines.size
+    and department.machines.size <= machines.size
     and (every member, id in department.machines {
       Int(id) < machines.size
         and Int(machines[Int(id)].department) == index
