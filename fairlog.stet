@@ -412,7 +412,7 @@ fn append_with_new_chunks(
     }
 
     invariant shares.fits_fairly(Int(sender), chunks) and pool.chunk_size == old pool.chunk_size
-    decreases shares.total_held()
+    decreases Int.max_value() - pool.free_count  // Each pass frees a chunk.
 
     // This goes up if the sender pays with its last chunk, and so loses the room at the end of it.
     needed = pool.chunks_needed(senders[sender].chain, text.size)

@@ -254,6 +254,7 @@ spec fn is_next(was: Entries, entries: Entries, next: Entry?) -> Bool {
 // Merges these machines' entries, apart from their first `skipped` and those that aren't `after`.
 fn LogBuffer.entries(self, machines: [MachineId], skipped: Int = 0, after: Size = 0) -> Entries {
   from self
+  claim terminates
   proved require machines.all_distinct(machine => machine)
   proved require every machine in machines { Int(machine) < @senders.items.size }
   claim identical(result.log, self)
@@ -318,6 +319,8 @@ inline fn LogBuffer.reader_for(self, machine: MachineId, skipped: Int, after: Si
 pub Entries is Iterator {
   inline fn next(edit self) -> Entry? {
     claim is_next(old self, self, result)
+    claim never panics
+    claim terminates
 
     while @replayed < @log.last_arrival {
       invariant identical(self, Entries { ..old self, replayed: @replayed })

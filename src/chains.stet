@@ -544,7 +544,14 @@ pub fn Pool.seek(self, chain: Chain, is_old: fn(Size, Size) -> Bool) -> Cursor {
   }
 
   var cursor = chain.start()
-  while not chain.is_at_end(cursor) {
+  if chain.is_at_end(cursor) { return cursor }
+
+  // A read of the whole history needn't search it.
+  proof message_reads_back(self, chain, cursor.passed)
+  if not is_old(cursor.passed + 1, @header_at(cursor.place).arrival) { return cursor }
+
+  cursor = @past_old_chunks(chain, is_old) else cursor
+  while cursor.passed < chain.sent.messages {
     invariant @has_cursor(chain, cursor)
     invariant cursor.passed == chain.lost.messages
       or is_old(cursor.passed, chain.accepted[cursor.passed - 1].arrival)
@@ -553,9 +560,7 @@ pub fn Pool.seek(self, chain: Chain, is_old: fn(Size, Size) -> Bool) -> Cursor {
     proof message_reads_back(self, chain, cursor.passed)
     header = @header_at(cursor.place)
     if not is_old(cursor.passed + 1, header.arrival) { break }
-    is_first = cursor.passed == chain.lost.messages
     cursor = @skip(cursor, header.text_size)
-    if is_first { cursor = @past_old_chunks(chain, is_old) else cursor }
   }
 
   cursor
@@ -567,7 +572,7 @@ fn Pool.past_old_chunks(self, chain: Chain, is_old: fn(Size, Size) -> Bool) -> C
   proved require @holds(chain)
   claim if result is some(cursor) {
     @has_cursor(chain, cursor)
-      and cursor.passed > chain.lost.messages
+      and cursor.passed > 0
       and is_old(cursor.passed, chain.accepted[cursor.passed - 1].arrival)
   }
 
@@ -603,8 +608,7 @@ inline fn load_header(header: [u8]) -> Header {
   proved require header_in(header) is not none
   claim header_in(header) == result
 
-  time =
-    Moment.checked_from_micros(Int.wrap(header.load_le64(12))) else panic("a header has a time")
+  time = Moment.checked_from_micros(Int.wrap(header.load_le64(12))) else never
   Header { text_size: header.load_le32(0), arrival: Size(header.load_le64(4)), time }
 }
 
@@ -623,21 +627,26 @@ fn Pool.read(self, start: Place, edit out: [u8]) {
   proved require @has_place(start)
   claim out == @bytes_at(start, out.size)
 
-  var done = 0, place = start
-  loop {
-    invariant 0 <= done <= out.size and place == @place_after(start, done)
-    invariant out[..done] == @bytes_at(start, done)
+  var done = min(out.size, @chunk_size - start.offset), chunk = start.chunk
+  proof bytes_in_one_chunk(self, start, done)
+  first = @position_of(start)
+  out[..done].copy_from(@bytes[first..first + done])
+  while done < out.size {
+    invariant 0 <= done <= out.size
+      and chunk < @links.size
+      and out[..done] == @bytes_at(start, done)
+    invariant done == out.size
+      or @place_after(start, done) == Place { chunk: @links[chunk].next, offset: 0 }
     decreases out.size - done
 
-    size = min(out.size - done, @chunk_size - place.offset)
-    proof bytes_in_one_chunk(self, place, size)
+    chunk = @links[chunk].next
+    size = min(out.size - done, @chunk_size)
+    proof bytes_in_one_chunk(self, Place { chunk, offset: 0 }, size)
     proof bytes_join(self, start, done, size)
     proof steps_add_up(self, start, done, size)
-    at = @position_of(place)
+    at = Int(chunk) * @chunk_size
     out[done..done + size].copy_from(@bytes[at..at + size])
     done += size
-    if done == out.size { return }
-    place = Place { chunk: @links[place.chunk].next, offset: 0 }
   }
 }
 
