@@ -104,7 +104,6 @@ pub fn LogBuffer.add_machine(
   name: Str,
   share: Size,
 ) -> MachineId fails NameTaken | ShareTooLarge {
-  require Int(department) < @shares.departments.size
   claim if fails { identical(self, old self) }
   claim if succeeds {
     Int(result) == old @senders.items.size
@@ -115,6 +114,7 @@ pub fn LogBuffer.add_machine(
       and @shares.department_shares() == (old @shares).department_shares()
   }
 
+  @check_department(department)
   if @names.has(name) { fail NameTaken { name } }
   machine = @shares.add_machine(department, share)
   proof chains.holds_new_chain(@pool, Int(machine))
@@ -127,7 +127,6 @@ pub fn LogBuffer.add_machine(
 // Lowering a share drops nothing. What's held beyond the new one is on loan from then on.
 pub fn LogBuffer.set_department_share(edit self, department: DepartmentId, share: Size)
     fails ShareTooLarge | ShareTooSmall {
-  require Int(department) < @shares.departments.size
   claim identical(self, if succeeds { LogBuffer { ..old self, shares: @shares } } else { old self })
   claim if succeeds {
     @shares.department_shares()
@@ -135,12 +134,12 @@ pub fn LogBuffer.set_department_share(edit self, department: DepartmentId, share
       and @shares.machines == old @shares.machines
   }
 
+  @check_department(department)
   @shares.set_department_share(department, share)
 }
 
 // Like `set_department_share`, this drops nothing. To retire a machine, give it a share of 0.
 pub fn LogBuffer.set_machine_share(edit self, machine: MachineId, share: Size) fails ShareTooLarge {
-  require Int(machine) < @senders.items.size
   claim identical(self, if succeeds { LogBuffer { ..old self, shares: @shares } } else { old self })
   claim if succeeds {
     account = Machine { ..old @shares.machines[machine], share }
@@ -148,6 +147,7 @@ pub fn LogBuffer.set_machine_share(edit self, machine: MachineId, share: Size) f
       and @shares.department_shares() == (old @shares).department_shares()
   }
 
+  @check_machine(machine)
   @shares.set_machine_share(machine, share)
 }
 
@@ -157,11 +157,11 @@ pub fn LogBuffer.set_machine_share(edit self, machine: MachineId, share: Size) f
 // A message that's larger than its sender's share is stored if the space can be borrowed fairly.
 // Otherwise it's counted as refused, and changes nothing else.
 pub fn LogBuffer.add(edit self, machine: MachineId, time: Moment, text: [u8]) fails NoRoom {
-  require Int(machine) < @senders.items.size
   claim never allocates
 
-  // It can only panic if a count passes 2^56. The one recursion is at most 33 calls deep.
-  claim never panics except [counted, "deep recursion"]
+  // It can only panic if a count passes 2^56, or the id is unknown. The one recursion is at most 33
+  // calls deep.
+  claim never panics except [counted, check_id, "deep recursion"]
   claim terminates
 
   // A message that fits in its sender's share is never refused.
@@ -226,6 +226,8 @@ pub fn LogBuffer.add(edit self, machine: MachineId, time: Moment, text: [u8]) fa
         > (old @shares.machines[i].share - 1) * @pool.chunk_size
     }
   }
+
+  @check_machine(machine)
 
   // A quiet machine's records have left the cache, so they're all fetched at once.
   @senders.items.prefetch(Int(machine))
@@ -303,15 +305,25 @@ spec fn spares_the_least_over(
 // Returns the size of the largest text that `add` accepts from this machine however full the pool
 // is, or none if its share is too small for any message.
 pub fn LogBuffer.guaranteed_size(self, machine: MachineId) -> Size? {
-  require Int(machine) < @senders.items.size
-  claim never panics
   claim every size: Size {
     (result is some(largest) and size <= largest)
       == (20 + size <= @shares.machines[machine].share * @pool.chunk_size and size < 1 << 32)
   }
 
+  @check_machine(machine)
   share_bytes = @shares.machines[machine].share * @pool.chunk_size
   Size.of(min(share_bytes - message_overhead, chains.max_text_size))
+}
+
+// These aren't `require` lines, since a caller would have no way to prove those.
+inline fn LogBuffer.check_machine(self, id: MachineId) { check_id(Int(id), @senders.items.size) }
+
+inline fn LogBuffer.check_department(self, id: DepartmentId) {
+  check_id(Int(id), @shares.departments.size)
+}
+
+inline fn check_id(id: Int, count: Size) {
+  if id >= count { panic("this id is from another log") }
 }
 
 fn LogBuffer.accepts(self, machine: MachineId, text_size: Size) -> Bool {

@@ -90,8 +90,7 @@ spec fn LogBuffer.is_exact(self, entry: Entry) -> Bool {
 pub fn LogBuffer.machine_named(self, name: Str) -> MachineId? { try @names.get(name) }
 
 pub fn LogBuffer.name_of(self, machine: MachineId) -> Str {
-  require Int(machine) < @senders.items.size
-
+  @check_machine(machine)
   @names.key_at(Int(machine))
 }
 
@@ -99,7 +98,6 @@ pub fn LogBuffer.machine_status(self, machine: MachineId) -> MachineStatus {
   spec accepted = @accepted(Int(machine))
   spec lost_count = @lost_count(Int(machine))
 
-  require Int(machine) < @senders.items.size
   claim lost_count <= accepted.size
     and result.lost.counts(accepted[..lost_count])
     and result.kept.counts(accepted[lost_count..])
@@ -108,6 +106,7 @@ pub fn LogBuffer.machine_status(self, machine: MachineId) -> MachineStatus {
   claim result.share == @shares.machines[machine].share
   claim result.department == @shares.machines[machine].department
 
+  @check_machine(machine)
   proof chains.what_is_held(@pool, @senders[machine].chain)
   prove bytes_in(accepted) == bytes_in(accepted[..lost_count]) + bytes_in(accepted[lost_count..])
   account = @shares.machines[machine]
@@ -125,18 +124,17 @@ pub fn LogBuffer.machine_status(self, machine: MachineId) -> MachineStatus {
 }
 
 pub fn LogBuffer.department_status(self, department: DepartmentId) -> DepartmentStatus {
-  require Int(department) < @shares.departments.size
   claim result.share == @shares.departments[department].share
   claim result.promised == shares.promised_in(@shares.machines, Int(department))
   claim result.held == held_in(@shares.machines, Int(department))
 
+  @check_department(department)
   account = @shares.departments[department]
   DepartmentStatus { share: account.share, promised: account.promised, held: account.held }
 }
 
 // Returns all that's left of a machine's messages, oldest first, after a Loss if it has lost any.
 pub fn LogBuffer.history(self, machine: MachineId) -> Entries {
-  require Int(machine) < @senders.items.size
   claim identical(result.log, self)
   claim every m: MachineId {
     every n: Size {
@@ -144,13 +142,13 @@ pub fn LogBuffer.history(self, machine: MachineId) -> Entries {
     }
   }
 
+  @check_machine(machine)
   @entries([machine])
 }
 
 // Returns a machine's newest `count` messages, oldest first. If any of those are lost, it begins
 // with a Loss.
 pub fn LogBuffer.recent(self, machine: MachineId, count: Size) -> Entries {
-  require Int(machine) < @senders.items.size
   claim identical(result.log, self)
   claim every m: MachineId {
     every n: Size {
@@ -159,6 +157,7 @@ pub fn LogBuffer.recent(self, machine: MachineId, count: Size) -> Entries {
     }
   }
 
+  @check_machine(machine)
   proof chains.what_is_held(@pool, @senders[machine].chain)
   @entries([machine], skipped: @senders[machine].chain.sent.messages - count)
 }
@@ -186,7 +185,6 @@ pub fn LogBuffer.timeline(self, after: Size = 0) -> Entries {
 // Returns the part of the timeline that belongs to these machines.
 pub fn LogBuffer.timeline_of(self, machines: [MachineId], after: Size = 0) -> Entries {
   from self
-  require machines.all(machine => Int(machine) < @senders.items.size)
   claim identical(result.log, self)
   claim every m: MachineId {
     every n: Size {
@@ -195,15 +193,16 @@ pub fn LogBuffer.timeline_of(self, machines: [MachineId], after: Size = 0) -> En
     }
   }
 
+  for machine in machines { @check_machine(machine) }
   @entries(Set.of(machines).keys(), after: after)
 }
 
 pub fn LogBuffer.machines_in(self, department: DepartmentId) -> [MachineId] {
-  require Int(department) < @shares.departments.size
   claim every m: MachineId {
     result.has(m) == (@shares.machines.get(Int(m))?.department == department)
   }
 
+  @check_department(department)
   @shares.departments[department].machines
 }
 
