@@ -244,6 +244,11 @@ pub fn LogBuffer.add(edit self, machine: MachineId, time: Moment, text: [u8]) fa
     append_with_new_chunks(edit @pool, edit @shares, edit @senders, machine, arrival, time, text)
   }
 
+  proof {
+    unfold Start.of(old @pool, old @shares, old @senders.items, machine, text.size)
+      .was_fair(@senders.items, 0)
+  }
+
   proof chains.what_is_held(@pool, @senders[machine].chain)
   number = @senders[machine].chain.sent.messages
   record = Record { machine, number, place }
@@ -343,8 +348,8 @@ fn LogBuffer.refuse(edit self, sender: MachineId, text_size: Size) -> NoRoom {
   NoRoom { size: text_size, guaranteed_size: @guaranteed_size(sender) }
 }
 
-// Drops old chunks until there are enough free ones for the message, and then stores it. This takes
-// the log's parts, since the log is only whole again once `add` has recorded the arrival.
+// This takes the log's parts, since the log is only whole again once `add` has recorded the
+// arrival.
 fn append_with_new_chunks(
   edit pool: Pool,
   edit shares: Shares,
@@ -354,115 +359,66 @@ fn append_with_new_chunks(
   time: Moment,
   text: [u8],
 ) -> Place {
-  spec stored = message_overhead + text.size
-  spec chunks = stored.ceil_div(old pool.chunk_size)
+  spec start = Start.of(old pool, old shares, old senders.items, sender, text.size)
+  spec message = Accepted { arrival, time, text }
 
-  proved require counts_agree(pool, shares, senders.items) and Int(sender) < senders.items.size
-  proved require holds_all(pool, senders.items)
-  proved require text.size <= chains.max_text_size and shares.fits_fairly(Int(sender), chunks)
+  proved require start.is_sound()
   claim counts_agree(pool, shares, senders.items) and holds_all(pool, senders.items)
   claim shares.has_same_shares(old shares) and pool.chunk_size == old pool.chunk_size
-  claim has_accepted(old senders.items, senders.items, Int(sender), Accepted {
-    arrival,
-    time,
-    text,
-  })
-
-  claim every i, was in old senders.items {
-    if is_protected(old shares, i, Int(sender)) { identical(senders.items[i].chain, was.chain) }
-  }
-
-  claim keep_their_shares(old pool, old shares, old senders.items, senders.items, Int(sender), 0)
+  claim has_accepted(old senders.items, senders.items, Int(sender), message)
   claim senders[sender].chain.lost.messages < senders[sender].chain.accepted.size
-  spec first_needed = max(stored - old senders[sender].chain.room, 0).ceil_div(old pool.chunk_size)
-  claim spares_the_least_over(
-    old shares,
-    old senders.items,
-    senders.items,
-    Int(sender),
-    first_needed,
-  )
   claim senders[sender].chain.places() == (old senders[sender].chain).places() + [result]
+  claim start.was_fair(senders.items, 0)
 
-  spec has_room =
-    (old pool).chunks_needed(old senders[sender].chain, text.size) <= old pool.free_count
-  claim if has_room {
-    every i, was in old senders.items { senders.items[i].chain.lost == was.chain.lost }
-  }
+  make_room(edit pool, edit shares, edit senders, sender, text.size)
+  spec (before, were) = (pool, senders.items)
+  proof chains.what_is_held(pool, senders[sender].chain)
+  place = pool.append(edit senders[sender].chain, arrival, time, text)
+  proof all_are_still_held(before, were, pool, senders.items, Int(sender))
+  proof appending_is_fair(start, were, senders.items, message)
+  held = senders[sender].chain.chunk_count
+  if held != shares.machines[sender].held { shares.set_held(sender, held) }
+  place
+}
 
-  loop {
-    invariant if has_room {
-      identical(senders, old senders) and identical(pool, old pool)
-    }
+// Drops old chunks until there are enough free ones for the sender's next message. The sender may
+// still be charged for those that it gave up last.
+inline fn make_room(
+  edit pool: Pool,
+  edit shares: Shares,
+  edit senders: SideTable<MachineId, Sender>,
+  sender: MachineId,
+  text_size: Size,
+) {
+  spec start = Start.of(old pool, old shares, old senders.items, sender, text_size)
 
-    invariant counts_agree(pool, shares, senders.items)
-    invariant holds_all(pool, senders.items) and have_only_lost(old senders.items, senders.items)
-    invariant every i, was in old senders.items {
-      if is_protected(old shares, i, Int(sender)) {
-        is_protected(shares, i, Int(sender)) and identical(senders.items[i].chain, was.chain)
-      }
-    }
+  proved require start.is_sound()
+  claim start.has_led_to(pool, senders.items) and shares.has_same_shares(old shares)
+  claim counts_agree_but_for(Int(sender), pool, shares, senders.items)
+  claim pool.chunks_needed(senders[sender].chain, text_size) <= pool.free_count
 
-    invariant keep_their_shares(
-      old pool,
-      old shares,
-      old senders.items,
-      senders.items,
-      Int(sender),
-      stored,
-    )
-    invariant shares.has_same_shares(old shares)
-    invariant spares_the_least_over(
-      old shares,
-      old senders.items,
-      senders.items,
-      Int(sender),
-      first_needed,
-    )
-    invariant every i, was in old senders.items {
-      loses(old senders.items, senders.items, i) or identical(senders.items[i].chain, was.chain)
-    }
-
-    invariant shares.fits_fairly(Int(sender), chunks) and pool.chunk_size == old pool.chunk_size
-    decreases Int.max_value() - pool.free_count  // Each pass frees a chunk.
+  // Each pass frees a chunk, so one of them returns.
+  proof nobody_has_paid(start)
+  for _pass in 0..shares.capacity + 1 {
+    invariant pool.free_count >= _pass and counts_agree(pool, shares, senders.items)
+    invariant start.has_led_to(pool, senders.items) and shares.has_same_shares(old shares)
+    invariant shares.fits_fairly(Int(sender), start.chunks())
 
     // This goes up if the sender pays with its last chunk, and so loses the room at the end of it.
-    needed = pool.chunks_needed(senders[sender].chain, text.size)
-    if needed <= pool.free_count { break }
+    needed = pool.chunks_needed(senders[sender].chain, text_size)
+    if needed <= pool.free_count { return }
 
     proof chains.room_is_in_tail(pool, senders[sender].chain)
     payer = shares.payer(sender, needed)
     prove senders[payer].chain.chunk_count > 0
-    spec (pool_before, senders_before) = (pool, senders.items)
-    proof chains.room_is_in_tail(pool, senders[payer].chain)
+    spec (before, were) = (pool, senders.items)
     pool.drop_oldest(edit senders[payer].chain)
-    proof all_are_still_held(pool_before, senders_before, pool, senders.items, Int(payer))
-    proof paying_keeps_the_order(
-      old shares,
-      old senders.items,
-      first_needed,
-      shares,
-      senders_before,
-      needed,
-      senders.items,
-      Int(sender),
-      Int(payer),
-    )
-    chain = senders[payer].chain
-    prove stored_size(chain.accepted, chain.lost.messages - 1)
-        + (if payer == sender { stored } else { 0 })
-      > (shares.machines[payer].share - 1) * pool.chunk_size
+    proof all_are_still_held(before, were, pool, senders.items, Int(payer))
+    proof paying_is_fair(start, shares, before, were, senders.items, Int(payer), needed)
 
     // A sender that only reuses its own chunk stays where it is in the rankings.
-    if payer == sender and pool.chunks_needed(chain, text.size) <= pool.free_count { break }
+    chain = senders[payer].chain
+    if payer == sender and pool.chunks_needed(chain, text_size) <= pool.free_count { return }
     shares.set_held(payer, chain.chunk_count)
   }
-
-  spec (pool_before, senders_before) = (pool, senders.items)
-  proof chains.what_is_held(pool, senders[sender].chain)
-  place = pool.append(edit senders[sender].chain, arrival, time, text)
-  proof all_are_still_held(pool_before, senders_before, pool, senders.items, Int(sender))
-  held = senders[sender].chain.chunk_count
-  if held != shares.machines[sender].held { shares.set_held(sender, held) }
-  place
 }

@@ -115,22 +115,171 @@ proof fn recording_keeps_order(
   unfold lists_arrivals(records + [record], senders)
 }
 
-// `coming` is the size of a message that the sender has yet to append.
-spec fn keep_their_shares(
+// The same, except for what the sender is charged.
+spec fn counts_agree_but_for(sender: Int, pool: Pool, shares: Shares, senders: [Sender]) -> Bool {
+  0 <= sender < senders.size
+    and senders.size == shares.machines.size
+    and (every i, other in senders {
+      i == sender or other.chain.chunk_count == shares.machines[i].held
+    })
+    and shares.total_held()
+        - shares.machines[sender].held
+        + senders[sender].chain.chunk_count
+        + pool.free_count
+      == shares.capacity
+}
+
+// The log's parts as they were when a message came, which takes `size` bytes with its header.
+spec data Start { pool: Pool, shares: Shares, senders: List<Sender>, sender: Int, size: Int }
+
+spec fn Start.of(
   pool: Pool,
   shares: Shares,
+  senders: [Sender],
+  sender: MachineId,
+  text_size: Int,
+) -> Start {
+  Start { pool, shares, senders, sender: Int(sender), size: message_overhead + text_size }
+}
+
+spec fn Start.chunks(self) -> Int { @size.ceil_div(@pool.chunk_size) }
+
+// The chunks that the sender needs for the message, with its chain as it is in this list.
+spec fn Start.needed(self, senders: [Sender]) -> Int {
+  room = senders.get(@sender)?.chain.room else 0
+  max(@size - room, 0).ceil_div(@pool.chunk_size)
+}
+
+spec fn Start.is_sound(self) -> Bool {
+  counts_agree(@pool, @shares, @senders)
+    and holds_all(@pool, @senders)
+    and 0 <= @sender < @senders.size
+    and 0 <= @size - message_overhead <= chains.max_text_size
+    and @shares.fits_fairly(@sender, @chunks())
+}
+
+// All that `add` claims of the losses. The sender has yet to append `coming` bytes.
+spec fn Start.was_fair(self, senders: [Sender], coming: Int) -> Bool {
+  opaque
+
+  senders.size == @senders.size
+    and @shares.machines.size == @senders.size
+    and spares_the_least_over(@shares, @senders, senders, @sender, @needed(@senders))
+    and every i, was in @senders {
+      chain = senders[i].chain
+      if loses(@senders, senders, i) {
+        size = stored_size(chain.accepted, chain.lost.messages - 1)
+          + if i == @sender { coming } else { 0 }
+        not is_protected(@shares, i, @sender)
+          and @needed(@senders) > @pool.free_count
+          and size > (@shares.machines[i].share - 1) * @pool.chunk_size
+      } else {
+        chain.lost == was.chain.lost
+          and ((i == @sender and coming == 0) or identical(chain, was.chain))
+      }
+    }
+}
+
+// Since the start, chunks have only been dropped, and fairly.
+spec fn Start.has_led_to(self, pool: Pool, senders: [Sender]) -> Bool {
+  pool.chunk_size == @pool.chunk_size
+    and pool.free_count >= @pool.free_count
+    and holds_all(pool, senders)
+    and have_only_lost(@senders, senders)
+    and (every i, was in @senders { senders[i].chain.chunk_count <= was.chain.chunk_count })
+    and @was_fair(senders, @size)
+}
+
+proof fn nobody_has_paid(start: Start) {
+  require start.is_sound()
+  claim start.was_fair(start.senders, start.size)
+
+  unfold start.was_fair(start.senders, start.size)
+}
+
+proof fn paying_is_fair(
+  start: Start,
+  shares: Shares,
+  before: Pool,
   were: [Sender],
   senders: [Sender],
-  sender: Int,
-  coming: Int,
-) -> Bool {
-  senders.size == were.size and shares.machines.size == were.size and every i, was in were {
-    chain = senders[i].chain
-    if chain.lost.messages > was.chain.lost.messages {
-      stored_size(chain.accepted, chain.lost.messages - 1) + (if i == sender { coming } else { 0 })
-        > (shares.machines[i].share - 1) * pool.chunk_size
-    }
+  payer: Int,
+  needed: Int,
+) {
+  spec size = before.chunk_size
+  spec was = were[payer].chain
+  spec chain = senders[payer].chain
+  spec department = Int(shares.machines[payer].department)
+
+  require start.is_sound(), start.has_led_to(before, were)
+  require counts_agree(before, shares, were), shares.has_same_shares(start.shares)
+  require needed == start.needed(were), needed > before.free_count
+  require 0 <= payer < were.size, shares.is_furthest_over(payer, start.sender, needed)
+  require shares.machine_over(payer, start.sender, needed) > 0
+  require shares.department_over(department, start.sender, needed) > 0
+  require senders.size == were.size
+  require every i, other in were { i == payer or identical(senders[i].chain, other.chain) }
+  require chain.lost.messages > was.lost.messages
+  require stored_size(chain.accepted, chain.lost.messages - 1) + was.room
+    > (was.chunk_count - 1) * size
+
+  claim start.was_fair(senders, start.size)
+
+  sender = start.sender
+  first_needed = start.needed(start.senders)
+  unfold start.was_fair(were, start.size)
+  prove loses(start.senders, were, sender)
+    or identical(were[sender].chain, start.senders[sender].chain)
+  paying_keeps_the_order(
+    start.shares, start.senders, first_needed, shares, were, needed, senders, sender, payer,
+  )
+  holding_less_adds_up(shares.machines, start.shares.machines, department)
+  prove not is_protected(start.shares, payer, sender)
+  prove first_needed > start.pool.free_count
+  chains.room_is_in_tail(before, was)
+  prove start.size - were[sender].chain.room > (needed - 1) * size
+  prove stored_size(chain.accepted, chain.lost.messages - 1)
+      + (if payer == sender { start.size } else { 0 })
+    > (shares.machines[payer].share - 1) * size
+  unfold start.was_fair(senders, start.size)
+}
+
+proof fn appending_is_fair(start: Start, were: [Sender], senders: [Sender], message: Accepted) {
+  spec was = were[start.sender].chain
+  spec chain = senders[start.sender].chain
+
+  require start.was_fair(were, start.size), start.size == message_overhead + message.text.size
+  require 0 <= start.sender < were.size, senders.size == were.size
+  require every i, other in were {
+    i == start.sender or identical(senders[i].chain, other.chain)
   }
+
+  require chain.accepted == was.accepted + [message], chain.lost == was.lost
+  require was.lost.messages <= was.accepted.size
+
+  claim start.was_fair(senders, 0)
+
+  unfold start.was_fair(were, start.size)
+  prove every i in 0..were.size {
+    loses(start.senders, senders, i) == loses(start.senders, were, i)
+  }
+
+  prove chain.lost.messages == 0
+    or stored_size(chain.accepted, chain.lost.messages - 1)
+      == stored_size(was.accepted, was.lost.messages - 1) + start.size
+  unfold start.was_fair(senders, 0)
+}
+
+proof fn holding_less_adds_up(a: [Machine], b: [Machine], department: Int) {
+  require a.size == b.size
+  require every i, machine in a {
+    machine.department == b[i].department and machine.held <= b[i].held
+  }
+
+  claim held_in(a, department) <= held_in(b, department)
+  decreases a.size
+
+  if a.size > 0 { holding_less_adds_up(a[1..], b[1..], department) }
 }
 
 proof fn same_holdings_add_up(a: [Machine], b: [Machine], department: Int) {
