@@ -350,7 +350,7 @@ fn LogBuffer.refuse(edit self, sender: MachineId, text_size: Size) -> NoRoom {
 
 // This takes the log's parts, since the log is only whole again once `add` has recorded the
 // arrival.
-fn append_with_new_chunks(
+inline fn append_with_new_chunks(
   edit pool: Pool,
   edit shares: Shares,
   edit senders: SideTable<MachineId, Sender>,
@@ -383,7 +383,7 @@ fn append_with_new_chunks(
 
 // Drops old chunks until there are enough free ones for the sender's next message. The sender may
 // still be charged for those that it gave up last.
-inline fn make_room(
+fn make_room(
   edit pool: Pool,
   edit shares: Shares,
   edit senders: SideTable<MachineId, Sender>,

@@ -341,7 +341,7 @@ inline fn Pool.write_in_two(edit self, edit chain: Chain, header: Header, text: 
   @put(edit chain, text[cut..])
 }
 
-fn Pool.write_in_pieces(edit self, edit chain: Chain, header: Header, text: [u8]) {
+inline fn Pool.write_in_pieces(edit self, edit chain: Chain, header: Header, text: [u8]) {
   proved require @can_write(chain, header_size + text.size) and header.text_size <= max_text_size
   claim has_written(old self, old chain, self, chain, bytes_of(header) + text)
 
