@@ -244,12 +244,6 @@ pub fn LogBuffer.add(edit self, machine: MachineId, time: Moment, text: [u8]) fa
     append_with_new_chunks(edit @pool, edit @shares, edit @senders, machine, arrival, time, text)
   }
 
-  proof {
-    unfold Start.of(old @pool, old @shares, old @senders.items, machine, text.size)
-      .was_fair(@senders.items, 0)
-  }
-
-  proof chains.what_is_held(@pool, @senders[machine].chain)
   number = @senders[machine].chain.sent.messages
   record = Record { machine, number, place }
   proof recording_keeps_order(
@@ -344,7 +338,6 @@ fn LogBuffer.refuse(edit self, sender: MachineId, text_size: Size) -> NoRoom {
   proved require Int(sender) < @senders.items.size
 
   @senders[sender].refused.count(text_size)
-  proof same_messages_keep_order(@journal.all, old @senders.items, @senders.items)
   NoRoom { size: text_size, guaranteed_size: @guaranteed_size(sender) }
 }
 
@@ -372,7 +365,6 @@ inline fn append_with_new_chunks(
 
   make_room(edit pool, edit shares, edit senders, sender, text.size)
   spec (before, were) = (pool, senders.items)
-  proof chains.what_is_held(pool, senders[sender].chain)
   place = pool.append(edit senders[sender].chain, arrival, time, text)
   proof all_are_still_held(before, were, pool, senders.items, Int(sender))
   proof appending_is_fair(start, were, senders.items, message)

@@ -108,7 +108,6 @@ pub fn LogBuffer.machine_status(self, machine: MachineId) -> MachineStatus {
 
   @check_machine(machine)
   proof chains.what_is_held(@pool, @senders[machine].chain)
-  prove bytes_in(accepted) == bytes_in(accepted[..lost_count]) + bytes_in(accepted[lost_count..])
   account = @shares.machines[machine]
   sender = @senders[machine]
   sent = sender.chain.sent
@@ -301,7 +300,6 @@ inline fn LogBuffer.reader_for(self, machine: MachineId, skipped: Int, after: Si
 
   chain = @senders[machine].chain
   lost = chain.lost
-  proof chains.what_is_held(@pool, chain)
   proof arrivals_rise(self, Int(machine))
   cursor = @pool.seek(chain, (number, arrival) => number <= skipped or arrival <= after)
   var reader = Reader { machine, cursor, newest: chain.sent.messages }
@@ -324,7 +322,6 @@ pub Entries is Iterator {
     while @replayed < @log.last_arrival {
       invariant identical(self, Entries { ..old self, replayed: @replayed })
         and @replayed >= old @replayed
-      invariant @merge is none or @replayed == old @replayed
       invariant every m: MachineId {
         every n: Size { @owes(Int(m), n) == (old self).owes(Int(m), n) }
       }
@@ -344,12 +341,6 @@ pub Entries is Iterator {
 fn Entries.next_merged(edit self) -> Entry? {
   proved require @replayed >= @log.last_arrival
   claim is_next(old self, self, result)
-
-  prove every m: MachineId {
-    every n: Size { @log.arrival_of(Int(m), n) <= @replayed }
-  } by {
-    arrival_is_listed(@log, Int(m), n)
-  }
 
   edit merge = @merge else return none
   var reader = copy merge.first()
@@ -376,7 +367,6 @@ inline fn LogBuffer.message_at(self, record: Record) -> Entry {
     and result.machine() == Int(record.machine)
     and result.number() == record.number
 
-  proof chains.what_is_held(@pool, chain)
   proof chains.message_reads_back(@pool, chain, record.number - 1)
   header = @pool.header_at(record.place)
   :message(Message {

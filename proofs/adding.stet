@@ -80,9 +80,6 @@ proof fn same_messages_keep_order(records: [Record], were: [Sender], senders: [S
   require every i, was in were { identical(senders[i].chain, was.chain) }
   require every i in were.size..senders.size { senders[i].chain.accepted == [] }
   claim lists_arrivals(records, senders)
-
-  unfold lists_arrivals(records, were)
-  unfold lists_arrivals(records, senders)
 }
 
 proof fn recording_keeps_order(
@@ -101,18 +98,6 @@ proof fn recording_keeps_order(
   require record.number == senders[machine].chain.places().size
 
   claim lists_arrivals(records + [record], senders)
-
-  unfold lists_arrivals(records, were)
-  prove every i, earlier in records { is_recorded(senders, earlier, i + 1) } by {
-    prove is_recorded(were, earlier, i + 1)
-  }
-
-  prove is_recorded(senders, record, message.arrival)
-  prove every i, sender in senders { is_listed(records + [record], i, sender.chain.accepted) } by {
-    prove is_listed(records, i, were[i].chain.accepted)
-  }
-
-  unfold lists_arrivals(records + [record], senders)
 }
 
 // The same, except for what the sender is charged.
@@ -193,8 +178,6 @@ spec fn Start.has_led_to(self, pool: Pool, senders: [Sender]) -> Bool {
 proof fn nobody_has_paid(start: Start) {
   require start.is_sound()
   claim start.was_fair(start.senders, start.size)
-
-  unfold start.was_fair(start.senders, start.size)
 }
 
 proof fn paying_is_fair(
@@ -227,21 +210,15 @@ proof fn paying_is_fair(
 
   sender = start.sender
   first_needed = start.needed(start.senders)
-  unfold start.was_fair(were, start.size)
-  prove loses(start.senders, were, sender)
-    or identical(were[sender].chain, start.senders[sender].chain)
   paying_keeps_the_order(
     start.shares, start.senders, first_needed, shares, were, needed, senders, sender, payer,
   )
   holding_less_adds_up(shares.machines, start.shares.machines, department)
-  prove not is_protected(start.shares, payer, sender)
-  prove first_needed > start.pool.free_count
   chains.room_is_in_tail(before, was)
   prove start.size - were[sender].chain.room > (needed - 1) * size
   prove stored_size(chain.accepted, chain.lost.messages - 1)
       + (if payer == sender { start.size } else { 0 })
     > (shares.machines[payer].share - 1) * size
-  unfold start.was_fair(senders, start.size)
 }
 
 proof fn appending_is_fair(start: Start, were: [Sender], senders: [Sender], message: Accepted) {
@@ -259,7 +236,6 @@ proof fn appending_is_fair(start: Start, were: [Sender], senders: [Sender], mess
 
   claim start.was_fair(senders, 0)
 
-  unfold start.was_fair(were, start.size)
   prove every i in 0..were.size {
     loses(start.senders, senders, i) == loses(start.senders, were, i)
   }
@@ -267,7 +243,6 @@ proof fn appending_is_fair(start: Start, were: [Sender], senders: [Sender], mess
   prove chain.lost.messages == 0
     or stored_size(chain.accepted, chain.lost.messages - 1)
       == stored_size(was.accepted, was.lost.messages - 1) + start.size
-  unfold start.was_fair(senders, 0)
 }
 
 proof fn holding_less_adds_up(a: [Machine], b: [Machine], department: Int) {
@@ -329,8 +304,6 @@ proof fn paying_keeps_the_order(
     Int(neighbor.department) != paying
       or loses(first_senders, senders, other)
       or first.pays_before(payer, other, sender, first_needed)
-  } by {
-    prove Int(neighbor.department) != paying or before.pays_before(payer, other, sender, needed)
   }
 
   prove every other in 0..first.departments.size {
@@ -343,7 +316,6 @@ proof fn paying_keeps_the_order(
       Int(member.department) != paying or not loses(first_senders, were, i)
     } {
       same_holdings_add_up(first.machines, before.machines, paying)
-      prove before.department_pays_before(paying, other, sender, needed)
     }
   }
 }

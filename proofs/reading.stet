@@ -38,10 +38,6 @@ proof fn arrival_is_listed(log: LogBuffer, machine: Int, number: Int) {
       and Int(log.journal.all[arrival - 1].machine) == machine
       and log.journal.all[arrival - 1].number == number
   }
-
-  unfold lists_arrivals(log.journal.all, log.senders.items)
-  prove not 0 <= machine < log.senders.items.size
-    or is_listed(log.journal.all, machine, log.senders.items[machine].chain.accepted)
 }
 
 proof fn arrivals_rise(log: LogBuffer, machine: Int) {
@@ -52,9 +48,6 @@ proof fn arrivals_rise(log: LogBuffer, machine: Int) {
   claim every later, message in messages {
     message.arrival > 0 and every n in 0..later { messages[n].arrival < message.arrival }
   }
-
-  unfold lists_arrivals(log.journal.all, log.senders.items)
-  prove is_listed(log.journal.all, machine, messages)
 }
 
 // A record is that of the only message with its arrival number.
@@ -68,18 +61,6 @@ proof fn record_is_the_message(log: LogBuffer, arrival: Int) {
     every n: Size {
       (log.arrival_of(Int(m), n) == arrival) == (m == record.machine and n == record.number)
     }
-  }
-
-  prove is_recorded(log.senders.items, record, arrival) by {
-    unfold lists_arrivals(log.journal.all, log.senders.items)
-  }
-
-  prove every m: MachineId {
-    every n: Size {
-      (log.arrival_of(Int(m), n) == arrival) == (m == record.machine and n == record.number)
-    }
-  } by {
-    arrival_is_listed(log, Int(m), n)
   }
 }
 
@@ -107,16 +88,6 @@ proof fn finished_readers_owe_nothing(log: LogBuffer, readers: [Reader], all: [R
   }
 }
 
-// Nothing that a reader owes arrived before its next entry.
-proof fn next_is_earliest(log: LogBuffer, reader: Reader, machine: Int, number: Int) {
-  require log.has_reader(reader),
-    reader_owes(reader, machine, number),
-    log.has_entry(machine, number)
-  claim reader.arrival <= log.arrival_of(machine, number)
-
-  arrivals_rise(log, machine)
-}
-
 proof fn stepping_pays_the_earliest(log: LogBuffer, readers: [Reader], turn: Int, stepped: Reader) {
   spec first = readers[turn]
   spec machine = Int(first.machine)
@@ -138,28 +109,6 @@ proof fn stepping_pays_the_earliest(log: LogBuffer, readers: [Reader], turn: Int
           and (not any_owes(after, Int(m), n)
             or log.arrival_of(Int(m), n) > log.arrival_of(machine, first.number()))
       }
-    }
-  }
-
-  prove log.has_reader(first) and first.arrival == log.arrival_of(machine, first.number())
-  arrival_is_listed(log, machine, first.number())
-  prove every m: MachineId {
-    every n: Size {
-      if log.has_entry(Int(m), n) {
-        any_owes(after, Int(m), n)
-            == (any_owes(readers, Int(m), n) and (Int(m) != machine or n != first.number()))
-          and (not any_owes(after, Int(m), n) or log.arrival_of(Int(m), n) > first.arrival)
-      }
-    }
-  } by {
-    arrival_is_listed(log, Int(m), n)
-    prove if log.has_entry(Int(m), n) {
-      reader_owes(after[turn], Int(m), n) == (Int(m) == machine and n > first.number())
-    }
-
-    if readers.find_where(reader => reader_owes(reader, Int(m), n)) is some(i) {
-      if log.has_entry(Int(m), n) { next_is_earliest(log, readers[i], Int(m), n) }
-      prove i == turn or reader_owes(after[i], Int(m), n)
     }
   }
 }

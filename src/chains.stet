@@ -232,12 +232,10 @@ pub inline fn Pool.append_in_tail(
 
   if header_size + text.size >= chain.room { return none }
 
-  proof { unfold @holds(chain) }
   place = @end_of(chain)
   chain.count(arrival, time, text, place)
   @store(edit chain, Header { text_size: text.size, arrival, time }, text)
   proof appending_keeps_layout(old chain, chain, Accepted { arrival, time, text }, @chunk_size)
-  proof { unfold @holds(chain) }
   place
 }
 
@@ -256,7 +254,6 @@ pub inline fn Pool.append(
   claim chain.chunk_count == old chain.chunk_count + needed
   claim @free_count == old @free_count - needed
 
-  proof { unfold @holds(chain) }
   prove header_size + text.size <= chain.room + @free_count * @chunk_size
   if chain.room == 0 {
     @grow(edit chain)
@@ -280,7 +277,6 @@ inline fn Pool.append_to_tail_and_beyond(
   claim has_appended(old self, old chain, self, chain, Accepted { arrival, time, text }, result)
   claim has_taken(old self, old chain, self, chain, header_size + text.size)
 
-  proof few_start_in_tail(chain, @chunk_size)
   place = @end_of(chain)
   overhang = header_size + text.size - chain.room
   chain.count(arrival, time, text, place)
@@ -294,7 +290,6 @@ inline fn Pool.append_to_tail_and_beyond(
   }
 
   proof appending_keeps_layout(old chain, chain, Accepted { arrival, time, text }, @chunk_size)
-  proof { unfold @holds(chain) }
   place
 }
 
@@ -320,7 +315,6 @@ inline fn Pool.sum_up_tail(edit self, edit chain: Chain, overhang: Size) {
   })
 
   spec count = chain.sent.messages - chain.linked
-  prove @is_linked(chain, chain.pieces.size - 1)
   edit link = @links[chain.tail]
   link.counts = ((chain.sent.messages - chain.linked) << overhang_bits) + overhang
   link.last_arrival = chain.sent.last_arrival
@@ -366,7 +360,6 @@ pub fn Pool.drop_oldest(edit self, edit chain: Chain) {
       > (old chain.chunk_count - 1) * @chunk_size
 
   spec oldest = chain.first()
-  proof { unfold @holds(chain) }
   proof link_matches_piece(self, chain, oldest)
   proof what_the_oldest_has(chain, @chunk_size)
   var chunk = chain.oldest.chunk
@@ -374,11 +367,9 @@ pub fn Pool.drop_oldest(edit self, edit chain: Chain) {
   if chunk == chain.tail or chain.lost.messages + link.starts() == chain.sent.messages {
     proof size_from_oldest(chain, chain.accepted.size - 1, @chunk_size)
     @drop_all(edit chain)
-    proof { unfold @holds(chain) }
     return
   }
 
-  proof size_from_oldest(chain, chain.lost.messages + link.starts() - 1, @chunk_size)
   stored = @chunk_size + link.overhang() - chain.oldest.offset
   lost = Tally {
     messages: chain.lost.messages + link.starts(),
@@ -390,7 +381,6 @@ pub fn Pool.drop_oldest(edit self, edit chain: Chain) {
   var offset = link.overhang()
   loop {
     invariant has_released(old self, old chain, self, chain) and chain.chunk_count > 0
-    invariant chunk == chain.pieces[chain.first()].chunk and offset >= 0
     invariant chain.pieces[chain.first()].start + @chunk_size + offset
       == chain.layout.bounds[lost.messages]
     decreases offset
@@ -405,7 +395,6 @@ pub fn Pool.drop_oldest(edit self, edit chain: Chain) {
   chain.oldest = Place { chunk, offset: u32(offset) }
   @links.prefetch(chunk)  // Whoever pays once is likely to pay again soon.
   proof dropping_keeps_layout(old chain, chain, @chunk_size)
-  proof { unfold @holds(chain) }
 }
 
 fn Pool.drop_all(edit self, edit chain: Chain) {
@@ -419,7 +408,6 @@ fn Pool.drop_all(edit self, edit chain: Chain) {
   var chunk = chain.oldest.chunk
   while chain.chunk_count > 0 {
     invariant has_released(old self, old chain, self, chain)
-    invariant chain.chunk_count == 0 or chunk == chain.pieces[chain.first()].chunk
     decreases chain.chunk_count
 
     chunk = @release(edit chain, chunk)
@@ -440,7 +428,6 @@ inline fn Pool.release(edit self, edit chain: Chain, chunk: u32) -> u32 {
   claim never panics
 
   proof counts_are_small(self, chain)
-  prove @is_linked(chain, chain.first())
   next = replace(edit @links[chunk].next, @first_free)
   @uses = proof_only(@uses.with_item_at(chunk, Use.free(@free_count)))
   @free = proof_only(@free + [Int(chunk)])
@@ -552,9 +539,10 @@ pub fn Pool.seek(self, chain: Chain, is_old: fn(Size, Size) -> Bool) -> Cursor {
 
   cursor = @past_old_chunks(chain, is_old) else cursor
   while cursor.passed < chain.sent.messages {
-    invariant @has_cursor(chain, cursor)
+    // Only old messages have been passed.
     invariant cursor.passed == chain.lost.messages
       or is_old(cursor.passed, chain.accepted[cursor.passed - 1].arrival)
+    invariant @has_cursor(chain, cursor)
     decreases chain.sent.messages - cursor.passed
 
     proof message_reads_back(self, chain, cursor.passed)
@@ -576,7 +564,6 @@ fn Pool.past_old_chunks(self, chain: Chain, is_old: fn(Size, Size) -> Bool) -> C
       and is_old(cursor.passed, chain.accepted[cursor.passed - 1].arrival)
   }
 
-  proof { unfold @holds(chain) }
   var chunk = chain.tail, number = chain.linked
   for _searched in 0..chain.chunk_count {
     spec i = chain.pieces.size - 1 - _searched
@@ -617,7 +604,6 @@ inline fn store_header(edit bytes: [u8], header: Header) {
   proved require header.text_size <= max_text_size
   claim bytes == bytes_of(header)
 
-  proof { unfold bytes_of(header) }
   bytes.store_le32(0, u32(header.text_size))
   bytes.store_le64(4, u64(header.arrival))
   bytes.store_le64(12, u64.wrap(header.time.micros()))
@@ -641,7 +627,6 @@ fn Pool.read(self, start: Place, edit out: [u8]) {
 
     chunk = @links[chunk].next
     size = min(out.size - done, @chunk_size)
-    proof bytes_in_one_chunk(self, Place { chunk, offset: 0 }, size)
     proof bytes_join(self, start, done, size)
     proof steps_add_up(self, start, done, size)
     at = Int(chunk) * @chunk_size
@@ -656,8 +641,6 @@ fn Pool.advance(self, place: Place, distance: Size) -> Place {
 
   var chunk = place.chunk, offset = distance + place.offset
   while offset >= @chunk_size {
-    invariant chunk < @links.size and offset >= 0
-    invariant @place_from(chunk, offset) == @place_after(place, distance)
     decreases offset
 
     offset -= @chunk_size
@@ -691,7 +674,6 @@ inline fn Pool.put(edit self, edit chain: Chain, bytes: [u8]) {
   proved require @stores(chain) and chain.chunk_count > 0 and bytes.size <= chain.room
   claim has_put(old self, old chain, self, chain, bytes)
 
-  proof tail_is_in_pool(self, chain)
   at = @position_of(@end_of(chain))
   @bytes[at..at + bytes.size].copy_from(bytes)
   chain.room -= u32(bytes.size)
@@ -705,7 +687,6 @@ inline fn Pool.store(edit self, edit chain: Chain, header: Header, text: [u8]) {
   proved require header_size + text.size <= chain.room and header.text_size <= max_text_size
   claim has_put(old self, old chain, self, chain, bytes_of(header) + text)
 
-  proof tail_is_in_pool(self, chain)
   at = @position_of(@end_of(chain))
   edit stored = @bytes[at..at + header_size + text.size]
   store_header(edit stored[..header_size], header)
@@ -761,7 +742,6 @@ inline fn Pool.take_free_chunk(edit self) -> u32 {
   claim every chunk, use in old @uses { use.owner < 0 or @uses[chunk] == use }
 
   chunk = @first_free
-  prove @uses[@free[@free_count - 1]] == Use.free(@free_count - 1)
   @first_free = @links[chunk].next
   @free_count -= 1
   @free = proof_only(@free[..@free_count])

@@ -38,8 +38,6 @@ pub inline fn Journal.add(edit self, arrival: Size, record: Record) {
 
   prove every earlier in max(arrival - @records.size + 1, 1)..arrival {
     @slot(earlier) != @slot(arrival)
-  } by {
-    slots_differ(earlier, arrival, @records.size)
   }
 
   @records[@slot(arrival)] = record
@@ -54,8 +52,3 @@ pub fn Journal.record(self, arrival: Size) -> read Record {
 }
 
 fn Journal.slot(self, arrival: Size) -> Int { arrival & (@records.size - 1) }
-
-proof fn slots_differ(earlier: Size, later: Size, size: Size) {
-  require 0 < size <= max_records, size & (size - 1) == 0, 0 < later - earlier < size
-  claim earlier & (size - 1) != later & (size - 1)
-}

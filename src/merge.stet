@@ -127,7 +127,6 @@ pub fn Merge.of(take readers: List<Reader>) -> Merge? {
 pub fn Merge.first(self) -> read Reader {
   claim @readers.has(result) and every reader in @readers { result.arrival <= reader.arrival }
 
-  prove (@line.in_order() + @waiting.readers)[0] == @line.at(0)
   @line.at(0)
 }
 

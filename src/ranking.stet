@@ -69,13 +69,9 @@ inline fn set_leaf(edit nodes: [Int], member: Member, key: Int) {
   while node > 1 {
     invariant 1 <= node < nodes.size and winner == nodes[node]
     invariant every other in 1..nodes.size / 2 { other == node / 2 or is_played(nodes, other) }
-    invariant every leaf in nodes.size / 2..nodes.size {
-      nodes[leaf] == if leaf == nodes.size / 2 + member { key } else { (old nodes)[leaf] }
-    }
 
     decreases node
 
-    prove node ^ 1 == if node % 2 == 0 { node + 1 } else { node - 1 }
     winner = max(winner, nodes[node ^ 1])
     node /= 2
     nodes[node] = winner
@@ -95,7 +91,6 @@ pub fn Ranking.leader(self) -> Leader {
     root_is_highest(@nodes, @nodes.size / 2 + member)
   }
 
-  prove key_of(0, @scores[0]) <= @nodes[1]
   prove winner < @size and @nodes[1] == key_of(winner, @scores[winner])
   leader_of(@nodes[1])
 }
@@ -133,7 +128,6 @@ fn Ranking.double(edit self) {
   var nodes = List.filled(2 * width, vacant)
   nodes[width..width + @size].copy_from(@nodes[@leaf_count()..])
   for node in reverse 1..width {
-    invariant has_leaves(nodes, @scores)
     invariant every played in node..width { is_played(nodes, played) }
 
     nodes[node] = max(nodes[2 * node], nodes[2 * node + 1])

@@ -298,6 +298,7 @@ pub fn Shares.payer(self, sender: MachineId, needed: Size) -> MachineId {
   home = @departments[machine.department]
   furthest = @ranking.leader()
   if furthest.score > home.over() + needed {
+    // This department is over its share, so it has a machine to choose.
     proof some_machine_is_over(self, furthest.member, Int(sender), needed)
     department = @departments[furthest.member]
     return department.machines[department.ranking.leader().member]

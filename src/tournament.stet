@@ -27,21 +27,17 @@ pub fn Tournament.of(keys: [Int]) -> Tournament {
   // The winners are found from the bottom up, and then replaced by the losers from the top down.
   var nodes = List.filled(keys.size, Entrant { key: 0, slot: 0 })
   for node in reverse 1..keys.size {
-    invariant nodes.size == keys.size
     invariant every done in node..keys.size { nodes[done] == play(nodes, keys, done).winner }
 
     nodes[node] = play(nodes, keys, node).winner
   }
 
   spec winners = nodes + range_list(0, keys.size).map(slot => leaf(keys, slot))
-  spec before = nodes
   nodes[0] = entrant_at(nodes, keys, 1)
   for node in 1..keys.size {
-    invariant nodes.size == keys.size and nodes[0] == winners[1]
-    invariant every later in node..keys.size { nodes[later] == before[later] }
-    invariant every done in 1..node { is_played(nodes, winners, done) }
+    // The nodes below this one still hold their winners.
+    invariant every later in node..keys.size { nodes[later] == winners[later] }
 
-    prove before[node] == play(before, keys, node).winner
     nodes[node] = play(nodes, keys, node).loser
   }
 

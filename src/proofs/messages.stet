@@ -159,11 +159,7 @@ proof fn bound_is_a_sum(stream: [u8], bounds: [Int], messages: [Accepted], n: In
   claim n < bounds.size and bounds[n] == n * header_size + bytes_in(messages[..n])
   decreases n
 
-  unfold has_messages(stream, bounds, messages)
-  if n > 0 {
-    bound_is_a_sum(stream, bounds, messages, n - 1)
-    unfold has_message(stream, bounds[n - 1], bounds[n], messages[n - 1])
-  }
+  if n > 0 { bound_is_a_sum(stream, bounds, messages, n - 1) }
 }
 
 proof fn appending_keeps_cuts(stream: [u8], bounds: [Int], messages: [Accepted], new: Accepted) {
@@ -173,37 +169,13 @@ proof fn appending_keeps_cuts(stream: [u8], bounds: [Int], messages: [Accepted],
 
   claim is_cut_up(longer, bounds + [longer.size], messages + [new])
 
-  unfold has_messages(stream, bounds, messages)
-  prove every n, message in messages { has_message(longer, bounds[n], bounds[n + 1], message) } by {
-    unfold has_message(stream, bounds[n], bounds[n + 1], message)
-    unfold has_message(longer, bounds[n], bounds[n + 1], message)
-  }
-
-  unfold has_message(longer, stream.size, longer.size, new)
-  unfold has_messages(longer, bounds + [longer.size], messages + [new])
+  prove every n, message in messages { has_message(longer, bounds[n], bounds[n + 1], message) }
 }
 
 proof fn growing_keeps_layout(was: Chain, chain: Chain, size: Int) {
   require size > 0, was.is_laid_out(size), was.room == 0
   require chain.has_grown(was, size), chain.is_spaced(size)
   claim chain.is_laid_out(size)
-
-  prove was.chunk_count == 0 or was.sums_up_piece(was.pieces.size - 1, size)
-  prove was.linked == was.accepted.size
-  prove every i in chain.first()..chain.pieces.size { chain.sums_up_piece(i, size) } by {
-    prove i == was.pieces.size or was.sums_up_piece(i, size)
-  }
-
-  prove every n in chain.lost.messages..chain.accepted.size { chain.has_spot(n, size) } by {
-    prove was.has_spot(n, size)
-  }
-}
-
-proof fn few_start_in_tail(chain: Chain, size: Int) {
-  require chain.is_laid_out(size), chain.room > 0
-  claim chain.chunk_count > 0 and 0 <= chain.sent.messages - chain.linked < size
-
-  prove chain.sums_up_piece(chain.pieces.size - 1, size)
 }
 
 proof fn appending_keeps_layout(was: Chain, chain: Chain, new: Accepted, size: ChunkSize) {
@@ -269,9 +241,7 @@ proof fn what_the_oldest_has(chain: Chain, size: Int) {
       and oldest.last_time == chain.accepted[count - 1].time
   }
 
-  prove chain.sums_up_piece(chain.first(), size)
   bound_is_a_sum(chain.stream, chain.layout.bounds, chain.accepted, chain.lost.messages)
-  bound_is_a_sum(chain.stream, chain.layout.bounds, chain.accepted, count)
 }
 
 proof fn pieces_are_even(chain: Chain, i: Int, size: Int) {
@@ -291,7 +261,6 @@ proof fn size_from_oldest(chain: Chain, n: Int, size: Int) {
   pieces_are_even(chain, chain.pieces.size - 1, size)
   bound_is_a_sum(chain.stream, chain.layout.bounds, chain.accepted, n)
   bound_is_a_sum(chain.stream, chain.layout.bounds, chain.accepted, chain.accepted.size)
-  prove stored_size(chain.accepted, n) == chain.stream.size - chain.layout.bounds[n]
 }
 
 proof fn dropping_keeps_layout(was: Chain, chain: Chain, size: Int) {
@@ -314,28 +283,14 @@ proof fn dropping_keeps_layout(was: Chain, chain: Chain, size: Int) {
 
   claim chain.is_laid_out(size)
 
-  prove was.sums_up_piece(was.first(), size) and was.sums_up_piece(chain.first(), size)
-  prove dropped.start + size <= oldest.start
   prove oldest.before == count
-  prove every i in chain.first()..chain.pieces.size { chain.sums_up_piece(i, size) } by {
-    prove was.sums_up_piece(i, size)
-  }
 
-  prove every n in count..chain.accepted.size { chain.has_spot(n, size) } by {
-    prove was.has_spot(n, size) and chain.layout.bounds[count] <= chain.layout.bounds[n]
-  }
+  prove every n in count..chain.accepted.size { chain.has_spot(n, size) }
 }
 
-pub proof fn holds_new_chain(pool: Pool, id: Size) {
-  claim pool.holds(Chain.new(id))
-
-  unfold pool.holds(Chain.new(id))
-  unfold has_messages([], [0], [])
-}
+pub proof fn holds_new_chain(pool: Pool, id: Size) { claim pool.holds(Chain.new(id)) }
 
 pub proof fn room_is_in_tail(pool: Pool, chain: Chain) {
   require pool.holds(chain)
   claim chain.room < pool.chunk_size and (chain.chunk_count > 0 or chain.room == 0)
-
-  unfold pool.holds(chain)
 }

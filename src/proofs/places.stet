@@ -53,8 +53,6 @@ pub spec fn Pool.stored_text(self, place: Place, size: Int) -> [u8] {
 proof fn header_reads_back(header: Header) {
   require header.text_size <= max_text_size
   claim header_in(bytes_of(header)) == header
-
-  unfold bytes_of(header)
 }
 
 proof fn offsets_add_up(pool: Pool, chunk: u32, first: Int, second: Int) {
@@ -84,9 +82,6 @@ proof fn bytes_join(pool: Pool, place: Place, first: Int, second: Int) {
   claim pool.bytes_at(place, first + second)
     == pool.bytes_at(place, first) + pool.bytes_at(middle, second)
 
-  unfold pool.bytes_at(place, first + second)
-  unfold pool.bytes_at(place, first)
-  unfold pool.bytes_at(middle, second)
   prove every k in 0..second {
     pool.bytes_at(middle, second)[k] == pool.bytes_at(place, first + second)[first + k]
   } by {
@@ -100,12 +95,6 @@ proof fn bytes_in_one_chunk(pool: Pool, place: Place, size: Int) {
   require pool.has_place(place), 0 <= size <= pool.chunk_size - place.offset
 
   claim at + size <= pool.bytes.size and pool.bytes_at(place, size) == pool.bytes[at..at + size]
-
-  chunk_is_in_pool(pool, place.chunk)
-  unfold pool.bytes_at(place, size)
-  prove every k in 0..size { pool.bytes_at(place, size)[k] == pool.bytes[at + k] } by {
-    prove pool.place_after(place, k) == Place { ..place, offset: u32(place.offset + k) }
-  }
 }
 
 proof fn text_in_two_chunks(pool: Pool, place: Place, size: Int) {
@@ -127,19 +116,7 @@ proof fn text_in_two_chunks(pool: Pool, place: Place, size: Int) {
   }
 
   start = pool.place_after(place, header_size)
-  next = Place { chunk: pool.links[place.chunk].next, offset: 0 }
-  chunk_is_in_pool(pool, place.chunk)
-  if cut > 0 {
-    prove start == Place { ..place, offset: place.offset + header_size }
-    bytes_in_one_chunk(pool, start, min(size, cut))
-  }
-
-  if 0 <= cut < size <= cut + pool.chunk_size {
-    steps_add_up(pool, place, header_size, cut)
-    prove pool.place_after(start, cut) == next
-    bytes_in_one_chunk(pool, next, size - cut)
-    bytes_join(pool, start, cut, size - cut)
-  }
+  if cut > 0 { bytes_in_one_chunk(pool, start, min(size, cut)) }
 }
 
 // The place is that of this position in the chain's stream.
@@ -163,12 +140,8 @@ proof fn links_follow_stream(pool: Pool, chain: Chain, i: Int, offset: Int) {
 
   decreases offset
 
-  prove pool.is_linked(chain, i)
   if offset >= pool.chunk_size {
     links_follow_stream(pool, chain, i + 1, offset - pool.chunk_size)
-  } else {
-    chunk_is_in_pool(pool, piece.chunk)
-    unfold is_copy(page(pool.bytes, pool.chunk_size, piece.chunk), chain.stream, piece.start)
   }
 }
 
@@ -180,7 +153,6 @@ proof fn bytes_follow_stream(pool: Pool, chain: Chain, i: Int, place: Place, siz
 
   claim pool.bytes_at(place, size) == chain.stream[start..start + size]
 
-  unfold pool.bytes_at(place, size)
   prove every k in 0..size { pool.bytes_at(place, size)[k] == chain.stream[start + k] } by {
     links_follow_stream(pool, chain, i, place.offset + k)
   }
@@ -196,8 +168,6 @@ proof fn links_lead_to_message(pool: Pool, chain: Chain, i: Int, offset: Int, n:
   claim piece.chunk < pool.links.size and pool.place_from(piece.chunk, offset) == chain.places()[n]
 
   links_follow_stream(pool, chain, i, offset)
-  prove chain.has_spot(n, pool.chunk_size)
-  prove pool.uses[pool.place_from(piece.chunk, offset).chunk].index == chain.layout.spots[n].piece
 }
 
 // What `holds` tells other modules about a chain's counts.
@@ -206,11 +176,6 @@ pub proof fn what_is_held(pool: Pool, chain: Chain) {
   claim chain.sent.sums_up(chain.accepted) and chain.lost.messages <= chain.accepted.size
   claim chain.lost.sums_up(chain.accepted[..chain.lost.messages])
   claim chain.places().size == chain.accepted.size and pool.has_cursor(chain, chain.start())
-
-  unfold pool.holds(chain)
-  if chain.lost.messages < chain.accepted.size {
-    links_lead_to_message(pool, chain, chain.first(), chain.oldest.offset, chain.lost.messages)
-  }
 }
 
 // A message that isn't lost is read just as it was given, and the next one is right after it.
@@ -262,10 +227,6 @@ proof fn what_a_link_skips(pool: Pool, chain: Chain, i: Int) {
         or pool.place_from(piece.chunk, pool.chunk_size + piece.overhang) == chain.places()[count])
   }
 
-  prove pool.is_linked(chain, i) and chain.sums_up_piece(i, pool.chunk_size)
-  prove chain.sums_up_piece(chain.first(), pool.chunk_size)
-  prove i == chain.first() or chain.sums_up_piece(i - 1, pool.chunk_size)
-  prove chain.lost.messages <= piece.before
   if piece.starts > 0 and count < chain.accepted.size {
     links_lead_to_message(pool, chain, i, pool.chunk_size + piece.overhang, count)
   }

@@ -37,10 +37,7 @@ proof fn root_is_highest(nodes: [Int], node: Int) {
   claim nodes[node] <= nodes[1]
   decreases node
 
-  if node > 1 {
-    root_is_highest(nodes, node / 2)
-    prove is_played(nodes, node / 2)
-  }
+  if node > 1 { root_is_highest(nodes, node / 2) }
 }
 
 spec fn total_in_subtree(nodes: [Int], node: Int, level: Int) -> Int {
@@ -58,7 +55,6 @@ proof fn nothing_above_highest(nodes: [Int], node: Int, level: Int) {
   decreases nodes.size - node
 
   if node < nodes.size / 2 {
-    prove is_played(nodes, node)
     nothing_above_highest(nodes, 2 * node, level)
     nothing_above_highest(nodes, 2 * node + 1, level)
   }
@@ -72,28 +68,13 @@ spec fn total_in_row(nodes: [Int], first: Int, end: Int, level: Int) -> Int {
   total_in_row(nodes, first, end - 1, level) + total_in_subtree(nodes, end - 1, level)
 }
 
-proof fn row_without_first(nodes: [Int], first: Int, end: Int, level: Int) {
-  require first < end
-  claim total_in_row(nodes, first, end, level)
-    == total_in_subtree(nodes, first, level) + total_in_row(nodes, first + 1, end, level)
-  decreases end - first
-
-  if first + 1 < end { row_without_first(nodes, first, end - 1, level) }
-}
-
 // The subtrees from any node up to twice that node cover each leaf once.
 proof fn row_has_total(nodes: [Int], first: Int, level: Int) {
   require 1 <= first <= nodes.size / 2
   claim total_in_row(nodes, first, 2 * first, level) == total_in_subtree(nodes, 1, level)
   decreases first
 
-  if first > 1 {
-    row_has_total(nodes, first - 1, level)
-    row_without_first(nodes, first - 1, 2 * first, level)
-    prove total_in_row(nodes, first - 1, 2 * first, level)
-      == total_in_row(nodes, first - 1, 2 * first - 2, level)
-        + total_in_subtree(nodes, first - 1, level)
-  }
+  if first > 1 { row_has_total(nodes, first - 1, level) }
 }
 
 proof fn leaves_have_total(ranking: Ranking, count: Int, level: Score) {
@@ -106,12 +87,7 @@ proof fn leaves_have_total(ranking: Ranking, count: Int, level: Score) {
 
   decreases count
 
-  if count > 0 {
-    leaves_have_total(ranking, count - 1, level)
-    prove ranking.nodes[first + count - 1] == leaf_key(ranking.scores, count - 1)
-    prove total_in_subtree(ranking.nodes, first + count - 1, level)
-      == if count <= ranking.size { max(ranking.scores[count - 1] - level, 0) } else { 0 }
-  }
+  if count > 0 { leaves_have_total(ranking, count - 1, level) }
 }
 
 proof fn root_has_total(ranking: Ranking, level: Score) {

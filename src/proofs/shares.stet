@@ -41,13 +41,6 @@ proof fn some_department_is_over(shares: Shares, sender: Int, needed: Int) {
 
   home = Int(shares.machines[sender].department)
   if every i in 0..departments.size { shares.department_over(i, sender, needed) <= 0 } {
-    prove every i in 0..departments.size { departments[i].held <= departments[i].share } by {
-      prove shares.department_over(i, sender, needed) <= 0
-    }
-
-    prove shares.department_over(home, sender, needed) <= 0
-    sum_without(departments, home, department => department.held)
-    sum_without(departments, home, department => department.share)
     sum_le(departments.without(home), department => department.held, department => department.share)
   }
 }
@@ -61,19 +54,6 @@ proof fn some_machine_is_over(shares: Shares, department: Int, sender: Int, need
     any i, machine in machines {
       Int(machine.department) == department and shares.machine_over(i, sender, needed) > 0
     }
-  }
-
-  if every i, machine in machines {
-    Int(machine.department) != department or shares.machine_over(i, sender, needed) <= 0
-  } {
-    others = machines.without(sender)
-    prove every machine in others {
-      Int(machine.department) != department or machine.held <= machine.share
-    }
-
-    prove held_in(others, department) <= promised_in(others, department)
-    prove Int(machines[sender].department) != department
-      or shares.machine_over(sender, sender, needed) <= 0
   }
 }
 
@@ -116,18 +96,11 @@ proof fn what_cuts_free(shares: Shares, sender: Int, chunks: Int) {
   neighbors = home.ranking.scores.with_item_at(machine.member, chunks - machine.share)
   after = shares.home_over_after_cuts(sender, chunks)
   overs = shares.ranking.scores.with_item_at(Int(machine.department), after)
-  prove lists_members(home, Int(machine.department), shares.machines)
-  prove home.ranking.scores[machine.member] == machine.held - machine.share
-  prove shares.ranking.scores[Int(machine.department)] == home.held - home.share
   prove machine.share <= home.share <= shares.capacity and machine.held <= shares.total_held()
-  unfold shares.fits_fairly(sender, chunks)
   cut_leaves_the_rest(neighbors, level)
   cut_leaves_the_rest(overs, max(after, 0))
-  cut_leaves_the_rest(shares.ranking.scores, home_over)
-  prove after == home.held - home.share + chunks - machine.held - total_over(neighbors, level)
   prove if chunks <= machine.share { total_cut_to(neighbors, 0) <= 0 and after <= 0 }
   prove if after <= 0 { total_cut_to(overs, 0) <= 0 }
-  prove if chunks > machine.share and chunks > machine.held { after == home_over }
 }
 
 proof fn still_fits(before: Shares, after: Shares, sender: Int, chunks: Int) {
@@ -146,18 +119,8 @@ proof fn still_fits(before: Shares, after: Shares, sender: Int, chunks: Int) {
 
   claim after.fits_fairly(sender, chunks)
 
-  unfold before.fits_fairly(sender, chunks)
-  unfold after.fits_fairly(sender, chunks)
-  over = chunks - machine.share
-  cut_is_lower(
-    home.ranking.scores.with_item_at(machine.member, over),
-    max(over, 0),
-    was.ranking.scores.with_item_at(machine.member, over),
-    max(over, 0),
-  )
   low = after.home_over_after_cuts(sender, chunks)
   high = before.home_over_after_cuts(sender, chunks)
-  prove low <= high
   cut_is_lower(
     after.ranking.scores.with_item_at(Int(machine.department), low),
     max(low, 0),
@@ -186,6 +149,4 @@ proof fn too_much_if_furthest_over(shares: Shares, sender: Int, chunks: Int) {
       and (every over in shares.ranking.scores { over <= home_over }) {
     not shares.fits_fairly(sender, chunks)
   }
-
-  what_cuts_free(shares, sender, chunks)
 }

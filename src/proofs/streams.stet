@@ -97,17 +97,6 @@ pub spec fn leaves_others(before: Pool, pool: Pool, id: Int) -> Bool {
 pub proof fn still_holds(before: Pool, pool: Pool, id: Int, other: Chain) {
   require leaves_others(before, pool, id), before.holds(other), other.id != id
   claim pool.holds(other)
-
-  unfold before.holds(other)
-  unfold pool.holds(other)
-  prove every i in other.first()..other.pieces.size {
-    pool.is_linked(other, i)
-      and page(pool.bytes, pool.chunk_size, other.pieces[i].chunk)
-        == page(before.bytes, pool.chunk_size, other.pieces[i].chunk)
-  } by {
-    prove before.is_linked(other, i)
-    prove before.uses[other.pieces[i].chunk].owner == other.id
-  }
 }
 
 spec fn Pool.can_write(self, chain: Chain, size: Int) -> Bool {
@@ -180,27 +169,6 @@ spec fn has_released(before: Pool, was: Chain, pool: Pool, chain: Chain) -> Bool
     and identical(chain, Chain { ..was, chunk_count: chain.chunk_count })
 }
 
-proof fn chunk_is_in_pool(pool: Pool, chunk: Int) {
-  spec start = chunk * pool.chunk_size
-
-  require 0 <= chunk < pool.links.size
-
-  claim 0 <= start and start + pool.chunk_size <= pool.bytes.size
-  claim page(pool.bytes, pool.chunk_size, chunk) == pool.bytes[start..start + pool.chunk_size]
-
-  unfold page(pool.bytes, pool.chunk_size, chunk)
-}
-
-proof fn tail_is_in_pool(pool: Pool, chain: Chain) {
-  require pool.stores(chain), chain.chunk_count > 0
-  claim chain.tail < pool.links.size
-  claim chain.tail * pool.chunk_size + pool.chunk_size <= pool.bytes.size
-
-  prove pool.is_linked(chain, chain.pieces.size - 1)
-
-  chunk_is_in_pool(pool, chain.tail)
-}
-
 spec fn is_overwritten(bytes: [u8], was: [u8], at: Int, part: [u8]) -> Bool {
   0 <= at and at + part.size <= was.size and bytes == was[..at] + part + was[at + part.size..]
 }
@@ -226,26 +194,6 @@ proof fn writing_changes_one_page(
   } else {
     page(pool.bytes, size, other) == page(before.bytes, size, other)
   }
-
-  chunk_is_in_pool(before, other)
-  chunk_is_in_pool(pool, other)
-  prove other == chunk or other * size + size <= chunk * size or chunk * size + size <= other * size
-}
-
-proof fn full_page_stays_a_copy(bytes: [u8], stream: [u8], start: Int, part: [u8]) {
-  require is_copy(bytes, stream, start), start + bytes.size <= stream.size
-  claim is_copy(bytes, stream + part, start)
-
-  unfold is_copy(bytes, stream, start)
-  unfold is_copy(bytes, stream + part, start)
-}
-
-proof fn last_page_stays_a_copy(bytes: [u8], was: [u8], stream: [u8], start: Int, part: [u8]) {
-  require is_copy(was, stream, start), is_overwritten(bytes, was, stream.size - start, part)
-  claim is_copy(bytes, stream + part, start)
-
-  unfold is_copy(was, stream, start)
-  unfold is_copy(bytes, stream + part, start)
 }
 
 proof fn putting_keeps_bytes(before: Pool, was: Chain, pool: Pool, chain: Chain, part: [u8]) {
@@ -259,32 +207,10 @@ proof fn putting_keeps_bytes(before: Pool, was: Chain, pool: Pool, chain: Chain,
 
   claim pool.stores(chain) and leaves_others(before, pool, was.id)
 
-  last = was.pieces.size - 1
-  prove before.is_linked(was, last)
   prove every other in 0..pool.links.size {
     other == was.tail or page(pool.bytes, size, other) == page(before.bytes, size, other)
   } by {
     writing_changes_one_page(before, pool, was.tail, size - was.room, part, other)
-  }
-
-  prove every i in was.first()..was.pieces.size {
-    is_copy(page(pool.bytes, size, was.pieces[i].chunk), chain.stream, was.pieces[i].start)
-  } by {
-    piece = was.pieces[i]
-    bytes = page(pool.bytes, size, piece.chunk)
-    prove before.is_linked(was, i)
-    writing_changes_one_page(before, pool, was.tail, size - was.room, part, piece.chunk)
-    if i == last {
-      last_page_stays_a_copy(
-        bytes,
-        page(before.bytes, size, piece.chunk),
-        was.stream,
-        piece.start,
-        part,
-      )
-    } else {
-      full_page_stays_a_copy(bytes, was.stream, piece.start, part)
-    }
   }
 }
 
@@ -296,8 +222,6 @@ proof fn link_matches_piece(pool: Pool, chain: Chain, i: Int) {
   claim pool.is_linked(chain, i) and (piece.chunk == chain.tail) == (i == chain.pieces.size - 1)
   claim pool.links[piece.chunk].counts >> overhang_bits == piece.starts
   claim pool.links[piece.chunk].counts & ((1 << overhang_bits) - 1) == piece.overhang
-
-  prove pool.is_linked(chain, i) and pool.is_linked(chain, chain.pieces.size - 1)
 }
 
 proof fn counts_are_small(pool: Pool, chain: Chain) {
@@ -306,6 +230,5 @@ proof fn counts_are_small(pool: Pool, chain: Chain) {
 
   indexes = range_list(chain.first(), chain.pieces.size)
   pigeonhole_in_range(pool.free, chunk => chunk, 0, pool.links.size)
-  prove every i in indexes { pool.is_linked(chain, i) }
   pigeonhole_in_range(indexes, i => Int(chain.pieces.get(i)?.chunk else 0), 0, pool.links.size)
 }

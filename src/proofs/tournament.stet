@@ -53,7 +53,6 @@ proof fn winner_is_a_leaf(tournament: Tournament, node: Int) {
   decreases 2 * size - node
 
   if node < size {
-    prove is_played(tournament.nodes, tournament.winners, node)
     child = if winner == tournament.winners[2 * node] { 2 * node } else { 2 * node + 1 }
     winner_is_a_leaf(tournament, child)
     parent_is_above(size + winner.slot, child)
@@ -65,10 +64,7 @@ proof fn root_is_lowest(tournament: Tournament, node: Int) {
   claim tournament.winners[1].key <= tournament.winners[node].key
   decreases node
 
-  if node > 1 {
-    root_is_lowest(tournament, node / 2)
-    prove is_played(tournament.nodes, tournament.winners, node / 2)
-  }
+  if node > 1 { root_is_lowest(tournament, node / 2) }
 }
 
 // The overall winner won each match on its way up, so each loser there came from the other side.
@@ -90,6 +86,5 @@ proof fn rival_is_the_sibling(tournament: Tournament, node: Int) {
     parent_is_above(first, node)
     rival_is_the_sibling(tournament, node / 2)
     winner_is_a_leaf(tournament, sibling(node))
-    prove is_played(tournament.nodes, winners, node / 2)
   }
 }
