@@ -87,6 +87,7 @@ pub fn LogBuffer.new(chunk_count: ChunkCount, chunk_size: ChunkSize = 512) -> Lo
 }
 
 pub fn LogBuffer.add_department(edit self, share: Size) -> DepartmentId fails ShareTooLarge {
+  claim fails == (share > (old @shares).unpromised())
   claim if fails { identical(self, old self) }
   claim if succeeds {
     Int(result) == old @shares.departments.size
@@ -104,6 +105,7 @@ pub fn LogBuffer.add_machine(
   name: Str,
   share: Size,
 ) -> MachineId fails NameTaken | ShareTooLarge {
+  claim fails == ((old @names).has(name) or share > (old @shares).unpromised_in(department))
   claim if fails { identical(self, old self) }
   claim if succeeds {
     Int(result) == old @senders.items.size
@@ -127,6 +129,10 @@ pub fn LogBuffer.add_machine(
 // Lowering a share drops nothing. What's held beyond the new one is on loan from then on.
 pub fn LogBuffer.set_department_share(edit self, department: DepartmentId, share: Size)
     fails ShareTooLarge | ShareTooSmall {
+  spec growth = share - old @shares.departments[department].share
+
+  claim fails
+    == (growth > (old @shares).unpromised() or -growth > (old @shares).unpromised_in(department))
   claim identical(self, if succeeds { LogBuffer { ..old self, shares: @shares } } else { old self })
   claim if succeeds {
     @shares.department_shares()
@@ -140,10 +146,12 @@ pub fn LogBuffer.set_department_share(edit self, department: DepartmentId, share
 
 // Like `set_department_share`, this drops nothing. To retire a machine, give it a share of 0.
 pub fn LogBuffer.set_machine_share(edit self, machine: MachineId, share: Size) fails ShareTooLarge {
+  spec was = old @shares.machines[machine]
+
+  claim fails == (share - was.share > (old @shares).unpromised_in(was.department))
   claim identical(self, if succeeds { LogBuffer { ..old self, shares: @shares } } else { old self })
   claim if succeeds {
-    account = Machine { ..old @shares.machines[machine], share }
-    @shares.machines == (old @shares.machines).with_item_at(Int(machine), account)
+    @shares.machines == (old @shares.machines).with_item_at(Int(machine), Machine { ..was, share })
       and @shares.department_shares() == (old @shares).department_shares()
   }
 

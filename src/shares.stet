@@ -84,6 +84,14 @@ pub spec fn Shares.department_shares(self) -> [Size] {
   @departments.map(department => department.share)
 }
 
+pub spec fn Shares.unpromised(self) -> Int {
+  @capacity - @departments.sum(department => department.share)
+}
+
+pub spec fn Shares.unpromised_in(self, id: DepartmentId) -> Int {
+  (@departments.get(Int(id))?.share else 0) - promised_in(@machines, Int(id))
+}
+
 // Only what's held may differ.
 pub spec fn Shares.has_same_shares(self, was: Shares) -> Bool {
   @capacity == was.capacity

@@ -1,4 +1,6 @@
 import fairlog { Amount, Entry, LogBuffer, Loss, MachineStatus, Message, NameTaken, NoRoom }
+import sim
+import tasks
 import ./helpers { lines, numbers, send, small_log }
 
 test "a machine is found by its name, which no other can have" {
@@ -129,4 +131,13 @@ test "one message can fill an idle pool, and no more" {
   printer = log.add_machine(log.add_department(1), "printer", 1)
   expect log.add(printer, Moment.epoch(), "x".repeat(481)) fails NoRoom { size: 481, .. }
   expect log.add(printer, Moment.epoch(), "x".repeat(480)) succeeds
+}
+
+test "an id that the log doesn't have is a panic" {
+  sim.allow_panics(2)
+  var other = small_log(10)
+  library = other.add_department(10)
+  printer = other.add_machine(library, "printer", 2)
+  expect tasks.isolated(() => small_log(10).machine_status(printer)) fails _
+  expect tasks.isolated(() => small_log(10).department_status(library)) fails _
 }
