@@ -184,6 +184,7 @@ pub fn LogBuffer.add(edit self, machine: MachineId, time: Moment, text: [u8]) fa
     text.size >= 1 << 32 or not (old @shares).fits_fairly(Int(machine), chunks)
   }
 
+  // No share changes.
   claim @shares.has_same_shares(old @shares) and @pool.chunk_size == old @pool.chunk_size
 
   // A refusal is counted, and changes nothing else.
@@ -225,8 +226,7 @@ pub fn LogBuffer.add(edit self, machine: MachineId, time: Moment, text: [u8]) fa
     max(20 + text.size - old @senders[machine].chain.room, 0).ceil_div(old @pool.chunk_size)
   claim spares_the_least_over(old @shares, old @senders.items, @senders.items, Int(machine), needed)
 
-  // Nobody loses a message that would fit in its share, less one chunk, with all that came after
-  // it.
+  // Nobody loses a message that would fit, with all the newer ones, in its share less one chunk.
   claim every i, sender in @senders.items {
     lost = sender.chain.lost.messages
     if lost > (old self).lost_count(i) {

@@ -319,3 +319,16 @@ proof fn paying_keeps_the_order(
     }
   }
 }
+
+// `add` is allowed the panics in `counted` and `check_id`. These two say when they can't happen.
+pub proof fn counts_reach_the_limit(count: Size, more: Size) {
+  require count + more <= 1 << 56
+  claim counted(count, more) returns _
+}
+
+pub proof fn known_ids_pass(log: LogBuffer, machine: MachineId, department: DepartmentId) {
+  claim if Int(machine) < log.shares.machines.size { log.check_machine(machine) returns _ }
+  claim if Int(department) < log.shares.departments.size {
+    log.check_department(department) returns _
+  }
+}
