@@ -59,18 +59,29 @@ bench/university.stet sends 30 million messages from 10,000 machines, through a 
 `LogBuffer.new` writes to the whole pool, so all of it is in memory from the start, which takes about 50 ms for 256 MiB. Each chunk costs another 32 bytes outside the pool. A log also has a journal of up to 96 KiB, and 8 spare chunks if they're of 4 KiB or less.
 
 ## What's proved, and what isn't
-Proved, for every call that doesn't panic:
-- The departments' shares never add up to more than the pool, nor the machines' shares to more than their department's.
-- Changing a share drops no messages.
-- A message of under 4 GiB that fits in its sender's share is never refused.
-- A refused message is counted, and changes nothing else.
+These are proved for every size of pool and every sequence of calls, on the tuned code itself. Most of the claims are on `LogBuffer`, `add` and `Entries.next`, and `stet prove --list-claims` lists them.
 
-Checked on every call: `add` panics rather than drop a message of another machine that's within its share.
+Shares and adding:
+- The departments' shares never add up to more than the pool, nor the machines' shares to more than their department's. A share is refused only if it would break that, or its machine's name is taken. Setting one changes no other, and drops no messages.
+- A machine within its share never loses a message to another machine, and a department within its share never loses one to another department.
+- Whoever is furthest over pays. A machine that loses something to an `add` was at least as far over as each machine in its department that loses nothing, and its department was at least as far over as each one that loses nothing. Ties go as NOTES.md says.
+- Nothing is lost while there are enough free chunks, and a machine never loses a message that would fit, with all its newer ones, in one chunk less than its share.
+- A message of under 4 GiB is accepted if it fits in its sender's share or in the free chunks, or if it can borrow as NOTES.md says. A refused message is counted, and changes nothing else.
+
+Reading:
+- What remains for a machine is an unbroken run of its newest messages, each with the text, time and arrival number that it was stored with.
+- The counts of kept, lost and refused messages and bytes are exact, in a status and in a loss.
+- `history`, `recent`, `timeline` and `timeline_of` give each message and loss that was asked for, once, in the order of arrival, and nothing else.
+
+Stopping:
+- No index or sum in the package can fail, and each loop in it ends. `add` never allocates.
+- It panics on purpose in two cases, which are checked at run time: an id that this log doesn't have, and a count of messages or bytes that would pass 2^56.
+- `stet add` reports those 2 panics, and 5 guards. Two of the guards are on counts of chunks, which `add`'s claims rule out. Two stop at 2^32 departments or machines, and one checks the stack for a recursion that's at most 33 calls deep.
+
+The proofs don't cover running out of memory or stack, or a number that's outside its parameter's type, which is a panic at the call. Nor can they tell another log's id from this one's, if this log has one with the same number.
 
 Only tested:
-- The one that's furthest over is the one that pays, and a department within its share loses nothing to another.
-- What remains for a machine is an unbroken run of its newest messages, whole and unchanged, and at least as long as "Choosing shares" says.
-- The loss counts are exact, and timelines are in order, with each loss marked.
-- Nothing panics, unless it's given another log's id or a number that's outside its parameter's type.
+- Finding a machine by its name, the name of an id, and what a failure's fields and message say.
+- That reading a few new messages doesn't walk the old ones, and that a follower within 4,096 messages uses the journal. The times and memory above are only measured.
 
-The tests compare long random runs with a slow, plain version (tests/model.tests), check the same kind of runs directly against the rules, and follow a flood of a log of 10,000 machines (test/full_size.stet).
+The tests also check the proved rules in another way. They compare long random runs with a slow, plain version (tests/model.tests), with up to 70 departments, 70,000 chunks or chunks of 70,000 bytes. They check small runs directly against the rules, and follow a flood of a log of 10,000 machines (test/full_size.stet).
