@@ -12,7 +12,7 @@ must only panic explicitly
 part reading, proofs/adding, proofs/reading
 
 import ./src/chains {
-  Accepted, Chain, Cursor, Header, Place, Pool, Tally, bytes_in, counted, stored_size,
+  Accepted, Chain, Cursor, Header, Place, Pool, Tally, bytes_in, more_bytes, one_more, stored_size,
 }
 import ./src/journal { Journal, Record }
 import ./src/merge { Merge, Reader }
@@ -169,7 +169,7 @@ pub fn LogBuffer.add(edit self, machine: MachineId, time: Moment, text: [u8]) fa
 
   // It can only panic if a count passes 2^56, or the id is unknown. The one recursion is at most 33
   // calls deep.
-  claim never panics except [counted, check_id, "deep recursion"]
+  claim never panics except [one_more, more_bytes, check_id, "deep recursion"]
   claim terminates
 
   // A message that fits in its sender's share is never refused.
@@ -241,7 +241,7 @@ pub fn LogBuffer.add(edit self, machine: MachineId, time: Moment, text: [u8]) fa
   @senders.items.prefetch(Int(machine))
   @shares.machines.prefetch(Int(machine))
 
-  arrival = counted(@last_arrival, 1)
+  arrival = one_more(@last_arrival)
   in_tail = @pool.append_in_tail(edit @senders[machine].chain, arrival, time, text)
   proof if in_tail is not none {
     all_are_still_held(old @pool, old @senders.items, @pool, @senders.items, Int(machine))
@@ -344,6 +344,9 @@ fn LogBuffer.accepts(self, machine: MachineId, text_size: Size) -> Bool {
 // stored.
 fn LogBuffer.refuse(edit self, sender: MachineId, text_size: Size) -> NoRoom {
   proved require Int(sender) < @senders.items.size
+
+  // A longer text takes no longer to refuse, so its size mustn't bring a panic any closer.
+  claim never panics except [one_more, check_id]
 
   @senders[sender].refused.count(text_size)
   NoRoom { size: text_size, guaranteed_size: @guaranteed_size(sender) }

@@ -5,8 +5,8 @@ part of fairlog
 pub data Amount { messages: Size = 0, bytes: Size = 0 }
 
 fn Amount.count(edit self, text_size: Size) {
-  @messages = counted(@messages, 1)
-  @bytes = counted(@bytes, text_size)
+  @messages = one_more(@messages)
+  @bytes = more_bytes(@bytes, text_size)
 }
 
 // `share` and `held` are in chunks. All that the machine has sent is kept, lost or refused.

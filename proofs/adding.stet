@@ -320,10 +320,10 @@ proof fn paying_keeps_the_order(
   }
 }
 
-// `add` is allowed the panics in `counted` and `check_id`. These two say when they can't happen.
+// `add` is allowed a panic on a full count or an unknown id. These two say when it can't happen.
 pub proof fn counts_reach_the_limit(count: Size, more: Size) {
-  require count + more <= 1 << 56
-  claim counted(count, more) returns _
+  claim if count < 1 << 56 { one_more(count) returns _ }
+  claim if count + more <= 1 << 56 { more_bytes(count, more) returns _ }
 }
 
 pub proof fn known_ids_pass(log: LogBuffer, machine: MachineId, department: DepartmentId) {

@@ -35,14 +35,18 @@ pub data Tally {
   last_time: Moment = Moment.epoch(),
 }
 
-// No count of messages or bytes can go past 2^56.
-pub inline fn counted(count: Size, more: Size) -> Size {
-  Size.of(count + more) else panic("a count of messages or bytes has passed 2^56")
+// At 10 ns a message, it would take over 20 years to fill a count.
+pub inline fn one_more(messages: Size) -> Size {
+  Size.of(messages + 1) else panic("a count of messages has passed 2^56")
+}
+
+pub inline fn more_bytes(bytes: Size, more: Size) -> Size {
+  Size.of(bytes + more) else panic("a count of bytes has passed 2^56")
 }
 
 fn Tally.count(edit self, arrival: Size, time: Moment, text_size: Size) {
-  @messages = counted(@messages, 1)
-  @bytes = counted(@bytes, text_size)
+  @messages = one_more(@messages)
+  @bytes = more_bytes(@bytes, text_size)
   @last_arrival = arrival
   @last_time = time
 }
