@@ -21,5 +21,5 @@
 - A Loss has its machine's totals from the start, even in a read that passes `after`.
 - A message's time is only stored. It never affects the order, or what's dropped.
 - A share may be 0, and such a machine only borrows. Machines and departments can't be removed.
-- A log panics if it's given an id that it doesn't have, or if a count of messages or bytes would pass 2^56. That includes a machine's refused bytes.
+- A log panics if it's given an id that it doesn't have, or if a count of messages, or of the bytes accepted from one machine, would pass 2^56. Refused bytes have no such limit.
 - A text has to be under 4 GiB. The number of chunks and their size each have to be under 2^30.

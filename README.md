@@ -34,7 +34,7 @@ demo/main.stet shows space being lent and taken back. Build it with `stet build 
 | `add(machine, time, text)` | Stores any bytes as a message. It fails with `NoRoom` if the text is over `guaranteed_size(machine)` and the space can't be borrowed. Catch that if the text comes from outside. |
 | `history(machine)`, `recent(machine, count)` | Reads all of a machine's messages, or its newest few, oldest first. |
 | `timeline(after)`, `timeline_of(machines, after)` | Merges histories in the order of arrival. To read only what's new, save `log.last_arrival` as you read, and pass it as `after` the next time. |
-| `machine_status(machine)`, `department_status(department)` | Gives the share and the chunks held, and a machine's messages and bytes that are kept, lost and refused. |
+| `machine_status(machine)`, `department_status(department)` | Gives the share and the chunks held, and a machine's messages and bytes that are kept, lost and refused. The refused bytes are an `i128`. |
 | `machine_named(name)`, `name_of(machine)`, `machines_in(department)` | Looks machines up. |
 
 A read marks a machine's losses with one `:loss` entry, in the place of the last message that was lost. A LogBuffer is a plain value with no lock, so tasks that share one have to keep it in a shared type.
@@ -75,8 +75,8 @@ Reading:
 
 Stopping:
 - No index or sum in the package can fail, and each loop in it ends. `add` never allocates.
-- It panics on purpose in two cases, which are checked at run time: an id that this log doesn't have, and a count of messages or bytes that would pass 2^56.
-- `stet add` reports those 2 panics, and 5 guards. Two of the guards are on counts of chunks, which `add`'s claims rule out. Two stop at 2^32 departments or machines, and one checks the stack for a recursion that's at most 33 calls deep.
+- It panics on purpose in three cases, which are checked at run time: an id that this log doesn't have, over 2^56 messages, and over 2^56 bytes accepted from one machine. The size of a refused message never causes one.
+- `stet add` reports those 3 panics, and 5 guards. Two of the guards are on counts of chunks, which `add`'s claims rule out. Two stop at 2^32 departments or machines, and one checks the stack for a recursion that's at most 33 calls deep.
 
 The proofs don't cover running out of memory or stack, or a number that's outside its parameter's type, which is a panic at the call. Nor can they tell another log's id from this one's, if this log has one with the same number.
 

@@ -46,7 +46,7 @@ NoRoom is Shown {
   }
 }
 
-type Sender { chain: Chain, refused: Amount = Amount {} }
+type Sender { chain: Chain, refused: Refusals = Refusals {} }
 
 pub type LogBuffer {
   pool: Pool,
@@ -348,7 +348,7 @@ fn LogBuffer.refuse(edit self, sender: MachineId, text_size: Size) -> NoRoom {
   // A longer text takes no longer to refuse, so its size mustn't bring a panic any closer.
   claim never panics except [one_more, check_id]
 
-  @senders[sender].refused.count(text_size)
+  @senders[sender].refused = @senders[sender].refused.with_another(text_size)
   NoRoom { size: text_size, guaranteed_size: @guaranteed_size(sender) }
 }
 

@@ -4,9 +4,13 @@ part of fairlog
 // A number of messages, and the total size of their texts.
 pub data Amount { messages: Size = 0, bytes: Size = 0 }
 
-fn Amount.count(edit self, text_size: Size) {
-  @messages = one_more(@messages)
-  @bytes = more_bytes(@bytes, text_size)
+// The same for refused messages. Their texts are never copied, so they can add up to more than a
+// Size in no time.
+pub data Refusals { messages: Size = 0, bytes: i128 = 0 }
+  where 0 <= bytes <= i128(messages) * (1 << 56)
+
+fn Refusals.with_another(self, text_size: Size) -> Refusals {
+  Refusals { messages: one_more(@messages), bytes: @bytes + text_size }
 }
 
 // `share` and `held` are in chunks. All that the machine has sent is kept, lost or refused.
@@ -16,7 +20,7 @@ pub data MachineStatus {
   held: Size,
   kept: Amount,
   lost: Amount,
-  refused: Amount,
+  refused: Refusals,
 }
 
 // These are in chunks. `promised` is the total of its machines' shares.

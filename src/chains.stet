@@ -40,6 +40,7 @@ pub inline fn one_more(messages: Size) -> Size {
   Size.of(messages + 1) else panic("a count of messages has passed 2^56")
 }
 
+// This is only for bytes that are stored, which take time to copy.
 pub inline fn more_bytes(bytes: Size, more: Size) -> Size {
   Size.of(bytes + more) else panic("a count of bytes has passed 2^56")
 }

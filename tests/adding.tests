@@ -1,4 +1,6 @@
-import fairlog { Amount, Entry, LogBuffer, Loss, MachineStatus, Message, NameTaken, NoRoom }
+import fairlog {
+  Amount, Entry, LogBuffer, Loss, MachineStatus, Message, NameTaken, NoRoom, Refusals,
+}
 import sim
 import tasks
 import ./helpers { lines, numbers, send, small_log }
@@ -42,7 +44,7 @@ test "a history has the loss, and then the newest messages" {
     held: 2,
     kept: Amount { messages: 3, bytes: 15 },
     lost,
-    refused: Amount {},
+    refused: Refusals {},
   }
 }
 
@@ -100,7 +102,7 @@ test "the guaranteed size always fits, and a refusal costs no history" {
   }
 
   expect lines(log, log.history(printer)) == ["ready"]
-  expect log.machine_status(printer).refused == Amount { messages: 1, bytes: 81 }
+  expect log.machine_status(printer).refused == Refusals { messages: 1, bytes: 81 }
 
   log.add(printer, Moment.epoch(), "x".repeat(80))
   expect numbers(log, printer) == [2] and numbers(log, desk) == [1, 2]

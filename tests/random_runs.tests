@@ -1,5 +1,5 @@
 // Long random runs, in which machines compete for a pool.
-import fairlog { Amount, DepartmentId, Entry, LogBuffer, Loss, MachineId, Message }
+import fairlog { Amount, DepartmentId, Entry, LogBuffer, Loss, MachineId, Message, Refusals }
 import random { Rng }
 import ./model { PlainLog, PlainMachine }
 
@@ -277,7 +277,8 @@ test "the newest messages remain, and the counts account for the rest" (seed: u3
 
       expect kept == texts[lost.size..]
       expect status.kept == amount_of(kept) and status.lost == amount_of(lost)
-      expect status.refused == amount_of(refused.get_or_insert(m, []))
+      turned_away = amount_of(refused.get_or_insert(m, []))
+      expect status.refused == Refusals { messages: turned_away.messages, bytes: turned_away.bytes }
 
       // Nothing is lost that would fit in the share, less one chunk, with all that came after it.
       if lost.size > lost_before[m] {
