@@ -226,6 +226,14 @@ pub fn LogBuffer.add(edit self, machine: MachineId, time: Moment, text: [u8]) fa
     max(20 + text.size - old @senders[machine].chain.room, 0).ceil_div(old @pool.chunk_size)
   claim spares_the_least_over(old @shares, old @senders.items, @senders.items, Int(machine), needed)
 
+  // A sender only takes from those who had borrowed more than it ends up with.
+  spec home = Int(old @shares.machines[machine].department)
+  claim spares_the_more_modest(old @shares, old @senders.items, @senders.items, Holding {
+    machine: Int(machine),
+    held: @shares.machines[machine].held,
+    department_held: held_in(@shares.machines, home),
+  })
+
   // Nobody loses a message that would fit, with all the newer ones, in its share less one chunk.
   claim every i, sender in @senders.items {
     lost = sender.chain.lost.messages
@@ -309,6 +317,31 @@ spec fn spares_the_least_over(
   }
 }
 
+// The chunks that a sender and its department hold once its message is stored.
+spec data Holding { machine: Int, held: Int, department_held: Int }
+
+// A neighbor that lost something was further over than the sender is now. If a machine elsewhere
+// did, its department was further over than the sender's is now.
+spec fn spares_the_more_modest(
+  shares: Shares,
+  were: [Sender],
+  senders: [Sender],
+  sender: Holding,
+) -> Bool {
+  own = shares.machines.get(sender.machine) else return false
+  every payer, account in shares.machines {
+    if payer != sender.machine and loses(were, senders, payer) {
+      if account.department == own.department {
+        account.held - account.share > sender.held - own.share
+      } else {
+        held_in(shares.machines, Int(account.department))
+            - shares.departments[account.department].share
+          > sender.department_held - shares.departments[own.department].share
+      }
+    }
+  }
+}
+
 // Returns the size of the largest text that `add` accepts from this machine however full the pool
 // is, or none if its share is too small for any message.
 pub fn LogBuffer.guaranteed_size(self, machine: MachineId) -> Size? {
@@ -373,6 +406,7 @@ inline fn append_with_new_chunks(
   claim senders[sender].chain.lost.messages < senders[sender].chain.accepted.size
   claim senders[sender].chain.places() == (old senders[sender].chain).places() + [result]
   claim start.was_fair(senders.items, 0)
+  claim start.was_modest(senders.items, start.holding(shares, senders[sender].chain.chunk_count))
 
   make_room(edit pool, edit shares, edit senders, sender, text.size)
   spec (before, were) = (pool, senders.items)
@@ -380,7 +414,16 @@ inline fn append_with_new_chunks(
   proof all_are_still_held(before, were, pool, senders.items, Int(sender))
   proof appending_is_fair(start, were, senders.items, message)
   held = senders[sender].chain.chunk_count
+  spec charged = shares
+  prove held == start.goal(were)
   if held != shares.machines[sender].held { shares.set_held(sender, held) }
+  proof holding_less_is_modest(
+    start,
+    were,
+    start.holding(charged, held),
+    senders.items,
+    start.holding(shares, held),
+  )
   place
 }
 
@@ -399,6 +442,7 @@ fn make_room(
   claim start.has_led_to(pool, senders.items) and shares.has_same_shares(old shares)
   claim counts_agree_but_for(Int(sender), pool, shares, senders.items)
   claim pool.chunks_needed(senders[sender].chain, text_size) <= pool.free_count
+  claim start.was_modest(senders.items, start.holding(shares, start.goal(senders.items)))
 
   // Each pass frees a chunk, so one of them returns.
   proof nobody_has_paid(start)
@@ -406,6 +450,7 @@ fn make_room(
     invariant pool.free_count >= _pass and counts_agree(pool, shares, senders.items)
     invariant start.has_led_to(pool, senders.items) and shares.has_same_shares(old shares)
     invariant shares.fits_fairly(Int(sender), start.chunks())
+    invariant start.was_modest(senders.items, start.holding(shares, start.goal(senders.items)))
 
     // This goes up if the sender pays with its last chunk, and so loses the room at the end of it.
     needed = pool.chunks_needed(senders[sender].chain, text_size)
@@ -418,10 +463,19 @@ fn make_room(
     pool.drop_oldest(edit senders[payer].chain)
     proof all_are_still_held(before, were, pool, senders.items, Int(payer))
     proof paying_is_fair(start, shares, before, were, senders.items, Int(payer), needed)
+    proof paying_is_modest(start, shares, before, were, senders.items, Int(payer))
 
     // A sender that only reuses its own chunk stays where it is in the rankings.
     chain = senders[payer].chain
     if payer == sender and pool.chunks_needed(chain, text_size) <= pool.free_count { return }
+    spec (charged, goal) = (shares, start.goal(senders.items))
     shares.set_held(payer, chain.chunk_count)
+    proof holding_less_is_modest(
+      start,
+      senders.items,
+      start.holding(charged, goal),
+      senders.items,
+      start.holding(shares, goal),
+    )
   }
 }

@@ -175,9 +175,76 @@ spec fn Start.has_led_to(self, pool: Pool, senders: [Sender]) -> Bool {
     and @was_fair(senders, @size)
 }
 
+// The chunks that the sender will hold with its message, if it gives up no more.
+spec fn Start.goal(self, senders: [Sender]) -> Int {
+  (senders.get(@sender)?.chain.chunk_count else 0) + @needed(senders)
+}
+
+// The sender holds this many chunks, and its neighbors hold what they're charged for.
+spec fn Start.holding(self, shares: Shares, held: Int) -> Holding {
+  own = shares.machines.get(@sender)
+    else return Holding { machine: @sender, held, department_held: held }
+  Holding {
+    machine: @sender,
+    held,
+    department_held: held_in(shares.machines, Int(own.department)) - own.held + held,
+  }
+}
+
+spec fn Start.was_modest(self, senders: [Sender], sender: Holding) -> Bool {
+  opaque
+
+  spares_the_more_modest(@shares, @senders, senders, sender)
+}
+
 proof fn nobody_has_paid(start: Start) {
   require start.is_sound()
   claim start.was_fair(start.senders, start.size)
+  claim start.was_modest(start.senders, start.holding(start.shares, start.goal(start.senders)))
+}
+
+proof fn holding_less_is_modest(
+  start: Start,
+  were: [Sender],
+  was: Holding,
+  senders: [Sender],
+  holding: Holding,
+) {
+  require start.was_modest(were, was), holding.machine == was.machine
+  require holding.held <= was.held, holding.department_held <= was.department_held
+  require every i in 0..start.shares.machines.size {
+    loses(start.senders, senders, i) == loses(start.senders, were, i)
+  }
+
+  claim start.was_modest(senders, holding)
+}
+
+// A payment never raises the sender's goal. It may need one more chunk, but only by giving one up.
+proof fn paying_is_modest(
+  start: Start,
+  shares: Shares,
+  before: Pool,
+  were: [Sender],
+  senders: [Sender],
+  payer: Int,
+) {
+  require start.is_sound(), start.has_led_to(before, were)
+  require counts_agree(before, shares, were), shares.has_same_shares(start.shares)
+  require start.was_modest(were, start.holding(shares, start.goal(were)))
+  require 0 <= payer < were.size, shares.is_furthest_over(payer, start.sender, start.needed(were))
+  require senders.size == were.size
+  require every i, other in were { i == payer or identical(senders[i].chain, other.chain) }
+  require senders[payer].chain.chunk_count < were[payer].chain.chunk_count
+
+  claim start.was_modest(senders, start.holding(shares, start.goal(senders)))
+
+  chains.room_is_in_tail(before, were[start.sender].chain)
+  prove start.goal(senders) <= start.goal(were)
+  holding_less_adds_up(
+    shares.machines,
+    start.shares.machines,
+    Int(shares.machines[payer].department),
+  )
 }
 
 proof fn paying_is_fair(
