@@ -66,7 +66,7 @@ Shares and adding:
 - A machine within its share never loses a message to another machine, and a department within its share never loses one to another department.
 - Whoever is furthest over pays. A machine that loses something to an `add` was at least as far over as each machine in its department that loses nothing, and its department was at least as far over as each one that loses nothing. Ties go as NOTES.md says.
 - A sender only takes from those who had borrowed more than it ends up with. A neighbor is compared with the sender, and another department with the sender's department.
-- Nothing is lost while there are enough free chunks, and a machine never loses a message that would fit, with all its newer ones, in one chunk less than its share.
+- Nothing is lost to a message that fits in the rest of its sender's last chunk and the free ones. A machine never loses a message that would fit, with all its newer ones, in one chunk less than its share.
 - A message of under 4 GiB is accepted if it fits in its sender's share or in the free chunks, or if it can borrow as NOTES.md says. A refused message is counted, and changes nothing else.
 
 Reading:

@@ -178,8 +178,8 @@ pub fn LogBuffer.add(edit self, machine: MachineId, time: Moment, text: [u8]) fa
 
   // A longer one is refused only if it can't be stored in the free chunks, nor borrow fairly.
   spec chunks = (20 + text.size).ceil_div(old @pool.chunk_size)
-  spec has_room = chunks <= old @shares.capacity - (old @shares).total_held()
-  claim if has_room and text.size < 1 << 32 { succeeds }
+  spec free_count = old @shares.capacity - (old @shares).total_held()
+  claim if chunks <= free_count and text.size < 1 << 32 { succeeds }
   claim if fails {
     text.size >= 1 << 32 or not (old @shares).fits_fairly(Int(machine), chunks)
   }
@@ -216,14 +216,15 @@ pub fn LogBuffer.add(edit self, machine: MachineId, time: Moment, text: [u8]) fa
     }
   }
 
-  // Nobody at all does while there are enough free chunks.
-  claim if has_room {
+  // Nobody at all does if the message fits in the rest of its sender's last chunk and the free
+  // ones.
+  spec needed =
+    max(20 + text.size - old @senders[machine].chain.room, 0).ceil_div(old @pool.chunk_size)
+  claim if needed <= free_count {
     every i, sender in old @senders.items { @senders.items[i].chain.lost == sender.chain.lost }
   }
 
   // Those who lose something were at least as far over as those who lose nothing.
-  spec needed =
-    max(20 + text.size - old @senders[machine].chain.room, 0).ceil_div(old @pool.chunk_size)
   claim spares_the_least_over(old @shares, old @senders.items, @senders.items, Int(machine), needed)
 
   // A sender only takes from those who had borrowed more than it ends up with.
