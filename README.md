@@ -73,6 +73,7 @@ Reading:
 - What remains for a machine is an unbroken run of its newest messages, each with the text, time and arrival number that it was stored with.
 - The counts of kept, lost and refused messages and bytes are exact, in a status and in a loss.
 - `history`, `recent`, `timeline` and `timeline_of` give each message and loss that was asked for, once, in the order of arrival, and nothing else.
+- A machine keeps the name that it was added with, and that name finds it and no other.
 
 Stopping:
 - No index or sum in the package can fail, and each loop in it ends. `add` never allocates.
@@ -82,7 +83,7 @@ Stopping:
 The proofs don't cover running out of memory or stack, or a number that's outside its parameter's type, which is a panic at the call. Nor can they tell another log's id from this one's, if this log has one with the same number.
 
 Only tested:
-- Finding a machine by its name, the name of an id, and what a failure's fields and message say.
+- What a failure's fields and message say.
 - That reading a few new messages doesn't walk the old ones, and that a follower within 4,096 messages uses the journal. The times and memory above are only measured.
 
 The tests also check the proved rules in another way. They compare long random runs with a slow, plain version (tests/model.tests), with up to 70 departments, 70,000 chunks or chunks of 70,000 bytes. They check small runs directly against the rules, and follow a flood of a log of 10,000 machines (test/full_size.stet).

@@ -71,6 +71,9 @@ pub type LogBuffer {
   claim @names.size == @senders.items.size
     and every i, name in @names.entry_list() { Int(name.value) == i }
 
+  // A machine keeps its name.
+  claim every pub method { (old @names).entry_list().is_prefix_of(@names.entry_list()) }
+
   // Only `add` changes a history, or what a machine has had refused.
   claim every pub method except [add] { (old @senders.items).is_prefix_of(@senders.items) }
 
@@ -111,7 +114,9 @@ pub fn LogBuffer.add_machine(
     Int(result) == old @senders.items.size
       and @shares.machines[result].department == department
       and @shares.machines[result].share == share
+      and @name(Int(result)) == name
       and @accepted(Int(result)) == []
+      and @senders[result].refused == Refusals {}
       and (old @shares.machines).is_prefix_of(@shares.machines)
       and @shares.department_shares() == (old @shares).department_shares()
   }

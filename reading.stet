@@ -37,6 +37,8 @@ pub type Entry = message(Message) | loss(Loss)
 
 // The claims below are in terms of these words. A machine is given by its position.
 
+spec fn LogBuffer.name(self, machine: Int) -> Text? { @names.entry_list().get(machine)?.key }
+
 // Every message that `add` has accepted from a machine, including those that are lost.
 spec fn LogBuffer.accepted(self, machine: Int) -> [Accepted] {
   if @senders.items.get(machine) is some(sender) { sender.chain.accepted } else { [] }
@@ -91,9 +93,15 @@ spec fn LogBuffer.is_exact(self, entry: Entry) -> Bool {
   }
 }
 
-pub fn LogBuffer.machine_named(self, name: Str) -> MachineId? { try @names.get(name) }
+pub fn LogBuffer.machine_named(self, name: Str) -> MachineId? {
+  claim every m: MachineId { (result == m) == (@name(Int(m)) == name) }
+
+  try @names.get(name)
+}
 
 pub fn LogBuffer.name_of(self, machine: MachineId) -> Str {
+  claim @name(Int(machine)) == result
+
   @check_machine(machine)
   @names.key_at(Int(machine))
 }
