@@ -40,7 +40,7 @@ demo/main.stet shows space being lent and taken back. Build it with `stet build 
 A read marks a machine's losses with one `:loss` entry, in the place of the last message that was lost. A LogBuffer is a plain value with no lock, so tasks that share one have to keep it in a shared type.
 
 ## Choosing shares
-A message takes its text plus 20 bytes, and may cross from one chunk into the next. History is dropped a chunk at a time, along with every message that starts in that chunk. So a machine can count on keeping its newest messages up to **one chunk less than its share**, and a share should be at least 2.
+A message takes its text plus 20 bytes, and may cross from one chunk into the next. History is dropped a chunk at a time, along with every message that starts in that chunk. So a machine can count on keeping its newest messages up to **one chunk less than its share**, and a share should be at least 2. A text of `guaranteed_size` is always accepted, but it's too long to be sure of being kept.
 
 ## Speed
 Adding never allocates. Most messages are just copied into their machine's last chunk, and handing a chunk over takes time that's logarithmic in the number of senders. These are the best of several runs of bench/main.stet on a shared virtual machine, with a full pool of 256 MiB and texts of about 100 bytes.

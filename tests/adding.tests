@@ -88,6 +88,43 @@ test "what a machine borrows within its department is safe from other department
   expect log.machine_status(cluster).lost == Amount {}
 }
 
+test "a department takes back its idle share even for a flood" {
+  var log = small_log(100)
+  printer = log.add_machine(log.add_department(90), "printer", 1)
+  desk = log.add_machine(log.add_department(10), "desk", 10)
+  send(edit log, desk, 12)
+  send(edit log, printer, 1000)
+  expect log.machine_status(printer).held == 90 and log.machine_status(desk).held == 10
+}
+
+test "a share counts the chunks that messages touch, and not their bytes" {
+  var log = small_log(4)
+  library = log.add_department(4)
+  desk = log.add_machine(library, "desk", 2)
+  printer = log.add_machine(library, "printer", 2)
+  send(edit log, printer, 1)
+
+  // The last two take 90 bytes of the share's 100, but they start at byte 40 of a chunk.
+  for size in [70, 30, 20] { log.add(desk, Moment.epoch(), "x".repeat(size)) }
+  expect numbers(log, desk) == [2, 3] and log.machine_status(desk).held == 3
+
+  send(edit log, printer, 1)
+  expect numbers(log, desk) == [3]
+}
+
+test "a message of the guaranteed size can be lost with the one before it" {
+  var log = small_log(8)
+  library = log.add_department(8)
+  desk = log.add_machine(library, "desk", 4)
+  printer = log.add_machine(library, "printer", 4)
+  log.add(desk, Moment.epoch(), "hello")
+  log.add(desk, Moment.epoch(), "x".repeat(4 * 50 - 20))
+  expect log.guaranteed_size(desk) == 4 * 50 - 20 and log.machine_status(desk).held == 5
+
+  send(edit log, printer, 4)
+  expect lines(log, log.history(desk)) == ["desk lost 2"]
+}
+
 test "the guaranteed size always fits, and a refusal costs no history" {
   var log = small_log(4)
   library = log.add_department(4)
