@@ -53,6 +53,8 @@ Adding never allocates. Most messages are just copied into their machine's last 
 
 Following the timeline is quickest if you read again within 4,096 messages (or fewer, in a pool of under 4,096 chunks). It then takes about 30 ns an entry, however many machines there are. A reader that's further behind also has to ask each machine what's new.
 
+To find where to start, `recent` and such a reader may pass over one chunk of a machine's older messages, and the chunks of one long one. That's about a microsecond with chunks of 512 bytes. It can be 9 ms with chunks of 64 MiB, and is 1 ms just after a message of 100 MiB.
+
 bench/university.stet sends 30 million messages from 10,000 machines, through a printer's flood, while staff read 35 million entries. It takes about 3.1 s and 281 MiB, of which the pool is 256 MiB.
 
 ## Memory
@@ -83,7 +85,8 @@ Stopping:
 The proofs don't cover running out of memory or stack, or a number that's outside its parameter's type, which is a panic at the call. Nor can they tell another log's id from this one's, if this log has one with the same number.
 
 Only tested:
+- That `add` drops no more than it needs to. The proofs say who can lose, and what each is sure to keep, but not that it stops once there's room.
 - What a failure's fields and message say.
-- That reading a few new messages doesn't walk the old ones, and that a follower within 4,096 messages uses the journal. The times and memory above are only measured.
+- That reading a few new messages doesn't walk the whole history, and that a follower within 4,096 messages uses the journal. The times and memory above are only measured.
 
-The tests also check the proved rules in another way. They compare long random runs with a slow, plain version (tests/model.tests), with up to 70 departments, 70,000 chunks or chunks of 70,000 bytes. They check small runs directly against the rules, and follow a flood of a log of 10,000 machines (test/full_size.stet).
+The tests also check the proved rules in another way. They compare long random runs with a slow, plain version (tests/model.tests), with up to 70 departments, 70,000 chunks or chunks of 70,000 bytes. They check small runs directly against the rules, follow a flood of a log of 10,000 machines (test/full_size.stet), and have over 2^56 bytes refused (test/refusals.stet).

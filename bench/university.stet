@@ -1,5 +1,5 @@
-// The load in TICKET.md: a university's logs, with a printer that floods them and staff who read
-// them all the while. It prints a digest of what was read, and logs where the time went.
+// A university's logs, with a printer that floods them and staff who read them all the while. It
+// prints a digest of what was read, and logs where the time went.
 import fairlog { DepartmentId, Entries, LogBuffer, MachineId }
 import random { Rng }
 
