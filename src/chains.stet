@@ -259,11 +259,7 @@ pub inline fn Pool.append(
   claim chain.chunk_count == old chain.chunk_count + needed
   claim @free_count == old @free_count - needed
 
-  prove header_size + text.size <= chain.room + @free_count * @chunk_size
-  if chain.room == 0 {
-    @grow(edit chain)
-    proof growing_keeps_layout(old chain, chain, @chunk_size)
-  }
+  if chain.room == 0 { @grow(edit chain) }
 
   in_tail = @append_in_tail(edit chain, arrival, time, text)
   in_tail else @append_to_tail_and_beyond(edit chain, arrival, time, text)
@@ -390,7 +386,6 @@ pub fn Pool.drop_oldest(edit self, edit chain: Chain) {
       == chain.layout.bounds[lost.messages]
     decreases offset
 
-    prove chain.chunk_count > 1
     chunk = @release(edit chain, chunk)
     if offset < @chunk_size { break }
     offset -= @chunk_size

@@ -172,12 +172,6 @@ proof fn appending_keeps_cuts(stream: [u8], bounds: [Int], messages: [Accepted],
   prove every n, message in messages { has_message(longer, bounds[n], bounds[n + 1], message) }
 }
 
-proof fn growing_keeps_layout(was: Chain, chain: Chain, size: Int) {
-  require size > 0, was.is_laid_out(size), was.room == 0
-  require chain.has_grown(was, size), chain.is_spaced(size)
-  claim chain.is_laid_out(size)
-}
-
 proof fn appending_keeps_layout(was: Chain, chain: Chain, new: Accepted, size: ChunkSize) {
   spec overhang = header_size + new.text.size - was.room
   spec place = Place { chunk: was.tail, offset: u32(size - was.room) }
@@ -282,8 +276,6 @@ proof fn dropping_keeps_layout(was: Chain, chain: Chain, size: Int) {
   require oldest.start + chain.oldest.offset == chain.layout.bounds[count]
 
   claim chain.is_laid_out(size)
-
-  prove oldest.before == count
 
   prove every n in count..chain.accepted.size { chain.has_spot(n, size) }
 }

@@ -114,9 +114,6 @@ proof fn text_in_two_chunks(pool: Pool, place: Place, size: Int) {
       and pool.stored_text(place, size)
         == pool.bytes[at..at + cut] + pool.bytes[rest..rest + size - cut]
   }
-
-  start = pool.place_after(place, header_size)
-  if cut > 0 { bytes_in_one_chunk(pool, start, min(size, cut)) }
 }
 
 // The place is that of this position in the chain's stream.

@@ -173,29 +173,6 @@ spec fn is_overwritten(bytes: [u8], was: [u8], at: Int, part: [u8]) -> Bool {
   0 <= at and at + part.size <= was.size and bytes == was[..at] + part + was[at + part.size..]
 }
 
-proof fn writing_changes_one_page(
-  before: Pool,
-  pool: Pool,
-  chunk: Int,
-  offset: Int,
-  part: [u8],
-  other: Int,
-) {
-  spec size = before.chunk_size
-
-  require pool.chunk_size == size, pool.links.size == before.links.size
-  require 0 <= chunk < pool.links.size, 0 <= other < pool.links.size
-  require 0 <= offset, offset + part.size <= size
-  require is_overwritten(pool.bytes, before.bytes, chunk * size + offset, part)
-
-  claim page(pool.bytes, size, other).size == size
-  claim if other == chunk {
-    is_overwritten(page(pool.bytes, size, other), page(before.bytes, size, other), offset, part)
-  } else {
-    page(pool.bytes, size, other) == page(before.bytes, size, other)
-  }
-}
-
 proof fn putting_keeps_bytes(before: Pool, was: Chain, pool: Pool, chain: Chain, part: [u8]) {
   spec size = before.chunk_size
 
@@ -209,8 +186,6 @@ proof fn putting_keeps_bytes(before: Pool, was: Chain, pool: Pool, chain: Chain,
 
   prove every other in 0..pool.links.size {
     other == was.tail or page(pool.bytes, size, other) == page(before.bytes, size, other)
-  } by {
-    writing_changes_one_page(before, pool, was.tail, size - was.room, part, other)
   }
 }
 
