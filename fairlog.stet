@@ -221,8 +221,8 @@ pub fn LogBuffer.add(edit self, machine: MachineId, time: Moment, text: [u8]) fa
     }
   }
 
-  // Nobody at all does if the message fits in the rest of its sender's last chunk and the free
-  // ones.
+  // Nobody at all does if the message fits in what's left of its sender's last chunk, together with
+  // the free chunks.
   spec needed =
     max(20 + text.size - old @senders[machine].chain.room, 0).ceil_div(old @pool.chunk_size)
   claim if needed <= free_count {
