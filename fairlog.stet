@@ -46,7 +46,16 @@ NoRoom is Shown {
   }
 }
 
-type Sender { chain: Chain, refused: Refusals = Refusals {} }
+type Sender { chain: Chain, refused: Refusals = Refusals {}, gap: Gap = Gap {} }
+
+// A machine's latest run of refused messages. Accepting a message ends it without writing to it.
+data Gap {
+  // The number of the accepted message that comes after it. It's 0 if nothing was ever refused.
+  next_number: Int = 0,
+}
+
+// Whether the last thing that this machine sent was refused.
+fn Sender.is_in_gap(self) -> Bool { @gap.next_number == @chain.sent.messages + 1 }
 
 pub type LogBuffer {
   pool: Pool,
@@ -168,7 +177,7 @@ pub fn LogBuffer.set_machine_share(edit self, machine: MachineId, share: Size) f
 // only kept for readers, so it doesn't matter if a machine's clock is wrong.
 //
 // A message that's larger than its sender's share is stored if the space can be borrowed fairly.
-// Otherwise it's counted as refused, and changes nothing else.
+// Otherwise it's counted as refused, which drops nothing, and readers are shown where that was.
 pub fn LogBuffer.add(edit self, machine: MachineId, time: Moment, text: [u8]) fails NoRoom {
   claim never allocates
 
@@ -211,6 +220,7 @@ pub fn LogBuffer.add(edit self, machine: MachineId, time: Moment, text: [u8]) fa
         arrival: @last_arrival,
         time,
         text,
+        follows_refusal: (old @senders[machine]).is_in_gap(),
       })
   }
 
@@ -256,14 +266,24 @@ pub fn LogBuffer.add(edit self, machine: MachineId, time: Moment, text: [u8]) fa
   @shares.machines.prefetch(Int(machine))
 
   arrival = one_more(@last_arrival)
-  in_tail = @pool.append_in_tail(edit @senders[machine].chain, arrival, time, text)
+  follows_refusal = @senders[machine].is_in_gap()
+  in_tail = @pool.append_in_tail(edit @senders[machine].chain, arrival, time, text, follows_refusal)
   proof if in_tail is not none {
     all_are_still_held(old @pool, old @senders.items, @pool, @senders.items, Int(machine))
   }
 
   place = in_tail else {
     if not @accepts(machine, text.size) { fail @refuse(machine, text.size) }
-    append_with_new_chunks(edit @pool, edit @shares, edit @senders, machine, arrival, time, text)
+    append_with_new_chunks(
+      edit @pool,
+      edit @shares,
+      edit @senders,
+      machine,
+      arrival,
+      time,
+      text,
+      follows_refusal,
+    )
   }
 
   number = @senders[machine].chain.sent.messages
@@ -273,7 +293,7 @@ pub fn LogBuffer.add(edit self, machine: MachineId, time: Moment, text: [u8]) fa
     old @senders.items,
     @senders.items,
     record,
-    Accepted { arrival, time, text },
+    Accepted { arrival, time, text, follows_refusal },
   )
   @journal.add(arrival, record)
   @last_arrival = arrival
@@ -388,6 +408,7 @@ fn LogBuffer.refuse(edit self, sender: MachineId, text_size: Size) -> NoRoom {
   claim never panics except [one_more, check_id]
 
   @senders[sender].refused = @senders[sender].refused.with_another(text_size)
+  @senders[sender].gap = Gap { next_number: @senders[sender].chain.sent.messages + 1 }
   NoRoom { size: text_size, guaranteed_size: @guaranteed_size(sender) }
 }
 
@@ -401,9 +422,10 @@ inline fn append_with_new_chunks(
   arrival: Size,
   time: Moment,
   text: [u8],
+  follows_refusal: Bool,
 ) -> Place {
   spec start = Start.of(old pool, old shares, old senders.items, sender, text.size)
-  spec message = Accepted { arrival, time, text }
+  spec message = Accepted { arrival, time, text, follows_refusal }
 
   proved require start.is_sound()
   claim counts_agree(pool, shares, senders.items) and holds_all(pool, senders.items)
@@ -416,7 +438,7 @@ inline fn append_with_new_chunks(
 
   make_room(edit pool, edit shares, edit senders, sender, text.size)
   spec (before, were) = (pool, senders.items)
-  place = pool.append(edit senders[sender].chain, arrival, time, text)
+  place = pool.append(edit senders[sender].chain, arrival, time, text, follows_refusal)
   proof all_are_still_held(before, were, pool, senders.items, Int(sender))
   proof appending_is_fair(start, were, senders.items, message)
   held = senders[sender].chain.chunk_count

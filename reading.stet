@@ -27,7 +27,16 @@ pub data MachineStatus {
 pub data DepartmentStatus { share: Size, promised: Size, held: Size }
 
 // `number` counts this machine's accepted messages from 1, and `arrival` counts the whole log's.
-pub data Message { machine: MachineId, number: Size, arrival: Size, time: Moment, text: List<u8> }
+pub data Message {
+  machine: MachineId,
+  number: Size,
+  arrival: Size,
+  time: Moment,
+  text: List<u8>,
+
+  // Its machine had a message refused since its previous accepted one, or else since it was added.
+  follows_refusal: Bool,
+}
 
 // Stands for all that a machine has lost, which is its messages from number 1 to `lost.messages`.
 // `arrival` and `time` are those of the last of them.
@@ -86,6 +95,7 @@ spec fn LogBuffer.is_exact(self, entry: Entry) -> Bool {
       and message.arrival == given.arrival
       and message.time == given.time
       and message.text == given.text
+      and message.follows_refusal == given.follows_refusal
     :loss(loss) => loss.lost.messages == @lost_count(entry.machine())
       and loss.lost.bytes == bytes_in(accepted[..loss.lost.messages])
       and loss.arrival == given.arrival
@@ -387,6 +397,7 @@ inline fn LogBuffer.message_at(self, record: Record) -> Entry {
     arrival: header.arrival,
     time: header.time,
     text: @pool.text_at(record.place, header.text_size),
+    follows_refusal: header.follows_refusal,
   })
 }
 

@@ -5,7 +5,7 @@
 // chunk. Each message is stored as:
 //
 //   4 bytes   the size of its text
-//   8 bytes   its arrival number
+//   8 bytes   twice its arrival number, plus 1 if it follows a refusal
 //   8 bytes   its time, in microseconds
 //   the rest  its text
 part proofs/streams, proofs/messages, proofs/places
@@ -52,10 +52,10 @@ fn Tally.count(edit self, arrival: Size, time: Moment, text_size: Size) {
   @last_time = time
 }
 
-pub data Header { text_size: Size, arrival: Size, time: Moment }
+pub data Header { text_size: Size, arrival: Size, time: Moment, follows_refusal: Bool }
 
 // A message, as it was given to `append`.
-pub spec data Accepted { arrival: Size, time: Moment, text: List<u8> }
+pub spec data Accepted { arrival: Size, time: Moment, text: List<u8>, follows_refusal: Bool }
 
 // Where a byte is in the pool.
 pub type Place { chunk: u32, offset: u32 }
@@ -223,12 +223,15 @@ pub inline fn Pool.append_in_tail(
   arrival: Size,
   time: Moment,
   text: [u8],
+  follows_refusal: Bool,
 ) -> Place? {
+  spec message = Accepted { arrival, time, text, follows_refusal }
+
   // `append` also calls this when it has just added an empty tail.
   proved require @holds(chain) or (@stores(chain) and chain.is_laid_out(@chunk_size))
   claim (result is not none) == (header_size + text.size < old chain.room)
   claim if result is some(place) {
-    has_appended(old self, old chain, self, chain, Accepted { arrival, time, text }, place)
+    has_appended(old self, old chain, self, chain, message, place)
       and chain.chunk_count == old chain.chunk_count
       and @free_count == old @free_count
   } else {
@@ -238,9 +241,10 @@ pub inline fn Pool.append_in_tail(
   if header_size + text.size >= chain.room { return none }
 
   place = @end_of(chain)
-  chain.count(arrival, time, text, place)
-  @store(edit chain, Header { text_size: text.size, arrival, time }, text)
-  proof appending_keeps_layout(old chain, chain, Accepted { arrival, time, text }, @chunk_size)
+  header = Header { text_size: text.size, arrival, time, follows_refusal }
+  chain.count(header, text, place)
+  @store(edit chain, header, text)
+  proof appending_keeps_layout(old chain, chain, message, @chunk_size)
   place
 }
 
@@ -251,18 +255,20 @@ pub inline fn Pool.append(
   arrival: Size,
   time: Moment,
   text: [u8],
+  follows_refusal: Bool,
 ) -> ignorable Place {
+  spec message = Accepted { arrival, time, text, follows_refusal }
   spec needed = max(header_size + text.size - old chain.room, 0).ceil_div(old @chunk_size)
 
   proved require @holds(chain) and text.size <= max_text_size and needed <= @free_count
-  claim has_appended(old self, old chain, self, chain, Accepted { arrival, time, text }, result)
+  claim has_appended(old self, old chain, self, chain, message, result)
   claim chain.chunk_count == old chain.chunk_count + needed
   claim @free_count == old @free_count - needed
 
   if chain.room == 0 { @grow(edit chain) }
 
-  in_tail = @append_in_tail(edit chain, arrival, time, text)
-  in_tail else @append_to_tail_and_beyond(edit chain, arrival, time, text)
+  in_tail = @append_in_tail(edit chain, arrival, time, text, follows_refusal)
+  in_tail else @append_to_tail_and_beyond(edit chain, arrival, time, text, follows_refusal)
 }
 
 // Appends a message that reaches the end of the tail, and so is the last to start there.
@@ -272,32 +278,36 @@ inline fn Pool.append_to_tail_and_beyond(
   arrival: Size,
   time: Moment,
   text: [u8],
+  follows_refusal: Bool,
 ) -> Place {
+  spec message = Accepted { arrival, time, text, follows_refusal }
+
   proved require @stores(chain) and chain.is_laid_out(@chunk_size) and text.size <= max_text_size
   proved require 0 < chain.room <= header_size + text.size <= chain.room + @free_count * @chunk_size
-  claim has_appended(old self, old chain, self, chain, Accepted { arrival, time, text }, result)
+  claim has_appended(old self, old chain, self, chain, message, result)
   claim has_taken(old self, old chain, self, chain, header_size + text.size)
 
   place = @end_of(chain)
+  header = Header { text_size: text.size, arrival, time, follows_refusal }
   overhang = header_size + text.size - chain.room
-  chain.count(arrival, time, text, place)
+  chain.count(header, text, place)
   @sum_up_tail(edit chain, overhang)
 
-  header = Header { text_size: text.size, arrival, time }
   if chain.room < header_size or overhang == 0 or overhang > @chunk_size {
     @write_in_pieces(edit chain, header, text)
   } else {
     @write_in_two(edit chain, header, text)
   }
 
-  proof appending_keeps_layout(old chain, chain, Accepted { arrival, time, text }, @chunk_size)
+  proof appending_keeps_layout(old chain, chain, message, @chunk_size)
   place
 }
 
 // Counts a message that's about to be written at this place.
-inline fn Chain.count(edit self, arrival: Size, time: Moment, text: [u8], place: Place) {
+inline fn Chain.count(edit self, header: Header, text: [u8], place: Place) {
+  Header { arrival, time, follows_refusal, .. } = header
   @sent.count(arrival, time, text.size)
-  @accepted = proof_only(@accepted + [Accepted { arrival, time, text }])
+  @accepted = proof_only(@accepted + [Accepted { arrival, time, text, follows_refusal }])
   @layout = proof_only(@layout.with_message(@stream.size, text.size, @pieces.size - 1, place))
 }
 
@@ -590,13 +600,24 @@ fn Pool.past_old_chunks(self, chain: Chain, is_old: fn(Size, Size) -> Bool) -> C
   none
 }
 
+// An arrival number has bits to spare, so the mark takes no space from anyone's history.
+inline fn Header.arrival_word(self) -> u64 {
+  2 * u64(@arrival) + if @follows_refusal { 1 } else { 0 }
+}
+
 inline fn load_header(header: [u8]) -> Header {
   require header.size == header_size
   proved require header_in(header) is not none
   claim header_in(header) == result
 
   time = Moment.checked_from_micros(Int.wrap(header.load_le64(12))) else never
-  Header { text_size: header.load_le32(0), arrival: Size(header.load_le64(4)), time }
+  word = header.load_le64(4)
+  Header {
+    text_size: header.load_le32(0),
+    arrival: Size(word / 2),
+    time,
+    follows_refusal: word % 2 == 1,
+  }
 }
 
 inline fn store_header(edit bytes: [u8], header: Header) {
@@ -605,7 +626,7 @@ inline fn store_header(edit bytes: [u8], header: Header) {
   claim bytes == bytes_of(header)
 
   bytes.store_le32(0, u32(header.text_size))
-  bytes.store_le64(4, u64(header.arrival))
+  bytes.store_le64(4, header.arrival_word())
   bytes.store_le64(12, u64.wrap(header.time.micros()))
 }
 

@@ -25,7 +25,10 @@ test "dropping a chunk drops the messages that start in it, and no others" {
 
   // With their headers, these start at bytes 0, 25, 110 and 135.
   texts = ["first", "long ".repeat(13), "third", "final"]
-  for i, text in texts { pool.append(edit chain, i + 1, Moment.from_seconds(i), text) }
+  for i, text in texts {
+    pool.append(edit chain, i + 1, Moment.from_seconds(i), text, true)
+  }
+
   expect chain.chunk_count == 4 and pool.free_count == 0
 
   pool.drop_oldest(edit chain)
@@ -45,14 +48,19 @@ test "a message reads back the same wherever the chunks end" {
   size = each(0..=45)
   for arrival in 1..=3 {
     text = List.filled_by(size, i => u8(arrival * 50 + i))
-    pool.append(edit chain, arrival, Moment.from_seconds(-arrival), text)
+    pool.append(edit chain, arrival, Moment.from_seconds(-arrival), text, arrival == 2)
   }
 
   var cursor = chain.start()
   for arrival in 1..=3 {
     expect pool.text_at(cursor.place, size) == List.filled_by(size, i => u8(arrival * 50 + i))
-    expect pool.header_at(cursor.place)
-      == Header { text_size: size, arrival, time: Moment.from_seconds(-arrival) }
+    expect pool.header_at(cursor.place) == Header {
+      text_size: size,
+      arrival,
+      time: Moment.from_seconds(-arrival),
+      follows_refusal: arrival == 2,
+    }
+
     cursor = pool.skip(cursor, size)
   }
 
@@ -65,8 +73,15 @@ type TextSize = Int where 0 <= it <= max_text_size
 
 test "a header keeps every bit of its fields" (text_size: TextSize, arrival: Size, time: Moment) {
   var bytes = [u8(0); header_size]
-  largest = Header { text_size: max_text_size, arrival: (1 << 56) - 1, time: Moment.epoch() - 1us }
-  header = each(Header { text_size, arrival, time }, largest)
+  follows_refusal = each(false, true)
+  largest = Header {
+    text_size: max_text_size,
+    arrival: each((1 << 56) - 1, 1 << 56),
+    time: Moment.epoch() - 1us,
+    follows_refusal,
+  }
+
+  header = each(Header { text_size, arrival, time, follows_refusal }, largest)
   store_header(edit bytes, header)
   expect load_header(bytes) == header
 }
@@ -74,7 +89,7 @@ test "a header keeps every bit of its fields" (text_size: TextSize, arrival: Siz
 test "a seek stops at the first new message, wherever the chunks end" {
   var pool = Pool.new(400, each(1, 20, 21, 40, 63, 100, 1000)), chain = Chain.new()
   for number, size in [0, 0, 1, 20, 130, 0, 3, 43, 0] {
-    pool.append(edit chain, 10 * (number + 1), Moment.epoch(), "x".repeat(size))
+    pool.append(edit chain, 10 * (number + 1), Moment.epoch(), "x".repeat(size), size == 0)
   }
 
   if each(false, true) { pool.drop_oldest(edit chain) }
@@ -88,7 +103,9 @@ test "a seek stops at the first new message, wherever the chunks end" {
 test "a seek looks at one chunk of old messages, however long the history is" {
   // Ten of these messages fill a chunk, so there are 500 chunks.
   var pool = Pool.new(500, 250), chain = Chain.new()
-  for arrival in 1..=5000 { pool.append(edit chain, arrival, Moment.epoch(), "jam..") }
+  for arrival in 1..=5000 {
+    pool.append(edit chain, arrival, Moment.epoch(), "jam..", false)
+  }
 
   wanted = each(1, 9, 10, 55, 1000)
   var looks = 0
@@ -116,7 +133,7 @@ test "chains never share or leak a chunk" (chunk_size: SmallChunk, steps: List<S
         needed = pool.chunks_needed(chains[sender], text.size)
         if needed > pool.free_count { continue }
         free_count = pool.free_count
-        pool.append(edit chains[sender], i + 1, Moment.epoch(), text)
+        pool.append(edit chains[sender], i + 1, Moment.epoch(), text, false)
         sent[sender].push(text)
         expect pool.free_count == free_count - needed
       }
@@ -141,7 +158,7 @@ test "large chunks go round without any spare ones" {
   for arrival in 1..=20 {
     text = List.filled(3000, u8(arrival))
     while pool.chunks_needed(chain, text.size) > pool.free_count { pool.drop_oldest(edit chain) }
-    pool.append(edit chain, arrival, Moment.epoch(), text)
+    pool.append(edit chain, arrival, Moment.epoch(), text, false)
     sent.push(text)
     expect pool.texts(chain) == sent[chain.lost.messages..]
   }

@@ -36,6 +36,7 @@ test "a history has the loss, and then the newest messages" {
     arrival: 5,
     time: Moment.from_seconds(4),
     text: copy "five.".bytes,
+    follows_refusal: false,
   })
 
   expect log.machine_status(machine) == MachineStatus {

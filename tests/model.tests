@@ -1,13 +1,27 @@
 // A slow, plain version of the log, which calls none of its code. It keeps every message that it
-// accepts, and works out the rest by searching and adding up.
+// accepts, notes each that it refuses, and works out the rest by searching and adding up.
 
 const overhead = 20
 
 // `start` is where the message begins, in bytes from the start of its machine's first chunk.
 pub data Sent { arrival: Int, time: Moment, text: List<u8>, start: Int }
 
+// `after` is the number of messages that its machine had had accepted by then.
+pub data Refused { after: Int }
+
 // The first `lost` of its messages are lost.
-pub data PlainMachine { department: Int, share: Int, sent: List<Sent> = [], lost: Int = 0 }
+pub data PlainMachine {
+  department: Int,
+  share: Int,
+  sent: List<Sent> = [],
+  lost: Int = 0,
+  refused: List<Refused> = [],
+}
+
+// Returns what was refused after this many accepted messages, and before any more.
+pub fn PlainMachine.refused_after(self, count: Int) -> List<Refused> {
+  @refused.filter(refused => refused.after == count)
+}
 
 pub data PlainLog {
   chunk_count: Int,
@@ -18,7 +32,10 @@ pub data PlainLog {
 
 // Returns false if the message is refused.
 pub fn PlainLog.add(edit self, sender: Int, time: Moment, text: [u8]) -> Bool {
-  if not @can_hold(sender, (overhead + text.size).ceil_div(@chunk_size)) { return false }
+  if not @can_hold(sender, (overhead + text.size).ceil_div(@chunk_size)) {
+    @machines[sender].refused.push(Refused { after: @machines[sender].sent.size })
+    return false
+  }
 
   loop {
     start = @machines[sender].end()

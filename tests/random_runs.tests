@@ -106,6 +106,7 @@ fn Pair.plain_history(self, m: Int) -> List<Entry> {
       arrival: sent.arrival,
       time: sent.time,
       text: sent.text,
+      follows_refusal: not plain.refused_after(i).is_empty(),
     }))
   }
 

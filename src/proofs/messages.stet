@@ -21,12 +21,17 @@ spec fn bytes_of(header: Header) -> [u8] {
   claim result.size == header_size
 
   u32.wrap(header.text_size).le_bytes()
-    + u64(header.arrival).le_bytes()
+    + header.arrival_word().le_bytes()
     + u64.wrap(header.time.micros()).le_bytes()
 }
 
 pub spec fn Accepted.header(self) -> Header {
-  Header { text_size: min(@text.size, max_text_size), arrival: @arrival, time: @time }
+  Header {
+    text_size: min(@text.size, max_text_size),
+    arrival: @arrival,
+    time: @time,
+    follows_refusal: @follows_refusal,
+  }
 }
 
 // The stream has the whole of this message from `start` up to `end`.

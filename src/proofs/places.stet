@@ -33,8 +33,9 @@ spec fn header_in(bytes: [u8]) -> Header? {
   if bytes.size != header_size { return none }
   Header {
     text_size: bytes.load_le32(0),
-    arrival: try Size.of(try Int.of(bytes.load_le64(4))),
+    arrival: try Size.of(try Int.of(bytes.load_le64(4) / 2)),
     time: try Moment.checked_from_micros(Int.wrap(bytes.load_le64(12))),
+    follows_refusal: bytes.load_le64(4) % 2 == 1,
   }
 }
 

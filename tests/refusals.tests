@@ -1,0 +1,98 @@
+// What a reader is shown of the messages that were refused.
+import fairlog { Entries, LogBuffer, MachineId }
+
+// A text of 44 bytes fills a chunk, and one of 300 is always refused.
+fn library(desk_share: Size = 2) -> (LogBuffer, MachineId, MachineId) {
+  var log = LogBuffer.new(4, 64)
+  department = log.add_department(4)
+  desk = log.add_machine(department, "desk", desk_share)
+  printer = log.add_machine(department, "printer", 4 - desk_share)
+  (log, desk, printer)
+}
+
+fn say(edit log: LogBuffer, machine: MachineId, text: Str, time: Int = 0) {
+  log.add(machine, Moment.from_seconds(time), text)
+}
+
+fn fill_chunks(edit log: LogBuffer, machine: MachineId, count: Size, time: Int = 0) {
+  for _ in 0..count { say(edit log, machine, "x".pad_end(44), time) }
+}
+
+fn refuse(edit log: LogBuffer, machine: MachineId, size: Size, time: Int = 0) {
+  expect log.add(machine, Moment.from_seconds(time), "x".repeat(size)) fails _
+}
+
+// Shows a message as in "2 b", which is its number and its text.
+fn shown(take entries: Entries) -> List<Text> {
+  (take entries).map(entry => match entry {
+    :message(message) => {
+      mark = if message.follows_refusal { " (marked)" } else { "" }
+      "{message.number} {message.text.utf8_lossy().trim()}{mark}"
+    }
+    :loss(loss) => "lost {loss.lost.messages} of {loss.lost.bytes} bytes at {loss.time.seconds()}"
+  })
+}
+
+fn arrivals(take entries: Entries) -> List<Int> {
+  (take entries).filter_map(entry => if entry is :message(message) {
+    message.arrival
+  } else {
+    none
+  })
+}
+
+test "only the message after a refusal is marked, in every kind of read" {
+  var (log, desk, _) = library()
+  say(edit log, desk, "a")
+  refuse(edit log, desk, 500)
+  say(edit log, desk, "b")
+  say(edit log, desk, "c")
+
+  expect shown(log.history(desk)) == ["1 a", "2 b (marked)", "3 c"]
+  expect arrivals(log.history(desk)) == [1, 2, 3]
+  expect log.timeline().list() == log.history(desk).list()
+  expect log.timeline_of([desk]).list() == log.history(desk).list()
+  expect shown(log.recent(desk, 2)) == ["2 b (marked)", "3 c"]
+  expect shown(log.timeline(after: 1)) == ["2 b (marked)", "3 c"]
+}
+
+test "a first message can be marked, but only by its own machine's refusal" {
+  var (log, desk, printer) = library()
+  refuse(edit log, desk, 500, time: 1)
+  say(edit log, printer, "p")
+  say(edit log, desk, "")
+  expect shown(log.timeline()) == ["1 p", "1  (marked)"]
+  expect arrivals(log.timeline()) == [1, 2]
+}
+
+test "a mark outlasts the message before it, and is lost with its own" {
+  var (log, desk, printer) = library()
+  fill_chunks(edit log, printer, 2)
+  fill_chunks(edit log, desk, 1)
+  refuse(edit log, desk, 500)
+  fill_chunks(edit log, desk, 2)
+  expect shown(log.history(desk)) == ["lost 1 of 44 bytes at 0", "2 x (marked)", "3 x"]
+
+  fill_chunks(edit log, desk, 1)
+  expect shown(log.history(desk)) == ["lost 2 of 88 bytes at 0", "3 x", "4 x"]
+}
+
+test "a mark outlasts another machine's flood" {
+  var (log, desk, printer) = library()
+  say(edit log, desk, "a")
+  refuse(edit log, desk, 500)
+  say(edit log, desk, "b")
+  fill_chunks(edit log, printer, 5000)
+  expect shown(log.timeline())
+    == ["1 a", "2 b (marked)", "lost 4997 of 219868 bytes at 0", "4998 x", "4999 x", "5000 x"]
+}
+
+test "a marked message takes no more room, even with its header cut into single bytes" {
+  var log = LogBuffer.new(100, 1)
+  machine = log.add_machine(log.add_department(100), "desk", 100)
+  text = "0123456789".repeat(8)
+  refuse(edit log, machine, 81)
+  say(edit log, machine, text)
+  expect shown(log.history(machine)) == ["1 {text} (marked)"]
+  expect log.machine_status(machine).held == 100
+}
