@@ -52,10 +52,22 @@ type Sender { chain: Chain, refused: Refusals = Refusals {}, gap: Gap = Gap {} }
 data Gap {
   // The number of the accepted message that comes after it. It's 0 if nothing was ever refused.
   next_number: Int = 0,
+  refused: Refusals = Refusals {},
+  last_time: Moment = Moment.epoch(),
 }
 
 // Whether the last thing that this machine sent was refused.
 fn Sender.is_in_gap(self) -> Bool { @gap.next_number == @chain.sent.messages + 1 }
+
+fn Sender.count_refusal(edit self, time: Moment, text_size: Size) {
+  earlier = if @is_in_gap() { @gap.refused } else { Refusals {} }
+  @refused = @refused.with_another(text_size)
+  @gap = Gap {
+    next_number: @chain.sent.messages + 1,
+    refused: earlier.with_another(text_size),
+    last_time: time,
+  }
+}
 
 pub type LogBuffer {
   pool: Pool,
@@ -273,7 +285,7 @@ pub fn LogBuffer.add(edit self, machine: MachineId, time: Moment, text: [u8]) fa
   }
 
   place = in_tail else {
-    if not @accepts(machine, text.size) { fail @refuse(machine, text.size) }
+    if not @accepts(machine, text.size) { fail @refuse(machine, time, text.size) }
     append_with_new_chunks(
       edit @pool,
       edit @shares,
@@ -401,14 +413,13 @@ fn LogBuffer.accepts(self, machine: MachineId, text_size: Size) -> Bool {
 
 // A refusal comes before anything is dropped, so nobody loses history to a message that isn't
 // stored.
-fn LogBuffer.refuse(edit self, sender: MachineId, text_size: Size) -> NoRoom {
+fn LogBuffer.refuse(edit self, sender: MachineId, time: Moment, text_size: Size) -> NoRoom {
   proved require Int(sender) < @senders.items.size
 
   // A longer text takes no longer to refuse, so its size mustn't bring a panic any closer.
   claim never panics except [one_more, check_id]
 
-  @senders[sender].refused = @senders[sender].refused.with_another(text_size)
-  @senders[sender].gap = Gap { next_number: @senders[sender].chain.sent.messages + 1 }
+  @senders[sender].count_refusal(time, text_size)
   NoRoom { size: text_size, guaranteed_size: @guaranteed_size(sender) }
 }
 

@@ -33,6 +33,7 @@ fn arrivals_in(take entries: Entries) -> List<Int> {
   (take entries).map(entry => match entry {
     :message(message) => message.arrival
     :loss(loss) => loss.arrival
+    :closing(_) => panic("nothing was refused")
   })
 }
 

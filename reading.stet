@@ -42,7 +42,12 @@ pub data Message {
 // `arrival` and `time` are those of the last of them.
 pub data Loss { machine: MachineId, lost: Amount, arrival: Size, time: Moment }
 
-pub type Entry = message(Message) | loss(Loss)
+// Stands for all that a machine has had refused since its newest accepted message. `time` is the
+// one that was passed with the last of them.
+pub data Closing { machine: MachineId, refused: Refusals, time: Moment }
+
+// Only `history` and `recent` give a Closing, and only as their last entry.
+pub type Entry = message(Message) | loss(Loss) | closing(Closing)
 
 // The claims below are in terms of these words. A machine is given by its position.
 
@@ -74,13 +79,16 @@ spec fn Entry.machine(self) -> Int {
   match self {
     :message(message) => Int(message.machine)
     :loss(loss) => Int(loss.machine)
+    :closing(closing) => Int(closing.machine)
   }
 }
 
+// No message has the number 0.
 spec fn Entry.number(self) -> Int {
   match self {
     :message(message) => message.number
     :loss(loss) => loss.lost.messages
+    :closing(_) => 0
   }
 }
 
@@ -100,6 +108,7 @@ spec fn LogBuffer.is_exact(self, entry: Entry) -> Bool {
       and loss.lost.bytes == bytes_in(accepted[..loss.lost.messages])
       and loss.arrival == given.arrival
       and loss.time == given.time
+    :closing(_) => false
   }
 }
 
@@ -155,6 +164,7 @@ pub fn LogBuffer.department_status(self, department: DepartmentId) -> Department
 }
 
 // Returns all that's left of a machine's messages, oldest first, after a Loss if it has lost any.
+// It ends with a Closing if the last thing that the machine sent was refused.
 pub fn LogBuffer.history(self, machine: MachineId) -> Entries {
   claim identical(result.log, self)
   claim every m: MachineId {
@@ -164,11 +174,11 @@ pub fn LogBuffer.history(self, machine: MachineId) -> Entries {
   }
 
   @check_machine(machine)
-  @entries([machine])
+  @entries([machine], closing: @closing_of(machine))
 }
 
 // Returns a machine's newest `count` messages, oldest first. If any of those are lost, it begins
-// with a Loss.
+// with a Loss. It ends with the same Closing as the history, unless `count` is 0.
 pub fn LogBuffer.recent(self, machine: MachineId, count: Size) -> Entries {
   claim identical(result.log, self)
   claim every m: MachineId {
@@ -180,12 +190,15 @@ pub fn LogBuffer.recent(self, machine: MachineId, count: Size) -> Entries {
 
   @check_machine(machine)
   proof chains.what_is_held(@pool, @senders[machine].chain)
-  @entries([machine], skipped: @senders[machine].chain.sent.messages - count)
+  closing = if count > 0 { @closing_of(machine) } else { none }
+  @entries([machine], skipped: @senders[machine].chain.sent.messages - count, closing: closing)
 }
 
 // Merges every machine's history in the order of arrival, with each Loss in the place of the last
 // message that it stands for. To follow the log, pass the `last_arrival` of the previous read as
 // `after`. A Loss is then shown only if a message that came after that is lost.
+//
+// A refusal has no arrival number, so it shows here only once its machine's next message arrives.
 pub fn LogBuffer.timeline(self, after: Size = 0) -> Entries {
   claim identical(result.log, self)
   claim every m: MachineId {
@@ -195,7 +208,7 @@ pub fn LogBuffer.timeline(self, after: Size = 0) -> Entries {
   }
 
   if @last_arrival - after <= @journal.reach() {
-    return Entries { log: self, replayed: after, merge: none }
+    return Entries { log: self, replayed: after, merge: none, closing: none }
   }
 
   machines = @names.values()
@@ -236,6 +249,9 @@ pub type Entries {
   // The arrival that the replay has reached. In a merge, it starts at the end.
   replayed: Size,
   merge: Merge?,
+
+  // This comes after all the others, and is none once it has been returned.
+  closing: Closing?,
 }
   claim @log.last_arrival - @replayed <= @log.journal.reach()
   claim if @merge is some(merge) {
@@ -272,7 +288,14 @@ spec fn is_next(was: Entries, entries: Entries, next: Entry?) -> Bool {
 }
 
 // Merges these machines' entries, apart from their first `skipped` and those that aren't `after`.
-fn LogBuffer.entries(self, machines: [MachineId], skipped: Int = 0, after: Size = 0) -> Entries {
+// Any `closing` comes last.
+fn LogBuffer.entries(
+  self,
+  machines: [MachineId],
+  skipped: Int = 0,
+  after: Size = 0,
+  closing: Closing? = none,
+) -> Entries {
   from self
   claim terminates
   proved require machines.all_distinct(machine => machine)
@@ -309,7 +332,7 @@ fn LogBuffer.entries(self, machines: [MachineId], skipped: Int = 0, after: Size 
     arrival_is_listed(self, Int(m), n)
   }
 
-  Entries { log: self, replayed: @last_arrival, merge }
+  Entries { log: self, replayed: @last_arrival, merge, closing }
 }
 
 inline fn LogBuffer.reader_for(self, machine: MachineId, skipped: Int, after: Size) -> Reader {
@@ -364,9 +387,9 @@ fn Entries.next_merged(edit self) -> Entry? {
   proved require @replayed >= @log.last_arrival
   claim is_next(old self, self, result)
 
-  edit merge = @merge else return none
+  edit merge = @merge else return @close()
   var reader = copy merge.first()
-  if reader.is_finished() { return none }
+  if reader.is_finished() { return @close() }
   entry = if reader.owes_loss {
     @log.loss_of(reader.machine)
   } else {
@@ -379,6 +402,8 @@ fn Entries.next_merged(edit self) -> Entry? {
   merge.replace_first(reader, @log.pool)
   entry
 }
+
+fn Entries.close(edit self) -> Entry? { :closing(try @closing.take()) }
 
 inline fn LogBuffer.message_at(self, record: Record) -> Entry {
   spec chain = @senders[record.machine].chain
@@ -409,6 +434,14 @@ fn LogBuffer.loss_of(self, machine: MachineId) -> Entry {
   proof chains.what_is_held(@pool, @senders[machine].chain)
   lost = @senders[machine].chain.lost
   :loss(Loss { machine, lost: amount_of(lost), arrival: lost.last_arrival, time: lost.last_time })
+}
+
+fn LogBuffer.closing_of(self, machine: MachineId) -> Closing? {
+  proved require Int(machine) < @senders.items.size
+
+  sender = @senders[machine]
+  if not sender.is_in_gap() { return none }
+  Closing { machine, refused: sender.gap.refused, time: sender.gap.last_time }
 }
 
 fn amount_of(tally: Tally) -> Amount { Amount { messages: tally.messages, bytes: tally.bytes } }

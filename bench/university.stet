@@ -70,6 +70,7 @@ fn Reads.read(edit self, open: fn() -> Entries) {
         ends +% u64(text.size + message.number + message.arrival + message.time.micros())
       }
       :loss(loss) => u64(loss.lost.messages + loss.lost.bytes + loss.arrival + loss.time.micros())
+      :closing(closing) => u64(closing.refused.messages + closing.time.micros())
     }
 
     digest = digest *% 31 +% seen

@@ -5,6 +5,11 @@ fn print_entry(log: LogBuffer, entry: Entry) {
   (machine, time, line) = match entry {
     :message(message) => (message.machine, message.time, message.text.utf8_lossy())
     :loss(loss) => (loss.machine, loss.time, "[{loss.lost.messages} messages lost up to here]")
+    :closing(closing) => (
+      closing.machine,
+      closing.time,
+      "[ends with {closing.refused.messages} refused, of {closing.refused.bytes} bytes]",
+    )
   }
 
   Console.print("{time}  {log.name_of(machine).pad_end(8)} {line}")

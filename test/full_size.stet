@@ -72,6 +72,7 @@ fn main() {
         last_number = message.number
         last_arrival = message.arrival
       }
+      :closing(_) => panic("this should hold: a timeline has no closing entries")
     }
   }
 

@@ -1,6 +1,6 @@
 // A caller keeps trying a dump that's larger than the pool, until more bytes have been refused than
 // a Size can count. That takes about a second, since a refusal never looks at the text.
-import fairlog { LogBuffer }
+import fairlog { Closing, Entry, LogBuffer }
 
 const dump_size = 1 << 30
 const tries = (1 << 26) + 10
@@ -24,6 +24,8 @@ fn main() {
   refused = log.machine_status(printer).refused
   check(refused.messages == tries, "each try is refused")
   check(refused.bytes == i128(tries) * dump_size, "each refused byte is counted")
+  closing = Closing { machine: printer, refused, time: Moment.epoch() }
+  check(log.history(printer).list() == [Entry.closing(closing)], "the closing entry has them all")
   check(log.machine_status(desk).kept.messages == 1, "the desk keeps its history")
   Console.print("{refused.bytes} bytes were refused")
 }

@@ -139,7 +139,7 @@ test "the guaranteed size always fits, and a refusal costs no history" {
     guaranteed_size: 80,
   }
 
-  expect lines(log, log.history(printer)) == ["ready"]
+  expect lines(log, log.history(printer)) == ["ready", "printer had 1 refused"]
   expect log.machine_status(printer).refused == Refusals { messages: 1, bytes: 81 }
 
   log.add(printer, Moment.epoch(), "x".repeat(80))

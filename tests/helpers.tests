@@ -17,10 +17,11 @@ pub fn numbers(log: LogBuffer, machine: MachineId) -> List<Int> {
   })
 }
 
-// Shows a message as its text, and a loss as in "printer lost 3".
+// Shows a message as its text, and the rest as in "printer lost 3" and "desk had 2 refused".
 pub fn lines(log: LogBuffer, entries: Entries) -> List<Text> {
   (copy entries).map(entry => match entry {
     :message(message) => message.text.utf8_lossy().trim()
     :loss(loss) => "{log.name_of(loss.machine)} lost {loss.lost.messages}"
+    :closing(closing) => "{log.name_of(closing.machine)} had {closing.refused.messages} refused"
   })
 }

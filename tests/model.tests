@@ -7,7 +7,7 @@ const overhead = 20
 pub data Sent { arrival: Int, time: Moment, text: List<u8>, start: Int }
 
 // `after` is the number of messages that its machine had had accepted by then.
-pub data Refused { after: Int }
+pub data Refused { after: Int, time: Moment, size: Int }
 
 // The first `lost` of its messages are lost.
 pub data PlainMachine {
@@ -33,7 +33,12 @@ pub data PlainLog {
 // Returns false if the message is refused.
 pub fn PlainLog.add(edit self, sender: Int, time: Moment, text: [u8]) -> Bool {
   if not @can_hold(sender, (overhead + text.size).ceil_div(@chunk_size)) {
-    @machines[sender].refused.push(Refused { after: @machines[sender].sent.size })
+    @machines[sender].refused.push(Refused {
+      after: @machines[sender].sent.size,
+      time,
+      size: text.size,
+    })
+
     return false
   }
 

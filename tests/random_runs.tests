@@ -1,5 +1,7 @@
 // Long random runs, in which machines compete for a pool.
-import fairlog { Amount, DepartmentId, Entry, LogBuffer, Loss, MachineId, Message, Refusals }
+import fairlog {
+  Amount, Closing, DepartmentId, Entry, LogBuffer, Loss, MachineId, Message, Refusals,
+}
 import random { Rng }
 import ./model { PlainLog, PlainMachine }
 
@@ -88,7 +90,8 @@ fn Pair.send_to_log(edit self, send: Send) -> Bool {
   true
 }
 
-fn Pair.plain_history(self, m: Int) -> List<Entry> {
+// The part of a history that's also in a timeline.
+fn Pair.plain_run(self, m: Int) -> List<Entry> {
   machine = @machines[m]
   plain = @plain.machines[m]
   var entries = List<Entry>()
@@ -113,6 +116,15 @@ fn Pair.plain_history(self, m: Int) -> List<Entry> {
   entries
 }
 
+// Returns the closing entry, if there is one.
+fn Pair.plain_closing(self, m: Int) -> List<Entry> {
+  plain = @plain.machines[m]
+  since = plain.refused_after(plain.sent.size)
+  last = since.last() else return []
+  refused = Refusals { messages: since.size, bytes: since.sum(message => message.size) }
+  [:closing(Closing { machine: @machines[m], refused, time: last.time })]
+}
+
 test "the log agrees with its plain version" (seed: u32) {
   var rng = random.new(seed)
   var pair = Pair.random(edit rng)
@@ -121,7 +133,7 @@ test "the log agrees with its plain version" (seed: u32) {
     expect pair.send_to_log(send) == pair.plain.add(send.sender, send.time, send.text)
     expect pair.machines.map(machine => pair.log.machine_status(machine).held) == pair.plain.held()
     for m, machine in pair.machines {
-      expect pair.log.history(machine).list() == pair.plain_history(m)
+      expect pair.log.history(machine).list() == pair.plain_run(m) + pair.plain_closing(m)
     }
   }
 }
@@ -130,6 +142,7 @@ fn arrival_of(entry: Entry) -> Int {
   match entry {
     :message(message) => message.arrival
     :loss(loss) => loss.arrival
+    :closing(_) => panic("a closing entry has no arrival")
   }
 }
 
@@ -137,12 +150,13 @@ fn number_of(entry: Entry) -> Int {
   match entry {
     :message(message) => message.number
     :loss(loss) => loss.lost.messages
+    :closing(_) => panic("a closing entry has no number")
   }
 }
 
 fn Pair.plain_timeline(self) -> List<Entry> {
   var merged = List<Entry>()
-  for m in 0..@machines.size { merged.append(@plain_history(m)) }
+  for m in 0..@machines.size { merged.append(@plain_run(m)) }
   merged.sorted_by(arrival_of)
 }
 
@@ -162,8 +176,9 @@ test "timelines and recent messages are cut from the plain histories" (seed: u32
     m = rng.below(pair.machines.size)
     count = rng.below(12)
     skipped = pair.plain.machines[m].sent.size - count
+    closing: List<Entry> = if count > 0 { pair.plain_closing(m) } else { [] }
     expect pair.log.recent(pair.machines[m], count).list()
-      == pair.plain_history(m).filter(entry => number_of(entry) > skipped)
+      == pair.plain_run(m).filter(entry => number_of(entry) > skipped) + closing
   }
 }
 

@@ -49,6 +49,7 @@ test "a time is kept to the microsecond, in a message and in a loss" {
   times = log.history(printer).map(entry => match entry {
     :message(message) => message.time
     :loss(loss) => loss.time
+    :closing(closing) => closing.time
   })
 
   expect times == [time, time + 1us]

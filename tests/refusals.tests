@@ -1,5 +1,5 @@
 // What a reader is shown of the messages that were refused.
-import fairlog { Entries, LogBuffer, MachineId }
+import fairlog { Closing, Entries, Entry, LogBuffer, MachineId, Refusals }
 
 // A text of 44 bytes fills a chunk, and one of 300 is always refused.
 fn library(desk_share: Size = 2) -> (LogBuffer, MachineId, MachineId) {
@@ -30,6 +30,8 @@ fn shown(take entries: Entries) -> List<Text> {
       "{message.number} {message.text.utf8_lossy().trim()}{mark}"
     }
     :loss(loss) => "lost {loss.lost.messages} of {loss.lost.bytes} bytes at {loss.time.seconds()}"
+    :closing(Closing { refused, time, .. }) =>
+      "refused {refused.messages} of {refused.bytes} bytes at {time.seconds()}"
   })
 }
 
@@ -59,6 +61,16 @@ test "only the message after a refusal is marked, in every kind of read" {
 test "a first message can be marked, but only by its own machine's refusal" {
   var (log, desk, printer) = library()
   refuse(edit log, desk, 500, time: 1)
+  closing = Closing {
+    machine: desk,
+    refused: Refusals { messages: 1, bytes: 500 },
+    time: Moment.from_seconds(1),
+  }
+
+  expect log.history(desk).list() == [Entry.closing(closing)]
+  expect log.recent(desk, 5).list() == [Entry.closing(closing)]
+  expect shown(log.history(printer)) == []
+
   say(edit log, printer, "p")
   say(edit log, desk, "")
   expect shown(log.timeline()) == ["1 p", "1  (marked)"]
@@ -95,4 +107,42 @@ test "a marked message takes no more room, even with its header cut into single 
   say(edit log, machine, text)
   expect shown(log.history(machine)) == ["1 {text} (marked)"]
   expect log.machine_status(machine).held == 100
+}
+
+test "a closing entry counts what was refused since the newest message" {
+  var (log, desk, _) = library()
+  say(edit log, desk, "a", time: 1)
+  refuse(edit log, desk, 500, time: 9)
+  refuse(edit log, desk, 300, time: 5)
+  expect shown(log.history(desk)) == ["1 a", "refused 2 of 800 bytes at 5"]
+  expect shown(log.recent(desk, 1)) == ["1 a", "refused 2 of 800 bytes at 5"]
+  expect shown(log.recent(desk, 0)) == []
+  expect shown(log.timeline()) == ["1 a"] and shown(log.timeline_of([desk])) == ["1 a"]
+  expect log.last_arrival == 1
+
+  say(edit log, desk, "b", time: 6)
+  expect shown(log.history(desk)) == ["1 a", "2 b (marked)"]
+
+  refuse(edit log, desk, 400, time: 7)
+  expect shown(log.history(desk)) == ["1 a", "2 b (marked)", "refused 1 of 400 bytes at 7"]
+  expect log.machine_status(desk).refused == Refusals { messages: 3, bytes: 1200 }
+}
+
+test "a closing entry outlasts all of its machine's messages" {
+  var (log, desk, printer) = library(desk_share: 0)
+  fill_chunks(edit log, desk, 1, time: 1)
+  refuse(edit log, desk, 500, time: 2)
+  fill_chunks(edit log, printer, 4)
+  expect shown(log.history(desk)) == ["lost 1 of 44 bytes at 1", "refused 1 of 500 bytes at 2"]
+  expect log.recent(desk, 1).list() == log.history(desk).list()
+}
+
+test "even an empty text leaves a closing entry, which is given once" {
+  var log = LogBuffer.new(1, 19)
+  machine = log.add_machine(log.add_department(1), "desk", 1)
+  refuse(edit log, machine, 0)
+  var entries = log.history(machine)
+  expect entries.next()
+    is some(:closing(Closing { refused: Refusals { messages: 1, bytes: 0 }, .. }))
+  expect entries.next() is none and entries.next() is none
 }
