@@ -4,7 +4,18 @@ An in-memory log store in which thousands of machines share one pool of fixed ch
 Add the package with `stet add PATH_TO_THIS_FOLDER campus/fairlog`, and then:
 
 ```stet
-import campus/fairlog { LogBuffer }
+import campus/fairlog { Entry, LogBuffer }
+
+fn line_for(log: LogBuffer, entry: Entry) -> Text {
+  match entry {
+    :message(message) => {
+      mark = if message.follows_refusal { " (after a refusal)" } else { "" }
+      "{log.name_of(message.machine)}{mark}: {message.text.utf8_lossy()}"
+    }
+    :loss(loss) => "{log.name_of(loss.machine)} lost {loss.lost.messages} messages"
+    :closing(end) => "{log.name_of(end.machine)} then had {end.refused.messages} refused"
+  }
+}
 
 fn main() {
   var log = LogBuffer.new(chunk_count: 2048)  // 1 MiB, in chunks of 512 bytes.
@@ -15,17 +26,21 @@ fn main() {
   log.add(desk, Clock.now(), "ann logged in")
   for n in 1..=100_000 { log.add(printer, Clock.now(), "paper jam {n}") }
 
-  // The desk's message is still there, before the printer's loss and its newest messages.
-  for entry in log.timeline() {
-    Console.print(match entry {
-      :message(message) => "{log.name_of(message.machine)}: {message.text.utf8_lossy()}"
-      :loss(loss) => "{log.name_of(loss.machine)} lost {loss.lost.messages} messages"
-    })
-  }
+  // There's no room for this trace. The log records each refusal, so the sender can carry on.
+  trace = "at step 1\n".repeat(200_000)
+  log.add(desk, Clock.now(), trace) catch _ {}
+  log.add(desk, Clock.now(), "restarted")
+  log.add(desk, Clock.now(), trace) catch _ {}
+
+  // The desk's first message is still there, before the printer's loss and its newest messages.
+  for entry in log.timeline() { Console.print(line_for(log, entry)) }
+
+  // Only the desk's own history shows that its last words were refused.
+  for entry in log.history(desk) { Console.print(line_for(log, entry)) }
 }
 ```
 
-demo/main.stet shows space being lent and taken back. Build it with `stet build demo/main.stet -o tmp/demo`, and run `tmp/demo`.
+demo/main.stet shows space being lent and taken back, and both marks of a refusal. Build it with `stet build demo/main.stet -o tmp/demo`, and run `tmp/demo`.
 
 | Call | What it does |
 |-|-|
@@ -37,7 +52,13 @@ demo/main.stet shows space being lent and taken back. Build it with `stet build 
 | `machine_status(machine)`, `department_status(department)` | Gives the share and the chunks held, and a machine's messages and bytes that are kept, lost and refused. The refused bytes are an `i128`. |
 | `machine_named(name)`, `name_of(machine)`, `machines_in(department)` | Looks machines up. |
 
-A read marks a machine's losses with one `:loss` entry, in the place of the last message that was lost. A LogBuffer is a plain value with no lock, so tasks that share one have to keep it in a shared type.
+A read marks a machine's losses with one `:loss` entry, in the place of the last message that was lost. Refused messages are marked in two ways, which take no space in the pool:
+- In every read, a message's `follows_refusal` says whether its machine had any refused since its previous accepted one, or since it was added.
+- If the last thing that a machine sent was refused, `history` and `recent` end with a `:closing` entry. It has the messages and bytes that were refused since the machine's newest accepted message, and the time of the last of them. It doesn't use up any of `recent`'s count, though a count of 0 gives nothing.
+
+A refusal has no number and no arrival number, so **the two timelines have no closing entries.** They show a refusal only once that machine's next message arrives.
+
+A LogBuffer is a plain value with no lock, so tasks that share one have to keep it in a shared type.
 
 ## Choosing shares
 A message takes its text plus 20 bytes, and may cross from one chunk into the next. History is dropped a chunk at a time, along with every message that starts in that chunk. So a machine can count on keeping its newest messages up to **one chunk less than its share**, and a share should be at least 2. A text of `guaranteed_size` is always accepted, but it's too long to be sure of being kept.

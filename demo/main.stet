@@ -3,7 +3,10 @@ import fairlog { Entry, LogBuffer, MachineId }
 
 fn print_entry(log: LogBuffer, entry: Entry) {
   (machine, time, line) = match entry {
-    :message(message) => (message.machine, message.time, message.text.utf8_lossy())
+    :message(message) => {
+      mark = if message.follows_refusal { "[after a refusal] " } else { "" }
+      (message.machine, message.time, "{mark}{message.text.utf8_lossy()}")
+    }
     :loss(loss) => (loss.machine, loss.time, "[{loss.lost.messages} messages lost up to here]")
     :closing(closing) => (
       closing.machine,
@@ -40,11 +43,19 @@ fn main() {
   for machine in [printer, desk, cluster] { print_status(log, machine) }
 
   log.add(cluster, start + 2m, "job 17 ran out of memory on node 4, and will be tried again")
+
+  // This trace is larger than the pool, so it's refused. The desk goes on, and the cluster doesn't.
+  trace = "at step 1\n".repeat(60)
+  log.add(desk, start + 2m + 30s, trace) catch _ {}
   log.add(desk, start + 3m, "ann logged out")
+  log.add(cluster, start + 4m, trace) catch _ {}
 
   Console.print("\nThe others take back what they need:")
   for machine in [printer, desk, cluster] { print_status(log, machine) }
 
   Console.print("\nThe timeline:")
   for entry in log.timeline() { print_entry(log, entry) }
+
+  Console.print("\nOnly its own history shows how the cluster ended:")
+  for entry in log.history(cluster) { print_entry(log, entry) }
 }
