@@ -1,6 +1,6 @@
 // Long random runs, in which machines compete for a pool.
 import fairlog {
-  Amount, Closing, DepartmentId, Entry, LogBuffer, Loss, MachineId, Message, Refusals,
+  Amount, Closing, DepartmentId, Entries, Entry, LogBuffer, Loss, MachineId, Message, Refusals,
 }
 import random { Rng }
 import ./model { PlainLog, PlainMachine }
@@ -307,4 +307,63 @@ test "the newest messages remain, and the counts account for the rest" (seed: u3
 
 fn amount_of(texts: [List<u8>]) -> Amount {
   Amount { messages: texts.size, bytes: texts.sum(text => text.size) }
+}
+
+// The last two tests don't use the plain version either. They go by what `add` told its caller.
+
+test "a reader can tell just where messages were refused" (seed: u32) {
+  var rng = random.new(seed)
+  var pair = Pair.random(edit rng)
+
+  // What each machine has had refused since its newest message, and before each arrival.
+  var since = Map<Int, List<Send>>(), had_refusals = List<Bool>()
+  for _ in 0..steps_in_a_run {
+    send = pair.next_send(edit rng)
+    edit own = since.get_or_insert(send.sender, [])
+    if pair.send_to_log(send) {
+      had_refusals.push(not own.is_empty())
+      own.clear()
+    } else {
+      own.push(send)
+    }
+
+    for entry in pair.log.timeline(after: rng.below(had_refusals.size + 1)) {
+      expect entry is not :closing(_)
+      if entry is :message(message) {
+        expect message.follows_refusal == had_refusals[message.arrival - 1]
+      }
+    }
+
+    for m, refused in since {
+      history = pair.log.history(pair.machines[m]).list()
+      expect history.count(entry => entry is :closing(_)) == min(refused.size, 1)
+      last = refused.last() else continue
+      expect history.last() == Entry.closing(Closing {
+        machine: pair.machines[m],
+        refused: Refusals { messages: refused.size, bytes: refused.sum(one => one.text.size) },
+        time: last.time,
+      })
+    }
+  }
+}
+
+fn without_marks(take entries: Entries) -> List<Entry> {
+  (take entries).map(entry => {
+    if entry is :message(message) {
+      Entry.message(Message { ..message, follows_refusal: false })
+    } else {
+      entry
+    }
+  })
+}
+
+test "a log keeps the same messages as one that was never sent the refused ones" (seed: u32) {
+  var rng = random.new(seed), twin_rng = random.new(seed)
+  var pair = Pair.random(edit rng), twin = Pair.random(edit twin_rng)
+  for _ in 0..steps_in_a_run {
+    send = pair.next_send(edit rng)
+    expect twin.next_send(edit twin_rng) == send
+    if pair.send_to_log(send) { expect twin.send_to_log(send) }
+    expect without_marks(pair.log.timeline()) == twin.log.timeline().list()
+  }
 }
