@@ -9,7 +9,7 @@ pub module
 // A log that stops loses everyone's history, so each index and sum in the package has to be proved.
 must only panic explicitly
 
-part reading, proofs/adding, proofs/reading
+part reading, proofs/adding, proofs/reading, proofs/refusals
 
 import ./src/chains {
   Accepted, Chain, Cursor, Header, Place, Pool, Tally, bytes_in, more_bytes, one_more, stored_size,
@@ -48,24 +48,37 @@ NoRoom is Shown {
 
 type Sender { chain: Chain, refused: Refusals = Refusals {}, gap: Gap = Gap {} }
 
+// A message that `add` refused. `next_number` is the number that it would have had.
+spec data Refused { next_number: Int, time: Moment, size: Int }
+
 // A machine's latest run of refused messages. Accepting a message ends it without writing to it.
-data Gap {
+type Gap {
   // The number of the accepted message that comes after it. It's 0 if nothing was ever refused.
   next_number: Int = 0,
   refused: Refusals = Refusals {},
   last_time: Moment = Moment.epoch(),
+
+  // For proofs, it remembers all that the machine has ever had refused.
+  all: ProofOnly<List<Refused>> = proof_only([]),
+}
+
+// What was refused after the accepted message before this one, or from the start if it's the first.
+spec fn Gap.before(self, number: Int) -> [Refused] {
+  @all.filter(refused => refused.next_number == number)
 }
 
 // Whether the last thing that this machine sent was refused.
 fn Sender.is_in_gap(self) -> Bool { @gap.next_number == @chain.sent.messages + 1 }
 
 fn Sender.count_refusal(edit self, time: Moment, text_size: Size) {
+  next_number = @chain.sent.messages + 1
   earlier = if @is_in_gap() { @gap.refused } else { Refusals {} }
   @refused = @refused.with_another(text_size)
   @gap = Gap {
-    next_number: @chain.sent.messages + 1,
+    next_number,
     refused: earlier.with_another(text_size),
     last_time: time,
+    all: proof_only(@gap.all + [Refused { next_number, time, size: text_size }]),
   }
 }
 
@@ -86,6 +99,9 @@ pub type LogBuffer {
   // What remains of each machine's history is an unbroken run of its newest messages, each of them
   // whole and unchanged, and its losses are exactly the messages before those.
   claim holds_all(@pool, @senders.items)
+
+  // A message is marked just if something was refused before it, and each gap's counts are exact.
+  claim marks_all(@senders.items)
 
   // Each arrival number so far belongs to exactly one message.
   claim @journal.all.size == @last_arrival and lists_arrivals(@journal.all, @senders.items)
@@ -138,6 +154,7 @@ pub fn LogBuffer.add_machine(
       and @name(Int(result)) == name
       and @accepted(Int(result)) == []
       and @senders[result].refused == Refusals {}
+      and @senders[result].gap.all == []
       and (old @shares.machines).is_prefix_of(@shares.machines)
       and @shares.department_shares() == (old @shares).department_shares()
   }
@@ -148,6 +165,7 @@ pub fn LogBuffer.add_machine(
   proof chains.holds_new_chain(@pool, Int(machine))
   @senders.push(Sender { chain: Chain.new(Int(machine)) })
   proof same_messages_keep_order(@journal.all, old @senders.items, @senders.items)
+  proof new_sender_keeps_marks(old @senders.items, @senders.items)
   @names[name] = machine
   machine
 }
@@ -213,10 +231,13 @@ pub fn LogBuffer.add(edit self, machine: MachineId, time: Moment, text: [u8]) fa
   // No share changes.
   claim @shares.has_same_shares(old @shares) and @pool.chunk_size == old @pool.chunk_size
 
-  // A refusal is counted, and changes nothing else.
+  // A refusal is counted and remembered, and changes nothing else.
+  spec next_number = (old self).accepted(Int(machine)).size + 1
   claim if fails {
     @senders[machine].refused.messages == old @senders[machine].refused.messages + 1
       and @senders[machine].refused.bytes == old @senders[machine].refused.bytes + text.size
+      and @senders[machine].gap.all
+        == old @senders[machine].gap.all + [Refused { next_number, time, size: text.size }]
       and identical(self, LogBuffer { ..old self, senders: @senders })
       and identical(@senders[machine].chain, old @senders[machine].chain)
       and every i, sender in old @senders.items {
@@ -232,7 +253,7 @@ pub fn LogBuffer.add(edit self, machine: MachineId, time: Moment, text: [u8]) fa
         arrival: @last_arrival,
         time,
         text,
-        follows_refusal: (old @senders[machine]).is_in_gap(),
+        follows_refusal: (old self).refused_before(Int(machine), next_number).size > 0,
       })
   }
 
@@ -278,6 +299,8 @@ pub fn LogBuffer.add(edit self, machine: MachineId, time: Moment, text: [u8]) fa
   @shares.machines.prefetch(Int(machine))
 
   arrival = one_more(@last_arrival)
+  proof chains.what_is_held(@pool, @senders[machine].chain)
+  proof gap_is_exact(@senders.items, Int(machine))
   follows_refusal = @senders[machine].is_in_gap()
   in_tail = @pool.append_in_tail(edit @senders[machine].chain, arrival, time, text, follows_refusal)
   proof if in_tail is not none {
@@ -300,13 +323,9 @@ pub fn LogBuffer.add(edit self, machine: MachineId, time: Moment, text: [u8]) fa
 
   number = @senders[machine].chain.sent.messages
   record = Record { machine, number, place }
-  proof recording_keeps_order(
-    old @journal.all,
-    old @senders.items,
-    @senders.items,
-    record,
-    Accepted { arrival, time, text, follows_refusal },
-  )
+  spec message = Accepted { arrival, time, text, follows_refusal }
+  proof recording_keeps_order(old @journal.all, old @senders.items, @senders.items, record, message)
+  proof accepting_keeps_marks(old @senders.items, @senders.items, Int(machine), message)
   @journal.add(arrival, record)
   @last_arrival = arrival
 }
@@ -419,7 +438,9 @@ fn LogBuffer.refuse(edit self, sender: MachineId, time: Moment, text_size: Size)
   // A longer text takes no longer to refuse, so its size mustn't bring a panic any closer.
   claim never panics except [one_more, check_id]
 
+  proof chains.what_is_held(@pool, @senders[sender].chain)
   @senders[sender].count_refusal(time, text_size)
+  proof refusing_keeps_marks(old @senders.items, @senders.items, Int(sender), time, text_size)
   NoRoom { size: text_size, guaranteed_size: @guaranteed_size(sender) }
 }
 

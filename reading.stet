@@ -58,6 +58,11 @@ spec fn LogBuffer.accepted(self, machine: Int) -> [Accepted] {
   if @senders.items.get(machine) is some(sender) { sender.chain.accepted } else { [] }
 }
 
+// What a machine had refused just before its message with this number, which may be yet to come.
+spec fn LogBuffer.refused_before(self, machine: Int, number: Int) -> [Refused] {
+  if @senders.items.get(machine) is some(sender) { sender.gap.before(number) } else { [] }
+}
+
 spec fn LogBuffer.lost_count(self, machine: Int) -> Int {
   @senders.items.get(machine)?.chain.lost.messages else 0
 }
@@ -73,6 +78,10 @@ spec fn LogBuffer.arrival_of(self, machine: Int, number: Int) -> Int {
 
 spec fn Amount.counts(self, messages: [Accepted]) -> Bool {
   @messages == messages.size and @bytes == bytes_in(messages)
+}
+
+spec fn Refusals.counts(self, messages: [Refused]) -> Bool {
+  @messages == messages.size and @bytes == messages.sum(message => message.size)
 }
 
 spec fn Entry.machine(self) -> Int {
@@ -103,13 +112,23 @@ spec fn LogBuffer.is_exact(self, entry: Entry) -> Bool {
       and message.arrival == given.arrival
       and message.time == given.time
       and message.text == given.text
-      and message.follows_refusal == given.follows_refusal
+      and message.follows_refusal == (@refused_before(entry.machine(), message.number).size > 0)
     :loss(loss) => loss.lost.messages == @lost_count(entry.machine())
       and loss.lost.bytes == bytes_in(accepted[..loss.lost.messages])
       and loss.arrival == given.arrival
       and loss.time == given.time
     :closing(_) => false
   }
+}
+
+// There's a Closing just if something was refused after the newest message, and it counts all that.
+spec fn LogBuffer.ends_with(self, machine: MachineId, closing: Closing?) -> Bool {
+  since = @refused_before(Int(machine), @accepted(Int(machine)).size + 1)
+  last = since.last() else return closing is none
+  closing is some(end)
+    and end.machine == machine
+    and end.refused.counts(since)
+    and end.time == last.time
 }
 
 pub fn LogBuffer.machine_named(self, name: Str) -> MachineId? {
@@ -166,7 +185,7 @@ pub fn LogBuffer.department_status(self, department: DepartmentId) -> Department
 // Returns all that's left of a machine's messages, oldest first, after a Loss if it has lost any.
 // It ends with a Closing if the last thing that the machine sent was refused.
 pub fn LogBuffer.history(self, machine: MachineId) -> Entries {
-  claim identical(result.log, self)
+  claim identical(result.log, self) and @ends_with(machine, result.closing)
   claim every m: MachineId {
     every n: Size {
       result.owes(Int(m), n) == (m == machine and @has_entry(Int(m), n))
@@ -181,6 +200,7 @@ pub fn LogBuffer.history(self, machine: MachineId) -> Entries {
 // with a Loss. It ends with the same Closing as the history, unless `count` is 0.
 pub fn LogBuffer.recent(self, machine: MachineId, count: Size) -> Entries {
   claim identical(result.log, self)
+  claim if count > 0 { @ends_with(machine, result.closing) } else { result.closing is none }
   claim every m: MachineId {
     every n: Size {
       result.owes(Int(m), n)
@@ -200,7 +220,7 @@ pub fn LogBuffer.recent(self, machine: MachineId, count: Size) -> Entries {
 //
 // A refusal has no arrival number, so it shows here only once its machine's next message arrives.
 pub fn LogBuffer.timeline(self, after: Size = 0) -> Entries {
-  claim identical(result.log, self)
+  claim identical(result.log, self) and result.closing is none
   claim every m: MachineId {
     every n: Size {
       result.owes(Int(m), n) == (@has_entry(Int(m), n) and @arrival_of(Int(m), n) > after)
@@ -219,7 +239,7 @@ pub fn LogBuffer.timeline(self, after: Size = 0) -> Entries {
 // Returns the part of the timeline that belongs to these machines.
 pub fn LogBuffer.timeline_of(self, machines: [MachineId], after: Size = 0) -> Entries {
   from self
-  claim identical(result.log, self)
+  claim identical(result.log, self) and result.closing is none
   claim every m: MachineId {
     every n: Size {
       result.owes(Int(m), n)
@@ -266,12 +286,14 @@ spec fn Entries.owes(self, machine: Int, number: Int) -> Bool {
   }
 }
 
-// The entry is the earliest of those that were owed, and the others are still owed. It's none only
-// if nothing was.
+// The entry is the earliest of those that were owed, and the others are still owed. Once nothing is
+// owed, it's the Closing if there's one, and after that it's none.
 spec fn is_next(was: Entries, entries: Entries, next: Entry?) -> Bool {
   log = was.log
   identical(entries.log, log) and match next {
+    some(:closing(closing)) => was.closing == closing and owe_nothing_more(was, entries)
     some(entry) => log.is_exact(entry)
+      and entries.closing == was.closing
       and was.owes(entry.machine(), entry.number())
       and every m: MachineId {
         every n: Size {
@@ -281,9 +303,13 @@ spec fn is_next(was: Entries, entries: Entries, next: Entry?) -> Bool {
               or log.arrival_of(Int(m), n) > log.arrival_of(entry.machine(), entry.number()))
         }
       }
-    none => every m: MachineId {
-      every n: Size { not was.owes(Int(m), n) and not entries.owes(Int(m), n) }
-    }
+    none => was.closing is none and owe_nothing_more(was, entries)
+  }
+}
+
+spec fn owe_nothing_more(was: Entries, entries: Entries) -> Bool {
+  entries.closing is none and every m: MachineId {
+    every n: Size { not was.owes(Int(m), n) and not entries.owes(Int(m), n) }
   }
 }
 
@@ -300,7 +326,7 @@ fn LogBuffer.entries(
   claim terminates
   proved require machines.all_distinct(machine => machine)
   proved require every machine in machines { Int(machine) < @senders.items.size }
-  claim identical(result.log, self)
+  claim identical(result.log, self) and result.closing == closing
   claim every m: MachineId {
     every n: Size {
       result.owes(Int(m), n) == (machines.has(m) and @is_wanted(Int(m), n, skipped, after))
@@ -410,11 +436,13 @@ inline fn LogBuffer.message_at(self, record: Record) -> Entry {
 
   proved require Int(record.machine) < @senders.items.size and record.number > chain.lost.messages
   proved require chain.places().get(record.number - 1) == record.place
-  claim @is_exact(result)
+  claim result is :message(_)
+    and @is_exact(result)
     and result.machine() == Int(record.machine)
     and result.number() == record.number
 
   proof chains.message_reads_back(@pool, chain, record.number - 1)
+  proof mark_is_exact(@senders.items, Int(record.machine), record.number)
   header = @pool.header_at(record.place)
   :message(Message {
     machine: record.machine,
@@ -428,7 +456,7 @@ inline fn LogBuffer.message_at(self, record: Record) -> Entry {
 
 fn LogBuffer.loss_of(self, machine: MachineId) -> Entry {
   proved require @lost_count(Int(machine)) > 0
-  claim @is_exact(result) and result.machine() == Int(machine)
+  claim result is :loss(_) and @is_exact(result) and result.machine() == Int(machine)
   claim result.number() == @lost_count(Int(machine))
 
   proof chains.what_is_held(@pool, @senders[machine].chain)
@@ -438,7 +466,10 @@ fn LogBuffer.loss_of(self, machine: MachineId) -> Entry {
 
 fn LogBuffer.closing_of(self, machine: MachineId) -> Closing? {
   proved require Int(machine) < @senders.items.size
+  claim @ends_with(machine, result)
 
+  proof chains.what_is_held(@pool, @senders[machine].chain)
+  proof gap_is_exact(@senders.items, Int(machine))
   sender = @senders[machine]
   if not sender.is_in_gap() { return none }
   Closing { machine, refused: sender.gap.refused, time: sender.gap.last_time }

@@ -12,9 +12,13 @@ spec fn holds_all(pool: Pool, senders: [Sender]) -> Bool {
   every i, sender in senders { sender.chain.id == i and pool.holds(sender.chain) }
 }
 
+spec fn Sender.has_same_refusals(self, was: Sender) -> Bool {
+  @refused == was.refused and identical(@gap, was.gap)
+}
+
 spec fn have_only_lost(before: [Sender], senders: [Sender]) -> Bool {
   senders.size == before.size and every i, was in before {
-    senders[i].chain.has_only_lost(was.chain) and senders[i].refused == was.refused
+    senders[i].chain.has_only_lost(was.chain) and senders[i].has_same_refusals(was)
   }
 }
 
@@ -22,7 +26,7 @@ spec fn have_only_lost(before: [Sender], senders: [Sender]) -> Bool {
 spec fn has_accepted(before: [Sender], senders: [Sender], sender: Int, message: Accepted) -> Bool {
   senders.size == before.size and every i, was in before {
     chain = senders[i].chain
-    senders[i].refused == was.refused
+    senders[i].has_same_refusals(was)
       and if i == sender {
         chain.accepted == was.chain.accepted + [message]
           and was.chain.lost.messages <= chain.lost.messages

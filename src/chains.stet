@@ -600,11 +600,6 @@ fn Pool.past_old_chunks(self, chain: Chain, is_old: fn(Size, Size) -> Bool) -> C
   none
 }
 
-// An arrival number has bits to spare, so the mark takes no space from anyone's history.
-inline fn Header.arrival_word(self) -> u64 {
-  2 * u64(@arrival) + if @follows_refusal { 1 } else { 0 }
-}
-
 inline fn load_header(header: [u8]) -> Header {
   require header.size == header_size
   proved require header_in(header) is not none
@@ -625,8 +620,10 @@ inline fn store_header(edit bytes: [u8], header: Header) {
   proved require header.text_size <= max_text_size
   claim bytes == bytes_of(header)
 
+  // An arrival number has bits to spare, so the mark takes no space from anyone's history.
+  mark = if header.follows_refusal { 1 } else { 0 }
   bytes.store_le32(0, u32(header.text_size))
-  bytes.store_le64(4, header.arrival_word())
+  bytes.store_le64(4, u64(2 * header.arrival + mark))
   bytes.store_le64(12, u64.wrap(header.time.micros()))
 }
 

@@ -21,7 +21,7 @@ spec fn bytes_of(header: Header) -> [u8] {
   claim result.size == header_size
 
   u32.wrap(header.text_size).le_bytes()
-    + header.arrival_word().le_bytes()
+    + u64(2 * header.arrival + if header.follows_refusal { 1 } else { 0 }).le_bytes()
     + u64.wrap(header.time.micros()).le_bytes()
 }
 

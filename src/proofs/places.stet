@@ -54,6 +54,10 @@ pub spec fn Pool.stored_text(self, place: Place, size: Int) -> [u8] {
 proof fn header_reads_back(header: Header) {
   require header.text_size <= max_text_size
   claim header_in(bytes_of(header)) == header
+
+  word = 2 * header.arrival + if header.follows_refusal { 1 } else { 0 }
+  prove word / 2 == header.arrival and (word % 2 == 1) == header.follows_refusal
+  prove bytes_of(header).load_le64(4) == word
 }
 
 proof fn offsets_add_up(pool: Pool, chunk: u32, first: Int, second: Int) {
