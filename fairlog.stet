@@ -474,16 +474,7 @@ inline fn append_with_new_chunks(
   proof all_are_still_held(before, were, pool, senders.items, Int(sender))
   proof appending_is_fair(start, were, senders.items, message)
   held = senders[sender].chain.chunk_count
-  spec charged = shares
-  prove held == start.goal(were)
   if held != shares.machines[sender].held { shares.set_held(sender, held) }
-  proof holding_less_is_modest(
-    start,
-    were,
-    start.holding(charged, held),
-    senders.items,
-    start.holding(shares, held),
-  )
   place
 }
 

@@ -391,6 +391,7 @@ pub Entries is Iterator {
     claim terminates
 
     while @replayed < @log.last_arrival {
+      // Passing a lost message only moves the replay on.
       invariant identical(self, Entries { ..old self, replayed: @replayed })
         and @replayed >= old @replayed
       invariant every m: MachineId {
@@ -469,6 +470,8 @@ fn LogBuffer.closing_of(self, machine: MachineId) -> Closing? {
   claim @ends_with(machine, result)
 
   proof chains.what_is_held(@pool, @senders[machine].chain)
+
+  // A gap that's still open holds just what was refused since the newest message.
   proof gap_is_exact(@senders.items, Int(machine))
   sender = @senders[machine]
   if not sender.is_in_gap() { return none }

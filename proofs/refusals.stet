@@ -51,8 +51,6 @@ proof fn accepting_keeps_marks(were: [Sender], senders: [Sender], machine: Int, 
   require message.follows_refusal == (was.gap.before(was.chain.accepted.size + 1).size > 0)
 
   claim marks_all(senders)
-
-  prove was.gap.marks(was.chain.accepted + [message])
 }
 
 proof fn refusing_keeps_marks(
@@ -81,6 +79,4 @@ proof fn refusing_keeps_marks(
   gap_is_exact(were, machine)
   prove was.marks(accepted)
   prove gap.before(next_number) == was.before(next_number) + [Refused { next_number, time, size }]
-  prove every i in 0..accepted.size { gap.before(i + 1) == was.before(i + 1) }
-  prove gap.marks(accepted)
 }

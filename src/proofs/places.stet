@@ -56,7 +56,6 @@ proof fn header_reads_back(header: Header) {
   claim header_in(bytes_of(header)) == header
 
   word = 2 * header.arrival + if header.follows_refusal { 1 } else { 0 }
-  prove word / 2 == header.arrival and (word % 2 == 1) == header.follows_refusal
   prove bytes_of(header).load_le64(4) == word
 }
 
@@ -201,7 +200,6 @@ pub proof fn message_reads_back(pool: Pool, chain: Chain, n: Int) {
   size = header_size + message.text.size
   prove chain.has_spot(n, pool.chunk_size) and pool.is_linked(chain, i)
   unfold has_messages(chain.stream, bounds, chain.accepted)
-  unfold has_message(chain.stream, bounds[n], bounds[n + 1], message)
   bytes_follow_stream(pool, chain, i, place, size)
   bytes_join(pool, place, header_size, message.text.size)
   prove pool.bytes_at(place, header_size) == bytes_of(message.header())
