@@ -90,12 +90,14 @@ Shares and adding:
 - Whoever is furthest over pays. A machine that loses something to an `add` was at least as far over as each machine in its department that loses nothing, and its department was at least as far over as each one that loses nothing. Ties go as NOTES.md says.
 - A sender only takes from those who had borrowed more than it ends up with. A neighbor is compared with the sender, and another department with the sender's department.
 - Nothing is lost to a message that fits in the rest of its sender's last chunk and the free ones. A machine never loses a message that would fit, with all its newer ones, in one chunk less than its share.
-- A message of under 4 GiB is accepted if it fits in its sender's share or in the free chunks, or if it can borrow as NOTES.md says. A refused message is counted, and changes nothing else.
+- A message of under 4 GiB is accepted if it fits in its sender's share or in the free chunks, or if it can borrow as NOTES.md says. A refused message is counted and shown to readers, and changes nothing else, so it costs nobody any history.
 
 Reading:
 - What remains for a machine is an unbroken run of its newest messages, each with the text, time and arrival number that it was stored with.
 - The counts of kept, lost and refused messages and bytes are exact, in a status and in a loss.
-- `history`, `recent`, `timeline` and `timeline_of` give each message and loss that was asked for, once, in the order of arrival, and nothing else.
+- `history`, `recent`, `timeline` and `timeline_of` give each message and loss that was asked for, once, in the order of arrival. They give nothing else, apart from a closing entry.
+- In every read, a message says that it follows a refusal just if its machine had one since its previous accepted message, or since it was added.
+- `history`, and `recent` with a count above 0, end with one closing entry just if the last thing that the machine sent was refused. Its counts and time are exact. No other read has one.
 - A machine keeps the name that it was added with, and that name finds it and no other.
 
 Stopping:
@@ -107,7 +109,8 @@ The proofs don't cover running out of memory or stack, or a number that's outsid
 
 Only tested:
 - That `add` drops no more than it needs to. The proofs say who can lose, and what each is sure to keep, but not that it stops once there's room.
+- That a log keeps just the same messages as one that was never sent the refused ones. The proofs give a marked message the same 20 bytes and the same guarantees as any other.
 - What a failure's fields and message say.
 - That reading a few new messages doesn't walk the whole history, and that a follower within 4,096 messages uses the journal. The times and memory above are only measured.
 
-The tests also check the proved rules in another way. They compare long random runs with a slow, plain version (tests/model.tests), with up to 70 departments, 70,000 chunks or chunks of 70,000 bytes. They check small runs directly against the rules, follow a flood of a log of 10,000 machines (test/full_size.stet), and have over 2^56 bytes refused (test/refusals.stet).
+The tests also check the proved rules in another way. They compare long random runs with a slow, plain version (tests/model.tests), with up to 70 departments, 70,000 chunks or chunks of 70,000 bytes. They check small runs directly against the rules, follow a flood of a log of 10,000 machines (test/full_size.stet), find each hole that refused traces leave among 2,000 machines (test/traces.stet), and have over 2^56 bytes refused (test/refusals.stet).
