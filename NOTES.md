@@ -7,15 +7,17 @@ None.
 1. A machine that's within its share never loses a message to another machine, and a department that's within its share never loses one to another department.
 2. When the pool is full, whoever is furthest over gives up space. A noisy machine overwrites its own history before that of any neighbor that has borrowed no more than it has. Its department does the same among departments.
 3. What remains of a machine's history is an unbroken run of its newest messages, each of them whole and unchanged.
-4. Every message that was accepted is either still there or counted as lost, and so is every byte. A reader is shown each loss.
+4. Every message that was accepted or refused is counted exactly once, in a machine's status or a department's removed totals, and so is every byte. A reader is shown each loss of a machine that's still there.
 5. A message that fits in its sender's share is always accepted. A refused message, and its mark, cost nobody any history, however many there are.
 6. The shares never promise more than the pool has, and nothing is overwritten while there are enough free chunks.
 7. Two messages that are read in a row from one machine had nothing refused between them, unless the second says so. It never says so falsely.
 8. A machine's history ends with a closing entry just when the last thing that it sent was refused, and that entry's counts are exact.
+9. A removed machine's id never names another machine, and no message is ever read as another machine's.
+10. Removing a machine costs no other machine any history, and moving one costs nobody any.
 
 ## Other rules
 - "Furthest over" is a number of chunks, and not a ratio. The department is chosen first, and then a machine within it.
-- Whoever is furthest over pays, even to a sender that's over its own share. A sender is judged as if it already held the chunks that it's asking for, and it pays on a tie. If two others are equally far over, the one that was added first pays.
+- Whoever is furthest over pays, even to a sender that's over its own share. A sender is judged as if it already held the chunks that it's asking for, and it pays on a tie. If two other machines are equally far over, the one that joined their department first pays, whether it was added or moved there. Of two other departments, it's the one that was added first.
 - A share counts the chunks that a machine's messages touch, and not their bytes. So messages that total less than the share can be a chunk over it, and be lost to another sender.
 - A department takes back its idle share for any of its machines, even one that floods.
 - A message that's larger than its sender's share is accepted if it would fit once the sender had given up all else, and everyone further over had been cut back to the sender's level. Otherwise it's refused, and counted apart from the losses.
@@ -24,7 +26,12 @@ None.
 - A refusal gets no number and no arrival number, so a timeline has no closing entries.
 - A Loss has its machine's totals from the start, even in a read that passes `after`.
 - A message's time is only stored. It never affects the order, or what's dropped.
-- A share may be 0, and such a machine only borrows. Machines and departments can't be removed.
-- A log doesn't notice another log's ids or arrival numbers. Such an id names whichever machine or department has its number, and an `after` that's past the newest message reads nothing.
-- A log panics if it's given an id that it doesn't have, or if a count of messages, or of the bytes accepted from one machine, would pass 2^56. Refused bytes have no such limit.
+- A share may be 0, and such a machine only borrows. Departments can't be removed.
+- No read shows anything of a removed machine, not even a loss, so a timeline's arrival numbers can have gaps. None of them is used again.
+- All of a removed machine's counts go to the department that it was in last, even those from before a move.
+- A call with a removed machine's id fails for that reason, even if its share or its text is also too large.
+- A machine that's moved to its own department keeps its place in the order of joining. One that leaves and comes back is the last to have joined.
+- Memory and the time of each call depend on how many machines there have been at once, and not on how many have come and gone.
+- A log may not notice another log's ids or arrival numbers. Such an id may name one of its own machines or departments, or pass for a removed machine's, and an `after` that's past the newest message reads nothing.
+- A log panics if it's given an id that it can tell it never gave out, or if a count would pass 2^56: of machines, of messages, or of the bytes accepted from one machine or from one department's removed machines. Refused bytes have no such limit.
 - A text has to be under 4 GiB. The number of chunks and their size each have to be under 2^30.
