@@ -57,6 +57,27 @@ pub fn Ranking.set(edit self, member: Member, score: Score) {
   @scores = proof_only(@scores.with_item_at(member, score))
 }
 
+// The later members each move down by one, so they stay in order. The tree is built again at the
+// size that's left, so a ranking that was once large doesn't stay slow.
+pub fn Ranking.remove(edit self, member: Member) {
+  require member < @size
+  claim @scores == (old @scores).without(member)
+
+  spec scores = @scores.without(member)
+  size = @size - 1
+  width = 1 << u32(size).bit_width()
+  var nodes = List.filled(2 * width, vacant)
+  for kept in 0..size {
+    invariant nodes.size == 2 * width and has_leaves(nodes, scores[..kept])
+
+    was = if kept < member { kept } else { kept + 1 }
+    nodes[width + kept] = key_of(kept, score_of(@nodes[@leaf_count() + was]))
+  }
+
+  play_all(edit nodes)
+  self = Ranking { nodes, size, scores: proof_only(scores) }
+}
+
 inline fn set_leaf(edit nodes: [Int], member: Member, key: Int) {
   proved require is_tree(nodes) and member < nodes.size / 2
   claim is_tree(nodes)
@@ -127,13 +148,18 @@ fn Ranking.double(edit self) {
   width = @nodes.size
   var nodes = List.filled(2 * width, vacant)
   nodes[width..width + @size].copy_from(@nodes[@leaf_count()..])
+  play_all(edit nodes)
+  @nodes = nodes
+}
+
+// Fills in the tree above its leaves.
+fn play_all(edit nodes: [Int]) {
+  width = nodes.size / 2
   for node in reverse 1..width {
     invariant every played in node..width { is_played(nodes, played) }
 
     nodes[node] = max(nodes[2 * node], nodes[2 * node + 1])
   }
-
-  @nodes = nodes
 }
 
 // Keys are ordered by score, and then by member in reverse.

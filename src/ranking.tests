@@ -6,12 +6,24 @@ test "a tie goes to the member that was added first" {
   expect ranking.leader() == Leader { member: 2, score: 7 }
 }
 
+test "a ranking shrinks as its members go, and can start again from none" {
+  var ranking = Ranking.new()
+  for _ in 0..100 { _ = ranking.add(7) }
+  for left in reverse 0..100 {
+    expect ranking.leader() == Leader { member: 0, score: 7 }
+    ranking.remove(left / 2)
+    expect ranking.total_above(6, 100) == left and ranking.leaf_count() <= max(2 * left, 1)
+  }
+
+  expect ranking.add(-3) == 0 and ranking.leader() == Leader { member: 0, score: -3 }
+}
+
 test "a key holds any member and score" (member: Member, score: Score) {
   expect leader_of(key_of(member, score)) == Leader { member, score }
   expect key_of(member, score) > vacant
 }
 
-type Step = add(Score) | set(u8, Score)
+type Step = add(Score) | set(u8, Score) | remove(u8)
 
 test "the leader is the one that a search of a list finds" (first: Score, steps: List<Step>) {
   var ranking = Ranking.new(), scores: List<Int> = [first]
@@ -25,6 +37,10 @@ test "the leader is the one that a search of a list finds" (first: Score, steps:
       :set(pick, score) => {
         ranking.set(Int(pick) % scores.size, score)
         scores[Int(pick) % scores.size] = score
+      }
+      :remove(pick) => if scores.size > 1 {
+        ranking.remove(Int(pick) % scores.size)
+        _ = scores.remove(Int(pick) % scores.size)
       }
     }
 
