@@ -16,6 +16,7 @@ import ./src/chains {
 }
 import ./src/journal { Journal, Record }
 import ./src/merge { Merge, Reader }
+import ./src/roster { Roster }
 import ./src/shares { Machine, Shares, held_in }
 
 pub type ChunkCount = chains.ChunkCount
@@ -26,6 +27,7 @@ pub type ShareTooSmall = shares.ShareTooSmall
 // Nothing ties an id to one log, so use it only with the log that it came from.
 pub type DepartmentId = shares.DepartmentId
 pub type MachineId = shares.MachineId
+pub type Slot = shares.Slot
 
 // The bytes that each message takes up, on top of its text.
 pub const message_overhead = chains.header_size
@@ -86,10 +88,8 @@ pub type LogBuffer {
   pool: Pool,
   shares: Shares,
   journal: Journal,
-  senders: SideTable<MachineId, Sender> = SideTable.new(),
-
-  // The machines' names, in the order of their ids.
-  names: Map<Text, MachineId> = Map(),
+  roster: Roster = Roster.new(),
+  senders: SideTable<Slot, Sender> = SideTable.new(),
 
   // The arrival number of the newest message. They count up from 1, across all the machines.
   pub readonly last_arrival: Size = 0,
@@ -104,12 +104,13 @@ pub type LogBuffer {
   claim marks_all(@senders.items)
 
   // Each arrival number so far belongs to exactly one message.
-  claim @journal.all.size == @last_arrival and lists_arrivals(@journal.all, @senders.items)
-  claim @names.size == @senders.items.size
-    and every i, name in @names.entry_list() { Int(name.value) == i }
+  claim @journal.all.size == @last_arrival and lists_arrivals(@journal.all, @roster, @senders.items)
+  claim slots_agree(@roster, @shares)
 
   // A machine keeps its name.
-  claim every pub method { (old @names).entry_list().is_prefix_of(@names.entry_list()) }
+  claim every pub method {
+    every m: MachineId { not (old self).has(m) or @name(m) == (old self).name(m) }
+  }
 
   // Only `add` changes a history, or what a machine has had refused.
   claim every pub method except [add] { (old @senders.items).is_prefix_of(@senders.items) }
@@ -145,28 +146,31 @@ pub fn LogBuffer.add_machine(
   name: Str,
   share: Size,
 ) -> MachineId fails NameTaken | ShareTooLarge {
-  claim fails == ((old @names).has(name) or share > (old @shares).unpromised_in(department))
+  claim fails
+    == ((old self).machine_named(name) is not none
+      or share > (old @shares).unpromised_in(department))
   claim if fails { identical(self, old self) }
   claim if succeeds {
-    Int(result) == old @senders.items.size
-      and @shares.machines[result].department == department
-      and @shares.machines[result].share == share
-      and @name(Int(result)) == name
-      and @accepted(Int(result)) == []
-      and @senders[result].refused == Refusals {}
-      and @senders[result].gap.all == []
+    result.number == old @roster.added
+      and Int(result.slot) == old @senders.items.size
+      and @shares.machines[result.slot].department == department
+      and @shares.machines[result.slot].share == share
+      and @name(result) == name
+      and @accepted(result) == []
+      and @senders[result.slot].refused == Refusals {}
+      and @senders[result.slot].gap.all == []
       and (old @shares.machines).is_prefix_of(@shares.machines)
       and @shares.department_shares() == (old @shares).department_shares()
   }
 
   @check_department(department)
-  if @names.has(name) { fail NameTaken { name } }
-  machine = @shares.add_machine(department, share)
-  proof chains.holds_new_chain(@pool, Int(machine))
-  @senders.push(Sender { chain: Chain.new(Int(machine)) })
-  proof same_messages_keep_order(@journal.all, old @senders.items, @senders.items)
+  if @roster.find(name) is not none { fail NameTaken { name } }
+  machine = @roster.next_id()
+  @shares.add_machine(machine, department, share)
+  proof chains.holds_new_chain(@pool, Int(machine.slot))
+  @senders.push(Sender { chain: Chain.new(Int(machine.slot)) })
   proof new_sender_keeps_marks(old @senders.items, @senders.items)
-  @names[name] = machine
+  @roster.add(machine, name)
   machine
 }
 
@@ -190,17 +194,18 @@ pub fn LogBuffer.set_department_share(edit self, department: DepartmentId, share
 
 // Like `set_department_share`, this drops nothing. To retire a machine, give it a share of 0.
 pub fn LogBuffer.set_machine_share(edit self, machine: MachineId, share: Size) fails ShareTooLarge {
-  spec was = old @shares.machines[machine]
+  spec was = old @shares.machines[machine.slot]
 
   claim fails == (share - was.share > (old @shares).unpromised_in(was.department))
   claim identical(self, if succeeds { LogBuffer { ..old self, shares: @shares } } else { old self })
   claim if succeeds {
-    @shares.machines == (old @shares.machines).with_item_at(Int(machine), Machine { ..was, share })
+    @shares.machines
+        == (old @shares.machines).with_item_at(Int(machine.slot), Machine { ..was, share })
       and @shares.department_shares() == (old @shares).department_shares()
   }
 
   @check_machine(machine)
-  @shares.set_machine_share(machine, share)
+  @shares.set_machine_share(machine.slot, share)
 }
 
 // Stores a message as its machine's newest, and drops old ones if the pool is full. The time is
@@ -217,7 +222,7 @@ pub fn LogBuffer.add(edit self, machine: MachineId, time: Moment, text: [u8]) fa
   claim terminates
 
   // A message that fits in its sender's share is never refused.
-  spec share_bytes = old @shares.machines[machine].share * old @pool.chunk_size
+  spec share_bytes = old @shares.machines[machine.slot].share * old @pool.chunk_size
   claim if 20 + text.size <= share_bytes and text.size < 1 << 32 { succeeds }
 
   // A longer one is refused only if it can't be stored in the free chunks, nor borrow fairly.
@@ -225,41 +230,42 @@ pub fn LogBuffer.add(edit self, machine: MachineId, time: Moment, text: [u8]) fa
   spec free_count = old @shares.capacity - (old @shares).total_held()
   claim if chunks <= free_count and text.size < 1 << 32 { succeeds }
   claim if fails {
-    text.size >= 1 << 32 or not (old @shares).fits_fairly(Int(machine), chunks)
+    text.size >= 1 << 32 or not (old @shares).fits_fairly(Int(machine.slot), chunks)
   }
 
   // No share changes.
   claim @shares.has_same_shares(old @shares) and @pool.chunk_size == old @pool.chunk_size
 
   // A refusal is counted and remembered, and changes nothing else.
-  spec next_number = (old self).accepted(Int(machine)).size + 1
+  spec next_number = (old self).accepted(machine).size + 1
   claim if fails {
-    @senders[machine].refused.messages == old @senders[machine].refused.messages + 1
-      and @senders[machine].refused.bytes == old @senders[machine].refused.bytes + text.size
-      and @senders[machine].gap.all
-        == old @senders[machine].gap.all + [Refused { next_number, time, size: text.size }]
+    @senders[machine.slot].refused.messages == old @senders[machine.slot].refused.messages + 1
+      and @senders[machine.slot].refused.bytes
+        == old @senders[machine.slot].refused.bytes + text.size
+      and @senders[machine.slot].gap.all
+        == old @senders[machine.slot].gap.all + [Refused { next_number, time, size: text.size }]
       and identical(self, LogBuffer { ..old self, senders: @senders })
-      and identical(@senders[machine].chain, old @senders[machine].chain)
+      and identical(@senders[machine.slot].chain, old @senders[machine.slot].chain)
       and every i, sender in old @senders.items {
-        i == Int(machine) or identical(@senders.items[i], sender)
+        i == Int(machine.slot) or identical(@senders.items[i], sender)
       }
   }
 
   // An accepted message joins its sender's history, as it was given, and no other history grows.
   claim if succeeds {
     @last_arrival == old @last_arrival + 1
-      and @lost_count(Int(machine)) < @accepted(Int(machine)).size
-      and has_accepted(old @senders.items, @senders.items, Int(machine), Accepted {
+      and @lost_count(machine) < @accepted(machine).size
+      and has_accepted(old @senders.items, @senders.items, Int(machine.slot), Accepted {
         arrival: @last_arrival,
         time,
         text,
-        follows_refusal: (old self).refused_before(Int(machine), next_number).size > 0,
+        follows_refusal: (old self).refused_before(machine, next_number).size > 0,
       })
   }
 
   // Nobody else loses a message unless its share allows that.
   claim every i, sender in old @senders.items {
-    if is_protected(old @shares, i, Int(machine)) {
+    if is_protected(old @shares, i, Int(machine.slot)) {
       identical(@senders.items[i].chain, sender.chain)
     }
   }
@@ -267,26 +273,32 @@ pub fn LogBuffer.add(edit self, machine: MachineId, time: Moment, text: [u8]) fa
   // Nobody at all does if the message fits in what's left of its sender's last chunk, together with
   // the free chunks.
   spec needed =
-    max(20 + text.size - old @senders[machine].chain.room, 0).ceil_div(old @pool.chunk_size)
+    max(20 + text.size - old @senders[machine.slot].chain.room, 0).ceil_div(old @pool.chunk_size)
   claim if needed <= free_count {
     every i, sender in old @senders.items { @senders.items[i].chain.lost == sender.chain.lost }
   }
 
   // Those who lose something were at least as far over as those who lose nothing.
-  claim spares_the_least_over(old @shares, old @senders.items, @senders.items, Int(machine), needed)
+  claim spares_the_least_over(
+    old @shares,
+    old @senders.items,
+    @senders.items,
+    Int(machine.slot),
+    needed,
+  )
 
   // A sender only takes from those who had borrowed more than it ends up with.
-  spec home = Int(old @shares.machines[machine].department)
+  spec home = Int(old @shares.machines[machine.slot].department)
   claim spares_the_more_modest(old @shares, old @senders.items, @senders.items, Holding {
-    machine: Int(machine),
-    held: @shares.machines[machine].held,
+    machine: Int(machine.slot),
+    held: @shares.machines[machine.slot].held,
     department_held: held_in(@shares.machines, home),
   })
 
   // Nobody loses a message that would fit, with all the newer ones, in its share less one chunk.
   claim every i, sender in @senders.items {
     lost = sender.chain.lost.messages
-    if lost > (old self).lost_count(i) {
+    if lost > old @senders.items[i].chain.lost.messages {
       stored_size(sender.chain.accepted, lost - 1)
         > (old @shares.machines[i].share - 1) * @pool.chunk_size
     }
@@ -295,25 +307,26 @@ pub fn LogBuffer.add(edit self, machine: MachineId, time: Moment, text: [u8]) fa
   @check_machine(machine)
 
   // A quiet machine's records have left the cache, so they're all fetched at once.
-  @senders.items.prefetch(Int(machine))
-  @shares.machines.prefetch(Int(machine))
+  @senders.items.prefetch(Int(machine.slot))
+  @shares.machines.prefetch(Int(machine.slot))
 
   arrival = one_more(@last_arrival)
-  proof chains.what_is_held(@pool, @senders[machine].chain)
-  proof gap_is_exact(@senders.items, Int(machine))
-  follows_refusal = @senders[machine].is_in_gap()
-  in_tail = @pool.append_in_tail(edit @senders[machine].chain, arrival, time, text, follows_refusal)
+  proof chains.what_is_held(@pool, @senders[machine.slot].chain)
+  proof gap_is_exact(@senders.items, Int(machine.slot))
+  follows_refusal = @senders[machine.slot].is_in_gap()
+  in_tail =
+    @pool.append_in_tail(edit @senders[machine.slot].chain, arrival, time, text, follows_refusal)
   proof if in_tail is not none {
-    all_are_still_held(old @pool, old @senders.items, @pool, @senders.items, Int(machine))
+    all_are_still_held(old @pool, old @senders.items, @pool, @senders.items, Int(machine.slot))
   }
 
   place = in_tail else {
-    if not @accepts(machine, text.size) { fail @refuse(machine, time, text.size) }
+    if not @accepts(machine.slot, text.size) { fail @refuse(machine.slot, time, text.size) }
     append_with_new_chunks(
       edit @pool,
       edit @shares,
       edit @senders,
-      machine,
+      machine.slot,
       arrival,
       time,
       text,
@@ -321,11 +334,18 @@ pub fn LogBuffer.add(edit self, machine: MachineId, time: Moment, text: [u8]) fa
     )
   }
 
-  number = @senders[machine].chain.sent.messages
+  number = @senders[machine.slot].chain.sent.messages
   record = Record { machine, number, place }
   spec message = Accepted { arrival, time, text, follows_refusal }
-  proof recording_keeps_order(old @journal.all, old @senders.items, @senders.items, record, message)
-  proof accepting_keeps_marks(old @senders.items, @senders.items, Int(machine), message)
+  proof recording_keeps_order(
+    old @journal.all,
+    @roster,
+    old @senders.items,
+    @senders.items,
+    record,
+    message,
+  )
+  proof accepting_keeps_marks(old @senders.items, @senders.items, Int(machine.slot), message)
   @journal.add(arrival, record)
   @last_arrival = arrival
 }
@@ -404,26 +424,32 @@ spec fn spares_the_more_modest(
 pub fn LogBuffer.guaranteed_size(self, machine: MachineId) -> Size? {
   claim every size: Size {
     (result is some(largest) and size <= largest)
-      == (20 + size <= @shares.machines[machine].share * @pool.chunk_size and size < 1 << 32)
+      == (20 + size <= @shares.machines[machine.slot].share * @pool.chunk_size and size < 1 << 32)
   }
 
   @check_machine(machine)
-  share_bytes = @shares.machines[machine].share * @pool.chunk_size
+  @largest_text(machine.slot)
+}
+
+fn LogBuffer.largest_text(self, slot: Slot) -> Size? {
+  proved require Int(slot) < @shares.machines.size
+
+  share_bytes = @shares.machines[slot].share * @pool.chunk_size
   Size.of(min(share_bytes - message_overhead, chains.max_text_size))
 }
 
 // These aren't `require` lines, since a caller would have no way to prove those.
-inline fn LogBuffer.check_machine(self, id: MachineId) { check_id(Int(id), @senders.items.size) }
+inline fn LogBuffer.check_machine(self, id: MachineId) { check_id(@roster.has(id)) }
 
 inline fn LogBuffer.check_department(self, id: DepartmentId) {
-  check_id(Int(id), @shares.departments.size)
+  check_id(Int(id) < @shares.departments.size)
 }
 
-inline fn check_id(id: Int, count: Size) {
-  if id >= count { panic("this id is from another log") }
+inline fn check_id(is_known: Bool) {
+  if not is_known { panic("this id is from another log") }
 }
 
-fn LogBuffer.accepts(self, machine: MachineId, text_size: Size) -> Bool {
+fn LogBuffer.accepts(self, machine: Slot, text_size: Size) -> Bool {
   proved require Int(machine) < @shares.machines.size
 
   text_size <= chains.max_text_size
@@ -432,16 +458,16 @@ fn LogBuffer.accepts(self, machine: MachineId, text_size: Size) -> Bool {
 
 // A refusal comes before anything is dropped, so nobody loses history to a message that isn't
 // stored.
-fn LogBuffer.refuse(edit self, sender: MachineId, time: Moment, text_size: Size) -> NoRoom {
+fn LogBuffer.refuse(edit self, sender: Slot, time: Moment, text_size: Size) -> NoRoom {
   proved require Int(sender) < @senders.items.size
 
   // A longer text takes no longer to refuse, so its size mustn't bring a panic any closer.
-  claim never panics except [one_more, check_id]
+  claim never panics except [one_more]
 
   proof chains.what_is_held(@pool, @senders[sender].chain)
   @senders[sender].count_refusal(time, text_size)
   proof refusing_keeps_marks(old @senders.items, @senders.items, Int(sender), time, text_size)
-  NoRoom { size: text_size, guaranteed_size: @guaranteed_size(sender) }
+  NoRoom { size: text_size, guaranteed_size: @largest_text(sender) }
 }
 
 // This takes the log's parts, since the log is only whole again once `add` has recorded the
@@ -449,8 +475,8 @@ fn LogBuffer.refuse(edit self, sender: MachineId, time: Moment, text_size: Size)
 inline fn append_with_new_chunks(
   edit pool: Pool,
   edit shares: Shares,
-  edit senders: SideTable<MachineId, Sender>,
-  sender: MachineId,
+  edit senders: SideTable<Slot, Sender>,
+  sender: Slot,
   arrival: Size,
   time: Moment,
   text: [u8],
@@ -483,8 +509,8 @@ inline fn append_with_new_chunks(
 fn make_room(
   edit pool: Pool,
   edit shares: Shares,
-  edit senders: SideTable<MachineId, Sender>,
-  sender: MachineId,
+  edit senders: SideTable<Slot, Sender>,
+  sender: Slot,
   text_size: Size,
 ) {
   spec start = Start.of(old pool, old shares, old senders.items, sender, text_size)

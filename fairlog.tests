@@ -13,7 +13,7 @@ test "the guaranteed size stops at the largest text that a header can describe" 
   var log = LogBuffer { ..LogBuffer.new(1, 1024), shares: Shares.new(1 << 23) }
   machine = log.add_machine(log.add_department(1 << 23), "archive", 1 << 23)
   expect log.guaranteed_size(machine) == (1 << 32) - 1
-  expect log.accepts(machine, (1 << 32) - 1) and not log.accepts(machine, 1 << 32)
+  expect log.accepts(machine.slot, (1 << 32) - 1) and not log.accepts(machine.slot, 1 << 32)
 }
 
 test "arrival numbers go on past 32 bits" {

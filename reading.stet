@@ -49,30 +49,36 @@ pub data Closing { machine: MachineId, refused: Refusals, time: Moment }
 // Only `history` and `recent` give a Closing, and only as their last entry.
 pub type Entry = message(Message) | loss(Loss) | closing(Closing)
 
-// The claims below are in terms of these words. A machine is given by its position.
+// The claims below are in terms of these words.
 
-spec fn LogBuffer.name(self, machine: Int) -> Text? { @names.entry_list().get(machine)?.key }
+spec fn LogBuffer.has(self, machine: MachineId) -> Bool { @roster.has(machine) }
+
+spec fn LogBuffer.name(self, machine: MachineId) -> Text? { @roster.name(machine) }
+
+spec fn LogBuffer.sender_of(self, machine: MachineId) -> Sender? {
+  if @has(machine) { @senders.items.get(Int(machine.slot)) } else { none }
+}
 
 // Every message that `add` has accepted from a machine, including those that are lost.
-spec fn LogBuffer.accepted(self, machine: Int) -> [Accepted] {
-  if @senders.items.get(machine) is some(sender) { sender.chain.accepted } else { [] }
+spec fn LogBuffer.accepted(self, machine: MachineId) -> [Accepted] {
+  if @sender_of(machine) is some(sender) { sender.chain.accepted } else { [] }
 }
 
 // What a machine had refused just before its message with this number, which may be yet to come.
-spec fn LogBuffer.refused_before(self, machine: Int, number: Int) -> [Refused] {
-  if @senders.items.get(machine) is some(sender) { sender.gap.before(number) } else { [] }
+spec fn LogBuffer.refused_before(self, machine: MachineId, number: Int) -> [Refused] {
+  if @sender_of(machine) is some(sender) { sender.gap.before(number) } else { [] }
 }
 
-spec fn LogBuffer.lost_count(self, machine: Int) -> Int {
-  @senders.items.get(machine)?.chain.lost.messages else 0
+spec fn LogBuffer.lost_count(self, machine: MachineId) -> Int {
+  @sender_of(machine)?.chain.lost.messages else 0
 }
 
 // A machine's history has an entry for each message that's left, and one for the last that's lost.
-spec fn LogBuffer.has_entry(self, machine: Int, number: Int) -> Bool {
+spec fn LogBuffer.has_entry(self, machine: MachineId, number: Int) -> Bool {
   max(@lost_count(machine), 1) <= number <= @accepted(machine).size
 }
 
-spec fn LogBuffer.arrival_of(self, machine: Int, number: Int) -> Int {
+spec fn LogBuffer.arrival_of(self, machine: MachineId, number: Int) -> Int {
   @accepted(machine).get(number - 1)?.arrival else 0
 }
 
@@ -84,11 +90,11 @@ spec fn Refusals.counts(self, messages: [Refused]) -> Bool {
   @messages == messages.size and @bytes == messages.sum(message => message.size)
 }
 
-spec fn Entry.machine(self) -> Int {
+spec fn Entry.machine(self) -> MachineId {
   match self {
-    :message(message) => Int(message.machine)
-    :loss(loss) => Int(loss.machine)
-    :closing(closing) => Int(closing.machine)
+    :message(message) => message.machine
+    :loss(loss) => loss.machine
+    :closing(closing) => closing.machine
   }
 }
 
@@ -123,7 +129,7 @@ spec fn LogBuffer.is_exact(self, entry: Entry) -> Bool {
 
 // There's a Closing just if something was refused after the newest message, and it counts all that.
 spec fn LogBuffer.ends_with(self, machine: MachineId, closing: Closing?) -> Bool {
-  since = @refused_before(Int(machine), @accepted(Int(machine)).size + 1)
+  since = @refused_before(machine, @accepted(machine).size + 1)
   last = since.last() else return closing is none
   closing is some(end)
     and end.machine == machine
@@ -132,34 +138,34 @@ spec fn LogBuffer.ends_with(self, machine: MachineId, closing: Closing?) -> Bool
 }
 
 pub fn LogBuffer.machine_named(self, name: Str) -> MachineId? {
-  claim every m: MachineId { (result == m) == (@name(Int(m)) == name) }
+  claim every m: MachineId { (result == m) == (@name(m) == name) }
 
-  try @names.get(name)
+  @roster.find(name)
 }
 
 pub fn LogBuffer.name_of(self, machine: MachineId) -> Str {
-  claim @name(Int(machine)) == result
+  claim @name(machine) == result
 
   @check_machine(machine)
-  @names.key_at(Int(machine))
+  @roster.name_of(machine)
 }
 
 pub fn LogBuffer.machine_status(self, machine: MachineId) -> MachineStatus {
-  spec accepted = @accepted(Int(machine))
-  spec lost_count = @lost_count(Int(machine))
+  spec accepted = @accepted(machine)
+  spec lost_count = @lost_count(machine)
 
   claim lost_count <= accepted.size
     and result.lost.counts(accepted[..lost_count])
     and result.kept.counts(accepted[lost_count..])
-  claim result.refused == @senders[machine].refused
-  claim result.held == @senders[machine].chain.chunk_count
-  claim result.share == @shares.machines[machine].share
-  claim result.department == @shares.machines[machine].department
+  claim result.refused == @senders[machine.slot].refused
+  claim result.held == @senders[machine.slot].chain.chunk_count
+  claim result.share == @shares.machines[machine.slot].share
+  claim result.department == @shares.machines[machine.slot].department
 
   @check_machine(machine)
-  proof chains.what_is_held(@pool, @senders[machine].chain)
-  account = @shares.machines[machine]
-  sender = @senders[machine]
+  proof chains.what_is_held(@pool, @senders[machine.slot].chain)
+  account = @shares.machines[machine.slot]
+  sender = @senders[machine.slot]
   sent = sender.chain.sent
   lost = sender.chain.lost
   MachineStatus {
@@ -187,9 +193,7 @@ pub fn LogBuffer.department_status(self, department: DepartmentId) -> Department
 pub fn LogBuffer.history(self, machine: MachineId) -> Entries {
   claim identical(result.log, self) and @ends_with(machine, result.closing)
   claim every m: MachineId {
-    every n: Size {
-      result.owes(Int(m), n) == (m == machine and @has_entry(Int(m), n))
-    }
+    every n: Size { result.owes(m, n) == (m == machine and @has_entry(m, n)) }
   }
 
   @check_machine(machine)
@@ -203,15 +207,14 @@ pub fn LogBuffer.recent(self, machine: MachineId, count: Size) -> Entries {
   claim if count > 0 { @ends_with(machine, result.closing) } else { result.closing is none }
   claim every m: MachineId {
     every n: Size {
-      result.owes(Int(m), n)
-        == (m == machine and @has_entry(Int(m), n) and n > @accepted(Int(m)).size - count)
+      result.owes(m, n) == (m == machine and @has_entry(m, n) and n > @accepted(m).size - count)
     }
   }
 
   @check_machine(machine)
-  proof chains.what_is_held(@pool, @senders[machine].chain)
+  proof chains.what_is_held(@pool, @senders[machine.slot].chain)
   closing = if count > 0 { @closing_of(machine) } else { none }
-  @entries([machine], skipped: @senders[machine].chain.sent.messages - count, closing: closing)
+  @entries([machine], skipped: @senders[machine.slot].chain.sent.messages - count, closing: closing)
 }
 
 // Merges every machine's history in the order of arrival, with each Loss in the place of the last
@@ -223,7 +226,7 @@ pub fn LogBuffer.timeline(self, after: Size = 0) -> Entries {
   claim identical(result.log, self) and result.closing is none
   claim every m: MachineId {
     every n: Size {
-      result.owes(Int(m), n) == (@has_entry(Int(m), n) and @arrival_of(Int(m), n) > after)
+      result.owes(m, n) == (@has_entry(m, n) and @arrival_of(m, n) > after)
     }
   }
 
@@ -231,9 +234,7 @@ pub fn LogBuffer.timeline(self, after: Size = 0) -> Entries {
     return Entries { log: self, replayed: after, merge: none, closing: none }
   }
 
-  machines = @names.values()
-  prove every m: MachineId { Int(m) >= machines.size or machines[Int(m)] == m }
-  @entries(machines, after: after)
+  @entries(@roster.ids(), after: after)
 }
 
 // Returns the part of the timeline that belongs to these machines.
@@ -242,8 +243,7 @@ pub fn LogBuffer.timeline_of(self, machines: [MachineId], after: Size = 0) -> En
   claim identical(result.log, self) and result.closing is none
   claim every m: MachineId {
     every n: Size {
-      result.owes(Int(m), n)
-        == (machines.has(m) and @has_entry(Int(m), n) and @arrival_of(Int(m), n) > after)
+      result.owes(m, n) == (machines.has(m) and @has_entry(m, n) and @arrival_of(m, n) > after)
     }
   }
 
@@ -253,7 +253,7 @@ pub fn LogBuffer.timeline_of(self, machines: [MachineId], after: Size = 0) -> En
 
 pub fn LogBuffer.machines_in(self, department: DepartmentId) -> [MachineId] {
   claim every m: MachineId {
-    result.has(m) == (@shares.machines.get(Int(m))?.department == department)
+    result.has(m) == (@has(m) and @shares.machines[m.slot].department == department)
   }
 
   @check_department(department)
@@ -279,7 +279,7 @@ pub type Entries {
   }
 
 // Whether `next` has yet to return the entry for this message.
-spec fn Entries.owes(self, machine: Int, number: Int) -> Bool {
+spec fn Entries.owes(self, machine: MachineId, number: Int) -> Bool {
   @log.has_entry(machine, number) and match @merge {
     some(merge) => any_owes(merge.readers, machine, number)
     none => @log.arrival_of(machine, number) > @replayed
@@ -297,10 +297,10 @@ spec fn is_next(was: Entries, entries: Entries, next: Entry?) -> Bool {
       and was.owes(entry.machine(), entry.number())
       and every m: MachineId {
         every n: Size {
-          is_other = Int(m) != entry.machine() or n != entry.number()
-          entries.owes(Int(m), n) == (was.owes(Int(m), n) and is_other)
-            and (not entries.owes(Int(m), n)
-              or log.arrival_of(Int(m), n) > log.arrival_of(entry.machine(), entry.number()))
+          is_other = m != entry.machine() or n != entry.number()
+          entries.owes(m, n) == (was.owes(m, n) and is_other)
+            and (not entries.owes(m, n)
+              or log.arrival_of(m, n) > log.arrival_of(entry.machine(), entry.number()))
         }
       }
     none => was.closing is none and owe_nothing_more(was, entries)
@@ -309,7 +309,7 @@ spec fn is_next(was: Entries, entries: Entries, next: Entry?) -> Bool {
 
 spec fn owe_nothing_more(was: Entries, entries: Entries) -> Bool {
   entries.closing is none and every m: MachineId {
-    every n: Size { not was.owes(Int(m), n) and not entries.owes(Int(m), n) }
+    every n: Size { not was.owes(m, n) and not entries.owes(m, n) }
   }
 }
 
@@ -325,11 +325,11 @@ fn LogBuffer.entries(
   from self
   claim terminates
   proved require machines.all_distinct(machine => machine)
-  proved require every machine in machines { Int(machine) < @senders.items.size }
+  proved require every machine in machines { @has(machine) }
   claim identical(result.log, self) and result.closing == closing
   claim every m: MachineId {
     every n: Size {
-      result.owes(Int(m), n) == (machines.has(m) and @is_wanted(Int(m), n, skipped, after))
+      result.owes(m, n) == (machines.has(m) and @is_wanted(m, n, skipped, after))
     }
   }
 
@@ -339,8 +339,8 @@ fn LogBuffer.entries(
       and every reader in readers { machines[..i].has(reader.machine) }
     invariant every m: MachineId {
       every n: Size {
-        (@has_entry(Int(m), n) and any_owes(readers, Int(m), n))
-          == (machines[..i].has(m) and @is_wanted(Int(m), n, skipped, after))
+        (@has_entry(m, n) and any_owes(readers, m, n))
+          == (machines[..i].has(m) and @is_wanted(m, n, skipped, after))
       }
     }
 
@@ -353,25 +353,24 @@ fn LogBuffer.entries(
   merge = Merge.of(readers)
   proof if merge is some(made) { finished_readers_owe_nothing(self, wanted, made.readers) }
   prove every m: MachineId {
-    every n: Size { @arrival_of(Int(m), n) <= @last_arrival }
+    every n: Size { @arrival_of(m, n) <= @last_arrival }
   } by {
-    arrival_is_listed(self, Int(m), n)
+    arrival_is_listed(self, m, n)
   }
 
   Entries { log: self, replayed: @last_arrival, merge, closing }
 }
 
 inline fn LogBuffer.reader_for(self, machine: MachineId, skipped: Int, after: Size) -> Reader {
-  proved require Int(machine) < @senders.items.size
-  claim result.machine == machine and result.follows(@pool, @senders[machine].chain)
+  proved require @has(machine)
+  claim result.machine == machine and result.follows(@pool, @senders[machine.slot].chain)
   claim every n: Size {
-    @is_wanted(Int(machine), n, skipped, after)
-      == (@has_entry(Int(machine), n) and n >= result.number())
+    @is_wanted(machine, n, skipped, after) == (@has_entry(machine, n) and n >= result.number())
   }
 
-  chain = @senders[machine].chain
+  chain = @senders[machine.slot].chain
   lost = chain.lost
-  proof arrivals_rise(self, Int(machine))
+  proof arrivals_rise(self, machine)
   cursor = @pool.seek(chain, (number, arrival) => number <= skipped or arrival <= after)
   var reader = Reader { machine, cursor, newest: chain.sent.messages }
   if lost.messages > max(skipped, 0) and lost.last_arrival > after {
@@ -395,13 +394,13 @@ pub Entries is Iterator {
       invariant identical(self, Entries { ..old self, replayed: @replayed })
         and @replayed >= old @replayed
       invariant every m: MachineId {
-        every n: Size { @owes(Int(m), n) == (old self).owes(Int(m), n) }
+        every n: Size { @owes(m, n) == (old self).owes(m, n) }
       }
 
       @replayed += 1
       proof record_is_the_message(@log, @replayed)
       record = @log.journal.record(@replayed)
-      lost = @log.senders[record.machine].chain.lost.messages
+      lost = @log.senders[record.machine.slot].chain.lost.messages
       if record.number > lost { return @log.message_at(record) }
       if record.number == lost { return @log.loss_of(record.machine) }
     }
@@ -424,7 +423,7 @@ fn Entries.next_merged(edit self) -> Entry? {
     @log.message_at(Record { machine: reader.machine, number, place: reader.cursor.place })
   }
 
-  reader.step(@log.pool, proof_only(@log.senders[reader.machine].chain))
+  reader.step(@log.pool, proof_only(@log.senders[reader.machine.slot].chain))
   proof stepping_pays_the_earliest(@log, merge.readers, merge.turn(), reader)
   merge.replace_first(reader, @log.pool)
   entry
@@ -433,17 +432,17 @@ fn Entries.next_merged(edit self) -> Entry? {
 fn Entries.close(edit self) -> Entry? { :closing(try @closing.take()) }
 
 inline fn LogBuffer.message_at(self, record: Record) -> Entry {
-  spec chain = @senders[record.machine].chain
+  spec chain = @senders[record.machine.slot].chain
 
-  proved require Int(record.machine) < @senders.items.size and record.number > chain.lost.messages
+  proved require @has(record.machine) and record.number > chain.lost.messages
   proved require chain.places().get(record.number - 1) == record.place
   claim result is :message(_)
     and @is_exact(result)
-    and result.machine() == Int(record.machine)
+    and result.machine() == record.machine
     and result.number() == record.number
 
   proof chains.message_reads_back(@pool, chain, record.number - 1)
-  proof mark_is_exact(@senders.items, Int(record.machine), record.number)
+  proof mark_is_exact(@senders.items, Int(record.machine.slot), record.number)
   header = @pool.header_at(record.place)
   :message(Message {
     machine: record.machine,
@@ -456,24 +455,24 @@ inline fn LogBuffer.message_at(self, record: Record) -> Entry {
 }
 
 fn LogBuffer.loss_of(self, machine: MachineId) -> Entry {
-  proved require @lost_count(Int(machine)) > 0
-  claim result is :loss(_) and @is_exact(result) and result.machine() == Int(machine)
-  claim result.number() == @lost_count(Int(machine))
+  proved require @lost_count(machine) > 0
+  claim result is :loss(_) and @is_exact(result) and result.machine() == machine
+  claim result.number() == @lost_count(machine)
 
-  proof chains.what_is_held(@pool, @senders[machine].chain)
-  lost = @senders[machine].chain.lost
+  proof chains.what_is_held(@pool, @senders[machine.slot].chain)
+  lost = @senders[machine.slot].chain.lost
   :loss(Loss { machine, lost: amount_of(lost), arrival: lost.last_arrival, time: lost.last_time })
 }
 
 fn LogBuffer.closing_of(self, machine: MachineId) -> Closing? {
-  proved require Int(machine) < @senders.items.size
+  proved require @has(machine)
   claim @ends_with(machine, result)
 
-  proof chains.what_is_held(@pool, @senders[machine].chain)
+  proof chains.what_is_held(@pool, @senders[machine.slot].chain)
 
   // A gap that's still open holds just what was refused since the newest message.
-  proof gap_is_exact(@senders.items, Int(machine))
-  sender = @senders[machine]
+  proof gap_is_exact(@senders.items, Int(machine.slot))
+  sender = @senders[machine.slot]
   if not sender.is_in_gap() { return none }
   Closing { machine, refused: sender.gap.refused, time: sender.gap.last_time }
 }

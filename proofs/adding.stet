@@ -8,6 +8,13 @@ spec fn counts_agree(pool: Pool, shares: Shares, senders: [Sender]) -> Bool {
     and shares.total_held() + pool.free_count == shares.capacity
 }
 
+// The departments list just the machines that the roster has.
+spec fn slots_agree(roster: Roster, shares: Shares) -> Bool {
+  roster.slot_count() == shares.machines.size and every department in shares.departments {
+    every id in department.machines { roster.has(id) }
+  }
+}
+
 spec fn holds_all(pool: Pool, senders: [Sender]) -> Bool {
   every i, sender in senders { sender.chain.id == i and pool.holds(sender.chain) }
 }
@@ -55,23 +62,24 @@ proof fn all_are_still_held(
 }
 
 // The records list every accepted message once, in the order of arrival.
-spec fn lists_arrivals(records: [Record], senders: [Sender]) -> Bool {
+spec fn lists_arrivals(records: [Record], roster: Roster, senders: [Sender]) -> Bool {
   opaque
 
-  (every i, record in records { is_recorded(senders, record, i + 1) })
-    and every machine, sender in senders { is_listed(records, machine, sender.chain.accepted) }
+  (every i, record in records {
+    roster.has(record.machine) and is_recorded(senders, record, i + 1)
+  }) and every slot, sender in senders { is_listed(records, slot, sender.chain.accepted) }
 }
 
 spec fn is_recorded(senders: [Sender], record: Record, arrival: Int) -> Bool {
-  chain = senders.get(Int(record.machine))?.chain else return false
+  chain = senders.get(Int(record.machine.slot))?.chain else return false
   chain.accepted.get(record.number - 1)?.arrival == arrival
     and chain.places().get(record.number - 1) == record.place
 }
 
-spec fn is_listed(records: [Record], machine: Int, messages: [Accepted]) -> Bool {
+spec fn is_listed(records: [Record], slot: Int, messages: [Accepted]) -> Bool {
   (every n, message in messages {
     records.get(message.arrival - 1) is some(record)
-      and Int(record.machine) == machine
+      and Int(record.machine.slot) == slot
       and record.number == n + 1
   })
     and every later in 0..messages.size {
@@ -79,29 +87,23 @@ spec fn is_listed(records: [Record], machine: Int, messages: [Accepted]) -> Bool
     }
 }
 
-proof fn same_messages_keep_order(records: [Record], were: [Sender], senders: [Sender]) {
-  require lists_arrivals(records, were), were.size <= senders.size
-  require every i, was in were { identical(senders[i].chain, was.chain) }
-  require every i in were.size..senders.size { senders[i].chain.accepted == [] }
-  claim lists_arrivals(records, senders)
-}
-
 proof fn recording_keeps_order(
   records: [Record],
+  roster: Roster,
   were: [Sender],
   senders: [Sender],
   record: Record,
   message: Accepted,
 ) {
-  spec machine = Int(record.machine)
+  spec machine = Int(record.machine.slot)
 
-  require lists_arrivals(records, were), machine < were.size
+  require lists_arrivals(records, roster, were), roster.has(record.machine), machine < were.size
   require has_accepted(were, senders, machine, message), message.arrival == records.size + 1
   require senders[machine].chain.places() == were[machine].chain.places() + [record.place]
   require record.number == senders[machine].chain.accepted.size
   require record.number == senders[machine].chain.places().size
 
-  claim lists_arrivals(records + [record], senders)
+  claim lists_arrivals(records + [record], roster, senders)
 }
 
 // The same, except for what the sender is charged.
@@ -125,7 +127,7 @@ spec fn Start.of(
   pool: Pool,
   shares: Shares,
   senders: [Sender],
-  sender: MachineId,
+  sender: Slot,
   text_size: Int,
 ) -> Start {
   Start { pool, shares, senders, sender: Int(sender), size: message_overhead + text_size }
@@ -398,7 +400,7 @@ pub proof fn counts_reach_the_limit(count: Size, more: Size) {
 }
 
 pub proof fn known_ids_pass(log: LogBuffer, machine: MachineId, department: DepartmentId) {
-  claim if Int(machine) < log.shares.machines.size { log.check_machine(machine) returns _ }
+  claim if log.has(machine) { log.check_machine(machine) returns _ }
   claim if Int(department) < log.shares.departments.size {
     log.check_department(department) returns _
   }

@@ -1,23 +1,28 @@
 // Why a read returns each entry that was asked for, once and in the order of arrival.
 part of fairlog
 
-spec fn LogBuffer.is_wanted(self, machine: Int, number: Int, skipped: Int, after: Int) -> Bool {
+spec fn LogBuffer.is_wanted(
+  self,
+  machine: MachineId,
+  number: Int,
+  skipped: Int,
+  after: Int,
+) -> Bool {
   @has_entry(machine, number) and number > skipped and @arrival_of(machine, number) > after
 }
 
-spec fn reader_owes(reader: Reader, machine: Int, number: Int) -> Bool {
-  not reader.is_finished() and Int(reader.machine) == machine and reader.number() <= number
+spec fn reader_owes(reader: Reader, machine: MachineId, number: Int) -> Bool {
+  not reader.is_finished() and reader.machine == machine and reader.number() <= number
 }
 
-spec fn any_owes(readers: [Reader], machine: Int, number: Int) -> Bool {
+spec fn any_owes(readers: [Reader], machine: MachineId, number: Int) -> Bool {
   any reader in readers { reader_owes(reader, machine, number) }
 }
 
 spec fn LogBuffer.has_reader(self, reader: Reader) -> Bool {
   @pool.has_place(reader.cursor.place)
     and (reader.is_finished()
-      or (@senders.items.get(Int(reader.machine)) is some(sender)
-        and reader.follows(@pool, sender.chain)))
+      or (@sender_of(reader.machine) is some(sender) and reader.follows(@pool, sender.chain)))
 }
 
 // Each reader that isn't finished follows a machine of its own.
@@ -29,21 +34,21 @@ spec fn LogBuffer.has_readers(self, readers: [Reader]) -> Bool {
   }
 }
 
-proof fn arrival_is_listed(log: LogBuffer, machine: Int, number: Int) {
+proof fn arrival_is_listed(log: LogBuffer, machine: MachineId, number: Int) {
   spec arrival = log.arrival_of(machine, number)
 
   claim arrival <= log.last_arrival
   claim if 1 <= number <= log.accepted(machine).size {
     arrival > 0
-      and Int(log.journal.all[arrival - 1].machine) == machine
+      and log.journal.all[arrival - 1].machine == machine
       and log.journal.all[arrival - 1].number == number
   }
 }
 
-proof fn arrivals_rise(log: LogBuffer, machine: Int) {
-  spec messages = log.senders.items[machine].chain.accepted
+proof fn arrivals_rise(log: LogBuffer, machine: MachineId) {
+  spec messages = log.senders[machine.slot].chain.accepted
 
-  require 0 <= machine < log.senders.items.size
+  require log.has(machine)
 
   claim every later, message in messages {
     message.arrival > 0 and every n in 0..later { messages[n].arrival < message.arrival }
@@ -59,7 +64,7 @@ proof fn record_is_the_message(log: LogBuffer, arrival: Int) {
   claim is_recorded(log.senders.items, record, arrival)
   claim every m: MachineId {
     every n: Size {
-      (log.arrival_of(Int(m), n) == arrival) == (m == record.machine and n == record.number)
+      (log.arrival_of(m, n) == arrival) == (m == record.machine and n == record.number)
     }
   }
 }
@@ -70,8 +75,7 @@ proof fn one_more_reader(log: LogBuffer, readers: [Reader], reader: Reader) {
   claim log.has_readers(readers + [reader])
   claim every m: MachineId {
     every n: Size {
-      any_owes(readers + [reader], Int(m), n)
-        == (any_owes(readers, Int(m), n) or reader_owes(reader, Int(m), n))
+      any_owes(readers + [reader], m, n) == (any_owes(readers, m, n) or reader_owes(reader, m, n))
     }
   }
 }
@@ -84,30 +88,28 @@ proof fn finished_readers_owe_nothing(log: LogBuffer, readers: [Reader], all: [R
 
   claim log.has_readers(all)
   claim every m: MachineId {
-    every n: Size { any_owes(all, Int(m), n) == any_owes(readers, Int(m), n) }
+    every n: Size { any_owes(all, m, n) == any_owes(readers, m, n) }
   }
 }
 
 proof fn stepping_pays_the_earliest(log: LogBuffer, readers: [Reader], turn: Int, stepped: Reader) {
   spec first = readers[turn]
-  spec machine = Int(first.machine)
+  spec machine = first.machine
   spec after = readers.with_item_at(turn, stepped)
 
   require log.has_readers(readers), 0 <= turn < readers.size, not first.is_finished()
   require every reader in readers { first.arrival <= reader.arrival }
   require stepped.machine == first.machine, stepped.number() == first.number() + 1
-  require machine < log.senders.items.size
-    and stepped.follows(log.pool, log.senders.items[machine].chain)
+  require log.has(machine) and stepped.follows(log.pool, log.senders[machine.slot].chain)
 
   claim log.has_readers(after)
   claim log.has_entry(machine, first.number()) and any_owes(readers, machine, first.number())
   claim every m: MachineId {
     every n: Size {
-      if log.has_entry(Int(m), n) {
-        any_owes(after, Int(m), n)
-            == (any_owes(readers, Int(m), n) and (Int(m) != machine or n != first.number()))
-          and (not any_owes(after, Int(m), n)
-            or log.arrival_of(Int(m), n) > log.arrival_of(machine, first.number()))
+      if log.has_entry(m, n) {
+        any_owes(after, m, n) == (any_owes(readers, m, n) and (m != machine or n != first.number()))
+          and (not any_owes(after, m, n)
+            or log.arrival_of(m, n) > log.arrival_of(machine, first.number()))
       }
     }
   }

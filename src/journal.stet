@@ -25,7 +25,7 @@ pub fn Journal.new(chunk_count: ChunkCount) -> Journal {
   claim result.all == []
 
   size = min(1 << (u32(chunk_count).bit_width() - 1), max_records)
-  unused = Record { machine: MachineId(0), number: 0, place: Place.first() }
+  unused = Record { machine: shares.unused_id(), number: 0, place: Place.first() }
   Journal { records: List.filled(size, unused) }
 }
 

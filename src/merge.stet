@@ -76,7 +76,11 @@ pub inline fn Reader.step(edit self, pool: Pool, chain: ProofOnly<Chain>) {
 pub fn Reader.is_finished(self) -> Bool { @arrival == finished }
 
 fn Reader.nobody() -> Reader {
-  Reader { machine: MachineId(0), cursor: Cursor { place: Place.first(), passed: 0 }, newest: 0 }
+  Reader {
+    machine: shares.unused_id(),
+    cursor: Cursor { place: Place.first(), passed: 0 },
+    newest: 0,
+  }
 }
 
 // For proofs, `readers` lists them all in an order that doesn't change.

@@ -6,7 +6,17 @@ import ./chains { ChunkCount }
 import ./ranking { Member, Ranking, total_over }
 
 pub type DepartmentId = index of Shares.departments
-pub type MachineId = index of Shares.machines
+
+// Where a machine's records are, here and in the log's other tables.
+pub type Slot = index of Shares.machines
+
+// `number` counts a log's machines from 0, in the order that they were added.
+pub data MachineId { number: Size, slot: Slot }
+
+MachineId is Ordered
+
+// This only fills records that are never read.
+pub fn unused_id() -> MachineId { MachineId { number: 0, slot: Slot(0) } }
 
 // A share can only come from the part of the pool, or of a department, that isn't promised yet.
 pub data ShareTooLarge { asked: Size, available: Int }
@@ -96,7 +106,10 @@ pub spec fn Shares.unpromised_in(self, id: DepartmentId) -> Int {
 pub spec fn Shares.has_same_shares(self, was: Shares) -> Bool {
   @capacity == was.capacity
     and @departments.size == was.departments.size
-    and (every i, department in @departments { department.share == was.departments[i].share })
+    and (every i, department in @departments {
+      department.share == was.departments[i].share
+        and department.machines == was.departments[i].machines
+    })
     and @machines.size == was.machines.size
     and every i, machine in @machines {
       machine == Machine { ..was.machines[i], held: machine.held }
@@ -193,20 +206,18 @@ pub fn Shares.add_department(edit self, share: Size) -> DepartmentId fails Share
   id
 }
 
-pub fn Shares.add_machine(edit self, department: DepartmentId, share: Size) -> MachineId
+pub fn Shares.add_machine(edit self, id: MachineId, department: DepartmentId, share: Size)
     fails ShareTooLarge {
-  proved require Int(department) < @departments.size
+  proved require Int(id.slot) == @machines.size and Int(department) < @departments.size
   claim fails
     == (promised_in(old @machines, Int(department)) + share > old @departments[department].share)
-  claim if succeeds { @machines[result].share == share } else { identical(self, old self) }
+  claim if succeeds { @machines[id.slot].share == share } else { identical(self, old self) }
 
-  id = MachineId(@machines.size)
   edit owner = @departments[department]
   check_available(share, owner.share - owner.promised)
   owner.promised += share
   owner.machines.push(id)
   @machines.push(Machine { department, member: owner.ranking.add(-share), share })
-  id
 }
 
 pub fn Shares.set_department_share(edit self, id: DepartmentId, share: Size)
@@ -228,15 +239,15 @@ pub fn Shares.set_department_share(edit self, id: DepartmentId, share: Size)
   @ranking.set(Int(id), department.over())
 }
 
-pub fn Shares.set_machine_share(edit self, id: MachineId, share: Size) fails ShareTooLarge {
-  spec home = old @machines[id].department
-  spec others = promised_in(old @machines, Int(home)) - old @machines[id].share
+pub fn Shares.set_machine_share(edit self, slot: Slot, share: Size) fails ShareTooLarge {
+  spec home = old @machines[slot].department
+  spec others = promised_in(old @machines, Int(home)) - old @machines[slot].share
 
-  proved require Int(id) < @machines.size
+  proved require Int(slot) < @machines.size
   claim succeeds == (others + share <= @departments[home].share)
-  claim if succeeds { @machines[id].share == share } else { identical(self, old self) }
+  claim if succeeds { @machines[slot].share == share } else { identical(self, old self) }
 
-  edit machine = @machines[id]
+  edit machine = @machines[slot]
   edit department = @departments[machine.department]
   check_available(share, department.share - department.promised + machine.share)
   department.promised += share - machine.share
@@ -249,23 +260,24 @@ fn check_available(asked: Size, available: Int) fails ShareTooLarge {
 }
 
 // Records how many chunks a machine holds now.
-pub fn Shares.set_held(edit self, id: MachineId, held: Size) {
-  proved require Int(id) < @machines.size
-  proved require @total_held() - @machines[id].held + held <= @capacity
-  claim @machines == (old @machines).with_item_at(Int(id), Machine { ..old @machines[id], held })
+pub fn Shares.set_held(edit self, slot: Slot, held: Size) {
+  proved require Int(slot) < @machines.size
+  proved require @total_held() - @machines[slot].held + held <= @capacity
+  claim @machines
+    == (old @machines).with_item_at(Int(slot), Machine { ..old @machines[slot], held })
   claim @has_same_shares(old self)
 
   // Giving up chunks never leaves less room for anyone.
   claim every sender in 0..@machines.size {
     every chunks: Size {
-      if held <= old @machines[id].held and (old self).fits_fairly(sender, chunks) {
+      if held <= old @machines[slot].held and (old self).fits_fairly(sender, chunks) {
         @fits_fairly(sender, chunks)
       }
     }
   }
 
   spec before = self
-  edit machine = @machines[id]
+  edit machine = @machines[slot]
   edit department = @departments[machine.department]
   department.held += held - machine.held
   machine.held = held
@@ -273,7 +285,7 @@ pub fn Shares.set_held(edit self, id: MachineId, held: Size) {
   @ranking.set(Int(machine.department), department.over())
   prove every sender in 0..@machines.size {
     every chunks: Size {
-      if held <= before.machines[id].held and before.fits_fairly(sender, chunks) {
+      if held <= before.machines[slot].held and before.fits_fairly(sender, chunks) {
         @fits_fairly(sender, chunks)
       }
     }
@@ -288,7 +300,7 @@ pub fn Shares.set_held(edit self, id: MachineId, held: Size) {
 //
 // Counted that way, the departments hold more than the pool, so the chosen one is over its share.
 // Its machines then hold more than they were promised, so the chosen machine is over its share too.
-pub fn Shares.payer(self, sender: MachineId, needed: Size) -> MachineId {
+pub fn Shares.payer(self, sender: Slot, needed: Size) -> Slot {
   proved require Int(sender) < @machines.size and @total_held() + needed > @capacity
   claim Int(result) < @machines.size and @is_furthest_over(Int(result), Int(sender), needed)
 
@@ -309,15 +321,19 @@ pub fn Shares.payer(self, sender: MachineId, needed: Size) -> MachineId {
     // This department is over its share, so it has a machine to choose.
     proof some_machine_is_over(self, furthest.member, Int(sender), needed)
     department = @departments[furthest.member]
-    return department.machines[department.ranking.leader().member]
+    return department.machines[department.ranking.leader().member].slot
   }
 
   neighbor = home.ranking.leader()
-  if neighbor.score > machine.over() + needed { home.machines[neighbor.member] } else { sender }
+  if neighbor.score > machine.over() + needed {
+    home.machines[neighbor.member].slot
+  } else {
+    sender
+  }
 }
 
 // Whether a sender can have this many chunks for one message, once it has given up all else.
-pub fn Shares.can_hold(self, sender: MachineId, chunks: Size, free_count: Size) -> Bool {
+pub fn Shares.can_hold(self, sender: Slot, chunks: Size, free_count: Size) -> Bool {
   proved require Int(sender) < @machines.size and @total_held() + free_count == @capacity
   claim result == @fits_fairly(Int(sender), chunks)
   claim if chunks <= @machines[sender].share or chunks <= @machines[sender].held + free_count {

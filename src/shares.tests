@@ -1,12 +1,14 @@
+fn id_of(number: Size) -> MachineId { MachineId { number, slot: Slot(number) } }
+
 test "shares can't promise more than there is" {
   var shares = Shares.new(10)
   physics = shares.add_department(7)
   expect shares.add_department(4) fails ShareTooLarge { asked: 4, available: 3 }
   expect shares.add_department(3) succeeds
 
-  _ = shares.add_machine(physics, 5)
-  expect shares.add_machine(physics, 3) fails ShareTooLarge { asked: 3, available: 2 }
-  expect shares.add_machine(physics, 2) succeeds
+  shares.add_machine(id_of(0), physics, 5)
+  expect shares.add_machine(id_of(1), physics, 3) fails ShareTooLarge { asked: 3, available: 2 }
+  expect shares.add_machine(id_of(1), physics, 2) succeeds
 }
 
 // Fills a pool of 20 chunks. It has two departments with shares of 10, and each has two machines
@@ -15,10 +17,11 @@ fn payer_for_first(held: [Size; 4], needed: Size) -> Int {
   var shares = Shares.new(20)
   departments = [shares.add_department(10), shares.add_department(10)]
   for i, count in held {
-    shares.set_held(shares.add_machine(departments[i / 2], 3), count)
+    shares.add_machine(id_of(i), departments[i / 2], 3)
+    shares.set_held(Slot(i), count)
   }
 
-  Int(shares.payer(MachineId(0), needed))
+  Int(shares.payer(Slot(0), needed))
 }
 
 test payer_for_first {

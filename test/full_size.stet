@@ -13,7 +13,7 @@ const quiet_messages = 40
 
 // A message's text depends on its sender and its number, so a reader can tell if it's damaged.
 fn text_of(machine: MachineId, number: Int) -> Text {
-  "{Int(machine)}:{number} ".repeat(1 + number % 13)
+  "{machine.number}:{number} ".repeat(1 + number % 13)
 }
 
 fn check(holds: Bool, rule: Str) {
@@ -65,7 +65,7 @@ fn main() {
         last_numbers[0] = loss.lost.messages
       }
       :message(message) => {
-        edit last_number = last_numbers[Int(message.machine)]
+        edit last_number = last_numbers[message.machine.number]
         check(message.arrival > last_arrival, "the timeline is in order")
         check(message.number == last_number + 1, "each run is unbroken")
         check(message.text == text_of(message.machine, message.number).bytes, "each text is whole")

@@ -16,6 +16,14 @@ test "a machine is found by its name, which no other can have" {
   expect log.history(desk).count() == 0
 }
 
+test "machines are numbered, and their ids ordered, as they were added" {
+  var log = small_log(10)
+  library = log.add_department(10)
+  printer = log.add_machine(library, "printer", 2)
+  desk = log.add_machine(library, "desk", 2)
+  expect printer.number == 0 and desk.number == 1 and printer < desk
+}
+
 test "a history has the loss, and then the newest messages" {
   var log = LogBuffer.new(2, 50)
   library = log.add_department(2)

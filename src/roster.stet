@@ -1,0 +1,62 @@
+// Which machines a log has, what they're called, and which slot each of them is in.
+import ./shares { MachineId, Slot }
+
+pub type Roster {
+  // The number of the machine in each slot. Every add looks here, so it's kept small.
+  numbers: SideTable<Slot, Int> = SideTable.new(),
+  names: SideTable<Slot, Text> = SideTable.new(),
+  by_name: Map<Text, MachineId> = Map(),
+
+  // How many machines have ever been added.
+  pub readonly added: Size = 0,
+}
+  claim @names.items.size == @slot_count() and every number in @numbers.items { number < @added }
+
+  // Just the machines that are here are found by name.
+  claim every name, id in @by_name { @name(id) == name }
+  claim every id: MachineId { not @has(id) or @by_name.get(@names[id.slot]) == id }
+
+pub spec fn Roster.name(self, id: MachineId) -> Text? {
+  if @has(id) { @names.items.get(Int(id.slot)) } else { none }
+}
+
+pub fn Roster.new() -> Roster { Roster {} }
+
+pub fn Roster.slot_count(self) -> Size { @numbers.items.size }
+
+pub inline fn Roster.has(self, id: MachineId) -> Bool {
+  @numbers.items.get(Int(id.slot)) == id.number
+}
+
+pub fn Roster.find(self, name: Str) -> MachineId? {
+  claim every id: MachineId { (result == id) == (@name(id) == name) }
+
+  try @by_name.get(name)
+}
+
+pub fn Roster.name_of(self, id: MachineId) -> Str {
+  proved require @has(id)
+  claim @name(id) == result
+
+  @names[id.slot]
+}
+
+pub fn Roster.ids(self) -> List<MachineId> {
+  claim result.all_distinct(id => id) and every id: MachineId { result.has(id) == @has(id) }
+
+  @by_name.values()
+}
+
+// The id that the next machine will have.
+pub fn Roster.next_id(self) -> MachineId { MachineId { number: @added, slot: Slot(@slot_count()) } }
+
+pub fn Roster.add(edit self, id: MachineId, name: Str) {
+  proved require id == @next_id() and @find(name) is none
+  claim @name(id) == name and @added == old @added + 1
+  claim every other: MachineId { other == id or @name(other) == (old self).name(other) }
+
+  @added = Size.of(@added + 1) else panic("a count of machines has passed 2^56")
+  @numbers.push(id.number)
+  @names.push(name)
+  @by_name[name] = id
+}
