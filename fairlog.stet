@@ -9,7 +9,7 @@ pub module
 // A log that stops loses everyone's history, so each index and sum in the package has to be proved.
 must only panic explicitly
 
-part reading, proofs/adding, proofs/reading, proofs/refusals
+part leaving, reading, proofs/adding, proofs/reading, proofs/refusals
 
 import ./src/chains {
   Accepted, Chain, Cursor, Header, Place, Pool, Tally, bytes_in, more_bytes, one_more, stored_size,
@@ -17,7 +17,7 @@ import ./src/chains {
 import ./src/journal { Journal, Record }
 import ./src/merge { Merge, Reader }
 import ./src/roster { Roster }
-import ./src/shares { Machine, Shares, held_in }
+import ./src/shares { Department, Machine, Shares, held_in }
 
 pub type ChunkCount = chains.ChunkCount
 pub type ChunkSize = chains.ChunkSize
@@ -36,6 +36,13 @@ pub data NameTaken { name: Text }
 
 NameTaken is Shown {
   fn text(self) -> Text { "there's already a machine named {@name}" }
+}
+
+// The id is that of a machine that has been removed.
+pub data MachineRemoved { machine: MachineId }
+
+MachineRemoved is Shown {
+  fn text(self) -> Text { "this machine has been removed" }
 }
 
 // `guaranteed_size` is the largest text that the sender's share always has room for. It's none if
@@ -90,6 +97,7 @@ pub type LogBuffer {
   journal: Journal,
   roster: Roster = Roster.new(),
   senders: SideTable<Slot, Sender> = SideTable.new(),
+  removed: SideTable<DepartmentId, RemovedTotals> = SideTable.new(),
 
   // The arrival number of the newest message. They count up from 1, across all the machines.
   pub readonly last_arrival: Size = 0,
@@ -108,12 +116,14 @@ pub type LogBuffer {
   claim slots_agree(@roster, @shares)
 
   // A machine keeps its name.
-  claim every pub method {
+  claim every pub method except [remove_machine] {
     every m: MachineId { not (old self).has(m) or @name(m) == (old self).name(m) }
   }
 
-  // Only `add` changes a history, or what a machine has had refused.
-  claim every pub method except [add] { (old @senders.items).is_prefix_of(@senders.items) }
+  // Only these two change a history, or what a machine has had refused.
+  claim every pub method except [add, remove_machine] {
+    (old @senders.items).is_prefix_of(@senders.items)
+  }
 
 // Allocates the whole pool.
 pub fn LogBuffer.new(chunk_count: ChunkCount, chunk_size: ChunkSize = 512) -> LogBuffer {
@@ -136,7 +146,9 @@ pub fn LogBuffer.add_department(edit self, share: Size) -> DepartmentId fails Sh
       and @shares.machines == old @shares.machines
   }
 
-  @shares.add_department(share)
+  department = @shares.add_department(share)
+  @removed.push(RemovedTotals {})
+  department
 }
 
 // A machine can be added at any time. If its share is lent out, it's taken back as it's needed.
@@ -152,14 +164,15 @@ pub fn LogBuffer.add_machine(
   claim if fails { identical(self, old self) }
   claim if succeeds {
     result.number == old @roster.added
-      and Int(result.slot) == old @senders.items.size
       and @shares.machines[result.slot].department == department
       and @shares.machines[result.slot].share == share
       and @name(result) == name
       and @accepted(result) == []
       and @senders[result.slot].refused == Refusals {}
       and @senders[result.slot].gap.all == []
-      and (old @shares.machines).is_prefix_of(@shares.machines)
+      and (every i, other in old @shares.machines {
+        other.is_vacant or @shares.machines[i] == other
+      })
       and @shares.department_shares() == (old @shares).department_shares()
   }
 
@@ -168,7 +181,10 @@ pub fn LogBuffer.add_machine(
   machine = @roster.next_id()
   @shares.add_machine(machine, department, share)
   proof chains.holds_new_chain(@pool, Int(machine.slot))
-  @senders.push(Sender { chain: Chain.new(Int(machine.slot)) })
+  if Int(machine.slot) == @senders.items.size {
+    @senders.push(Sender { chain: Chain.new(Int(machine.slot)) })
+  }
+
   proof new_sender_keeps_marks(old @senders.items, @senders.items)
   @roster.add(machine, name)
   machine
@@ -192,11 +208,14 @@ pub fn LogBuffer.set_department_share(edit self, department: DepartmentId, share
   @shares.set_department_share(department, share)
 }
 
-// Like `set_department_share`, this drops nothing. To retire a machine, give it a share of 0.
-pub fn LogBuffer.set_machine_share(edit self, machine: MachineId, share: Size) fails ShareTooLarge {
+// Like `set_department_share`, this drops nothing. A machine with a share of 0 only borrows.
+pub fn LogBuffer.set_machine_share(edit self, machine: MachineId, share: Size)
+    fails MachineRemoved | ShareTooLarge {
   spec was = old @shares.machines[machine.slot]
 
-  claim fails == (share - was.share > (old @shares).unpromised_in(was.department))
+  claim fails
+    == (not (old self).has(machine)
+      or share - was.share > (old @shares).unpromised_in(was.department))
   claim identical(self, if succeeds { LogBuffer { ..old self, shares: @shares } } else { old self })
   claim if succeeds {
     @shares.machines
@@ -213,7 +232,8 @@ pub fn LogBuffer.set_machine_share(edit self, machine: MachineId, share: Size) f
 //
 // A message that's larger than its sender's share is stored if the space can be borrowed fairly.
 // Otherwise it's counted as refused, which drops nothing, and readers are shown where that was.
-pub fn LogBuffer.add(edit self, machine: MachineId, time: Moment, text: [u8]) fails NoRoom {
+pub fn LogBuffer.add(edit self, machine: MachineId, time: Moment, text: [u8])
+    fails MachineRemoved | NoRoom {
   claim never allocates
 
   // It can only panic if a count passes 2^56, or the id is unknown. The one recursion is at most 33
@@ -221,15 +241,20 @@ pub fn LogBuffer.add(edit self, machine: MachineId, time: Moment, text: [u8]) fa
   claim never panics except [one_more, more_bytes, check_id, "deep recursion"]
   claim terminates
 
+  // A removed machine's message changes nothing, and isn't counted.
+  spec is_here = (old self).has(machine)
+  claim (fails MachineRemoved(_)) == not is_here
+  claim is_here or identical(self, old self)
+
   // A message that fits in its sender's share is never refused.
   spec share_bytes = old @shares.machines[machine.slot].share * old @pool.chunk_size
-  claim if 20 + text.size <= share_bytes and text.size < 1 << 32 { succeeds }
+  claim if is_here and 20 + text.size <= share_bytes and text.size < 1 << 32 { succeeds }
 
   // A longer one is refused only if it can't be stored in the free chunks, nor borrow fairly.
   spec chunks = (20 + text.size).ceil_div(old @pool.chunk_size)
   spec free_count = old @shares.capacity - (old @shares).total_held()
-  claim if chunks <= free_count and text.size < 1 << 32 { succeeds }
-  claim if fails {
+  claim if is_here and chunks <= free_count and text.size < 1 << 32 { succeeds }
+  claim if is_here and fails {
     text.size >= 1 << 32 or not (old @shares).fits_fairly(Int(machine.slot), chunks)
   }
 
@@ -238,7 +263,7 @@ pub fn LogBuffer.add(edit self, machine: MachineId, time: Moment, text: [u8]) fa
 
   // A refusal is counted and remembered, and changes nothing else.
   spec next_number = (old self).accepted(machine).size + 1
-  claim if fails {
+  claim if is_here and fails {
     @senders[machine.slot].refused.messages == old @senders[machine.slot].refused.messages + 1
       and @senders[machine.slot].refused.bytes
         == old @senders[machine.slot].refused.bytes + text.size
@@ -421,10 +446,13 @@ spec fn spares_the_more_modest(
 
 // Returns the size of the largest text that `add` accepts from this machine however full the pool
 // is, or none if its share is too small for any message.
-pub fn LogBuffer.guaranteed_size(self, machine: MachineId) -> Size? {
-  claim every size: Size {
-    (result is some(largest) and size <= largest)
-      == (20 + size <= @shares.machines[machine.slot].share * @pool.chunk_size and size < 1 << 32)
+pub fn LogBuffer.guaranteed_size(self, machine: MachineId) -> Size? fails MachineRemoved {
+  claim succeeds == @has(machine)
+  claim if succeeds {
+    every size: Size {
+      (result is some(largest) and size <= largest)
+        == (20 + size <= @shares.machines[machine.slot].share * @pool.chunk_size and size < 1 << 32)
+    }
   }
 
   @check_machine(machine)
@@ -438,19 +466,27 @@ fn LogBuffer.largest_text(self, slot: Slot) -> Size? {
   Size.of(min(share_bytes - message_overhead, chains.max_text_size))
 }
 
-// These aren't `require` lines, since a caller would have no way to prove those.
-inline fn LogBuffer.check_machine(self, id: MachineId) { check_id(@roster.has(id)) }
+inline fn LogBuffer.check_machine(self, machine: MachineId) fails MachineRemoved {
+  if @is_removed(machine) { fail MachineRemoved { machine } }
+}
+
+inline fn LogBuffer.is_removed(self, machine: MachineId) -> Bool {
+  if @roster.has(machine) { return false }
+  check_id(@roster.may_have_given(machine))
+  true
+}
 
 inline fn LogBuffer.check_department(self, id: DepartmentId) {
   check_id(Int(id) < @shares.departments.size)
 }
 
+// This isn't a `require` line, since a caller would have no way to prove one.
 inline fn check_id(is_known: Bool) {
   if not is_known { panic("this id is from another log") }
 }
 
 fn LogBuffer.accepts(self, machine: Slot, text_size: Size) -> Bool {
-  proved require Int(machine) < @shares.machines.size
+  proved require @shares.has(Int(machine))
 
   text_size <= chains.max_text_size
     and @shares.can_hold(machine, @pool.chunks_needed(Chain.new(), text_size), @pool.free_count)

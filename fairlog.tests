@@ -1,5 +1,6 @@
 test "each failure says what was wrong" {
   expect "{NameTaken { name: "desk" }}" == "there's already a machine named desk"
+  expect "{MachineRemoved { machine: shares.unused_id() }}" == "this machine has been removed"
   expect "{NoRoom { size: 900, guaranteed_size: 492 }}"
     == "this sender can't be given room for a message of 900 bytes"
   expect "{ShareTooLarge { asked: 4, available: 3 }}"

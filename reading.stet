@@ -23,8 +23,13 @@ pub data MachineStatus {
   refused: Refusals,
 }
 
-// These are in chunks. `promised` is the total of its machines' shares.
-pub data DepartmentStatus { share: Size, promised: Size, held: Size }
+// The first three are in chunks. `promised` is the total of its machines' shares.
+pub data DepartmentStatus {
+  share: Size,
+  promised: Size,
+  held: Size,
+  removed: RemovedTotals = RemovedTotals {},
+}
 
 // `number` counts this machine's accepted messages from 1, and `arrival` counts the whole log's.
 pub data Message {
@@ -49,7 +54,8 @@ pub data Closing { machine: MachineId, refused: Refusals, time: Moment }
 // Only `history` and `recent` give a Closing, and only as their last entry.
 pub type Entry = message(Message) | loss(Loss) | closing(Closing)
 
-// The claims below are in terms of these words.
+// The claims below are in terms of these words. A removed machine has no name, and has sent
+// nothing.
 
 spec fn LogBuffer.has(self, machine: MachineId) -> Bool { @roster.has(machine) }
 
@@ -143,24 +149,27 @@ pub fn LogBuffer.machine_named(self, name: Str) -> MachineId? {
   @roster.find(name)
 }
 
-pub fn LogBuffer.name_of(self, machine: MachineId) -> Str {
-  claim @name(machine) == result
+pub fn LogBuffer.name_of(self, machine: MachineId) -> Str fails MachineRemoved {
+  claim if @has(machine) { succeeds and @name(machine) == result } else { fails }
 
   @check_machine(machine)
   @roster.name_of(machine)
 }
 
-pub fn LogBuffer.machine_status(self, machine: MachineId) -> MachineStatus {
+pub fn LogBuffer.machine_status(self, machine: MachineId) -> MachineStatus fails MachineRemoved {
   spec accepted = @accepted(machine)
   spec lost_count = @lost_count(machine)
 
-  claim lost_count <= accepted.size
-    and result.lost.counts(accepted[..lost_count])
-    and result.kept.counts(accepted[lost_count..])
-  claim result.refused == @senders[machine.slot].refused
-  claim result.held == @senders[machine.slot].chain.chunk_count
-  claim result.share == @shares.machines[machine.slot].share
-  claim result.department == @shares.machines[machine.slot].department
+  claim succeeds == @has(machine)
+  claim if succeeds {
+    lost_count <= accepted.size
+      and result.lost.counts(accepted[..lost_count])
+      and result.kept.counts(accepted[lost_count..])
+      and result.refused == @senders[machine.slot].refused
+      and result.held == @senders[machine.slot].chain.chunk_count
+      and result.share == @shares.machines[machine.slot].share
+      and result.department == @shares.machines[machine.slot].department
+  }
 
   @check_machine(machine)
   proof chains.what_is_held(@pool, @senders[machine.slot].chain)
@@ -182,21 +191,24 @@ pub fn LogBuffer.department_status(self, department: DepartmentId) -> Department
   claim result.share == @shares.departments[department].share
   claim result.promised == shares.promised_in(@shares.machines, Int(department))
   claim result.held == held_in(@shares.machines, Int(department))
+  claim result.removed == @removed[department]
 
   @check_department(department)
-  account = @shares.departments[department]
-  DepartmentStatus { share: account.share, promised: account.promised, held: account.held }
+  Department { share, promised, held, .. } = @shares.departments[department]
+  DepartmentStatus { share, promised, held, removed: @removed[department] }
 }
 
 // Returns all that's left of a machine's messages, oldest first, after a Loss if it has lost any.
 // It ends with a Closing if the last thing that the machine sent was refused.
+//
+// Like every read, it shows nothing of a removed machine.
 pub fn LogBuffer.history(self, machine: MachineId) -> Entries {
   claim identical(result.log, self) and @ends_with(machine, result.closing)
   claim every m: MachineId {
     every n: Size { result.owes(m, n) == (m == machine and @has_entry(m, n)) }
   }
 
-  @check_machine(machine)
+  if @is_removed(machine) { return @entries([]) }
   @entries([machine], closing: @closing_of(machine))
 }
 
@@ -211,7 +223,7 @@ pub fn LogBuffer.recent(self, machine: MachineId, count: Size) -> Entries {
     }
   }
 
-  @check_machine(machine)
+  if @is_removed(machine) { return @entries([]) }
   proof chains.what_is_held(@pool, @senders[machine.slot].chain)
   closing = if count > 0 { @closing_of(machine) } else { none }
   @entries([machine], skipped: @senders[machine.slot].chain.sent.messages - count, closing: closing)
@@ -247,10 +259,11 @@ pub fn LogBuffer.timeline_of(self, machines: [MachineId], after: Size = 0) -> En
     }
   }
 
-  for machine in machines { @check_machine(machine) }
-  @entries(Set.of(machines).keys(), after: after)
+  wanted = machines.filter(machine => not @is_removed(machine))
+  @entries(Set.of(wanted).keys(), after: after)
 }
 
+// They're in the order that they joined the department.
 pub fn LogBuffer.machines_in(self, department: DepartmentId) -> [MachineId] {
   claim every m: MachineId {
     result.has(m) == (@has(m) and @shares.machines[m.slot].department == department)
@@ -390,7 +403,7 @@ pub Entries is Iterator {
     claim terminates
 
     while @replayed < @log.last_arrival {
-      // Passing a lost message only moves the replay on.
+      // Passing a message that's lost or removed only moves the replay on.
       invariant identical(self, Entries { ..old self, replayed: @replayed })
         and @replayed >= old @replayed
       invariant every m: MachineId {
@@ -400,6 +413,7 @@ pub Entries is Iterator {
       @replayed += 1
       proof record_is_the_message(@log, @replayed)
       record = @log.journal.record(@replayed)
+      if not @log.roster.has(record.machine) { continue }
       lost = @log.senders[record.machine.slot].chain.lost.messages
       if record.number > lost { return @log.message_at(record) }
       if record.number == lost { return @log.loss_of(record.machine) }

@@ -66,7 +66,8 @@ spec fn lists_arrivals(records: [Record], roster: Roster, senders: [Sender]) -> 
   opaque
 
   (every i, record in records {
-    roster.has(record.machine) and is_recorded(senders, record, i + 1)
+    record.machine.number < roster.added
+      and (not roster.has(record.machine) or is_recorded(senders, record, i + 1))
   }) and every slot, sender in senders { is_listed(records, slot, sender.chain.accepted) }
 }
 

@@ -407,11 +407,10 @@ pub fn Pool.drop_oldest(edit self, edit chain: Chain) {
   proof dropping_keeps_layout(old chain, chain, @chunk_size)
 }
 
-fn Pool.drop_all(edit self, edit chain: Chain) {
-  proved require @stores(chain) and chain.is_laid_out(@chunk_size)
-  claim @stores(chain)
-    and chain.is_laid_out(@chunk_size)
-    and leaves_others(old self, self, chain.id)
+// Drops every message, and frees all of the chain's chunks.
+pub fn Pool.drop_all(edit self, edit chain: Chain) {
+  proved require @holds(chain)
+  claim @holds(chain) and leaves_others(old self, self, chain.id)
   claim chain.has_only_lost(old chain) and chain.chunk_count == 0
   claim @free_count == old @free_count + old chain.chunk_count
 

@@ -7,7 +7,8 @@ import ./shares { MachineId }
 // further behind than this asks each machine, and has enough to read that the asking is worth it.
 const max_records = 4096
 
-// The message may have been lost since, and then its place holds something else.
+// The message may have been lost since, or its machine removed, and then its place holds something
+// else.
 pub data Record { machine: MachineId, number: Size, place: Place }
 
 // A ring, whose size is a power of two. For proofs, `all` has every record that it was given.

@@ -1,16 +1,26 @@
 // Which machines a log has, what they're called, and which slot each of them is in.
 import ./shares { MachineId, Slot }
 
+// The number in a slot whose machine was removed.
+const nobody = -1
+
 pub type Roster {
   // The number of the machine in each slot. Every add looks here, so it's kept small.
   numbers: SideTable<Slot, Int> = SideTable.new(),
   names: SideTable<Slot, Text> = SideTable.new(),
   by_name: Map<Text, MachineId> = Map(),
 
+  // These are filled before any slot is added.
+  vacant: List<Slot> = [],
+
   // How many machines have ever been added.
   pub readonly added: Size = 0,
 }
   claim @names.items.size == @slot_count() and every number in @numbers.items { number < @added }
+
+  claim @vacant.all_distinct(slot => slot) and every slot: Slot {
+    @vacant.has(slot) == (@numbers.items.get(Int(slot)) == nobody)
+  }
 
   // Just the machines that are here are found by name.
   claim every name, id in @by_name { @name(id) == name }
@@ -26,6 +36,11 @@ pub fn Roster.slot_count(self) -> Size { @numbers.items.size }
 
 pub inline fn Roster.has(self, id: MachineId) -> Bool {
   @numbers.items.get(Int(id.slot)) == id.number
+}
+
+// Whether this could be the id of a machine that's here or was removed.
+pub fn Roster.may_have_given(self, id: MachineId) -> Bool {
+  id.number < @added and Int(id.slot) < @slot_count()
 }
 
 pub fn Roster.find(self, name: Str) -> MachineId? {
@@ -48,7 +63,9 @@ pub fn Roster.ids(self) -> List<MachineId> {
 }
 
 // The id that the next machine will have.
-pub fn Roster.next_id(self) -> MachineId { MachineId { number: @added, slot: Slot(@slot_count()) } }
+pub fn Roster.next_id(self) -> MachineId {
+  MachineId { number: @added, slot: @vacant.last() else Slot(@slot_count()) }
+}
 
 pub fn Roster.add(edit self, id: MachineId, name: Str) {
   proved require id == @next_id() and @find(name) is none
@@ -56,7 +73,22 @@ pub fn Roster.add(edit self, id: MachineId, name: Str) {
   claim every other: MachineId { other == id or @name(other) == (old self).name(other) }
 
   @added = Size.of(@added + 1) else panic("a count of machines has passed 2^56")
-  @numbers.push(id.number)
-  @names.push(name)
   @by_name[name] = id
+  if @vacant.pop() is some(slot) {
+    @numbers[slot] = id.number
+    @names[slot] = name
+  } else {
+    @numbers.push(id.number)
+    @names.push(name)
+  }
+}
+
+pub fn Roster.remove(edit self, id: MachineId) {
+  proved require @has(id)
+  claim not @has(id) and @added == old @added
+  claim every other: MachineId { other == id or @name(other) == (old self).name(other) }
+
+  @by_name.swap_remove(replace(edit @names[id.slot], ""))
+  @numbers[id.slot] = nobody
+  @vacant.push(id.slot)
 }

@@ -7,10 +7,11 @@ import ./ranking { Member, Ranking, total_over }
 
 pub type DepartmentId = index of Shares.departments
 
-// Where a machine's records are, here and in the log's other tables.
+// Where a machine's records are, here and in the log's other tables. Once the machine is removed,
+// a later one takes its slot.
 pub type Slot = index of Shares.machines
 
-// `number` counts a log's machines from 0, in the order that they were added.
+// `number` counts a log's machines from 0, in the order that they were added, and is never reused.
 pub data MachineId { number: Size, slot: Slot }
 
 MachineId is Ordered
@@ -36,7 +37,15 @@ ShareTooSmall is Shown {
   }
 }
 
-pub data Machine { department: DepartmentId, member: Member, share: Size, held: Size = 0 }
+// `member` is its position in its department's list. A vacant slot is in no list, and has no share
+// and no chunks.
+pub data Machine {
+  department: DepartmentId,
+  member: Member,
+  share: Size,
+  held: Size = 0,
+  is_vacant: Bool = false,
+}
 
 pub data Department {
   share: Size,
@@ -44,6 +53,8 @@ pub data Department {
 
   // The total of its machines' shares.
   promised: Size = 0,
+
+  // In the order that they joined.
   machines: List<MachineId> = [],
 
   // Ranks `machines` by how far each is over its share.
@@ -90,6 +101,8 @@ pub spec fn held_in(machines: [Machine], department: Int) -> Int {
   machines.sum(machine => if Int(machine.department) == department { machine.held } else { 0 })
 }
 
+pub spec fn Shares.has(self, slot: Int) -> Bool { @machines.get(slot)?.is_vacant == false }
+
 pub spec fn Shares.department_shares(self) -> [Size] {
   @departments.map(department => department.share)
 }
@@ -133,15 +146,16 @@ pub spec fn Shares.department_over(self, department: Int, sender: Int, needed: I
 }
 
 // Of two machines in a department, the one that's further over pays first. A tie goes against the
-// sender, and then against whoever was added first.
+// sender, and then against whoever joined the department first.
 pub spec fn Shares.pays_before(self, machine: Int, other: Int, sender: Int, needed: Int) -> Bool {
   require 0 <= machine < @machines.size, 0 <= other < @machines.size
 
   lead = @machine_over(machine, sender, needed) - @machine_over(other, sender, needed)
-  lead > 0 or (lead == 0 and (machine == sender or (other != sender and machine <= other)))
+  is_senior = @machines[machine].member <= @machines[other].member
+  lead > 0 or (lead == 0 and (machine == sender or (other != sender and is_senior)))
 }
 
-// The same goes for two departments.
+// The same goes for two departments, in the order that they were added.
 pub spec fn Shares.department_pays_before(
   self,
   department: Int,
@@ -208,7 +222,8 @@ pub fn Shares.add_department(edit self, share: Size) -> DepartmentId fails Share
 
 pub fn Shares.add_machine(edit self, id: MachineId, department: DepartmentId, share: Size)
     fails ShareTooLarge {
-  proved require Int(id.slot) == @machines.size and Int(department) < @departments.size
+  proved require Int(id.slot) == @machines.size or @machines.get(Int(id.slot))?.is_vacant == true
+  proved require Int(department) < @departments.size
   claim fails
     == (promised_in(old @machines, Int(department)) + share > old @departments[department].share)
   claim if succeeds { @machines[id.slot].share == share } else { identical(self, old self) }
@@ -217,7 +232,24 @@ pub fn Shares.add_machine(edit self, id: MachineId, department: DepartmentId, sh
   check_available(share, owner.share - owner.promised)
   owner.promised += share
   owner.machines.push(id)
-  @machines.push(Machine { department, member: owner.ranking.add(-share), share })
+  machine = Machine { department, member: owner.ranking.add(-share), share }
+  if Int(id.slot) < @machines.size { @machines[id.slot] = machine } else { @machines.push(machine) }
+}
+
+// Leaves the slot vacant, and gives its share back to its department.
+pub fn Shares.remove_machine(edit self, slot: Slot) {
+  proved require @has(Int(slot))
+
+  @set_held(slot, 0)
+  Machine { department, member, share, .. } = @machines[slot]
+  @machines[slot] = Machine { department, member, share: 0, is_vacant: true }
+  edit owner = @departments[department]
+  owner.promised -= share
+  owner.ranking.remove(member)
+
+  // A new list doesn't keep the space of a department that was once large.
+  owner.machines = owner.machines[..member] + owner.machines[member + 1..]
+  for later in member..owner.machines.size { @machines[owner.machines[later].slot].member = later }
 }
 
 pub fn Shares.set_department_share(edit self, id: DepartmentId, share: Size)
@@ -243,7 +275,7 @@ pub fn Shares.set_machine_share(edit self, slot: Slot, share: Size) fails ShareT
   spec home = old @machines[slot].department
   spec others = promised_in(old @machines, Int(home)) - old @machines[slot].share
 
-  proved require Int(slot) < @machines.size
+  proved require @has(Int(slot))
   claim succeeds == (others + share <= @departments[home].share)
   claim if succeeds { @machines[slot].share == share } else { identical(self, old self) }
 
@@ -261,7 +293,7 @@ fn check_available(asked: Size, available: Int) fails ShareTooLarge {
 
 // Records how many chunks a machine holds now.
 pub fn Shares.set_held(edit self, slot: Slot, held: Size) {
-  proved require Int(slot) < @machines.size
+  proved require @has(Int(slot))
   proved require @total_held() - @machines[slot].held + held <= @capacity
   claim @machines
     == (old @machines).with_item_at(Int(slot), Machine { ..old @machines[slot], held })
@@ -301,8 +333,8 @@ pub fn Shares.set_held(edit self, slot: Slot, held: Size) {
 // Counted that way, the departments hold more than the pool, so the chosen one is over its share.
 // Its machines then hold more than they were promised, so the chosen machine is over its share too.
 pub fn Shares.payer(self, sender: Slot, needed: Size) -> Slot {
-  proved require Int(sender) < @machines.size and @total_held() + needed > @capacity
-  claim Int(result) < @machines.size and @is_furthest_over(Int(result), Int(sender), needed)
+  proved require @has(Int(sender)) and @total_held() + needed > @capacity
+  claim @has(Int(result)) and @is_furthest_over(Int(result), Int(sender), needed)
 
   // Whoever pays has borrowed, and so has its department.
   claim @machine_over(Int(result), Int(sender), needed) > 0
@@ -334,7 +366,7 @@ pub fn Shares.payer(self, sender: Slot, needed: Size) -> Slot {
 
 // Whether a sender can have this many chunks for one message, once it has given up all else.
 pub fn Shares.can_hold(self, sender: Slot, chunks: Size, free_count: Size) -> Bool {
-  proved require Int(sender) < @machines.size and @total_held() + free_count == @capacity
+  proved require @has(Int(sender)) and @total_held() + free_count == @capacity
   claim result == @fits_fairly(Int(sender), chunks)
   claim if chunks <= @machines[sender].share or chunks <= @machines[sender].held + free_count {
     result

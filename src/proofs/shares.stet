@@ -7,30 +7,28 @@ spec fn ranks_departments(ranking: Ranking, departments: [Department]) -> Bool {
   }
 }
 
-// A department lists just its own machines, in the order that they were added, with their scores.
+// A department lists just its own machines, with their scores.
 spec fn ranks_machines(departments: [Department], machines: [Machine]) -> Bool {
   (every i, department in departments { lists_members(department, i, machines) })
     and every slot, machine in machines {
-      departments.get(Int(machine.department)) is some(home)
-        and machine.member < home.machines.size
-        and Int(home.machines[machine.member].slot) == slot
+      if machine.is_vacant {
+        machine.share == 0 and machine.held == 0
+      } else {
+        departments.get(Int(machine.department)) is some(home)
+          and machine.member < home.machines.size
+          and Int(home.machines[machine.member].slot) == slot
+      }
     }
 }
 
 spec fn lists_members(department: Department, index: Int, machines: [Machine]) -> Bool {
   department.ranking.scores.size == department.machines.size
-    and department.machines.size <= machines.size
-    and (every member, id in department.machines {
-      Int(id.slot) < machines.size
-        and Int(machines[Int(id.slot)].department) == index
-        and machines[Int(id.slot)].member == member
-        and department.ranking.scores[member]
-          == machines[Int(id.slot)].held - machines[Int(id.slot)].share
-    })
-    and every later in 0..department.machines.size {
-      every earlier in 0..later {
-        department.machines[earlier].slot < department.machines[later].slot
-      }
+    and every member, id in department.machines {
+      machines.get(Int(id.slot)) is some(machine)
+        and not machine.is_vacant
+        and Int(machine.department) == index
+        and machine.member == member
+        and department.ranking.scores[member] == machine.held - machine.share
     }
 }
 
