@@ -1,4 +1,4 @@
-// How a machine leaves its department.
+// How a machine leaves its department, by being removed or moved.
 part of fairlog
 
 // The machines that were removed from a department, and the sums of their last statuses.
@@ -49,4 +49,14 @@ pub fn LogBuffer.remove_machine(edit self, machine: MachineId) -> ignorable Mach
   @shares.remove_machine(machine.slot)
   @roster.remove(machine)
   last
+}
+
+// Gives a machine a share of another department, and its old share back to the one that it leaves.
+// This drops nothing, even if its chunks put the new department over its share. A move to its own
+// department only changes its share.
+pub fn LogBuffer.move_machine(edit self, machine: MachineId, department: DepartmentId, share: Size)
+    fails MachineRemoved | ShareTooLarge {
+  @check_department(department)
+  @check_machine(machine)
+  @shares.move_machine(machine, department, share)
 }

@@ -252,6 +252,21 @@ pub fn Shares.remove_machine(edit self, slot: Slot) {
   for later in member..owner.machines.size { @machines[owner.machines[later].slot].member = later }
 }
 
+// The machine takes its chunks with it, and is the last to have joined its new department.
+pub fn Shares.move_machine(edit self, id: MachineId, department: DepartmentId, share: Size)
+    fails ShareTooLarge {
+  proved require @has(Int(id.slot)) and Int(department) < @departments.size
+
+  if @machines[id.slot].department == department { return @set_machine_share(id.slot, share) }
+
+  // This is checked before it leaves, so that a failure changes nothing.
+  check_available(share, @departments[department].share - @departments[department].promised)
+  held = @machines[id.slot].held
+  @remove_machine(id.slot)
+  @add_machine(id, department, share)
+  @set_held(id.slot, held)
+}
+
 pub fn Shares.set_department_share(edit self, id: DepartmentId, share: Size)
     fails ShareTooLarge | ShareTooSmall {
   spec others = old @departments.sum(department => department.share) - old @departments[id].share
