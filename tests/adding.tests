@@ -189,3 +189,13 @@ test "an id that the log doesn't have is a panic" {
   expect tasks.isolated(() => small_log(10).machine_status(printer)) fails _
   expect tasks.isolated(() => small_log(10).department_status(library)) fails _
 }
+
+test "an id that the log never gave out doesn't pass for a removed machine's" {
+  sim.allow_panics(1)
+  var log = small_log(10), other = small_log(10)
+  log.remove_machine(log.add_machine(log.add_department(10), "printer", 2))
+  library = other.add_department(10)
+  other.remove_machine(other.add_machine(library, "printer", 2))
+  later = other.add_machine(library, "printer", 2)
+  expect tasks.isolated(() => log.history(later).count()) fails _
+}

@@ -27,7 +27,21 @@ pub data PlainLog {
   chunk_count: Int,
   chunk_size: Int,
   department_shares: List<Int> = [],
+
+  // These are in the order that they joined their departments.
   machines: List<PlainMachine> = [],
+
+  // These are as they were just before they went.
+  removed: List<PlainMachine> = [],
+}
+
+pub fn PlainLog.remove(edit self, m: Int) { @removed.push(@machines.remove(m)) }
+
+pub fn PlainLog.move(edit self, m: Int, department: Int, share: Int) {
+  @machines[m].share = share
+  if @machines[m].department != department {
+    @machines.push(PlainMachine { ..@machines.remove(m), department })
+  }
 }
 
 // Returns false if the message is refused.
@@ -47,7 +61,7 @@ pub fn PlainLog.add(edit self, sender: Int, time: Moment, text: [u8]) -> Bool {
     var held = @held()
     held[sender] = @chunks_up_to(@machines[sender], start + overhead + text.size)
     if held.sum() <= @chunk_count {
-      arrival = @machines.sum(machine => machine.sent.size) + 1
+      arrival = (@machines + @removed).sum(machine => machine.sent.size) + 1
       @machines[sender].sent.push(Sent { arrival, time, text, start })
       return true
     }
@@ -97,7 +111,7 @@ fn PlainLog.drop_oldest_chunk(edit self, payer: Int) {
   machine.lost += machine.sent[machine.lost..].count(sent => sent.start / @chunk_size == chunk)
 }
 
-// A tie goes against the sender, and then against whoever was added first.
+// A tie goes against the sender, and then against whoever joined first.
 fn PlainLog.furthest_over(self, held: [Int], sender: Int) -> Int {
   home = @machines[sender].department
   department = indexes(@department_shares.size)

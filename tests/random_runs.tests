@@ -1,6 +1,7 @@
 // Long random runs, in which machines compete for a pool.
 import fairlog {
-  Amount, Closing, DepartmentId, Entries, Entry, LogBuffer, Loss, MachineId, Message, Refusals,
+  Amount, Closing, DepartmentId, Entries, Entry, LogBuffer, Loss, MachineId, MachineRemoved,
+  MachineStatus, Message, Refusals, RemovedTotals,
 }
 import random { Rng }
 import ./model { PlainLog, PlainMachine }
@@ -13,6 +14,7 @@ type Pair {
   plain: PlainLog,
   departments: List<DepartmentId> = [],
   machines: List<MachineId> = [],
+  removed: List<MachineId> = [],
 }
 
 data Send { sender: Int, time: Moment, text: List<u8> }
@@ -51,8 +53,36 @@ fn Pair.unpromised_in(self, department: Int) -> Int {
 fn Pair.add_machine(edit self, edit rng: Rng) {
   department = rng.below(@departments.size)
   share = random_share(edit rng, @unpromised_in(department))
-  @machines.push(@log.add_machine(@departments[department], "m{@machines.size}", share))
+  name = "m{@machines.size + @removed.size}"
+  @machines.push(@log.add_machine(@departments[department], name, share))
   @plain.machines.push(PlainMachine { department, share })
+}
+
+// The last machine stays, so that there's always a sender.
+fn Pair.remove_machine(edit self, edit rng: Rng) {
+  if @machines.size == 1 { return }
+  m = rng.below(@machines.size)
+  @log.remove_machine(@machines[m])
+  @removed.push(@machines.remove(m))
+  @plain.remove(m)
+}
+
+fn Pair.move_machine(edit self, edit rng: Rng) {
+  m = rng.below(@machines.size)
+  d = rng.below(@departments.size)
+  is_staying = @plain.machines[m].department == d
+  own_share = if is_staying { @plain.machines[m].share } else { 0 }
+  share = random_share(edit rng, @unpromised_in(d) + own_share)
+  @log.move_machine(@machines[m], @departments[d], share)
+  if not is_staying { @machines.push(@machines.remove(m)) }
+  @plain.move(m, d, share)
+}
+
+// Now and then a machine comes, goes or moves.
+fn Pair.turn_over(edit self, edit rng: Rng) {
+  if rng.chance(0.03) { @add_machine(edit rng) }
+  if rng.chance(0.03) { @remove_machine(edit rng) }
+  if rng.chance(0.03) { @move_machine(edit rng) }
 }
 
 fn Pair.change_department_share(edit self, edit rng: Rng) {
@@ -76,6 +106,7 @@ fn Pair.next_send(edit self, edit rng: Rng) -> Send {
   if rng.chance(0.03) { @add_machine(edit rng) }
   if rng.chance(0.03) { @change_department_share(edit rng) }
   if rng.chance(0.03) { @change_machine_share(edit rng) }
+  @turn_over(edit rng)
   largest = if rng.chance(0.15) { @plain.chunk_count * @plain.chunk_size } else { 12 }
   Send {
     sender: rng.below(rng.below(@machines.size) + 1),
@@ -125,6 +156,26 @@ fn Pair.plain_closing(self, m: Int) -> List<Entry> {
   [:closing(Closing { machine: @machines[m], refused, time: last.time })]
 }
 
+fn Pair.plain_members(self, d: Int) -> List<MachineId> {
+  var members = List<MachineId>()
+  for m, plain in @plain.machines {
+    if plain.department == d { members.push(@machines[m]) }
+  }
+
+  members
+}
+
+fn Pair.plain_totals(self, d: Int) -> RemovedTotals {
+  gone = @plain.removed.filter(plain => plain.department == d)
+  refused = gone.flat_map(plain => plain.refused.map(one => one.size))
+  RemovedTotals {
+    machines: gone.size,
+    kept: amount_of(gone.flat_map(plain => plain.sent[plain.lost..].map(sent => sent.text))),
+    lost: amount_of(gone.flat_map(plain => plain.sent[..plain.lost].map(sent => sent.text))),
+    refused: Refusals { messages: refused.size, bytes: refused.sum() },
+  }
+}
+
 test "the log agrees with its plain version" (seed: u32) {
   var rng = random.new(seed)
   var pair = Pair.random(edit rng)
@@ -135,6 +186,10 @@ test "the log agrees with its plain version" (seed: u32) {
     for m, machine in pair.machines {
       expect pair.log.history(machine).list() == pair.plain_run(m) + pair.plain_closing(m)
     }
+
+    d = rng.below(pair.departments.size)
+    expect pair.log.machines_in(pair.departments[d]) == pair.plain_members(d)
+    expect pair.log.department_status(pair.departments[d]).removed == pair.plain_totals(d)
   }
 }
 
@@ -188,6 +243,7 @@ test "a crowd's timelines are cut from the plain histories" (seed: u32) {
   var pair = Pair.random(edit rng, max_chunks: 200)
   for _ in 0..rng.between(10, 60) { pair.add_machine(edit rng) }
   for _ in 0..steps_in_a_run {
+    pair.turn_over(edit rng)
     sender = if rng.chance(0.3) { 0 } else { rng.below(pair.machines.size) }
     send = Send { sender, time: Moment.epoch(), text: rng.bytes(rng.below(40)) }
     expect pair.send_to_log(send) == pair.plain.add(send.sender, send.time, send.text)
@@ -197,7 +253,7 @@ test "a crowd's timelines are cut from the plain histories" (seed: u32) {
   for after in [0, rng.below(steps_in_a_run), rng.below(steps_in_a_run)] {
     wanted = merged.filter(entry => arrival_of(entry) > after)
     expect pair.log.timeline(after).list() == wanted
-    expect pair.log.timeline_of(pair.machines.reversed(), after).list() == wanted
+    expect pair.log.timeline_of(pair.removed + pair.machines.reversed(), after).list() == wanted
   }
 }
 
@@ -213,6 +269,7 @@ fn check_a_large_log(chunk_count: Int, chunk_size: Int, department_count: Int, s
 
     if rng.chance(0.05) { pair.change_department_share(edit rng) }
     if rng.chance(0.05) { pair.change_machine_share(edit rng) }
+    pair.turn_over(edit rng)
 
     // The longest take an eighth of the pool, so it's full for most of the run.
     largest = if rng.chance(0.3) { chunk_count * chunk_size / 8 } else { 2 * chunk_size }
@@ -226,7 +283,7 @@ fn check_a_large_log(chunk_count: Int, chunk_size: Int, department_count: Int, s
     expect pair.machines.map(machine => pair.log.machine_status(machine).held) == pair.plain.held()
   }
 
-  expect pair.plain.machines.any(machine => machine.lost > 0)
+  expect (pair.plain.machines + pair.plain.removed).any(machine => machine.lost > 0)
   merged = pair.plain_timeline()
   expect pair.log.timeline().list() == merged
   expect pair.log.timeline_of(pair.machines).list() == merged
@@ -276,16 +333,16 @@ test "nobody within a share loses history to anyone else" (seed: u32) {
 test "the newest messages remain, and the counts account for the rest" (seed: u32) {
   var rng = random.new(seed)
   var pair = Pair.random(edit rng)
-  var accepted = Map<Int, List<List<u8>>>(), refused = Map<Int, List<List<u8>>>()
+  var accepted = Map<MachineId, List<List<u8>>>(), refused = Map<MachineId, List<List<u8>>>()
   for _ in 0..steps_in_a_run {
     send = pair.next_send(edit rng)
     lost_before = pair.machines.map(machine => pair.log.machine_status(machine).lost.messages)
     edit outcome = if pair.send_to_log(send) { accepted } else { refused }
-    outcome.get_or_insert(send.sender, []).push(send.text)
+    outcome.get_or_insert(pair.machines[send.sender], []).push(send.text)
 
     for m, machine in pair.machines {
       status = pair.log.machine_status(machine)
-      texts = accepted.get_or_insert(m, [])
+      texts = accepted.get_or_insert(machine, [])
       lost = texts[..status.lost.messages]
       kept = pair.log.history(machine).filter_map(entry => {
         if entry is :message(message) { message.text } else { none }
@@ -293,7 +350,7 @@ test "the newest messages remain, and the counts account for the rest" (seed: u3
 
       expect kept == texts[lost.size..]
       expect status.kept == amount_of(kept) and status.lost == amount_of(lost)
-      turned_away = amount_of(refused.get_or_insert(m, []))
+      turned_away = amount_of(refused.get_or_insert(machine, []))
       expect status.refused == Refusals { messages: turned_away.messages, bytes: turned_away.bytes }
 
       // Nothing is lost that would fit in the share, less one chunk, with all that came after it.
@@ -309,17 +366,17 @@ fn amount_of(texts: [List<u8>]) -> Amount {
   Amount { messages: texts.size, bytes: texts.sum(text => text.size) }
 }
 
-// The last two tests don't use the plain version either. They go by what `add` told its caller.
+// The remaining tests don't use the plain version either. They go by what `add` told its caller.
 
 test "a reader can tell just where messages were refused" (seed: u32) {
   var rng = random.new(seed)
   var pair = Pair.random(edit rng)
 
   // What each machine has had refused since its newest message, and before each arrival.
-  var since = Map<Int, List<Send>>(), had_refusals = List<Bool>()
+  var since = Map<MachineId, List<Send>>(), had_refusals = List<Bool>()
   for _ in 0..steps_in_a_run {
     send = pair.next_send(edit rng)
-    edit own = since.get_or_insert(send.sender, [])
+    edit own = since.get_or_insert(pair.machines[send.sender], [])
     if pair.send_to_log(send) {
       had_refusals.push(not own.is_empty())
       own.clear()
@@ -334,12 +391,13 @@ test "a reader can tell just where messages were refused" (seed: u32) {
       }
     }
 
-    for m, refused in since {
-      history = pair.log.history(pair.machines[m]).list()
+    for machine in pair.machines {
+      refused = since.get_or_insert(machine, [])
+      history = pair.log.history(machine).list()
       expect history.count(entry => entry is :closing(_)) == min(refused.size, 1)
       last = refused.last() else continue
       expect history.last() == Entry.closing(Closing {
-        machine: pair.machines[m],
+        machine,
         refused: Refusals { messages: refused.size, bytes: refused.sum(one => one.text.size) },
         time: last.time,
       })
@@ -365,5 +423,73 @@ test "a log keeps the same messages as one that was never sent the refused ones"
     expect twin.next_send(edit twin_rng) == send
     if pair.send_to_log(send) { expect twin.send_to_log(send) }
     expect without_marks(pair.log.timeline()) == twin.log.timeline().list()
+  }
+}
+
+test "removing or moving a machine costs no machine that stays any history" (seed: u32) {
+  var rng = random.new(seed)
+  var pair = Pair.random(edit rng)
+  for _ in 0..steps_in_a_run {
+    _ = pair.send_to_log(pair.next_send(edit rng))
+    if not rng.chance(0.1) { continue }
+
+    pair.add_machine(edit rng)
+    before = Map.of(pair.machines, machine => (machine, pair.log.history(machine).list()))
+    if rng.chance(0.5) { pair.remove_machine(edit rng) } else { pair.move_machine(edit rng) }
+    for machine in pair.machines { expect pair.log.history(machine).list() == before[machine] }
+  }
+}
+
+// Returns the messages and bytes that the log counts as accepted, and those it counts as refused.
+fn Pair.counted(self) -> (Amount, Refusals) {
+  var counts = @departments.map(department => @log.department_status(department).removed)
+  for machine in @machines {
+    MachineStatus { kept, lost, refused, .. } = @log.machine_status(machine)
+    counts.push(RemovedTotals { kept, lost, refused })
+  }
+
+  accepted = Amount {
+    messages: counts.sum(count => count.kept.messages + count.lost.messages),
+    bytes: counts.sum(count => count.kept.bytes + count.lost.bytes),
+  }
+
+  refused = Refusals {
+    messages: counts.sum(count => count.refused.messages),
+    bytes: counts.sum(count => count.refused.bytes),
+  }
+
+  (accepted, refused)
+}
+
+test "each message is counted once, and read only as its sender's, as machines come and go" (
+  seed: u32,
+) {
+  var rng = random.new(seed)
+  var pair = Pair.random(edit rng)
+  var senders = List<MachineId>(), accepted = List<List<u8>>(), refused = List<List<u8>>()
+  for _ in 0..steps_in_a_run {
+    for _ in 0..5 { pair.turn_over(edit rng) }
+    send = pair.next_send(edit rng)
+    if pair.send_to_log(send) {
+      senders.push(pair.machines[send.sender])
+      accepted.push(send.text)
+    } else {
+      refused.push(send.text)
+    }
+
+    for gone in pair.removed {
+      expect pair.log.add(gone, send.time, send.text) fails MachineRemoved { .. }
+    }
+
+    Amount { messages, bytes } = amount_of(refused)
+    expect pair.counted() == (amount_of(accepted), Refusals { messages, bytes })
+    for entry in pair.log.timeline(after: rng.below(senders.size + 1)) {
+      sender = senders[arrival_of(entry) - 1]
+      expect not pair.removed.has(sender)
+      if entry is :loss(loss) { expect loss.machine == sender }
+      if entry is :message(message) {
+        expect message.machine == sender and message.text == accepted[message.arrival - 1]
+      }
+    }
   }
 }
