@@ -4,7 +4,7 @@ An in-memory log store in which thousands of machines share one pool of fixed ch
 Add the package with `stet add PATH_TO_THIS_FOLDER campus/fairlog`, and then:
 
 ```stet
-import campus/fairlog { Entry, LogBuffer }
+import campus/fairlog { Entry, LogBuffer, MachineRemoved }
 
 fn line_for(log: LogBuffer, entry: Entry) -> Text {
   match entry {
@@ -37,26 +37,40 @@ fn main() {
 
   // Only the desk's own history shows that its last words were refused.
   for entry in log.history(desk) { Console.print(line_for(log, entry)) }
+
+  // The printer goes to another department with its history, and floods at that one's cost.
+  physics = log.add_department(share: 512)
+  log.move_machine(printer, physics, share: 8)
+
+  // Removing it frees its chunks and its name, and only its counts remain.
+  last = log.remove_machine(printer)
+  Console.print("{last.held} chunks were freed")
+  Console.print("{log.department_status(physics).removed.lost.messages} messages had been lost")
+  log.add(printer, Clock.now(), "paper jam") catch MachineRemoved(e) { Console.print("{e}") }
 }
 ```
 
-demo/main.stet shows space being lent and taken back, and both marks of a refusal. Build it with `stet build demo/main.stet -o tmp/demo`, and run `tmp/demo`.
+demo/main.stet shows space being lent and taken back, both marks of a refusal, and a machine being moved and removed. Build it with `stet build demo/main.stet -o tmp/demo`, and run `tmp/demo`.
 
 | Call | What it does |
 |-|-|
 | `add_department(share)`, `add_machine(department, name, share)` | Returns a new id. It fails if that much isn't left to promise, or the name is taken. |
 | `set_department_share(department, share)`, `set_machine_share(machine, share)` | Changes a share while the log is in use. |
+| `move_machine(machine, department, share)` | Moves a machine with its id, name, history and counts, and drops nothing. It fails if that much isn't left to promise there. A move to its own department only changes its share. |
+| `remove_machine(machine)` | Discards its history, frees its chunks, share and name, and returns its last status. |
 | `add(machine, time, text)` | Stores any bytes as a message. It fails with `NoRoom` if the text is over `guaranteed_size(machine)` and the space can't be borrowed. Catch that if the text comes from outside. |
 | `history(machine)`, `recent(machine, count)` | Reads all of a machine's messages, or its newest few, oldest first. |
 | `timeline(after)`, `timeline_of(machines, after)` | Merges histories in the order of arrival. To read only what's new, save `log.last_arrival` as you read, and pass it as `after` the next time. |
-| `machine_status(machine)`, `department_status(department)` | Gives the share and the chunks held, and a machine's messages and bytes that are kept, lost and refused. The refused bytes are an `i128`. |
-| `machine_named(name)`, `name_of(machine)`, `machines_in(department)` | Looks machines up. |
+| `machine_status(machine)`, `department_status(department)` | Gives the share and the chunks held, and a machine's messages and bytes that are kept, lost and refused. The refused bytes are an `i128`. A department's `removed` has how many machines were removed from it, and the sums of their last counts. |
+| `machine_named(name)`, `name_of(machine)`, `machines_in(department)` | Looks machines up. A department lists them in the order that they joined it, by being added or moved there. |
 
 A read marks a machine's losses with one `:loss` entry, in the place of the last message that was lost. Refused messages are marked in two ways, which take no space in the pool:
 - In every read, a message's `follows_refusal` says whether its machine had any refused since its previous accepted one, or since it was added.
 - If the last thing that a machine sent was refused, `history` and `recent` end with a `:closing` entry. It has the messages and bytes that were refused since the machine's newest accepted message, and the time of the last of them. It doesn't use up any of `recent`'s count, though a count of 0 gives nothing.
 
 A refusal has no number and no arrival number, so **the two timelines have no closing entries.** They show a refusal only once that machine's next message arrives.
+
+**A removed machine's id never names another machine,** even one that takes its name. With that id, `add`, `set_machine_share`, `move_machine`, `remove_machine`, `name_of`, `machine_status` and `guaranteed_size` fail with `MachineRemoved`, and change nothing. Catch that wherever a message may come late. No read shows anything of a removed machine, not even a loss, so a timeline's arrival numbers can have gaps. An id's `number` counts the log's machines from 0, in the order that they were added.
 
 A LogBuffer is a plain value with no lock, so tasks that share one have to keep it in a shared type.
 
@@ -76,10 +90,14 @@ Following the timeline is quickest if you read again within 4,096 messages (or f
 
 To find where to start, `recent` and such a reader may pass over one chunk of a machine's older messages, and the chunks of one long one. That's about a microsecond with chunks of 512 bytes. It can be 9 ms with chunks of 64 MiB, and is 1 ms just after a message of 100 MiB.
 
+Removing a machine takes time in proportion to the chunks that it frees and the size of its department, and a move to the size of the department that it leaves. A visit that adds a machine to a department of 200, sends a message and removes it takes about 1 µs. Leaving a department of 50,000 takes up to 0.7 ms, and freeing 256 MiB takes 3 ms. No call is slower for the machines that have come and gone.
+
 bench/university.stet sends 30 million messages from 10,000 machines, through a printer's flood, while staff read 35 million entries. It takes about 3.1 s and 281 MiB, of which the pool is 256 MiB.
 
 ## Memory
-`LogBuffer.new` writes to the whole pool, so all of it is in memory from the start, which takes about 50 ms for 256 MiB. Each chunk costs another 32 bytes outside the pool. A log also has a journal of up to 96 KiB, and 8 spare chunks if they're of 4 KiB or less.
+`LogBuffer.new` writes to the whole pool, so all of it is in memory from the start, which takes about 50 ms for 256 MiB. Each chunk costs another 32 bytes outside the pool. A log also has a journal of up to 128 KiB, and 8 spare chunks if they're of 4 KiB or less.
+
+A new machine reuses a removed one's records, so memory depends on the most machines that there have been at once. A million visits (test/visitors.stet) add under 0.2 MiB.
 
 ## What's proved, and what isn't
 These are proved for every size of pool and every sequence of calls, on the tuned code itself. Most of the claims are on `LogBuffer`, `add` and `Entries.next`, and `stet prove --list-claims` lists them.

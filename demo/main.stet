@@ -1,5 +1,6 @@
 // A morning on a small campus, where the library's printer starts to report a jam without end.
-import fairlog { Entry, LogBuffer, MachineId }
+// Later it's handed to another department, and then replaced.
+import fairlog { DepartmentId, DepartmentStatus, Entry, LogBuffer, MachineId, MachineRemoved }
 
 fn print_entry(log: LogBuffer, entry: Entry) {
   (machine, time, line) = match entry {
@@ -23,6 +24,16 @@ fn print_status(log: LogBuffer, machine: MachineId) {
   space = "holds {status.held} chunks with a share of {status.share}"
   counts = "kept {status.kept.messages}, lost {status.lost.messages}"
   Console.print("{log.name_of(machine).pad_end(8)} {space}: {counts}")
+}
+
+fn print_department(log: LogBuffer, name: Str, department: DepartmentId) {
+  DepartmentStatus { held, removed, .. } = log.department_status(department)
+  machines = log.machines_in(department).map(machine => log.name_of(machine)).join(" and ")
+  counts = "kept {removed.kept.messages}, lost {removed.lost.messages}"
+  Console.print("{name.pad_end(8)} holds {held} chunks for {machines}")
+  if removed.machines > 0 {
+    Console.print("{name.pad_end(8)} removed {removed.machines}: {counts}")
+  }
 }
 
 fn main() {
@@ -58,4 +69,21 @@ fn main() {
 
   Console.print("\nOnly its own history shows how the cluster ended:")
   for entry in log.history(cluster) { print_entry(log, entry) }
+
+  log.set_machine_share(cluster, 2)
+  log.move_machine(printer, physics, share: 2)
+  Console.print("\nThe printer moves to Physics, and takes its chunks with it:")
+  print_department(log, "Library", library)
+  print_department(log, "Physics", physics)
+
+  log.remove_machine(printer)
+  replacement = log.add_machine(physics, "printer", share: 2)
+  log.add(replacement, start + 5m, "ready")
+  Console.print("\nIt's removed, and a new printer takes its name:")
+  print_department(log, "Physics", physics)
+  for entry in log.timeline() { print_entry(log, entry) }
+
+  log.add(printer, start + 6m, "paper jam 10001") catch MachineRemoved(e) {
+    Console.print("\nA late message from the old one fails: {e}")
+  }
 }

@@ -1,14 +1,25 @@
 import system { FakeLog, FakeStdout }
 
-test "the demo shows the printer's loss, all that the others had accepted, and their refusals" {
+fn demo_output() -> Text {
   var stdout = FakeStdout.new()
   code = with Console = edit stdout, Log = FakeLog.new() { main() }
   expect code == 0
+  stdout.out.utf8_lossy()
+}
 
-  output = stdout.out.utf8_lossy()
+test "the demo shows the printer's loss, all that the others had accepted, and their refusals" {
+  output = demo_output()
   expect output.contains("printer  [9994 messages lost up to here]")
   expect output.contains("desk     [after a refusal] ann logged out")
-  expect output.ends_with("cluster  [ends with 1 refused, of 600 bytes]\n")
+  expect output.contains("cluster  [ends with 1 refused, of 600 bytes]\n\nThe printer moves")
   expect output.contains("desk     holds 2 chunks with a share of 2: kept 2, lost 0")
   expect output.contains("cluster  holds 2 chunks with a share of 4: kept 2, lost 0")
+}
+
+test "the demo shows the printer being moved, and then replaced" {
+  output = demo_output()
+  expect output.contains("Physics  holds 6 chunks for cluster and printer")
+  (_, rest) = output.cut_text("Physics  removed 1: kept 6, lost 9994")
+  expect rest is some(end) and end.contains("printer  ready") and not end.contains("paper jam")
+  expect output.ends_with("the old one fails: this machine has been removed\n")
 }
