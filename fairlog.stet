@@ -9,7 +9,7 @@ pub module
 // A log that stops loses everyone's history, so each index and sum in the package has to be proved.
 must only panic explicitly
 
-part leaving, reading, proofs/adding, proofs/reading, proofs/refusals
+part leaving, reading, proofs/adding, proofs/leaving, proofs/reading, proofs/refusals
 
 import ./src/chains {
   Accepted, Chain, Cursor, Header, Place, Pool, Tally, bytes_in, more_bytes, one_more, stored_size,
@@ -111,9 +111,28 @@ pub type LogBuffer {
   // A message is marked just if something was refused before it, and each gap's counts are exact.
   claim marks_all(@senders.items)
 
-  // Each arrival number so far belongs to exactly one message.
+  // Each arrival number so far belongs to exactly one message, whose machine may be gone.
   claim @journal.all.size == @last_arrival and lists_arrivals(@journal.all, @roster, @senders.items)
-  claim slots_agree(@roster, @shares)
+  claim slots_agree(@roster, @shares) and vacant_are_blank(@roster, @senders.items)
+  claim @removed.items.size == @shares.departments.size
+
+  // A removed machine's id never names a machine again.
+  claim every pub method {
+    every m: MachineId { not (old self).has_removed(m) or @has_removed(m) }
+  }
+
+  // Only `add` changes how much is counted, in the statuses and the removed totals together.
+  claim every pub method except [add] { @counted() == (old self).counted() }
+
+  // Only a removal changes the removed totals.
+  claim every pub method except [remove_machine] {
+    (old @removed.items).is_prefix_of(@removed.items)
+  }
+
+  // Only these three change who is in a department, or their order.
+  claim every pub method except [add_machine, move_machine, remove_machine] {
+    every i, was in old @shares.departments { @shares.departments.get(i)?.machines == was.machines }
+  }
 
   // A machine keeps its name.
   claim every pub method except [remove_machine] {
@@ -129,6 +148,7 @@ pub type LogBuffer {
 pub fn LogBuffer.new(chunk_count: ChunkCount, chunk_size: ChunkSize = 512) -> LogBuffer {
   claim result.shares.capacity == chunk_count and result.pool.chunk_size == chunk_size
   claim result.shares.departments.is_empty() and result.last_arrival == 0
+  claim result.counted() == Counts {}
 
   LogBuffer {
     pool: Pool.new(chunk_count, chunk_size),
@@ -144,6 +164,7 @@ pub fn LogBuffer.add_department(edit self, share: Size) -> DepartmentId fails Sh
     Int(result) == old @shares.departments.size
       and @shares.department_shares() == (old @shares).department_shares() + [share]
       and @shares.machines == old @shares.machines
+      and @removed[result] == RemovedTotals {}
   }
 
   department = @shares.add_department(share)
@@ -164,6 +185,8 @@ pub fn LogBuffer.add_machine(
   claim if fails { identical(self, old self) }
   claim if succeeds {
     result.number == old @roster.added
+      and (every m: MachineId { @has(m) == ((old self).has(m) or m == result) })
+      and not (old self).has(result)
       and @shares.machines[result.slot].department == department
       and @shares.machines[result.slot].share == share
       and @name(result) == name
@@ -176,17 +199,40 @@ pub fn LogBuffer.add_machine(
       and @shares.department_shares() == (old @shares).department_shares()
   }
 
+  // It's the last to have joined its department.
+  claim if succeeds {
+    every i, was in old @shares.departments {
+      @shares.departments[i].machines
+        == if i == Int(department) { was.machines + [result] } else { was.machines }
+    }
+  }
+
+  // A slot is added only if all of them are in use.
+  claim @senders.items.size == old @senders.items.size
+    or (@senders.items.size == old @senders.items.size + 1
+      and every account in old @shares.machines { not account.is_vacant })
+
   @check_department(department)
   if @roster.find(name) is not none { fail NameTaken { name } }
   machine = @roster.next_id()
   @shares.add_machine(machine, department, share)
-  proof chains.holds_new_chain(@pool, Int(machine.slot))
+  @roster.add(machine, name)
+
+  // A slot that was vacant already has a blank Sender.
   if Int(machine.slot) == @senders.items.size {
+    proof chains.holds_new_chain(@pool, Int(machine.slot))
     @senders.push(Sender { chain: Chain.new(Int(machine.slot)) })
+    proof new_sender_keeps_marks(old @senders.items, @senders.items)
   }
 
-  proof new_sender_keeps_marks(old @senders.items, @senders.items)
-  @roster.add(machine, name)
+  proof joining_keeps_order(
+    @journal.all,
+    old @roster,
+    old @senders.items,
+    @roster,
+    @senders.items,
+    machine,
+  )
   machine
 }
 
@@ -245,6 +291,11 @@ pub fn LogBuffer.add(edit self, machine: MachineId, time: Moment, text: [u8])
   spec is_here = (old self).has(machine)
   claim (fails MachineRemoved(_)) == not is_here
   claim is_here or identical(self, old self)
+
+  // Any other is counted exactly once, and so are its bytes.
+  claim if is_here {
+    @counted() == (old self).counted().plus(Counts.of(text.size, succeeds))
+  }
 
   // A message that fits in its sender's share is never refused.
   spec share_bytes = old @shares.machines[machine.slot].share * old @pool.chunk_size
@@ -371,6 +422,7 @@ pub fn LogBuffer.add(edit self, machine: MachineId, time: Moment, text: [u8])
     message,
   )
   proof accepting_keeps_marks(old @senders.items, @senders.items, Int(machine.slot), message)
+  proof one_sender_changes_counts(old @senders.items, @senders.items, Int(machine.slot))
   @journal.add(arrival, record)
   @last_arrival = arrival
 }
@@ -462,6 +514,8 @@ pub fn LogBuffer.guaranteed_size(self, machine: MachineId) -> Size? fails Machin
 fn LogBuffer.largest_text(self, slot: Slot) -> Size? {
   proved require Int(slot) < @shares.machines.size
 
+  spec account = @shares.machines[slot]
+  prove account.share <= @shares.departments[account.department].share <= @shares.capacity
   share_bytes = @shares.machines[slot].share * @pool.chunk_size
   Size.of(min(share_bytes - message_overhead, chains.max_text_size))
 }
@@ -495,7 +549,7 @@ fn LogBuffer.accepts(self, machine: Slot, text_size: Size) -> Bool {
 // A refusal comes before anything is dropped, so nobody loses history to a message that isn't
 // stored.
 fn LogBuffer.refuse(edit self, sender: Slot, time: Moment, text_size: Size) -> NoRoom {
-  proved require Int(sender) < @senders.items.size
+  proved require @shares.has(Int(sender))
 
   // A longer text takes no longer to refuse, so its size mustn't bring a panic any closer.
   claim never panics except [one_more]
@@ -503,6 +557,7 @@ fn LogBuffer.refuse(edit self, sender: Slot, time: Moment, text_size: Size) -> N
   proof chains.what_is_held(@pool, @senders[sender].chain)
   @senders[sender].count_refusal(time, text_size)
   proof refusing_keeps_marks(old @senders.items, @senders.items, Int(sender), time, text_size)
+  proof one_sender_changes_counts(old @senders.items, @senders.items, Int(sender))
   NoRoom { size: text_size, guaranteed_size: @largest_text(sender) }
 }
 

@@ -59,6 +59,10 @@ pub type Entry = message(Message) | loss(Loss) | closing(Closing)
 
 spec fn LogBuffer.has(self, machine: MachineId) -> Bool { @roster.has(machine) }
 
+spec fn LogBuffer.has_removed(self, machine: MachineId) -> Bool {
+  @roster.may_have_given(machine) and not @has(machine)
+}
+
 spec fn LogBuffer.name(self, machine: MachineId) -> Text? { @roster.name(machine) }
 
 spec fn LogBuffer.sender_of(self, machine: MachineId) -> Sender? {
@@ -143,6 +147,20 @@ spec fn LogBuffer.ends_with(self, machine: MachineId, closing: Closing?) -> Bool
     and end.time == last.time
 }
 
+spec fn LogBuffer.is_status(self, machine: MachineId, status: MachineStatus) -> Bool {
+  sender = @sender_of(machine) else return false
+  account = @shares.machines.get(Int(machine.slot)) else return false
+  accepted = @accepted(machine)
+  lost_count = @lost_count(machine)
+  lost_count <= accepted.size
+    and status.lost.counts(accepted[..lost_count])
+    and status.kept.counts(accepted[lost_count..])
+    and status.refused == sender.refused
+    and status.held == sender.chain.chunk_count
+    and status.share == account.share
+    and status.department == account.department
+}
+
 pub fn LogBuffer.machine_named(self, name: Str) -> MachineId? {
   claim every m: MachineId { (result == m) == (@name(m) == name) }
 
@@ -157,19 +175,7 @@ pub fn LogBuffer.name_of(self, machine: MachineId) -> Str fails MachineRemoved {
 }
 
 pub fn LogBuffer.machine_status(self, machine: MachineId) -> MachineStatus fails MachineRemoved {
-  spec accepted = @accepted(machine)
-  spec lost_count = @lost_count(machine)
-
-  claim succeeds == @has(machine)
-  claim if succeeds {
-    lost_count <= accepted.size
-      and result.lost.counts(accepted[..lost_count])
-      and result.kept.counts(accepted[lost_count..])
-      and result.refused == @senders[machine.slot].refused
-      and result.held == @senders[machine.slot].chain.chunk_count
-      and result.share == @shares.machines[machine.slot].share
-      and result.department == @shares.machines[machine.slot].department
-  }
+  claim if @has(machine) { succeeds and @is_status(machine, result) } else { fails }
 
   @check_machine(machine)
   proof chains.what_is_held(@pool, @senders[machine.slot].chain)
@@ -265,6 +271,7 @@ pub fn LogBuffer.timeline_of(self, machines: [MachineId], after: Size = 0) -> En
 
 // They're in the order that they joined the department.
 pub fn LogBuffer.machines_in(self, department: DepartmentId) -> [MachineId] {
+  claim result == @shares.departments[department].machines
   claim every m: MachineId {
     result.has(m) == (@has(m) and @shares.machines[m.slot].department == department)
   }

@@ -8,13 +8,6 @@ spec fn counts_agree(pool: Pool, shares: Shares, senders: [Sender]) -> Bool {
     and shares.total_held() + pool.free_count == shares.capacity
 }
 
-// The departments list just the machines that the roster has.
-spec fn slots_agree(roster: Roster, shares: Shares) -> Bool {
-  roster.slot_count() == shares.machines.size and every department in shares.departments {
-    every id in department.machines { roster.has(id) }
-  }
-}
-
 spec fn holds_all(pool: Pool, senders: [Sender]) -> Bool {
   every i, sender in senders { sender.chain.id == i and pool.holds(sender.chain) }
 }
@@ -61,14 +54,15 @@ proof fn all_are_still_held(
   }
 }
 
-// The records list every accepted message once, in the order of arrival.
+// The records list every accepted message once, in the order of arrival. Any others are those of
+// machines that have been removed.
 spec fn lists_arrivals(records: [Record], roster: Roster, senders: [Sender]) -> Bool {
   opaque
 
   (every i, record in records {
     record.machine.number < roster.added
       and (not roster.has(record.machine) or is_recorded(senders, record, i + 1))
-  }) and every slot, sender in senders { is_listed(records, slot, sender.chain.accepted) }
+  }) and every slot, sender in senders { is_listed(records, roster, slot, sender.chain.accepted) }
 }
 
 spec fn is_recorded(senders: [Sender], record: Record, arrival: Int) -> Bool {
@@ -77,9 +71,10 @@ spec fn is_recorded(senders: [Sender], record: Record, arrival: Int) -> Bool {
     and chain.places().get(record.number - 1) == record.place
 }
 
-spec fn is_listed(records: [Record], slot: Int, messages: [Accepted]) -> Bool {
+spec fn is_listed(records: [Record], roster: Roster, slot: Int, messages: [Accepted]) -> Bool {
   (every n, message in messages {
     records.get(message.arrival - 1) is some(record)
+      and roster.has(record.machine)
       and Int(record.machine.slot) == slot
       and record.number == n + 1
   })
@@ -145,7 +140,7 @@ spec fn Start.needed(self, senders: [Sender]) -> Int {
 spec fn Start.is_sound(self) -> Bool {
   counts_agree(@pool, @shares, @senders)
     and holds_all(@pool, @senders)
-    and 0 <= @sender < @senders.size
+    and @shares.has(@sender)
     and 0 <= @size - message_overhead <= chains.max_text_size
     and @shares.fits_fairly(@sender, @chunks())
 }
@@ -401,7 +396,7 @@ pub proof fn counts_reach_the_limit(count: Size, more: Size) {
 }
 
 pub proof fn known_ids_pass(log: LogBuffer, machine: MachineId, department: DepartmentId) {
-  claim if log.has(machine) { log.check_machine(machine) returns _ }
+  claim if log.has(machine) or log.has_removed(machine) { log.is_removed(machine) returns _ }
   claim if Int(department) < log.shares.departments.size {
     log.check_department(department) returns _
   }

@@ -61,10 +61,11 @@ proof fn record_is_the_message(log: LogBuffer, arrival: Int) {
 
   require 1 <= arrival <= log.last_arrival
 
-  claim is_recorded(log.senders.items, record, arrival)
+  claim not log.has(record.machine) or is_recorded(log.senders.items, record, arrival)
   claim every m: MachineId {
     every n: Size {
-      (log.arrival_of(m, n) == arrival) == (m == record.machine and n == record.number)
+      (log.arrival_of(m, n) == arrival)
+        == (log.has(m) and m == record.machine and n == record.number)
     }
   }
 }

@@ -18,9 +18,8 @@ pub type Roster {
 }
   claim @names.items.size == @slot_count() and every number in @numbers.items { number < @added }
 
-  claim @vacant.all_distinct(slot => slot) and every slot: Slot {
-    @vacant.has(slot) == (@numbers.items.get(Int(slot)) == nobody)
-  }
+  claim @vacant.all_distinct(slot => slot)
+    and every slot: Slot { @vacant.has(slot) == @is_vacant(Int(slot)) }
 
   // Just the machines that are here are found by name.
   claim every name, id in @by_name { @name(id) == name }
@@ -29,6 +28,8 @@ pub type Roster {
 pub spec fn Roster.name(self, id: MachineId) -> Text? {
   if @has(id) { @names.items.get(Int(id.slot)) } else { none }
 }
+
+pub spec fn Roster.is_vacant(self, slot: Int) -> Bool { @numbers.items.get(slot) == nobody }
 
 pub fn Roster.new() -> Roster { Roster {} }
 
@@ -64,7 +65,7 @@ pub fn Roster.ids(self) -> List<MachineId> {
 
 // The id that the next machine will have.
 pub fn Roster.next_id(self) -> MachineId {
-  MachineId { number: @added, slot: @vacant.last() else Slot(@slot_count()) }
+  MachineId { number: @added, slot: @vacant.last() else Slot(@numbers.items.size) }
 }
 
 pub fn Roster.add(edit self, id: MachineId, name: Str) {

@@ -115,6 +115,62 @@ pub spec fn Shares.unpromised_in(self, id: DepartmentId) -> Int {
   (@departments.get(Int(id))?.share else 0) - promised_in(@machines, Int(id))
 }
 
+// A machine's own share is there to be promised again, if it stays in its department.
+pub spec fn Shares.available_to(self, slot: Int, department: DepartmentId) -> Int {
+  machine = @machines.get(slot) else return 0
+  @unpromised_in(department) + if machine.department == department { machine.share } else { 0 }
+}
+
+// Each department has the share that it had, and so does each machine but this one. They also hold
+// what they did, and nobody else has changed departments.
+pub spec fn Shares.leaves_others(self, was: Shares, slot: Int) -> Bool {
+  @capacity == was.capacity
+    and @departments.size == was.departments.size
+    and (every i, department in @departments { department.share == was.departments[i].share })
+    and @machines.size == was.machines.size
+    and every i, machine in @machines {
+      i == slot or machine == Machine { ..was.machines[i], member: machine.member }
+    }
+}
+
+// The slot is now vacant, and the others in its department are listed in the same order.
+pub spec fn Shares.has_lost(self, was: Shares, slot: Int) -> Bool {
+  gone = was.machines.get(slot) else return false
+  @leaves_others(was, slot) and @machines[slot].is_vacant and every i, before in was.departments {
+    if i == Int(gone.department) {
+      gone.member < before.machines.size
+        and @departments[i].machines == before.machines.without(gone.member)
+    } else {
+      @departments[i].machines == before.machines
+    }
+  }
+}
+
+// The machine has its chunks and this share in this department. If that's a new one, it's listed
+// last there. All the others are listed in the same order.
+pub spec fn Shares.has_moved(
+  self,
+  was: Shares,
+  id: MachineId,
+  department: DepartmentId,
+  share: Size,
+) -> Bool {
+  machine = was.machines.get(Int(id.slot)) else return false
+  @leaves_others(was, Int(id.slot))
+    and @machines[id.slot]
+      == Machine { department, member: @machines[id.slot].member, share, held: machine.held }
+    and every i, before in was.departments {
+      if machine.department != department and i == Int(department) {
+        @departments[i].machines == before.machines + [id]
+      } else if machine.department != department and i == Int(machine.department) {
+        machine.member < before.machines.size
+          and @departments[i].machines == before.machines.without(machine.member)
+      } else {
+        @departments[i].machines == before.machines
+      }
+    }
+}
+
 // Only what's held may differ.
 pub spec fn Shares.has_same_shares(self, was: Shares) -> Bool {
   @capacity == was.capacity
@@ -190,13 +246,14 @@ pub spec fn Shares.fits_fairly(self, sender: Int, chunks: Int) -> Bool {
 
   require 0 <= sender < @machines.size
 
+  if not @has(sender) { return false }
   home_over = @home_over_after_cuts(sender, chunks)
   overs = @ranking.scores.with_item_at(Int(@machines[sender].department), home_over)
   chunks <= @capacity and @promised + total_cut_to(overs, max(home_over, 0)) <= @capacity
 }
 
 spec fn Shares.home_over_after_cuts(self, sender: Int, chunks: Int) -> Int {
-  require 0 <= sender < @machines.size
+  require @has(sender)
 
   machine = @machines[sender]
   home = @departments[machine.department]
@@ -228,6 +285,7 @@ pub fn Shares.add_machine(edit self, id: MachineId, department: DepartmentId, sh
     == (promised_in(old @machines, Int(department)) + share > old @departments[department].share)
   claim if succeeds { @machines[id.slot].share == share } else { identical(self, old self) }
 
+  proof department_has_room(self, department, id)
   edit owner = @departments[department]
   check_available(share, owner.share - owner.promised)
   owner.promised += share
@@ -239,8 +297,11 @@ pub fn Shares.add_machine(edit self, id: MachineId, department: DepartmentId, sh
 // Leaves the slot vacant, and gives its share back to its department.
 pub fn Shares.remove_machine(edit self, slot: Slot) {
   proved require @has(Int(slot))
+  claim @has_lost(old self, Int(slot))
+  claim @total_held() == (old self).total_held() - old @machines[slot].held
 
   @set_held(slot, 0)
+  spec before = self
   Machine { department, member, share, .. } = @machines[slot]
   @machines[slot] = Machine { department, member, share: 0, is_vacant: true }
   edit owner = @departments[department]
@@ -249,13 +310,37 @@ pub fn Shares.remove_machine(edit self, slot: Slot) {
 
   // A new list doesn't keep the space of a department that was once large.
   owner.machines = owner.machines[..member] + owner.machines[member + 1..]
-  for later in member..owner.machines.size { @machines[owner.machines[later].slot].member = later }
+  spec vacated = @machines
+  for later in member..owner.machines.size {
+    invariant have_moved_up(vacated, @machines, department, member, later)
+
+    prove owner.machines[later] == before.departments[department].machines[later + 1]
+    @machines[owner.machines[later].slot].member = later
+  }
+
+  prove every i in 0..@departments.size {
+    promised_in(@machines, i) == promised_in(vacated, i)
+      and held_in(@machines, i) == held_in(vacated, i)
+  } by {
+    members_change_no_sum(vacated, @machines, i)
+  }
+
+  proof members_change_no_sum(vacated, @machines, 0)
+  proof leaving_keeps_ranks(before.departments, before.machines, @departments, @machines, Int(slot))
 }
 
 // The machine takes its chunks with it, and is the last to have joined its new department.
 pub fn Shares.move_machine(edit self, id: MachineId, department: DepartmentId, share: Size)
     fails ShareTooLarge {
   proved require @has(Int(id.slot)) and Int(department) < @departments.size
+  claim succeeds == (share <= (old self).available_to(Int(id.slot), department))
+  claim if succeeds {
+    @has_moved(old self, id, department, share)
+  } else {
+    identical(self, old self)
+  }
+
+  claim @total_held() == (old self).total_held()
 
   if @machines[id.slot].department == department { return @set_machine_share(id.slot, share) }
 

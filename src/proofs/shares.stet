@@ -32,6 +32,78 @@ spec fn lists_members(department: Department, index: Int, machines: [Machine]) -
     }
 }
 
+// Each member has a slot of its own, so a department's ranking can't run out before the slots do.
+proof fn department_has_room(shares: Shares, department: DepartmentId, id: MachineId) {
+  spec members = shares.departments[department].machines
+
+  require Int(department) < shares.departments.size, not shares.has(Int(id.slot))
+
+  claim members.size < 1 << 32
+
+  pigeonhole_in_range(members + [id], member => Int(member.slot), 0, 1 << 32)
+}
+
+// This department's members after `gap`, up to `last`, are each one place earlier than they were.
+spec fn have_moved_up(
+  were: [Machine],
+  machines: [Machine],
+  department: DepartmentId,
+  gap: Int,
+  last: Int,
+) -> Bool {
+  machines.size == were.size and every i, was in were {
+    is_later = not was.is_vacant and was.department == department and gap < was.member <= last
+    machines[i] == Machine { ..was, member: machines[i].member }
+      and machines[i].member == was.member - if is_later { 1 } else { 0 }
+  }
+}
+
+proof fn members_change_no_sum(a: [Machine], b: [Machine], department: Int) {
+  require a.size == b.size,
+    every i, machine in a { b[i] == Machine { ..machine, member: b[i].member } }
+  claim promised_in(a, department) == promised_in(b, department)
+  claim held_in(a, department) == held_in(b, department)
+  claim a.sum(machine => machine.held) == b.sum(machine => machine.held)
+  decreases a.size
+
+  if a.size > 0 { members_change_no_sum(a[1..], b[1..], department) }
+}
+
+proof fn leaving_keeps_ranks(
+  before: [Department],
+  were: [Machine],
+  departments: [Department],
+  machines: [Machine],
+  slot: Int,
+) {
+  spec gone = were[slot]
+  spec home = Int(gone.department)
+  spec vacated = were.with_item_at(slot, Machine { ..gone, share: 0, held: 0, is_vacant: true })
+
+  require ranks_machines(before, were), 0 <= slot < were.size, not gone.is_vacant
+  require departments.size == before.size
+  require every i, was in before { i == home or identical(departments[i], was) }
+  require departments[home].machines == before[home].machines.without(gone.member)
+  require departments[home].ranking.scores == before[home].ranking.scores.without(gone.member)
+  require have_moved_up(
+    vacated,
+    machines,
+    gone.department,
+    gone.member,
+    departments[home].machines.size,
+  )
+
+  claim ranks_machines(departments, machines)
+
+  prove lists_members(before[home], home, were)
+  prove lists_members(departments[home], home, machines)
+  prove every i, department in departments {
+    i == home or lists_members(department, i, machines)
+  } by {
+    prove lists_members(before[i], i, were)
+  }
+}
+
 proof fn some_department_is_over(shares: Shares, sender: Int, needed: Int) {
   spec departments = shares.departments
 
@@ -82,7 +154,7 @@ proof fn what_cuts_free(shares: Shares, sender: Int, chunks: Int) {
   spec from_others = total_over(shares.ranking.scores, home_over)
   spec shortfall = shares.total_held() + growth - shares.capacity
 
-  require 0 <= sender < shares.machines.size, chunks >= 0
+  require shares.has(sender), chunks >= 0
 
   claim if chunks <= machine.share
       or shares.total_held() + chunks - machine.held <= shares.capacity {
@@ -105,7 +177,7 @@ proof fn what_cuts_free(shares: Shares, sender: Int, chunks: Int) {
 }
 
 proof fn still_fits(before: Shares, after: Shares, sender: Int, chunks: Int) {
-  require 0 <= sender < before.machines.size, before.machines.size == after.machines.size
+  require before.has(sender), before.machines.size == after.machines.size
 
   spec machine = before.machines[sender]
   spec was = before.departments[machine.department]
@@ -140,7 +212,7 @@ proof fn too_much_if_furthest_over(shares: Shares, sender: Int, chunks: Int) {
   spec home = shares.departments[machine.department]
   spec home_over = home.held - home.share + chunks
 
-  require 0 <= sender < shares.machines.size, chunks >= 0
+  require shares.has(sender), chunks >= 0
   require shares.total_held() + chunks > shares.capacity
 
   claim if machine.held == 0
