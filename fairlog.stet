@@ -388,6 +388,8 @@ pub fn LogBuffer.add(edit self, machine: MachineId, time: Moment, text: [u8])
 
   arrival = one_more(@last_arrival)
   proof chains.what_is_held(@pool, @senders[machine.slot].chain)
+
+  // The gap is still open just if something was refused since the newest message.
   proof gap_is_exact(@senders.items, Int(machine.slot))
   follows_refusal = @senders[machine.slot].is_in_gap()
   in_tail =
@@ -557,7 +559,6 @@ fn LogBuffer.refuse(edit self, sender: Slot, time: Moment, text_size: Size) -> N
   proof chains.what_is_held(@pool, @senders[sender].chain)
   @senders[sender].count_refusal(time, text_size)
   proof refusing_keeps_marks(old @senders.items, @senders.items, Int(sender), time, text_size)
-  proof one_sender_changes_counts(old @senders.items, @senders.items, Int(sender))
   NoRoom { size: text_size, guaranteed_size: @largest_text(sender) }
 }
 

@@ -371,7 +371,11 @@ fn LogBuffer.entries(
 
   spec wanted = readers
   merge = Merge.of(readers)
+
+  // The readers that only fill the merge's line add nothing to what's owed.
   proof if merge is some(made) { finished_readers_owe_nothing(self, wanted, made.readers) }
+
+  // With no merge, the replay starts at the end, and so owes nothing either.
   prove every m: MachineId {
     every n: Size { @arrival_of(m, n) <= @last_arrival }
   } by {
@@ -390,6 +394,8 @@ inline fn LogBuffer.reader_for(self, machine: MachineId, skipped: Int, after: Si
 
   chain = @senders[machine.slot].chain
   lost = chain.lost
+
+  // The old messages all come before the new ones, as a seek needs.
   proof arrivals_rise(self, machine)
   cursor = @pool.seek(chain, (number, arrival) => number <= skipped or arrival <= after)
   var reader = Reader { machine, cursor, newest: chain.sent.messages }

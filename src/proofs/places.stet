@@ -194,7 +194,6 @@ pub proof fn message_reads_back(pool: Pool, chain: Chain, n: Int) {
     and (n + 1 == chain.accepted.size
       or pool.place_after(place, header_size + message.text.size) == chain.places()[n + 1])
 
-  unfold pool.holds(chain)
   bounds = chain.layout.bounds
   i = chain.layout.spots[n].piece
   size = header_size + message.text.size

@@ -94,14 +94,6 @@ proof fn leaving_keeps_ranks(
   )
 
   claim ranks_machines(departments, machines)
-
-  prove lists_members(before[home], home, were)
-  prove lists_members(departments[home], home, machines)
-  prove every i, department in departments {
-    i == home or lists_members(department, i, machines)
-  } by {
-    prove lists_members(before[i], i, were)
-  }
 }
 
 proof fn some_department_is_over(shares: Shares, sender: Int, needed: Int) {
