@@ -259,6 +259,7 @@ pub fn LogBuffer.set_machine_share(edit self, machine: MachineId, share: Size)
     fails MachineRemoved | ShareTooLarge {
   spec was = old @shares.machines[machine.slot]
 
+  claim (fails MachineRemoved(_)) == not (old self).has(machine)
   claim fails
     == (not (old self).has(machine)
       or share - was.share > (old @shares).unpromised_in(was.department))
