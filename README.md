@@ -92,7 +92,7 @@ To find where to start, `recent` and such a reader may pass over one chunk of a 
 
 Removing a machine takes time in proportion to the chunks that it frees and the size of its department, and a move to the size of the department that it leaves. A visit that adds a machine to a department of 200, sends a message and removes it takes about 1 µs. Leaving a department of 50,000 takes up to 0.7 ms, and freeing 256 MiB takes 3 ms. No call is slower for the machines that have come and gone.
 
-bench/university.stet sends 30 million messages from 10,000 machines, through a printer's flood, while staff read 35 million entries. It takes about 3.1 s and 281 MiB, of which the pool is 256 MiB.
+bench/university.stet sends 30 million messages from 10,000 machines, through a printer's flood, while staff read 35 million entries. It takes about 3.1 s and 282 MiB, of which the pool is 256 MiB.
 
 ## Memory
 `LogBuffer.new` writes to the whole pool, so all of it is in memory from the start, which takes about 50 ms for 256 MiB. Each chunk costs another 32 bytes outside the pool. A log also has a journal of up to 128 KiB, and 8 spare chunks if they're of 4 KiB or less.
@@ -103,12 +103,12 @@ A new machine reuses a removed one's records, so memory depends on the most mach
 These are proved for every size of pool and every sequence of calls, on the tuned code itself. Most of the claims are on `LogBuffer`, `add` and `Entries.next`, and `stet prove --list-claims` lists them.
 
 Shares and adding:
-- The departments' shares never add up to more than the pool, nor the machines' shares to more than their department's. A share is refused only if it would break that, or its machine's name is taken. Setting one changes no other, and drops no messages.
+- The departments' shares never add up to more than the pool, nor the machines' shares to more than their department's. A share is refused only if it would break that, or its machine's name is taken, or its machine was removed. Setting one changes no other, and drops no messages.
 - A machine within its share never loses a message to another machine, and a department within its share never loses one to another department.
 - Whoever is furthest over pays. A machine that loses something to an `add` was at least as far over as each machine in its department that loses nothing, and its department was at least as far over as each one that loses nothing. Ties go as NOTES.md says.
 - A sender only takes from those who had borrowed more than it ends up with. A neighbor is compared with the sender, and another department with the sender's department.
 - Nothing is lost to a message that fits in the rest of its sender's last chunk and the free ones. A machine never loses a message that would fit, with all its newer ones, in one chunk less than its share.
-- A message of under 4 GiB is accepted if it fits in its sender's share or in the free chunks, or if it can borrow as NOTES.md says. A refused message is counted and shown to readers, and changes nothing else, so it costs nobody any history.
+- Unless its machine was removed, a message of under 4 GiB is accepted if it fits in its sender's share or in the free chunks, or if it can borrow as NOTES.md says. A refused message is counted and shown to readers, and changes nothing else, so it costs nobody any history.
 
 Reading:
 - What remains for a machine is an unbroken run of its newest messages, each with the text, time and arrival number that it was stored with.
@@ -116,19 +116,29 @@ Reading:
 - `history`, `recent`, `timeline` and `timeline_of` give each message and loss that was asked for, once, in the order of arrival. They give nothing else, apart from a closing entry.
 - In every read, a message says that it follows a refusal just if its machine had one since its previous accepted message, or since it was added.
 - `history`, and `recent` with a count above 0, end with one closing entry just if the last thing that the machine sent was refused. Its counts and time are exact. No other read has one.
-- A machine keeps the name that it was added with, and that name finds it and no other.
+- A machine keeps the name that it was added with until it's removed, and that name finds it and no other.
+
+Removing and moving:
+- A removed machine's id never names a machine again. Each of the seven calls that need the machine fails with `MachineRemoved` just if it was removed, and then changes nothing.
+- No read shows anything of a removed machine, and no message is read as another machine's. A new machine starts with nothing sent or refused.
+- A removal returns the machine's exact status, adds that to its department's removed totals alone, and frees its chunks, its share and its name. No other machine's history, counts or share changes, and nor does the last arrival number.
+- A move fails just if its machine was removed or the share isn't available, and then changes nothing. Otherwise it changes only the machine's department and share, and its chunks count there.
+- A department lists its machines in the order that they joined it, and ties go in that order.
+- Every message that was accepted or refused is counted exactly once, in a machine's status or a department's removed totals, and so is every byte.
+- The log makes room for another machine's records only if no removed machine has left any to reuse.
 
 Stopping:
 - No index or sum in the package can fail, and each loop in it ends. `add` never allocates.
-- It panics on purpose in three cases, which are checked at run time: an id that this log doesn't have, over 2^56 messages, and over 2^56 bytes accepted from one machine. The size of a refused message never causes one.
-- `stet add` reports those 3 panics, and 5 guards. Two of the guards are on counts of chunks, which `add`'s claims rule out. Two stop at 2^32 departments or machines, and one checks the stack for a recursion that's at most 33 calls deep.
+- It panics on purpose in five cases, which are checked at run time: an id that this log never gave out, over 2^56 messages, over 2^56 bytes accepted from one machine, over 2^56 machines ever added, and a removed total of over 2^56 messages or accepted bytes. Neither a removed machine's id nor the size of a refused message ever causes one.
+- `stet add` reports those 5 panics, and 5 guards. Two of the guards are on counts of chunks, which `add`'s claims rule out. Two stop at 2^32 departments, or machines at once, and one checks the stack for a recursion that's at most 33 calls deep.
 
-The proofs don't cover running out of memory or stack, or a number that's outside its parameter's type, which is a panic at the call. Nor can they tell another log's id from this one's, if this log has one with the same number.
+The proofs don't cover running out of memory or stack, or a number that's outside its parameter's type, which is a panic at the call. Nor can they tell another log's id, or one that a caller made up, from one that this log could have given out.
 
 Only tested:
 - That `add` drops no more than it needs to. The proofs say who can lose, and what each is sure to keep, but not that it stops once there's room.
 - That a log keeps just the same messages as one that was never sent the refused ones. The proofs give a marked message the same 20 bytes and the same guarantees as any other.
 - What a failure's fields and message say.
+- That a million machines which come and go leave no memory behind (test/visitors.stet).
 - That reading a few new messages doesn't walk the whole history, and that a follower within 4,096 messages uses the journal. The times and memory above are only measured.
 
-The tests also check the proved rules in another way. They compare long random runs with a slow, plain version (tests/model.tests), with up to 70 departments, 70,000 chunks or chunks of 70,000 bytes. They check small runs directly against the rules, follow a flood of a log of 10,000 machines (test/full_size.stet), find each hole that refused traces leave among 2,000 machines (test/traces.stet), and have over 2^56 bytes refused (test/refusals.stet).
+The tests also check the proved rules in another way. They compare long random runs, in which machines come, go and move, with a slow, plain version (tests/model.tests), with up to 70 departments, 70,000 chunks or chunks of 70,000 bytes. They check small runs directly against the rules, follow a flood of a log of 10,000 machines (test/full_size.stet), find each hole that refused traces leave among 2,000 machines (test/traces.stet), and have over 2^56 bytes refused (test/refusals.stet).
