@@ -1,7 +1,9 @@
 # Notes
 
 ## Open questions
-None.
+**What should expiring do when a machine's times are out of order?** The ticket on expiring asks for every message before the cutoff to go. But an old message may have arrived after one that has to stay, if a clock was wrong or was set back. Discarding it alone would break rule 3, and discarding both would break rule 11. So it stays, until all that came before it has gone.
+
+This matters to a campus that has to be rid of its records: **one message that's dated years ahead keeps all of its machine's later ones from expiring,** and the call doesn't report that. A caller avoids it by passing `add` the time from its own clock, and not the sender's. If senders' times have to be used, the owner needs to relax one of those two rules, or have the log store a second time.
 
 ## Rules that must always hold
 1. A machine that's within its share never loses a message to another machine, and a department that's within its share never loses one to another department.
@@ -14,6 +16,8 @@ None.
 8. A machine's history ends with a closing entry just when the last thing that it sent was refused, and that entry's counts are exact.
 9. A removed machine's id never names another machine, and no message is ever read as another machine's.
 10. Removing a machine costs no other machine any history, and moving one costs nobody any.
+11. Expiring never discards a message whose time is at or after the cutoff.
+12. What a call to expire says that it discarded is exactly what the machines' lost counts grew by.
 
 ## Other rules
 - "Furthest over" is a number of chunks, and not a ratio. The department is chosen first, and then a machine within it.
@@ -25,7 +29,9 @@ None.
 - A closing entry has the messages and bytes that were refused since the machine's newest accepted message, and the time that was passed with the last of them. It doesn't use up any of `recent`'s count, but a count of 0 gives nothing.
 - A refusal gets no number and no arrival number, so a timeline has no closing entries.
 - A Loss has its machine's totals from the start, even in a read that passes `after`.
-- A message's time is only stored. It never affects the order, or what's dropped.
+- A message's time matters only to expiring. It never affects the order, or what's dropped to make room.
+- Expiring discards each machine's messages from its oldest arrival on, and stops at the first whose time is at or after the cutoff. Shares don't protect a message from it.
+- No read can show an expired text, but its bytes stay in the pool's memory until they're overwritten. A Loss and a closing entry keep their times, however old those are.
 - A share may be 0, and such a machine only borrows. Departments can't be removed.
 - No read shows anything of a removed machine, not even a loss, so a timeline's arrival numbers can have gaps. None of them is used again.
 - All of a removed machine's counts go to the department that it was in last, even those from before a move.
