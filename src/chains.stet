@@ -61,8 +61,8 @@ pub spec data Accepted { arrival: Size, time: Moment, text: List<u8>, follows_re
 pub type Place { chunk: u32, offset: u32 }
 
 // A chunk's neighbors in its chain. Once a message that starts in the chunk reaches its end, the
-// link also sums up the messages that start there, so dropping or skipping it never reads its
-// bytes.
+// link also sums up the messages that start there and aren't lost, so dropping or skipping it never
+// reads its bytes.
 type Link {
   previous: u32,
   next: u32,
@@ -405,6 +405,40 @@ pub fn Pool.drop_oldest(edit self, edit chain: Chain) {
   chain.oldest = Place { chunk, offset: u32(offset) }
   @links.prefetch(chunk)  // Whoever pays once is likely to pay again soon.
   proof dropping_keeps_layout(old chain, chain, @chunk_size)
+}
+
+// Drops the chain's oldest messages, as far as the first whose time isn't before the cutoff, and
+// frees each chunk that no other message uses. A link has only the last time in its chunk, and the
+// others may be later, so this has to read each header.
+pub fn Pool.drop_before(edit self, edit chain: Chain, cutoff: Moment) {
+  proved require @holds(chain)
+
+  while chain.chunk_count > 0 {
+    header = @header_at(chain.oldest)
+    if header.time >= cutoff { return }
+
+    // The last message that starts in a chunk takes the chunk with it.
+    end = header_size + header.text_size + chain.oldest.offset
+    if end >= @chunk_size or chain.lost.messages + 1 == chain.sent.messages {
+      @drop_oldest(edit chain)
+    } else {
+      @drop_within_chunk(edit chain, header)
+    }
+  }
+}
+
+// Drops the oldest message, which has this header, when the next one starts in the same chunk.
+inline fn Pool.drop_within_chunk(edit self, edit chain: Chain, header: Header) {
+  // A link sums up only the messages that are left, and has none until its chunk is full.
+  edit link = @links[chain.oldest.chunk]
+  if link.starts() > 0 { link.counts -= 1 << overhang_bits } else { chain.linked += 1 }
+  chain.oldest.offset += u32(header_size + header.text_size)
+  chain.lost = Tally {
+    messages: chain.lost.messages + 1,
+    bytes: chain.lost.bytes + header.text_size,
+    last_arrival: header.arrival,
+    last_time: header.time,
+  }
 }
 
 // Drops every message, and frees all of the chain's chunks.

@@ -43,6 +43,45 @@ test "dropping a chunk drops the messages that start in it, and no others" {
   expect chain.chunk_count == 0 and pool.free_count == 4
 }
 
+test "dropping by time goes message by message, and frees the chunks that it leaves" {
+  var pool = Pool.new(4, 50), chain = Chain.new()
+
+  // With their headers, these start at bytes 0, 25, 110 and 135.
+  texts = ["first", "long ".repeat(13), "third", "final"]
+  for i, text in texts {
+    pool.append(edit chain, i + 1, Moment.from_seconds(i), text, true)
+  }
+
+  count = each(0..=4)
+  pool.drop_before(edit chain, Moment.from_seconds(count))
+  expect pool.texts(chain).map(text => text.utf8_lossy()) == texts[count..]
+  expect chain.chunk_count == [4, 4, 2, 2, 0][count] and pool.free_count == 4 - chain.chunk_count
+  expect chain.lost == Tally {
+    messages: count,
+    bytes: texts[..count].sum(text => text.size),
+    last_arrival: count,
+    last_time: Moment.from_seconds(max(count - 1, 0)),
+  }
+}
+
+test "a chunk that has lost some of its messages counts only the rest when it's dropped" {
+  var pool = Pool.new(3, 70), chain = Chain.new()
+
+  // The first four start in the first chunk, which may or may not be full when two of them go.
+  sent_before = each(3, 4, 5)
+  for arrival in 1..=5 {
+    pool.append(edit chain, arrival, Moment.from_seconds(arrival), "x", false)
+    if arrival == sent_before { pool.drop_before(edit chain, Moment.from_seconds(3)) }
+  }
+
+  wanted = each(2..=5)
+  expect pool.seek(chain, (number, _) => number <= wanted).passed == wanted
+  pool.drop_oldest(edit chain)
+  expect chain.lost
+    == Tally { messages: 4, bytes: 4, last_arrival: 4, last_time: Moment.from_seconds(4) }
+  expect pool.texts(chain).size == 1 and chain.chunk_count == 1
+}
+
 test "a message reads back the same wherever the chunks end" {
   var pool = Pool.new(200, each(1..=45)), chain = Chain.new()
   size = each(0..=45)
@@ -121,7 +160,7 @@ test "a seek looks at one chunk of old messages, however long the history is" {
 
 type Sender = Int where 0 <= it < 3
 type SmallChunk = Int where 1 <= it <= 64
-type Step = append(Sender, List<u8>) | drop(Sender)
+type Step = append(Sender, List<u8>) | drop(Sender) | expire(Sender, u8)
 
 test "chains never share or leak a chunk" (chunk_size: SmallChunk, steps: List<Step>) {
   chunk_count = 200 / chunk_size
@@ -133,11 +172,13 @@ test "chains never share or leak a chunk" (chunk_size: SmallChunk, steps: List<S
         needed = pool.chunks_needed(chains[sender], text.size)
         if needed > pool.free_count { continue }
         free_count = pool.free_count
-        pool.append(edit chains[sender], i + 1, Moment.epoch(), text, false)
+        pool.append(edit chains[sender], i + 1, Moment.from_seconds(i), text, false)
         sent[sender].push(text)
         expect pool.free_count == free_count - needed
       }
       :drop(sender) => if chains[sender].chunk_count > 0 { pool.drop_oldest(edit chains[sender]) }
+      :expire(sender, age) =>
+        pool.drop_before(edit chains[sender], Moment.from_seconds(i - age % 8))
     }
 
     var chunks = pool.linked_from(pool.first_free, pool.free_count)
