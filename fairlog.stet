@@ -9,7 +9,8 @@ pub module
 // A log that stops loses everyone's history, so each index and sum in the package has to be proved.
 must only panic explicitly
 
-part leaving, reading, proofs/adding, proofs/leaving, proofs/reading, proofs/refusals
+part expiring, leaving, reading
+part proofs/adding, proofs/leaving, proofs/reading, proofs/refusals
 
 import ./src/chains {
   Accepted, Chain, Cursor, Header, Place, Pool, Tally, bytes_in, more_bytes, one_more, stored_size,
@@ -139,8 +140,8 @@ pub type LogBuffer {
     every m: MachineId { not (old self).has(m) or @name(m) == (old self).name(m) }
   }
 
-  // Only these two change a history, or what a machine has had refused.
-  claim every pub method except [add, remove_machine] {
+  // Only these three change a history, or what a machine has had refused.
+  claim every pub method except [add, expire, remove_machine] {
     (old @senders.items).is_prefix_of(@senders.items)
   }
 
@@ -275,7 +276,8 @@ pub fn LogBuffer.set_machine_share(edit self, machine: MachineId, share: Size)
 }
 
 // Stores a message as its machine's newest, and drops old ones if the pool is full. The time is
-// only kept for readers, so it doesn't matter if a machine's clock is wrong.
+// only kept for readers and for `expire`. One that's too late holds up the expiry of this message
+// and its machine's later ones, so take it from a clock that you trust.
 //
 // A message that's larger than its sender's share is stored if the space can be borrowed fairly.
 // Otherwise it's counted as refused, which drops nothing, and readers are shown where that was.

@@ -1,4 +1,4 @@
-// The small campus on which machines are removed and moved.
+// The small campus on which machines are removed and moved, and messages expire.
 import fairlog { DepartmentId, Entries, LogBuffer, MachineId }
 
 pub data Campus {
