@@ -44,6 +44,20 @@ pub fn PlainLog.move(edit self, m: Int, department: Int, share: Int) {
   }
 }
 
+// Returns the texts that it discards. What's left has to be an unbroken run, so a message goes only
+// if it's before the cutoff, and so are all the earlier ones that were left.
+pub fn PlainLog.expire(edit self, cutoff: Moment) -> List<List<u8>> {
+  var texts = List<List<u8>>()
+  for edit machine in @machines {
+    left = machine.sent[machine.lost..]
+    count = left.find_where(sent => sent.time >= cutoff) else left.size
+    texts.append(left[..count].map(sent => sent.text))
+    machine.lost += count
+  }
+
+  texts
+}
+
 // Returns false if the message is refused.
 pub fn PlainLog.add(edit self, sender: Int, time: Moment, text: [u8]) -> Bool {
   if not @can_hold(sender, (overhead + text.size).ceil_div(@chunk_size)) {

@@ -100,12 +100,18 @@ fn Pair.change_machine_share(edit self, edit rng: Rng) {
   @log.set_machine_share(@machines[m], @plain.machines[m].share)
 }
 
-// Now and then changes the setup, and then makes up a message. The first machines are the noisiest,
-// and the times are in no order.
+// Returns what the log says that it discarded, and what the plain version did.
+fn Pair.expire(edit self, cutoff: Moment) -> ignorable (Amount, Amount) {
+  (@log.expire(cutoff), amount_of(@plain.expire(cutoff)))
+}
+
+// Now and then changes the setup or expires some messages, and then makes up a message. The first
+// machines are the noisiest, and the times are in no order.
 fn Pair.next_send(edit self, edit rng: Rng) -> Send {
   if rng.chance(0.03) { @add_machine(edit rng) }
   if rng.chance(0.03) { @change_department_share(edit rng) }
   if rng.chance(0.03) { @change_machine_share(edit rng) }
+  if rng.chance(0.03) { @expire(Moment.from_seconds(rng.between(-9, 9))) }
   @turn_over(edit rng)
   largest = if rng.chance(0.15) { @plain.chunk_count * @plain.chunk_size } else { 12 }
   Send {
@@ -237,6 +243,27 @@ test "timelines and recent messages are cut from the plain histories" (seed: u32
   }
 }
 
+// The times mostly rise, so a cutoff can fall anywhere in a history, and often within a chunk.
+test "a log that's expired often agrees with its plain version" (seed: u32) {
+  var rng = random.new(seed)
+  var pair = Pair.random(edit rng)
+  for step in 0..steps_in_a_run {
+    skew = if rng.chance(0.05) { rng.between(-20, 20) } else { 0 }
+    send = Send { ..pair.next_send(edit rng), time: Moment.from_seconds(step / 2 + skew) }
+    expect pair.send_to_log(send) == pair.plain.add(send.sender, send.time, send.text)
+    if rng.chance(0.2) {
+      (discarded, plain) = pair.expire(Moment.from_seconds(step / 2 + 1 - rng.below(20)))
+      expect discarded == plain
+    }
+
+    expect pair.machines.map(machine => pair.log.machine_status(machine).held) == pair.plain.held()
+    merged = pair.plain_timeline()
+    after = max(pair.log.last_arrival - rng.below(30), 0)
+    expect pair.log.timeline().list() == merged
+    expect pair.log.timeline(after).list() == merged.filter(entry => arrival_of(entry) > after)
+  }
+}
+
 // A merge keeps only a few readers in line, so it takes a crowd to make some of them wait.
 test "a crowd's timelines are cut from the plain histories" (seed: u32) {
   var rng = random.new(seed)
@@ -261,6 +288,7 @@ test "a crowd's timelines are cut from the plain histories" (seed: u32) {
 fn check_a_large_log(chunk_count: Int, chunk_size: Int, department_count: Int, seed: u32) {
   var rng = random.new(seed), pair = Pair.new(chunk_count, chunk_size)
   block = rng.bytes(251).repeat(chunk_count * chunk_size / 2000 + 2)
+  var expired = 0
   for step in 0..steps_in_a_run {
     if pair.departments.size < min(1 + step * department_count / 100, department_count) {
       pair.add_department(min(rng.below(2 * chunk_count / department_count), pair.unpromised()))
@@ -270,6 +298,11 @@ fn check_a_large_log(chunk_count: Int, chunk_size: Int, department_count: Int, s
     if rng.chance(0.05) { pair.change_department_share(edit rng) }
     if rng.chance(0.05) { pair.change_machine_share(edit rng) }
     pair.turn_over(edit rng)
+    if rng.chance(0.02) {
+      (discarded, plain) = pair.expire(Moment.epoch() + 1us * rng.between(-1 << 50, 0))
+      expect discarded == plain
+      expired += discarded.messages
+    }
 
     // The longest take an eighth of the pool, so it's full for most of the run.
     largest = if rng.chance(0.3) { chunk_count * chunk_size / 8 } else { 2 * chunk_size }
@@ -283,7 +316,8 @@ fn check_a_large_log(chunk_count: Int, chunk_size: Int, department_count: Int, s
     expect pair.machines.map(machine => pair.log.machine_status(machine).held) == pair.plain.held()
   }
 
-  expect (pair.plain.machines + pair.plain.removed).any(machine => machine.lost > 0)
+  // Something was lost for lack of room.
+  expect (pair.plain.machines + pair.plain.removed).sum(machine => machine.lost) > expired
   merged = pair.plain_timeline()
   expect pair.log.timeline().list() == merged
   expect pair.log.timeline_of(pair.machines).list() == merged
@@ -491,5 +525,42 @@ test "each message is counted once, and read only as its sender's, as machines c
         expect message.machine == sender and message.text == accepted[message.arrival - 1]
       }
     }
+  }
+}
+
+fn messages_in(log: LogBuffer) -> List<Message> {
+  log.timeline().filter_map(entry => if entry is :message(message) { message } else { none })
+}
+
+fn Pair.lost(self) -> Amount {
+  losses = @machines.map(machine => @log.machine_status(machine).lost)
+  Amount { messages: losses.sum(lost => lost.messages), bytes: losses.sum(lost => lost.bytes) }
+}
+
+test "expiring takes only old messages, all of them if times are in order, and says how much" (
+  seed: u32,
+) {
+  var rng = random.new(seed)
+  var pair = Pair.random(edit rng)
+  is_in_order = rng.chance(0.5)
+  for step in 0..steps_in_a_run {
+    var send = pair.next_send(edit rng)
+    now = Moment.from_seconds(if is_in_order { step / 3 } else { 9 })
+    if is_in_order { send.time = now }
+    _ = pair.send_to_log(send)
+    if not rng.chance(0.1) { continue }
+
+    cutoff = now + 1s - 1s * rng.below(15)
+    before = messages_in(pair.log)
+    lost = pair.lost()
+    discarded = pair.log.expire(cutoff)
+
+    left = messages_in(pair.log)
+    gone = before.filter(message => not left.has(message))
+    expect left.size + gone.size == before.size and gone.all(message => message.time < cutoff)
+    expect not is_in_order or left.all(message => message.time >= cutoff)
+    expect discarded == amount_of(gone.map(message => message.text))
+    expect pair.lost()
+      == Amount { messages: lost.messages + gone.size, bytes: lost.bytes + discarded.bytes }
   }
 }
