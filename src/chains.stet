@@ -414,6 +414,7 @@ pub fn Pool.drop_before(edit self, edit chain: Chain, cutoff: Moment) {
   proved require @holds(chain)
 
   while chain.chunk_count > 0 {
+    @prefetch_next_chunk(chain.oldest)
     header = @header_at(chain.oldest)
     if header.time >= cutoff { return }
 
