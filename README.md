@@ -47,10 +47,14 @@ fn main() {
   Console.print("{last.held} chunks were freed")
   Console.print("{log.department_status(physics).removed.lost.messages} messages had been lost")
   log.add(printer, Clock.now(), "paper jam") catch MachineRemoved(e) { Console.print("{e}") }
+
+  // Call this each night to keep 30 days. It goes by the times that were passed to `add`.
+  discarded = log.expire(cutoff: Clock.now() - 24h * 30)
+  Console.print("{discarded.messages} messages expired, with {discarded.bytes} bytes")
 }
 ```
 
-demo/main.stet shows space being lent and taken back, both marks of a refusal, and a machine being moved and removed. Build it with `stet build demo/main.stet -o tmp/demo`, and run `tmp/demo`.
+demo/main.stet shows space being lent and taken back, both marks of a refusal, a machine being moved and removed, and old messages expiring. Build it with `stet build demo/main.stet -o tmp/demo`, and run `tmp/demo`.
 
 | Call | What it does |
 |-|-|
@@ -59,6 +63,7 @@ demo/main.stet shows space being lent and taken back, both marks of a refusal, a
 | `move_machine(machine, department, share)` | Moves a machine with its id, name, history and counts, and drops nothing. It fails if that much isn't left to promise there. A move to its own department only changes its share. |
 | `remove_machine(machine)` | Discards its history, frees its chunks, share and name, and returns its last status. |
 | `add(machine, time, text)` | Stores any bytes as a message. It fails with `NoRoom` if the text is over `guaranteed_size(machine)` and the space can't be borrowed. Catch that if the text comes from outside. |
+| `expire(cutoff)` | Discards each machine's oldest messages, as far as its first whose time is at or after the cutoff. It returns how many went, and the bytes of their texts, and never fails. |
 | `history(machine)`, `recent(machine, count)` | Reads all of a machine's messages, or its newest few, oldest first. |
 | `timeline(after)`, `timeline_of(machines, after)` | Merges histories in the order of arrival. To read only what's new, save `log.last_arrival` as you read, and pass it as `after` the next time. |
 | `machine_status(machine)`, `department_status(department)` | Gives the share and the chunks held, and a machine's messages and bytes that are kept, lost and refused. The refused bytes are an `i128`. A department's `removed` has how many machines were removed from it, and the sums of their last counts. |
@@ -74,8 +79,15 @@ A refusal has no number and no arrival number, so **the two timelines have no cl
 
 A LogBuffer is a plain value with no lock, so tasks that share one have to keep it in a shared type.
 
+## Expiring
+An expired message counts as lost, and readers see it in its machine's `:loss` entry. It goes even if a newer one shares its chunk, and a chunk that no remaining message touches is free at once. Refusals, marks and closing entries stay. The log doesn't remember the cutoff, so nothing expires between calls.
+
+**Pass `add` the time from your own clock, and not the sender's.** A history is always an unbroken run, so an old message can't go before one that arrived earlier. If a machine's times are out of order, a message that's dated years ahead keeps all of that machine's later ones from expiring. To find any that were held up, look in the `timeline` for messages from before the cutoff.
+
+Expiring doesn't wipe the pool's memory, so an expired text's bytes are there until they're overwritten, though no read can show them.
+
 ## Choosing shares
-A message takes its text plus 20 bytes, and may cross from one chunk into the next. History is dropped a chunk at a time, along with every message that starts in that chunk. So a machine can count on keeping its newest messages up to **one chunk less than its share**, and a share should be at least 2. A text of `guaranteed_size` is always accepted, but it's too long to be sure of being kept.
+A message takes its text plus 20 bytes, and may cross from one chunk into the next. To make room, history is dropped a chunk at a time, along with every message that starts in that chunk. So until they expire, a machine can count on keeping its newest messages up to **one chunk less than its share**, and a share should be at least 2. A text of `guaranteed_size` is always accepted, but it's too long to be sure of being kept.
 
 ## Speed
 Adding never allocates. Most messages are just copied into their machine's last chunk, and handing a chunk over takes time that's logarithmic in the number of senders. These are the best of several runs of bench/main.stet on a shared virtual machine, with a full pool of 256 MiB and texts of about 100 bytes.

@@ -1,5 +1,5 @@
 // A morning on a small campus, where the library's printer starts to report a jam without end.
-// Later it's handed to another department, and then replaced.
+// Later it's handed to another department, and then replaced. At last the old messages expire.
 import fairlog { DepartmentId, DepartmentStatus, Entry, LogBuffer, MachineId, MachineRemoved }
 
 fn print_entry(log: LogBuffer, entry: Entry) {
@@ -86,4 +86,9 @@ fn main() {
   log.add(printer, start + 6m, "paper jam 10001") catch MachineRemoved(e) {
     Console.print("\nA late message from the old one fails: {e}")
   }
+
+  discarded = log.expire(cutoff: start + 3m)
+  Console.print("\nExpiring discards {discarded.messages} messages, of {discarded.bytes} bytes:")
+  for machine in [desk, cluster] { print_status(log, machine) }
+  for entry in log.timeline() { print_entry(log, entry) }
 }

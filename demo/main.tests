@@ -21,5 +21,15 @@ test "the demo shows the printer being moved, and then replaced" {
   expect output.contains("Physics  holds 6 chunks for cluster and printer")
   (_, rest) = output.cut_text("Physics  removed 1: kept 6, lost 9994")
   expect rest is some(end) and end.contains("printer  ready") and not end.contains("paper jam")
-  expect output.ends_with("the old one fails: this machine has been removed\n")
+  expect output.contains("the old one fails: this machine has been removed\n\nExpiring")
+}
+
+test "the demo shows old messages expiring, and the one at the cutoff staying" {
+  (_, rest) = demo_output().cut_text("Expiring discards 3 messages, of 86 bytes:")
+  expect rest is some(end)
+    and end.contains("cluster  holds 0 chunks with a share of 2: kept 0, lost 2")
+    and end.contains("desk     [1 messages lost up to here]")
+    and end.contains("ann logged out")
+    and not end.contains("ann logged in")
+    and end.ends_with("printer  ready\n")
 }
