@@ -10,7 +10,7 @@ pub module
 must only panic explicitly
 
 part expiring, leaving, reading
-part proofs/adding, proofs/leaving, proofs/reading, proofs/refusals
+part proofs/adding, proofs/expiring, proofs/leaving, proofs/reading, proofs/refusals
 
 import ./src/chains {
   Accepted, Chain, Cursor, Header, Place, Pool, Tally, bytes_in, more_bytes, one_more, stored_size,
@@ -104,6 +104,7 @@ pub type LogBuffer {
   pub readonly last_arrival: Size = 0,
 }
   claim counts_agree(@pool, @shares, @senders.items)
+  claim fits_in_memory(@shares.capacity, @pool.chunk_size)
 
   // What remains of each machine's history is an unbroken run of its newest messages, each of them
   // whole and unchanged, and its losses are exactly the messages before those.

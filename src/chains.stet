@@ -177,6 +177,22 @@ pub spec fn stored_size(messages: [Accepted], from: Int) -> Int {
   (messages.size - from) * header_size + bytes_in(messages[from..])
 }
 
+// The chain has lost the messages that it had, as far as the first that isn't before the cutoff.
+pub spec fn Chain.has_expired(self, was: Chain, cutoff: Moment) -> Bool {
+  @has_only_lost(was)
+    and @lost.messages <= @accepted.size
+    and (every n in was.lost.messages..@lost.messages { @accepted[n].time < cutoff })
+    and (@lost.messages == @accepted.size or @accepted[@lost.messages].time >= cutoff)
+}
+
+// The messages that are left run from within the chain's first chunk to within its last.
+pub spec fn Chain.has_no_idle_chunk(self, size: Int) -> Bool {
+  if @lost.messages == @accepted.size { return @chunk_count == 0 }
+  @oldest.offset < size
+    and @room < size
+    and @oldest.offset + stored_size(@accepted, @lost.messages) + @room == @chunk_count * size
+}
+
 pub fn Place.first() -> Place { Place { chunk: 0, offset: 0 } }
 
 pub fn Chain.new(id: Size = 0) -> Chain { Chain { id: proof_only(id) } }
@@ -369,10 +385,14 @@ pub fn Pool.drop_oldest(edit self, edit chain: Chain) {
   claim chain.lost.messages > old chain.lost.messages
     and stored_size(chain.accepted, chain.lost.messages - 1) + old chain.room
       > (old chain.chunk_count - 1) * @chunk_size
+  claim if (old chain).is_oldest_alone(@chunk_size) {
+    chain.lost.messages == old chain.lost.messages + 1
+  }
 
   spec oldest = chain.first()
   proof link_matches_piece(self, chain, oldest)
   proof what_the_oldest_has(chain, @chunk_size)
+  proof what_starts_in_the_oldest(chain, @chunk_size)
   var chunk = chain.oldest.chunk
   link = @links[chunk]
   if chunk == chain.tail or chain.lost.messages + link.starts() == chain.sent.messages {
@@ -412,8 +432,23 @@ pub fn Pool.drop_oldest(edit self, edit chain: Chain) {
 // others may be later, so this has to read each header.
 pub fn Pool.drop_before(edit self, edit chain: Chain, cutoff: Moment) {
   proved require @holds(chain)
+  claim @holds(chain) and leaves_others(old self, self, chain.id)
+  claim chain.has_expired(old chain, cutoff) and chain.chunk_count <= old chain.chunk_count
+  claim @free_count + chain.chunk_count == old @free_count + old chain.chunk_count
 
   while chain.chunk_count > 0 {
+    invariant @holds(chain) and leaves_others(old self, self, chain.id)
+    invariant chain.has_only_lost(old chain) and chain.chunk_count <= old chain.chunk_count
+    invariant @free_count + chain.chunk_count == old @free_count + old chain.chunk_count
+    invariant chain.lost.messages <= chain.accepted.size
+      and every n in old chain.lost.messages..chain.lost.messages {
+        chain.accepted[n].time < cutoff
+      }
+
+    decreases chain.sent.messages - chain.lost.messages
+
+    proof what_is_held(self, chain)
+    proof message_reads_back(self, chain, chain.lost.messages)
     @prefetch_next_chunk(chain.oldest)
     header = @header_at(chain.oldest)
     if header.time >= cutoff { return }
@@ -430,6 +465,16 @@ pub fn Pool.drop_before(edit self, edit chain: Chain, cutoff: Moment) {
 
 // Drops the oldest message, which has this header, when the next one starts in the same chunk.
 inline fn Pool.drop_within_chunk(edit self, edit chain: Chain, header: Header) {
+  proved require @holds(chain) and chain.chunk_count > 0 and not chain.is_oldest_alone(@chunk_size)
+  proved require chain.accepted.get(chain.lost.messages)?.header() == header
+  claim @holds(chain) and leaves_others(old self, self, chain.id) and @free_count == old @free_count
+  claim chain.has_only_lost(old chain) and chain.chunk_count == old chain.chunk_count
+  claim chain.lost.messages == old chain.lost.messages + 1
+
+  proof link_matches_piece(self, chain, chain.first())
+  proof what_starts_in_the_oldest(chain, @chunk_size)
+  proof message_reads_back(self, chain, chain.lost.messages)
+
   // A link sums up only the messages that are left, and has none until its chunk is full.
   edit link = @links[chain.oldest.chunk]
   if link.starts() > 0 { link.counts -= 1 << overhang_bits } else { chain.linked += 1 }
@@ -440,6 +485,10 @@ inline fn Pool.drop_within_chunk(edit self, edit chain: Chain, header: Header) {
     last_arrival: header.arrival,
     last_time: header.time,
   }
+
+  chain.pieces = proof_only(chain.with_one_less())
+  proof dropping_one_keeps_layout(old chain, chain, @chunk_size)
+  prove @stores(chain)
 }
 
 // Drops every message, and frees all of the chain's chunks.

@@ -80,6 +80,9 @@ pub type Shares {
 
   claim every machine in @machines { Int(machine.department) < @departments.size }
 
+  // Each position in `machines` is a Slot.
+  claim @machines.size <= 1 << 32
+
   // A department holds what its machines do, and together they never hold more than the pool.
   claim every i, department in @departments { department.held == held_in(@machines, i) }
   claim @machines.sum(machine => machine.held) <= @capacity

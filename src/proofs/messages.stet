@@ -93,12 +93,14 @@ spec fn start_before(bounds: [Int], count: Int, position: Int) -> Bool {
     and (count == 0 or bounds[count - 1] < position)
 }
 
-// A piece that's full sums up the messages that start in it, and any other sums up none.
+// A piece that's full sums up the messages that start in it and aren't lost, and any other sums up
+// none.
 spec fn Chain.sums_up_piece(self, i: Int, size: Int) -> Bool {
   piece = @pieces.get(i) else return false
   end = piece.start + size
   count = piece.before + piece.starts
-  start_before(@layout.bounds, piece.before, piece.start)
+  skipped = if i == @first() { Int(@oldest.offset) } else { 0 }
+  start_before(@layout.bounds, piece.before, piece.start + skipped)
     and 0 <= piece.starts
     and count <= @accepted.size
     and (if end > @stream.size {
@@ -150,6 +152,22 @@ pub spec fn has_appended(
     and chain.lost == was.lost
     and chain.accepted == was.accepted + [message]
     and chain.places() == was.places() + [place]
+}
+
+// The oldest piece gives up one message to the losses.
+spec fn Chain.with_one_less(self) -> List<Piece> {
+  oldest = @pieces.get(@first()) else return []
+  @pieces.with_item_at(@first(), Piece {
+    ..oldest,
+    before: oldest.before + 1,
+    starts: max(oldest.starts - 1, 0),
+  })
+}
+
+// The oldest message is the last to start in its chunk.
+spec fn Chain.is_oldest_alone(self, size: Int) -> Bool {
+  oldest = @accepted.get(@lost.messages) else return false
+  @lost.messages + 1 == @accepted.size or @oldest.offset + header_size + oldest.text.size >= size
 }
 
 pub spec fn Chain.has_only_lost(self, was: Chain) -> Bool {
@@ -283,6 +301,70 @@ proof fn dropping_keeps_layout(was: Chain, chain: Chain, size: Int) {
   claim chain.is_laid_out(size)
 
   prove every n in count..chain.accepted.size { chain.has_spot(n, size) }
+}
+
+// The oldest piece's link counts the oldest message, once the piece is full.
+proof fn what_starts_in_the_oldest(chain: Chain, size: Int) {
+  spec oldest = chain.pieces[chain.first()]
+  spec n = chain.lost.messages
+
+  require chain.is_laid_out(size), chain.chunk_count > 0, n < chain.accepted.size
+
+  claim chain.layout.bounds[n + 1]
+    == chain.layout.bounds[n] + header_size + chain.accepted[n].text.size
+  claim chain.lost.bytes + chain.accepted[n].text.size == bytes_in(chain.accepted[..n + 1])
+  claim bytes_in(chain.accepted[..n + 1]) <= chain.sent.bytes
+  claim if chain.is_oldest_alone(size) {
+    if chain.chunk_count == 1 { n + 1 == chain.accepted.size } else { oldest.starts == 1 }
+  } else {
+    oldest.starts > 1 or (oldest.starts == 0 and chain.chunk_count == 1 and chain.room > 0)
+  }
+
+  bound_is_a_sum(chain.stream, chain.layout.bounds, chain.accepted, n)
+  bound_is_a_sum(chain.stream, chain.layout.bounds, chain.accepted, n + 1)
+  prove chain.sums_up_piece(chain.first(), size)
+}
+
+proof fn dropping_one_keeps_layout(was: Chain, chain: Chain, size: Int) {
+  spec n = was.lost.messages
+
+  require was.is_laid_out(size), was.chunk_count > 0, n < was.accepted.size
+  require not was.is_oldest_alone(size)
+  require identical(chain, Chain {
+    ..was,
+    linked: chain.linked,
+    oldest: chain.oldest,
+    lost: chain.lost,
+    pieces: was.with_one_less(),
+  })
+
+  require chain.linked == was.linked + if was.pieces[was.first()].starts > 0 { 0 } else { 1 }
+  require chain.oldest.chunk == was.oldest.chunk
+  require chain.oldest.offset == was.oldest.offset + header_size + was.accepted[n].text.size
+  require chain.lost.sums_up(chain.accepted[..n + 1])
+
+  claim chain.is_laid_out(size)
+
+  what_starts_in_the_oldest(was, size)
+  prove chain.is_spaced(size)
+  prove every i in chain.first()..chain.pieces.size { chain.sums_up_piece(i, size) } by {
+    prove was.sums_up_piece(i, size)
+  }
+
+  prove every later in n + 1..chain.accepted.size { chain.has_spot(later, size) } by {
+    prove was.has_spot(later, size)
+  }
+}
+
+pub proof fn no_chunk_is_idle(pool: Pool, chain: Chain) {
+  require pool.holds(chain)
+  claim chain.has_no_idle_chunk(pool.chunk_size)
+
+  if chain.chunk_count > 0 {
+    pieces_are_even(chain, chain.pieces.size - 1, pool.chunk_size)
+    bound_is_a_sum(chain.stream, chain.layout.bounds, chain.accepted, chain.lost.messages)
+    bound_is_a_sum(chain.stream, chain.layout.bounds, chain.accepted, chain.accepted.size)
+  }
 }
 
 pub proof fn holds_new_chain(pool: Pool, id: Size) { claim pool.holds(Chain.new(id)) }

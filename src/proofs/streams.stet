@@ -10,7 +10,7 @@ spec fn Use.spare(index: Int) -> Use { Use { owner: -2, index } }
 spec fn Use.taken() -> Use { Use { owner: -3, index: 0 } }
 
 // A chunk that a chain was given, for the part of its stream from `start` on. `before` counts the
-// messages that start earlier, and the other fields are a copy of its link's.
+// messages that start earlier or are lost, and the other fields are a copy of its link's.
 spec data Piece {
   chunk: u32,
   start: Int,

@@ -1,0 +1,77 @@
+// Why expiring leaves a log whole, and why its totals are exact and can't overflow.
+part of fairlog
+
+// The pool's bytes are all in one list, so their number is a Size.
+spec fn fits_in_memory(chunk_count: Int, chunk_size: Int) -> Bool {
+  opaque
+
+  chunk_count * chunk_size <= 1 << 56
+}
+
+spec fn LogBuffer.has_only_lost(self, was: LogBuffer) -> Bool {
+  identical(self, LogBuffer { ..was, pool: @pool, shares: @shares, senders: @senders })
+    and @pool.chunk_size == was.pool.chunk_size
+    and @shares.has_same_shares(was.shares)
+    and have_only_lost(was.senders.items, @senders.items)
+    and counted_in(@senders.items) == counted_in(was.senders.items)
+}
+
+// The chunks that are held by the machines in earlier slots.
+spec fn held_before(shares: Shares, slot: Int) -> Int {
+  require 0 <= slot <= shares.machines.size
+
+  shares.machines[..slot].sum(machine => machine.held)
+}
+
+proof fn losing_keeps_records(
+  records: [Record],
+  roster: Roster,
+  were: [Sender],
+  senders: [Sender],
+) {
+  require have_only_lost(were, senders), marks_all(were), lists_arrivals(records, roster, were)
+  claim marks_all(senders) and lists_arrivals(records, roster, senders)
+  claim counted_in(senders) == counted_in(were)
+
+  one_sender_changes_counts(were, senders, -1)
+}
+
+// What a chain has just lost was in its chunks.
+proof fn losses_were_held(before: Pool, was: Chain, pool: Pool, chain: Chain) {
+  spec messages = chain.lost.messages - was.lost.messages
+  spec bytes = chain.lost.bytes - was.lost.bytes
+
+  require before.holds(was), pool.holds(chain), chain.has_only_lost(was)
+
+  claim 0 <= bytes and messages + bytes <= was.chunk_count * before.chunk_size
+
+  chains.what_is_held(before, was)
+  chains.what_is_held(pool, chain)
+  chains.no_chunk_is_idle(before, was)
+  prove bytes == bytes_in(was.accepted[was.lost.messages..chain.lost.messages])
+  prove bytes <= bytes_in(was.accepted[was.lost.messages..])
+}
+
+proof fn one_sender_changes_losses(were: [Sender], senders: [Sender], slot: Int) {
+  require senders.size == were.size, 0 <= slot < were.size
+  require every i, was in were { i == slot or identical(senders[i], was) }
+  claim lost_messages(senders) - lost_messages(were)
+    == senders[slot].chain.lost.messages - were[slot].chain.lost.messages
+  claim lost_bytes(senders) - lost_bytes(were)
+    == senders[slot].chain.lost.bytes - were[slot].chain.lost.bytes
+
+  prove identical(senders, were.with_item_at(slot, senders[slot]))
+}
+
+proof fn totals_fit(shares: Shares, chunk_size: ChunkSize, slot: Int, total: Amount, more: Amount) {
+  spec sum = total.messages + total.bytes + more.messages + more.bytes
+
+  require fits_in_memory(shares.capacity, chunk_size), 0 <= slot < shares.machines.size
+  require total.messages + total.bytes <= held_before(shares, slot) * chunk_size
+  require more.messages + more.bytes <= shares.machines[slot].held * chunk_size
+
+  claim sum <= held_before(shares, slot + 1) * chunk_size and sum <= 1 << 56
+
+  prove held_before(shares, slot + 1) == held_before(shares, slot) + shares.machines[slot].held
+  prove held_before(shares, slot + 1) <= shares.capacity
+}
