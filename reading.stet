@@ -365,7 +365,6 @@ fn LogBuffer.entries(
     }
 
     reader = @reader_for(machine, skipped, after)
-    proof one_more_reader(self, readers, reader)
     if not reader.is_finished() { readers.push(reader) }
   }
 

@@ -45,11 +45,8 @@ proof fn losses_were_held(before: Pool, was: Chain, pool: Pool, chain: Chain) {
 
   claim 0 <= bytes and messages + bytes <= was.chunk_count * before.chunk_size
 
-  chains.what_is_held(before, was)
-  chains.what_is_held(pool, chain)
   chains.no_chunk_is_idle(before, was)
   prove bytes == bytes_in(was.accepted[was.lost.messages..chain.lost.messages])
-  prove bytes <= bytes_in(was.accepted[was.lost.messages..])
 }
 
 proof fn one_sender_changes_losses(were: [Sender], senders: [Sender], slot: Int) {
@@ -59,8 +56,6 @@ proof fn one_sender_changes_losses(were: [Sender], senders: [Sender], slot: Int)
     == senders[slot].chain.lost.messages - were[slot].chain.lost.messages
   claim lost_bytes(senders) - lost_bytes(were)
     == senders[slot].chain.lost.bytes - were[slot].chain.lost.bytes
-
-  prove identical(senders, were.with_item_at(slot, senders[slot]))
 }
 
 proof fn totals_fit(shares: Shares, chunk_size: ChunkSize, slot: Int, total: Amount, more: Amount) {
@@ -71,7 +66,4 @@ proof fn totals_fit(shares: Shares, chunk_size: ChunkSize, slot: Int, total: Amo
   require more.messages + more.bytes <= shares.machines[slot].held * chunk_size
 
   claim sum <= held_before(shares, slot + 1) * chunk_size and sum <= 1 << 56
-
-  prove held_before(shares, slot + 1) == held_before(shares, slot) + shares.machines[slot].held
-  prove held_before(shares, slot + 1) <= shares.capacity
 }

@@ -70,17 +70,6 @@ proof fn record_is_the_message(log: LogBuffer, arrival: Int) {
   }
 }
 
-proof fn one_more_reader(log: LogBuffer, readers: [Reader], reader: Reader) {
-  require log.has_readers(readers), log.has_reader(reader)
-  require every other in readers { other.machine != reader.machine }
-  claim log.has_readers(readers + [reader])
-  claim every m: MachineId {
-    every n: Size {
-      any_owes(readers + [reader], m, n) == (any_owes(readers, m, n) or reader_owes(reader, m, n))
-    }
-  }
-}
-
 proof fn finished_readers_owe_nothing(log: LogBuffer, readers: [Reader], all: [Reader]) {
   require log.has_readers(readers), readers.is_prefix_of(all)
   require every i in readers.size..all.size {

@@ -437,14 +437,13 @@ pub fn Pool.drop_before(edit self, edit chain: Chain, cutoff: Moment) {
   claim @free_count + chain.chunk_count == old @free_count + old chain.chunk_count
 
   while chain.chunk_count > 0 {
-    invariant @holds(chain) and leaves_others(old self, self, chain.id)
-    invariant chain.has_only_lost(old chain) and chain.chunk_count <= old chain.chunk_count
-    invariant @free_count + chain.chunk_count == old @free_count + old chain.chunk_count
+    // Only old messages have been dropped.
     invariant chain.lost.messages <= chain.accepted.size
       and every n in old chain.lost.messages..chain.lost.messages {
         chain.accepted[n].time < cutoff
       }
 
+    invariant chain.has_only_lost(old chain) and chain.chunk_count <= old chain.chunk_count
     decreases chain.sent.messages - chain.lost.messages
 
     proof what_is_held(self, chain)
@@ -473,7 +472,6 @@ inline fn Pool.drop_within_chunk(edit self, edit chain: Chain, header: Header) {
 
   proof link_matches_piece(self, chain, chain.first())
   proof what_starts_in_the_oldest(chain, @chunk_size)
-  proof message_reads_back(self, chain, chain.lost.messages)
 
   // A link sums up only the messages that are left, and has none until its chunk is full.
   edit link = @links[chain.oldest.chunk]
@@ -487,8 +485,6 @@ inline fn Pool.drop_within_chunk(edit self, edit chain: Chain, header: Header) {
   }
 
   chain.pieces = proof_only(chain.with_one_less())
-  proof dropping_one_keeps_layout(old chain, chain, @chunk_size)
-  prove @stores(chain)
 }
 
 // Drops every message, and frees all of the chain's chunks.

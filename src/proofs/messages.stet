@@ -321,39 +321,6 @@ proof fn what_starts_in_the_oldest(chain: Chain, size: Int) {
   }
 
   bound_is_a_sum(chain.stream, chain.layout.bounds, chain.accepted, n)
-  bound_is_a_sum(chain.stream, chain.layout.bounds, chain.accepted, n + 1)
-  prove chain.sums_up_piece(chain.first(), size)
-}
-
-proof fn dropping_one_keeps_layout(was: Chain, chain: Chain, size: Int) {
-  spec n = was.lost.messages
-
-  require was.is_laid_out(size), was.chunk_count > 0, n < was.accepted.size
-  require not was.is_oldest_alone(size)
-  require identical(chain, Chain {
-    ..was,
-    linked: chain.linked,
-    oldest: chain.oldest,
-    lost: chain.lost,
-    pieces: was.with_one_less(),
-  })
-
-  require chain.linked == was.linked + if was.pieces[was.first()].starts > 0 { 0 } else { 1 }
-  require chain.oldest.chunk == was.oldest.chunk
-  require chain.oldest.offset == was.oldest.offset + header_size + was.accepted[n].text.size
-  require chain.lost.sums_up(chain.accepted[..n + 1])
-
-  claim chain.is_laid_out(size)
-
-  what_starts_in_the_oldest(was, size)
-  prove chain.is_spaced(size)
-  prove every i in chain.first()..chain.pieces.size { chain.sums_up_piece(i, size) } by {
-    prove was.sums_up_piece(i, size)
-  }
-
-  prove every later in n + 1..chain.accepted.size { chain.has_spot(later, size) } by {
-    prove was.has_spot(later, size)
-  }
 }
 
 pub proof fn no_chunk_is_idle(pool: Pool, chain: Chain) {
