@@ -436,15 +436,12 @@ pub fn Pool.drop_before(edit self, edit chain: Chain, cutoff: Moment) {
   claim chain.has_expired(old chain, cutoff) and chain.chunk_count <= old chain.chunk_count
   claim @free_count + chain.chunk_count == old @free_count + old chain.chunk_count
 
-  while chain.chunk_count > 0 {
-    // Only old messages have been dropped.
-    invariant chain.lost.messages <= chain.accepted.size
-      and every n in old chain.lost.messages..chain.lost.messages {
-        chain.accepted[n].time < cutoff
-      }
-
+  for _dropped in chain.lost.messages..chain.sent.messages {
+    // Each pass drops one message, which is old.
+    invariant chain.lost.messages == _dropped
+      and _dropped <= chain.accepted.size
+      and every n in old chain.lost.messages.._dropped { chain.accepted[n].time < cutoff }
     invariant chain.has_only_lost(old chain) and chain.chunk_count <= old chain.chunk_count
-    decreases chain.sent.messages - chain.lost.messages
 
     proof what_is_held(self, chain)
     proof message_reads_back(self, chain, chain.lost.messages)
