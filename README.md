@@ -104,6 +104,8 @@ To find where to start, `recent` and such a reader may pass over one chunk of a 
 
 Removing a machine takes time in proportion to the chunks that it frees and the size of its department, and a move to the size of the department that it leaves. A visit that adds a machine to a department of 200, sends a message and removes it takes about 1 µs. Leaving a department of 50,000 takes up to 0.7 ms, and freeing 256 MiB takes 3 ms. No call is slower for the machines that have come and gone.
 
+Expiring visits each machine, and reads the header of each message that it discards. Expiring all of a full pool of 256 MiB takes under 0.2 s with chunks of 512 bytes, even if it holds 13 million messages (bench/expiry.stet). Smaller chunks take longer: up to 0.8 s with chunks of 64 bytes, and about 1.5 s with chunks of 32.
+
 bench/university.stet sends 30 million messages from 10,000 machines, through a printer's flood, while staff read 35 million entries. It takes about 3.1 s and 282 MiB, of which the pool is 256 MiB.
 
 ## Memory
@@ -112,14 +114,14 @@ bench/university.stet sends 30 million messages from 10,000 machines, through a 
 A new machine reuses a removed one's records, so memory depends on the most machines that there have been at once. A million visits (test/visitors.stet) add under 0.2 MiB.
 
 ## What's proved, and what isn't
-These are proved for every size of pool and every sequence of calls, on the tuned code itself. Most of the claims are on `LogBuffer`, `add` and `Entries.next`, and `stet prove --list-claims` lists them.
+These are proved for every size of pool and every sequence of calls, on the tuned code itself. Most of the claims are on `LogBuffer`, `add`, `expire` and `Entries.next`, and `stet prove --list-claims` lists them.
 
 Shares and adding:
 - The departments' shares never add up to more than the pool, nor the machines' shares to more than their department's. A share is refused only if it would break that, or its machine's name is taken, or its machine was removed. Setting one changes no other, and drops no messages.
 - A machine within its share never loses a message to another machine, and a department within its share never loses one to another department.
 - Whoever is furthest over pays. A machine that loses something to an `add` was at least as far over as each machine in its department that loses nothing, and its department was at least as far over as each one that loses nothing. Ties go as NOTES.md says.
 - A sender only takes from those who had borrowed more than it ends up with. A neighbor is compared with the sender, and another department with the sender's department.
-- Nothing is lost to a message that fits in the rest of its sender's last chunk and the free ones. A machine never loses a message that would fit, with all its newer ones, in one chunk less than its share.
+- Nothing is lost to a message that fits in the rest of its sender's last chunk and the free ones. No `add` costs a machine a message that would fit, with all its newer ones, in one chunk less than its share.
 - Unless its machine was removed, a message of under 4 GiB is accepted if it fits in its sender's share or in the free chunks, or if it can borrow as NOTES.md says. A refused message is counted and shown to readers, and changes nothing else, so it costs nobody any history.
 
 Reading:
@@ -139,10 +141,17 @@ Removing and moving:
 - Every message that was accepted or refused is counted exactly once, in a machine's status or a department's removed totals, and so is every byte.
 - The log makes room for another machine's records only if no removed machine has left any to reuse.
 
+Expiring:
+- It never discards a message whose time is at or after the cutoff.
+- It discards all of each machine's messages up to the first such one. So a machine whose times never go back keeps nothing from before the cutoff.
+- The messages and bytes that it reports are exactly what the machines' lost counts grew by.
+- Afterward a machine holds only the chunks that its remaining messages touch, and the rest are free.
+- It changes no refusal, mark, closing entry, share, name, message number, arrival number or removed total. It never fails or panics.
+
 Stopping:
 - No index or sum in the package can fail, and each loop in it ends. `add` never allocates.
 - It panics on purpose in five cases, which are checked at run time: an id that this log never gave out, over 2^56 messages, over 2^56 bytes accepted from one machine, over 2^56 machines ever added, and a removed total of over 2^56 messages or accepted bytes. Neither a removed machine's id nor the size of a refused message ever causes one.
-- `stet add` reports those 5 panics, and 5 guards. Two of the guards are on counts of chunks, which `add`'s claims rule out. Two stop at 2^32 departments, or machines at once, and one checks the stack for a recursion that's at most 33 calls deep.
+- `stet add` reports those 5 panics, and 7 guards. Two of the guards are on counts of chunks, which `add`'s claims rule out, and `expire`'s claims rule out two more. Two stop at 2^32 departments, or machines at once, and one checks the stack for a recursion that's at most 33 calls deep.
 
 The proofs don't cover running out of memory or stack, or a number that's outside its parameter's type, which is a panic at the call. Nor can they tell another log's id, or one that a caller made up, from one that this log could have given out.
 
@@ -153,4 +162,4 @@ Only tested:
 - That a million machines which come and go leave no memory behind (test/visitors.stet).
 - That reading a few new messages doesn't walk the whole history, and that a follower within 4,096 messages uses the journal. The times and memory above are only measured.
 
-The tests also check the proved rules in another way. They compare long random runs, in which machines come, go and move, with a slow, plain version (tests/model.tests), with up to 70 departments, 70,000 chunks or chunks of 70,000 bytes. They check small runs directly against the rules, follow a flood of a log of 10,000 machines (test/full_size.stet), find each hole that refused traces leave among 2,000 machines (test/traces.stet), and have over 2^56 bytes refused (test/refusals.stet).
+The tests also check the proved rules in another way. They compare long random runs, in which machines come, go and move and messages expire, with a slow, plain version (tests/model.tests), with up to 70 departments, 70,000 chunks or chunks of 70,000 bytes. They check small runs directly against the rules, follow a flood of a log of 10,000 machines (test/full_size.stet), find each hole that refused traces leave among 2,000 machines (test/traces.stet), have over 2^56 bytes refused (test/refusals.stet), and expire a full log of 256 MiB (test/expiry.stet).
