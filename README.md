@@ -116,11 +116,13 @@ A new machine reuses a removed one's records, so memory depends on the most mach
 ## What's proved, and what isn't
 These are proved for every size of pool and every sequence of calls, on the tuned code itself. Most of the claims are on `LogBuffer`, `add`, `expire` and `Entries.next`, and `stet prove --list-claims` lists them.
 
+In these rules, a message's size includes its 20 extra bytes. A machine is within its share if its messages touch no more chunks than that, so messages that add up to less than the share can still be a chunk over it.
+
 Shares and adding:
 - The departments' shares never add up to more than the pool, nor the machines' shares to more than their department's. A share is refused only if it would break that, or its machine's name is taken, or its machine was removed. Setting one changes no other, and drops no messages.
 - A machine within its share never loses a message to another machine, and a department within its share never loses one to another department.
-- Whoever is furthest over pays. A machine that loses something to an `add` was at least as far over as each machine in its department that loses nothing, and its department was at least as far over as each one that loses nothing. Ties go as NOTES.md says.
-- A sender only takes from those who had borrowed more than it ends up with. A neighbor is compared with the sender, and another department with the sender's department.
+- Whoever is furthest over pays. A machine that loses something to an `add` was at least as far over as each machine in its department that loses nothing, and its department was at least as far over as each one that loses nothing. The sender counts as already holding the chunks that it asks for. Ties go as NOTES.md says.
+- A sender only takes from a neighbor that was further over than the sender ends up. It only takes from another department that was further over than its own ends up.
 - Nothing is lost to a message that fits in the rest of its sender's last chunk and the free ones. No `add` costs a machine a message that would fit, with all its newer ones, in one chunk less than its share.
 - Unless its machine was removed, a message of under 4 GiB is accepted if it fits in its sender's share or in the free chunks, or if it can borrow as NOTES.md says. A refused message is counted and shown to readers, and changes nothing else, so it costs nobody any history.
 
@@ -143,7 +145,7 @@ Removing and moving:
 
 Expiring:
 - It never discards a message whose time is at or after the cutoff.
-- It discards all of each machine's messages up to the first such one. So a machine whose times never go back keeps nothing from before the cutoff.
+- It discards each machine's messages in the order of arrival, and stops only at one that's at or after the cutoff. So a machine whose times never go back keeps nothing from before the cutoff. One whose times are out of order may keep older messages.
 - The messages and bytes that it reports are exactly what the machines' lost counts grew by.
 - Afterward a machine holds only the chunks that its remaining messages touch, and the rest are free.
 - It changes no refusal, mark, closing entry, share, name, message number, arrival number or removed total. It never fails or panics.
@@ -156,7 +158,7 @@ Stopping:
 The proofs don't cover running out of memory or stack, or a number that's outside its parameter's type, which is a panic at the call. Nor can they tell another log's id, or one that a caller made up, from one that this log could have given out.
 
 Only tested:
-- That `add` drops no more than it needs to. The proofs say who can lose, and what each is sure to keep, but not that it stops once there's room.
+- That `add` stops dropping once there's room. The proofs say who can lose, and what each is sure to keep, but not how much each loses. It doesn't always drop the least that it could: one machine may pay, and the next then lose a long message that would have made enough room alone.
 - That a log keeps just the same messages as one that was never sent the refused ones. The proofs give a marked message the same 20 bytes and the same guarantees as any other.
 - What a failure's fields and message say.
 - That a million machines which come and go leave no memory behind (test/visitors.stet).
