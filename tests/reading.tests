@@ -1,4 +1,5 @@
 import fairlog { LogBuffer, MachineId }
+import ./campus { Campus, send_lines, shown }
 import ./helpers { chunk_of_text, lines, small_log }
 
 // Each text is padded to fill a chunk.
@@ -103,6 +104,17 @@ test "a reader gets the same entries however far behind it is" {
     List.filled_by(7, i => (3 * i + 1, "line {i + 1}")) + [(20, "printer lost 13"), (21, "jam 7b")]
   expect lines(log, log.timeline(after))
     == kept.filter(entry => entry.0 > after).map(entry => entry.1)
+}
+
+test "a page begins with what was lost since the one before it" {
+  var Campus { log, desk, printer, .. } = Campus.new()
+  send_lines(edit log, printer, 8)
+  expect shown(log, log.timeline())[..2] == ["printer 1 at 1: line", "printer 2 at 2: line"]
+
+  send_lines(edit log, desk, 3)
+  expect shown(log, log.timeline(after: 2))[..2]
+    == ["printer lost 3 of 132", "printer 4 at 4: line"]
+  expect log.timeline(after: 2).first() is some(:loss(loss)) and loss.arrival == 3
 }
 
 test "recent messages have a loss only if it cuts into them" {
