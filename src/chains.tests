@@ -1,3 +1,5 @@
+import random
+
 fn Pool.texts(self, chain: Chain) -> List<List<u8>> {
   var cursor = chain.start(), texts = List<List<u8>>()
   while not chain.is_at_end(cursor) {
@@ -156,6 +158,43 @@ test "a seek looks at one chunk of old messages, however long the history is" {
   // It may look at both ends, at the wanted chunks and the one before, and inside one chunk.
   expect cursor.passed == 5000 - wanted
   expect looks <= 2 + (wanted.ceil_div(10) + 1) + 10
+}
+
+// Every read starts with a seek in each chain that it covers, unless it replays the journal.
+test "a seek is quick wherever it ends, however the chain has grown and shrunk" (seed: u32) {
+  var rng = random.new(seed)
+  chunk_size = [7, 20, 64, 150][rng.below(4)]
+  var pool = Pool.new(rng.between(500, 4000), chunk_size), chain = Chain.new()
+  for _ in 0..8 {
+    for _ in 0..rng.below(3000) {
+      text = List.filled(rng.below(if rng.chance(0.01) { 100 * chunk_size } else { 40 }), u8('x'))
+      while pool.chunks_needed(chain, text.size) > pool.free_count { pool.drop_oldest(edit chain) }
+      number = chain.sent.messages + 1
+      pool.append(edit chain, 10 * number, Moment.from_seconds(number), text, false)
+    }
+
+    if rng.chance(0.5) {
+      first_kept = rng.between(chain.lost.messages, chain.sent.messages + 100)
+      pool.drop_before(edit chain, Moment.from_seconds(first_kept))
+    }
+
+    for _ in 0..100 {
+      old_count = rng.between(chain.lost.messages, chain.sent.messages)
+      is_by_number = rng.chance(0.5)
+      var looks = 0
+      cursor = pool.seek(chain, (number, arrival) => {
+        looks += 1
+        if is_by_number { number <= old_count } else { arrival <= 10 * old_count + 5 }
+      })
+
+      expect cursor.passed == old_count
+      expect chain.is_at_end(cursor) or pool.header_at(cursor.place).arrival == 10 * (old_count + 1)
+
+      // It may look at both ends and inside one chunk. Twice the chunks cost only a few more looks.
+      doublings = Int(u32(chain.chunk_count).bit_width())
+      expect looks <= 2 + chunk_size.ceil_div(header_size) + 6 * doublings
+    }
+  }
 }
 
 type Sender = Int where 0 <= it < 3
