@@ -18,6 +18,7 @@ This matters to a campus that has to be rid of its records: **one message that's
 10. Removing a machine costs no other machine any history, and moving one costs nobody any.
 11. Expiring never discards a message whose time is at or after the cutoff.
 12. What a call to expire says that it discarded is exactly what the machines' lost counts grew by.
+13. While the log doesn't change, pages that are read one after another give just what one unbroken read gives.
 
 ## Other rules
 - "Furthest over" is a number of chunks, and not a ratio. The department is chosen first, and then a machine within it.
@@ -37,6 +38,7 @@ This matters to a campus that has to be rid of its records: **one message that's
 - All of a removed machine's counts go to the department that it was in last, even those from before a move.
 - A call with a removed machine's id fails for that reason, even if its share or its text is also too large.
 - A machine that's moved to its own department keeps its place in the order of joining. One that leaves and comes back is the last to have joined.
+- The time to start a read doesn't grow in proportion to the messages before or after its starting point, beyond those in one chunk. A page may ask each machine once.
 - Memory and the time of each call depend on how many machines there have been at once, and not on how many have come and gone.
 - A log may not notice another log's ids or arrival numbers. Such an id may name one of its own machines or departments, or pass for a removed machine's, and an `after` that's past the newest message reads nothing.
 - A log panics if it's given an id that it can tell it never gave out, or if a count would pass 2^56: of machines, of messages, or of the bytes accepted from one machine or from one department's removed machines. Refused bytes have no such limit.

@@ -79,6 +79,19 @@ A refusal has no number and no arrival number, so **the two timelines have no cl
 
 A LogBuffer is a plain value with no lock, so tasks that share one have to keep it in a shared type.
 
+## Reading in pages
+A read borrows the log, so senders wait until it ends. To let them carry on, take a page of entries from `timeline(after)` or `timeline_of(machines, after)`, stop, and pass the last entry's `arrival` as the next `after`. A loss has one too. While the log doesn't change, the pages give just what one unbroken read does. If a message that you haven't reached is lost meanwhile, a later page has its machine's loss.
+
+**Each page asks every machine that it covers where to start,** however few entries you take. These are the times of one page of 2 million messages (bench/paging.stet):
+
+| Machines | 100 entries | 10,000 entries | 100,000 entries |
+|-:|-:|-:|-:|
+| 1 | 2 µs | 0.2 ms | 2 ms |
+| 100 | 25 µs | 0.6 ms | 6 ms |
+| 10,000 | 0.2 to 4 ms | 3 ms | 11 ms |
+
+So an export should take at least as many entries a page as there are machines. With 10,000 machines, pages of 10,000 read all 2 million in under a second, and hold the senders up little longer than pages of 100, which take about half a minute in all.
+
 ## Expiring
 An expired message counts as lost, and readers see it in its machine's `:loss` entry. It goes even if a newer one shares its chunk, and a chunk that no remaining message touches is free at once. Refusals, marks and closing entries stay. The log doesn't remember the cutoff, so nothing expires between calls.
 
@@ -100,16 +113,16 @@ Adding never allocates. Most messages are just copied into their machine's last 
 
 Following the timeline is quickest if you read again within 4,096 messages (or fewer, in a pool of under 4,096 chunks). It then takes about 30 ns an entry, however many machines there are. A reader that's further behind also has to ask each machine what's new.
 
-To find where to start, `recent` and such a reader may pass over one chunk of a machine's older messages, and the chunks of one long one. That's about a microsecond with chunks of 512 bytes. It can be 9 ms with chunks of 64 MiB, and is 1 ms just after a message of 100 MiB.
+To find where to start in a machine's history, a read takes steps that are logarithmic in the chunks that the machine holds, and then passes over at most one chunk of its older messages. That's under a microsecond a machine with chunks of 512 bytes, or a few if none of that is in the processor's cache. It can be 9 ms with chunks of 64 MiB.
 
 Removing a machine takes time in proportion to the chunks that it frees and the size of its department, and a move to the size of the department that it leaves. A visit that adds a machine to a department of 200, sends a message and removes it takes about 1 µs. Leaving a department of 50,000 takes up to 0.7 ms, and freeing 256 MiB takes 3 ms. No call is slower for the machines that have come and gone.
 
 Expiring visits each machine, and reads the header of each message that it discards. Expiring all of a full pool of 256 MiB takes under 0.2 s with chunks of 512 bytes, even if it holds 13 million messages (bench/expiry.stet). Smaller chunks take longer: up to 0.8 s with chunks of 64 bytes, and about 1.5 s with chunks of 32.
 
-bench/university.stet sends 30 million messages from 10,000 machines, through a printer's flood, while staff read 35 million entries. It takes about 3.1 s and 282 MiB, of which the pool is 256 MiB.
+bench/university.stet sends 30 million messages from 10,000 machines, through a printer's flood, while staff read 35 million entries. It takes about 3.1 s and 290 MiB, of which the pool is 256 MiB.
 
 ## Memory
-`LogBuffer.new` writes to the whole pool, so all of it is in memory from the start, which takes about 50 ms for 256 MiB. Each chunk costs another 32 bytes outside the pool. A log also has a journal of up to 128 KiB, and 8 spare chunks if they're of 4 KiB or less.
+`LogBuffer.new` writes to the whole pool, so all of it is in memory from the start, which takes about 50 ms for 256 MiB. Each chunk costs another 48 bytes outside the pool. A log also has a journal of up to 128 KiB, and 8 spare chunks if they're of 4 KiB or less.
 
 A new machine reuses a removed one's records, so memory depends on the most machines that there have been at once. A million visits (test/visitors.stet) add under 0.2 MiB.
 
@@ -162,6 +175,6 @@ Only tested:
 - That a log keeps just the same messages as one that was never sent the refused ones. The proofs give a marked message the same 20 bytes and the same guarantees as any other.
 - What a failure's fields and message say.
 - That a million machines which come and go leave no memory behind (test/visitors.stet).
-- That reading a few new messages doesn't walk the whole history, and that a follower within 4,096 messages uses the journal. The times and memory above are only measured.
+- That a read finds its start in a logarithmic number of steps, wherever that is, and that a follower within 4,096 messages uses the journal. The times and memory above are only measured.
 
-The tests also check the proved rules in another way. They compare long random runs, in which machines come, go and move and messages expire, with a slow, plain version (tests/model.tests), with up to 70 departments, 70,000 chunks or chunks of 70,000 bytes. They check small runs directly against the rules, follow a flood of a log of 10,000 machines (test/full_size.stet), find each hole that refused traces leave among 2,000 machines (test/traces.stet), have over 2^56 bytes refused (test/refusals.stet), and expire a full log of 256 MiB (test/expiry.stet).
+The tests also check the proved rules in another way. They compare long random runs, in which machines come, go and move and messages expire, with a slow, plain version (tests/model.tests), with up to 70 departments, 70,000 chunks or chunks of 70,000 bytes. They check small runs directly against the rules, follow a flood of a log of 10,000 machines (test/full_size.stet), find each hole that refused traces leave among 2,000 machines (test/traces.stet), have over 2^56 bytes refused (test/refusals.stet), read 2 million messages in pages (test/paging.stet), and expire a full log of 256 MiB (test/expiry.stet).

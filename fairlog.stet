@@ -403,6 +403,7 @@ pub fn LogBuffer.add(edit self, machine: MachineId, time: Moment, text: [u8])
   }
 
   place = in_tail else {
+    @pool.prefetch_tail(@senders[machine.slot].chain)
     if not @accepts(machine.slot, text.size) { fail @refuse(machine.slot, time, text.size) }
     append_with_new_chunks(
       edit @pool,

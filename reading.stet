@@ -364,6 +364,8 @@ fn LogBuffer.entries(
       }
     }
 
+    // Among thousands of machines, most of a seek's time goes on waiting for memory.
+    if machines.get(i + 4) is some(later) { @pool.prefetch_ends(@senders[later.slot].chain) }
     reader = @reader_for(machine, skipped, after)
     if not reader.is_finished() { readers.push(reader) }
   }

@@ -60,28 +60,23 @@ pub spec data Accepted { arrival: Size, time: Moment, text: List<u8>, follows_re
 // Where a byte is in the pool.
 pub type Place { chunk: u32, offset: u32 }
 
-// A chunk's neighbors in its chain. Once a message that starts in the chunk reaches its end, the
-// link also sums up the messages that start there and aren't lost, so dropping or skipping it never
-// reads its bytes.
+// A chunk's neighbors in its chain.
 type Link {
   previous: u32,
   next: u32,
+  shortcut: Shortcut = Shortcut { chunk: 0, length: 1 },
 
-  // `starts` and `overhang` share a word, which keeps a link to half a cache line.
-  counts: Counts = 0,
+  // Once the chunk is full, these describe the message that its last byte belongs to, so dropping
+  // or skipping the chunk never reads its bytes. `overhang` is how much of that is in later chunks.
+  last_number: Size = 0,
   last_arrival: Size = 0,
   last_time: Moment = Moment.epoch(),
+  overhang: Size = 0,
 }
 
-type Counts = Int where it >= 0
-
-const overhang_bits = 33
-
-// The number of messages that are summed up.
-fn Link.starts(self) -> Size { @counts >> overhang_bits }
-
-// How many bytes of the last of them are in later chunks.
-fn Link.overhang(self) -> Size { @counts & ((1 << overhang_bits) - 1) }
+// Leads to the chunk that's `length` further back in the chain. If the chain no longer goes back
+// that far, the chunk may be anyone's.
+data Shortcut { chunk: u32, length: u32 }
 
 // A place between two messages of a chain, and the number of messages before it. After the newest,
 // only `passed` means anything.
@@ -93,9 +88,6 @@ pub type Chain {
   // The bytes that are unused at the end of the tail. It's 0 if the chain has no chunks.
   pub readonly room: u32 = 0,
   pub readonly sent: Tally = Tally {},
-
-  // The number of messages that are lost, or summed up in a link.
-  linked: Size = 0,
   pub readonly chunk_count: Size = 0,
 
   // Where the oldest message that's left starts.
@@ -126,7 +118,10 @@ pub type Pool {
 }
   claim @bytes.size == @links.size * @chunk_size and @uses.size == @links.size
   claim @first_free < @links.size and @links.size < 1 << 31
-  claim every link in @links { link.next < @links.size and link.previous < @links.size }
+  claim every link in @links {
+    link.next < @links.size and link.previous < @links.size and link.shortcut.chunk < @links.size
+  }
+
   claim @free.size == @free_count and (@free_count == 0 or @free[@free_count - 1] == @first_free)
   claim every i, chunk in @free {
     0 <= chunk < @links.size
@@ -327,27 +322,22 @@ inline fn Chain.count(edit self, header: Header, text: [u8], place: Place) {
   @layout = proof_only(@layout.with_message(@stream.size, text.size, @pieces.size - 1, place))
 }
 
-// Has the tail's link sum up the messages that start there, of which the newest is the last.
+// Has the tail's link describe the newest message, which is about to fill it.
 inline fn Pool.sum_up_tail(edit self, edit chain: Chain, overhang: Size) {
-  spec starts = old chain.sent.messages - old chain.linked
-
   proved require @stores(chain) and chain.chunk_count > 0
-  proved require 0 <= starts < 1 << 30 and overhang < 1 << overhang_bits
   claim @stores(chain) and leaves_others(old self, self, chain.id)
   claim @free_count == old @free_count
   claim identical(chain, Chain {
     ..old chain,
-    linked: chain.sent.messages,
-    pieces: (old chain).with_tail_summed_up(chain.sent, starts, overhang),
+    pieces: (old chain).with_tail_summed_up(chain.sent, overhang),
   })
 
-  spec count = chain.sent.messages - chain.linked
   edit link = @links[chain.tail]
-  link.counts = ((chain.sent.messages - chain.linked) << overhang_bits) + overhang
+  link.last_number = chain.sent.messages
   link.last_arrival = chain.sent.last_arrival
   link.last_time = chain.sent.last_time
-  chain.linked = chain.sent.messages
-  chain.pieces = proof_only(chain.with_tail_summed_up(chain.sent, count, overhang))
+  link.overhang = overhang
+  chain.pieces = proof_only(chain.with_tail_summed_up(chain.sent, overhang))
 }
 
 // Usually only a message's text is cut, and only once.
@@ -395,21 +385,21 @@ pub fn Pool.drop_oldest(edit self, edit chain: Chain) {
   proof what_starts_in_the_oldest(chain, @chunk_size)
   var chunk = chain.oldest.chunk
   link = @links[chunk]
-  if chunk == chain.tail or chain.lost.messages + link.starts() == chain.sent.messages {
+  if chunk == chain.tail or link.last_number == chain.sent.messages {
     proof size_from_oldest(chain, chain.accepted.size - 1, @chunk_size)
     @drop_all(edit chain)
     return
   }
 
-  stored = @chunk_size + link.overhang() - chain.oldest.offset
+  stored = @chunk_size + link.overhang - chain.oldest.offset
   lost = Tally {
-    messages: chain.lost.messages + link.starts(),
-    bytes: chain.lost.bytes + stored - link.starts() * header_size,
+    messages: link.last_number,
+    bytes: chain.lost.bytes + stored - (link.last_number - chain.lost.messages) * header_size,
     last_arrival: link.last_arrival,
     last_time: link.last_time,
   }
 
-  var offset = link.overhang()
+  var offset = link.overhang
   loop {
     invariant has_released(old self, old chain, self, chain) and chain.chunk_count > 0
     invariant chain.pieces[chain.first()].start + @chunk_size + offset
@@ -460,19 +450,16 @@ pub fn Pool.drop_before(edit self, edit chain: Chain, cutoff: Moment) {
 }
 
 // Drops the oldest message, which has this header, when the next one starts in the same chunk.
-inline fn Pool.drop_within_chunk(edit self, edit chain: Chain, header: Header) {
+inline fn Pool.drop_within_chunk(self, edit chain: Chain, header: Header) {
   proved require @holds(chain) and chain.chunk_count > 0 and not chain.is_oldest_alone(@chunk_size)
   proved require chain.accepted.get(chain.lost.messages)?.header() == header
-  claim @holds(chain) and leaves_others(old self, self, chain.id) and @free_count == old @free_count
+  claim @holds(chain)
   claim chain.has_only_lost(old chain) and chain.chunk_count == old chain.chunk_count
   claim chain.lost.messages == old chain.lost.messages + 1
 
   proof link_matches_piece(self, chain, chain.first())
   proof what_starts_in_the_oldest(chain, @chunk_size)
 
-  // A link sums up only the messages that are left, and has none until its chunk is full.
-  edit link = @links[chain.oldest.chunk]
-  if link.starts() > 0 { link.counts -= 1 << overhang_bits } else { chain.linked += 1 }
   chain.oldest.offset += u32(header_size + header.text_size)
   chain.lost = Tally {
     messages: chain.lost.messages + 1,
@@ -480,8 +467,6 @@ inline fn Pool.drop_within_chunk(edit self, edit chain: Chain, header: Header) {
     last_arrival: header.arrival,
     last_time: header.time,
   }
-
-  chain.pieces = proof_only(chain.with_one_less())
 }
 
 // Drops every message, and frees all of the chain's chunks.
@@ -501,7 +486,6 @@ pub fn Pool.drop_all(edit self, edit chain: Chain) {
 
   chain.lost = chain.sent
   chain.room = 0
-  chain.linked = chain.sent.messages
 }
 
 // Frees the chain's first chunk, and returns the one after it.
@@ -569,6 +553,17 @@ fn Pool.text_in_pieces(self, place: Place, size: Size) -> List<u8> {
 
 pub fn Pool.prefetch_link(self, place: Place) { @links.prefetch(place.chunk) }
 
+// Starts to fetch what's read first when the chain grows.
+pub inline fn Pool.prefetch_tail(self, chain: Chain) { @links.prefetch(chain.tail) }
+
+// Starts to fetch what a seek reads first.
+pub inline fn Pool.prefetch_ends(self, chain: Chain) {
+  proved require @holds(chain)
+
+  tail = @links[chain.tail]
+  for chunk in [chain.oldest.chunk, tail.previous, tail.shortcut.chunk] { @links.prefetch(chunk) }
+}
+
 // Starts to fetch a message and the header after it, or the first few lines of a long one.
 pub inline fn Pool.prefetch_message(self, place: Place, text_size: u32) {
   proved require @has_place(place)
@@ -619,10 +614,6 @@ pub fn Pool.seek(self, chain: Chain, is_old: fn(Size, Size) -> Bool) -> Cursor {
   var cursor = chain.start()
   if chain.is_at_end(cursor) { return cursor }
 
-  // A read of the whole history needn't search it.
-  proof message_reads_back(self, chain, cursor.passed)
-  if not is_old(cursor.passed + 1, @header_at(cursor.place).arrival) { return cursor }
-
   cursor = @past_old_chunks(chain, is_old) else cursor
   while cursor.passed < chain.sent.messages {
     // Only old messages have been passed.
@@ -640,37 +631,45 @@ pub fn Pool.seek(self, chain: Chain, is_old: fn(Size, Size) -> Bool) -> Cursor {
   cursor
 }
 
-// Returns a cursor that's past the last chunk in which only old messages start, if there's one.
-// It searches from the newest, so it visits only what the reader has asked for.
+// Returns a cursor that's past the last chunk before the tail that ends in an old message, if
+// there's one. It searches back from the tail, and takes each shortcut that stops short of that.
 fn Pool.past_old_chunks(self, chain: Chain, is_old: fn(Size, Size) -> Bool) -> Cursor? {
-  proved require @holds(chain)
+  proved require @holds(chain) and chain.chunk_count > 0
   claim if result is some(cursor) {
     @has_cursor(chain, cursor)
       and cursor.passed > 0
       and is_old(cursor.passed, chain.accepted[cursor.passed - 1].arrival)
   }
 
-  var chunk = chain.tail, number = chain.linked
-  for _searched in 0..chain.chunk_count {
-    spec i = chain.pieces.size - 1 - _searched
+  // A read of the whole history needn't search it.
+  oldest = @links[chain.oldest.chunk]
+  if not is_old(oldest.last_number, oldest.last_arrival) { return none }
 
-    invariant _searched == chain.chunk_count
-      or (chunk == chain.pieces[i].chunk
-        and number == chain.pieces[i].before + chain.pieces[i].starts)
+  var chunk = chain.tail, earlier_chunks = chain.chunk_count - 1
+  while earlier_chunks > 0 {
+    spec i = chain.first() + earlier_chunks
+
+    invariant 0 <= earlier_chunks < chain.chunk_count and chunk == chain.pieces[i].chunk
+    decreases earlier_chunks
 
     proof link_matches_piece(self, chain, i)
-    proof what_a_link_skips(self, chain, i)
-    link = @links[chunk]
-    if link.starts() > 0 {
-      if is_old(number, link.last_arrival) {
-        place = @advance(Place { chunk, offset: 0 }, @chunk_size + link.overhang())
-        return Cursor { place, passed: number }
-      }
-
-      number -= link.starts()
+    proof link_matches_piece(self, chain, i - 1)
+    proof what_a_link_skips(self, chain, i - 1)
+    Link { previous, shortcut, .. } = @links[chunk]
+    near = @links[previous]
+    if is_old(near.last_number, near.last_arrival) {
+      place = @advance(Place { chunk, offset: 0 }, near.overhang)
+      return Cursor { place, passed: near.last_number }
     }
 
-    chunk = link.previous
+    far = @links[shortcut.chunk]
+    if shortcut.length <= earlier_chunks and not is_old(far.last_number, far.last_arrival) {
+      chunk = shortcut.chunk
+      earlier_chunks -= shortcut.length
+    } else {
+      chunk = previous
+      earlier_chunks -= 1
+    }
   }
 
   none
@@ -806,7 +805,18 @@ inline fn Pool.grow(edit self, edit chain: Chain) {
   proof counts_are_small(self, chain)
   chunk = @take_free_chunk()
   prove chain.chunk_count == 0 or @is_linked(chain, chain.pieces.size - 1)
-  @links[chunk] = Link { previous: chain.tail, next: chunk }
+
+  // If the newest message doesn't fill this chunk, the one that does will take its place here.
+  @links[chunk] = Link {
+    previous: chain.tail,
+    next: chunk,
+    shortcut: @next_shortcut(chain),
+    last_number: chain.sent.messages,
+    last_arrival: chain.sent.last_arrival,
+    last_time: chain.sent.last_time,
+    overhang: max(@links[chain.tail].overhang - @chunk_size, 0),
+  }
+
   if chain.chunk_count == 0 {
     chain.oldest = Place { chunk, offset: 0 }
   } else {
@@ -817,7 +827,25 @@ inline fn Pool.grow(edit self, edit chain: Chain) {
   chain.room = u32(@chunk_size)
   chain.chunk_count += 1
   @uses = proof_only(@uses.with_item_at(chunk, Use { owner: chain.id, index: chain.pieces.size }))
-  chain.pieces = proof_only(chain.pieces + [chain.new_piece(chunk)])
+  chain.pieces = proof_only(chain.pieces + [chain.new_piece(chunk, @links[chunk].overhang)])
+}
+
+// Returns the shortcut for the chunk that comes after the tail. It spans the tail's shortcut and
+// the one that follows that, if they're equally long. So the lengths go 1, 1, 3, 1, 1, 3, 7, as in
+// Myers's random-access stack, and any chunk is a logarithmic number of steps from the tail.
+inline fn Pool.next_shortcut(self, chain: Chain) -> Shortcut {
+  proved require @stores(chain)
+  claim result.chunk < @links.size and chain.has_shortcut(chain.pieces.size, result)
+
+  first = @links[chain.tail].shortcut
+  second = @links[first.chunk].shortcut
+
+  // A branch would be hard to predict, and adding would be up to a tenth slower.
+  spans_both = Int((first.length < chain.chunk_count) & (first.length == second.length))
+  Shortcut {
+    chunk: [chain.tail, second.chunk][spans_both],
+    length: u32([1, 1 + 2 * Int(first.length)][spans_both]),
+  }
 }
 
 inline fn Pool.take_free_chunk(edit self) -> u32 {

@@ -243,10 +243,3 @@ test "large chunks go round without any spare ones" {
     expect pool.texts(chain) == sent[chain.lost.messages..]
   }
 }
-
-test "a link has room for the most messages in a chunk, and the longest overhang" {
-  starts = (1 << 30) / header_size + 1
-  overhang = header_size + max_text_size - 1
-  link = Link { previous: 0, next: 0, counts: (starts << overhang_bits) + overhang }
-  expect link.starts() == starts and link.overhang() == overhang
-}

@@ -49,6 +49,18 @@ fn check_pages(title: Str, limit: Duration, open: fn(Size) -> Entries) {
   Console.print("the pages of {title} took {(Clock.monotonic() - start).ms()} ms")
 }
 
+// The machine's newest `count` messages have to start at this number.
+fn check_starts(log: LogBuffer, machine: MachineId, count: Size, number: Size) {
+  start = Clock.monotonic()
+  for _ in 0..10_000 {
+    first = log.recent(machine, count).first()
+    check(first is some(:message(message)) and message.number == number, "it starts at {number}")
+    check(Clock.monotonic() - start < 1s, "10,000 starts at message {number} take under 1s")
+  }
+
+  Console.print("10,000 starts at message {number} took {(Clock.monotonic() - start).ms()} ms")
+}
+
 fn check_arrivals(log: LogBuffer, count: Size) {
   check(log.timeline().map(arrival_of) == List.filled_by(count, i => i + 1), "nothing is missing")
 }
@@ -64,15 +76,9 @@ fn page_through_one_machine() {
   (log, machines) = busy_log(machine_count: 1, message_count: 2_000_000)
   check_arrivals(log, 2_000_000)
   check_pages("one machine", 2s, after => log.timeline(after))
-
-  for (count, number) in [(1_999_990, 11), (1_000_000, 1_000_001), (10, 1_999_991)] {
-    start = Clock.monotonic()
-    for _ in 0..10_000 {
-      first = log.recent(machines[0], count).first()
-      check(first is some(:message(message)) and message.number == number, "it starts at {number}")
-      check(Clock.monotonic() - start < 1s, "10,000 starts at message {number} take under 1s")
-    }
-  }
+  check_starts(log, machines[0], count: 1_999_990, number: 11)
+  check_starts(log, machines[0], count: 1_000_000, number: 1_000_001)
+  check_starts(log, machines[0], count: 10, number: 1_999_991)
 }
 
 fn page_through_losses() {
@@ -90,8 +96,17 @@ fn page_through_losses() {
   check_pages("99 machines with losses", 10s, after => log.timeline(after))
 }
 
+// A read that starts just after a long message mustn't go through that message's chunks.
+fn start_after_a_long_message() {
+  var (log, machines) = busy_log(machine_count: 1, message_count: 10)
+  log.add(machines[0], Moment.epoch(), List.filled(100 << 20, u8('x')))
+  log.add(machines[0], Moment.epoch(), "restarted")
+  check_starts(log, machines[0], count: 1, number: 12)
+}
+
 fn main() {
   page_through_many_machines()
   page_through_one_machine()
   page_through_losses()
+  start_after_a_long_message()
 }

@@ -5,7 +5,7 @@ import tasks
 
 const visit_count = 1_000_000
 
-// The log takes about 39 MiB before the first visit.
+// The log takes about 40 MiB before the first visit.
 const memory_limit = 41 << 20
 
 fn check(holds: Bool, rule: Str) {

@@ -528,6 +528,31 @@ test "each message is counted once, and read only as its sender's, as machines c
   }
 }
 
+// `open` starts a read after an arrival number.
+fn read_in_pages(edit rng: Rng, open: fn(Size) -> Entries) -> List<Entry> {
+  var entries = List<Entry>(), after = 0
+  loop {
+    page = copy open(after).list().first_items(rng.between(1, 12))
+    after = arrival_of(page.last() else return entries)
+    entries.append(page)
+  }
+}
+
+test "pages that are read one after another give what one unbroken read does" (seed: u32) {
+  var rng = random.new(seed)
+  var pair = Pair.random(edit rng, max_chunks: 200)
+  for _ in 0..steps_in_a_run {
+    _ = pair.send_to_log(pair.next_send(edit rng))
+    if not rng.chance(0.1) { continue }
+
+    log = pair.log
+    chosen = pair.removed + rng.sample(pair.machines, rng.between(1, pair.machines.size))
+    expect read_in_pages(edit rng, after => log.timeline(after)) == log.timeline().list()
+    expect read_in_pages(edit rng, after => log.timeline_of(chosen, after))
+      == log.timeline_of(chosen).list()
+  }
+}
+
 fn messages_in(log: LogBuffer) -> List<Message> {
   log.timeline().filter_map(entry => if entry is :message(message) { message } else { none })
 }

@@ -53,15 +53,12 @@ spec fn Chain.is_laid_out(self, size: Int) -> Bool {
     and (every i in @first()..@pieces.size { @sums_up_piece(i, size) })
     and (every n in @lost.messages..@accepted.size { @has_spot(n, size) })
     and if @chunk_count == 0 {
-      @room == 0 and @lost.messages == @accepted.size and @linked == @accepted.size
+      @room == 0 and @lost.messages == @accepted.size
     } else {
       oldest = @pieces[@first()]
-      tail = @pieces[@pieces.size - 1]
       @oldest.chunk == oldest.chunk
         and @oldest.offset < size
         and oldest.start + @oldest.offset == @layout.bounds[@lost.messages]
-        and oldest.before == @lost.messages
-        and @linked == tail.before + tail.starts
     }
 }
 
@@ -93,26 +90,17 @@ spec fn start_before(bounds: [Int], count: Int, position: Int) -> Bool {
     and (count == 0 or bounds[count - 1] < position)
 }
 
-// A piece that's full sums up the messages that start in it and aren't lost, and any other sums up
-// none.
+// A piece that's full describes the last message that starts before its end.
 spec fn Chain.sums_up_piece(self, i: Int, size: Int) -> Bool {
   piece = @pieces.get(i) else return false
   end = piece.start + size
-  count = piece.before + piece.starts
-  skipped = if i == @first() { Int(@oldest.offset) } else { 0 }
-  start_before(@layout.bounds, piece.before, piece.start + skipped)
-    and 0 <= piece.starts
-    and count <= @accepted.size
-    and (if end > @stream.size {
-      piece.starts == 0
-    } else {
-      start_before(@layout.bounds, count, end)
-    })
-    and if piece.starts > 0 {
-      @layout.bounds[count] == end + piece.overhang
-        and piece.last_arrival == @accepted[count - 1].arrival
-        and piece.last_time == @accepted[count - 1].time
-    }
+  count = piece.last_number
+  if end > @stream.size { return true }
+  0 < count <= @accepted.size
+    and start_before(@layout.bounds, count, end)
+    and @layout.bounds[count] == end + piece.overhang
+    and piece.last_arrival == @accepted[count - 1].arrival
+    and piece.last_time == @accepted[count - 1].time
 }
 
 spec fn Chain.has_spot(self, n: Int, size: Int) -> Bool {
@@ -124,14 +112,14 @@ spec fn Chain.has_spot(self, n: Int, size: Int) -> Bool {
     and @layout.bounds.get(n) == piece.start + spot.place.offset
 }
 
-spec fn Chain.with_tail_summed_up(self, sent: Tally, starts: Int, overhang: Int) -> List<Piece> {
+spec fn Chain.with_tail_summed_up(self, sent: Tally, overhang: Int) -> List<Piece> {
   tail = @pieces.last() else return []
   @pieces.with_item_at(@pieces.size - 1, Piece {
     ..tail,
-    starts,
-    overhang,
+    last_number: sent.messages,
     last_arrival: sent.last_arrival,
     last_time: sent.last_time,
+    overhang,
   })
 }
 
@@ -152,16 +140,6 @@ pub spec fn has_appended(
     and chain.lost == was.lost
     and chain.accepted == was.accepted + [message]
     and chain.places() == was.places() + [place]
-}
-
-// The oldest piece gives up one message to the losses.
-spec fn Chain.with_one_less(self) -> List<Piece> {
-  oldest = @pieces.get(@first()) else return []
-  @pieces.with_item_at(@first(), Piece {
-    ..oldest,
-    before: oldest.before + 1,
-    starts: max(oldest.starts - 1, 0),
-  })
 }
 
 // The oldest message is the last to start in its chunk.
@@ -209,11 +187,9 @@ proof fn appending_keeps_layout(was: Chain, chain: Chain, new: Accepted, size: C
   require chain.sent.last_arrival == new.arrival, chain.sent.last_time == new.time
   require chain.lost == was.lost, chain.oldest == was.oldest, chain.first() == was.first()
   require if overhang < 0 {
-    chain.pieces == was.pieces and chain.linked == was.linked
+    chain.pieces == was.pieces
   } else {
-    starts = chain.sent.messages - was.linked
-    chain.has_only_new_pieces(was.with_tail_summed_up(chain.sent, starts, overhang))
-      and chain.linked == chain.sent.messages
+    chain.has_only_new_pieces(was.with_tail_summed_up(chain.sent, overhang))
   }
 
   claim chain.is_laid_out(size)
@@ -240,18 +216,17 @@ proof fn appending_keeps_layout(was: Chain, chain: Chain, new: Accepted, size: C
 // Unless it's the tail, the oldest piece's link sums up what has to be added to the losses.
 proof fn what_the_oldest_has(chain: Chain, size: Int) {
   spec oldest = chain.pieces[chain.first()]
-  spec count = chain.lost.messages + oldest.starts
+  spec count = oldest.last_number
   spec stored = size + oldest.overhang - chain.oldest.offset
 
   require chain.is_laid_out(size), chain.chunk_count > 0
 
-  claim 0 <= oldest.starts and count <= chain.accepted.size
   claim if chain.chunk_count > 1 {
-    oldest.starts > 0
+    chain.lost.messages < count <= chain.accepted.size
       and chain.layout.bounds[count - 1] < oldest.start + size
       and chain.layout.bounds[count] == oldest.start + size + oldest.overhang
       and (count == chain.accepted.size or chain.layout.bounds[count] < chain.stream.size)
-      and chain.lost.bytes + stored - oldest.starts * header_size
+      and chain.lost.bytes + stored - (count - chain.lost.messages) * header_size
         == bytes_in(chain.accepted[..count])
       and bytes_in(chain.accepted[..count]) <= chain.sent.bytes
       and oldest.last_arrival == chain.accepted[count - 1].arrival
@@ -293,7 +268,7 @@ proof fn dropping_keeps_layout(was: Chain, chain: Chain, size: Int) {
     lost: chain.lost,
   })
 
-  require count == was.lost.messages + dropped.starts, count < was.accepted.size
+  require count == dropped.last_number, count < was.accepted.size
   require chain.lost.sums_up(chain.accepted[..count])
   require chain.oldest.chunk == oldest.chunk, chain.oldest.offset < size
   require oldest.start + chain.oldest.offset == chain.layout.bounds[count]
@@ -303,7 +278,7 @@ proof fn dropping_keeps_layout(was: Chain, chain: Chain, size: Int) {
   prove every n in count..chain.accepted.size { chain.has_spot(n, size) }
 }
 
-// The oldest piece's link counts the oldest message, once the piece is full.
+// If no other message starts in the oldest piece, its link describes the oldest message.
 proof fn what_starts_in_the_oldest(chain: Chain, size: Int) {
   spec oldest = chain.pieces[chain.first()]
   spec n = chain.lost.messages
@@ -315,9 +290,7 @@ proof fn what_starts_in_the_oldest(chain: Chain, size: Int) {
   claim chain.lost.bytes + chain.accepted[n].text.size == bytes_in(chain.accepted[..n + 1])
   claim bytes_in(chain.accepted[..n + 1]) <= chain.sent.bytes
   claim if chain.is_oldest_alone(size) {
-    if chain.chunk_count == 1 { n + 1 == chain.accepted.size } else { oldest.starts == 1 }
-  } else {
-    oldest.starts > 1 or (oldest.starts == 0 and chain.chunk_count == 1 and chain.room > 0)
+    if chain.chunk_count == 1 { n + 1 == chain.accepted.size } else { oldest.last_number == n + 1 }
   }
 
   bound_is_a_sum(chain.stream, chain.layout.bounds, chain.accepted, n)

@@ -210,23 +210,21 @@ pub proof fn message_reads_back(pool: Pool, chain: Chain, n: Int) {
 
 proof fn what_a_link_skips(pool: Pool, chain: Chain, i: Int) {
   spec piece = chain.pieces[i]
-  spec count = piece.before + piece.starts
+  spec next = chain.pieces[i + 1].chunk
+  spec count = piece.last_number
 
   require pool.stores(chain), chain.is_laid_out(pool.chunk_size)
-  require chain.first() <= i < chain.pieces.size
+  require chain.first() <= i < chain.pieces.size - 1
 
-  claim chain.lost.messages <= piece.before <= count <= chain.accepted.size
-  claim i == chain.first()
-    or piece.before == chain.pieces[i - 1].before + chain.pieces[i - 1].starts
-  claim if piece.starts > 0 {
-    piece.last_arrival == chain.accepted[count - 1].arrival
-      and piece.chunk < pool.links.size
-      and piece.overhang >= 0
-      and (count == chain.accepted.size
-        or pool.place_from(piece.chunk, pool.chunk_size + piece.overhang) == chain.places()[count])
-  }
+  claim chain.lost.messages < count <= chain.accepted.size
+    and piece.last_arrival == chain.accepted[count - 1].arrival
+    and next < pool.links.size
+    and piece.overhang >= 0
+    and (count == chain.accepted.size
+      or pool.place_from(next, piece.overhang) == chain.places()[count])
 
-  if piece.starts > 0 and count < chain.accepted.size {
-    links_lead_to_message(pool, chain, i, pool.chunk_size + piece.overhang, count)
+  prove chain.sums_up_piece(i, pool.chunk_size)
+  if count < chain.accepted.size {
+    links_lead_to_message(pool, chain, i + 1, piece.overhang, count)
   }
 }

@@ -9,23 +9,29 @@ spec fn Use.free(index: Int) -> Use { Use { owner: -1, index } }
 spec fn Use.spare(index: Int) -> Use { Use { owner: -2, index } }
 spec fn Use.taken() -> Use { Use { owner: -3, index: 0 } }
 
-// A chunk that a chain was given, for the part of its stream from `start` on. `before` counts the
-// messages that start earlier or are lost, and the other fields are a copy of its link's.
+// A chunk that a chain was given, for the part of its stream from `start` on. The other fields are
+// a copy of its link's.
 spec data Piece {
   chunk: u32,
   start: Int,
-  before: Int,
-  starts: Int = 0,
-  overhang: Int = 0,
-  last_arrival: Size = 0,
-  last_time: Moment = Moment.epoch(),
+  last_number: Size,
+  last_arrival: Size,
+  last_time: Moment,
+  overhang: Int,
 }
 
 // The pieces before this one have been given back.
 spec fn Chain.first(self) -> Int { @pieces.size - @chunk_count }
 
-spec fn Chain.new_piece(self, chunk: u32) -> Piece {
-  Piece { chunk, start: @stream.size, before: @sent.messages }
+spec fn Chain.new_piece(self, chunk: u32, overhang: Int) -> Piece {
+  Piece {
+    chunk,
+    start: @stream.size,
+    last_number: @sent.messages,
+    last_arrival: @sent.last_arrival,
+    last_time: @sent.last_time,
+    overhang,
+  }
 }
 
 spec fn Pool.stores(self, chain: Chain) -> Bool {
@@ -59,10 +65,17 @@ spec fn Pool.is_linked(self, chain: Chain, i: Int) -> Bool {
   @uses.get(piece.chunk) == Use { owner: chain.id, index: i }
     and (i == chain.pieces.size - 1 or link.next == chain.pieces[i + 1].chunk)
     and (i <= max(chain.first(), 0) or link.previous == chain.pieces[i - 1].chunk)
-    and link.counts == piece.starts * (1 << overhang_bits) + piece.overhang
-    and 0 <= piece.overhang < 1 << overhang_bits
+    and chain.has_shortcut(i, link.shortcut)
+    and link.last_number == piece.last_number
     and link.last_arrival == piece.last_arrival
     and link.last_time == piece.last_time
+    and link.overhang == piece.overhang
+}
+
+// From this piece, the shortcut leads where it says, unless that one has been given back.
+spec fn Chain.has_shortcut(self, i: Int, shortcut: Shortcut) -> Bool {
+  target = i - shortcut.length
+  target < i and (target < @first() or @pieces.get(target)?.chunk == shortcut.chunk)
 }
 
 // A chunk's bytes.
@@ -129,12 +142,16 @@ spec fn has_written(before: Pool, was: Chain, pool: Pool, chain: Chain, bytes: [
     })
 }
 
-// It has these pieces, and then only some in which no message starts.
+// It has these pieces, and then only some for the rest of the newest message.
 spec fn Chain.has_only_new_pieces(self, pieces: [Piece]) -> Bool {
+  last = pieces.last() else return false
   pieces.size <= @pieces.size
     and (every i in 0..pieces.size { @pieces[i] == pieces[i] })
     and every i in pieces.size..@pieces.size {
-      @pieces[i].starts == 0 and @pieces[i].before == @sent.messages
+      @pieces[i].last_number == @sent.messages
+        and @pieces[i].last_arrival == @sent.last_arrival
+        and @pieces[i].last_time == @sent.last_time
+        and @pieces[i].overhang == max(last.start + last.overhang - @pieces[i].start, 0)
     }
 }
 
@@ -148,7 +165,10 @@ spec fn has_put(before: Pool, was: Chain, pool: Pool, chain: Chain, bytes: [u8])
 }
 
 spec fn Chain.has_grown(self, was: Chain, size: Int) -> Bool {
-  @pieces == was.pieces + [was.new_piece(@tail)]
+  tail = @pieces.last() else return false
+  @pieces == was.pieces + [was.new_piece(@tail, tail.overhang)]
+    and (was.chunk_count == 0
+      or (was.pieces.last() is some(last) and tail.overhang == max(last.overhang - size, 0)))
     and @chunk_count == was.chunk_count + 1
     and @room == size
     and identical(self, Chain {
@@ -195,8 +215,6 @@ proof fn link_matches_piece(pool: Pool, chain: Chain, i: Int) {
   require pool.stores(chain), chain.first() <= i < chain.pieces.size
 
   claim pool.is_linked(chain, i) and (piece.chunk == chain.tail) == (i == chain.pieces.size - 1)
-  claim pool.links[piece.chunk].counts >> overhang_bits == piece.starts
-  claim pool.links[piece.chunk].counts & ((1 << overhang_bits) - 1) == piece.overhang
 }
 
 proof fn counts_are_small(pool: Pool, chain: Chain) {
