@@ -1,6 +1,10 @@
 // How messages are discarded for their age.
 part of fairlog
 
+// What a call to `expire` discarded, as a number of messages and the total size of their texts.
+// `overdue` counts the messages from before the cutoff that it had to keep.
+pub data Expiry { messages: Size = 0, bytes: Size = 0, overdue: Size = 0 }
+
 // The machines' lost counts, added together.
 spec fn lost_messages(senders: [Sender]) -> Int {
   senders.sum(sender => sender.chain.lost.messages)
@@ -19,7 +23,7 @@ spec fn are_in_time_order(messages: [Accepted]) -> Bool {
 //
 // A history stays an unbroken run, so each machine's is cut at its first message that isn't before
 // the cutoff. If its times are out of order, an old message that arrived after that one stays too.
-pub fn LogBuffer.expire(edit self, cutoff: Moment) -> ignorable Amount {
+pub fn LogBuffer.expire(edit self, cutoff: Moment) -> ignorable Expiry {
   claim never panics
   claim terminates
   claim every i, was in old @senders.items {
@@ -80,7 +84,7 @@ pub fn LogBuffer.expire(edit self, cutoff: Moment) -> ignorable Amount {
     chains.no_chunk_is_idle(@pool, sender.chain)
   }
 
-  discarded
+  Expiry { messages: discarded.messages, bytes: discarded.bytes }
 }
 
 fn LogBuffer.expire_machine(edit self, slot: Slot, cutoff: Moment) -> Amount {

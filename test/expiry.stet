@@ -1,5 +1,5 @@
 // Expires a university's messages, and then those of a log of 256 MiB that's as full as it can be.
-import fairlog { Amount, LogBuffer, MachineId }
+import fairlog { Amount, Expiry, LogBuffer, MachineId }
 
 const department_count = 50
 const machines_in_department = 200
@@ -33,8 +33,8 @@ fn expire_half() {
   send_rounds(edit log, machines, rounds: 20, [u8('x'); 100])
   check(machines.all(machine => log.machine_status(machine).held == 5), "each holds 5 chunks")
 
-  discarded = log.expire(Moment.from_seconds(11))
-  check(discarded == Amount { messages: 100_000, bytes: 10_000_000 }, "half are discarded")
+  expiry = log.expire(Moment.from_seconds(11))
+  check(expiry == Expiry { messages: 100_000, bytes: 10_000_000 }, "half are discarded")
   half = Amount { messages: 10, bytes: 1000 }
   for machine in machines {
     status = log.machine_status(machine)
@@ -51,9 +51,9 @@ fn expire_a_full_log() {
   kept = machines.sum(machine => log.machine_status(machine).kept.messages)
 
   start = Clock.monotonic()
-  discarded = log.expire(Moment.from_seconds(1401))
+  expiry = log.expire(Moment.from_seconds(1401))
   elapsed = Clock.monotonic() - start
-  check(discarded == Amount { messages: kept, bytes: 0 }, "all that was kept is discarded")
+  check(expiry == Expiry { messages: kept, bytes: 0 }, "all that was kept is discarded")
   check(machines.all(machine => log.machine_status(machine).held == 0), "every chunk is free")
   Console.print("{kept} messages expired in {elapsed.ms()} ms")
 }

@@ -84,7 +84,7 @@ fn page_through_one_machine() {
 fn page_through_losses() {
   var (log, machines) = busy_log(machine_count: 100, message_count: 6_000_000)
   check(machines.all(machine => log.machine_status(machine).lost.messages > 0), "the pool is full")
-  log.expire(Moment.from_seconds(4_000_001))
+  check(log.expire(Moment.from_seconds(4_000_001)).overdue == 0, "nothing is overdue")
   for machine in machines {
     status = log.machine_status(machine)
     check(status.kept.messages == 20_000 and status.lost.messages == 40_000, "each keeps a third")

@@ -1,6 +1,6 @@
 // Long random runs, in which machines compete for a pool.
 import fairlog {
-  Amount, Closing, DepartmentId, Entries, Entry, LogBuffer, Loss, MachineId, MachineRemoved,
+  Amount, Closing, DepartmentId, Entries, Entry, Expiry, LogBuffer, Loss, MachineId, MachineRemoved,
   MachineStatus, Message, Refusals, RemovedTotals,
 }
 import random { Rng }
@@ -100,9 +100,10 @@ fn Pair.change_machine_share(edit self, edit rng: Rng) {
   @log.set_machine_share(@machines[m], @plain.machines[m].share)
 }
 
-// Returns what the log says that it discarded, and what the plain version did.
-fn Pair.expire(edit self, cutoff: Moment) -> ignorable (Amount, Amount) {
-  (@log.expire(cutoff), amount_of(@plain.expire(cutoff)))
+// Returns what the log reports, and what the plain version does.
+fn Pair.expire(edit self, cutoff: Moment) -> ignorable (Expiry, Expiry) {
+  Amount { messages, bytes } = amount_of(@plain.expire(cutoff))
+  (@log.expire(cutoff), Expiry { messages, bytes })
 }
 
 // Now and then changes the setup or expires some messages, and then makes up a message. The first
@@ -252,8 +253,8 @@ test "a log that's expired often agrees with its plain version" (seed: u32) {
     send = Send { ..pair.next_send(edit rng), time: Moment.from_seconds(step / 2 + skew) }
     expect pair.send_to_log(send) == pair.plain.add(send.sender, send.time, send.text)
     if rng.chance(0.2) {
-      (discarded, plain) = pair.expire(Moment.from_seconds(step / 2 + 1 - rng.below(20)))
-      expect discarded == plain
+      (expiry, plain) = pair.expire(Moment.from_seconds(step / 2 + 1 - rng.below(20)))
+      expect expiry == plain
     }
 
     expect pair.machines.map(machine => pair.log.machine_status(machine).held) == pair.plain.held()
@@ -299,9 +300,9 @@ fn check_a_large_log(chunk_count: Int, chunk_size: Int, department_count: Int, s
     if rng.chance(0.05) { pair.change_machine_share(edit rng) }
     pair.turn_over(edit rng)
     if rng.chance(0.02) {
-      (discarded, plain) = pair.expire(Moment.epoch() + 1us * rng.between(-1 << 50, 0))
-      expect discarded == plain
-      expired += discarded.messages
+      (expiry, plain) = pair.expire(Moment.epoch() + 1us * rng.between(-1 << 50, 0))
+      expect expiry == plain
+      expired += expiry.messages
     }
 
     // The longest take an eighth of the pool, so it's full for most of the run.
@@ -578,7 +579,8 @@ test "expiring takes only old messages, all of them if times are in order, and s
     cutoff = now + 1s - 1s * rng.below(15)
     before = messages_in(pair.log)
     lost = pair.lost()
-    discarded = pair.log.expire(cutoff)
+    expiry = pair.log.expire(cutoff)
+    discarded = Amount { messages: expiry.messages, bytes: expiry.bytes }
 
     left = messages_in(pair.log)
     gone = before.filter(message => not left.has(message))
