@@ -12,6 +12,11 @@ spec fn lost_messages(senders: [Sender]) -> Int {
 
 spec fn lost_bytes(senders: [Sender]) -> Int { senders.sum(sender => sender.chain.lost.bytes) }
 
+// The messages that are left, and whose time is before the cutoff. A vacant slot has none.
+spec fn overdue_in(senders: [Sender], cutoff: Moment) -> Int {
+  senders.sum(sender => sender.chain.left_before(cutoff))
+}
+
 spec fn are_in_time_order(messages: [Accepted]) -> Bool {
   every later, message in messages {
     every n in 0..later { messages[n].time <= message.time }
@@ -47,6 +52,14 @@ pub fn LogBuffer.expire(edit self, cutoff: Moment) -> ignorable Expiry {
   // It reports just what the lost counts grew by.
   claim result.messages == lost_messages(@senders.items) - lost_messages(old @senders.items)
   claim result.bytes == lost_bytes(@senders.items) - lost_bytes(old @senders.items)
+
+  // It counts all that it leaves from before the cutoff, so a count of 0 means that there's none.
+  claim result.overdue == overdue_in(@senders.items, cutoff)
+  claim if result.overdue == 0 {
+    every m: MachineId {
+      every n, message in @accepted(m) { n < @lost_count(m) or message.time >= cutoff }
+    }
+  }
 
   // A machine holds only the chunks that its remaining messages touch.
   claim every sender in @senders.items { sender.chain.has_no_idle_chunk(@pool.chunk_size) }

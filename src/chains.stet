@@ -180,6 +180,11 @@ pub spec fn Chain.has_expired(self, was: Chain, cutoff: Moment) -> Bool {
     and (@lost.messages == @accepted.size or @accepted[@lost.messages].time >= cutoff)
 }
 
+// How many of the messages that are left have a time before the cutoff.
+pub spec fn Chain.left_before(self, cutoff: Moment) -> Int {
+  @accepted[min(@lost.messages, @accepted.size)..].count(message => message.time < cutoff)
+}
+
 // The messages that are left run from within the chain's first chunk to within its last.
 pub spec fn Chain.has_no_idle_chunk(self, size: Int) -> Bool {
   if @lost.messages == @accepted.size { return @chunk_count == 0 }

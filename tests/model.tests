@@ -58,6 +58,11 @@ pub fn PlainLog.expire(edit self, cutoff: Moment) -> List<List<u8>> {
   texts
 }
 
+// Counts the messages that are still kept, with a time before the cutoff.
+pub fn PlainLog.overdue(self, cutoff: Moment) -> Int {
+  @machines.sum(machine => machine.sent[machine.lost..].count(sent => sent.time < cutoff))
+}
+
 // Returns false if the message is refused.
 pub fn PlainLog.add(edit self, sender: Int, time: Moment, text: [u8]) -> Bool {
   if not @can_hold(sender, (overhead + text.size).ceil_div(@chunk_size)) {

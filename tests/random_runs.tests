@@ -103,7 +103,7 @@ fn Pair.change_machine_share(edit self, edit rng: Rng) {
 // Returns what the log reports, and what the plain version does.
 fn Pair.expire(edit self, cutoff: Moment) -> ignorable (Expiry, Expiry) {
   Amount { messages, bytes } = amount_of(@plain.expire(cutoff))
-  (@log.expire(cutoff), Expiry { messages, bytes })
+  (@log.expire(cutoff), Expiry { messages, bytes, overdue: @plain.overdue(cutoff) })
 }
 
 // Now and then changes the setup or expires some messages, and then makes up a message. The first
@@ -586,6 +586,7 @@ test "expiring takes only old messages, all of them if times are in order, and s
     gone = before.filter(message => not left.has(message))
     expect left.size + gone.size == before.size and gone.all(message => message.time < cutoff)
     expect not is_in_order or left.all(message => message.time >= cutoff)
+    expect expiry.overdue == left.count(message => message.time < cutoff)
     expect discarded == amount_of(gone.map(message => message.text))
     expect pair.lost()
       == Amount { messages: lost.messages + gone.size, bytes: lost.bytes + discarded.bytes }
