@@ -1,9 +1,7 @@
 # Notes
 
 ## Open questions
-**What should expiring do when a machine's times are out of order?** The ticket on expiring asks for every message before the cutoff to go. But an old message may have arrived after one that has to stay, if a clock was wrong or was set back. Discarding it alone would break rule 3, and discarding both would break rule 11. So it stays, until all that came before it has gone.
-
-This matters to a campus that has to be rid of its records: **one message that's dated years ahead keeps all of its machine's later ones from expiring,** and the call doesn't report that. A caller avoids it by passing `add` the time from its own clock, and not the sender's. If senders' times have to be used, the owner needs to relax one of those two rules, or have the log store a second time.
+None.
 
 ## Rules that must always hold
 1. A machine that's within its share never loses a message to another machine, and a department that's within its share never loses one to another department.
@@ -19,6 +17,7 @@ This matters to a campus that has to be rid of its records: **one message that's
 11. Expiring never discards a message whose time is at or after the cutoff.
 12. What a call to expire says that it discarded is exactly what the machines' lost counts grew by.
 13. While the log doesn't change, pages that are read one after another give just what one unbroken read gives.
+14. A call to expire reports exactly how many messages are overdue: still kept when it returns, with a time before its cutoff. So when that's 0, it has left none.
 
 ## Other rules
 - "Furthest over" is a number of chunks, and not a ratio. The department is chosen first, and then a machine within it.
@@ -31,7 +30,7 @@ This matters to a campus that has to be rid of its records: **one message that's
 - A refusal gets no number and no arrival number, so a timeline has no closing entries.
 - A Loss has its machine's totals from the start, even in a read that passes `after`.
 - A message's time matters only to expiring. It never affects the order, or what's dropped to make room.
-- Expiring discards each machine's messages from its oldest arrival on, and stops at the first whose time is at or after the cutoff. Shares don't protect a message from it.
+- Expiring discards each machine's messages from its oldest arrival on, and stops at the first whose time is at or after the cutoff. Any old ones after that stay, and are overdue. Shares don't protect a message from expiring.
 - No read can show an expired text, but its bytes stay in the pool's memory until they're overwritten. A Loss and a closing entry keep their times, however old those are.
 - A share may be 0, and such a machine only borrows. Departments can't be removed.
 - No read shows anything of a removed machine, not even a loss, so a timeline's arrival numbers can have gaps. None of them is used again.

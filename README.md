@@ -49,8 +49,19 @@ fn main() {
   log.add(printer, Clock.now(), "paper jam") catch MachineRemoved(e) { Console.print("{e}") }
 
   // Call this each night to keep 30 days. It goes by the times that were passed to `add`.
-  discarded = log.expire(cutoff: Clock.now() - 24h * 30)
-  Console.print("{discarded.messages} messages expired, with {discarded.bytes} bytes")
+  cutoff = Clock.now() - 24h * 30
+  expiry = log.expire(cutoff)
+  Console.print("{expiry.messages} messages expired, with {expiry.bytes} bytes")
+
+  // The old records are all gone only if none is overdue.
+  if expiry.overdue > 0 {
+    Console.print("{expiry.overdue} old messages are held up by a wrong time:")
+    for entry in log.timeline() {
+      if entry is :message(message) and message.time < cutoff {
+        Console.print("message {message.number} of {log.name_of(message.machine)}")
+      }
+    }
+  }
 }
 ```
 
@@ -63,7 +74,7 @@ demo/main.stet shows space being lent and taken back, both marks of a refusal, a
 | `move_machine(machine, department, share)` | Moves a machine with its id, name, history and counts, and drops nothing. It fails if that much isn't left to promise there. A move to its own department only changes its share. |
 | `remove_machine(machine)` | Discards its history, frees its chunks, share and name, and returns its last status. |
 | `add(machine, time, text)` | Stores any bytes as a message. It fails with `NoRoom` if the text is over `guaranteed_size(machine)` and the space can't be borrowed. Catch that if the text comes from outside. |
-| `expire(cutoff)` | Discards each machine's oldest messages, as far as its first whose time is at or after the cutoff. It returns how many went, and the bytes of their texts, and never fails. |
+| `expire(cutoff)` | Discards each machine's oldest messages, as far as its first whose time is at or after the cutoff. It returns an `Expiry`, with how many `messages` went, the `bytes` of their texts, and how many are `overdue`. It never fails. |
 | `history(machine)`, `recent(machine, count)` | Reads all of a machine's messages, or its newest few, oldest first. |
 | `timeline(after)`, `timeline_of(machines, after)` | Merges histories in the order of arrival. To read only what's new, save `log.last_arrival` as you read, and pass it as `after` the next time. |
 | `machine_status(machine)`, `department_status(department)` | Gives the share and the chunks held, and a machine's messages and bytes that are kept, lost and refused. The refused bytes are an `i128`. A department's `removed` has how many machines were removed from it, and the sums of their last counts. |
@@ -95,7 +106,15 @@ So an export should take at least as many entries a page as there are machines. 
 ## Expiring
 An expired message counts as lost, and readers see it in its machine's `:loss` entry. It goes even if a newer one shares its chunk, and a chunk that no remaining message touches is free at once. Refusals, marks and closing entries stay. The log doesn't remember the cutoff, so nothing expires between calls.
 
-**Pass `add` the time from your own clock, and not the sender's.** A history is always an unbroken run, so an old message can't go before one that arrived earlier. If a machine's times are out of order, a message that's dated years ahead keeps all of that machine's later ones from expiring. To find any that were held up, look in the `timeline` for messages from before the cutoff.
+**Expiring can leave old messages, so check `overdue` after each call.** It counts the messages that are still kept, with a time before that call's cutoff. Lost and refused messages aren't overdue, and nor are a removed machine's.
+
+A history is always an unbroken run, so an old message can't go before one that arrived earlier. So one message that's dated years ahead keeps all of its machine's later ones from expiring. Pass `add` the time from your own clock, and not the sender's. That makes this rarer, but **the log server's own clock can cause it too,** by jumping ahead and then being set right. Every machine that sent something in between is then held up.
+
+To find overdue messages, look in the `timeline` for those from before the cutoff, as the example does. The first message in that machine's `history` is what holds them up. To get rid of them:
+- **Replace the machine.** Copy its `history`, remove it, and add it again with the same name, department and share. Then `add` the messages that you want to keep, leaving out any whose time is wrong. It gets a new id, and its old counts go to its department's removed totals. The copies get new numbers and arrival numbers, so followers see them again, and they lose their marks of a refusal.
+- **Or wait.** Once the messages that hold them up are overwritten, or are before a cutoff themselves, the next call discards them. For a quiet machine, that can take years.
+
+Don't just pass a cutoff that's beyond the wrong time, since that discards every machine's recent messages too.
 
 Expiring doesn't wipe the pool's memory, so an expired text's bytes are there until they're overwritten, though no read can show them.
 
@@ -117,7 +136,7 @@ To find where to start in a machine's history, a read takes steps that are logar
 
 Removing a machine takes time in proportion to the chunks that it frees and the size of its department, and a move to the size of the department that it leaves. A visit that adds a machine to a department of 200, sends a message and removes it takes about 1 µs. Leaving a department of 50,000 takes up to 0.7 ms, and freeing 256 MiB takes 3 ms. No call is slower for the machines that have come and gone.
 
-Expiring visits each machine, and reads the header of each message that it discards. Expiring all of a full pool of 256 MiB takes under 0.2 s with chunks of 512 bytes, even if it holds 13 million messages (bench/expiry.stet). Smaller chunks take longer: up to 0.8 s with chunks of 64 bytes, and about 1.5 s with chunks of 32.
+Expiring visits each machine, and reads the header of each message that it discards. If the times go back among those that a machine keeps, it may read all of their headers too, on each call, to count what's overdue. Expiring or counting all of a full pool of 256 MiB takes under 0.2 s with chunks of 512 bytes, even if it holds 13 million messages (bench/expiry.stet). Smaller chunks take longer: up to 0.8 s with chunks of 64 bytes, and about 1.5 s with chunks of 32.
 
 bench/university.stet sends 30 million messages from 10,000 machines, through a printer's flood, while staff read 35 million entries. It takes about 3.1 s and 290 MiB, of which the pool is 256 MiB.
 
@@ -160,6 +179,7 @@ Expiring:
 - It never discards a message whose time is at or after the cutoff.
 - It discards each machine's messages in the order of arrival, and stops only at one that's at or after the cutoff. So a machine whose times never go back keeps nothing from before the cutoff. One whose times are out of order may keep older messages.
 - The messages and bytes that it reports are exactly what the machines' lost counts grew by.
+- The overdue count is exactly the number of messages that it leaves from before the cutoff. When that's 0, no machine has one.
 - Afterward a machine holds only the chunks that its remaining messages touch, and the rest are free.
 - It changes no refusal, mark, closing entry, share, name, message number, arrival number or removed total. It never fails or panics.
 
@@ -177,4 +197,4 @@ Only tested:
 - That a million machines which come and go leave no memory behind (test/visitors.stet).
 - That a read finds its start in a logarithmic number of steps, wherever that is, and that a follower within 4,096 messages uses the journal. The times and memory above are only measured.
 
-The tests also check the proved rules in another way. They compare long random runs, in which machines come, go and move and messages expire, with a slow, plain version (tests/model.tests), with up to 70 departments, 70,000 chunks or chunks of 70,000 bytes. They check small runs directly against the rules, follow a flood of a log of 10,000 machines (test/full_size.stet), find each hole that refused traces leave among 2,000 machines (test/traces.stet), have over 2^56 bytes refused (test/refusals.stet), read 2 million messages in pages (test/paging.stet), and expire a full log of 256 MiB (test/expiry.stet).
+The tests also check the proved rules in another way. They compare long random runs, in which machines come, go and move and messages expire, with a slow, plain version (tests/model.tests), with up to 70 departments, 70,000 chunks or chunks of 70,000 bytes. They check small runs directly against the rules, follow a flood of a log of 10,000 machines (test/full_size.stet), find each hole that refused traces leave among 2,000 machines (test/traces.stet), have over 2^56 bytes refused (test/refusals.stet), read 2 million messages in pages (test/paging.stet), and expire a full log of 256 MiB, or count it as overdue (test/expiry.stet).

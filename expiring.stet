@@ -27,7 +27,8 @@ spec fn are_in_time_order(messages: [Accepted]) -> Bool {
 // as lost, and each chunk that they leave empty is free.
 //
 // A history stays an unbroken run, so each machine's is cut at its first message that isn't before
-// the cutoff. If its times are out of order, an old message that arrived after that one stays too.
+// the cutoff. If its times are out of order, an old message that arrived after that one stays too,
+// and is counted as `overdue`. So check that count before you say that the old records are gone.
 pub fn LogBuffer.expire(edit self, cutoff: Moment) -> ignorable Expiry {
   claim never panics
   claim terminates
@@ -68,7 +69,7 @@ pub fn LogBuffer.expire(edit self, cutoff: Moment) -> ignorable Expiry {
   claim have_only_lost(old @senders.items, @senders.items) and @shares.has_same_shares(old @shares)
   claim identical(self, LogBuffer { ..old self, pool: @pool, shares: @shares, senders: @senders })
 
-  var discarded = Amount {}
+  var expiry = Expiry {}
   for slot in 0..@senders.items.size {
     invariant @has_only_lost(old self)
     invariant every i in 0..slot {
@@ -79,28 +80,29 @@ pub fn LogBuffer.expire(edit self, cutoff: Moment) -> ignorable Expiry {
       identical(@senders.items[i], old @senders.items[i])
     }
 
-    invariant discarded.messages
-      == lost_messages(@senders.items) - lost_messages(old @senders.items)
-    invariant discarded.bytes == lost_bytes(@senders.items) - lost_bytes(old @senders.items)
-    invariant discarded.messages + discarded.bytes
-      <= held_before(old @shares, slot) * @pool.chunk_size
+    invariant expiry.messages == lost_messages(@senders.items) - lost_messages(old @senders.items)
+    invariant expiry.bytes == lost_bytes(@senders.items) - lost_bytes(old @senders.items)
+    invariant expiry.overdue == overdue_in(@senders.items[..slot], cutoff)
+    invariant expiry.total() <= held_before(old @shares, slot) * @pool.chunk_size
 
     spec were = @senders.items
     more = @expire_machine(Slot(slot), cutoff)
     proof one_sender_changes_losses(were, @senders.items, slot)
-    proof totals_fit(old @shares, @pool.chunk_size, slot, discarded, more)
-    discarded.messages += more.messages
-    discarded.bytes += more.bytes
+    prove identical(@senders.items[..slot], were[..slot])
+    proof totals_fit(old @shares, @pool.chunk_size, slot, expiry, more)
+    expiry.messages += more.messages
+    expiry.bytes += more.bytes
+    expiry.overdue += more.overdue
   }
 
   prove every sender in @senders.items { sender.chain.has_no_idle_chunk(@pool.chunk_size) } by {
     chains.no_chunk_is_idle(@pool, sender.chain)
   }
 
-  Expiry { messages: discarded.messages, bytes: discarded.bytes }
+  expiry
 }
 
-fn LogBuffer.expire_machine(edit self, slot: Slot, cutoff: Moment) -> Amount {
+fn LogBuffer.expire_machine(edit self, slot: Slot, cutoff: Moment) -> Expiry {
   spec was = old @senders[slot].chain
 
   proved require Int(slot) < @senders.items.size
@@ -111,7 +113,8 @@ fn LogBuffer.expire_machine(edit self, slot: Slot, cutoff: Moment) -> Amount {
 
   claim result.messages == @senders[slot].chain.lost.messages - was.lost.messages
   claim result.bytes == @senders[slot].chain.lost.bytes - was.lost.bytes
-  claim result.messages + result.bytes <= was.chunk_count * @pool.chunk_size
+  claim result.overdue == @senders[slot].chain.left_before(cutoff)
+  claim result.total() <= was.chunk_count * @pool.chunk_size
 
   earlier = @senders[slot].chain.lost
   @pool.drop_before(edit @senders[slot].chain, cutoff)
@@ -122,8 +125,9 @@ fn LogBuffer.expire_machine(edit self, slot: Slot, cutoff: Moment) -> Amount {
 
   // A vacant slot has no chunks, so it's never charged.
   if chain.chunk_count != @shares.machines[slot].held { @shares.set_held(slot, chain.chunk_count) }
-  Amount {
+  Expiry {
     messages: chain.lost.messages - earlier.messages,
     bytes: chain.lost.bytes - earlier.bytes,
+    overdue: @pool.count_overdue(chain, cutoff),
   }
 }

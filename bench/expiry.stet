@@ -1,5 +1,5 @@
-// Times expiring all of a full pool of 256 MiB. The senders are drawn at random, so that each one's
-// chunks are scattered.
+// Times expiring all of a full pool of 256 MiB, and before that, counting what's overdue when each
+// machine's clock has gone back. The senders are drawn at random, to scatter their chunks.
 import fairlog { LogBuffer }
 import random
 
@@ -14,11 +14,17 @@ fn time_expiry(chunk_size: Int, machine_count: Size, text_size: Size) {
     log.add(machines[rng.below(machine_count)], Moment.epoch(), text)
   }
 
+  for machine in machines { log.add(machine, Moment.epoch() - 1s, text) }
+
+  counting_start = Clock.monotonic()
+  overdue = log.expire(Moment.epoch()).overdue
+  counting = "{overdue} overdue in {(Clock.monotonic() - counting_start).ms()} ms"
+
   start = Clock.monotonic()
   discarded = log.expire(Moment.epoch() + 1s)
   elapsed = Clock.monotonic() - start
   setup = "chunks of {chunk_size}, {machine_count} machines, texts of {text_size}"
-  Console.print("{setup}: {discarded.messages} messages in {elapsed.ms()} ms")
+  Console.print("{setup}: {discarded.messages} messages in {elapsed.ms()} ms, {counting}")
 }
 
 fn main() {

@@ -87,8 +87,9 @@ fn main() {
     Console.print("\nA late message from the old one fails: {e}")
   }
 
-  discarded = log.expire(cutoff: start + 3m)
-  Console.print("\nExpiring discards {discarded.messages} messages, of {discarded.bytes} bytes:")
+  expiry = log.expire(cutoff: start + 3m)
+  Console.print("\nExpiring discards {expiry.messages} messages, of {expiry.bytes} bytes:")
+  Console.print("{expiry.overdue} overdue messages are left")
   for machine in [desk, cluster] { print_status(log, machine) }
   for entry in log.timeline() { print_entry(log, entry) }
 }

@@ -27,6 +27,7 @@ test "the demo shows the printer being moved, and then replaced" {
 test "the demo shows old messages expiring, and the one at the cutoff staying" {
   (_, rest) = demo_output().cut_text("Expiring discards 3 messages, of 86 bytes:")
   expect rest is some(end)
+    and end.starts_with("\n0 overdue messages are left")
     and end.contains("cluster  holds 0 chunks with a share of 2: kept 0, lost 2")
     and end.contains("desk     [1 messages lost up to here]")
     and end.contains("ann logged out")

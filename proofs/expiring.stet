@@ -16,6 +16,9 @@ spec fn LogBuffer.has_only_lost(self, was: LogBuffer) -> Bool {
     and counted_in(@senders.items) == counted_in(was.senders.items)
 }
 
+// Each of these takes up at least a byte of the pool.
+spec fn Expiry.total(self) -> Int { @messages + @bytes + @overdue }
+
 // The chunks that are held by the machines in earlier slots.
 spec fn held_before(shares: Shares, slot: Int) -> Int {
   require 0 <= slot <= shares.machines.size
@@ -36,9 +39,9 @@ proof fn losing_keeps_records(
   one_sender_changes_counts(were, senders, -1)
 }
 
-// What a chain has just lost was in its chunks.
+// What a chain has just lost was in its chunks, along with the messages that it still has.
 proof fn losses_were_held(before: Pool, was: Chain, pool: Pool, chain: Chain) {
-  spec messages = chain.lost.messages - was.lost.messages
+  spec messages = chain.accepted.size - was.lost.messages
   spec bytes = chain.lost.bytes - was.lost.bytes
 
   require before.holds(was), pool.holds(chain), chain.has_only_lost(was)
@@ -58,12 +61,18 @@ proof fn one_sender_changes_losses(were: [Sender], senders: [Sender], slot: Int)
     == senders[slot].chain.lost.bytes - were[slot].chain.lost.bytes
 }
 
-proof fn totals_fit(shares: Shares, chunk_size: ChunkSize, slot: Int, total: Amount, more: Amount) {
-  spec sum = total.messages + total.bytes + more.messages + more.bytes
+proof fn totals_fit(
+  shares: Shares,
+  chunk_size: ChunkSize,
+  slot: Int,
+  expiry: Expiry,
+  more: Expiry,
+) {
+  spec sum = expiry.total() + more.total()
 
   require fits_in_memory(shares.capacity, chunk_size), 0 <= slot < shares.machines.size
-  require total.messages + total.bytes <= held_before(shares, slot) * chunk_size
-  require more.messages + more.bytes <= shares.machines[slot].held * chunk_size
+  require expiry.total() <= held_before(shares, slot) * chunk_size
+  require more.total() <= shares.machines[slot].held * chunk_size
 
   claim sum <= held_before(shares, slot + 1) * chunk_size and sum <= 1 << 56
 }

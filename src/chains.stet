@@ -88,6 +88,9 @@ pub type Chain {
   // The bytes that are unused at the end of the tail. It's 0 if the chain has no chunks.
   pub readonly room: u32 = 0,
   pub readonly sent: Tally = Tally {},
+
+  // After this many messages, the times never go back.
+  ordered_from: Size = 0,
   pub readonly chunk_count: Size = 0,
 
   // Where the oldest message that's left starts.
@@ -177,7 +180,12 @@ pub spec fn Chain.has_expired(self, was: Chain, cutoff: Moment) -> Bool {
   @has_only_lost(was)
     and @lost.messages <= @accepted.size
     and (every n in was.lost.messages..@lost.messages { @accepted[n].time < cutoff })
-    and (@lost.messages == @accepted.size or @accepted[@lost.messages].time >= cutoff)
+    and @has_nothing_due(cutoff)
+}
+
+// The oldest message that's left, if there's one, isn't before the cutoff.
+pub spec fn Chain.has_nothing_due(self, cutoff: Moment) -> Bool {
+  if @accepted.get(@lost.messages) is some(oldest) { oldest.time >= cutoff }
 }
 
 // How many of the messages that are left have a time before the cutoff.
@@ -322,6 +330,7 @@ inline fn Pool.append_to_tail_and_beyond(
 // Counts a message that's about to be written at this place.
 inline fn Chain.count(edit self, header: Header, text: [u8], place: Place) {
   Header { arrival, time, follows_refusal, .. } = header
+  if time < @sent.last_time { @ordered_from = @sent.messages }
   @sent.count(arrival, time, text.size)
   @accepted = proof_only(@accepted + [Accepted { arrival, time, text, follows_refusal }])
   @layout = proof_only(@layout.with_message(@stream.size, text.size, @pieces.size - 1, place))
@@ -472,6 +481,33 @@ inline fn Pool.drop_within_chunk(self, edit chain: Chain, header: Header) {
     last_arrival: header.arrival,
     last_time: header.time,
   }
+}
+
+// Counts the messages from before the cutoff that `drop_before` has had to leave. It stops at a
+// message that isn't before the cutoff, if the times never go back after that one.
+pub inline fn Pool.count_overdue(self, chain: Chain, cutoff: Moment) -> Size {
+  proved require @holds(chain) and chain.has_nothing_due(cutoff)
+  claim result == chain.left_before(cutoff)
+
+  if chain.ordered_from <= chain.lost.messages { return 0 }
+
+  proof what_is_held(self, chain)
+  var cursor = chain.start(), count = 0
+  while cursor.passed < chain.sent.messages {
+    invariant @has_cursor(chain, cursor)
+    invariant count
+      == chain.accepted[chain.lost.messages..cursor.passed].count(message => message.time < cutoff)
+    decreases chain.sent.messages - cursor.passed
+
+    proof message_reads_back(self, chain, cursor.passed)
+    header = @header_at(cursor.place)
+    if header.time >= cutoff and cursor.passed >= chain.ordered_from { break }
+    if header.time < cutoff { count += 1 }
+    @prefetch_next_chunk(cursor.place)
+    cursor = @skip(cursor, header.text_size)
+  }
+
+  count
 }
 
 // Drops every message, and frees all of the chain's chunks.

@@ -58,7 +58,22 @@ fn expire_a_full_log() {
   Console.print("{kept} messages expired in {elapsed.ms()} ms")
 }
 
+// Each machine's first message holds up all the others, so every header has to be read.
+fn count_a_full_log() {
+  var (log, machines) = university(chunk_count: 1 << 19, department_share: 10_000)
+  for machine in machines { log.add(machine, Moment.from_seconds(1_000_000), []) }
+  send_rounds(edit log, machines, rounds: 1330, [])
+
+  start = Clock.monotonic()
+  expiry = log.expire(Moment.from_seconds(1331))
+  elapsed = Clock.monotonic() - start
+  check(expiry == Expiry { overdue: 13_300_000 }, "all but each machine's first are overdue")
+  check(elapsed < 1s, "counting them takes under a second")
+  Console.print("{expiry.overdue} overdue messages were counted in {elapsed.ms()} ms")
+}
+
 fn main() {
   expire_half()
   expire_a_full_log()
+  count_a_full_log()
 }

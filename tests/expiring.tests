@@ -204,3 +204,24 @@ test "messages stay overdue when their machine moves, but not when it's removed"
   lines_at(edit log, laptop, [1, 9])
   expect log.expire(at(5)) == Expiry { messages: 1, bytes: 44, overdue: 2 }
 }
+
+test "staff can be rid of overdue messages, and keep the machine's others" {
+  var Campus { log, desk, printer, .. } = Campus.new()
+  lines_at(edit log, desk, [9000, 10, 20, 40])
+  lines_at(edit log, printer, [45])
+  (cutoff, now) = (at(30), at(50))
+  expect log.expire(cutoff) == Expiry { overdue: 2 }
+
+  // These are README.md's steps.
+  history = log.history(desk).list()
+  last = log.remove_machine(desk)
+  replacement = log.add_machine(last.department, "desk", last.share)
+  for entry in history {
+    if entry is :message(message) and cutoff <= message.time <= now {
+      log.add(replacement, message.time, message.text)
+    }
+  }
+
+  expect log.expire(cutoff) == Expiry {}
+  expect shown(log, log.timeline()) == ["printer 1 at 5: t45", "desk 1 at 6: t40"]
+}

@@ -49,6 +49,7 @@ spec fn Chain.is_laid_out(self, size: Int) -> Bool {
     and @layout.spots.size == @accepted.size
     and @lost.messages <= @accepted.size
     and @sent.sums_up(@accepted)
+    and are_ordered_from(@accepted, @ordered_from)
     and @lost.sums_up(@accepted[..@lost.messages])
     and (every i in @first()..@pieces.size { @sums_up_piece(i, size) })
     and (every n in @lost.messages..@accepted.size { @has_spot(n, size) })
@@ -60,6 +61,14 @@ spec fn Chain.is_laid_out(self, size: Int) -> Bool {
         and @oldest.offset < size
         and oldest.start + @oldest.offset == @layout.bounds[@lost.messages]
     }
+}
+
+spec fn are_ordered_from(messages: [Accepted], from: Size) -> Bool {
+  opaque
+
+  every later, message in messages {
+    every n in from..later { messages[n].time <= message.time }
+  }
 }
 
 spec fn is_cut_up(stream: [u8], bounds: [Int], messages: [Accepted]) -> Bool {
@@ -185,6 +194,8 @@ proof fn appending_keeps_layout(was: Chain, chain: Chain, new: Accepted, size: C
   require chain.sent.messages == was.sent.messages + 1
   require chain.sent.bytes == was.sent.bytes + new.text.size
   require chain.sent.last_arrival == new.arrival, chain.sent.last_time == new.time
+  require chain.ordered_from
+    == if new.time < was.sent.last_time { was.sent.messages } else { was.ordered_from }
   require chain.lost == was.lost, chain.oldest == was.oldest, chain.first() == was.first()
   require if overhang < 0 {
     chain.pieces == was.pieces
