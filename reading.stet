@@ -365,7 +365,11 @@ fn LogBuffer.entries(
     }
 
     // Among thousands of machines, most of a seek's time goes on waiting for memory.
-    if machines.get(i + 4) is some(later) { @pool.prefetch_ends(@senders[later.slot].chain) }
+    if machines.get(i + 4) is some(later) {
+      chain = @senders[later.slot].chain
+      if chain.sent.last_arrival > after { @pool.prefetch_ends(chain) }
+    }
+
     reader = @reader_for(machine, skipped, after)
     if not reader.is_finished() { readers.push(reader) }
   }
