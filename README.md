@@ -76,7 +76,7 @@ demo/main.stet shows space being lent and taken back, both marks of a refusal, a
 | `add(machine, time, text)` | Stores any bytes as a message. It fails with `NoRoom` if the text is over `guaranteed_size(machine)` and the space can't be borrowed. Catch that if the text comes from outside. |
 | `expire(cutoff)` | Discards each machine's oldest messages, as far as its first whose time is at or after the cutoff. It returns an `Expiry`, with how many `messages` went, the `bytes` of their texts, and how many are `overdue`. It never fails. |
 | `history(machine)`, `recent(machine, count)` | Reads all of a machine's messages, or its newest few, oldest first. |
-| `timeline(after)`, `timeline_of(machines, after)` | Merges histories in the order of arrival. To read only what's new, save `log.last_arrival` as you read, and pass it as `after` the next time. |
+| `timeline(after)`, `timeline_of(machines, after)` | Merges histories in the order of arrival. To read only what's new, save `log.last_arrival` as you read, and pass it as `after` the next time that you read the same log. |
 | `machine_status(machine)`, `department_status(department)` | Gives the share and the chunks held, and a machine's messages and bytes that are kept, lost and refused. The refused bytes are an `i128`. A department's `removed` has how many machines were removed from it, and the sums of their last counts. |
 | `machine_named(name)`, `name_of(machine)`, `machines_in(department)` | Looks machines up. A department lists them in the order that they joined it, by being added or moved there. |
 
@@ -85,6 +85,8 @@ A read marks a machine's losses with one `:loss` entry, in the place of the last
 - If the last thing that a machine sent was refused, `history` and `recent` end with a `:closing` entry. It has the messages and bytes that were refused since the machine's newest accepted message, and the time of the last of them. It doesn't use up any of `recent`'s count, though a count of 0 gives nothing.
 
 A refusal has no number and no arrival number, so **the two timelines have no closing entries.** They show a refusal only once that machine's next message arrives.
+
+**A saved arrival number is good only for the log that it came from.** After a restart, the new log counts from 1 again, and can't tell an old number from its own. If it has 600 messages, an `after` of 1,000 reads nothing, and one of 500 skips the first 500, with no mark. So start again from 0 whenever the log is new.
 
 **A removed machine's id never names another machine,** even one that takes its name. With that id, `add`, `set_machine_share`, `move_machine`, `remove_machine`, `name_of`, `machine_status` and `guaranteed_size` fail with `MachineRemoved`, and change nothing. Catch that wherever a message may come late. No read shows anything of a removed machine, not even a loss, so a timeline's arrival numbers can have gaps. An id's `number` counts the log's machines from 0, in the order that they were added.
 
@@ -126,11 +128,13 @@ Adding never allocates. Most messages are just copied into their machine's last 
 
 | Machines | Add, with even traffic | Add, when one machine sends 90% | Read one entry of the timeline |
 |-:|-:|-:|-:|
-| 100 | 25 ns | 25 ns | 65 ns |
-| 5,000 | 45 ns | 35 ns | 60 ns |
-| 50,000 | 85 ns | 50 ns | 75 ns |
+| 100 | 25 ns | 25 ns | 60 ns |
+| 5,000 | 55 ns | 35 ns | 55 ns |
+| 50,000 | 100 ns | 50 ns | 85 ns |
 
-Following the timeline is quickest if you read again within 4,096 messages (or fewer, in a pool of under 4,096 chunks). It then takes about 30 ns an entry, however many machines there are. A reader that's further behind also has to ask each machine what's new.
+Following the whole `timeline` is quickest if you read again within 4,096 messages (or fewer, in a pool of under 4,096 chunks). It then takes about 30 ns an entry, however many machines there are. A reader that's further behind also has to ask each machine what's new.
+
+**`timeline_of` asks every listed machine on each read,** however little is new. With 10,000 listed, reading one new message takes 0.1 to 0.2 ms, against well under a microsecond for `timeline`. To follow that many closely, follow `timeline`, and skip the other machines' entries.
 
 To find where to start in a machine's history, a read takes steps that are logarithmic in the chunks that the machine holds, and then passes over at most one chunk of its older messages. That's under a microsecond a machine with chunks of 512 bytes, or a few if none of that is in the processor's cache. It can be 9 ms with chunks of 64 MiB.
 
