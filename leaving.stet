@@ -134,9 +134,10 @@ pub fn LogBuffer.remove_machine(edit self, machine: MachineId) -> ignorable Mach
   @removed[last.department] = @removed[last.department].with_another(last)
   @pool.drop_all(edit @senders[machine.slot].chain)
   @senders[machine.slot] = Sender { chain: Chain.new(Int(machine.slot)) }
-  proof chains.holds_new_chain(@pool, slot)
   proof all_are_still_held(old @pool, old @senders.items, @pool, @senders.items, slot)
   proof blank_sender_keeps_marks(old @senders.items, @senders.items, slot)
+
+  // The senders' counts go down by just what the removed totals have gained.
   proof one_sender_changes_counts(old @senders.items, @senders.items, slot)
   @shares.remove_machine(machine.slot)
   @roster.remove(machine)

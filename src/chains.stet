@@ -415,6 +415,7 @@ pub fn Pool.drop_oldest(edit self, edit chain: Chain) {
 
   var offset = link.overhang
   loop {
+    // The next message starts in a chunk that's still held, so the chain never runs out.
     invariant has_released(old self, old chain, self, chain) and chain.chunk_count > 0
     invariant chain.pieces[chain.first()].start + @chunk_size + offset
       == chain.layout.bounds[lost.messages]
@@ -445,7 +446,6 @@ pub fn Pool.drop_before(edit self, edit chain: Chain, cutoff: Moment) {
     invariant chain.lost.messages == _dropped
       and _dropped <= chain.accepted.size
       and every n in old chain.lost.messages.._dropped { chain.accepted[n].time < cutoff }
-    invariant chain.has_only_lost(old chain) and chain.chunk_count <= old chain.chunk_count
 
     proof what_is_held(self, chain)
     proof message_reads_back(self, chain, chain.lost.messages)
@@ -471,7 +471,6 @@ inline fn Pool.drop_within_chunk(self, edit chain: Chain, header: Header) {
   claim chain.has_only_lost(old chain) and chain.chunk_count == old chain.chunk_count
   claim chain.lost.messages == old chain.lost.messages + 1
 
-  proof link_matches_piece(self, chain, chain.first())
   proof what_starts_in_the_oldest(chain, @chunk_size)
 
   chain.oldest.offset += u32(header_size + header.text_size)
@@ -647,7 +646,6 @@ pub fn Pool.seek(self, chain: Chain, is_old: fn(Size, Size) -> Bool) -> Cursor {
   claim result.passed == chain.accepted.size
     or not is_old(result.passed + 1, chain.accepted[result.passed].arrival)
 
-  proof what_is_held(self, chain)
   if is_old(chain.sent.messages, chain.sent.last_arrival) {
     return Cursor { place: chain.oldest, passed: chain.sent.messages }
   }

@@ -285,8 +285,6 @@ proof fn dropping_keeps_layout(was: Chain, chain: Chain, size: Int) {
   require oldest.start + chain.oldest.offset == chain.layout.bounds[count]
 
   claim chain.is_laid_out(size)
-
-  prove every n in count..chain.accepted.size { chain.has_spot(n, size) }
 }
 
 // If no other message starts in the oldest piece, its link describes the oldest message.

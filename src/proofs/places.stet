@@ -223,7 +223,6 @@ proof fn what_a_link_skips(pool: Pool, chain: Chain, i: Int) {
     and (count == chain.accepted.size
       or pool.place_from(next, piece.overhang) == chain.places()[count])
 
-  prove chain.sums_up_piece(i, pool.chunk_size)
   if count < chain.accepted.size {
     links_lead_to_message(pool, chain, i + 1, piece.overhang, count)
   }
