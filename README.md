@@ -190,7 +190,7 @@ Expiring:
 Stopping:
 - No index or sum in the package can fail, and each loop in it ends. `add` never allocates.
 - It panics on purpose in five cases, which are checked at run time: an id that this log never gave out, over 2^56 messages, over 2^56 bytes accepted from one machine, over 2^56 machines ever added, and a removed total of over 2^56 messages or accepted bytes. Neither a removed machine's id nor the size of a refused message ever causes one.
-- `stet add` reports those 5 panics, and 7 guards. Two of the guards are on counts of chunks, which `add`'s claims rule out, and `expire`'s claims rule out two more. Two stop at 2^32 departments, or machines at once, and one checks the stack for a recursion that's at most 33 calls deep.
+- `stet add` reports those 5 panics, and 6 guards. Two of the guards are on counts of chunks, which `add`'s claims rule out, and `expire`'s claims rule out one more. Two stop at 2^32 departments, or machines at once, and one checks the stack for a recursion that's at most 33 calls deep.
 
 The proofs don't cover running out of memory or stack, or a number that's outside its parameter's type, which is a panic at the call. Nor can they tell another log's id, or one that a caller made up, from one that this log could have given out.
 

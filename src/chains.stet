@@ -76,7 +76,7 @@ type Link {
 
 // Leads to the chunk that's `length` further back in the chain. If the chain no longer goes back
 // that far, the chunk may be anyone's.
-data Shortcut { chunk: u32, length: u32 }
+data Shortcut { chunk: u32, length: u32 } where length > 0
 
 // A place between two messages of a chain, and the number of messages before it. After the newest,
 // only `passed` means anything.

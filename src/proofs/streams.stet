@@ -75,7 +75,7 @@ spec fn Pool.is_linked(self, chain: Chain, i: Int) -> Bool {
 // From this piece, the shortcut leads where it says, unless that one has been given back.
 spec fn Chain.has_shortcut(self, i: Int, shortcut: Shortcut) -> Bool {
   target = i - shortcut.length
-  target < i and (target < @first() or @pieces.get(target)?.chunk == shortcut.chunk)
+  target < @first() or @pieces.get(target)?.chunk == shortcut.chunk
 }
 
 // A chunk's bytes.
