@@ -284,7 +284,8 @@ pub inline fn Pool.append(
   spec message = Accepted { arrival, time, text, follows_refusal }
   spec needed = max(header_size + text.size - old chain.room, 0).ceil_div(old @chunk_size)
 
-  proved require @holds(chain) and text.size <= max_text_size and needed <= @free_count
+  proved require @holds(chain) and text.size <= max_text_size
+  require header_size + text.size <= chain.room + @free_count * @chunk_size
   claim has_appended(old self, old chain, self, chain, message, result)
   claim chain.chunk_count == old chain.chunk_count + needed
   claim @free_count == old @free_count - needed
