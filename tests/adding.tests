@@ -1,9 +1,7 @@
-import fairlog {
-  Amount, Entry, LogBuffer, Loss, MachineStatus, Message, NameTaken, NoRoom, Refusals,
-}
+import fairlog { Amount, Entry, Loss, MachineStatus, Message, NameTaken, NoRoom, Refusals }
 import sim
 import tasks
-import ./helpers { lines, numbers, send, small_log }
+import ./helpers { chunk_size, numbers, send_lines, shown, small_log }
 
 test "a machine is found by its name, which no other can have" {
   var log = small_log(10)
@@ -25,17 +23,22 @@ test "machines are numbered, and their ids ordered, as they were added" {
 }
 
 test "a history has the loss, and then the newest messages" {
-  var log = LogBuffer.new(2, 50)
+  var log = small_log(2)
   library = log.add_department(2)
   machine = log.add_machine(library, "printer", 2)
 
   // With their overhead, two of these fill a chunk.
-  for i, text in ["one..", "two..", "three", "four.", "five."] {
-    log.add(machine, Moment.from_seconds(i), text)
+  for i, text in ["one", "two", "three", "four", "five"] {
+    log.add(machine, Moment.from_seconds(i), text.pad_end(12))
   }
 
-  lost = Amount { messages: 2, bytes: 10 }
-  expect lines(log, log.history(machine)) == ["printer lost 2", "three", "four.", "five."]
+  lost = Amount { messages: 2, bytes: 24 }
+  expect shown(log, log.history(machine)) == [
+    "printer lost 2 of 24 at 2, time 1",
+    "printer 3 at 3: three",
+    "printer 4 at 4: four",
+    "printer 5 at 5: five",
+  ]
   expect log.history(machine).first()
     == Entry.loss(Loss { machine, lost, arrival: 2, time: Moment.from_seconds(1) })
   expect log.history(machine).last() == Entry.message(Message {
@@ -43,7 +46,7 @@ test "a history has the loss, and then the newest messages" {
     number: 5,
     arrival: 5,
     time: Moment.from_seconds(4),
-    text: copy "five.".bytes,
+    text: copy "five".pad_end(12).bytes,
     follows_refusal: false,
   })
 
@@ -51,7 +54,7 @@ test "a history has the loss, and then the newest messages" {
     department: library,
     share: 2,
     held: 2,
-    kept: Amount { messages: 3, bytes: 15 },
+    kept: Amount { messages: 3, bytes: 36 },
     lost,
     refused: Refusals {},
   }
@@ -61,8 +64,8 @@ test "a flood borrows the idle space, and then overwrites only itself" {
   var log = small_log(10)
   printer = log.add_machine(log.add_department(5), "printer", 1)
   server = log.add_machine(log.add_department(5), "server", 3)
-  send(edit log, server, 3)
-  send(edit log, printer, 1000)
+  send_lines(edit log, server, 3)
+  send_lines(edit log, printer, 1000)
   expect numbers(log, server) == [1, 2, 3]
   expect numbers(log, printer) == [994, 995, 996, 997, 998, 999, 1000]
 }
@@ -71,9 +74,9 @@ test "a machine that comes late takes its share back" {
   var log = small_log(10)
   library = log.add_department(10)
   printer = log.add_machine(library, "printer", 2)
-  send(edit log, printer, 10)
+  send_lines(edit log, printer, 10)
   desk = log.add_machine(library, "desk", 8)
-  send(edit log, desk, 9)
+  send_lines(edit log, desk, 9)
   expect numbers(log, printer) == [9, 10]
   expect numbers(log, desk) == [2, 3, 4, 5, 6, 7, 8, 9]
 }
@@ -83,8 +86,8 @@ test "two floods split the idle space evenly, whichever came first" {
   library = log.add_department(20)
   printer = log.add_machine(library, "printer", 1)
   scanner = log.add_machine(library, "scanner", 5)
-  send(edit log, printer, 100)
-  send(edit log, scanner, 100)
+  send_lines(edit log, printer, 100)
+  send_lines(edit log, scanner, 100)
   expect log.machine_status(printer).held == 1 + 7 and log.machine_status(scanner).held == 5 + 7
 }
 
@@ -92,8 +95,8 @@ test "what a machine borrows within its department is safe from other department
   var log = small_log(10)
   printer = log.add_machine(log.add_department(2), "printer", 2)
   cluster = log.add_machine(log.add_department(8), "cluster", 1)
-  send(edit log, cluster, 8)
-  send(edit log, printer, 100)
+  send_lines(edit log, cluster, 8)
+  send_lines(edit log, printer, 100)
   expect log.machine_status(cluster).lost == Amount {}
 }
 
@@ -101,8 +104,8 @@ test "a department takes back its idle share even for a flood" {
   var log = small_log(100)
   printer = log.add_machine(log.add_department(90), "printer", 1)
   desk = log.add_machine(log.add_department(10), "desk", 10)
-  send(edit log, desk, 12)
-  send(edit log, printer, 1000)
+  send_lines(edit log, desk, 12)
+  send_lines(edit log, printer, 1000)
   expect log.machine_status(printer).held == 90 and log.machine_status(desk).held == 10
 }
 
@@ -111,13 +114,13 @@ test "a share counts the chunks that messages touch, and not their bytes" {
   library = log.add_department(4)
   desk = log.add_machine(library, "desk", 2)
   printer = log.add_machine(library, "printer", 2)
-  send(edit log, printer, 1)
+  send_lines(edit log, printer, 1)
 
-  // The last two take 90 bytes of the share's 100, but they start at byte 40 of a chunk.
-  for size in [70, 30, 20] { log.add(desk, Moment.epoch(), "x".repeat(size)) }
+  // The last two take 118 bytes of the share's 128, but they start at byte 54 of a chunk.
+  for size in [98, 44, 34] { log.add(desk, Moment.epoch(), "x".repeat(size)) }
   expect numbers(log, desk) == [2, 3] and log.machine_status(desk).held == 3
 
-  send(edit log, printer, 1)
+  send_lines(edit log, printer, 1)
   expect numbers(log, desk) == [3]
 }
 
@@ -127,11 +130,11 @@ test "a message of the guaranteed size can be lost with the one before it" {
   desk = log.add_machine(library, "desk", 4)
   printer = log.add_machine(library, "printer", 4)
   log.add(desk, Moment.epoch(), "hello")
-  log.add(desk, Moment.epoch(), "x".repeat(4 * 50 - 20))
-  expect log.guaranteed_size(desk) == 4 * 50 - 20 and log.machine_status(desk).held == 5
+  log.add(desk, Moment.epoch(), "x".repeat(4 * chunk_size - 20))
+  expect log.guaranteed_size(desk) == 4 * chunk_size - 20 and log.machine_status(desk).held == 5
 
-  send(edit log, printer, 4)
-  expect lines(log, log.history(desk)) == ["desk lost 2"]
+  send_lines(edit log, printer, 4)
+  expect shown(log, log.history(desk)) == ["desk lost 2 of 241 at 2"]
 }
 
 test "the guaranteed size always fits, and a refusal costs no history" {
@@ -139,18 +142,18 @@ test "the guaranteed size always fits, and a refusal costs no history" {
   library = log.add_department(4)
   printer = log.add_machine(library, "printer", 2)
   desk = log.add_machine(library, "desk", 2)
-  send(edit log, desk, 2)
+  send_lines(edit log, desk, 2)
   log.add(printer, Moment.epoch(), "ready")
 
-  expect log.add(printer, Moment.epoch(), "x".repeat(81)) fails NoRoom {
-    size: 81,
-    guaranteed_size: 80,
+  expect log.add(printer, Moment.epoch(), "x".repeat(109)) fails NoRoom {
+    size: 109,
+    guaranteed_size: 108,
   }
 
-  expect lines(log, log.history(printer)) == ["ready", "printer had 1 refused"]
-  expect log.machine_status(printer).refused == Refusals { messages: 1, bytes: 81 }
+  expect shown(log, log.history(printer)) == ["printer 1 at 3: ready", "printer refused 1 of 109"]
+  expect log.machine_status(printer).refused == Refusals { messages: 1, bytes: 109 }
 
-  log.add(printer, Moment.epoch(), "x".repeat(80))
+  log.add(printer, Moment.epoch(), "x".repeat(108))
   expect numbers(log, printer) == [2] and numbers(log, desk) == [1, 2]
 }
 
@@ -159,15 +162,15 @@ test "a message that's larger than its share borrows, but only from those furthe
   library = log.add_department(10)
   desk = log.add_machine(library, "desk", 1)
   printer = log.add_machine(each(library, log.add_department(0)), "printer", 0)
-  send(edit log, printer, 10)
+  send_lines(edit log, printer, 10)
 
   // Five chunks would put the desk four over its share, and leave the printer five over.
-  log.add(desk, Moment.epoch(), "x".repeat(5 * 50 - 20))
+  log.add(desk, Moment.epoch(), "x".repeat(5 * chunk_size - 20))
   expect numbers(log, desk) == [1] and numbers(log, printer) == [6, 7, 8, 9, 10]
 
   // The printer can't win any of that back by sending one huge message.
-  expect log.add(printer, Moment.epoch(), "x".repeat(6 * 50 - 20)) fails NoRoom {
-    size: 280,
+  expect log.add(printer, Moment.epoch(), "x".repeat(6 * chunk_size - 20)) fails NoRoom {
+    size: 364,
     guaranteed_size: none,
   }
 
@@ -177,8 +180,8 @@ test "a message that's larger than its share borrows, but only from those furthe
 test "one message can fill an idle pool, and no more" {
   var log = small_log(10)
   printer = log.add_machine(log.add_department(1), "printer", 1)
-  expect log.add(printer, Moment.epoch(), "x".repeat(481)) fails NoRoom { size: 481, .. }
-  expect log.add(printer, Moment.epoch(), "x".repeat(480)) succeeds
+  expect log.add(printer, Moment.epoch(), "x".repeat(621)) fails NoRoom { size: 621, .. }
+  expect log.add(printer, Moment.epoch(), "x".repeat(620)) succeeds
 }
 
 test "an id that the log doesn't have is a panic" {

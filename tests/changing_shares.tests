@@ -1,5 +1,5 @@
 import fairlog { DepartmentStatus, ShareTooLarge, ShareTooSmall }
-import ./helpers { numbers, send, small_log }
+import ./helpers { numbers, send_lines, small_log }
 
 test "a share can change only within what's available and what's promised" {
   var log = small_log(10)
@@ -15,7 +15,7 @@ test "a share can change only within what's available and what's promised" {
 
   log.set_department_share(library, 7)
   log.set_machine_share(printer, 4)
-  send(edit log, printer, 9)
+  send_lines(edit log, printer, 9)
   expect log.department_status(library) == DepartmentStatus { share: 7, promised: 7, held: 9 }
 }
 
@@ -23,12 +23,12 @@ test "a retired machine keeps its history until the space is needed" {
   var log = small_log(4)
   library = log.add_department(4)
   retired = log.add_machine(library, "old server", 4)
-  send(edit log, retired, 4)
+  send_lines(edit log, retired, 4)
   log.set_machine_share(retired, 0)
   expect numbers(log, retired) == [1, 2, 3, 4]
 
   server = log.add_machine(library, "new server", 4)
-  send(edit log, server, 3)
+  send_lines(edit log, server, 3)
   expect numbers(log, retired) == [4]
 }
 
@@ -37,8 +37,8 @@ test "raising a share protects what was borrowed" {
   library = log.add_department(10)
   server = log.add_machine(library, "server", 1)
   printer = log.add_machine(library, "printer", 1)
-  send(edit log, server, 9)
+  send_lines(edit log, server, 9)
   log.set_machine_share(server, 9)
-  send(edit log, printer, 100)
+  send_lines(edit log, printer, 100)
   expect numbers(log, server).size == 9
 }

@@ -1,7 +1,7 @@
 import fairlog {
   Amount, DepartmentStatus, MachineRemoved, MachineStatus, Refusals, RemovedTotals, ShareTooLarge,
 }
-import ./campus { Campus, losses, refuse, send_lines, shown }
+import ./helpers { Campus, losses, refuse, send_lines, shown }
 
 test "a machine takes its history and its counts to its new department" {
   var Campus { log, library, physics, desk, printer, cluster } = Campus.new()
@@ -15,9 +15,9 @@ test "a machine takes its history and its counts to its new department" {
   log.move_machine(printer, physics, 1)
   expect log.history(printer).list() == history
   expect shown(log, log.history(printer))
-    == ["printer lost 2 of 88"]
+    == ["printer lost 2 of 88 at 2"]
       + List.filled_by(7, i => "printer {i + 3} at {i + 3}: line")
-      + ["printer 10 at 10: line (marked)", "refused 1 of 600"]
+      + ["printer 10 at 10: line (marked)", "printer refused 1 of 600"]
   expect log.machine_named("printer") == printer
   expect log.machine_status(printer) == MachineStatus { ..status, department: physics, share: 1 }
   expect log.department_status(library) == DepartmentStatus { share: 4, promised: 2, held: 0 }

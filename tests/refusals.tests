@@ -1,46 +1,14 @@
 // What a reader is shown of the messages that were refused.
-import fairlog { Closing, Entries, Entry, LogBuffer, MachineId, Refusals }
+import fairlog { Closing, Entry, LogBuffer, MachineId, Refusals }
+import ./helpers { refuse, say, send_lines, send_lines_at, shown, small_log }
 
-// A text of 44 bytes fills a chunk, and one of 300 is always refused.
+// The pool is so small that a text of 300 bytes is always refused.
 fn library(desk_share: Size = 2) -> (LogBuffer, MachineId, MachineId) {
-  var log = LogBuffer.new(4, 64)
+  var log = small_log(4)
   department = log.add_department(4)
   desk = log.add_machine(department, "desk", desk_share)
   printer = log.add_machine(department, "printer", 4 - desk_share)
   (log, desk, printer)
-}
-
-fn say(edit log: LogBuffer, machine: MachineId, text: Str, time: Int = 0) {
-  log.add(machine, Moment.from_seconds(time), text)
-}
-
-fn fill_chunks(edit log: LogBuffer, machine: MachineId, count: Size, time: Int = 0) {
-  for _ in 0..count { say(edit log, machine, "x".pad_end(44), time) }
-}
-
-fn refuse(edit log: LogBuffer, machine: MachineId, size: Size, time: Int = 0) {
-  expect log.add(machine, Moment.from_seconds(time), "x".repeat(size)) fails _
-}
-
-// Shows a message as in "2 b", which is its number and its text.
-fn shown(take entries: Entries) -> List<Text> {
-  (take entries).map(entry => match entry {
-    :message(message) => {
-      mark = if message.follows_refusal { " (marked)" } else { "" }
-      "{message.number} {message.text.utf8_lossy().trim()}{mark}"
-    }
-    :loss(loss) => "lost {loss.lost.messages} of {loss.lost.bytes} bytes at {loss.time.seconds()}"
-    :closing(Closing { refused, time, .. }) =>
-      "refused {refused.messages} of {refused.bytes} bytes at {time.seconds()}"
-  })
-}
-
-fn arrivals(take entries: Entries) -> List<Int> {
-  (take entries).filter_map(entry => if entry is :message(message) {
-    message.arrival
-  } else {
-    none
-  })
 }
 
 test "only the message after a refusal is marked, in every kind of read" {
@@ -50,12 +18,12 @@ test "only the message after a refusal is marked, in every kind of read" {
   say(edit log, desk, "b")
   say(edit log, desk, "c")
 
-  expect shown(log.history(desk)) == ["1 a", "2 b (marked)", "3 c"]
-  expect arrivals(log.history(desk)) == [1, 2, 3]
+  expect shown(log, log.history(desk))
+    == ["desk 1 at 1: a", "desk 2 at 2: b (marked)", "desk 3 at 3: c"]
   expect log.timeline().list() == log.history(desk).list()
   expect log.timeline_of([desk]).list() == log.history(desk).list()
-  expect shown(log.recent(desk, 2)) == ["2 b (marked)", "3 c"]
-  expect shown(log.timeline(after: 1)) == ["2 b (marked)", "3 c"]
+  expect shown(log, log.recent(desk, 2)) == ["desk 2 at 2: b (marked)", "desk 3 at 3: c"]
+  expect shown(log, log.timeline(after: 1)) == ["desk 2 at 2: b (marked)", "desk 3 at 3: c"]
 }
 
 test "a first message can be marked, but only by its own machine's refusal" {
@@ -69,24 +37,25 @@ test "a first message can be marked, but only by its own machine's refusal" {
 
   expect log.history(desk).list() == [Entry.closing(closing)]
   expect log.recent(desk, 5).list() == [Entry.closing(closing)]
-  expect shown(log.history(printer)) == []
+  expect shown(log, log.history(printer)) == []
 
   say(edit log, printer, "p")
   say(edit log, desk, "")
-  expect shown(log.timeline()) == ["1 p", "1  (marked)"]
-  expect arrivals(log.timeline()) == [1, 2]
+  expect shown(log, log.timeline()) == ["printer 1 at 1: p", "desk 1 at 2:  (marked)"]
 }
 
 test "a mark outlasts the message before it, and is lost with its own" {
   var (log, desk, printer) = library()
-  fill_chunks(edit log, printer, 2)
-  fill_chunks(edit log, desk, 1)
+  send_lines(edit log, printer, 2)
+  send_lines(edit log, desk, 1)
   refuse(edit log, desk, 500)
-  fill_chunks(edit log, desk, 2)
-  expect shown(log.history(desk)) == ["lost 1 of 44 bytes at 0", "2 x (marked)", "3 x"]
+  send_lines(edit log, desk, 2)
+  expect shown(log, log.history(desk))
+    == ["desk lost 1 of 44 at 3", "desk 2 at 4: line (marked)", "desk 3 at 5: line"]
 
-  fill_chunks(edit log, desk, 1)
-  expect shown(log.history(desk)) == ["lost 2 of 88 bytes at 0", "3 x", "4 x"]
+  send_lines(edit log, desk, 1)
+  expect shown(log, log.history(desk))
+    == ["desk lost 2 of 88 at 4", "desk 3 at 5: line", "desk 4 at 6: line"]
 }
 
 test "a mark outlasts another machine's flood" {
@@ -94,9 +63,15 @@ test "a mark outlasts another machine's flood" {
   say(edit log, desk, "a")
   refuse(edit log, desk, 500)
   say(edit log, desk, "b")
-  fill_chunks(edit log, printer, 5000)
-  expect shown(log.timeline())
-    == ["1 a", "2 b (marked)", "lost 4997 of 219868 bytes at 0", "4998 x", "4999 x", "5000 x"]
+  send_lines(edit log, printer, 5000)
+  expect shown(log, log.timeline()) == [
+    "desk 1 at 1: a",
+    "desk 2 at 2: b (marked)",
+    "printer lost 4997 of 219868 at 4999",
+    "printer 4998 at 5000: line",
+    "printer 4999 at 5001: line",
+    "printer 5000 at 5002: line",
+  ]
 }
 
 test "a marked message takes no more room, even with its header cut into single bytes" {
@@ -105,7 +80,7 @@ test "a marked message takes no more room, even with its header cut into single 
   text = "0123456789".repeat(8)
   refuse(edit log, machine, 81)
   say(edit log, machine, text)
-  expect shown(log.history(machine)) == ["1 {text} (marked)"]
+  expect shown(log, log.history(machine)) == ["desk 1 at 1: {text} (marked)"]
   expect log.machine_status(machine).held == 100
 }
 
@@ -114,26 +89,29 @@ test "a closing entry counts what was refused since the newest message" {
   say(edit log, desk, "a", time: 1)
   refuse(edit log, desk, 500, time: 9)
   refuse(edit log, desk, 300, time: 5)
-  expect shown(log.history(desk)) == ["1 a", "refused 2 of 800 bytes at 5"]
-  expect shown(log.recent(desk, 1)) == ["1 a", "refused 2 of 800 bytes at 5"]
-  expect shown(log.recent(desk, 0)) == []
-  expect shown(log.timeline()) == ["1 a"] and shown(log.timeline_of([desk])) == ["1 a"]
+  expect shown(log, log.history(desk)) == ["desk 1 at 1: a", "desk refused 2 of 800, time 5"]
+  expect shown(log, log.recent(desk, 1)) == ["desk 1 at 1: a", "desk refused 2 of 800, time 5"]
+  expect shown(log, log.recent(desk, 0)) == []
+  expect shown(log, log.timeline()) == ["desk 1 at 1: a"]
+  expect shown(log, log.timeline_of([desk])) == ["desk 1 at 1: a"]
   expect log.last_arrival == 1
 
   say(edit log, desk, "b", time: 6)
-  expect shown(log.history(desk)) == ["1 a", "2 b (marked)"]
+  expect shown(log, log.history(desk)) == ["desk 1 at 1: a", "desk 2 at 2: b (marked)"]
 
   refuse(edit log, desk, 400, time: 7)
-  expect shown(log.history(desk)) == ["1 a", "2 b (marked)", "refused 1 of 400 bytes at 7"]
+  expect shown(log, log.history(desk))
+    == ["desk 1 at 1: a", "desk 2 at 2: b (marked)", "desk refused 1 of 400, time 7"]
   expect log.machine_status(desk).refused == Refusals { messages: 3, bytes: 1200 }
 }
 
 test "a closing entry outlasts all of its machine's messages" {
   var (log, desk, printer) = library(desk_share: 0)
-  fill_chunks(edit log, desk, 1, time: 1)
+  send_lines_at(edit log, desk, [1])
   refuse(edit log, desk, 500, time: 2)
-  fill_chunks(edit log, printer, 4)
-  expect shown(log.history(desk)) == ["lost 1 of 44 bytes at 1", "refused 1 of 500 bytes at 2"]
+  send_lines(edit log, printer, 4)
+  expect shown(log, log.history(desk))
+    == ["desk lost 1 of 44 at 1, time 1", "desk refused 1 of 500, time 2"]
   expect log.recent(desk, 1).list() == log.history(desk).list()
 }
 

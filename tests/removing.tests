@@ -1,5 +1,5 @@
 import fairlog { Amount, DepartmentStatus, MachineRemoved, MachineStatus, Refusals, RemovedTotals }
-import ./campus { Campus, losses, refuse, say, send_lines, shown }
+import ./helpers { Campus, losses, refuse, say, send_lines, shown }
 
 const printer_totals = RemovedTotals {
   machines: 1,
