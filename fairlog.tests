@@ -1,3 +1,5 @@
+import ./tests/entries { arrival_of }
+
 test "each failure says what was wrong" {
   expect "{NameTaken { name: "desk" }}" == "there's already a machine named desk"
   expect "{MachineRemoved { machine: shares.unused_id() }}" == "this machine has been removed"
@@ -25,17 +27,9 @@ test "arrival numbers go on past 32 bits" {
 
   // The first two are lost. The last read is near enough to the end to use the journal.
   arrivals = List.filled_by(9, i => start + 2 + i)
-  expect arrivals_in(log.history(machine)) == arrivals
-  expect arrivals_in(log.timeline(after: start + 4)) == arrivals[3..]
-  expect arrivals_in(log.timeline(after: start + 7)) == arrivals[6..]
-}
-
-fn arrivals_in(take entries: Entries) -> List<Int> {
-  (take entries).map(entry => match entry {
-    :message(message) => message.arrival
-    :loss(loss) => loss.arrival
-    :closing(_) => panic("nothing was refused")
-  })
+  expect log.history(machine).map(arrival_of) == arrivals
+  expect log.timeline(after: start + 4).map(arrival_of) == arrivals[3..]
+  expect log.timeline(after: start + 7).map(arrival_of) == arrivals[6..]
 }
 
 test "a follower within 4,096 messages doesn't ask each machine" {

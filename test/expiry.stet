@@ -1,12 +1,9 @@
 // Expires a university's messages, and then those of a log of 256 MiB that's as full as it can be.
 import fairlog { Amount, Expiry, LogBuffer, MachineId }
+import ./checking { check }
 
 const department_count = 50
 const machines_in_department = 200
-
-fn check(holds: Bool, rule: Str) {
-  if not holds { panic("this should hold: {rule}") }
-}
 
 fn university(chunk_count: Int, department_share: Size) -> (LogBuffer, List<MachineId>) {
   var log = LogBuffer.new(chunk_count, chunk_size: 512), machines = List<MachineId>()

@@ -2,6 +2,7 @@
 // several times that much, and someone follows the timeline.
 import fairlog { LogBuffer, MachineId }
 import random
+import ./checking { check }
 
 const chunk_count = 1 << 17
 const department_count = 100
@@ -14,10 +15,6 @@ const quiet_messages = 40
 // A message's text depends on its sender and its number, so a reader can tell if it's damaged.
 fn text_of(machine: MachineId, number: Int) -> Text {
   "{machine.number}:{number} ".repeat(1 + number % 13)
-}
-
-fn check(holds: Bool, rule: Str) {
-  if not holds { panic("this should hold: {rule}") }
 }
 
 // Reads what has arrived since `seen`, of which nothing is old enough to be lost.

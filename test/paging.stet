@@ -1,12 +1,10 @@
 // Reads logs of 256 MiB a page at a time, and stops as soon as that has taken too long.
-import fairlog { Entries, Entry, LogBuffer, MachineId }
+import fairlog { Entries, LogBuffer, MachineId }
+import ./checking { check }
+import /tests/entries { arrival_of }
 
 const chunk_count = 524_288
 const page_size = 100
-
-fn check(holds: Bool, rule: Str) {
-  if not holds { panic("this should hold: {rule}") }
-}
 
 // The machines take turns to send texts of 100 bytes, one a second from time 1 on.
 fn busy_log(machine_count: Size, message_count: Size) -> (LogBuffer, List<MachineId>) {
@@ -19,14 +17,6 @@ fn busy_log(machine_count: Size, message_count: Size) -> (LogBuffer, List<Machin
   }
 
   (log, machines)
-}
-
-fn arrival_of(entry: Entry) -> Size {
-  match entry {
-    :message(message) => message.arrival
-    :loss(loss) => loss.arrival
-    :closing(_) => panic("this should hold: a timeline has no closing entries")
-  }
 }
 
 // `open` starts a read after an arrival number.

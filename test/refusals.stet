@@ -1,13 +1,10 @@
 // A caller keeps trying a dump that's larger than the pool, until more bytes have been refused than
 // a Size can count. That takes about a second, since a refusal never looks at the text.
 import fairlog { Closing, Entry, LogBuffer }
+import ./checking { check }
 
 const dump_size = 1 << 30
 const tries = (1 << 26) + 10
-
-fn check(holds: Bool, rule: Str) {
-  if not holds { panic("this should hold: {rule}") }
-}
 
 fn main() {
   var log = LogBuffer.new(chunk_count: 2048)

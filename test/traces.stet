@@ -2,14 +2,11 @@
 // refuses most of the traces, and a reader has to be shown each hole that they leave.
 import fairlog { LogBuffer, MachineId }
 import random
+import ./checking { check }
 
 const machine_count = 2000
 const machine_share = 8
 const message_count = 2_000_000
-
-fn check(holds: Bool, rule: Str) {
-  if not holds { panic("this should hold: {rule}") }
-}
 
 fn main() {
   var log = LogBuffer.new(machine_count * machine_share), machines = List<MachineId>()

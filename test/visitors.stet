@@ -2,15 +2,12 @@
 // counted, and otherwise leave nothing behind.
 import fairlog { Amount, LogBuffer, MachineId, MachineRemoved, RemovedTotals }
 import tasks
+import ./checking { check }
 
 const visit_count = 1_000_000
 
 // The log takes about 40 MiB before the first visit.
 const memory_limit = 41 << 20
-
-fn check(holds: Bool, rule: Str) {
-  if not holds { panic("this should hold: {rule}") }
-}
 
 fn is_turned_away(edit log: LogBuffer, machine: MachineId) -> Bool {
   log.add(machine, Moment.epoch(), "late") catch MachineRemoved(_) { return true }

@@ -4,6 +4,7 @@ import fairlog {
   MachineStatus, Message, Refusals, RemovedTotals,
 }
 import random { Rng }
+import ./entries { arrival_of, number_of }
 import ./model { PlainLog, PlainMachine }
 
 const steps_in_a_run = 150
@@ -197,22 +198,6 @@ test "the log agrees with its plain version" (seed: u32) {
     d = rng.below(pair.departments.size)
     expect pair.log.machines_in(pair.departments[d]) == pair.plain_members(d)
     expect pair.log.department_status(pair.departments[d]).removed == pair.plain_totals(d)
-  }
-}
-
-fn arrival_of(entry: Entry) -> Int {
-  match entry {
-    :message(message) => message.arrival
-    :loss(loss) => loss.arrival
-    :closing(_) => panic("a closing entry has no arrival")
-  }
-}
-
-fn number_of(entry: Entry) -> Int {
-  match entry {
-    :message(message) => message.number
-    :loss(loss) => loss.lost.messages
-    :closing(_) => panic("a closing entry has no number")
   }
 }
 
