@@ -1,7 +1,10 @@
-import fairlog { Amount, Entry, Loss, MachineStatus, Message, NameTaken, NoRoom, Refusals }
+import fairlog {
+  Amount, Entry, LogBuffer, Loss, MachineStatus, Message, NameTaken, NoRoom, Refusals,
+  ShareTooLarge,
+}
 import sim
 import tasks
-import ./helpers { chunk_size, numbers, send_lines, shown, small_log }
+import ./helpers { Campus, chunk_size, losses, numbers, say, send_lines, shown, small_log }
 
 test "a machine is found by its name, which no other can have" {
   var log = small_log(10)
@@ -20,6 +23,14 @@ test "machines are numbered, and their ids ordered, as they were added" {
   printer = log.add_machine(library, "printer", 2)
   desk = log.add_machine(library, "desk", 2)
   expect printer.number == 0 and desk.number == 1 and printer < desk
+}
+
+test "a machine that can't be added takes no name and no number" {
+  var Campus { log, physics, .. } = Campus.new()
+  expect log.add_machine(physics, "desk", 3) fails NameTaken { name: "desk" }
+  expect log.add_machine(physics, "laptop", 3) fails ShareTooLarge { asked: 3, available: 2 }
+  expect log.machine_named("laptop") is none
+  expect log.add_machine(physics, "laptop", 2).number == 3
 }
 
 test "a history has the loss, and then the newest messages" {
@@ -109,6 +120,34 @@ test "a department takes back its idle share even for a flood" {
   expect log.machine_status(printer).held == 90 and log.machine_status(desk).held == 10
 }
 
+test "of two departments that are equally far over, the one that was added first pays" {
+  var log = small_log(8)
+  a = log.add_machine(log.add_department(2), "a", 2)
+  b = log.add_machine(log.add_department(2), "b", 2)
+  c = log.add_machine(log.add_department(4), "c", 4)
+  for machine in [b, a] { send_lines(edit log, machine, 4) }
+
+  send_lines(edit log, c, 1)
+  expect losses(log, [a, b, c]) == [1, 0, 0]
+  send_lines(edit log, c, 1)
+  expect losses(log, [a, b, c]) == [1, 1, 0]
+}
+
+test "a borrower can lose a message, though the next to pay frees enough alone" {
+  var log = small_log(8)
+  department = log.add_department(8)
+  server = log.add_machine(department, "server", 4)
+  laptop = log.add_machine(department, "laptop", 1)
+  say(edit log, server, "x".repeat(236))
+  send_lines(edit log, laptop, 4)
+  say(edit log, server, "x".repeat(108))
+
+  expect log.machine_status(laptop).lost == Amount { messages: 1, bytes: 44 }
+  expect log.machine_status(server).lost == Amount { messages: 1, bytes: 236 }
+  expect log.machine_status(laptop).held == 3 and log.machine_status(server).held == 2
+  expect log.department_status(department).held == 8 - 3
+}
+
 test "a share counts the chunks that messages touch, and not their bytes" {
   var log = small_log(4)
   library = log.add_department(4)
@@ -135,6 +174,13 @@ test "a message of the guaranteed size can be lost with the one before it" {
 
   send_lines(edit log, printer, 4)
   expect shown(log, log.history(desk)) == ["desk lost 2 of 241 at 2"]
+}
+
+test "a share that only has room for the overhead guarantees an empty text" {
+  var log = LogBuffer.new(8, 20)
+  department = log.add_department(3)
+  machines = List.filled_by(3, share => log.add_machine(department, "machine {share}", share))
+  expect machines.map(machine => log.guaranteed_size(machine)) == [none, 0, 20]
 }
 
 test "the guaranteed size always fits, and a refusal costs no history" {

@@ -1,5 +1,5 @@
 import fairlog { DepartmentStatus, ShareTooLarge, ShareTooSmall }
-import ./helpers { numbers, send_lines, small_log }
+import ./helpers { Campus, losses, numbers, send_lines, small_log }
 
 test "a share can change only within what's available and what's promised" {
   var log = small_log(10)
@@ -41,4 +41,17 @@ test "raising a share protects what was borrowed" {
   log.set_machine_share(server, 9)
   send_lines(edit log, printer, 100)
   expect numbers(log, server).size == 9
+}
+
+test "a department's lowered share costs it nothing until another needs the space" {
+  var Campus { log, library, physics, desk, printer, cluster } = Campus.new()
+  for machine in [cluster, printer] { send_lines(edit log, machine, 4) }
+  log.set_department_share(physics, 2)
+  log.set_department_share(library, 6)
+  expect losses(log, [desk, printer, cluster]) == [0, 0, 0]
+
+  send_lines(edit log, desk, 2)
+  expect losses(log, [desk, printer, cluster]) == [0, 0, 2]
+  send_lines(edit log, desk, 1)
+  expect losses(log, [desk, printer, cluster]) == [0, 1, 2]
 }

@@ -1,7 +1,7 @@
 import fairlog {
   Amount, Closing, Entry, Expiry, LogBuffer, Loss, MachineId, Refusals, RemovedTotals,
 }
-import ./helpers { Campus, at, losses, refuse, send_lines_at, shown }
+import ./helpers { Campus, at, losses, refuse, say, send_lines_at, shown }
 
 fn loss(machine: MachineId, messages: Size, bytes: Size, arrival: Size, time: Int) -> Entry {
   :loss(Loss { machine, lost: Amount { messages, bytes }, arrival, time: at(time) })
@@ -181,6 +181,20 @@ test "a refused message isn't overdue, and a lost one holds nothing up" {
   send_lines_at(edit log, printer, [9])
   expect losses(log, [printer]) == [1]
   expect log.expire(at(50)) == Expiry { messages: 8, bytes: 352, overdue: 0 }
+}
+
+test "overdue messages expire once another machine has taken the chunk that held them up" {
+  var Campus { log, desk, cluster, .. } = Campus.new()
+  send_lines_at(edit log, desk, [9])
+  say(edit log, desk, "x".repeat(172), time: 1)
+  send_lines_at(edit log, desk, [2])
+  expect log.machine_status(desk).held == 5
+  expect log.expire(at(5)) == Expiry { overdue: 2 }
+
+  send_lines_at(edit log, cluster, [10, 10, 10, 10])
+  expect losses(log, [desk, cluster]) == [1, 0]
+  expect log.expire(at(5)) == Expiry { messages: 2, bytes: 216, overdue: 0 }
+  expect log.machine_status(desk).held == 0
 }
 
 test "messages stay overdue when their machine moves, but not when it's removed" {

@@ -1,5 +1,5 @@
-import fairlog { LogBuffer }
-import ./helpers { Campus, line, say, send_lines, shown, small_log }
+import fairlog { Expiry, LogBuffer }
+import ./helpers { Campus, at, line, say, send_lines, send_lines_at, shown, small_log }
 
 test "a loss is marked where the last lost message was" {
   var log = small_log(5)
@@ -119,6 +119,19 @@ test "a page begins with what was lost since the one before it" {
   expect log.timeline(after: 2).first() is some(:loss(loss)) and loss.arrival == 3
 }
 
+test "the next page shows what has expired since, and nothing of a machine that was removed" {
+  var Campus { log, desk, printer, .. } = Campus.new()
+  for time in 1..=6 {
+    send_lines_at(edit log, if time % 2 == 1 { desk } else { printer }, [time])
+  }
+
+  expect shown(log, log.timeline())[..1] == ["desk 1 at 1: t1"]
+
+  expect log.expire(at(4)) == Expiry { messages: 3, bytes: 132, overdue: 0 }
+  log.remove_machine(printer)
+  expect shown(log, log.timeline(after: 1)) == ["desk lost 2 of 88 at 3, time 3", "desk 3 at 5: t5"]
+}
+
 test "recent messages have a loss only if it cuts into them" {
   var log = small_log(2)
   printer = log.add_machine(log.add_department(2), "printer", 2)
@@ -146,4 +159,18 @@ test "a timeline can be limited to some machines" {
   expect shown(log, log.timeline_of([cluster, desk, cluster]))
     == ["desk 1 at 1: login", "cluster 1 at 2: job"]
   expect shown(log, log.timeline_of([])) == []
+}
+
+test "a timeline of some machines can start after any arrival" {
+  var Campus { log, desk, printer, cluster, .. } = Campus.new()
+  for (machine, count) in [(printer, 8), (desk, 2), (cluster, 1)] {
+    send_lines(edit log, machine, count)
+  }
+
+  chosen = [printer, cluster]
+  messages = [4, 5, 6, 7, 8].map(n => "printer {n} at {n}: line") + ["cluster 1 at 11: line"]
+  expect shown(log, log.timeline_of(chosen, after: 2)) == ["printer lost 3 of 132 at 3"] + messages
+  expect shown(log, log.timeline_of(chosen, after: 3)) == messages
+  expect shown(log, log.timeline_of(chosen, after: 8)) == ["cluster 1 at 11: line"]
+  expect shown(log, log.timeline_of(chosen, after: each(11, 1000))) == []
 }
