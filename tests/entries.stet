@@ -1,6 +1,6 @@
-// Looks into the entries that a read returns. This isn't a .tests file, so that the scripts in
-// test/ can import it too.
-import fairlog { Entry }
+// Looks into the entries that a read returns, and calls none of the package's code. This isn't a
+// .tests file, so that the scripts in test/ can import it too.
+import fairlog { Amount, Entry }
 
 pub fn arrival_of(entry: Entry) -> Size {
   match entry {
@@ -17,4 +17,8 @@ pub fn number_of(entry: Entry) -> Size {
     :loss(loss) => loss.lost.messages
     :closing(_) => panic("a closing entry has no number")
   }
+}
+
+pub fn amount_of(texts: [List<u8>]) -> Amount {
+  Amount { messages: texts.size, bytes: texts.sum(text => text.size) }
 }

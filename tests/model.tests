@@ -1,5 +1,9 @@
 // A slow, plain version of the log, which calls none of its code. It keeps every message that it
 // accepts, notes each that it refuses, and works out the rest by searching and adding up.
+//
+// It imports only the records that the log answers with, so that the two can be compared.
+import fairlog { Amount, Closing, Entry, Expiry, Loss, MachineId, Message, Refusals, RemovedTotals }
+import ./entries { amount_of, arrival_of, number_of }
 
 const overhead = 20
 
@@ -9,8 +13,9 @@ pub data Sent { arrival: Int, time: Moment, text: List<u8>, start: Int }
 // `after` is the number of messages that its machine had had accepted by then.
 pub data Refused { after: Int, time: Moment, size: Int }
 
-// The first `lost` of its messages are lost.
+// The first `lost` of its messages are lost. `id` only labels its entries.
 pub data PlainMachine {
+  id: MachineId,
   department: Int,
   share: Int,
   sent: List<Sent> = [],
@@ -19,7 +24,7 @@ pub data PlainMachine {
 }
 
 // Returns what was refused after this many accepted messages, and before any more.
-pub fn PlainMachine.refused_after(self, count: Int) -> List<Refused> {
+fn PlainMachine.refused_after(self, count: Int) -> List<Refused> {
   @refused.filter(refused => refused.after == count)
 }
 
@@ -44,9 +49,9 @@ pub fn PlainLog.move(edit self, m: Int, department: Int, share: Int) {
   }
 }
 
-// Returns the texts that it discards. What's left has to be an unbroken run, so a message goes only
-// if it's before the cutoff, and so are all the earlier ones that were left.
-pub fn PlainLog.expire(edit self, cutoff: Moment) -> List<List<u8>> {
+// What's left has to be an unbroken run, so a message goes only if it's before the cutoff, and so
+// are all the earlier ones that were left.
+pub fn PlainLog.expire(edit self, cutoff: Moment) -> Expiry {
   var texts = List<List<u8>>()
   for edit machine in @machines {
     left = machine.sent[machine.lost..]
@@ -55,11 +60,12 @@ pub fn PlainLog.expire(edit self, cutoff: Moment) -> List<List<u8>> {
     machine.lost += count
   }
 
-  texts
+  Amount { messages, bytes } = amount_of(texts)
+  Expiry { messages, bytes, overdue: @overdue(cutoff) }
 }
 
 // Counts the messages that are still kept, with a time before the cutoff.
-pub fn PlainLog.overdue(self, cutoff: Moment) -> Int {
+fn PlainLog.overdue(self, cutoff: Moment) -> Int {
   @machines.sum(machine => machine.sent[machine.lost..].count(sent => sent.time < cutoff))
 }
 
@@ -152,3 +158,60 @@ fn PlainLog.department_over(self, held: [Int], department: Int) -> Int {
 }
 
 fn indexes(count: Size) -> List<Int> { List.filled_by(count, i => i) }
+
+pub fn PlainMachine.history(self) -> List<Entry> { @loss_and_messages() + @closing() }
+
+pub fn PlainMachine.recent(self, count: Int) -> List<Entry> {
+  if count == 0 { return [] }
+  @loss_and_messages().filter(entry => number_of(entry) > @sent.size - count) + @closing()
+}
+
+pub fn PlainLog.timeline(self, after: Int = 0) -> List<Entry> {
+  merged = @machines.flat_map(machine => machine.loss_and_messages()).sorted_by(arrival_of)
+  merged.filter(entry => arrival_of(entry) > after)
+}
+
+fn PlainMachine.loss_and_messages(self) -> List<Entry> {
+  var entries = List<Entry>()
+  if @sent[..@lost].last() is some(last) {
+    lost = Amount { messages: @lost, bytes: @sent[..@lost].sum(sent => sent.text.size) }
+    entries.push(:loss(Loss { machine: @id, lost, arrival: last.arrival, time: last.time }))
+  }
+
+  for i in @lost..@sent.size {
+    sent = @sent[i]
+    entries.push(:message(Message {
+      machine: @id,
+      number: i + 1,
+      arrival: sent.arrival,
+      time: sent.time,
+      text: sent.text,
+      follows_refusal: not @refused_after(i).is_empty(),
+    }))
+  }
+
+  entries
+}
+
+// Returns the closing entry, if there is one.
+fn PlainMachine.closing(self) -> List<Entry> {
+  since = @refused_after(@sent.size)
+  last = since.last() else return []
+  refused = Refusals { messages: since.size, bytes: since.sum(message => message.size) }
+  [:closing(Closing { machine: @id, refused, time: last.time })]
+}
+
+pub fn PlainLog.machines_in(self, department: Int) -> List<MachineId> {
+  @machines.filter(machine => machine.department == department).map(machine => machine.id)
+}
+
+pub fn PlainLog.removed_from(self, department: Int) -> RemovedTotals {
+  gone = @removed.filter(machine => machine.department == department)
+  refused = gone.flat_map(machine => machine.refused.map(one => one.size))
+  RemovedTotals {
+    machines: gone.size,
+    kept: amount_of(gone.flat_map(machine => machine.sent[machine.lost..].map(sent => sent.text))),
+    lost: amount_of(gone.flat_map(machine => machine.sent[..machine.lost].map(sent => sent.text))),
+    refused: Refusals { messages: refused.size, bytes: refused.sum() },
+  }
+}

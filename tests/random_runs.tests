@@ -4,7 +4,7 @@ import fairlog {
   MachineStatus, Message, Refusals, RemovedTotals,
 }
 import random { Rng }
-import ./entries { arrival_of, number_of }
+import ./entries { amount_of, arrival_of, number_of }
 import ./model { PlainLog, PlainMachine }
 
 const steps_in_a_run = 150
@@ -55,8 +55,9 @@ fn Pair.add_machine(edit self, edit rng: Rng) {
   department = rng.below(@departments.size)
   share = random_share(edit rng, @unpromised_in(department))
   name = "m{@machines.size + @removed.size}"
-  @machines.push(@log.add_machine(@departments[department], name, share))
-  @plain.machines.push(PlainMachine { department, share })
+  id = @log.add_machine(@departments[department], name, share)
+  @machines.push(id)
+  @plain.machines.push(PlainMachine { id, department, share })
 }
 
 // The last machine stays, so that there's always a sender.
@@ -103,8 +104,7 @@ fn Pair.change_machine_share(edit self, edit rng: Rng) {
 
 // Returns what the log reports, and what the plain version does.
 fn Pair.expire(edit self, cutoff: Moment) -> ignorable (Expiry, Expiry) {
-  Amount { messages, bytes } = amount_of(@plain.expire(cutoff))
-  (@log.expire(cutoff), Expiry { messages, bytes, overdue: @plain.overdue(cutoff) })
+  (@log.expire(cutoff), @plain.expire(cutoff))
 }
 
 // Now and then changes the setup or expires some messages, and then makes up a message. The first
@@ -129,61 +129,6 @@ fn Pair.send_to_log(edit self, send: Send) -> Bool {
   true
 }
 
-// The part of a history that's also in a timeline.
-fn Pair.plain_run(self, m: Int) -> List<Entry> {
-  machine = @machines[m]
-  plain = @plain.machines[m]
-  var entries = List<Entry>()
-  if plain.sent[..plain.lost].last() is some(last) {
-    bytes = plain.sent[..plain.lost].sum(sent => sent.text.size)
-    lost = Amount { messages: plain.lost, bytes }
-    entries.push(:loss(Loss { machine, lost, arrival: last.arrival, time: last.time }))
-  }
-
-  for i in plain.lost..plain.sent.size {
-    sent = plain.sent[i]
-    entries.push(:message(Message {
-      machine,
-      number: i + 1,
-      arrival: sent.arrival,
-      time: sent.time,
-      text: sent.text,
-      follows_refusal: not plain.refused_after(i).is_empty(),
-    }))
-  }
-
-  entries
-}
-
-// Returns the closing entry, if there is one.
-fn Pair.plain_closing(self, m: Int) -> List<Entry> {
-  plain = @plain.machines[m]
-  since = plain.refused_after(plain.sent.size)
-  last = since.last() else return []
-  refused = Refusals { messages: since.size, bytes: since.sum(message => message.size) }
-  [:closing(Closing { machine: @machines[m], refused, time: last.time })]
-}
-
-fn Pair.plain_members(self, d: Int) -> List<MachineId> {
-  var members = List<MachineId>()
-  for m, plain in @plain.machines {
-    if plain.department == d { members.push(@machines[m]) }
-  }
-
-  members
-}
-
-fn Pair.plain_totals(self, d: Int) -> RemovedTotals {
-  gone = @plain.removed.filter(plain => plain.department == d)
-  refused = gone.flat_map(plain => plain.refused.map(one => one.size))
-  RemovedTotals {
-    machines: gone.size,
-    kept: amount_of(gone.flat_map(plain => plain.sent[plain.lost..].map(sent => sent.text))),
-    lost: amount_of(gone.flat_map(plain => plain.sent[..plain.lost].map(sent => sent.text))),
-    refused: Refusals { messages: refused.size, bytes: refused.sum() },
-  }
-}
-
 test "the log agrees with its plain version" (seed: u32) {
   var rng = random.new(seed)
   var pair = Pair.random(edit rng)
@@ -192,19 +137,13 @@ test "the log agrees with its plain version" (seed: u32) {
     expect pair.send_to_log(send) == pair.plain.add(send.sender, send.time, send.text)
     expect pair.machines.map(machine => pair.log.machine_status(machine).held) == pair.plain.held()
     for m, machine in pair.machines {
-      expect pair.log.history(machine).list() == pair.plain_run(m) + pair.plain_closing(m)
+      expect pair.log.history(machine).list() == pair.plain.machines[m].history()
     }
 
     d = rng.below(pair.departments.size)
-    expect pair.log.machines_in(pair.departments[d]) == pair.plain_members(d)
-    expect pair.log.department_status(pair.departments[d]).removed == pair.plain_totals(d)
+    expect pair.log.machines_in(pair.departments[d]) == pair.plain.machines_in(d)
+    expect pair.log.department_status(pair.departments[d]).removed == pair.plain.removed_from(d)
   }
-}
-
-fn Pair.plain_timeline(self) -> List<Entry> {
-  var merged = List<Entry>()
-  for m in 0..@machines.size { merged.append(@plain_run(m)) }
-  merged.sorted_by(arrival_of)
 }
 
 test "timelines and recent messages are cut from the plain histories" (seed: u32) {
@@ -215,17 +154,13 @@ test "timelines and recent messages are cut from the plain histories" (seed: u32
     _ = pair.send_to_log(send)
     _ = pair.plain.add(send.sender, send.time, send.text)
 
-    merged = pair.plain_timeline()
     after = max(pair.log.last_arrival + 1 - rng.below(30), 0)
-    expect pair.log.timeline().list() == merged
-    expect pair.log.timeline(after).list() == merged.filter(entry => arrival_of(entry) > after)
+    expect pair.log.timeline().list() == pair.plain.timeline()
+    expect pair.log.timeline(after).list() == pair.plain.timeline(after)
 
     m = rng.below(pair.machines.size)
     count = rng.below(12)
-    skipped = pair.plain.machines[m].sent.size - count
-    closing: List<Entry> = if count > 0 { pair.plain_closing(m) } else { [] }
-    expect pair.log.recent(pair.machines[m], count).list()
-      == pair.plain_run(m).filter(entry => number_of(entry) > skipped) + closing
+    expect pair.log.recent(pair.machines[m], count).list() == pair.plain.machines[m].recent(count)
   }
 }
 
@@ -243,10 +178,9 @@ test "a log that's expired often agrees with its plain version" (seed: u32) {
     }
 
     expect pair.machines.map(machine => pair.log.machine_status(machine).held) == pair.plain.held()
-    merged = pair.plain_timeline()
     after = max(pair.log.last_arrival - rng.below(30), 0)
-    expect pair.log.timeline().list() == merged
-    expect pair.log.timeline(after).list() == merged.filter(entry => arrival_of(entry) > after)
+    expect pair.log.timeline().list() == pair.plain.timeline()
+    expect pair.log.timeline(after).list() == pair.plain.timeline(after)
   }
 }
 
@@ -262,9 +196,8 @@ test "a crowd's timelines are cut from the plain histories" (seed: u32) {
     expect pair.send_to_log(send) == pair.plain.add(send.sender, send.time, send.text)
   }
 
-  merged = pair.plain_timeline()
   for after in [0, rng.below(steps_in_a_run), rng.below(steps_in_a_run)] {
-    wanted = merged.filter(entry => arrival_of(entry) > after)
+    wanted = pair.plain.timeline(after)
     expect pair.log.timeline(after).list() == wanted
     expect pair.log.timeline_of(pair.removed + pair.machines.reversed(), after).list() == wanted
   }
@@ -304,7 +237,7 @@ fn check_a_large_log(chunk_count: Int, chunk_size: Int, department_count: Int, s
 
   // Something was lost for lack of room.
   expect (pair.plain.machines + pair.plain.removed).sum(machine => machine.lost) > expired
-  merged = pair.plain_timeline()
+  merged = pair.plain.timeline()
   expect pair.log.timeline().list() == merged
   expect pair.log.timeline_of(pair.machines).list() == merged
 }
@@ -380,10 +313,6 @@ test "the newest messages remain, and the counts account for the rest" (seed: u3
       }
     }
   }
-}
-
-fn amount_of(texts: [List<u8>]) -> Amount {
-  Amount { messages: texts.size, bytes: texts.sum(text => text.size) }
 }
 
 // The remaining tests don't use the plain version either. They go by what `add` told its caller.
