@@ -13,7 +13,8 @@ part expiring, leaving, reading
 part proofs/adding, proofs/expiring, proofs/leaving, proofs/reading, proofs/refusals
 
 import ./src/chains {
-  Accepted, Chain, Cursor, Header, Place, Pool, Tally, bytes_in, more_bytes, one_more, stored_size,
+  Accepted, Chain, Cursor, Header, Incoming, Place, Pool, Tally, bytes_in, more_bytes, one_more,
+  stored_size,
 }
 import ./src/journal { Journal, Record }
 import ./src/merge { Merge, Reader }
@@ -395,9 +396,8 @@ pub fn LogBuffer.add(edit self, machine: MachineId, time: Moment, text: [u8])
 
   // The gap is still open just if something was refused since the newest message.
   proof gap_is_exact(@senders.items, Int(machine.slot))
-  follows_refusal = @senders[machine.slot].is_in_gap()
-  in_tail =
-    @pool.append_in_tail(edit @senders[machine.slot].chain, arrival, time, text, follows_refusal)
+  message = Incoming(arrival, time, text, follows_refusal: @senders[machine.slot].is_in_gap())
+  in_tail = @pool.append_in_tail(edit @senders[machine.slot].chain, message)
   proof if in_tail is not none {
     all_are_still_held(old @pool, old @senders.items, @pool, @senders.items, Int(machine.slot))
   }
@@ -405,30 +405,25 @@ pub fn LogBuffer.add(edit self, machine: MachineId, time: Moment, text: [u8])
   place = in_tail else {
     @pool.prefetch_tail(@senders[machine.slot].chain)
     if not @accepts(machine.slot, text.size) { fail @refuse(machine.slot, time, text.size) }
-    append_with_new_chunks(
-      edit @pool,
-      edit @shares,
-      edit @senders,
-      machine.slot,
-      arrival,
-      time,
-      text,
-      follows_refusal,
-    )
+    append_with_new_chunks(edit @pool, edit @shares, edit @senders, machine.slot, message)
   }
 
   number = @senders[machine.slot].chain.sent.messages
   record = Record { machine, number, place }
-  spec message = Accepted { arrival, time, text, follows_refusal }
   proof recording_keeps_order(
     old @journal.all,
     @roster,
     old @senders.items,
     @senders.items,
     record,
-    message,
+    message.accepted(),
   )
-  proof accepting_keeps_marks(old @senders.items, @senders.items, Int(machine.slot), message)
+  proof accepting_keeps_marks(
+    old @senders.items,
+    @senders.items,
+    Int(machine.slot),
+    message.accepted(),
+  )
   proof one_sender_changes_counts(old @senders.items, @senders.items, Int(machine.slot))
   @journal.add(arrival, record)
   @last_arrival = arrival
@@ -574,28 +569,24 @@ inline fn append_with_new_chunks(
   edit shares: Shares,
   edit senders: SideTable<Slot, Sender>,
   sender: Slot,
-  arrival: Size,
-  time: Moment,
-  text: [u8],
-  follows_refusal: Bool,
+  message: Incoming,
 ) -> Place {
-  spec start = Start.of(old pool, old shares, old senders.items, sender, text.size)
-  spec message = Accepted { arrival, time, text, follows_refusal }
+  spec start = Start.of(old pool, old shares, old senders.items, sender, message.text.size)
 
   proved require start.is_sound()
   claim counts_agree(pool, shares, senders.items) and holds_all(pool, senders.items)
   claim shares.has_same_shares(old shares) and pool.chunk_size == old pool.chunk_size
-  claim has_accepted(old senders.items, senders.items, Int(sender), message)
+  claim has_accepted(old senders.items, senders.items, Int(sender), message.accepted())
   claim senders[sender].chain.lost.messages < senders[sender].chain.accepted.size
   claim senders[sender].chain.places() == (old senders[sender].chain).places() + [result]
   claim start.was_fair(senders.items, 0)
   claim start.was_modest(senders.items, start.holding(shares, senders[sender].chain.chunk_count))
 
-  make_room(edit pool, edit shares, edit senders, sender, text.size)
+  make_room(edit pool, edit shares, edit senders, sender, message.text.size)
   spec (before, were) = (pool, senders.items)
-  place = pool.append(edit senders[sender].chain, arrival, time, text, follows_refusal)
+  place = pool.append(edit senders[sender].chain, message)
   proof all_are_still_held(before, were, pool, senders.items, Int(sender))
-  proof appending_is_fair(start, were, senders.items, message)
+  proof appending_is_fair(start, were, senders.items, message.accepted())
   held = senders[sender].chain.chunk_count
   if held != shares.machines[sender].held { shares.set_held(sender, held) }
   place

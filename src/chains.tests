@@ -28,7 +28,7 @@ test "dropping a chunk drops the messages that start in it, and no others" {
   // With their headers, these start at bytes 0, 25, 110 and 135.
   texts = ["first", "long ".repeat(13), "third", "final"]
   for i, text in texts {
-    pool.append(edit chain, i + 1, Moment.from_seconds(i), text, true)
+    pool.append(edit chain, Incoming(i + 1, Moment.from_seconds(i), text, true))
   }
 
   expect chain.chunk_count == 4 and pool.free_count == 0
@@ -51,7 +51,7 @@ test "dropping by time goes message by message, and frees the chunks that it lea
   // With their headers, these start at bytes 0, 25, 110 and 135.
   texts = ["first", "long ".repeat(13), "third", "final"]
   for i, text in texts {
-    pool.append(edit chain, i + 1, Moment.from_seconds(i), text, true)
+    pool.append(edit chain, Incoming(i + 1, Moment.from_seconds(i), text, true))
   }
 
   count = each(0..=4)
@@ -72,7 +72,7 @@ test "a chunk that has lost some of its messages counts only the rest when it's 
   // The first four start in the first chunk, which may or may not be full when two of them go.
   sent_before = each(3, 4, 5)
   for arrival in 1..=5 {
-    pool.append(edit chain, arrival, Moment.from_seconds(arrival), "x", false)
+    pool.append(edit chain, Incoming(arrival, Moment.from_seconds(arrival), "x", false))
     if arrival == sent_before { pool.drop_before(edit chain, Moment.from_seconds(3)) }
   }
 
@@ -89,7 +89,7 @@ test "a message reads back the same wherever the chunks end" {
   size = each(0..=45)
   for arrival in 1..=3 {
     text = List.filled_by(size, i => u8(arrival * 50 + i))
-    pool.append(edit chain, arrival, Moment.from_seconds(-arrival), text, arrival == 2)
+    pool.append(edit chain, Incoming(arrival, Moment.from_seconds(-arrival), text, arrival == 2))
   }
 
   var cursor = chain.start()
@@ -108,6 +108,20 @@ test "a message reads back the same wherever the chunks end" {
   expect chain.is_at_end(cursor)
   expect chain.sent
     == Tally { messages: 3, bytes: 3 * size, last_arrival: 3, last_time: Moment.from_seconds(-3) }
+}
+
+test "any text that fits in the pool reads back, whatever came before it" (seed: u32) {
+  var rng = random.new(seed)
+  chunk_size = [1, 20, 21, 50, 70, 250, 1000, max_spare_size + 1][rng.below(8)]
+  var pool = Pool.new(30, chunk_size), chain = Chain.new(), sent = List<List<u8>>()
+  for arrival in 1..=20 {
+    largest = if rng.chance(0.3) { 30 * chunk_size - header_size } else { chunk_size }
+    text = rng.bytes(rng.below(largest + 1))
+    while pool.chunks_needed(chain, text.size) > pool.free_count { pool.drop_oldest(edit chain) }
+    pool.append(edit chain, Incoming(arrival, Moment.epoch(), text, false))
+    sent.push(text)
+    expect pool.texts(chain) == sent[chain.lost.messages..]
+  }
 }
 
 type TextSize = Int where 0 <= it <= max_text_size
@@ -130,7 +144,10 @@ test "a header keeps every bit of its fields" (text_size: TextSize, arrival: Siz
 test "a seek stops at the first new message, wherever the chunks end" {
   var pool = Pool.new(400, each(1, 20, 21, 40, 63, 100, 1000)), chain = Chain.new()
   for number, size in [0, 0, 1, 20, 130, 0, 3, 43, 0] {
-    pool.append(edit chain, 10 * (number + 1), Moment.epoch(), "x".repeat(size), size == 0)
+    pool.append(
+      edit chain,
+      Incoming(10 * (number + 1), Moment.epoch(), "x".repeat(size), size == 0),
+    )
   }
 
   if each(false, true) { pool.drop_oldest(edit chain) }
@@ -145,7 +162,7 @@ test "a seek looks at one chunk of old messages, however long the history is" {
   // Ten of these messages fill a chunk, so there are 500 chunks.
   var pool = Pool.new(500, 250), chain = Chain.new()
   for arrival in 1..=5000 {
-    pool.append(edit chain, arrival, Moment.epoch(), "jam..", false)
+    pool.append(edit chain, Incoming(arrival, Moment.epoch(), "jam..", false))
   }
 
   wanted = each(1, 9, 10, 55, 1000)
@@ -170,7 +187,7 @@ test "a seek is quick wherever it ends, however the chain has grown and shrunk" 
       text = List.filled(rng.below(if rng.chance(0.01) { 100 * chunk_size } else { 40 }), u8('x'))
       while pool.chunks_needed(chain, text.size) > pool.free_count { pool.drop_oldest(edit chain) }
       number = chain.sent.messages + 1
-      pool.append(edit chain, 10 * number, Moment.from_seconds(number), text, false)
+      pool.append(edit chain, Incoming(10 * number, Moment.from_seconds(number), text, false))
     }
 
     if rng.chance(0.5) {
@@ -211,7 +228,7 @@ test "chains never share or leak a chunk" (chunk_size: SmallChunk, steps: List<S
         needed = pool.chunks_needed(chains[sender], text.size)
         if needed > pool.free_count { continue }
         free_count = pool.free_count
-        pool.append(edit chains[sender], i + 1, Moment.from_seconds(i), text, false)
+        pool.append(edit chains[sender], Incoming(i + 1, Moment.from_seconds(i), text, false))
         sent[sender].push(text)
         expect pool.free_count == free_count - needed
       }
@@ -238,7 +255,7 @@ test "large chunks go round without any spare ones" {
   for arrival in 1..=20 {
     text = List.filled(3000, u8(arrival))
     while pool.chunks_needed(chain, text.size) > pool.free_count { pool.drop_oldest(edit chain) }
-    pool.append(edit chain, arrival, Moment.epoch(), text, false)
+    pool.append(edit chain, Incoming(arrival, Moment.epoch(), text, false))
     sent.push(text)
     expect pool.texts(chain) == sent[chain.lost.messages..]
   }

@@ -1,6 +1,30 @@
 // How a message is added to the end of a chain.
 part of chains
 
+// A message on its way into a chain, which only borrows its text.
+pub data Incoming { arrival: Size, time: Moment, text: [u8], follows_refusal: Bool }
+
+pub fn Incoming.new(arrival: Size, time: Moment, text: [u8], follows_refusal: Bool) -> Incoming {
+  Incoming { arrival, time, text, follows_refusal }
+}
+
+fn Incoming.header(self) -> Header {
+  Header {
+    text_size: @text.size,
+    arrival: @arrival,
+    time: @time,
+    follows_refusal: @follows_refusal,
+  }
+}
+
+// What a chain remembers of it, for proofs.
+pub spec fn Incoming.accepted(self) -> Accepted {
+  Accepted { arrival: @arrival, time: @time, text: @text, follows_refusal: @follows_refusal }
+}
+
+// What it adds to its chain's stream.
+spec fn Incoming.bytes(self) -> [u8] { bytes_of(@accepted().header()) + @text }
+
 // Returns how many more chunks the chain needs for a message of this size.
 pub fn Pool.chunks_needed(self, chain: Chain, text_size: Size) -> Size {
   proved require text_size <= max_text_size
@@ -11,108 +35,82 @@ pub fn Pool.chunks_needed(self, chain: Chain, text_size: Size) -> Size {
 }
 
 // Appends any message, takes the free chunks that it needs, and returns where it starts.
-pub inline fn Pool.append(
-  edit self,
-  edit chain: Chain,
-  arrival: Size,
-  time: Moment,
-  text: [u8],
-  follows_refusal: Bool,
-) -> ignorable Place {
-  spec message = Accepted { arrival, time, text, follows_refusal }
-  spec needed = max(header_size + text.size - old chain.room, 0).ceil_div(old @chunk_size)
+pub inline fn Pool.append(edit self, edit chain: Chain, message: Incoming) -> ignorable Place {
+  spec needed = max(header_size + message.text.size - old chain.room, 0).ceil_div(old @chunk_size)
 
-  proved require @holds(chain) and text.size <= max_text_size
-  require header_size + text.size <= chain.room + @free_count * @chunk_size
-  claim has_appended(old self, old chain, self, chain, message, result)
+  proved require @holds(chain) and message.text.size <= max_text_size
+  require header_size + message.text.size <= chain.room + @free_count * @chunk_size
+  claim has_appended(old self, old chain, self, chain, message.accepted(), result)
   claim chain.chunk_count == old chain.chunk_count + needed
   claim @free_count == old @free_count - needed
 
   if chain.room == 0 { @grow(edit chain) }
-
-  in_tail = @append_in_tail(edit chain, arrival, time, text, follows_refusal)
-  in_tail else @append_to_tail_and_beyond(edit chain, arrival, time, text, follows_refusal)
+  @append_in_tail(edit chain, message) else @append_to_tail_and_beyond(edit chain, message)
 }
 
 // Appends a message if it leaves room in the chain's last chunk, as most do, and returns where it
 // starts.
-pub inline fn Pool.append_in_tail(
-  edit self,
-  edit chain: Chain,
-  arrival: Size,
-  time: Moment,
-  text: [u8],
-  follows_refusal: Bool,
-) -> Place? {
-  spec message = Accepted { arrival, time, text, follows_refusal }
-
+pub inline fn Pool.append_in_tail(edit self, edit chain: Chain, message: Incoming) -> Place? {
   // `append` also calls this when it has just added an empty tail.
   proved require @holds(chain) or (@stores(chain) and chain.is_laid_out(@chunk_size))
-  claim (result is not none) == (header_size + text.size < old chain.room)
+  claim (result is not none) == (header_size + message.text.size < old chain.room)
   claim if result is some(place) {
-    has_appended(old self, old chain, self, chain, message, place)
+    has_appended(old self, old chain, self, chain, message.accepted(), place)
       and chain.chunk_count == old chain.chunk_count
       and @free_count == old @free_count
   } else {
     identical(self, old self) and identical(chain, old chain)
   }
 
-  if header_size + text.size >= chain.room { return none }
+  if header_size + message.text.size >= chain.room { return none }
 
   place = @end_of(chain)
-  header = Header { text_size: text.size, arrival, time, follows_refusal }
-  chain.count(header, text, place)
-  @store(edit chain, header, text)
-  proof appending_keeps_layout(old chain, chain, message, @chunk_size)
+  chain.count(message, place)
+  @store(edit chain, message.header(), message.text)
+  proof appending_keeps_layout(old chain, chain, message.accepted(), @chunk_size)
   place
 }
 
 // Appends a message that reaches the end of the tail, and so is the last to start there.
-inline fn Pool.append_to_tail_and_beyond(
-  edit self,
-  edit chain: Chain,
-  arrival: Size,
-  time: Moment,
-  text: [u8],
-  follows_refusal: Bool,
-) -> Place {
-  spec message = Accepted { arrival, time, text, follows_refusal }
+inline fn Pool.append_to_tail_and_beyond(edit self, edit chain: Chain, message: Incoming) -> Place {
+  spec size = header_size + message.text.size
 
-  proved require @stores(chain) and chain.is_laid_out(@chunk_size) and text.size <= max_text_size
-  proved require 0 < chain.room <= header_size + text.size <= chain.room + @free_count * @chunk_size
-  claim has_appended(old self, old chain, self, chain, message, result)
-  claim has_taken(old self, old chain, self, chain, header_size + text.size)
+  proved require @stores(chain)
+    and chain.is_laid_out(@chunk_size)
+    and message.text.size <= max_text_size
+  proved require 0 < chain.room <= size <= chain.room + @free_count * @chunk_size
+  claim has_appended(old self, old chain, self, chain, message.accepted(), result)
+  claim has_taken(old self, old chain, self, chain, size)
 
   place = @end_of(chain)
-  header = Header { text_size: text.size, arrival, time, follows_refusal }
-  overhang = header_size + text.size - chain.room
-  chain.count(header, text, place)
+  overhang = header_size + message.text.size - chain.room
+  chain.count(message, place)
   @sum_up_tail(edit chain, overhang)
 
   if chain.room < header_size or overhang == 0 or overhang > @chunk_size {
-    @write_in_pieces(edit chain, header, text)
+    @write_in_pieces(edit chain, message)
   } else {
-    @write_in_two(edit chain, header, text)
+    @write_in_two(edit chain, message)
   }
 
-  proof appending_keeps_layout(old chain, chain, message, @chunk_size)
+  proof appending_keeps_layout(old chain, chain, message.accepted(), @chunk_size)
   place
 }
 
 // Counts a message that's about to be written at this place.
-inline fn Chain.count(edit self, header: Header, text: [u8], place: Place) {
-  Header { arrival, time, follows_refusal, .. } = header
-  if time < @sent.last_time { @ordered_from = @sent.messages }
-  @sent.count(arrival, time, text.size)
-  @accepted = proof_only(@accepted + [Accepted { arrival, time, text, follows_refusal }])
-  @layout = proof_only(@layout.with_message(@stream.size, text.size, @pieces.size - 1, place))
+inline fn Chain.count(edit self, message: Incoming, place: Place) {
+  if message.time < @sent.last_time { @ordered_from = @sent.messages }
+  @sent.count(message)
+  @accepted = proof_only(@accepted + [message.accepted()])
+  @layout =
+    proof_only(@layout.with_message(@stream.size, message.text.size, @pieces.size - 1, place))
 }
 
-fn Tally.count(edit self, arrival: Size, time: Moment, text_size: Size) {
+fn Tally.count(edit self, message: Incoming) {
   @messages = one_more(@messages)
-  @bytes = more_bytes(@bytes, text_size)
-  @last_arrival = arrival
-  @last_time = time
+  @bytes = more_bytes(@bytes, message.text.size)
+  @last_arrival = message.arrival
+  @last_time = message.time
 }
 
 // Has the tail's link describe the newest message, which is about to fill it.
@@ -134,25 +132,28 @@ inline fn Pool.sum_up_tail(edit self, edit chain: Chain, overhang: Size) {
 }
 
 // Usually only a message's text is cut, and only once.
-inline fn Pool.write_in_two(edit self, edit chain: Chain, header: Header, text: [u8]) {
-  proved require @can_write(chain, header_size + text.size) and header.text_size <= max_text_size
-  proved require header_size <= chain.room < header_size + text.size <= chain.room + @chunk_size
-  claim has_written(old self, old chain, self, chain, bytes_of(header) + text)
+inline fn Pool.write_in_two(edit self, edit chain: Chain, message: Incoming) {
+  spec size = header_size + message.text.size
+
+  proved require @can_write(chain, size) and message.text.size <= max_text_size
+  proved require header_size <= chain.room < size <= chain.room + @chunk_size
+  claim has_written(old self, old chain, self, chain, message.bytes())
 
   cut = Int(chain.room) - header_size
-  @store(edit chain, header, text[..cut])
+  @store(edit chain, message.header(), message.text[..cut])
   @grow(edit chain)
-  @put(edit chain, text[cut..])
+  @put(edit chain, message.text[cut..])
 }
 
-inline fn Pool.write_in_pieces(edit self, edit chain: Chain, header: Header, text: [u8]) {
-  proved require @can_write(chain, header_size + text.size) and header.text_size <= max_text_size
-  claim has_written(old self, old chain, self, chain, bytes_of(header) + text)
+inline fn Pool.write_in_pieces(edit self, edit chain: Chain, message: Incoming) {
+  proved require @can_write(chain, header_size + message.text.size)
+    and message.text.size <= max_text_size
+  claim has_written(old self, old chain, self, chain, message.bytes())
 
   var bytes = [u8(0); header_size]
-  store_header(edit bytes, header)
+  store_header(edit bytes, message.header())
   @write(edit chain, bytes)
-  @write(edit chain, text)
+  @write(edit chain, message.text)
 }
 
 fn Pool.write(edit self, edit chain: Chain, bytes: [u8]) {
