@@ -119,7 +119,8 @@ pub fn LogBuffer.remove_machine(edit self, machine: MachineId) -> ignorable Mach
 
   // Its chunks are free, and its share is its department's to promise again.
   claim if succeeds {
-    @pool.free_count == old @pool.free_count + result.held and @shares.has_lost(old @shares, slot)
+    @pool.free_count == old @pool.free_count + result.held
+      and @shares.has_removed(old @shares, slot)
   }
 
   // Nobody else loses a name or any history, and the arrival numbers go on as they were.

@@ -137,7 +137,7 @@ pub spec fn Shares.leaves_others(self, was: Shares, slot: Int) -> Bool {
 }
 
 // The slot is now vacant, and the others in its department are listed in the same order.
-pub spec fn Shares.has_lost(self, was: Shares, slot: Int) -> Bool {
+pub spec fn Shares.has_removed(self, was: Shares, slot: Int) -> Bool {
   gone = was.machines.get(slot) else return false
   @leaves_others(was, slot) and @machines[slot].is_vacant and every i, before in was.departments {
     if i == Int(gone.department) {
@@ -300,7 +300,7 @@ pub fn Shares.add_machine(edit self, id: MachineId, department: DepartmentId, sh
 // Leaves the slot vacant, and gives its share back to its department.
 pub fn Shares.remove_machine(edit self, slot: Slot) {
   proved require @has(Int(slot))
-  claim @has_lost(old self, Int(slot))
+  claim @has_removed(old self, Int(slot))
   claim @total_held() == (old self).total_held() - old @machines[slot].held
 
   @set_held(slot, 0)

@@ -66,7 +66,7 @@ pub inline fn Pool.append_in_tail(edit self, edit chain: Chain, message: Incomin
 
   place = @end_of(chain)
   chain.count(message, place)
-  @store(edit chain, message.header(), message.text)
+  @write_in_tail_with_header(edit chain, message.header(), message.text)
   proof appending_keeps_layout(old chain, chain, message.accepted(), @chunk_size)
   place
 }
@@ -85,7 +85,7 @@ inline fn Pool.append_to_tail_and_beyond(edit self, edit chain: Chain, message: 
   place = @end_of(chain)
   overhang = header_size + message.text.size - chain.room
   chain.count(message, place)
-  @sum_up_tail(edit chain, overhang)
+  @describe_tail(edit chain, overhang)
 
   if chain.room < header_size or overhang == 0 or overhang > @chunk_size {
     @write_in_pieces(edit chain, message)
@@ -114,13 +114,13 @@ fn Tally.count(edit self, message: Incoming) {
 }
 
 // Has the tail's link describe the newest message, which is about to fill it.
-inline fn Pool.sum_up_tail(edit self, edit chain: Chain, overhang: Size) {
+inline fn Pool.describe_tail(edit self, edit chain: Chain, overhang: Size) {
   proved require @stores(chain) and chain.chunk_count > 0
   claim @stores(chain) and leaves_others(old self, self, chain.id)
   claim @free_count == old @free_count
   claim identical(chain, Chain {
     ..old chain,
-    pieces: (old chain).with_tail_summed_up(chain.sent, overhang),
+    pieces: (old chain).with_tail_described(chain.sent, overhang),
   })
 
   edit link = @links[chain.tail]
@@ -128,7 +128,7 @@ inline fn Pool.sum_up_tail(edit self, edit chain: Chain, overhang: Size) {
   link.last_arrival = chain.sent.last_arrival
   link.last_time = chain.sent.last_time
   link.overhang = overhang
-  chain.pieces = proof_only(chain.with_tail_summed_up(chain.sent, overhang))
+  chain.pieces = proof_only(chain.with_tail_described(chain.sent, overhang))
 }
 
 // Usually only a message's text is cut, and only once.
@@ -140,11 +140,12 @@ inline fn Pool.write_in_two(edit self, edit chain: Chain, message: Incoming) {
   claim has_written(old self, old chain, self, chain, message.bytes())
 
   cut = Int(chain.room) - header_size
-  @store(edit chain, message.header(), message.text[..cut])
+  @write_in_tail_with_header(edit chain, message.header(), message.text[..cut])
   @grow(edit chain)
-  @put(edit chain, message.text[cut..])
+  @write_in_tail(edit chain, message.text[cut..])
 }
 
+// Writes a message however it's cut, even within its header.
 inline fn Pool.write_in_pieces(edit self, edit chain: Chain, message: Incoming) {
   proved require @can_write(chain, header_size + message.text.size)
     and message.text.size <= max_text_size
@@ -152,11 +153,12 @@ inline fn Pool.write_in_pieces(edit self, edit chain: Chain, message: Incoming) 
 
   var bytes = [u8(0); header_size]
   store_header(edit bytes, message.header())
-  @write(edit chain, bytes)
-  @write(edit chain, message.text)
+  @write_across_chunks(edit chain, bytes)
+  @write_across_chunks(edit chain, message.text)
 }
 
-fn Pool.write(edit self, edit chain: Chain, bytes: [u8]) {
+// Writes any number of bytes, and takes a free chunk whenever the tail is full.
+fn Pool.write_across_chunks(edit self, edit chain: Chain, bytes: [u8]) {
   proved require @can_write(chain, bytes.size)
   claim has_written(old self, old chain, self, chain, bytes)
 
@@ -168,28 +170,28 @@ fn Pool.write(edit self, edit chain: Chain, bytes: [u8]) {
 
     if chain.room == 0 { @grow(edit chain) }
     size = min(bytes.size - done, Int(chain.room))
-    @put(edit chain, bytes[done..done + size])
+    @write_in_tail(edit chain, bytes[done..done + size])
     done += size
   }
 }
 
 // Writes bytes that fit in the tail.
-inline fn Pool.put(edit self, edit chain: Chain, bytes: [u8]) {
+inline fn Pool.write_in_tail(edit self, edit chain: Chain, bytes: [u8]) {
   proved require @stores(chain) and chain.chunk_count > 0 and bytes.size <= chain.room
-  claim has_put(old self, old chain, self, chain, bytes)
+  claim has_written_in_tail(old self, old chain, self, chain, bytes)
 
   at = @position_of(@end_of(chain))
   @bytes[at..at + bytes.size].copy_from(bytes)
   chain.room -= u32(bytes.size)
   chain.stream = proof_only(chain.stream + bytes)
-  proof putting_keeps_bytes(old self, old chain, self, chain, bytes)
+  proof writing_keeps_bytes(old self, old chain, self, chain, bytes)
 }
 
 // Writes a header, and as much of its text as belongs in the same chunk.
-inline fn Pool.store(edit self, edit chain: Chain, header: Header, text: [u8]) {
+inline fn Pool.write_in_tail_with_header(edit self, edit chain: Chain, header: Header, text: [u8]) {
   proved require @stores(chain) and chain.chunk_count > 0
   proved require header_size + text.size <= chain.room and header.text_size <= max_text_size
-  claim has_put(old self, old chain, self, chain, bytes_of(header) + text)
+  claim has_written_in_tail(old self, old chain, self, chain, bytes_of(header) + text)
 
   at = @position_of(@end_of(chain))
   edit stored = @bytes[at..at + header_size + text.size]
@@ -197,7 +199,7 @@ inline fn Pool.store(edit self, edit chain: Chain, header: Header, text: [u8]) {
   stored[header_size..].copy_from(text)
   chain.room -= u32(header_size + text.size)
   chain.stream = proof_only(chain.stream + (bytes_of(header) + text))
-  proof putting_keeps_bytes(old self, old chain, self, chain, bytes_of(header) + text)
+  proof writing_keeps_bytes(old self, old chain, self, chain, bytes_of(header) + text)
 }
 
 fn Pool.end_of(self, chain: Chain) -> Place {

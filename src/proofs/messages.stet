@@ -1,5 +1,5 @@
-// Why a chain's stream is its messages, and why its tallies and its links' sums are exact. Nothing
-// here depends on the pool.
+// Why a chain's stream is its messages, why its tallies are exact, and why each full chunk's link
+// describes the last message that starts before its end. Nothing here depends on the pool.
 part of chains
 
 // Message n, counting from 0, is the part of the stream from `bounds[n]` up to `bounds[n + 1]`.
@@ -51,7 +51,7 @@ spec fn Chain.is_laid_out(self, size: Int) -> Bool {
     and @sent.sums_up(@accepted)
     and are_ordered_from(@accepted, @ordered_from)
     and @lost.sums_up(@accepted[..@lost.messages])
-    and (every i in @first()..@pieces.size { @sums_up_piece(i, size) })
+    and (every i in @first()..@pieces.size { @describes_piece(i, size) })
     and (every n in @lost.messages..@accepted.size { @has_spot(n, size) })
     and if @chunk_count == 0 {
       @room == 0 and @lost.messages == @accepted.size
@@ -100,7 +100,7 @@ spec fn start_before(bounds: [Int], count: Int, position: Int) -> Bool {
 }
 
 // A piece that's full describes the last message that starts before its end.
-spec fn Chain.sums_up_piece(self, i: Int, size: Int) -> Bool {
+spec fn Chain.describes_piece(self, i: Int, size: Int) -> Bool {
   piece = @pieces.get(i) else return false
   end = piece.start + size
   count = piece.last_number
@@ -121,7 +121,7 @@ spec fn Chain.has_spot(self, n: Int, size: Int) -> Bool {
     and @layout.bounds.get(n) == piece.start + spot.place.offset
 }
 
-spec fn Chain.with_tail_summed_up(self, sent: Tally, overhang: Int) -> List<Piece> {
+spec fn Chain.with_tail_described(self, sent: Tally, overhang: Int) -> List<Piece> {
   tail = @pieces.last() else return []
   @pieces.with_item_at(@pieces.size - 1, Piece {
     ..tail,
@@ -200,22 +200,22 @@ proof fn appending_keeps_layout(was: Chain, chain: Chain, new: Accepted, size: C
   require if overhang < 0 {
     chain.pieces == was.pieces
   } else {
-    chain.has_only_new_pieces(was.with_tail_summed_up(chain.sent, overhang))
+    chain.has_only_new_pieces(was.with_tail_described(chain.sent, overhang))
   }
 
   claim chain.is_laid_out(size)
 
   last = was.pieces.size - 1
   appending_keeps_cuts(was.stream, was.layout.bounds, was.accepted, new)
-  prove was.sums_up_piece(last, size)
+  prove was.describes_piece(last, size)
   prove every i in 0..last { chain.pieces[i] == was.pieces[i] }
   prove chain.pieces[last].start == was.pieces[last].start
-  prove chain.sums_up_piece(last, size)
-  prove every i in chain.first()..last { chain.sums_up_piece(i, size) } by {
-    prove was.sums_up_piece(i, size) and was.pieces[i].start + size <= was.stream.size
+  prove chain.describes_piece(last, size)
+  prove every i in chain.first()..last { chain.describes_piece(i, size) } by {
+    prove was.describes_piece(i, size) and was.pieces[i].start + size <= was.stream.size
   }
 
-  prove every i in last + 1..chain.pieces.size { chain.sums_up_piece(i, size) } by {
+  prove every i in last + 1..chain.pieces.size { chain.describes_piece(i, size) } by {
     prove chain.pieces[last].start + size <= chain.pieces[i].start
   }
 
@@ -224,7 +224,7 @@ proof fn appending_keeps_layout(was: Chain, chain: Chain, new: Accepted, size: C
   }
 }
 
-// Unless it's the tail, the oldest piece's link sums up what has to be added to the losses.
+// Unless it's the tail, the oldest piece's link is enough to work out the new losses.
 proof fn what_the_oldest_has(chain: Chain, size: Int) {
   spec oldest = chain.pieces[chain.first()]
   spec count = oldest.last_number

@@ -155,7 +155,13 @@ spec fn Chain.has_only_new_pieces(self, pieces: [Piece]) -> Bool {
     }
 }
 
-spec fn has_put(before: Pool, was: Chain, pool: Pool, chain: Chain, bytes: [u8]) -> Bool {
+spec fn has_written_in_tail(
+  before: Pool,
+  was: Chain,
+  pool: Pool,
+  chain: Chain,
+  bytes: [u8],
+) -> Bool {
   pool.stores(chain)
     and leaves_others(before, pool, was.id)
     and pool.free_count == before.free_count
@@ -193,7 +199,7 @@ spec fn is_overwritten(bytes: [u8], was: [u8], at: Int, part: [u8]) -> Bool {
   0 <= at and at + part.size <= was.size and bytes == was[..at] + part + was[at + part.size..]
 }
 
-proof fn putting_keeps_bytes(before: Pool, was: Chain, pool: Pool, chain: Chain, part: [u8]) {
+proof fn writing_keeps_bytes(before: Pool, was: Chain, pool: Pool, chain: Chain, part: [u8]) {
   spec size = before.chunk_size
 
   require before.stores(was), was.chunk_count > 0
