@@ -36,7 +36,7 @@ proof fn losing_keeps_records(
   claim marks_all(senders) and lists_arrivals(records, roster, senders)
   claim counted_in(senders) == counted_in(were)
 
-  one_sender_changes_counts(were, senders, -1)
+  same_counts_add_up(were, senders)
 }
 
 // What a chain has just lost was in its chunks, along with the messages that it still has.

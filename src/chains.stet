@@ -151,12 +151,17 @@ pub fn Chain.new(id: Size = 0) -> Chain { Chain { id: proof_only(id) } }
 pub fn Pool.new(chunk_count: ChunkCount, chunk_size: ChunkSize) -> Pool {
   reserved = if chunk_size <= max_spare_size { spare_count } else { 0 }
   total = reserved + chunk_count
+
+  // The first chunks start out as the spare ones, if the pool has any.
+  var spares = [u32(0); spare_count]
+  for i in 0..spare_count { spares[i] = u32(i) }
+
   Pool {
     // A list of zeros wouldn't be given huge pages, and adding would be a fifth slower.
     bytes: List.filled(total * chunk_size, u8(0xff)),
     links: List.filled_by(total, i => Link { previous: 0, next: u32(min(i + 1, total - 1)) }),
     first_free: u32(reserved),
-    spares: [0, 1, 2, 3, 4, 5, 6, 7],
+    spares,
     next_spare: 0,
     free_count: chunk_count,
     chunk_size,

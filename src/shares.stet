@@ -328,6 +328,7 @@ pub fn Shares.remove_machine(edit self, slot: Slot) {
     members_change_no_sum(vacated, @machines, i)
   }
 
+  // This is for the sum over all the machines, so any department will do.
   proof members_change_no_sum(vacated, @machines, 0)
   proof leaving_keeps_ranks(before.departments, before.machines, @departments, @machines, Int(slot))
 }

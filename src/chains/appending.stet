@@ -39,7 +39,11 @@ pub inline fn Pool.append(edit self, edit chain: Chain, message: Incoming) -> ig
   spec needed = max(header_size + message.text.size - old chain.room, 0).ceil_div(old @chunk_size)
 
   proved require @holds(chain) and message.text.size <= max_text_size
+
+  // This one is plain so that it runs in src/chains.tests, which calls this directly. Otherwise a
+  // text that's too long would run out of chunks partway through. `add` is proved to meet it.
   require header_size + message.text.size <= chain.room + @free_count * @chunk_size
+
   claim has_appended(old self, old chain, self, chain, message.accepted(), result)
   claim chain.chunk_count == old chain.chunk_count + needed
   claim @free_count == old @free_count - needed
