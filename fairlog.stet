@@ -9,8 +9,8 @@ pub module
 // A log that stops loses everyone's history, so each index and sum in the package has to be proved.
 must only panic explicitly
 
-part expiring, leaving, reading
-part proofs/adding, proofs/expiring, proofs/leaving, proofs/reading, proofs/refusals
+part counts, expiring, leaving, reading, refusals
+part proofs/adding, proofs/counts, proofs/expiring, proofs/leaving, proofs/reading, proofs/refusals
 
 import ./src/chains {
   Accepted, Chain, Cursor, Header, Incoming, Place, Pool, Tally, bytes_in, more_bytes, one_more,
@@ -58,40 +58,6 @@ NoRoom is Shown {
 }
 
 type Sender { chain: Chain, refused: Refusals = Refusals {}, gap: Gap = Gap {} }
-
-// A message that `add` refused. `next_number` is the number that it would have had.
-spec data Refused { next_number: Int, time: Moment, size: Int }
-
-// A machine's latest run of refused messages. Accepting a message ends it without writing to it.
-type Gap {
-  // The number of the accepted message that comes after it. It's 0 if nothing was ever refused.
-  next_number: Int = 0,
-  refused: Refusals = Refusals {},
-  last_time: Moment = Moment.epoch(),
-
-  // For proofs, it remembers all that the machine has ever had refused.
-  all: ProofOnly<List<Refused>> = proof_only([]),
-}
-
-// What was refused after the accepted message before this one, or from the start if it's the first.
-spec fn Gap.before(self, number: Int) -> [Refused] {
-  @all.filter(refused => refused.next_number == number)
-}
-
-// Whether the last thing that this machine sent was refused.
-fn Sender.is_in_gap(self) -> Bool { @gap.next_number == @chain.sent.messages + 1 }
-
-fn Sender.count_refusal(edit self, time: Moment, text_size: Size) {
-  next_number = @chain.sent.messages + 1
-  earlier = if @is_in_gap() { @gap.refused } else { Refusals {} }
-  @refused = @refused.with_another(text_size)
-  @gap = Gap {
-    next_number,
-    refused: earlier.with_another(text_size),
-    last_time: time,
-    all: proof_only(@gap.all + [Refused { next_number, time, size: text_size }]),
-  }
-}
 
 pub type LogBuffer {
   pool: Pool,
@@ -146,6 +112,35 @@ pub type LogBuffer {
   claim every pub method except [add, expire, remove_machine] {
     (old @senders.items).is_prefix_of(@senders.items)
   }
+
+// The claims in every part are in terms of these words. A removed machine has no name, and has sent
+// nothing.
+
+spec fn LogBuffer.has(self, machine: MachineId) -> Bool { @roster.has(machine) }
+
+spec fn LogBuffer.has_removed(self, machine: MachineId) -> Bool {
+  @roster.may_have_given(machine) and not @has(machine)
+}
+
+spec fn LogBuffer.name(self, machine: MachineId) -> Text? { @roster.name(machine) }
+
+spec fn LogBuffer.sender_of(self, machine: MachineId) -> Sender? {
+  if @has(machine) { @senders.items.get(Int(machine.slot)) } else { none }
+}
+
+// Every message that `add` has accepted from a machine, including those that are lost.
+spec fn LogBuffer.accepted(self, machine: MachineId) -> [Accepted] {
+  if @sender_of(machine) is some(sender) { sender.chain.accepted } else { [] }
+}
+
+// What a machine had refused just before its message with this number, which may be yet to come.
+spec fn LogBuffer.refused_before(self, machine: MachineId, number: Int) -> [Refused] {
+  if @sender_of(machine) is some(sender) { sender.gap.before(number) } else { [] }
+}
+
+spec fn LogBuffer.lost_count(self, machine: MachineId) -> Int {
+  @sender_of(machine)?.chain.lost.messages else 0
+}
 
 // Allocates the whole pool.
 pub fn LogBuffer.new(chunk_count: ChunkCount, chunk_size: ChunkSize = 512) -> LogBuffer {
@@ -546,20 +541,6 @@ fn LogBuffer.accepts(self, machine: Slot, text_size: Size) -> Bool {
 
   text_size <= chains.max_text_size
     and @shares.can_hold(machine, @pool.chunks_needed(Chain.new(), text_size), @pool.free_count)
-}
-
-// A refusal comes before anything is dropped, so nobody loses history to a message that isn't
-// stored.
-fn LogBuffer.refuse(edit self, sender: Slot, time: Moment, text_size: Size) -> NoRoom {
-  proved require @shares.has(Int(sender))
-
-  // A longer text takes no longer to refuse, so its size mustn't bring a panic any closer.
-  claim never panics except [one_more]
-
-  proof chains.what_is_held(@pool, @senders[sender].chain)
-  @senders[sender].count_refusal(time, text_size)
-  proof refusing_keeps_marks(old @senders.items, @senders.items, Int(sender), time, text_size)
-  NoRoom { size: text_size, guaranteed_size: @largest_text(sender) }
 }
 
 // This takes the log's parts, since the log is only whole again once `add` has recorded the

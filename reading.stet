@@ -1,36 +1,6 @@
 // What staff can read from a log.
 part of fairlog
 
-// A number of messages, and the total size of their texts.
-pub data Amount { messages: Size = 0, bytes: Size = 0 }
-
-// The same for refused messages. Their texts are never copied, so they can add up to more than a
-// Size in no time.
-pub data Refusals { messages: Size = 0, bytes: i128 = 0 }
-  where 0 <= bytes <= i128(messages) * (1 << 56)
-
-fn Refusals.with_another(self, text_size: Size) -> Refusals {
-  Refusals { messages: one_more(@messages), bytes: @bytes + text_size }
-}
-
-// `share` and `held` are in chunks. All that the machine has sent is kept, lost or refused.
-pub data MachineStatus {
-  department: DepartmentId,
-  share: Size,
-  held: Size,
-  kept: Amount,
-  lost: Amount,
-  refused: Refusals,
-}
-
-// The first three are in chunks. `promised` is the total of its machines' shares.
-pub data DepartmentStatus {
-  share: Size,
-  promised: Size,
-  held: Size,
-  removed: RemovedTotals = RemovedTotals {},
-}
-
 // `number` counts this machine's accepted messages from 1, and `arrival` counts the whole log's.
 pub data Message {
   machine: MachineId,
@@ -54,35 +24,6 @@ pub data Closing { machine: MachineId, refused: Refusals, time: Moment }
 // Only `history` and `recent` give a Closing, and only as their last entry.
 pub type Entry = message(Message) | loss(Loss) | closing(Closing)
 
-// The claims below are in terms of these words. A removed machine has no name, and has sent
-// nothing.
-
-spec fn LogBuffer.has(self, machine: MachineId) -> Bool { @roster.has(machine) }
-
-spec fn LogBuffer.has_removed(self, machine: MachineId) -> Bool {
-  @roster.may_have_given(machine) and not @has(machine)
-}
-
-spec fn LogBuffer.name(self, machine: MachineId) -> Text? { @roster.name(machine) }
-
-spec fn LogBuffer.sender_of(self, machine: MachineId) -> Sender? {
-  if @has(machine) { @senders.items.get(Int(machine.slot)) } else { none }
-}
-
-// Every message that `add` has accepted from a machine, including those that are lost.
-spec fn LogBuffer.accepted(self, machine: MachineId) -> [Accepted] {
-  if @sender_of(machine) is some(sender) { sender.chain.accepted } else { [] }
-}
-
-// What a machine had refused just before its message with this number, which may be yet to come.
-spec fn LogBuffer.refused_before(self, machine: MachineId, number: Int) -> [Refused] {
-  if @sender_of(machine) is some(sender) { sender.gap.before(number) } else { [] }
-}
-
-spec fn LogBuffer.lost_count(self, machine: MachineId) -> Int {
-  @sender_of(machine)?.chain.lost.messages else 0
-}
-
 // A machine's history has an entry for each message that's left, and one for the last that's lost.
 spec fn LogBuffer.has_entry(self, machine: MachineId, number: Int) -> Bool {
   max(@lost_count(machine), 1) <= number <= @accepted(machine).size
@@ -90,14 +31,6 @@ spec fn LogBuffer.has_entry(self, machine: MachineId, number: Int) -> Bool {
 
 spec fn LogBuffer.arrival_of(self, machine: MachineId, number: Int) -> Int {
   @accepted(machine).get(number - 1)?.arrival else 0
-}
-
-spec fn Amount.counts(self, messages: [Accepted]) -> Bool {
-  @messages == messages.size and @bytes == bytes_in(messages)
-}
-
-spec fn Refusals.counts(self, messages: [Refused]) -> Bool {
-  @messages == messages.size and @bytes == messages.sum(message => message.size)
 }
 
 spec fn Entry.machine(self) -> MachineId {
@@ -147,20 +80,6 @@ spec fn LogBuffer.ends_with(self, machine: MachineId, closing: Closing?) -> Bool
     and end.time == last.time
 }
 
-spec fn LogBuffer.is_status(self, machine: MachineId, status: MachineStatus) -> Bool {
-  sender = @sender_of(machine) else return false
-  account = @shares.machines.get(Int(machine.slot)) else return false
-  accepted = @accepted(machine)
-  lost_count = @lost_count(machine)
-  lost_count <= accepted.size
-    and status.lost.counts(accepted[..lost_count])
-    and status.kept.counts(accepted[lost_count..])
-    and status.refused == sender.refused
-    and status.held == sender.chain.chunk_count
-    and status.share == account.share
-    and status.department == account.department
-}
-
 pub fn LogBuffer.machine_named(self, name: Str) -> MachineId? {
   claim every m: MachineId { (result == m) == (@name(m) == name) }
 
@@ -172,36 +91,6 @@ pub fn LogBuffer.name_of(self, machine: MachineId) -> Str fails MachineRemoved {
 
   @check_machine(machine)
   @roster.name_of(machine)
-}
-
-pub fn LogBuffer.machine_status(self, machine: MachineId) -> MachineStatus fails MachineRemoved {
-  claim if @has(machine) { succeeds and @is_status(machine, result) } else { fails }
-
-  @check_machine(machine)
-  proof chains.what_is_held(@pool, @senders[machine.slot].chain)
-  account = @shares.machines[machine.slot]
-  sender = @senders[machine.slot]
-  sent = sender.chain.sent
-  lost = sender.chain.lost
-  MachineStatus {
-    department: account.department,
-    share: account.share,
-    held: account.held,
-    kept: Amount { messages: sent.messages - lost.messages, bytes: sent.bytes - lost.bytes },
-    lost: amount_of(lost),
-    refused: sender.refused,
-  }
-}
-
-pub fn LogBuffer.department_status(self, department: DepartmentId) -> DepartmentStatus {
-  claim result.share == @shares.departments[department].share
-  claim result.promised == shares.promised_in(@shares.machines, Int(department))
-  claim result.held == held_in(@shares.machines, Int(department))
-  claim result.removed == @removed[department]
-
-  @check_department(department)
-  Department { share, promised, held, .. } = @shares.departments[department]
-  DepartmentStatus { share, promised, held, removed: @removed[department] }
 }
 
 // Returns all that's left of a machine's messages, oldest first, after a Loss if it has lost any.
@@ -508,5 +397,3 @@ fn LogBuffer.closing_of(self, machine: MachineId) -> Closing? {
   if not sender.is_in_gap() { return none }
   Closing { machine, refused: sender.gap.refused, time: sender.gap.last_time }
 }
-
-fn amount_of(tally: Tally) -> Amount { Amount { messages: tally.messages, bytes: tally.bytes } }

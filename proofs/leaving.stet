@@ -52,33 +52,3 @@ proof fn leaving_keeps_order(
 
   claim lists_arrivals(records, roster, senders)
 }
-
-proof fn blank_sender_keeps_marks(were: [Sender], senders: [Sender], slot: Int) {
-  require marks_all(were), 0 <= slot < were.size, senders.size == were.size
-  require every i, was in were { i == slot or identical(senders[i], was) }
-  require identical(senders[slot].gap, Gap {}), senders[slot].chain.accepted == []
-  claim marks_all(senders)
-}
-
-proof fn same_counts_add_up(were: [Sender], senders: [Sender]) {
-  require senders.size == were.size, every i, was in were { senders[i].counted() == was.counted() }
-  claim counted_in(senders) == counted_in(were)
-  decreases were.size
-
-  if were.size > 0 { same_counts_add_up(were[1..], senders[1..]) }
-}
-
-// A sender's counts can be taken out of the sum, whatever else has happened to the others.
-proof fn one_sender_changes_counts(were: [Sender], senders: [Sender], slot: Int) {
-  require senders.size == were.size, 0 <= slot < were.size
-  require every i, was in were { i == slot or senders[i].counted() == was.counted() }
-  claim counted_in(senders).plus(were[slot].counted())
-    == counted_in(were).plus(senders[slot].counted())
-  decreases were.size
-
-  if slot == 0 {
-    same_counts_add_up(were[1..], senders[1..])
-  } else {
-    one_sender_changes_counts(were[1..], senders[1..], slot - 1)
-  }
-}

@@ -44,6 +44,13 @@ proof fn new_sender_keeps_marks(were: [Sender], senders: [Sender]) {
   claim marks_all(senders)
 }
 
+proof fn blank_sender_keeps_marks(were: [Sender], senders: [Sender], slot: Int) {
+  require marks_all(were), 0 <= slot < were.size, senders.size == were.size
+  require every i, was in were { i == slot or identical(senders[i], was) }
+  require identical(senders[slot].gap, Gap {}), senders[slot].chain.accepted == []
+  claim marks_all(senders)
+}
+
 proof fn accepting_keeps_marks(were: [Sender], senders: [Sender], machine: Int, message: Accepted) {
   spec was = were[machine]
 
