@@ -108,7 +108,7 @@ pub fn LogBuffer.add(edit self, machine: MachineId, time: Moment, text: [u8])
   // A sender only takes from those who had borrowed more than it ends up with.
   spec home = Int(old @shares.machines[machine.slot].department)
   claim spares_the_more_modest(old @shares, old @senders.items, @senders.items, Holding {
-    machine: Int(machine.slot),
+    slot: Int(machine.slot),
     held: @shares.machines[machine.slot].held,
     department_held: held_in(@shares.machines, home),
   })
@@ -166,11 +166,11 @@ pub fn LogBuffer.add(edit self, machine: MachineId, time: Moment, text: [u8])
   @last_arrival = arrival
 }
 
-fn LogBuffer.accepts(self, machine: Slot, text_size: Size) -> Bool {
-  proved require @shares.has(Int(machine))
+fn LogBuffer.accepts(self, slot: Slot, text_size: Size) -> Bool {
+  proved require @shares.has(Int(slot))
 
   text_size <= chains.max_text_size
-    and @shares.can_hold(machine, @pool.chunks_needed(Chain.new(), text_size), @pool.free_count)
+    and @shares.can_hold(slot, @pool.chunks_needed(Chain.new(), text_size), @pool.free_count)
 }
 
 // Returns the size of the largest text that `add` accepts from this machine however full the pool

@@ -25,16 +25,16 @@ fn Sender.is_in_gap(self) -> Bool { @gap.next_number == @chain.sent.messages + 1
 
 // A refusal comes before anything is dropped, so nobody loses history to a message that isn't
 // stored.
-fn LogBuffer.refuse(edit self, sender: Slot, time: Moment, text_size: Size) -> NoRoom {
-  proved require @shares.has(Int(sender))
+fn LogBuffer.refuse(edit self, slot: Slot, time: Moment, text_size: Size) -> NoRoom {
+  proved require @shares.has(Int(slot))
 
   // A longer text takes no longer to refuse, so its size mustn't bring a panic any closer.
   claim never panics except [one_more]
 
-  proof chains.what_is_held(@pool, @senders[sender].chain)
-  @senders[sender].count_refusal(time, text_size)
-  proof refusing_keeps_marks(old @senders.items, @senders.items, Int(sender), time, text_size)
-  NoRoom { size: text_size, guaranteed_size: @largest_text(sender) }
+  proof chains.what_is_held(@pool, @senders[slot].chain)
+  @senders[slot].count_refusal(time, text_size)
+  proof refusing_keeps_marks(old @senders.items, @senders.items, Int(slot), time, text_size)
+  NoRoom { size: text_size, guaranteed_size: @largest_text(slot) }
 }
 
 fn Sender.count_refusal(edit self, time: Moment, text_size: Size) {

@@ -23,11 +23,16 @@ spec fn have_only_lost(before: [Sender], senders: [Sender]) -> Bool {
 }
 
 // Only this sender has a new message, and nothing that was lost has come back.
-spec fn has_accepted(before: [Sender], senders: [Sender], sender: Int, message: Accepted) -> Bool {
+spec fn has_accepted(
+  before: [Sender],
+  senders: [Sender],
+  sender_slot: Int,
+  message: Accepted,
+) -> Bool {
   senders.size == before.size and every i, was in before {
     chain = senders[i].chain
     senders[i].has_same_refusals(was)
-      and if i == sender {
+      and if i == sender_slot {
         chain.accepted == was.chain.accepted + [message]
           and was.chain.lost.messages <= chain.lost.messages
       } else {
@@ -91,13 +96,13 @@ proof fn recording_keeps_order(
   record: Record,
   message: Accepted,
 ) {
-  spec machine = Int(record.machine.slot)
+  spec slot = Int(record.machine.slot)
 
-  require lists_arrivals(records, roster, were), roster.has(record.machine), machine < were.size
-  require has_accepted(were, senders, machine, message), message.arrival == records.size + 1
-  require senders[machine].chain.places() == were[machine].chain.places() + [record.place]
-  require record.number == senders[machine].chain.accepted.size
-  require record.number == senders[machine].chain.places().size
+  require lists_arrivals(records, roster, were), roster.has(record.machine), slot < were.size
+  require has_accepted(were, senders, slot, message), message.arrival == records.size + 1
+  require senders[slot].chain.places() == were[slot].chain.places() + [record.place]
+  require record.number == senders[slot].chain.accepted.size
+  require record.number == senders[slot].chain.places().size
 
   claim lists_arrivals(records + [record], roster, senders)
 }

@@ -19,20 +19,20 @@ spec fn Gap.marks(self, accepted: [Accepted]) -> Bool {
     and every i, message in accepted { message.follows_refusal == (@before(i + 1).size > 0) }
 }
 
-proof fn mark_is_exact(senders: [Sender], machine: Int, number: Int) {
-  spec sender = senders[machine]
+proof fn mark_is_exact(senders: [Sender], slot: Int, number: Int) {
+  spec sender = senders[slot]
 
-  require marks_all(senders), 0 <= machine < senders.size, 1 <= number <= sender.chain.accepted.size
+  require marks_all(senders), 0 <= slot < senders.size, 1 <= number <= sender.chain.accepted.size
 
   claim sender.chain.accepted[number - 1].follows_refusal == (sender.gap.before(number).size > 0)
 }
 
-proof fn gap_is_exact(senders: [Sender], machine: Int) {
-  spec gap = senders[machine].gap
-  spec next_number = senders[machine].chain.accepted.size + 1
+proof fn gap_is_exact(senders: [Sender], slot: Int) {
+  spec gap = senders[slot].gap
+  spec next_number = senders[slot].chain.accepted.size + 1
   spec since = gap.before(next_number)
 
-  require marks_all(senders), 0 <= machine < senders.size
+  require marks_all(senders), 0 <= slot < senders.size
 
   claim (gap.next_number == next_number) == (since.size > 0)
   claim if since.last() is some(last) { gap.refused.counts(since) and gap.last_time == last.time }
@@ -51,10 +51,10 @@ proof fn blank_sender_keeps_marks(were: [Sender], senders: [Sender], slot: Int) 
   claim marks_all(senders)
 }
 
-proof fn accepting_keeps_marks(were: [Sender], senders: [Sender], machine: Int, message: Accepted) {
-  spec was = were[machine]
+proof fn accepting_keeps_marks(were: [Sender], senders: [Sender], slot: Int, message: Accepted) {
+  spec was = were[slot]
 
-  require marks_all(were), 0 <= machine < were.size, has_accepted(were, senders, machine, message)
+  require marks_all(were), 0 <= slot < were.size, has_accepted(were, senders, slot, message)
   require message.follows_refusal == (was.gap.before(was.chain.accepted.size + 1).size > 0)
 
   claim marks_all(senders)
@@ -63,19 +63,19 @@ proof fn accepting_keeps_marks(were: [Sender], senders: [Sender], machine: Int, 
 proof fn refusing_keeps_marks(
   were: [Sender],
   senders: [Sender],
-  machine: Int,
+  slot: Int,
   time: Moment,
   size: Int,
 ) {
-  spec was = were[machine].gap
-  spec gap = senders[machine].gap
-  spec accepted = were[machine].chain.accepted
+  spec was = were[slot].gap
+  spec gap = senders[slot].gap
+  spec accepted = were[slot].chain.accepted
   spec next_number = accepted.size + 1
   spec is_longer = was.next_number == next_number
 
-  require marks_all(were), 0 <= machine < were.size, senders.size == were.size
-  require every i, other in were { i == machine or identical(senders[i], other) }
-  require senders[machine].chain.accepted == accepted
+  require marks_all(were), 0 <= slot < were.size, senders.size == were.size
+  require every i, other in were { i == slot or identical(senders[i], other) }
+  require senders[slot].chain.accepted == accepted
   require gap.all == was.all + [Refused { next_number, time, size }]
   require gap.next_number == next_number, gap.last_time == time
   require gap.refused.messages == 1 + if is_longer { was.refused.messages } else { 0 }
@@ -83,7 +83,7 @@ proof fn refusing_keeps_marks(
 
   claim marks_all(senders)
 
-  gap_is_exact(were, machine)
+  gap_is_exact(were, slot)
   prove was.marks(accepted)
   prove gap.before(next_number) == was.before(next_number) + [Refused { next_number, time, size }]
 }

@@ -214,9 +214,9 @@ test "a seek is quick wherever it ends, however the chain has grown and shrunk" 
   }
 }
 
-type Sender = Int where 0 <= it < 3
+type Owner = Int where 0 <= it < 3
 type SmallChunk = Int where 1 <= it <= 64
-type Step = append(Sender, List<u8>) | drop(Sender) | expire(Sender, u8)
+type Step = append(Owner, List<u8>) | drop(Owner) | expire(Owner, u8)
 
 test "chains never share or leak a chunk" (chunk_size: SmallChunk, steps: List<Step>) {
   chunk_count = 200 / chunk_size
@@ -224,24 +224,23 @@ test "chains never share or leak a chunk" (chunk_size: SmallChunk, steps: List<S
   var sent = List.filled(3, List<List<u8>>())
   for i, step in steps {
     match step {
-      :append(sender, text) => {
-        needed = pool.chunks_needed(chains[sender], text.size)
+      :append(owner, text) => {
+        needed = pool.chunks_needed(chains[owner], text.size)
         if needed > pool.free_count { continue }
         free_count = pool.free_count
-        pool.append(edit chains[sender], Incoming(i + 1, Moment.from_seconds(i), text, false))
-        sent[sender].push(text)
+        pool.append(edit chains[owner], Incoming(i + 1, Moment.from_seconds(i), text, false))
+        sent[owner].push(text)
         expect pool.free_count == free_count - needed
       }
-      :drop(sender) => if chains[sender].chunk_count > 0 { pool.drop_oldest(edit chains[sender]) }
-      :expire(sender, age) =>
-        pool.drop_before(edit chains[sender], Moment.from_seconds(i - age % 8))
+      :drop(owner) => if chains[owner].chunk_count > 0 { pool.drop_oldest(edit chains[owner]) }
+      :expire(owner, age) => pool.drop_before(edit chains[owner], Moment.from_seconds(i - age % 8))
     }
 
     var chunks = pool.linked_from(pool.first_free, pool.free_count)
     chunks.extend(pool.spares)
-    for sender, chain in chains {
+    for owner, chain in chains {
       chunks.extend(pool.linked_from(chain.oldest.chunk, chain.chunk_count))
-      expect pool.texts(chain) == sent[sender][chain.lost.messages..]
+      expect pool.texts(chain) == sent[owner][chain.lost.messages..]
     }
 
     expect chunks.sorted() == List.filled_by(chunk_count + spare_count, chunk => u32(chunk))

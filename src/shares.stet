@@ -191,27 +191,33 @@ pub spec fn Shares.has_same_shares(self, was: Shares) -> Bool {
 pub spec fn Shares.total_held(self) -> Int { @machines.sum(machine => machine.held) }
 
 // How far a machine would be over its share, if the sender had the chunks that it needs.
-pub spec fn Shares.machine_over(self, machine: Int, sender: Int, needed: Int) -> Int {
-  require 0 <= machine < @machines.size
+pub spec fn Shares.machine_over(self, slot: Int, sender_slot: Int, needed: Int) -> Int {
+  require 0 <= slot < @machines.size
 
-  @machines[machine].held - @machines[machine].share + if machine == sender { needed } else { 0 }
+  @machines[slot].held - @machines[slot].share + if slot == sender_slot { needed } else { 0 }
 }
 
-pub spec fn Shares.department_over(self, department: Int, sender: Int, needed: Int) -> Int {
-  require 0 <= department < @departments.size, 0 <= sender < @machines.size
+pub spec fn Shares.department_over(self, department: Int, sender_slot: Int, needed: Int) -> Int {
+  require 0 <= department < @departments.size, 0 <= sender_slot < @machines.size
 
-  asked = if department == Int(@machines[sender].department) { needed } else { 0 }
+  asked = if department == Int(@machines[sender_slot].department) { needed } else { 0 }
   held_in(@machines, department) - @departments[department].share + asked
 }
 
 // Of two machines in a department, the one that's further over pays first. A tie goes against the
 // sender, and then against whoever joined the department first.
-pub spec fn Shares.pays_before(self, machine: Int, other: Int, sender: Int, needed: Int) -> Bool {
-  require 0 <= machine < @machines.size, 0 <= other < @machines.size
+pub spec fn Shares.pays_before(
+  self,
+  slot: Int,
+  other_slot: Int,
+  sender_slot: Int,
+  needed: Int,
+) -> Bool {
+  require 0 <= slot < @machines.size, 0 <= other_slot < @machines.size
 
-  lead = @machine_over(machine, sender, needed) - @machine_over(other, sender, needed)
-  is_senior = @machines[machine].member <= @machines[other].member
-  lead > 0 or (lead == 0 and (machine == sender or (other != sender and is_senior)))
+  lead = @machine_over(slot, sender_slot, needed) - @machine_over(other_slot, sender_slot, needed)
+  is_senior = @machines[slot].member <= @machines[other_slot].member
+  lead > 0 or (lead == 0 and (slot == sender_slot or (other_slot != sender_slot and is_senior)))
 }
 
 // The same goes for two departments, in the order that they were added.
@@ -219,46 +225,47 @@ pub spec fn Shares.department_pays_before(
   self,
   department: Int,
   other: Int,
-  sender: Int,
+  sender_slot: Int,
   needed: Int,
 ) -> Bool {
   require 0 <= department < @departments.size, 0 <= other < @departments.size
-  require 0 <= sender < @machines.size
+  require 0 <= sender_slot < @machines.size
 
-  home = Int(@machines[sender].department)
-  lead = @department_over(department, sender, needed) - @department_over(other, sender, needed)
+  home = Int(@machines[sender_slot].department)
+  lead =
+    @department_over(department, sender_slot, needed) - @department_over(other, sender_slot, needed)
   lead > 0 or (lead == 0 and (department == home or (other != home and department <= other)))
 }
 
-pub spec fn Shares.is_furthest_over(self, payer: Int, sender: Int, needed: Int) -> Bool {
-  require 0 <= payer < @machines.size, 0 <= sender < @machines.size
+pub spec fn Shares.is_furthest_over(self, payer_slot: Int, sender_slot: Int, needed: Int) -> Bool {
+  require 0 <= payer_slot < @machines.size, 0 <= sender_slot < @machines.size
 
-  paying = @machines[payer].department
+  paying = @machines[payer_slot].department
   (every other in 0..@departments.size {
-    @department_pays_before(Int(paying), other, sender, needed)
+    @department_pays_before(Int(paying), other, sender_slot, needed)
   })
     and every other, machine in @machines {
-      machine.department != paying or @pays_before(payer, other, sender, needed)
+      machine.department != paying or @pays_before(payer_slot, other, sender_slot, needed)
     }
 }
 
 // Whether the pool has room for the sender to hold just this many chunks, once whoever is further
 // over than that has been cut back to its level. That's its neighbors, and then other departments.
-pub spec fn Shares.fits_fairly(self, sender: Int, chunks: Int) -> Bool {
+pub spec fn Shares.fits_fairly(self, sender_slot: Int, chunks: Int) -> Bool {
   opaque
 
-  require 0 <= sender < @machines.size
+  require 0 <= sender_slot < @machines.size
 
-  if not @has(sender) { return false }
-  home_over = @home_over_after_cuts(sender, chunks)
-  overs = @ranking.scores.with_item_at(Int(@machines[sender].department), home_over)
+  if not @has(sender_slot) { return false }
+  home_over = @home_over_after_cuts(sender_slot, chunks)
+  overs = @ranking.scores.with_item_at(Int(@machines[sender_slot].department), home_over)
   chunks <= @capacity and @promised + total_cut_to(overs, max(home_over, 0)) <= @capacity
 }
 
-spec fn Shares.home_over_after_cuts(self, sender: Int, chunks: Int) -> Int {
-  require @has(sender)
+spec fn Shares.home_over_after_cuts(self, sender_slot: Int, chunks: Int) -> Int {
+  require @has(sender_slot)
 
-  machine = @machines[sender]
+  machine = @machines[sender_slot]
   home = @departments[machine.department]
   overs = home.ranking.scores.with_item_at(machine.member, chunks - machine.share)
   home.promised + total_cut_to(overs, max(chunks - machine.share, 0)) - home.share
@@ -404,10 +411,10 @@ pub fn Shares.set_held(edit self, slot: Slot, held: Size) {
   claim @has_same_shares(old self)
 
   // Giving up chunks never leaves less room for anyone.
-  claim every sender in 0..@machines.size {
+  claim every sender_slot in 0..@machines.size {
     every chunks: Size {
-      if held <= old @machines[slot].held and (old self).fits_fairly(sender, chunks) {
-        @fits_fairly(sender, chunks)
+      if held <= old @machines[slot].held and (old self).fits_fairly(sender_slot, chunks) {
+        @fits_fairly(sender_slot, chunks)
       }
     }
   }
@@ -419,14 +426,14 @@ pub fn Shares.set_held(edit self, slot: Slot, held: Size) {
   machine.held = held
   department.ranking.set(machine.member, machine.over())
   @ranking.set(Int(machine.department), department.over())
-  prove every sender in 0..@machines.size {
+  prove every sender_slot in 0..@machines.size {
     every chunks: Size {
-      if held <= before.machines[slot].held and before.fits_fairly(sender, chunks) {
-        @fits_fairly(sender, chunks)
+      if held <= before.machines[slot].held and before.fits_fairly(sender_slot, chunks) {
+        @fits_fairly(sender_slot, chunks)
       }
     }
   } by {
-    still_fits(before, self, sender, chunks)
+    still_fits(before, self, sender_slot, chunks)
   }
 }
 
@@ -436,26 +443,26 @@ pub fn Shares.set_held(edit self, slot: Slot, held: Size) {
 //
 // Counted that way, the departments hold more than the pool, so the chosen one is over its share.
 // Its machines then hold more than they were promised, so the chosen machine is over its share too.
-pub fn Shares.payer(self, sender: Slot, needed: Size) -> Slot {
-  proved require @has(Int(sender)) and @total_held() + needed > @capacity
-  claim @has(Int(result)) and @is_furthest_over(Int(result), Int(sender), needed)
+pub fn Shares.payer(self, sender_slot: Slot, needed: Size) -> Slot {
+  proved require @has(Int(sender_slot)) and @total_held() + needed > @capacity
+  claim @has(Int(result)) and @is_furthest_over(Int(result), Int(sender_slot), needed)
 
   // Whoever pays has borrowed, and so has its department.
-  claim @machine_over(Int(result), Int(sender), needed) > 0
-  claim @department_over(Int(@machines[result].department), Int(sender), needed) > 0
+  claim @machine_over(Int(result), Int(sender_slot), needed) > 0
+  claim @department_over(Int(@machines[result].department), Int(sender_slot), needed) > 0
 
   // It also has a chunk to give, unless the sender is asking for too much.
-  claim @machines[result].held > 0 or not @fits_fairly(Int(sender), needed)
+  claim @machines[result].held > 0 or not @fits_fairly(Int(sender_slot), needed)
 
-  proof too_much_if_furthest_over(self, Int(sender), needed)
-  proof some_department_is_over(self, Int(sender), needed)
-  proof some_machine_is_over(self, Int(@machines[sender].department), Int(sender), needed)
-  machine = @machines[sender]
+  proof too_much_if_furthest_over(self, Int(sender_slot), needed)
+  proof some_department_is_over(self, Int(sender_slot), needed)
+  proof some_machine_is_over(self, Int(@machines[sender_slot].department), Int(sender_slot), needed)
+  machine = @machines[sender_slot]
   home = @departments[machine.department]
   furthest = @ranking.leader()
   if furthest.score > home.over() + needed {
     // This department is over its share, so it has a machine to choose.
-    proof some_machine_is_over(self, furthest.member, Int(sender), needed)
+    proof some_machine_is_over(self, furthest.member, Int(sender_slot), needed)
     department = @departments[furthest.member]
     return department.machines[department.ranking.leader().member].slot
   }
@@ -464,20 +471,21 @@ pub fn Shares.payer(self, sender: Slot, needed: Size) -> Slot {
   if neighbor.score > machine.over() + needed {
     home.machines[neighbor.member].slot
   } else {
-    sender
+    sender_slot
   }
 }
 
 // Whether a sender can have this many chunks for one message, once it has given up all else.
-pub fn Shares.can_hold(self, sender: Slot, chunks: Size, free_count: Size) -> Bool {
-  proved require @has(Int(sender)) and @total_held() + free_count == @capacity
-  claim result == @fits_fairly(Int(sender), chunks)
-  claim if chunks <= @machines[sender].share or chunks <= @machines[sender].held + free_count {
+pub fn Shares.can_hold(self, sender_slot: Slot, chunks: Size, free_count: Size) -> Bool {
+  proved require @has(Int(sender_slot)) and @total_held() + free_count == @capacity
+  claim result == @fits_fairly(Int(sender_slot), chunks)
+  claim if chunks <= @machines[sender_slot].share
+      or chunks <= @machines[sender_slot].held + free_count {
     result
   }
 
-  proof what_cuts_free(self, Int(sender), chunks)
-  machine = @machines[sender]
+  proof what_cuts_free(self, Int(sender_slot), chunks)
+  machine = @machines[sender_slot]
   if chunks <= machine.share or chunks <= machine.held + free_count { return true }
   if chunks > @capacity { return false }
 

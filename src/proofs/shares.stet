@@ -96,28 +96,28 @@ proof fn leaving_keeps_ranks(
   claim ranks_machines(departments, machines)
 }
 
-proof fn some_department_is_over(shares: Shares, sender: Int, needed: Int) {
+proof fn some_department_is_over(shares: Shares, sender_slot: Int, needed: Int) {
   spec departments = shares.departments
 
-  require 0 <= sender < shares.machines.size, needed >= 0
+  require 0 <= sender_slot < shares.machines.size, needed >= 0
   require shares.total_held() + needed > shares.capacity
 
-  claim any i in 0..departments.size { shares.department_over(i, sender, needed) > 0 }
+  claim any i in 0..departments.size { shares.department_over(i, sender_slot, needed) > 0 }
 
-  home = Int(shares.machines[sender].department)
-  if every i in 0..departments.size { shares.department_over(i, sender, needed) <= 0 } {
+  home = Int(shares.machines[sender_slot].department)
+  if every i in 0..departments.size { shares.department_over(i, sender_slot, needed) <= 0 } {
     sum_le(departments.without(home), department => department.held, department => department.share)
   }
 }
 
-proof fn some_machine_is_over(shares: Shares, department: Int, sender: Int, needed: Int) {
+proof fn some_machine_is_over(shares: Shares, department: Int, sender_slot: Int, needed: Int) {
   spec machines = shares.machines
 
-  require 0 <= sender < machines.size, 0 <= department < shares.departments.size, needed >= 0
+  require 0 <= sender_slot < machines.size, 0 <= department < shares.departments.size, needed >= 0
 
-  claim if shares.department_over(department, sender, needed) > 0 {
+  claim if shares.department_over(department, sender_slot, needed) > 0 {
     any i, machine in machines {
-      Int(machine.department) == department and shares.machine_over(i, sender, needed) > 0
+      Int(machine.department) == department and shares.machine_over(i, sender_slot, needed) > 0
     }
   }
 }
@@ -137,8 +137,8 @@ proof fn cut_is_lower(lower: [Int], low: Int, higher: [Int], high: Int) {
 }
 
 // Restates `fits_fairly` by the totals that the rankings can find.
-proof fn what_cuts_free(shares: Shares, sender: Int, chunks: Int) {
-  spec machine = shares.machines[sender]
+proof fn what_cuts_free(shares: Shares, sender_slot: Int, chunks: Int) {
+  spec machine = shares.machines[sender_slot]
   spec home = shares.departments[machine.department]
   spec from_neighbors = total_over(home.ranking.scores, chunks - machine.share)
   spec growth = chunks - machine.held - from_neighbors
@@ -146,20 +146,20 @@ proof fn what_cuts_free(shares: Shares, sender: Int, chunks: Int) {
   spec from_others = total_over(shares.ranking.scores, home_over)
   spec shortfall = shares.total_held() + growth - shares.capacity
 
-  require shares.has(sender), chunks >= 0
+  require shares.has(sender_slot), chunks >= 0
 
   claim if chunks <= machine.share
       or shares.total_held() + chunks - machine.held <= shares.capacity {
-    shares.fits_fairly(sender, chunks)
+    shares.fits_fairly(sender_slot, chunks)
   } else {
-    shares.fits_fairly(sender, chunks)
+    shares.fits_fairly(sender_slot, chunks)
       == (chunks <= shares.capacity
         and (shortfall <= 0 or home_over <= 0 or shortfall <= from_others))
   }
 
   level = max(chunks - machine.share, 0)
   neighbors = home.ranking.scores.with_item_at(machine.member, chunks - machine.share)
-  after = shares.home_over_after_cuts(sender, chunks)
+  after = shares.home_over_after_cuts(sender_slot, chunks)
   overs = shares.ranking.scores.with_item_at(Int(machine.department), after)
   prove machine.share <= home.share <= shares.capacity and machine.held <= shares.total_held()
   cut_leaves_the_rest(neighbors, level)
@@ -168,24 +168,25 @@ proof fn what_cuts_free(shares: Shares, sender: Int, chunks: Int) {
   prove if after <= 0 { total_cut_to(overs, 0) <= 0 }
 }
 
-proof fn still_fits(before: Shares, after: Shares, sender: Int, chunks: Int) {
-  require before.has(sender), before.machines.size == after.machines.size
+proof fn still_fits(before: Shares, after: Shares, sender_slot: Int, chunks: Int) {
+  require before.has(sender_slot), before.machines.size == after.machines.size
 
-  spec machine = before.machines[sender]
+  spec machine = before.machines[sender_slot]
   spec was = before.departments[machine.department]
   spec home = after.departments[machine.department]
 
   require before.capacity == after.capacity, before.promised == after.promised
-  require after.machines[sender] == Machine { ..machine, held: after.machines[sender].held }
+  require after.machines[sender_slot]
+    == Machine { ..machine, held: after.machines[sender_slot].held }
   require was.share == home.share, was.promised == home.promised
   require is_no_higher(home.ranking.scores, was.ranking.scores)
   require is_no_higher(after.ranking.scores, before.ranking.scores)
-  require before.fits_fairly(sender, chunks)
+  require before.fits_fairly(sender_slot, chunks)
 
-  claim after.fits_fairly(sender, chunks)
+  claim after.fits_fairly(sender_slot, chunks)
 
-  low = after.home_over_after_cuts(sender, chunks)
-  high = before.home_over_after_cuts(sender, chunks)
+  low = after.home_over_after_cuts(sender_slot, chunks)
+  high = before.home_over_after_cuts(sender_slot, chunks)
   cut_is_lower(
     after.ranking.scores.with_item_at(Int(machine.department), low),
     max(low, 0),
@@ -199,12 +200,12 @@ spec fn is_no_higher(lower: [Int], higher: [Int]) -> Bool {
 }
 
 // If a sender with nothing is the furthest over, cutting the others back frees nothing.
-proof fn too_much_if_furthest_over(shares: Shares, sender: Int, chunks: Int) {
-  spec machine = shares.machines[sender]
+proof fn too_much_if_furthest_over(shares: Shares, sender_slot: Int, chunks: Int) {
+  spec machine = shares.machines[sender_slot]
   spec home = shares.departments[machine.department]
   spec home_over = home.held - home.share + chunks
 
-  require shares.has(sender), chunks >= 0
+  require shares.has(sender_slot), chunks >= 0
   require shares.total_held() + chunks > shares.capacity
 
   claim if machine.held == 0
@@ -212,6 +213,6 @@ proof fn too_much_if_furthest_over(shares: Shares, sender: Int, chunks: Int) {
       and home_over > 0
       and (every over in home.ranking.scores { over <= chunks - machine.share })
       and (every over in shares.ranking.scores { over <= home_over }) {
-    not shares.fits_fairly(sender, chunks)
+    not shares.fits_fairly(sender_slot, chunks)
   }
 }
