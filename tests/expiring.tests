@@ -135,7 +135,7 @@ test "a cutoff is exact to the microsecond, at any date" {
   expect log.expire(cutoff) == Expiry { messages: 2, bytes: 0 }
 }
 
-// A history is an unbroken run, and a message that isn't old has to stay. See NOTES.md.
+// A history is an unbroken run, and a message that isn't old has to stay (NOTES.md, 3 and 11).
 test "an old message waits for a newer one that arrived before it, and only its machine waits" {
   var Campus { log, desk, printer, .. } = Campus.new()
   size = each(1, 44)
