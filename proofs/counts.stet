@@ -17,9 +17,5 @@ proof fn one_sender_changes_counts(were: [Sender], senders: [Sender], slot: Int)
     == counted_in(were).plus(senders[slot].counted())
   decreases were.size
 
-  if slot == 0 {
-    same_counts_add_up(were[1..], senders[1..])
-  } else {
-    one_sender_changes_counts(were[1..], senders[1..], slot - 1)
-  }
+  if slot > 0 { one_sender_changes_counts(were[1..], senders[1..], slot - 1) }
 }
