@@ -268,6 +268,6 @@ These are tested, and not proved:
 - A read finds its start in a logarithmic number of steps, wherever that is, and a follower within 4,096 messages uses the journal.
 - The examples above print what's shown (test/readme.sh).
 
-The times and memory above are only measured. The package also builds as JavaScript and Wasm, but those builds haven't been run.
+The times and memory above are only measured. The tests and the measurements all run as native code, and no JavaScript or Wasm build has been run.
 
 The tests also check the proved rules in another way. They compare long random runs, in which machines come, go and move and messages expire, with a slow, plain version (tests/model.tests), with up to 70 departments, 70,000 chunks or chunks of 70,000 bytes. They check small runs directly against the rules, follow a flood of a log of 10,000 machines (test/full_size.stet), find each hole that refused traces leave among 2,000 machines (test/traces.stet), have over 2^56 bytes refused (test/refusals.stet), read 2 million messages in pages (test/paging.stet), and expire a full log of 256 MiB, or count it as overdue (test/expiry.stet).
